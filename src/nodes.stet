@@ -1,0 +1,133 @@
+// The file that holds the nodes of every tree. Nodes are only ever added at its end, so a link
+// keeps its meaning for as long as the file exists.
+import bytes { Bytes }
+import crc
+import io
+import lru { Lru }
+
+const write_buffer_bytes = 1 << 20
+const cache_bytes = 8 << 20
+
+// `measure` is a number by which a search can pass over whole subtrees, such as a title's length.
+pub data Entry { key: List<u8>, value: List<u8>, measure: Int }
+
+// A range of measures, with both of its ends.
+pub data Span { low: Int = Int.min_value(), high: Int = Int.max_value() }
+
+pub fn Span.has(self, measure: Int) -> Bool { @low <= measure <= @high }
+
+pub fn Span.overlaps(self, other: Span) -> Bool { max(@low, other.low) <= min(@high, other.high) }
+
+// Where a node is, with a summary of its subtree. The checksum is kept here and not in the node, so
+// that it also catches a whole node that's in the wrong place.
+pub data Link { offset: Size, size: Size, checksum: u32, summary: Summary }
+
+pub data Summary {
+  first_key: List<u8>,
+  height: Size,  // A leaf's is 0.
+  entries: Size,
+  measures: Span,
+  bytes_below: Size,
+}
+
+pub fn Link.subtree_bytes(self) -> Int { @size + @summary.bytes_below }
+
+// A node is never empty, and its items are in the order of their keys.
+pub type Node = leaf(List<Entry>) | inner(List<Link>)
+
+Node is Bytes { is_saved = true }
+
+fn Node.summary(self) -> Summary {
+  match self {
+    :leaf(entries) => Summary {
+      first_key: entries[0].key,
+      height: 0,
+      entries: entries.size,
+      measures: enclosing(entries.map(entry => Span { low: entry.measure, high: entry.measure })),
+      bytes_below: 0,
+    }
+    :inner(links) => Summary {
+      first_key: links[0].summary.first_key,
+      height: links[0].summary.height + 1,
+      entries: links.sum(link => link.summary.entries),
+      measures: enclosing(links.map(link => link.summary.measures)),
+      bytes_below: links.sum(link => link.subtree_bytes()),
+    }
+  }
+}
+
+fn enclosing(spans: [Span]) -> Span {
+  require spans.size > 0
+  claim every span in spans { result.low <= span.low and span.high <= result.high }
+
+  var whole = spans[0]
+  for span in spans {
+    whole = Span { low: min(whole.low, span.low), high: max(whole.high, span.high) }
+  }
+
+  whole
+}
+
+pub data Damaged { file: Text, offset: Int }
+
+pub Damaged is Shown {
+  fn text(self) -> LogLine {
+    "{@file} is damaged, in the part that starts at byte {@offset}"
+  }
+}
+
+pub type NodeFile {
+  file: io.File,
+  written: Size,
+  buffer: List<u8> = [],  // What follows the first `written` bytes.
+  cache: Lru<Int, Frozen<Node>> = Lru.new(max_entries: cache_bytes, max_weight: cache_bytes),
+  pub readonly reads: Int = 0,  // How many nodes have come from the file, and not from the cache.
+}
+
+// New nodes go after the file's first `size` bytes, over whatever an unfinished change left there.
+pub fn NodeFile.new(take file: io.File, size: Size) -> NodeFile {
+  actual_size = file.size()
+  if actual_size < size { fail Damaged { file: file.name, offset: actual_size } }
+
+  NodeFile { file, written: size }
+}
+
+pub fn NodeFile.size(self) -> Size { @written + @buffer.size }
+
+pub fn NodeFile.load(edit self, link: Link) -> Frozen<Node> {
+  if @cache.get(link.offset) is some(node) { return node }
+  if link.offset >= @written { @flush() }
+
+  damaged = Damaged { file: @file.name, offset: link.offset }
+  encoded = @file.read_exact(link.offset, link.size) else fail damaged
+  if crc.crc32c(0, encoded) != link.checksum { fail damaged }
+
+  node = Frozen.of(bytes.try_decode<Node>(encoded) else fail damaged)
+  @reads += 1
+  _ = @cache.put(link.offset, node, weight: link.size)
+  node
+}
+
+pub fn NodeFile.add(edit self, node: Node) -> Link {
+  encoded = bytes.encode(node)
+  offset = @size()
+  @buffer.extend(encoded)
+  if @buffer.size >= write_buffer_bytes { @flush() }
+
+  Link { offset, size: encoded.size, checksum: crc.crc32c(0, encoded), summary: node.summary() }
+}
+
+fn NodeFile.flush(edit self) {
+  @file.write_at(@written, @buffer)
+  @written = @size()
+  @buffer.clear()
+}
+
+// Makes every node that has been added durable.
+pub fn NodeFile.sync(edit self) {
+  claim if succeeds { io.File.sync returned _ }
+
+  @flush()
+  @file.resize(@written)
+  @file.sync()
+}
