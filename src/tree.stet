@@ -1,0 +1,141 @@
+// A copy-on-write B+ tree. A change writes new nodes and returns a new Tree, and the old Tree can
+// still be read.
+import ./nodes { Entry, Link, NodeFile, Span }
+import ./tree_builder { Builder, default_node_bytes }
+
+pub data Tree { root: Link? = none }
+
+pub fn Tree.entry_count(self) -> Size { @root?.summary.entries else 0 }
+
+pub fn Tree.byte_count(self) -> Int { @root?.subtree_bytes() else 0 }
+
+// The keys from `start` up to, but not including, `end`.
+pub data KeyRange { start: List<u8>, end: List<u8> }
+
+// Returns the first entry in `keys` whose measure is in `measures`. It doesn't read a subtree whose
+// measures are all too low or all too high.
+pub fn Tree.seek(self, edit file: NodeFile, keys: KeyRange, measures: Span = Span {}) -> Entry? {
+  seek_below(try @root, edit file, keys, measures)
+}
+
+fn seek_below(link: Link, edit file: NodeFile, keys: KeyRange, measures: Span) -> Entry? {
+  if not link.summary.measures.overlaps(measures) { return none }
+
+  node = file.load(link)
+  match node {
+    :leaf(entries) => {
+      first = entries.partition_point(entry => entry.key < keys.start)
+      for entry in entries[first..] {
+        if entry.key >= keys.end { break }
+        if measures.has(entry.measure) { return entry }
+      }
+    }
+    :inner(children) => {
+      // The range may begin inside the last child that starts at or before it.
+      started = children.partition_point(child => child.summary.first_key <= keys.start)
+      for child in children[max(started - 1, 0)..] {
+        if child.summary.first_key >= keys.end { break }
+        if seek_below(child, edit file, keys, measures) is some(entry) { return entry }
+      }
+    }
+  }
+
+  none
+}
+
+pub fn Tree.get(self, edit file: NodeFile, key: [u8]) -> Entry? {
+  @seek(edit file, KeyRange { start: key, end: key + [0] })
+}
+
+// Reads a whole tree in the order of its keys. Both lists are stacks, whose last item is next.
+pub type Scan { subtrees: List<Link> = [], entries: List<Entry> = [] }
+
+pub fn Tree.scan(self) -> Scan {
+  if @root is some(root) { Scan { subtrees: [root] } } else { Scan {} }
+}
+
+pub fn Scan.next(edit self, edit file: NodeFile) -> Entry? {
+  while @entries.is_empty() {
+    node = file.load(try @subtrees.pop())
+    match node {
+      :leaf(entries) => @entries = entries.reversed()
+      :inner(children) => @subtrees.append(children.reversed())
+    }
+  }
+
+  @entries.pop()
+}
+
+pub type Change = put(Entry) | remove(List<u8>)
+
+fn Change.key(self) -> [u8] {
+  match self {
+    :put(entry) => entry.key
+    :remove(key) => key
+  }
+}
+
+// Rewrites only the nodes that the changes reach. If several changes have one key, the last wins.
+pub fn Tree.changed(
+  self,
+  edit file: NodeFile,
+  take changes: List<Change>,
+  node_bytes: Size = default_node_bytes,
+) -> Tree {
+  // The sort is stable, and dedup keeps the first of each run.
+  changes.reverse()
+  changes.sort_by(change => change.key())
+  changes.dedup_by(change => change.key())
+
+  var builder = Builder.new(node_bytes)
+  if @root is some(root) {
+    merge_subtree(root, changes, edit builder, edit file)
+  } else {
+    merge_entries([], changes, edit builder, edit file)
+  }
+
+  Tree { root: builder.finish(edit file) }
+}
+
+fn merge_subtree(link: Link, changes: [Change], edit builder: Builder, edit file: NodeFile) {
+  if changes.is_empty() { return builder.add_subtree(edit file, link) }
+
+  node = file.load(link)
+  match node {
+    :leaf(entries) => merge_entries(entries, changes, edit builder, edit file)
+    :inner(children) => {
+      var start = 0
+      for at, child in children {
+        end = if children.get(at + 1) is some(next) {
+          changes.partition_point(change => change.key() < next.summary.first_key)
+        } else {
+          changes.size
+        }
+
+        merge_subtree(child, changes[start..end], edit builder, edit file)
+        start = end
+      }
+    }
+  }
+}
+
+fn merge_entries(entries: [Entry], changes: [Change], edit builder: Builder, edit file: NodeFile) {
+  var next = 0
+  for change in changes {
+    while entries.get(next) is some(entry) and entry.key <= change.key() {
+      if entry.key != change.key() { builder.add_entry(edit file, entry) }
+      next += 1
+    }
+
+    if change is :put(entry) { builder.add_entry(edit file, entry) }
+  }
+
+  for entry in entries[next..] { builder.add_entry(edit file, entry) }
+}
+
+// Builds a tree with the same entries in another file, with none of its nodes left underfull.
+pub fn Tree.copied(self, edit source: NodeFile, edit target: NodeFile) -> Tree {
+  var builder = Builder.new(default_node_bytes), scan = @scan()
+  while scan.next(edit source) is some(entry) { builder.add_entry(edit target, entry) }
+  Tree { root: builder.finish(edit target) }
+}
