@@ -1,0 +1,138 @@
+// A folder of named trees that change together or not at all.
+//
+// `nodes.N` holds the trees' nodes, and `manifest` says which N is current and where each root is.
+// A change adds nodes, syncs them and then replaces the manifest, which is the moment that it takes
+// effect. So there's nothing to recover after a crash, and readers need no lock.
+import bytes { Bytes }
+import crc
+import io
+import ./nodes { Damaged, NodeFile }
+import ./tree { Tree }
+
+const nodes_prefix = "nodes."
+
+data Manifest { generation: Size, node_bytes: Size, trees: Map<Text, Tree> }
+
+Manifest is Bytes { is_saved = true }
+
+pub table FolderError | message: LogLine {
+  no_catalog          | "there's no catalog in that folder; make one with `create`"
+  already_a_catalog   | "there's already a catalog in that folder"
+}
+
+pub FolderError is Shown {
+  fn text(self) -> LogLine { @message }
+}
+
+// The trees as they were when it was opened, whatever other commands have done since.
+pub type Store { pub file: NodeFile, pub trees: Map<Text, Tree>, generation: Size }
+
+pub fn create(folder: Path, take trees: Map<Text, Tree>) {
+  io.make_folders(folder)
+  _lock = io.lock("{folder}/")
+  if holds_store(folder) { fail FolderError.already_a_catalog }
+
+  var store = Store { file: new_node_file(folder, 0), trees, generation: 0 }
+  store.commit(folder)
+}
+
+// Nodes count even if their manifest has been lost, since they may be all that's left of the data.
+fn holds_store(folder: Path) -> Bool {
+  io.list(folder).any(entry => {
+    entry.name == "manifest" or (generation_of(entry.name) is not none and entry.stat.size > 0)
+  })
+}
+
+pub fn open_to_read(folder: Path) -> Store {
+  loop {
+    manifest = read_manifest(folder)
+    file = io.open(nodes_path(folder, manifest.generation)) catch e {
+      was_compacted =
+        e.reason is :missing and read_manifest(folder).generation != manifest.generation
+      if was_compacted { continue }
+      fail e
+    }
+
+    return Store.of(manifest, file)
+  }
+}
+
+// Waits for any other writer, and saves what `work` does to the trees unless it fails.
+pub fn change<E>(folder: Path, work: fn(edit Store) fails E) {
+  _lock = io.lock("{folder}/") catch io.Error { reason: :missing, .. } {
+    fail FolderError.no_catalog
+  }
+
+  manifest = read_manifest(folder)
+  file = io.open_to_write(nodes_path(folder, manifest.generation), create: false)
+  var store = Store.of(manifest, file)
+  work(edit store)
+  store.commit(folder)
+
+  // The change is saved, so a failure from here on mustn't be reported as the change's.
+  store.reclaim_space(folder) catch e {
+    Log.line("the change is saved, but unused space couldn't be reclaimed: {e}")
+  }
+}
+
+fn Store.of(manifest: Manifest, take file: io.File) -> Store {
+  Store {
+    file: NodeFile.new(file, manifest.node_bytes),
+    trees: manifest.trees,
+    generation: manifest.generation,
+  }
+}
+
+fn Store.commit(edit self, folder: Path) {
+  claim before io.save(_, _) { NodeFile.sync returned _ }
+  claim if succeeds { io.save returned _ }
+
+  @file.sync()
+  manifest = Manifest { generation: @generation, node_bytes: @file.size(), trees: @trees }
+  encoded = bytes.encode(manifest)
+  io.save("{folder}/manifest", concat([crc.crc32c(0, encoded).be_bytes(), encoded]))
+}
+
+fn read_manifest(folder: Path) -> Manifest {
+  contents = io.read("{folder}/manifest") catch io.Error { reason: :missing, .. } {
+    fail FolderError.no_catalog
+  }
+
+  damaged = Damaged { file: "{folder}/manifest", offset: 0 }
+  checksum = contents.be32(0) else fail damaged
+  if crc.crc32c(0, contents[4..]) != checksum { fail damaged }
+
+  bytes.try_decode<Manifest>(contents[4..]) else fail damaged
+}
+
+// Moves to a new file once over half of this one is replaced nodes. A reader that has the old file
+// open can go on reading it after it's removed.
+fn Store.reclaim_space(edit self, folder: Path) {
+  live_bytes = @trees.values().sum(each_tree => each_tree.byte_count())
+  if @file.size() > 2 * live_bytes { self = @compacted(folder) }
+
+  for name in io.list_names(folder) {
+    if generation_of(name) is some(generation) and generation != @generation {
+      io.remove(nodes_path(folder, generation))
+    }
+  }
+}
+
+fn Store.compacted(edit self, folder: Path) -> Store {
+  generation = @generation + 1
+  var next = Store { file: new_node_file(folder, generation), trees: Map(), generation }
+  for name, original in @trees {
+    next.trees[name] = original.copied(edit @file, edit next.file)
+  }
+
+  next.commit(folder)
+  next
+}
+
+fn new_node_file(folder: Path, generation: Int) -> NodeFile {
+  NodeFile.new(io.open_to_write(nodes_path(folder, generation)), 0)
+}
+
+fn nodes_path(folder: Path, generation: Int) -> Path { "{folder}/{nodes_prefix}{generation}" }
+
+fn generation_of(file_name: Str) -> Int? { (try file_name.strip_prefix(nodes_prefix)).to_int() }

@@ -1,0 +1,79 @@
+import system { FakeDisk, FakeLog }
+import ./nodes { Entry }
+
+with Fs, Disk, FileInfo, FileControl = FakeDisk.new(), Log = FakeLog.new()
+
+fn create_store() { create("db", Map.of_pairs([("main", Tree {})])) }
+
+fn Store.set_value(edit self, value: Int) {
+  entry = Entry { key: [1], value: [], measure: value }
+  @trees["main"] = @trees["main"].changed(edit @file, [:put(entry)])
+}
+
+fn Store.value(edit self) -> Int? { @trees["main"].get(edit @file, [1])?.measure }
+
+fn save_value(value: Int) { change("db", (edit store) => store.set_value(value)) }
+
+fn saved_value() -> Int? {
+  var store = open_to_read("db")
+  store.value()
+}
+
+test "a store has to be created, and only once" {
+  expect saved_value() fails FolderError.no_catalog
+  expect save_value(1) fails FolderError.no_catalog
+  create_store()
+  expect saved_value() is none
+  expect create_store() fails FolderError.already_a_catalog
+}
+
+test "create leaves alone the nodes of a store that has lost its manifest" {
+  create_store()
+  save_value(1)
+  io.remove("db/manifest")
+  expect create_store() fails FolderError.already_a_catalog
+}
+
+data Refused {}
+
+test "a change that fails saves nothing" {
+  create_store()
+  save_value(1)
+  expect change("db", (edit store) => {
+    store.set_value(2)
+    fail Refused {}
+  }) fails Refused {}
+
+  expect saved_value() == 1
+}
+
+test "old files are removed, and a reader keeps its view of one" {
+  create_store()
+  save_value(1)
+  var reader = open_to_read("db")
+  for value in 2..=9 { save_value(value) }
+  expect io.list_names("db") == ["manifest", "nodes.4"]
+  expect reader.value() == 1 and saved_value() == 9
+}
+
+test "a power loss during a change that compacts leaves the old value or the new one" {
+  create_store()
+  for value in 1..=2 { save_value(value) }
+  Disk.power_loss_after = each(0..30)
+  var is_saved = true
+  save_value(3) catch _ { is_saved = false }
+  Disk.restart(each(0..10))
+  expect saved_value() == 3 or (saved_value() == 2 and not is_saved)
+}
+
+test "any changed or missing byte of the manifest is noticed" {
+  create_store()
+  save_value(1)
+  sound = io.read("db/manifest")
+  for at in 0..sound.size {
+    for damaged in [copy sound[..at], sound[..at] + [sound[at] ^ 1] + sound[at + 1..]] {
+      io.save("db/manifest", damaged)
+      expect saved_value() fails Damaged { .. }
+    }
+  }
+}
