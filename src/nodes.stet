@@ -84,13 +84,17 @@ pub type NodeFile {
   pub readonly reads: Int = 0,  // How many nodes have come from the file, and not from the cache.
 }
 
-// New nodes go after the file's first `size` bytes, over whatever an unfinished change left there.
+// Only the file's first `size` bytes hold nodes. Any more were left by an unfinished change.
 pub fn NodeFile.new(take file: io.File, size: Size) -> NodeFile {
   actual_size = file.size()
   if actual_size < size { fail Damaged { file: file.name, offset: actual_size } }
 
   NodeFile { file, written: size }
 }
+
+// Call this before adding nodes. Writing over an unfinished change isn't enough: if its sync
+// failed, that part of the file may never reach the disk, even when a later sync succeeds.
+pub fn NodeFile.discard_unfinished(self) { @file.resize(@written) }
 
 pub fn NodeFile.size(self) -> Size { @written + @buffer.size }
 
@@ -128,6 +132,5 @@ pub fn NodeFile.sync(edit self) {
   claim if succeeds { io.File.sync returned _ }
 
   @flush()
-  @file.resize(@written)
   @file.sync()
 }

@@ -7,7 +7,7 @@ import bytes { Bytes }
 import crc
 import io
 import ./nodes { Damaged, NodeFile }
-import ./tree { Tree }
+import ./tree { Change, Tree }
 
 const nodes_prefix = "nodes."
 
@@ -66,6 +66,7 @@ pub fn change<E>(folder: Path, work: fn(edit Store) fails E) {
   manifest = read_manifest(folder)
   file = io.open_to_write(nodes_path(folder, manifest.generation), create: false)
   var store = Store.of(manifest, file)
+  store.file.discard_unfinished()
   work(edit store)
   store.commit(folder)
 
@@ -73,6 +74,10 @@ pub fn change<E>(folder: Path, work: fn(edit Store) fails E) {
   store.reclaim_space(folder) catch e {
     Log.line("the change is saved, but unused space couldn't be reclaimed: {e}")
   }
+}
+
+pub fn Store.change_tree(edit self, name: Str, take changes: List<Change>) {
+  @trees[name] = @trees[name].changed(edit @file, changes)
 }
 
 fn Store.of(manifest: Manifest, take file: io.File) -> Store {
@@ -130,7 +135,9 @@ fn Store.compacted(edit self, folder: Path) -> Store {
 }
 
 fn new_node_file(folder: Path, generation: Int) -> NodeFile {
-  NodeFile.new(io.open_to_write(nodes_path(folder, generation)), 0)
+  file = NodeFile.new(io.open_to_write(nodes_path(folder, generation)), 0)
+  file.discard_unfinished()
+  file
 }
 
 fn nodes_path(folder: Path, generation: Int) -> Path { "{folder}/{nodes_prefix}{generation}" }

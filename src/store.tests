@@ -6,8 +6,7 @@ with Fs, Disk, FileInfo, FileControl = FakeDisk.new(), Log = FakeLog.new()
 fn create_store() { create("db", Map.of_pairs([("main", Tree {})])) }
 
 fn Store.set_value(edit self, value: Int) {
-  entry = Entry { key: [1], value: [], measure: value }
-  @trees["main"] = @trees["main"].changed(edit @file, [:put(entry)])
+  @change_tree("main", [:put(Entry { key: [1], value: [], measure: value })])
 }
 
 fn Store.value(edit self) -> Int? { @trees["main"].get(edit @file, [1])?.measure }
