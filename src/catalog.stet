@@ -1,31 +1,53 @@
-// The titles in a store, kept in a tree by their ids.
+// The titles in a store: one tree by id, and one for each index, which is named by its columns.
 import bytes
+import ./index { Index }
 import ./nodes { Entry }
 import ./store { Store }
-import ./titles { Status, Title }
+import ./titles { Order, Status, Title, usual_order }
 import ./tree { Change, Tree }
 
 const titles_tree = "titles"
 
-pub type CatalogError = no_such_title(Text) | unreadable
+pub type CatalogError =
+  | no_such_title(Text)
+  | no_such_index(Index)
+  | index_differs(Index)
+  | unreadable
 
 pub CatalogError is Shown {
   fn text(self) -> LogLine {
     match self {
       :no_such_title(id) => "no title has the id {id}"
+      :no_such_index(layout) => "there's no index on {layout}"
+      :index_differs(layout) => "the index on {layout} doesn't agree with the titles"
       :unreadable => "the catalog isn't in a format that this version can read"
     }
   }
 }
 
-pub fn create(folder: Path) { store.create(folder, Map.of_pairs([(titles_tree, Tree {})])) }
+pub fn create(folder: Path) {
+  var trees = Map<Text, Tree>()
+  trees[titles_tree] = Tree {}
+  trees[Index.starting_with(usual_order).text()] = Tree {}
+  store.create(folder, trees)
+}
+
+pub fn title_count(db: Store) -> Int { db.trees[titles_tree].entry_count() }
 
 pub fn get(edit db: Store, id: Str) -> Title {
   find(edit db, id) else fail CatalogError.no_such_title(id)
 }
 
 // Adds or replaces titles. If several have one id, the last wins.
-pub fn put(edit db: Store, batch: [Title]) { replace_titles(edit db, [], batch) }
+pub fn put(edit db: Store, take batch: List<Title>) {
+  // The sort is stable, and dedup keeps the first of each run.
+  batch.reverse()
+  batch.sort_by(title => title.id[..])
+  batch.dedup_by(title => title.id[..])
+
+  before = batch.filter_map(title => find(edit db, title.id))
+  replace_titles(edit db, before, batch)
+}
 
 pub fn mark(edit db: Store, ids: [Text], status: Status) {
   before = ids.map(id => get(edit db, id))
@@ -37,7 +59,54 @@ pub fn remove(edit db: Store, ids: [Text]) {
   replace_titles(edit db, before, [])
 }
 
-// Every change to the titles comes through here.
+pub fn indexes(db: Store) -> List<Index> {
+  db.trees.keys().filter(name => name != titles_tree).map(name => {
+    Index.starting_with(Order.read(name) else fail CatalogError.unreadable)
+  })
+}
+
+pub fn index_tree(db: Store, layout: Index) -> Tree { db.trees[layout.text()] }
+
+// Builds an index from the titles, afresh if it's already there.
+pub fn add_index(edit db: Store, layout: Index) {
+  var changes = List<Change>()
+  each_entry(edit db, layout, entry => changes.push(:put(entry)))
+  db.trees[layout.text()] = Tree {}
+  db.change_tree(layout.text(), changes)
+}
+
+pub fn drop_index(edit db: Store, layout: Index) {
+  if not db.trees.has(layout.text()) { fail CatalogError.no_such_index(layout) }
+
+  db.trees.retain((name, _) => name != layout.text())
+}
+
+// Reads every title, and passes on the entries that an index with this layout should have.
+pub fn each_entry(edit db: Store, layout: Index, visit: fn(Entry)) {
+  var scan = db.trees[titles_tree].scan()
+  while scan.next(edit db.file) is some(stored) {
+    if layout.entry_for(decode_title(stored)) is some(entry) { visit(entry) }
+  }
+}
+
+// Reads every node, and fails unless each index has exactly the available titles.
+pub fn verify(edit db: Store) {
+  var scan = db.trees[titles_tree].scan()
+  while scan.next(edit db.file) is some(stored) { _ = decode_title(stored) }
+  for layout in indexes(db) { verify_index(edit db, layout) }
+}
+
+fn verify_index(edit db: Store, layout: Index) {
+  var expected = List<Entry>()
+  each_entry(edit db, layout, entry => expected.push(entry))
+  expected.sort_by(entry => entry.key[..])
+
+  var scan = index_tree(db, layout).scan()
+  has_each = expected.all(entry => scan.next(edit db.file) == entry)
+  if not has_each or scan.next(edit db.file) is not none { fail CatalogError.index_differs(layout) }
+}
+
+// Every change to the titles comes through here, so that the indexes change with them.
 fn replace_titles(edit db: Store, before: [Title], after: [Title]) {
   var changes = before.map(title => Change.remove(title.id.bytes))
   for title in after {
@@ -45,6 +114,15 @@ fn replace_titles(edit db: Store, before: [Title], after: [Title]) {
   }
 
   db.change_tree(titles_tree, changes)
+  for layout in indexes(db) {
+    db.change_tree(layout.text(), index_changes(layout, before, after))
+  }
+}
+
+fn index_changes(layout: Index, before: [Title], after: [Title]) -> List<Change> {
+  var changes = before.filter_map(title => Change.remove((try layout.entry_for(title)).key))
+  changes.append(after.filter_map(title => Change.put(try layout.entry_for(title))))
+  changes
 }
 
 fn find(edit db: Store, id: Str) -> Title? {

@@ -3,8 +3,9 @@ import cli
 import io
 import json
 import ./catalog
-import ./store
-import ./titles { Status }
+import ./index { Index }
+import ./store { Store }
+import ./titles { Order, Status }
 
 // Keeps a catalog of audiobooks in FOLDER, and searches it for varied results.
 data Arguments { folder: cli.File, command: Command }
@@ -15,6 +16,10 @@ type Command =
   | get(id: Text)                   // print a title as JSON, whatever its status
   | mark(status: Status, ids: Ids)  // make titles available, hidden or withdrawn
   | remove(ids: Ids)                // delete titles
+  | add_index(fields: Order)        // index the titles by fields such as narrator,author
+  | drop_index(fields: Order)       // delete an index
+  | info                            // count the titles, and list the indexes
+  | verify                          // read the whole catalog, and report any damage
 
 type Ids = List<Text> where it.size > 0
 
@@ -33,6 +38,26 @@ fn run(folder: Path, command: Command) {
     }
     :mark(status, ids) => store.change(folder, (edit db) => catalog.mark(edit db, ids, status))
     :remove(ids) => store.change(folder, (edit db) => catalog.remove(edit db, ids))
+    :add_index(fields) => {
+      store.change(folder, (edit db) => catalog.add_index(edit db, Index.starting_with(fields)))
+    }
+    :drop_index(fields) => {
+      store.change(folder, (edit db) => catalog.drop_index(edit db, Index.starting_with(fields)))
+    }
+    :info => print_info(store.open_to_read(folder))
+    :verify => {
+      var db = store.open_to_read(folder)
+      catalog.verify(edit db)
+      Console.print("the catalog is sound")
+    }
+  }
+}
+
+fn print_info(db: Store) {
+  Console.print(catalog.title_count(db).with_noun("title", "titles"))
+  for layout in catalog.indexes(db) {
+    available = catalog.index_tree(db, layout).entry_count()
+    Console.print("index {layout}: {available.with_commas()} available")
   }
 }
 

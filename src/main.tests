@@ -78,8 +78,25 @@ test "a wrong folder or command line is refused" with scenarios {
   })
 }
 
+test "indexes come and go, and hold just the available titles" with scenarios {
+  with_catalog(() => {
+    expect output_of("db add-index narrator,author") == ""
+    expect output_of("db mark withdrawn m01 m01") == ""
+    expect output_of("db info") == """
+      16 titles
+      index genre,author,series,narrator,language: 13 available
+      index narrator,author,genre,series,language: 13 available
+
+      """
+    expect output_of("db verify") == "the catalog is sound\n"
+    expect output_of("db drop-index narrator,author") == ""
+    expect run_command("db drop-index narrator,author")
+      == refusal(`there's no index on "narrator,author,genre,series,language"`)
+  })
+}
+
 // Commands that print all that the writers below can change.
-const state_readers: List<Text> = ["db get n1", "db get m01", "db get m11"]
+const state_readers: List<Text> = ["db get m01", "db info", "db verify"]
 
 // A compaction that fails is left for the next change, so the same titles may be in either file.
 const node_files: List<Text> = ["db/nodes.0", "db/nodes.1"]
@@ -87,6 +104,7 @@ const node_files: List<Text> = ["db/nodes.0", "db/nodes.1"]
 table Writer | arguments: Str {
   put        | "db put new"
   mark       | "db mark hidden m01 m11"
+  add_index  | "db add-index author"
   remove     | "db remove m01 m02 m03 m04 m11"  // This frees enough to start a compaction.
 }
 

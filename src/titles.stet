@@ -22,6 +22,41 @@ pub data Title {
 pub Title is Json { omits_defaults = true }
 pub Title is Bytes { is_saved = true }
 
+// The fields that titles can be indexed, filtered and varied by.
+pub type Field = genre | author | series | narrator | language
+
+pub fn Title.value_of(self, field: Field) -> Str {
+  match field {
+    :genre => @genre
+    :author => @author
+    :series => @series
+    :narrator => @narrator
+    :language => @language
+  }
+}
+
+// A hierarchy of fields from the top down, written as in "genre,author,series".
+pub data Order { fields: List<Field> }
+
+pub Order is Shown, FromText {
+  misfit = "must list different fields out of genre,author,series,narrator,language"
+
+  fn text(self) -> Text { @fields.map(field => field.name).join(",") }
+
+  fn read(text: Str) -> Order? {
+    var fields = List<Field>()
+    for name in text.split(',') {
+      field = try Field.from_name(name.trim())
+      if fields.has(field) { return none }
+      fields.push(field)
+    }
+
+    Order { fields }
+  }
+}
+
+pub const usual_order = Order { fields: [:genre, :author, :series] }
+
 pub data BadLine { number: Int, reason: json.Error }
 
 pub BadLine is Shown {
@@ -38,4 +73,9 @@ pub fn read_lines(take input: io.Reader) -> List<Title> {
   })
 
   titles
+}
+
+test "an order lists known fields, each at most once" {
+  expect Order.read("series, genre") == Order { fields: [:series, :genre] }
+  expect Order.read(each("", "genre,", "genre,genre", "title")) is none
 }

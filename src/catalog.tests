@@ -1,0 +1,30 @@
+import system { FakeDisk }
+
+with Fs, Disk, FileInfo, FileControl = FakeDisk.new()
+
+fn title_by(author: Str, status: Status) -> Title {
+  Title { id: "a", name: "A", genre: "g", author, minutes: 1, status }
+}
+
+test "only the last version in a batch is indexed" {
+  create("db")
+  store.change("db", (edit db) => {
+    put(edit db, [title_by("Ann", :available), title_by("Bo", :hidden)])
+    expect index_tree(db, Index.starting_with(usual_order)) == Tree {}
+  })
+}
+
+test "verify notices an entry that's missing, extra or out of date" {
+  layout = Index.starting_with(usual_order)
+  entry = try layout.entry_for(title_by("Ann", :available))
+  stray = try layout.entry_for(title_by("Bo", :available))
+  fault =
+    each(Change.remove(entry.key), Change.put(stray), Change.put(Entry { ..entry, measure: 2 }))
+  create("db")
+  store.change("db", (edit db) => {
+    put(edit db, [title_by("Ann", :available)])
+    expect verify(edit db) succeeds
+    db.change_tree(layout.text(), [fault])
+    expect verify(edit db) fails CatalogError.index_differs(_)
+  })
+}

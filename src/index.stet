@@ -1,0 +1,53 @@
+// The layout of a compound index. A key has all of a title's fields, in the index's order, and then
+// its id. The name and the length are beside it, so a search needs nothing but the index.
+import ./keys
+import ./nodes { Entry }
+import ./titles { Field, Order, Title }
+
+pub type Index { pub readonly columns: List<Field> }
+
+pub Index is Shown {
+  fn text(self) -> Text { @columns.map(field => field.name).join(",") }
+}
+
+// The fields that `order` leaves out follow it, in their usual order.
+pub fn Index.starting_with(order: Order) -> Index {
+  Index { columns: order.fields + Field.all.filter(field => not order.fields.has(field)) }
+}
+
+// Only an available title has an entry, so no search can meet a hidden or withdrawn one.
+pub fn Index.entry_for(self, title: Title) -> Entry? {
+  claim (result is none) == (title.status is :hidden | :withdrawn)
+
+  if title.status is not :available { return none }
+
+  var key = List<u8>()
+  for field in @columns { key.append(keys.part(title.value_of(field))) }
+  key.append(keys.part(title.id))
+  Entry { key, value: title.name.bytes, measure: title.minutes }
+}
+
+pub fn Index.title_of(self, entry: Entry) -> Title {
+  texts = keys.texts_of(entry.key)
+  Title {
+    id: texts[@columns.size],
+    name: entry.value.utf8() else panic("an entry's value is a title's name"),
+    genre: texts[@position(:genre)],
+    author: texts[@position(:author)],
+    series: texts[@position(:series)],
+    narrator: texts[@position(:narrator)],
+    language: texts[@position(:language)],
+    minutes: entry.measure,
+    status: :available,
+  }
+}
+
+fn Index.position(self, field: Field) -> Int {
+  @columns.find(field) else panic("an index has every field")
+}
+
+test "an entry reads back as its title" (title: Title, fields: List<Field>) {
+  index = Index.starting_with(Order { fields: Set.of(fields).keys() })
+  available = Title { ..title, status: :available }
+  expect index.title_of(try index.entry_for(available)) == available
+}
