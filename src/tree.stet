@@ -23,13 +23,7 @@ fn seek_below(link: Link, edit file: NodeFile, keys: KeyRange, measures: Span) -
 
   node = file.load(link)
   match node {
-    :leaf(entries) => {
-      first = entries.partition_point(entry => entry.key < keys.start)
-      for entry in entries[first..] {
-        if entry.key >= keys.end { break }
-        if measures.has(entry.measure) { return entry }
-      }
-    }
+    :leaf(entries) => return seek_in(entries, keys, measures)
     :inner(children) => {
       // The range may begin inside the last child that starts at or before it.
       started = children.partition_point(child => child.summary.first_key <= keys.start)
@@ -38,6 +32,17 @@ fn seek_below(link: Link, edit file: NodeFile, keys: KeyRange, measures: Span) -
         if seek_below(child, edit file, keys, measures) is some(entry) { return entry }
       }
     }
+  }
+
+  none
+}
+
+// Does the same as `Tree.seek`, in a list that's sorted by key.
+pub fn seek_in(entries: [Entry], keys: KeyRange, measures: Span) -> Entry? {
+  first = entries.partition_point(entry => entry.key < keys.start)
+  for entry in entries[first..] {
+    if entry.key >= keys.end { break }
+    if measures.has(entry.measure) { return entry }
   }
 
   none

@@ -1,0 +1,150 @@
+import random { Rng }
+import system { FakeDisk }
+import ./plan { Filter }
+import ./titles { Order, Status, usual_order }
+
+with Fs, Disk, FileInfo, FileControl = FakeDisk.new()
+
+fn search(query: Query) -> Outcome {
+  var db = store.open_to_read("db")
+  run(edit db, query)
+}
+
+// The rules as SPEC.md words them, checked against a plain list of titles.
+
+fn value_in(title: Title, field: Field) -> Text {
+  [title.genre, title.author, title.series, title.narrator, title.language][Int(field)]
+}
+
+fn is_match(title: Title, filter: Filter) -> Bool {
+  title.status is :available
+    and filter.minutes.low <= title.minutes <= filter.minutes.high
+    and filter.values.all(((field, _)) => filter.values.has((field, value_in(title, field))))
+}
+
+fn expect_rules(outcome: Outcome, query: Query, model: [Title]) {
+  matches = model.filter(title => is_match(title, query.filter))
+  expect outcome.titles.size == min(query.count, matches.size)
+  expect Set.of(outcome.titles.map(title => title.id)).size == outcome.titles.size
+  expect outcome.titles.all(title => matches.has(title))
+  expect outcome.probes <= outcome.titles.size * (query.variety.fields.size + 1) + 1
+  expect_even(outcome.allocations, query.variety.fields, outcome.titles, matches)
+}
+
+fn expect_even(allocations: [Allocation], fields: [Field], chosen: [Title], matches: [Title]) {
+  field = fields.first() else {
+    expect allocations.is_empty()
+    return
+  }
+
+  expect allocations.map(branch => branch.value)
+    == Set.of(chosen.map(title => value_in(title, field))).keys().sorted()
+  for value, matches_here in matches.group_by(title => value_in(title, field)) {
+    chosen_here = chosen.filter(title => value_in(title, field) == value)
+    has_unused = chosen_here.size < matches_here.size
+    if has_unused {
+      expect allocations.all(sibling => sibling.places < chosen_here.size + 2)
+    }
+
+    branch = allocations.first_where(each_branch => each_branch.value == value) else continue
+    expect branch.field == field and branch.places == chosen_here.size
+    expect not (branch.ran_out and has_unused)
+    expect_even(branch.branches, fields[1..], chosen_here, matches_here)
+  }
+}
+
+// There are few values, so that titles share branches, and each is a prefix of the next.
+fn random_value(edit rng: Rng) -> Text {
+  ["", "a", "a\u{0}", "a\u{0}é"][rng.below(1 + rng.below(4))]
+}
+
+fn random_title(edit rng: Rng) -> Title {
+  Title {
+    id: "t{rng.below(120)}",
+    name: "x".repeat(rng.below(1500)),  // Long names spread the titles over many nodes.
+    genre: random_value(edit rng),
+    author: random_value(edit rng),
+    series: random_value(edit rng),
+    narrator: random_value(edit rng),
+    language: random_value(edit rng),
+    minutes: rng.below(10),
+    status: if rng.chance(0.7) { :available } else { Status.all[rng.below(3)] },
+  }
+}
+
+fn random_order(edit rng: Rng) -> Order {
+  size = 1 + rng.below(1 + rng.below(5))
+  Order { fields: rng.sample(Field.all, size) }
+}
+
+fn random_query(edit rng: Rng) -> Query {
+  values = List.filled_by(rng.below(4), _ => (Field.all[rng.below(5)], random_value(edit rng)))
+  minutes = if rng.chance(0.5) { Span {} } else { Span { low: rng.below(5), high: rng.below(12) } }
+  variety = if rng.chance(0.3) { usual_order } else { random_order(edit rng) }
+  Query { filter: Filter { values, minutes }, count: rng.below(40), variety }
+}
+
+fn make_random_change(edit db: Store, edit model: Map<Text, Title>, edit rng: Rng) {
+  ids = rng.sample(model.keys(), min(model.size, 5))
+  match rng.below(6) {
+    0 => {
+      catalog.remove(edit db, ids)
+      model.retain((id, _) => not ids.has(id))
+    }
+    1 => {
+      status = Status.all[rng.below(3)]
+      catalog.mark(edit db, ids, status)
+      for id in ids { model[id].status = status }
+    }
+    2 => catalog.add_index(edit db, Index.starting_with(random_order(edit rng)))
+    else => {
+      batch = List.filled_by(rng.below(60), _ => random_title(edit rng))
+      catalog.put(edit db, batch)
+      for title in batch { model[title.id] = title }
+    }
+  }
+}
+
+test "searches keep the rules, whatever has been done to the catalog" (seed: u16) {
+  var rng = random.new(seed), model = Map<Text, Title>()
+  catalog.create("db")
+  for _ in 0..6 {
+    store.change("db", (edit db) => make_random_change(edit db, edit model, edit rng))
+    for _ in 0..4 {
+      query = random_query(edit rng)
+      expect_rules(search(query), query, model.values())
+    }
+  }
+}
+
+// One author has 3,000 short mysteries, the next 3,000 long ones, and the last three a short one.
+fn create_lopsided_catalog() {
+  catalog.create("db")
+  batch = List.filled_by(6003, n => Title {
+    id: "t{n}",
+    name: "Title {n}",
+    genre: "mystery",
+    author: if n < 6000 { "A{n / 3000}" } else { "B{n}" },
+    narrator: if n % 3000 == 0 { "rare" } else { "common" },
+    minutes: if n / 3000 == 1 { 600 } else { 60 },
+    status: :available,
+  })
+
+  store.change("db", (edit db) => catalog.put(edit db, batch))
+}
+
+test "a search jumps over a prolific author, and over titles that are too long" {
+  create_lopsided_catalog()
+  short = Filter { minutes: Span { high: 180 } }
+  outcome = search(Query { filter: short, count: 6, variety: usual_order })
+  expect outcome.allocations[0].branches.map(branch => branch.places) == [3, 1, 1, 1]
+  expect outcome.entries_read == 6 and outcome.nodes_read <= 6
+}
+
+test "a search jumps to a filtered value that's below the order of variety" {
+  create_lopsided_catalog()
+  rare = Filter { values: [(:narrator, "rare")] }
+  outcome = search(Query { filter: rare, count: 6, variety: usual_order })
+  expect outcome.titles.map(title => title.id) == ["t0", "t3000", "t6000"]
+  expect outcome.entries_read <= 7 and outcome.nodes_read <= 6
+}
