@@ -4,14 +4,19 @@ import io
 import json
 import ./catalog
 import ./index { Index }
+import ./nodes { Span }
+import ./plan { Filter, Query }
+import ./report
+import ./search
 import ./store { Store }
-import ./titles { Order, Status }
+import ./titles { Field, Minutes, Order, Status, usual_order }
 
 // Keeps a catalog of audiobooks in FOLDER, and searches it for varied results.
 data Arguments { folder: cli.File, command: Command }
 
 type Command =
   | create                          // make an empty catalog
+  | search(Search)                  // find matches that are spread evenly over an order of variety
   | put(file: cli.File?)            // add or replace titles, from JSON Lines
   | get(id: Text)                   // print a title as JSON, whatever its status
   | mark(status: Status, ids: Ids)  // make titles available, hidden or withdrawn
@@ -25,9 +30,46 @@ type Ids = List<Text> where it.size > 0
 
 Arguments is cli.Cli { folder as "FOLDER", command as "COMMAND" }
 
+data Search {
+  count: Size = 20,           // how many titles to return
+  vary: Order = usual_order,  // the order of variety
+  genre: List<Text>,          // only this genre; repeat a filter to allow several values
+  author: List<Text>,         // only this author
+  series: List<Text>,         // only this series
+  narrator: List<Text>,       // only this narrator
+  language: List<Text>,       // only this language
+  min_minutes: Minutes = 0,   // only titles at least this long
+  max_minutes: Minutes?,      // only titles at most this long
+  json: Bool,                 // print JSON
+}
+
+Search is cli.Cli {
+  count as "-n --count"
+  vary as "--vary FIELDS"
+}
+
+fn Search.query(self) -> Query {
+  var values = List<(Field, Text)>()
+  for value in @genre { values.push((:genre, value)) }
+  for value in @author { values.push((:author, value)) }
+  for value in @series { values.push((:series, value)) }
+  for value in @narrator { values.push((:narrator, value)) }
+  for value in @language { values.push((:language, value)) }
+
+  minutes = Span { low: @min_minutes, high: @max_minutes else Int.max_value() }
+  Query { filter: Filter { values, minutes }, count: @count, variety: @vary }
+}
+
 fn run(folder: Path, command: Command) {
   match command {
     :create => catalog.create(folder)
+    :search(options) => {
+      var db = store.open_to_read(folder)
+      outcome = search.run(edit db, options.query())
+      io.write_stdout(
+        if options.json { json.encode_deep(outcome) + "\n" } else { report.text(outcome) }
+      )
+    }
     :put(file) => {
       batch = titles.read_lines(io.reader_or_stdin(file?.path()))
       store.change(folder, (edit db) => catalog.put(edit db, batch))

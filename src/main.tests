@@ -1,4 +1,5 @@
 // These tests run the real main on a simulated machine.
+import json
 import server/scenarios { CommandResult, check_all_or_nothing, check_concurrent, run_command }
 
 const sample: [u8] = embed "../sample/titles.jsonl"
@@ -95,8 +96,94 @@ test "indexes come and go, and hold just the available titles" with scenarios {
   })
 }
 
+test "short mysteries come from every author, and spare places are reallocated" with scenarios {
+  with_catalog(() => {
+    expect output_of("db search --genre mystery --max-minutes 180 -n 7") == """
+      m01  The Locked Orangery  Ada Quill   150 min
+      m10  Last Ferry Out       Ben Okoro   120 min
+      m11  La clé du phare      Célia Roux  130 min
+      m06  Crumbs of Evidence   Ada Quill    95 min
+      m08  Fog on Pier Six      Ben Okoro   170 min
+      m02  Death at Low Tide    Ada Quill   165 min
+      m07  Steeped in Lies      Ada Quill   110 min
+
+      genre mystery: 7
+        author Ada Quill: 4
+          series Inspector Moss: 2
+          series Tea Room: 2
+        author Ben Okoro: 2, ran out
+          series (none): 1, ran out
+          series Harbor Nights: 1, ran out
+        author Célia Roux: 1, ran out
+          series (none): 1, ran out
+
+      7 titles from 15 probes
+      landed on 9 entries in 1 node of the index genre,author,series,narrator,language
+
+      """
+  })
+}
+
+fn ids_found(options: Str) -> Text {
+  printed = json.parse(output_of("db search --json {options}")) catch e { panic("{e}") }
+  printed.at("titles").items().map(title => title.at("id").text()).join(" ") catch e {
+    panic("{e}")
+  }
+}
+
+test "each option of a search has its effect" with scenarios {
+  with_catalog(() => {
+    expect ids_found("-n 3") == "h01 m01 s01"
+    expect ids_found("-n 0") == ""
+    expect ids_found("-n 3 --vary narrator") == "m11 m01 h01"
+    expect ids_found("--genre 'science fiction' --genre history") == "h01 s01 s02"
+    expect ids_found("--genre Mystery") == ""
+    expect ids_found("--author 'Ben Okoro' --narrator 'Tom Ash'") == "m08 m09"
+    expect ids_found("--series ''") == "h01 m10 m11"
+    expect ids_found("--language fr") == "m11"
+    expect ids_found("--min-minutes 165 --max-minutes 170") == "m02 m08"
+    expect ids_found("--min-minutes 170 --max-minutes 165") == ""
+    for options in ["-n -1", "--max-minutes -1", "--vary genre,genre", "--vary title"] {
+      expect run_command("db search {options}").exit_code == 2
+    }
+  })
+}
+
+test "a hidden or withdrawn title's place goes to another, until it's back" with scenarios {
+  with_catalog(() => {
+    expect ids_found("--genre mystery -n 3") == "m01 m10 m11"
+    expect output_of("db mark {each("hidden", "withdrawn")} m11") == ""
+    expect ids_found("--genre mystery -n 3") == "m01 m10 m06"
+    expect output_of("db mark available m11") == ""
+    expect ids_found("--genre mystery -n 3") == "m01 m10 m11"
+  })
+}
+
+test "a search says when no index fitted, in text and in JSON" with scenarios {
+  with_catalog(() => {
+    expect output_of("db search --vary author --genre poetry --genre drama")
+      == "0 titles from 1 probe\nread every title, as no index fits this order; see add-index\n"
+    expect output_of("db put new") == ""
+    expect output_of("db search --vary author --max-minutes 5 --json")
+      == `{"titles":[`
+        + new_title
+        + `],"allocations":[`
+        + `{"field":"author","value":"Gil","places":1,"ran_out":true,"branches":[]}],`
+        + `"probes":3,"entries_read":1,"nodes_read":1,"index":null}`
+        + "\n"
+  })
+}
+
+test "a title can't send control characters to the terminal" with scenarios {
+  with_catalog(() => {
+    expect output_of("db put", new_title.replace("Gil", `G\u001bl`)) == ""
+    printed = output_of("db search --genre poetry")
+    expect printed.count("G\u{FFFD}l") == 2 and not printed.contains("\u{1B}")
+  })
+}
+
 // Commands that print all that the writers below can change.
-const state_readers: List<Text> = ["db get m01", "db info", "db verify"]
+const state_readers: List<Text> = ["db get m01", "db info", "db verify", "db search"]
 
 // A compaction that fails is left for the next change, so the same titles may be in either file.
 const node_files: List<Text> = ["db/nodes.0", "db/nodes.1"]
@@ -130,5 +217,6 @@ test "two writers at once act as if one ran after the other" (first: Writer, sec
 }
 
 test "a reader sees the catalog from before a change or after it" (writer: Writer) with scenarios {
-  with_catalog(() => check_concurrent("db get m01", writer.arguments, reads: state_readers))
+  reader = each("db get m01", "db search")
+  with_catalog(() => check_concurrent(reader, writer.arguments, reads: state_readers))
 }

@@ -1,4 +1,5 @@
 // The executor, which answers a Selection's probes from an index.
+import json { Json }
 import ./catalog
 import ./index { Index }
 import ./nodes { Entry, NodeFile, Span }
@@ -25,6 +26,8 @@ pub data Outcome {
   nodes_read: Int,
   index: List<Field>?,  // It's none if no index fitted, so that every title had to be read.
 }
+
+pub Outcome is Json { writes_null = true }
 
 pub fn run(edit db: Store, query: Query) -> Outcome {
   reads_before = db.file.reads
