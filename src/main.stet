@@ -33,7 +33,7 @@ Arguments is cli.Cli { folder as "FOLDER", command as "COMMAND" }
 data Search {
   count: Size = 20,           // how many titles to return
   vary: Order = usual_order,  // the order of variety
-  genre: List<Text>,          // only this genre; repeat a filter to allow several values
+  genre: List<Text>,          // only this genre
   author: List<Text>,         // only this author
   series: List<Text>,         // only this series
   narrator: List<Text>,       // only this narrator
