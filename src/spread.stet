@@ -3,6 +3,7 @@
 // A Selection reads nothing itself. It asks for one probe at a time, and its caller answers from an
 // index. Each branch first gives one place to every child that it can discover, and then lets its
 // children take turns. A child that runs out leaves the queue, so its turns go to its siblings.
+part proofs/spread
 
 pub type Name = List<u8>
 
@@ -12,7 +13,7 @@ pub type Address = List<Name>
 // Asks for the first match below the branch `within`, jumping past its children up to `after`.
 pub data Probe { within: List<Name>, after: Name? }
 
-pub fn Probe.covers(self, address: [Name]) -> Bool {
+pub fn Probe.covers(self, address: Address) -> Bool {
   level = @within.size
   level < address.size
     and (every i in 0..level { address[i] == @within[i] })
@@ -29,13 +30,27 @@ pub type Branch {
   has_all_children: Bool = false,
   waiting: Deque<Size> = Deque(),  // The children that may have more matches, in order of turn.
 }
+  claim if @height == 0 { @places == 1 and @has_all_children }
+  claim if @height > 0 { @places == @children.sum(child => child.places) }
+  claim every child in @children {
+    child.level == @level + 1 and child.height == @height - 1 and child.places >= 1
+  }
+  claim every j in 0..@children.size {
+    every i in 0..j { @children[i].name < @children[j].name }
+  }
+
+  // No child gets a second place while there may be another to discover.
+  claim @has_all_children or every child in @children { child.places == 1 }
+  claim is_fair_queue(@waiting.items(), @children)
 
 // Whether the probes so far have shown that it has no unused match.
 pub fn Branch.is_exhausted(self) -> Bool { @has_all_children and @waiting.is_empty() }
 
 // Returns a newly discovered branch, whose one place goes to the match that revealed it.
-fn Branch.discovered(first_match: [Name], level: Size) -> Branch {
+fn Branch.discovered(first_match: Address, level: Size) -> Branch {
   require 1 <= level <= first_match.size
+  claim result.name == first_match[level - 1] and result.level == level
+  claim result.has_only(first_match)
 
   name = first_match[level - 1]
   height = first_match.size - level
@@ -44,18 +59,27 @@ fn Branch.discovered(first_match: [Name], level: Size) -> Branch {
   }
 
   var branch = Branch { name, level, height }
-  branch.adopt(Branch.discovered(first_match, level + 1))
+  branch.adopt(first_match)
   branch
 }
 
-fn Branch.adopt(edit self, take child: Branch) {
+fn Branch.adopt(edit self, address: Address) {
+  proved require not @has_all_children and @is_asking_for(address)
+  claim has_recorded(old self, self, address)
+
+  child = Branch.discovered(address, @level + 1)
   if not child.is_exhausted() { @waiting.push_back(@children.size) }
   @children.push(child)
   @places += 1
 }
 
 fn Branch.next_probe(self, take within: List<Name>) -> Probe {
-  require not @is_exhausted()
+  proved require not @is_exhausted() and within.size == @level
+  claim every address: Address {
+    if @fits(address) {
+      result.covers(address) == (agree(address, old within, 0, @level) and @is_asking_for(address))
+    }
+  }
 
   if not @has_all_children { return Probe { within, after: @children.last()?.name } }
 
@@ -65,12 +89,13 @@ fn Branch.next_probe(self, take within: List<Name>) -> Probe {
 }
 
 fn Branch.record(edit self, answer: Address?) {
-  require not @is_exhausted()
+  proved require @can_record(answer)
+  claim has_recorded(old self, self, answer)
 
   if @has_all_children {
     @record_turn(answer)
   } else if answer is some(address) {
-    @adopt(Branch.discovered(address, @level + 1))
+    @adopt(address)
   } else {
     @has_all_children = true
   }
@@ -78,6 +103,9 @@ fn Branch.record(edit self, answer: Address?) {
 
 // A child keeps its turn until it has either taken a place or run out.
 fn Branch.record_turn(edit self, answer: Address?) {
+  proved require @has_all_children and @can_record(answer)
+  claim has_recorded(old self, self, answer)
+
   turn = @waiting[0]
   @children[turn].record(answer)
   if answer is not none {
@@ -94,10 +122,35 @@ pub type Selection {
   pub readonly root: Branch,
   pub readonly chosen: List<Address> = [],  // In the order that they got their places.
   pub readonly probes: Int = 0,
+  history: ProofOnly<List<(Probe, Address?)>> = proof_only([]),
 }
+  claim @root.level == 0 and @root.height >= 1
+  claim @chosen.size == @root.places and @chosen.size <= @wanted
+  claim @probes == @chosen.size + @root.empty_probes()
+  claim every address in @chosen {
+    @root.fits(address) and any step in @history { step.1 == address }
+  }
+
+  // The tree counts the chosen matches.
+  claim every address: Address {
+    every level in 0..=address.size {
+      if @root.fits(address) {
+        @root.places_at(address, level) == places(@chosen, address, level)
+      }
+    }
+  }
+
+  // It gives up on an address only if the answer to some probe ruled that address out.
+  claim every address: Address {
+    if @root.has_passed(address) {
+      any step in @history { rules_out(step.0, step.1, address) }
+    }
+  }
 
 // `levels` counts the levels of variety, so each address has one more name than that.
 pub fn Selection.new(levels: Size, wanted: Size) -> Selection {
+  claim result.wanted == wanted and result.root.height == levels + 1 and result.history.is_empty()
+
   Selection { wanted, root: Branch { name: [], level: 0, height: levels + 1 } }
 }
 
@@ -112,11 +165,100 @@ pub fn Selection.next_probe(self) -> Probe {
 // Takes the answer to `next_probe`: the first match that it covers, or none if it covers none.
 pub fn Selection.record(edit self, take answer: Address?) {
   require not @is_finished()
-  require if answer is some(address) {
-    address.size == @root.height and @next_probe().covers(address)
+  claim @wanted == old @wanted and @root.height == old @root.height and @probes == old @probes + 1
+  claim if (old self).next_probe() returns asked {
+    @history == old @history + [(asked, old answer)]
   }
 
+  probe = @next_probe()
+  if answer is some(address) and not (address.size == @root.height and probe.covers(address)) {
+    panic("a probe's answer has to be an address that it covers")
+  }
+
+  @history = proof_only(@history + [(probe, answer)])
   @root.record(answer)
   @probes += 1
   if answer is some(address) { @chosen.push(address) }
+}
+
+// Whether two addresses have the same names from level `start` up to `end`.
+spec fn agree(a: Address, b: Address, start: Int, end: Int) -> Bool {
+  0 <= start and end <= a.size and end <= b.size and every i in start..end { a[i] == b[i] }
+}
+
+// Whether `a` sorts before `b`, going by their names from this level on.
+spec fn comes_before(a: Address, b: Address, level: Int) -> Bool {
+  decreases a.size - level
+
+  if not (0 <= level < min(a.size, b.size)) { return false }
+  a[level] < b[level] or (a[level] == b[level] and comes_before(a, b, level + 1))
+}
+
+// An answer says that the probe covers no earlier match, or if it's none, no match at all.
+spec fn rules_out(probe: Probe, answer: Address?, address: Address) -> Bool {
+  probe.covers(address)
+    and if answer is some(first) { comes_before(address, first, 0) } else { true }
+}
+
+// What the rules below assume of the index: each answer was a match, and ruled out no match.
+pub spec fn Selection.was_answered_from(self, matches: [Address]) -> Bool {
+  (every address in matches { address.size == @root.height }) and every step in @history {
+    (if step.1 is some(answer) { matches.has(answer) })
+      and every address in matches { not rules_out(step.0, step.1, address) }
+  }
+}
+
+// The places of the branch that the first `level` names of `address` lead to.
+pub spec fn places(chosen: [Address], address: Address, level: Int) -> Int {
+  chosen.count(other => agree(other, address, 0, level))
+}
+
+// No branch gets two more places than a sibling that still has an unused match.
+pub proof fn is_even(
+  selection: Selection,
+  matches: [Address],
+  unused: Address,
+  other: Address,
+  level: Int,
+) {
+  require selection.was_answered_from(matches)
+  require matches.has(unused) and not selection.chosen.has(unused)
+  require other.size == unused.size and 0 <= level < unused.size and agree(unused, other, 0, level)
+  claim places(selection.chosen, other, level + 1) < places(selection.chosen, unused, level + 1) + 2
+
+  counts_itself(selection, unused)
+  prove not selection.root.has_passed(unused)
+  branch_is_even(selection.root, unused, other, level)
+}
+
+// It chooses only matches, and none twice.
+pub proof fn has_distinct_matches(selection: Selection, matches: [Address], address: Address) {
+  require selection.was_answered_from(matches) and selection.chosen.has(address)
+  claim matches.has(address) and selection.chosen.count(other => other == address) == 1
+
+  counts_itself(selection, address)
+  has_one_place_at_most(selection.root, address)
+}
+
+// It ends with as many as were wanted, or else with every match.
+pub proof fn is_full(selection: Selection, matches: [Address]) {
+  require selection.was_answered_from(matches) and selection.is_finished()
+  claim selection.chosen.size <= selection.wanted
+  claim selection.chosen.size == selection.wanted
+    or every address in matches { selection.chosen.has(address) }
+
+  if selection.root.is_exhausted() {
+    prove every address in matches { selection.chosen.has(address) } by {
+      counts_itself(selection, address)
+      prove not selection.root.has_passed(address)
+      exhausted_has_all(selection.root, address)
+    }
+  }
+}
+
+// However many titles match, each place costs at most one probe, and one more for each level.
+pub proof fn has_few_probes(selection: Selection) {
+  claim selection.probes <= selection.chosen.size * selection.root.height + 1
+
+  empty_probes_are_few(selection.root)
 }

@@ -1,0 +1,192 @@
+// The terms and lemmas behind spread's rules. Each follows one address down the tree.
+part of spread
+
+// The queue has each child that isn't exhausted, once, with those that have fewer places first. No
+// child is two places ahead of one in the queue.
+spec fn is_fair_queue(waiting: [Size], children: [Branch]) -> Bool {
+  (every turn in waiting { turn < children.size and not children[turn].is_exhausted() })
+    and (every at, child in children {
+      child.is_exhausted() or any turn in waiting { turn == at }
+    })
+    and (every j in 0..waiting.size {
+      every i in 0..j {
+        waiting[i] != waiting[j] and children[waiting[i]].places <= children[waiting[j]].places
+      }
+    })
+    and (every turn in waiting {
+      every child in children { child.places <= children[turn].places + 1 }
+    })
+}
+
+spec fn Branch.fits(self, address: Address) -> Bool { address.size == @level + @height }
+
+spec fn position_of(children: [Branch], name: Name) -> Int? {
+  opaque
+
+  claim if result is some(at) { 0 <= at < children.size and children[at].name == name }
+  claim if result is none {
+    every child in children { child.name != name }
+  }
+
+  children.find_where(child => child.name == name)
+}
+
+// The places of the branch at this level on the way to `address`.
+spec fn Branch.places_at(self, address: Address, level: Int) -> Int {
+  if level <= @level or @level >= address.size { return @places }
+
+  at = position_of(@children, address[@level]) else return 0
+  @children[at].places_at(address, level)
+}
+
+// Whether the address wasn't chosen, and no later probe will cover it.
+spec fn Branch.has_passed(self, address: Address) -> Bool {
+  if @height == 0 or not @fits(address) { return false }
+  if position_of(@children, address[@level]) is some(at) {
+    return @children[at].has_passed(address)
+  }
+
+  @has_all_children or not @is_beyond_children(address[@level])
+}
+
+spec fn Branch.is_beyond_children(self, name: Name) -> Bool {
+  @children.is_empty() or @children[@children.size - 1].name < name
+}
+
+// Whether its next probe covers the address.
+spec fn Branch.is_asking_for(self, address: Address) -> Bool {
+  if @height == 0 or not @fits(address) or @is_exhausted() { return false }
+  if not @has_all_children { return @is_beyond_children(address[@level]) }
+
+  child = @children[@waiting.items()[0]]
+  child.name == address[@level] and child.is_asking_for(address)
+}
+
+spec fn Branch.can_record(self, answer: Address?) -> Bool {
+  not @is_exhausted() and if answer is some(address) { @is_asking_for(address) }
+}
+
+// A probe that finds nothing shows that one branch has all its children.
+spec fn Branch.empty_probes(self) -> Int {
+  Int(@height > 0 and @has_all_children) + @children.sum(child => child.empty_probes())
+}
+
+// Describes a branch that has just been discovered through `first`.
+spec fn Branch.has_only(self, first: Address) -> Bool {
+  @fits(first)
+    and @places == 1
+    and @empty_probes() == 0
+    and (every address: Address {
+      every level in @level..=address.size {
+        if @fits(address) {
+          @places_at(address, level) == Int(agree(first, address, @level, level))
+        }
+      }
+    })
+    and (every address: Address {
+      if @has_passed(address) { comes_before(address, first, @level) }
+    })
+}
+
+spec fn counts_answer(
+  before: Branch,
+  after: Branch,
+  answer: Address?,
+  address: Address,
+  level: Int,
+) -> Bool {
+  gain = Int(answer is some(found) and agree(found, address, before.level, level))
+  after.places_at(address, level) == before.places_at(address, level) + gain
+}
+
+spec fn passes_with_cause(
+  before: Branch,
+  after: Branch,
+  answer: Address?,
+  address: Address,
+) -> Bool {
+  if after.has_passed(address) and not before.has_passed(address) {
+    before.is_asking_for(address)
+      and if answer is some(found) { comes_before(address, found, before.level) }
+  }
+}
+
+// Describes how the answer to a probe changes a branch.
+spec fn has_recorded(before: Branch, after: Branch, answer: Address?) -> Bool {
+  after.name == before.name
+    and after.level == before.level
+    and after.height == before.height
+    and after.places == before.places + Int(answer is not none)
+    and after.empty_probes() == before.empty_probes() + Int(answer is none)
+    and (answer is none or not after.is_exhausted())
+    and (every address: Address {
+      every level in before.level..=address.size {
+        if before.fits(address) { counts_answer(before, after, answer, address, level) }
+      }
+    })
+    and (every address: Address { passes_with_cause(before, after, answer, address) })
+}
+
+proof fn has_one_place_at_most(branch: Branch, address: Address) {
+  require branch.fits(address)
+  claim branch.places_at(address, address.size) <= 1
+
+  if branch.height > 0 and position_of(branch.children, address[branch.level]) is some(at) {
+    has_one_place_at_most(branch.children[at], address)
+  }
+}
+
+proof fn exhausted_has_all(branch: Branch, address: Address) {
+  require branch.fits(address) and branch.is_exhausted() and not branch.has_passed(address)
+  claim branch.places_at(address, address.size) == 1
+
+  if branch.height > 0 and position_of(branch.children, address[branch.level]) is some(at) {
+    exhausted_has_all(branch.children[at], address)
+  }
+}
+
+proof fn branch_is_even(branch: Branch, unused: Address, other: Address, level: Int) {
+  require branch.fits(unused) and branch.fits(other) and branch.level <= level < unused.size
+  require not branch.has_passed(unused) and branch.places_at(unused, unused.size) == 0
+  require agree(unused, other, branch.level, level)
+  claim branch.places_at(other, level + 1) <= branch.places_at(unused, level + 1) + 1
+
+  if position_of(branch.children, unused[branch.level]) is some(at) {
+    child = branch.children[at]
+    if child.is_exhausted() { exhausted_has_all(child, unused) }
+    if branch.level < level { branch_is_even(child, unused, other, level) }
+  }
+}
+
+proof fn counts_itself(selection: Selection, address: Address) {
+  require selection.root.fits(address)
+  claim selection.root.places_at(address, address.size)
+    == selection.chosen.count(other => other == address)
+
+  count_same(
+    selection.chosen,
+    other => agree(other, address, 0, address.size),
+    other => other == address,
+  )
+}
+
+proof fn empty_probes_are_few(branch: Branch) {
+  require branch.height > 0
+  claim branch.empty_probes() <= branch.places * (branch.height - 1) + 1
+
+  prove every child in branch.children {
+    child.empty_probes() <= child.places * (branch.height - 1)
+  } by {
+    if child.height > 0 { empty_probes_are_few(child) }
+  }
+
+  sum_empty_probes(branch.children, branch.height - 1)
+}
+
+proof fn sum_empty_probes(children: [Branch], per_place: Int) {
+  require every child in children { child.empty_probes() <= child.places * per_place }
+  claim children.sum(child => child.empty_probes())
+    <= children.sum(child => child.places) * per_place
+
+  if children.size > 0 { sum_empty_probes(children[..children.size - 1], per_place) }
+}
