@@ -227,7 +227,7 @@ pub proof fn is_even(
   claim places(selection.chosen, other, level + 1) < places(selection.chosen, unused, level + 1) + 2
 
   counts_itself(selection, unused)
-  prove not selection.root.has_passed(unused)
+  prove not selection.root.has_passed(unused)  // No answer ruled it out, since it matches.
   branch_is_even(selection.root, unused, other, level)
 }
 
@@ -249,8 +249,7 @@ pub proof fn is_full(selection: Selection, matches: [Address]) {
 
   if selection.root.is_exhausted() {
     prove every address in matches { selection.chosen.has(address) } by {
-      counts_itself(selection, address)
-      prove not selection.root.has_passed(address)
+      prove not selection.root.has_passed(address)  // No answer ruled it out, since it matches.
       exhausted_has_all(selection.root, address)
     }
   }
