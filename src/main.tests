@@ -1,6 +1,8 @@
 // These tests run the real main on a simulated machine.
 import json
-import server/scenarios { CommandResult, check_all_or_nothing, check_concurrent, run_command }
+import server/scenarios {
+  CommandResult, check_all_or_nothing, check_concurrent, read_file_bytes, run_command, write_file,
+}
 
 const sample: [u8] = embed "../sample/titles.jsonl"
 
@@ -179,6 +181,38 @@ test "a title can't send control characters to the terminal" with scenarios {
     expect output_of("db put", new_title.replace("Gil", `G\u001bl`)) == ""
     printed = output_of("db search --genre poetry")
     expect printed.count("G\u{FFFD}l") == 2 and not printed.contains("\u{1B}")
+  })
+}
+
+fn flip_bit_of_nodes(at: Int) {
+  var contents = read_file_bytes("db/nodes.0") else panic("the catalog has its first file")
+  position = at.floor_mod(contents.size)
+  contents[position] ^= 1
+  write_file("db/nodes.0", contents)
+}
+
+test "damage is reported, and never changes an answer" (at: u16) with scenarios {
+  readers = ["db search", "db search --vary narrator", "db get m01"]
+  with_catalog(() => {
+    answers = readers.map(reader => output_of(reader))
+    flip_bit_of_nodes(at)
+    complaint = run_command("db verify")
+    expect complaint.exit_code == 1 and complaint.stderr.contains("is damaged")
+    for number, reader in readers {
+      outcome = run_command(reader)
+      expect outcome == complaint or outcome == CommandResult { stdout: answers[number] }
+    }
+  })
+}
+
+test "adding a damaged index again repairs it" with scenarios {
+  with_catalog(() => {
+    answer = output_of("db search")
+    flip_bit_of_nodes(-1)  // The index is written last.
+    expect run_command("db search").exit_code == 1
+    expect output_of("db add-index genre,author,series") == ""
+    expect output_of("db search") == answer
+    expect output_of("db verify") == "the catalog is sound\n"
   })
 }
 
