@@ -66,9 +66,8 @@ fn run(folder: Path, command: Command) {
     :search(options) => {
       var db = store.open_to_read(folder)
       outcome = search.run(edit db, options.query())
-      io.write_stdout(
-        if options.json { json.encode_deep(outcome) + "\n" } else { report.text(outcome) }
-      )
+      output = if options.json { json.encode_deep(outcome) + "\n" } else { report.text(outcome) }
+      io.with_stdout(add => add(output))
     }
     :put(file) => {
       batch = titles.read_lines(io.reader_or_stdin(file?.path()))

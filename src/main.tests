@@ -184,6 +184,14 @@ test "a title can't send control characters to the terminal" with scenarios {
   })
 }
 
+test "a search ends quietly if its reader goes away" with scenarios {
+  with_catalog(() => {
+    process = scenarios.start_command("db search")
+    process.close_output()
+    expect process.wait_for_exit(1m) == 141
+  })
+}
+
 fn flip_bit_of_nodes(at: Int) {
   var contents = read_file_bytes("db/nodes.0") else panic("the catalog has its first file")
   position = at.floor_mod(contents.size)
