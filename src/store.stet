@@ -77,6 +77,8 @@ pub fn change<E>(folder: Path, work: fn(edit Store) fails E) {
 }
 
 pub fn Store.change_tree(edit self, name: Str, take changes: List<Change>) {
+  require @trees.has(name)
+
   @trees[name] = @trees[name].changed(edit @file, changes)
 }
 
