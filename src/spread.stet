@@ -3,6 +3,8 @@
 // A Selection reads nothing itself. It asks for one probe at a time, and its caller answers from an
 // index. Each branch first gives one place to every child that it can discover, and then lets its
 // children take turns. A child that runs out leaves the queue, so its turns go to its siblings.
+//
+// The rules that a Selection keeps are the four `pub proof fn`s at the end of this file.
 part proofs/spread
 
 pub type Name = List<u8>
@@ -249,6 +251,7 @@ pub proof fn is_full(selection: Selection, matches: [Address]) {
 
   if selection.root.is_exhausted() {
     prove every address in matches { selection.chosen.has(address) } by {
+      counts_itself(selection, address)             // So it's enough to find its place in the tree.
       prove not selection.root.has_passed(address)  // No answer ruled it out, since it matches.
       exhausted_has_all(selection.root, address)
     }
