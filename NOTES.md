@@ -19,3 +19,25 @@
 5. A change is saved whole or not at all, and once it's reported as saved, neither a crash nor
    another command running at the same time loses it.
 6. A damaged file is reported, and never gives me a wrong answer.
+
+## Other rules
+
+- Titles are listed in the order that they got their places, so any start of the list is even too.
+- Within the lowest branch, titles are taken in the order of the index's remaining fields and then
+  their ids. So adding an index may change which are chosen, but not any branch's places.
+- Values are compared and sorted by their exact bytes, so "Mystery" and "mystery" are two genres.
+- A field that a title leaves out is empty. It shows as "(none)", and `--series ''` matches it.
+- The tree of allocations has only the branches that got a place. One is marked as having run out
+  only if the search found that out, by offering it another place.
+- A search that matches nothing succeeds, even if its least length is above its greatest.
+- Hidden and withdrawn titles are treated alike, and either can be made available again.
+- `put` replaces a title whole, including its status. If a batch repeats an id, the last line wins.
+- One bad line or unknown field refuses a whole `put`, and one unknown id a whole `mark` or
+  `remove`.
+- An index has all five fields. Those that aren't named follow in the order genre, author, series,
+  narrator, language, so `genre` and `genre,author` name the same index.
+- Adding an index that's already there rebuilds it from the titles, which repairs a damaged one.
+- Writers wait for each other. A reader never waits, and sees the catalog as it was at one moment.
+- A change that fails with a disk error may still have been saved, whole.
+- A change compacts the file once over half of it is unused. If that fails, the change still
+  succeeds, with a warning, and the next one tries again.
