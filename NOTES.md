@@ -38,6 +38,8 @@
   narrator, language, so `genre` and `genre,author` name the same index.
 - Adding an index that's already there rebuilds it from the titles, which repairs a damaged one.
 - Writers wait for each other. A reader never waits, and sees the catalog as it was at one moment.
+- If the manifest is lost and the nodes remain, every command reports damage and changes nothing,
+  even `create`. A catalog that never held a title leaves no such trace, and can be created again.
 - A change that fails with a disk error may still have been saved, whole.
 - A change compacts the file once over half of it is unused. If that fails, the change still
   succeeds, with a warning, and the next one tries again.

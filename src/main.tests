@@ -1,5 +1,6 @@
 // These tests run the real main on a simulated machine.
 import json
+import sim
 import server/scenarios {
   CommandResult, check_all_or_nothing, check_concurrent, read_file_bytes, run_command, write_file,
 }
@@ -222,6 +223,48 @@ test "adding a damaged index again repairs it" with scenarios {
     expect output_of("db search") == answer
     expect output_of("db verify") == "the catalog is sound\n"
   })
+}
+
+const catalog_commands: List<Text> = [
+  "search", "put new", "get m01", "mark hidden m01", "remove m01", "add-index author",
+  "drop-index genre", "info", "verify",
+]
+
+test "every command reports a lost manifest as damage, and leaves the nodes alone" with scenarios {
+  with_catalog(() => {
+    answer = output_of("db search")
+    manifest = read_file_bytes("db/manifest") else panic("the catalog has a manifest")
+    scenarios.remove_file("db/manifest")
+    for command in catalog_commands + ["create"] {
+      expect run_command("db {command}")
+        == refusal("the catalog is damaged: its nodes remain, but its manifest is missing")
+    }
+
+    write_file("db/manifest", manifest)
+    expect output_of("db search") == answer
+    expect output_of("db verify") == "the catalog is sound\n"
+  })
+}
+
+test "every command reports a lost file of nodes" with scenarios {
+  with_catalog(() => {
+    scenarios.remove_file("db/nodes.0")
+    for command in catalog_commands {
+      expect run_command("db {command}") == refusal(`"db/nodes.0": no such file or folder`)
+    }
+
+    expect run_command("db create") == refusal("there's already a catalog in that folder")
+  })
+}
+
+test "a reader doesn't take a catalog that's being made for a damaged one" with scenarios {
+  with_catalog(() => simulate(only: [:slow], () => {
+    sim.set_max_delay(4s)
+    reader = scenarios.start_command("other get n1")
+    expect output_of("other create") == "" and output_of("other put new") == ""
+    _ = reader.wait_for_exit(1m)
+    expect not reader.stderr().contains("damaged")
+  }))
 }
 
 // Commands that print all that the writers below can change.

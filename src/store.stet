@@ -18,6 +18,7 @@ Manifest is Bytes { is_saved = true }
 pub table FolderError | message: LogLine {
   no_catalog          | "there's no catalog in that folder; make one with `create`"
   already_a_catalog   | "there's already a catalog in that folder"
+  lost_manifest       | "the catalog is damaged: its nodes remain, but its manifest is missing"
 }
 
 pub FolderError is Shown {
@@ -30,17 +31,10 @@ pub type Store { pub file: NodeFile, pub trees: Map<Text, Tree>, generation: Siz
 pub fn create(folder: Path, take trees: Map<Text, Tree>) {
   io.make_folders(folder)
   _lock = io.lock("{folder}/")
-  if holds_store(folder) { fail FolderError.already_a_catalog }
+  if manifest_bytes(folder) is not none { fail FolderError.already_a_catalog }
 
   var store = Store { file: new_node_file(folder, 0), trees, generation: 0 }
   store.commit(folder)
-}
-
-// Nodes count even if their manifest has been lost, since they may be all that's left of the data.
-fn holds_store(folder: Path) -> Bool {
-  io.list(folder).any(entry => {
-    entry.name == "manifest" or (generation_of(entry.name) is not none and entry.stat.size > 0)
-  })
 }
 
 pub fn open_to_read(folder: Path) -> Store {
@@ -101,15 +95,31 @@ fn Store.commit(edit self, folder: Path) {
 }
 
 fn read_manifest(folder: Path) -> Manifest {
-  contents = io.read("{folder}/manifest") catch io.Error { reason: :missing, .. } {
-    fail FolderError.no_catalog
-  }
-
+  contents = manifest_bytes(folder) else fail FolderError.no_catalog
   damaged = Damaged { file: "{folder}/manifest", offset: 0 }
   checksum = contents.be32(0) else fail damaged
   if crc.crc32c(0, contents[4..]) != checksum { fail damaged }
 
   bytes.try_decode<Manifest>(contents[4..]) else fail damaged
+}
+
+// Returns none if the folder has no store, and fails if it has one that has lost its manifest.
+fn manifest_bytes(folder: Path) -> List<u8>? {
+  path: Path = "{folder}/manifest"
+  io.read(path) catch io.Error { reason: :missing, .. } {
+    if not has_used_nodes(folder) { return none }
+
+    // A reader has no lock, so the store may have been made and filled since it first looked.
+    io.read(path) catch io.Error { reason: :missing, .. } { fail FolderError.lost_manifest }
+  }
+}
+
+// An interrupted `create` leaves only an empty first file, so any other shows there was a manifest.
+fn has_used_nodes(folder: Path) -> Bool {
+  entries = io.list(folder) catch io.Error { reason: :missing, .. } { return false }
+  entries.any(entry => {
+    generation_of(entry.name) is some(generation) and (generation > 0 or entry.stat.size > 0)
+  })
 }
 
 // Moves to a new file once over half of this one is replaced nodes. A reader that has the old file

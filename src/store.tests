@@ -30,7 +30,25 @@ test "create leaves alone the nodes of a store that has lost its manifest" {
   create_store()
   save_value(1)
   io.remove("db/manifest")
-  expect create_store() fails FolderError.already_a_catalog
+  nodes = io.read("db/nodes.0")
+  expect create_store() fails FolderError.lost_manifest
+  expect io.list_names("db") == ["nodes.0"] and io.read("db/nodes.0") == nodes
+}
+
+test "a lost manifest is noticed even if every tree was empty" {
+  create_store()
+  save_value(1)
+  change("db", (edit store) => store.change_tree("main", [:remove([1])]))
+  io.remove("db/manifest")
+  expect io.read("db/nodes.1").is_empty()
+  expect saved_value() fails FolderError.lost_manifest
+}
+
+test "what an interrupted create leaves isn't damage" {
+  io.make_folders("db")
+  io.save("db/nodes.0", [])
+  expect saved_value() fails FolderError.no_catalog
+  expect create_store() succeeds
 }
 
 data Refused {}
