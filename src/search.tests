@@ -16,6 +16,10 @@ fn value_in(title: Title, field: Field) -> Text {
   [title.genre, title.author, title.series, title.narrator, title.language][Int(field)]
 }
 
+fn values_in(title: Title, fields: [Field]) -> List<Text> {
+  fields.map(field => value_in(title, field))
+}
+
 fn is_match(title: Title, filter: Filter) -> Bool {
   title.status is :available
     and filter.minutes.low <= title.minutes <= filter.minutes.high
@@ -29,6 +33,11 @@ fn expect_rules(outcome: Outcome, query: Query, model: [Title]) {
   expect outcome.titles.all(title => matches.has(title))
   expect outcome.probes <= outcome.titles.size * (query.variety.fields.size + 1) + 1
   expect_even(outcome.allocations, query.variety.fields, outcome.titles, matches)
+  expect_every_start_even(outcome.titles, query.variety.fields, matches)
+
+  columns = outcome.index else Index.starting_with(query.variety).columns
+  in_order = matches.sorted_by(title => (values_in(title, columns), title.id[..]))
+  expect outcome.titles == in_turns(in_order, query.variety.fields).first_items(query.count)
 }
 
 fn expect_even(allocations: [Allocation], fields: [Field], chosen: [Title], matches: [Title]) {
@@ -51,6 +60,40 @@ fn expect_even(allocations: [Allocation], fields: [Field], chosen: [Title], matc
     expect not (branch.ran_out and has_unused)
     expect_even(branch.branches, fields[1..], chosen_here, matches_here)
   }
+}
+
+// As each title is listed, no sibling of its branch that has an unused match is left two behind.
+fn expect_every_start_even(chosen: [Title], fields: [Field], matches: [Title]) {
+  for depth in 1..=fields.size {
+    branches = matches.group_by(title => values_in(title, fields[..depth]))
+    var places = Map<List<Text>, Int>()
+    for title in chosen {
+      path = values_in(title, fields[..depth])
+      places.increment(path)
+      for sibling, matches_there in branches {
+        places_there = places.get(sibling) else 0
+        if sibling[..depth - 1] == path[..depth - 1] and places_there < matches_there.size {
+          expect places[path] < places_there + 2
+        }
+      }
+    }
+  }
+}
+
+// The order that NOTES.md promises: branches take turns by name, and the lowest keep their order.
+fn in_turns(matches: [Title], fields: [Field]) -> List<Title> {
+  field = fields.first() else return matches
+  branches = matches.group_by(title => value_in(title, field))
+  queues = branches.keys().sorted().map(value => in_turns(branches[value], fields[1..]))
+
+  var listed = List<Title>()
+  for turn in 0..matches.size {
+    for queue in queues {
+      if turn < queue.size { listed.push(queue[turn]) }
+    }
+  }
+
+  listed
 }
 
 // There are few values, so that titles share branches, and each is a prefix of the next.
@@ -115,6 +158,44 @@ test "searches keep the rules, whatever has been done to the catalog" (seed: u16
       expect_rules(search(query), query, model.values())
     }
   }
+}
+
+// Returns an index that fits the query, with the other fields in any order and pinned ones
+// anywhere.
+fn random_fitting_index(query: Query, edit rng: Rng) -> Index {
+  pinned = Field.all.filter(field => {
+    Set.of(query.filter.values.filter(pair => pair.0 == field)).size == 1
+  })
+
+  var fields = query.variety.fields.filter(field => not pinned.has(field))
+  for field in rng.sample(Field.all, 5) {
+    if not (fields.has(field) or pinned.has(field)) { fields.push(field) }
+  }
+
+  for field in pinned { fields.insert(rng.below(fields.size + 1), field) }
+  Index.starting_with(Order { fields })
+}
+
+test "each branch gets the same places from any index, or from none" (seed: u16) {
+  var rng = random.new(seed)
+  batch = List.filled_by(80, n => Title { ..random_title(edit rng), id: "t{n}" })
+  catalog.create("db")
+  store.change("db", (edit db) => {
+    catalog.drop_index(edit db, Index.starting_with(usual_order))
+    catalog.put(edit db, batch)
+    for _ in 0..4 {
+      query = random_query(edit rng)
+      unindexed = run(edit db, query)
+      layout = random_fitting_index(query, edit rng)
+      catalog.add_index(edit db, layout)
+      indexed = run(edit db, query)
+      catalog.drop_index(edit db, layout)
+
+      expect unindexed.index is none and indexed.index == layout.columns
+      expect indexed.allocations == unindexed.allocations and indexed.probes == unindexed.probes
+      expect_rules(indexed, query, batch)
+    }
+  })
 }
 
 // One author has 3,000 short mysteries, the next 3,000 long ones, and the last three a short one.
