@@ -38,6 +38,25 @@ fn expect_rules(outcome: Outcome, query: Query, model: [Title]) {
   columns = outcome.index else Index.starting_with(query.variety).columns
   in_order = matches.sorted_by(title => (values_in(title, columns), title.id[..]))
   expect outcome.titles == in_turns(in_order, query.variety.fields).first_items(query.count)
+  expect outcome.entries_read <= outcome.titles.size + refused_runs(query.filter, columns, model)
+}
+
+// Counts the runs of an index that the filter refuses, each of which should take just one jump. A
+// run's titles agree up to their first refused field, and there lie between the same two choices.
+fn refused_runs(filter: Filter, columns: [Field], model: [Title]) -> Int {
+  var runs = Set<(List<Text>, Int)>()
+  for title in model.filter(title => is_match(title, Filter { minutes: filter.minutes })) {
+    for at, field in columns {
+      choices = filter.values.filter(pair => pair.0 == field).map(pair => pair.1)
+      value = value_in(title, field)
+      if not choices.is_empty() and not choices.has(value) {
+        runs.add((values_in(title, columns[..at]), choices.count(choice => choice < value)))
+        break
+      }
+    }
+  }
+
+  runs.size
 }
 
 fn expect_even(allocations: [Allocation], fields: [Field], chosen: [Title], matches: [Title]) {
@@ -196,6 +215,38 @@ test "each branch gets the same places from any index, or from none" (seed: u16)
       expect_rules(indexed, query, batch)
     }
   })
+}
+
+test "a short search reads little of a large index" (seed: u16) {
+  var rng = random.new(seed)
+  layout = Index.starting_with(random_order(edit rng))
+  batch = List.filled_by(1500, n => Title { ..random_title(edit rng), id: "t{n}" })
+  catalog.create("db")
+  store.change("db", (edit db) => {
+    catalog.drop_index(edit db, Index.starting_with(usual_order))
+    catalog.add_index(edit db, layout)
+    catalog.put(edit db, batch)
+  })
+
+  height = (try catalog.index_tree(store.open_to_read("db"), layout).root).summary.height
+  for _ in 0..10 {
+    // The length has just one limit, since a subtree may have titles on both sides of two.
+    minutes = if rng.chance(0.5) {
+      Span { low: rng.below(12) }
+    } else {
+      Span { high: rng.below(9) }
+    }
+
+    filter = Filter { ..random_query(edit rng).filter, minutes }
+    variety = Order { fields: layout.columns[..1 + rng.below(5)] }
+    query = Query { filter, count: rng.below(6), variety }
+    outcome = search(query)
+    expect_rules(outcome, query, batch)
+
+    // A seek either lands on an entry or ends a probe that finds nothing.
+    seeks = outcome.entries_read + outcome.probes - outcome.titles.size
+    expect outcome.index == layout.columns and outcome.nodes_read <= seeks * (2 * height + 1)
+  }
 }
 
 // One author has 3,000 short mysteries, the next 3,000 long ones, and the last three a short one.

@@ -73,6 +73,21 @@ test "a seek reads one node at each height, even when its measure rules out most
   expect file.reads == (try tree.root).summary.height + 1
 }
 
+test "a seek with one limit on its measure reads at most two nodes at each height" (seed: u16) {
+  var rng = random.new(seed), file = new_file()
+  puts = List.filled_by(200, n => Change.put(entry_of(n, rng.below(100))))
+  tree = Tree {}.changed(edit file, puts, tiny_nodes)
+  file.sync()
+  for _ in 0..20 {
+    keys = KeyRange { start: key_of(rng.below(200)), end: key_of(rng.below(300)) }
+    limit = rng.below(10)
+    measures = [Span {}, Span { high: limit }, Span { low: 100 - limit }][rng.below(3)]
+    var uncached = NodeFile.new(io.open("nodes"), file.size())
+    _ = tree.seek(edit uncached, keys, measures)
+    expect uncached.reads <= 2 * (try tree.root).summary.height + 1
+  }
+}
+
 test "a small change writes a small part of the tree" {
   var file = new_file()
   tree = large_tree(edit file)
