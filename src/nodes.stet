@@ -1,5 +1,7 @@
 // The file that holds the nodes of every tree. Nodes are only ever added at its end, so a link
 // keeps its meaning for as long as the file exists.
+part proofs/nodes
+
 import bytes { Bytes }
 import crc
 import io
@@ -82,7 +84,15 @@ pub type NodeFile {
   buffer: List<u8> = [],  // What follows the first `written` bytes.
   cache: Lru<Int, Frozen<Node>> = Lru.new(max_entries: cache_bytes, max_weight: cache_bytes),
   pub readonly reads: Int = 0,  // How many nodes have come from the file, and not from the cache.
+  history: ProofOnly<List<(Size, Node)>> = proof_only([]),  // Each node that was read or added.
 }
+  // The cache has only nodes that came from the file, each under its own offset.
+  claim lru.is_well_formed(@cache)
+  claim every offset: Int {
+    if lru.value_of(@cache, offset) is some(node) {
+      any step in @history { step.0 == offset and step.1 == node.value }
+    }
+  }
 
 // Only the file's first `size` bytes hold nodes. Any more were left by an unfinished change.
 pub fn NodeFile.new(take file: io.File, size: Size) -> NodeFile {
@@ -99,6 +109,11 @@ pub fn NodeFile.discard_unfinished(self) { @file.resize(@written) }
 pub fn NodeFile.size(self) -> Size { @written + @buffer.size }
 
 pub fn NodeFile.load(edit self, link: Link) -> Frozen<Node> {
+  claim @follows(old self)
+  claim every contents: Contents {
+    if succeeds and @holds(contents) { contents.get(link.offset) == result.value }
+  }
+
   if @cache.get(link.offset) is some(node) { return node }
   if link.offset >= @written { @flush() }
 
@@ -108,6 +123,7 @@ pub fn NodeFile.load(edit self, link: Link) -> Frozen<Node> {
 
   node = Frozen.of(bytes.try_decode<Node>(encoded) else fail damaged)
   @reads += 1
+  @history = proof_only(@history + [(link.offset, node.value)])
   _ = @cache.put(link.offset, node, weight: link.size)
   node
 }
@@ -133,4 +149,84 @@ pub fn NodeFile.sync(edit self) {
 
   @flush()
   @file.sync()
+}
+
+// For proofs, a file is the node at each offset, including those that are yet to be added.
+pub type Contents = SpecMap<Int, Node>
+
+// What the proofs assume of a file: an offset always gives the node that was put there.
+pub spec fn NodeFile.holds(self, contents: Contents) -> Bool {
+  opaque
+
+  every step in @history { contents.get(step.0) == step.1 }
+}
+
+// Whether it's the same file, after more loading and adding.
+pub spec fn NodeFile.follows(self, earlier: NodeFile) -> Bool {
+  every contents: Contents {
+    if @holds(contents) { earlier.holds(contents) }
+  }
+}
+
+// The entries of a subtree, from left to right.
+pub spec fn Link.entries(self, contents: Contents) -> [Entry] {
+  opaque
+
+  decreases (@summary.height + 1, 0)
+
+  node = contents.get(@offset) else return []
+  match node {
+    :leaf(entries) => entries
+    :inner(children) => entries_lower_than(@summary.height, children, contents)
+  }
+}
+
+// The limit on the height only ends the recursion, in a file whose links go round in a circle.
+spec fn entries_lower_than(height: Size, links: [Link], contents: Contents) -> [Entry] {
+  decreases (height, links.size + 1)
+
+  last = links.last() else return []
+  if last.summary.height >= height { return [] }
+  entries_lower_than(height, links[..links.size - 1], contents) + last.entries(contents)
+}
+
+pub spec fn entries_below(links: [Link], contents: Contents) -> [Entry] {
+  links.flat_map(link => link.entries(contents))
+}
+
+// Whether every link in a subtree leads to a node, and sums it up rightly.
+pub spec fn Link.is_sound(self, contents: Contents) -> Bool {
+  opaque
+
+  decreases @summary.height
+
+  node = contents.get(@offset) else return false
+  @summary.describes(node)
+    and if node is :inner(children) {
+      every child in children {
+        child.summary.height == @summary.height - 1 and child.is_sound(contents)
+      }
+    }
+}
+
+spec fn Summary.describes(self, node: Node) -> Bool {
+  match node {
+    :leaf(entries) => entries.size > 0
+      and @first_key == entries[0].key
+      and @height == 0
+      and every entry in entries { @measures.has(entry.measure) }
+    :inner(links) => links.size > 0
+      and @first_key == links[0].summary.first_key
+      and @height == links[0].summary.height + 1
+      and every link in links {
+        @measures.low <= link.summary.measures.low and link.summary.measures.high <= @measures.high
+      }
+  }
+}
+
+// Whether the keys rise, with none repeated.
+pub spec fn is_in_order(entries: [Entry]) -> Bool {
+  every j in 0..entries.size {
+    every i in 0..j { entries[i].key < entries[j].key }
+  }
 }

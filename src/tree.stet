@@ -1,6 +1,8 @@
 // A copy-on-write B+ tree. A change writes new nodes and returns a new Tree, and the old Tree can
 // still be read.
-import ./nodes { Entry, Link, NodeFile, Span }
+part proofs/tree
+
+import ./nodes { Contents, Entry, Link, NodeFile, Span, is_in_order }
 import ./tree_builder { Builder, default_node_bytes }
 
 pub data Tree { root: Link? = none }
@@ -15,19 +17,46 @@ pub data KeyRange { start: List<u8>, end: List<u8> }
 // Returns the first entry in `keys` whose measure is in `measures`. It doesn't read a subtree whose
 // measures are all too low or all too high.
 pub fn Tree.seek(self, edit file: NodeFile, keys: KeyRange, measures: Span = Span {}) -> Entry? {
+  claim file.follows(old file)
+  claim every contents: Contents {
+    if succeeds and file.holds(contents) and @is_sound(contents) {
+      is_first(result, @entries(contents), keys, measures)
+    }
+  }
+
   seek_below(try @root, edit file, keys, measures)
 }
 
 fn seek_below(link: Link, edit file: NodeFile, keys: KeyRange, measures: Span) -> Entry? {
+  claim file.follows(old file)
+  claim every contents: Contents {
+    if succeeds and file.holds(contents) and is_searchable(link, contents) {
+      is_first(result, link.entries(contents), keys, measures)
+    }
+  }
+
+  proof has_measures_in_summary(link)
   if not link.summary.measures.overlaps(measures) { return none }
 
   node = file.load(link)
+  proof opens_in_order(link, node.value)
+  spec loaded = file
   match node {
     :leaf(entries) => return seek_in(entries, keys, measures)
     :inner(children) => {
       // The range may begin inside the last child that starts at or before it.
       started = children.partition_point(child => child.summary.first_key <= keys.start)
-      for child in children[max(started - 1, 0)..] {
+      for at in max(started - 1, 0)..children.size {
+        invariant file.follows(loaded)
+        invariant every contents: Contents {
+          if file.holds(contents) and is_searchable(link, contents) {
+            every i in 0..at {
+              is_first(none, children[i].entries(contents), keys, measures)
+            }
+          }
+        }
+
+        child = children[at]
         if child.summary.first_key >= keys.end { break }
         if seek_below(child, edit file, keys, measures) is some(entry) { return entry }
       }
@@ -39,6 +68,8 @@ fn seek_below(link: Link, edit file: NodeFile, keys: KeyRange, measures: Span) -
 
 // Does the same as `Tree.seek`, in a list that's sorted by key.
 pub fn seek_in(entries: [Entry], keys: KeyRange, measures: Span) -> Entry? {
+  claim if is_in_order(entries) { is_first(result, entries, keys, measures) }
+
   first = entries.partition_point(entry => entry.key < keys.start)
   for entry in entries[first..] {
     if entry.key >= keys.end { break }
@@ -143,4 +174,29 @@ pub fn Tree.copied(self, edit source: NodeFile, edit target: NodeFile) -> Tree {
   var builder = Builder.new(default_node_bytes), scan = @scan()
   while scan.next(edit source) is some(entry) { builder.add_entry(edit target, entry) }
   Tree { root: builder.finish(edit target) }
+}
+
+pub spec fn Tree.entries(self, contents: Contents) -> [Entry] {
+  if @root is some(root) { root.entries(contents) } else { [] }
+}
+
+// Whether its links are right, and its keys in order.
+pub spec fn Tree.is_sound(self, contents: Contents) -> Bool {
+  if @root is some(root) { is_searchable(root, contents) }
+}
+
+spec fn is_searchable(link: Link, contents: Contents) -> Bool {
+  link.is_sound(contents) and is_in_order(link.entries(contents))
+}
+
+pub spec fn is_sought(entry: Entry, keys: KeyRange, measures: Span) -> Bool {
+  keys.start <= entry.key < keys.end and measures.low <= entry.measure <= measures.high
+}
+
+// Whether `found` has the least key of the entries that are sought, or is none if none is.
+pub spec fn is_first(found: Entry?, entries: [Entry], keys: KeyRange, measures: Span) -> Bool {
+  (if found is some(first) { entries.has(first) and is_sought(first, keys, measures) })
+    and every entry in entries {
+      if is_sought(entry, keys, measures) { found is some(first) and first.key <= entry.key }
+    }
 }

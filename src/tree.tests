@@ -15,7 +15,7 @@ fn entry_of(number: Int, measure: Int) -> Entry {
   Entry { key: key_of(number), value: "value {measure}".bytes, measure }
 }
 
-fn Tree.entries(self, edit file: NodeFile) -> List<Entry> {
+fn Tree.scanned(self, edit file: NodeFile) -> List<Entry> {
   var entries = List<Entry>(), scan = @scan()
   while scan.next(edit file) is some(entry) { entries.push(entry) }
   entries
@@ -53,12 +53,12 @@ test "a tree agrees with a sorted list, and so does each of its earlier versions
   }
 
   for (version, entries) in versions {
-    expect version.entries(edit file) == entries and version.entry_count() == entries.size
+    expect version.scanned(edit file) == entries and version.entry_count() == entries.size
   }
 
   var target = new_file("copy")
   copied = tree.copied(edit file, edit target)
-  expect copied.entries(edit target) == model and copied.byte_count() == target.size()
+  expect copied.scanned(edit target) == model and copied.byte_count() == target.size()
 }
 
 fn large_tree(edit file: NodeFile) -> Tree {

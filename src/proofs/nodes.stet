@@ -1,0 +1,112 @@
+// What a sound link says of its subtree.
+part of nodes
+
+// A subtree's entries are those of its node's items.
+pub proof fn opens_to(link: Link, contents: Contents, node: Node) {
+  require link.is_sound(contents) and contents.get(link.offset) == node
+  claim if node is :leaf(entries) { link.entries(contents) == entries }
+  claim if node is :inner(children) {
+    children.size > 0
+      and link.summary.first_key == children[0].summary.first_key
+      and link.entries(contents) == entries_below(children, contents)
+      and every child in children {
+        child.is_sound(contents) and child.summary.height == link.summary.height - 1
+      }
+  }
+
+  if node is :inner(children) { are_all_lower(link.summary.height, children, contents) }
+}
+
+proof fn are_all_lower(height: Size, links: [Link], contents: Contents) {
+  require every link in links { link.summary.height < height }
+  claim entries_lower_than(height, links, contents) == entries_below(links, contents)
+
+  if links.size > 0 { are_all_lower(height, links[..links.size - 1], contents) }
+}
+
+pub proof fn splits_at(links: [Link], contents: Contents, at: Int) {
+  require 0 <= at < links.size
+  claim entries_below(links[..at + 1], contents)
+    == entries_below(links[..at], contents) + links[at].entries(contents)
+  claim entries_below(links, contents)
+    == entries_below(links[..at + 1], contents) + entries_below(links[at + 1..], contents)
+}
+
+pub proof fn has_entries_of_each(links: [Link], contents: Contents) {
+  claim every entry in entries_below(links, contents) {
+    any link in links { link.entries(contents).has(entry) }
+  }
+
+  claim every link in links {
+    every entry in link.entries(contents) { entries_below(links, contents).has(entry) }
+  }
+}
+
+pub proof fn summary_is_right(link: Link, contents: Contents) {
+  require link.is_sound(contents)
+  decreases link.summary.height
+  claim link.entries(contents).size > 0 and link.entries(contents)[0].key == link.summary.first_key
+  claim every entry in link.entries(contents) { link.summary.measures.has(entry.measure) }
+
+  if contents.get(link.offset) is some(node) {
+    opens_to(link, contents, node)
+    if node is :inner(children) {
+      summary_is_right(children[0], contents)
+      splits_at(children, contents, 0)
+      has_entries_of_each(children, contents)
+      prove every child in children {
+        every entry in child.entries(contents) { link.summary.measures.has(entry.measure) }
+      } by {
+        summary_is_right(child, contents)
+      }
+    }
+  }
+}
+
+pub proof fn halves_are_in_order(left: [Entry], right: [Entry]) {
+  require is_in_order(left + right)
+  claim is_in_order(left) and is_in_order(right)
+  claim every a in left {
+    every b in right { a.key < b.key }
+  }
+
+  prove every i in 0..left.size { left[i] == (left + right)[i] }
+  prove every i in 0..right.size { right[i] == (left + right)[left.size + i] }
+}
+
+// Each subtree's keys lie from its own first key up to those of the subtrees after it.
+pub spec fn are_in_order(links: [Link], contents: Contents) -> Bool {
+  (every link in links {
+    link.is_sound(contents) and is_in_order(link.entries(contents))
+  })
+    and (every link in links {
+      every entry in link.entries(contents) { link.summary.first_key <= entry.key }
+    })
+    and every j in 0..links.size {
+      every i in 0..j {
+        links[i].summary.first_key < links[j].summary.first_key
+          and every entry in links[i].entries(contents) { entry.key < links[j].summary.first_key }
+      }
+    }
+}
+
+pub proof fn children_are_in_order(links: [Link], contents: Contents) {
+  require is_in_order(entries_below(links, contents))
+  require every link in links { link.is_sound(contents) }
+  claim are_in_order(links, contents)
+
+  if links.size > 0 {
+    last = links.size - 1
+    splits_at(links, contents, last)
+    halves_are_in_order(entries_below(links[..last], contents), links[last].entries(contents))
+    children_are_in_order(links[..last], contents)
+    summary_is_right(links[last], contents)
+    has_entries_of_each(links[..last], contents)
+    prove every i in 0..last {
+      links[i].summary.first_key < links[last].summary.first_key
+        and every entry in links[i].entries(contents) { entry.key < links[last].summary.first_key }
+    } by {
+      summary_is_right(links[i], contents)
+    }
+  }
+}
