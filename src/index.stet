@@ -5,6 +5,7 @@ import ./nodes { Entry }
 import ./titles { Field, Order, Title }
 
 pub type Index { pub readonly columns: List<Field> }
+  claim every field: Field { @columns.has(field) }
 
 pub Index is Shown {
   fn text(self) -> Text { @columns.map(field => field.name).join(",") }
@@ -18,17 +19,35 @@ pub fn Index.starting_with(order: Order) -> Index {
 // Only an available title has an entry, so no search can meet a hidden or withdrawn one.
 pub fn Index.entry_for(self, title: Title) -> Entry? {
   claim (result is none) == (title.status is :hidden | :withdrawn)
+  claim if result is some(entry) { @is_entry_for(entry, title) }
 
   if title.status is not :available { return none }
 
   var key = List<u8>()
-  for field in @columns { key.append(keys.part(title.value_of(field))) }
+  for at, field in @columns {
+    invariant key == keys.joined(@texts_for(title)[..at])
+
+    proof keys.has_part_at(@texts_for(title), at)
+    key.append(keys.part(title.value_of(field)))
+  }
+
+  proof keys.has_part_at(@texts_for(title), @columns.size)
   key.append(keys.part(title.id))
   Entry { key, value: title.name.bytes, measure: title.minutes }
 }
 
 pub fn Index.title_of(self, entry: Entry) -> Title {
+  claim every title: Title {
+    if @is_entry_for(entry, title) { result == title }
+  }
+
   texts = keys.texts_of(entry.key)
+  prove every title: Title {
+    if @is_entry_for(entry, title) { texts == @texts_for(title) }
+  } by {
+    keys.is_read_one_way(texts, @texts_for(title))
+  }
+
   Title {
     id: texts[@columns.size],
     name: entry.value.utf8() else panic("an entry's value is a title's name"),
@@ -44,6 +63,25 @@ pub fn Index.title_of(self, entry: Entry) -> Title {
 
 fn Index.position(self, field: Field) -> Int {
   @columns.find(field) else panic("an index has every field")
+}
+
+pub spec fn Index.texts_for(self, title: Title) -> [Text] {
+  opaque
+
+  claim result.size == @columns.size + 1 and result[@columns.size] == title.id
+  claim every at, field in @columns { result[at] == title.value_of(field) }
+
+  values: [Text] = @columns.map(field => copy title.value_of(field))
+  values + [title.id]
+}
+
+pub spec fn Index.key_for(self, title: Title) -> [u8] { keys.joined(@texts_for(title)) }
+
+pub spec fn Index.is_entry_for(self, entry: Entry, title: Title) -> Bool {
+  title.status is :available
+    and entry.key == @key_for(title)
+    and entry.value == title.name.bytes
+    and entry.measure == title.minutes
 }
 
 test "an entry reads back as its title" (title: Title, fields: List<Field>) {

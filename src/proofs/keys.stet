@@ -1,0 +1,116 @@
+// How joined texts can be cut and compared.
+part of keys
+
+proof fn has_low_bytes(text: [u8]) {
+  require is_utf8(text)
+  decreases text.size
+  claim every byte in text { byte <= 0xF4 }
+
+  if text.size > 0 {
+    utf8_rest(text)
+    has_low_bytes(text[utf8_width(text[0])..])
+  }
+}
+
+pub proof fn joins_at(texts: [Text], start: Int, end: Int) {
+  require 0 <= start <= end <= texts.size
+  claim joined(texts[..end]) == joined(texts[..start]) + joined(texts[start..end])
+  claim joined(texts) == joined(texts[..end]) + joined(texts[end..])
+
+  flat_map_join(texts[..start], texts[start..end], text => part_for(text))
+  flat_map_join(texts[..end], texts[end..], text => part_for(text))
+}
+
+pub proof fn has_part_at(texts: [Text], at: Int) {
+  require 0 <= at < texts.size
+  claim joined(texts[..at + 1]) == joined(texts[..at]) + part_for(texts[at])
+  claim joined(texts) == joined(texts[..at]) + part_for(texts[at]) + joined(texts[at + 1..])
+  claim ends_part(joined(texts), joined(texts[..at]).size, joined(texts[..at + 1]).size)
+
+  joins_at(texts, at, at + 1)
+}
+
+pub proof fn shares_prefix(prefix: [u8], a: [u8], b: [u8]) {
+  claim (prefix + a < prefix + b) == (a < b)
+
+  less_past(prefix + a, prefix + b, prefix.size)
+}
+
+// No part begins with another, so what follows two different parts can't change their order.
+pub proof fn part_decides(a: Str, b: Str, after_a: [u8], after_b: [u8]) {
+  require a != b
+  claim part_for(a) != part_for(b) and part_for(a) + after_a != part_for(b) + after_b
+  claim (part_for(a) + after_a < part_for(b) + after_b) == (part_for(a) < part_for(b))
+
+  shorter = min(a.size, b.size) + 1
+  prove part_for(a)[..shorter] != part_for(b)[..shorter] by {
+    if part_for(a)[..shorter] == part_for(b)[..shorter] {
+      prove every i in 0..shorter { part_for(a)[i] == part_for(b)[i] }
+      prove part_for(a)[shorter - 1] == part_for(b)[shorter - 1]
+      prove a.bytes == b.bytes
+    }
+  }
+
+  less_before(part_for(a), part_for(b), shorter)
+  less_before(part_for(a) + after_a, part_for(b) + after_b, shorter)
+}
+
+// The same is true of equal numbers of parts.
+pub proof fn parts_decide(a: [Text], b: [Text], after_a: [u8], after_b: [u8]) {
+  require a.size == b.size and a != b
+  decreases a.size
+  claim joined(a) != joined(b) and joined(a) + after_a != joined(b) + after_b
+  claim (joined(a) + after_a < joined(b) + after_b) == (joined(a) < joined(b))
+
+  has_part_at(a, 0)
+  has_part_at(b, 0)
+  (rest_a, rest_b) = (joined(a[1..]), joined(b[1..]))
+  prove joined(a) + after_a == part_for(a[0]) + (rest_a + after_a)
+  prove joined(b) + after_b == part_for(b[0]) + (rest_b + after_b)
+  if a[0] == b[0] {
+    parts_decide(a[1..], b[1..], after_a, after_b)
+    shares_prefix(part_for(a[0]), rest_a, rest_b)
+    shares_prefix(part_for(a[0]), rest_a + after_a, rest_b + after_b)
+  } else {
+    part_decides(a[0], b[0], rest_a, rest_b)
+    part_decides(a[0], b[0], rest_a + after_a, rest_b + after_b)
+  }
+}
+
+pub proof fn is_read_one_way(a: [Text], b: [Text]) {
+  require joined(a) == joined(b)
+  claim a == b
+
+  shorter = min(a.size, b.size)
+  joins_at(a, 0, shorter)
+  joins_at(b, 0, shorter)
+  if a[..shorter] != b[..shorter] {
+    parts_decide(a[..shorter], b[..shorter], joined(a[shorter..]), joined(b[shorter..]))
+  }
+
+  if a.size > shorter { has_part_at(a, shorter) }
+  if b.size > shorter { has_part_at(b, shorter) }
+}
+
+// The keys from a prefix up to `past` it are just those that begin with it, and any other is on the
+// side that its own first parts are.
+pub proof fn lies_beside(texts: [Text], prefix: [Text]) {
+  require prefix.size <= texts.size
+  claim (joined(texts) < joined(prefix)) == (joined(texts[..prefix.size]) < joined(prefix))
+  claim (joined(texts) < joined(prefix) + [0xFF])
+    == (joined(texts[..prefix.size]) <= joined(prefix))
+  claim (joined(texts[..prefix.size]) == joined(prefix)) == (texts[..prefix.size] == prefix)
+
+  joins_at(texts, 0, prefix.size)
+  rest = texts[prefix.size..]
+  if texts[..prefix.size] == prefix {
+    if rest.size > 0 { has_part_at(rest, 0) }
+    less_past(joined(rest), [0xFF], 0)
+    less_past(joined(rest), [], 0)
+    shares_prefix(joined(prefix), joined(rest), [0xFF])
+    shares_prefix(joined(prefix), joined(rest), [])
+  } else {
+    parts_decide(texts[..prefix.size], prefix, joined(rest), [0xFF])
+    parts_decide(texts[..prefix.size], prefix, joined(rest), [])
+  }
+}
