@@ -1,10 +1,12 @@
 // How a query maps onto one index: which keys it can jump over, and where its hierarchy's levels
 // lie in a key.
+part proofs/plan
+
 import ./index { Index }
 import ./keys
 import ./nodes { Span }
 import ./spread { Address, Name, Probe }
-import ./titles { Field, Order }
+import ./titles { Field, Order, Title }
 import ./tree { KeyRange }
 
 // A title matches if its length is in `minutes` and, for each field that `values` mentions, it has
@@ -15,6 +17,8 @@ pub data Query { filter: Filter = Filter {}, count: Size, variety: Order }
 
 // Returns the key parts that the field may have, in order. The list is empty if any will do.
 fn Filter.choices(self, field: Field) -> List<List<u8>> {
+  claim @has_choices(field, result)
+
   parts = @values.filter(pair => pair.0 == field).map(pair => keys.part(pair.1))
   Set.of(parts).keys().sorted()
 }
@@ -27,10 +31,15 @@ pub type Plan {
   pub readonly layout: Index,
   choices: List<List<List<u8>>>,  // The filter's, for each column.
   levels: List<Level>,
+  pub readonly query: ProofOnly<Query>,
 }
+  claim @choices.size == @layout.columns.size
+  claim every at, field in @layout.columns { @query.filter.has_choices(field, @choices[at]) }
 
 // Returns none unless the index keeps the matches of each branch together.
 pub fn Plan.of(query: Query, layout: Index) -> Plan? {
+  claim if result is some(plan) { plan.query == query and plan.layout == layout }
+
   choices = layout.columns.map(field => query.filter.choices(field))
   var levels = List<Level>(), column = 0
   for field in query.variety.fields {
@@ -46,11 +55,13 @@ pub fn Plan.of(query: Query, layout: Index) -> Plan? {
     column += 1
   }
 
-  Plan { layout, choices, levels }
+  Plan { layout, choices, levels, query: proof_only(query) }
 }
 
 // Prefers the index that has the filtered fields earliest, since its jumps are the longest.
 pub fn Plan.best(query: Query, indexes: [Index]) -> Plan? {
+  claim if result is some(plan) { plan.query == query and indexes.has(plan.layout) }
+
   plans = indexes.filter_map(layout => Plan.of(query, layout))
   plans.min_by(plan => plan.choices.map(parts => parts.is_empty()))
 }
@@ -58,9 +69,24 @@ pub fn Plan.best(query: Query, indexes: [Index]) -> Plan? {
 // Returns none if the key's fields match. Otherwise it returns a later bound, and no key between
 // the two matches.
 pub fn Plan.jump_from(self, key: [u8]) -> List<u8>? {
+  claim every title: Title {
+    if key == @layout.key_for(title) {
+      (result is none) == @query.filter.allows(title)
+        and if result is some(bound) { @can_jump(key, bound) }
+    }
+  }
+
   var start = 0
-  for choices in @choices {
+  for column, choices in @choices {
+    invariant every title: Title {
+      if key == @layout.key_for(title) {
+        start == keys.joined(@layout.texts_for(title)[..column]).size
+          and every earlier in 0..column { @allows_at(earlier, title) }
+      }
+    }
+
     end = keys.part_end(key, start)
+    proof judges_column(self, key, column, start, end)
     if not choices.is_empty() {
       at = choices.partition_point(choice => choice < key[start..end])
       next = choices.get(at) else return keys.past(key[..start])
@@ -68,6 +94,12 @@ pub fn Plan.jump_from(self, key: [u8]) -> List<u8>? {
     }
 
     start = end
+  }
+
+  prove every title: Title {
+    if key == @layout.key_for(title) { @query.filter.allows(title) }
+  } by {
+    checks_every_field(self, title)
   }
 
   none
@@ -103,4 +135,20 @@ pub fn keys_covered(probe: Probe) -> KeyRange {
   prefix = probe.within.flat_map(name => name)
   start = if probe.after is some(name) { keys.past(prefix + name) } else { prefix }
   KeyRange { start, end: keys.past(prefix) }
+}
+
+// Whether the title has one of the given values, for each field that the filter mentions.
+pub spec fn Filter.allows(self, title: Title) -> Bool {
+  opaque
+
+  every pair in @values {
+    any given in @values { given.0 == pair.0 and given.1 == title.value_of(pair.0) }
+  }
+}
+
+// Whether going on from `key` to `bound` moves forward, and passes no title that the filter allows.
+pub spec fn Plan.can_jump(self, key: [u8], bound: [u8]) -> Bool {
+  key < bound and every title: Title {
+    if key <= @layout.key_for(title) < bound { not @query.filter.allows(title) }
+  }
 }

@@ -114,3 +114,25 @@ pub proof fn lies_beside(texts: [Text], prefix: [Text]) {
     parts_decide(texts[..prefix.size], prefix, joined(rest), [])
   }
 }
+
+// A key that lies between another and a jump from its part `at` has the same parts before that one.
+pub proof fn lies_within_jump(from: [Text], at: Int, limit: [u8], texts: [Text]) {
+  require 0 <= at < from.size and texts.size == from.size
+  require joined(from) <= joined(texts) < joined(from[..at]) + limit
+  claim part_for(from[at]) <= part_for(texts[at]) < limit
+
+  joins_at(from, 0, at)
+  joins_at(texts, 0, at)
+  if texts[..at] != from[..at] {
+    parts_decide(texts[..at], from[..at], joined(texts[at..]), joined(from[at..]))
+    parts_decide(texts[..at], from[..at], joined(texts[at..]), limit)
+  }
+
+  has_part_at(from[at..], 0)
+  has_part_at(texts[at..], 0)
+  (from_rest, rest) = (joined(from[at..][1..]), joined(texts[at..][1..]))
+  shares_prefix(joined(from[..at]), joined(texts[at..]), joined(from[at..]))
+  shares_prefix(joined(from[..at]), joined(texts[at..]), limit)
+  less_past(joined(texts[at..]), part_for(texts[at]), part_for(texts[at]).size)
+  if texts[at] != from[at] { part_decides(texts[at], from[at], rest, from_rest) }
+}

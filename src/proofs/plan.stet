@@ -1,0 +1,142 @@
+// The terms and lemmas behind plan's claims.
+part of plan
+
+spec fn Filter.has_choices(self, field: Field, choices: [List<u8>]) -> Bool {
+  (every pair in @values {
+    if pair.0 == field {
+      any choice in choices { choice == keys.part_for(pair.1) }
+    }
+  })
+    and (every choice in choices {
+      any pair in @values { pair.0 == field and choice == keys.part_for(pair.1) }
+    })
+    and every j in 0..choices.size {
+      every i in 0..j { choices[i] <= choices[j] }
+    }
+}
+
+spec fn Plan.allows_at(self, column: Int, title: Title) -> Bool {
+  require 0 <= column < @choices.size
+
+  own = keys.part_for(title.value_of(@layout.columns[column]))
+  @choices[column].is_empty() or any choice in @choices[column] { choice == own }
+}
+
+proof fn checks_every_field(plan: Plan, title: Title) {
+  claim plan.query.filter.allows(title)
+    == every column in 0..plan.choices.size { plan.allows_at(column, title) }
+
+  values = plan.query.filter.values
+  if plan.query.filter.allows(title) {
+    prove every column in 0..plan.choices.size { plan.allows_at(column, title) } by {
+      if not plan.choices[column].is_empty() {
+        prove any pair in values {
+          pair.0 == plan.layout.columns[column] and plan.choices[column][0] == keys.part_for(pair.1)
+        }
+      }
+    }
+  } else if every column in 0..plan.choices.size { plan.allows_at(column, title) } {
+    prove every pair in values {
+      any given in values { given.0 == pair.0 and given.1 == title.value_of(pair.0) }
+    } by {
+      prove plan.layout.columns.has(pair.0)
+      if plan.layout.columns.find(pair.0) is some(column) {
+        prove plan.allows_at(column, title)
+        prove every given in values {
+          if keys.part_for(given.1) == keys.part_for(title.value_of(pair.0)) {
+            given.1 == title.value_of(pair.0)
+          }
+        } by {
+          if given.1 != title.value_of(pair.0) {
+            keys.part_decides(given.1, title.value_of(pair.0), [], [])
+          }
+        }
+      }
+    }
+  }
+}
+
+// Whether a key's part is below `limit`, with none of the choices from that part up to the limit.
+spec fn is_gap(choices: [List<u8>], own: [u8], limit: [u8]) -> Bool {
+  not choices.is_empty() and own < limit and every choice in choices { not (own <= choice < limit) }
+}
+
+proof fn jumps_gap(plan: Plan, title: Title, column: Int, limit: [u8]) {
+  require 0 <= column < plan.choices.size
+  require is_gap(plan.choices[column], keys.part_for(plan.layout.texts_for(title)[column]), limit)
+  claim every other: Title {
+    if plan.layout.key_for(title)
+        <= plan.layout.key_for(other)
+        < keys.joined(plan.layout.texts_for(title)[..column]) + limit {
+      not plan.query.filter.allows(other)
+    }
+  } by {
+    keys.lies_within_jump(plan.layout.texts_for(title), column, limit, plan.layout.texts_for(other))
+    checks_every_field(plan, other)
+    prove not plan.allows_at(column, other)
+  }
+}
+
+// Says what each outcome of comparing a key's part with its column's choices means.
+spec fn Plan.is_judged(self, title: Title, column: Int, prefix: [u8], own: [u8]) -> Bool {
+  require 0 <= column < @choices.size
+
+  (key, choices) = (@layout.key_for(title), @choices[column])
+  @allows_at(column, title) == (choices.is_empty() or any choice in choices { choice == own })
+    and (if @query.filter.allows(title) { @allows_at(column, title) })
+    and (if not choices.is_empty() and every choice in choices { choice < own } {
+      @can_jump(key, prefix + [0xFF])
+    })
+    and every next in choices {
+      if is_gap(choices, own, next) { @can_jump(key, prefix + next) }
+    }
+}
+
+proof fn judges_title(plan: Plan, title: Title, column: Int) {
+  require 0 <= column < plan.choices.size
+
+  spec texts = plan.layout.texts_for(title)
+  claim plan.is_judged(title, column, keys.joined(texts[..column]), keys.part_for(texts[column]))
+
+  (prefix, own) = (keys.joined(texts[..column]), keys.part_for(texts[column]))
+  choices = plan.choices[column]
+  checks_every_field(plan, title)
+  keys.has_part_at(texts, column)
+  if not choices.is_empty() and every choice in choices { choice < own } {
+    less_past(own, [0xFF], 0)
+    jumps_gap(plan, title, column, [0xFF])
+    keys.lies_beside(texts, texts[..column])
+  }
+
+  prove every next in choices {
+    if is_gap(choices, own, next) { plan.can_jump(plan.layout.key_for(title), prefix + next) }
+  } by {
+    jumps_gap(plan, title, column, next)
+    rest = keys.joined(texts[column + 1..])
+    keys.shares_prefix(prefix, own + rest, next)
+    prove any pair in plan.query.filter.values { next == keys.part_for(pair.1) }
+    prove every pair in plan.query.filter.values {
+      if next == keys.part_for(pair.1) { own + rest < next }
+    } by {
+      keys.part_decides(texts[column], pair.1, rest, [])
+    }
+  }
+}
+
+proof fn judges_column(plan: Plan, key: [u8], column: Int, start: Int, end: Int) {
+  require 0 <= column < plan.choices.size and keys.ends_part(key, start, end)
+  claim every title: Title {
+    if key == plan.layout.key_for(title)
+        and start == keys.joined(plan.layout.texts_for(title)[..column]).size {
+      end == keys.joined(plan.layout.texts_for(title)[..column + 1]).size
+        and plan.is_judged(title, column, key[..start], key[start..end])
+    }
+  } by {
+    texts = plan.layout.texts_for(title)
+    keys.has_part_at(texts, column)
+    judges_title(plan, title, column)
+    prove end == keys.joined(texts[..column + 1]).size
+    prove key[..start] == keys.joined(texts[..column])
+      and key[start..end] == keys.part_for(texts[column])
+  }
+}
