@@ -32,9 +32,15 @@ pub type Plan {
   choices: List<List<List<u8>>>,  // The filter's, for each column.
   levels: List<Level>,
   pub readonly query: ProofOnly<Query>,
+  cuts: ProofOnly<List<Size>>,  // How many of a key's parts come before each name, and then all.
 }
   claim @choices.size == @layout.columns.size
   claim every at, field in @layout.columns { @query.filter.has_choices(field, @choices[at]) }
+  claim @levels.size == @query.variety.fields.size and @cuts.size == @levels.size + 2
+  claim @cuts[0] == 0 and @cuts[@levels.size + 1] == @layout.columns.size + 1 and is_rising(@cuts)
+  claim every at, level in @levels {
+    level.spans(@cuts[at], @cuts[at + 1], @query.variety.fields[at], @query.filter, @layout)
+  }
 
 // Returns none unless the index keeps the matches of each branch together.
 pub fn Plan.of(query: Query, layout: Index) -> Plan? {
@@ -42,20 +48,36 @@ pub fn Plan.of(query: Query, layout: Index) -> Plan? {
 
   choices = layout.columns.map(field => query.filter.choices(field))
   var levels = List<Level>(), column = 0
-  for field in query.variety.fields {
+  spec var cuts: List<Size> = [0]
+  for done, field in query.variety.fields {
+    invariant levels.size == done and cuts.size == done + 1 and is_rising(cuts)
+    invariant cuts[0] == 0 and cuts[done] == column and column <= layout.columns.size
+    invariant every at, level in levels {
+      level.spans(cuts[at], cuts[at + 1], query.variety.fields[at], query.filter, layout)
+    }
+
     if query.filter.choices(field) is [only] {
       levels.push(:pinned(keys.text_of(only)))
+      spec cuts = cuts + [column]
       continue
     }
 
-    while (try choices.get(column)).size == 1 { column += 1 }
+    while (try choices.get(column)).size == 1 {
+      invariant cuts[done] <= column <= layout.columns.size
+      invariant every passed in cuts[done]..column { query.filter.pins(layout.columns[passed]) }
+
+      column += 1
+    }
+
     if layout.columns[column] != field { return none }
 
     levels.push(:column(column))
     column += 1
+    spec cuts = cuts + [column]
   }
 
-  Plan { layout, choices, levels, query: proof_only(query) }
+  spec cuts = cuts + [layout.columns.size + 1]
+  Plan { layout, choices, levels, query: proof_only(query), cuts: proof_only(cuts) }
 }
 
 // Prefers the index that has the filtered fields earliest, since its jumps are the longest.
@@ -108,30 +130,86 @@ pub fn Plan.jump_from(self, key: [u8]) -> List<u8>? {
 // Cuts a key into a name for each level, and the rest. A column's name takes in any pinned columns
 // just before it, and a pinned level's name is empty, so joining the names gives the key back.
 pub fn Plan.address_of(self, key: [u8]) -> Address {
+  claim every title: Title {
+    if key == @layout.key_for(title) { result == @address_for(title) }
+  }
+
   var address = List<Name>(), end = 0, columns_passed = 0
-  for level in @levels {
+  for at, level in @levels {
+    invariant columns_passed == @cuts[at] and address.size == at
+    invariant every title: Title {
+      if key == @layout.key_for(title) {
+        end == keys.joined(@layout.texts_for(title)[..columns_passed]).size
+          and address == @address_for(title)[..at]
+      }
+    }
+
     start = end
     while level is :column(column) and columns_passed <= column {
+      invariant @cuts[at] <= columns_passed <= @cuts[at + 1]
+      invariant every title: Title {
+        if key == @layout.key_for(title) {
+          end == keys.joined(@layout.texts_for(title)[..columns_passed]).size
+        }
+      }
+
+      prove every title: Title {
+        keys.ends_part(
+          @layout.key_for(title),
+          keys.joined(@layout.texts_for(title)[..columns_passed]).size,
+          keys.joined(@layout.texts_for(title)[..columns_passed + 1]).size,
+        )
+      } by {
+        keys.has_part_at(@layout.texts_for(title), columns_passed)
+      }
+
       end = keys.part_end(key, end)
       columns_passed += 1
     }
 
+    proof cuts_name(self, key, at, start, end)
     address.push(key[start..end])
   }
 
+  proof cuts_name(self, key, @levels.size, end, key.size)
   address.push(key[end..])
   address
 }
 
 // Returns the field's value that a branch with this name stands for.
 pub fn Plan.label(self, level: Int, name: Name) -> Text {
+  claim every title: Title {
+    if @query.filter.allows(title) and name == @address_for(title)[level] {
+      result == title.value_of(@query.variety.fields[level])
+    }
+  }
+
   match @levels[level] {
-    :pinned(value) => value
-    :column(_) => keys.texts_of(name).last() else panic("a column's name has that column")
+    :pinned(value) => {
+      prove every title: Title {
+        if @query.filter.allows(title) { title.value_of(@query.variety.fields[level]) == value }
+      } by {
+        has_pinned_value(@query.filter, @query.variety.fields[level], value, title)
+      }
+
+      value
+    }
+    :column(_) => {
+      texts = keys.texts_of(name)
+      prove every title: Title {
+        if name == @address_for(title)[level] { texts == @texts_at(level, title) }
+      } by {
+        keys.is_read_one_way(texts, @texts_at(level, title))
+      }
+
+      texts.last() else panic("a column's name has that column")
+    }
   }
 }
 
 pub fn keys_covered(probe: Probe) -> KeyRange {
+  claim has_keys_of(result, probe)
+
   prefix = probe.within.flat_map(name => name)
   start = if probe.after is some(name) { keys.past(prefix + name) } else { prefix }
   KeyRange { start, end: keys.past(prefix) }
@@ -151,4 +229,121 @@ pub spec fn Plan.can_jump(self, key: [u8], bound: [u8]) -> Bool {
   key < bound and every title: Title {
     if key <= @layout.key_for(title) < bound { not @query.filter.allows(title) }
   }
+}
+
+pub spec fn Plan.address_for(self, title: Title) -> Address {
+  opaque
+
+  claim result.size == @levels.size + 1 and result.size == @query.variety.fields.size + 1
+  claim every level in 0..result.size { result[level] == keys.joined(@texts_at(level, title)) }
+  claim every name in result { name.size <= @layout.key_for(title).size }
+
+  prove every level in 0..=@levels.size {
+    keys.joined(@texts_at(level, title)).size <= @layout.key_for(title).size
+  } by {
+    keys.joins_at(@layout.texts_for(title), @cuts[level], @cuts[level + 1])
+  }
+
+  range_list(0, @levels.size + 1).map(level => keys.joined(@texts_at(level, title)))
+}
+
+pub spec fn has_keys_of(range: KeyRange, probe: Probe) -> Bool {
+  prefix = probe.within.flat_map(name => name)
+  range.end == prefix + [0xFF]
+    and range.start == if probe.after is some(name) { prefix + name + [0xFF] } else { prefix }
+}
+
+// Whether two titles have the same values for the first `depth` levels of variety.
+pub spec fn Query.is_same_branch(self, a: Title, b: Title, depth: Int) -> Bool {
+  0 <= depth <= @variety.fields.size and every level in 0..depth {
+    a.value_of(@variety.fields[level]) == b.value_of(@variety.fields[level])
+  }
+}
+
+// The keys that a probe is turned into are those of just the addresses that it covers.
+pub proof fn covers_its_keys(
+  plan: Plan,
+  probe: Probe,
+  range: KeyRange,
+  known: Title,
+  title: Title,
+) {
+  require has_keys_of(range, probe) and probe.goes_on_from(plan.address_for(known))
+  require plan.layout.key_for(title).size <= Size.max_items()
+  claim probe.covers(plan.address_for(title))
+    == (range.start <= plan.layout.key_for(title) < range.end)
+
+  level = probe.within.size
+  (texts, known_texts) = (plan.layout.texts_for(title), plan.layout.texts_for(known))
+  (start, end) = (plan.cuts[level], plan.cuts[level + 1])
+  prove probe.within == plan.address_for(known)[..level]
+  names_join(plan, known, level)
+  names_agree(plan, title, known, level)
+  keys.lies_beside(texts, known_texts[..start])
+  keys.lies_beside(texts, known_texts[..end])
+  keys.joins_at(known_texts, start, end)
+  keys.joins_at(texts, start, end)
+  if texts[..start] == known_texts[..start] {
+    keys.shares_prefix(
+      keys.joined(texts[..start]),
+      plan.address_for(known)[level],
+      plan.address_for(title)[level],
+    )
+  } else {
+    keys.parts_decide(
+      known_texts[..start],
+      texts[..start],
+      plan.address_for(known)[level],
+      plan.address_for(title)[level],
+    )
+  }
+}
+
+// Addresses are in the same order as their keys.
+pub proof fn sorts_as_its_key(plan: Plan, a: Title, b: Title, level: Int) {
+  require spread.agree(plan.address_for(a), plan.address_for(b), 0, level) and level >= 0
+  require spread.comes_before(plan.address_for(a), plan.address_for(b), level)
+  decreases plan.levels.size + 1 - level
+  claim plan.layout.key_for(a) < plan.layout.key_for(b)
+
+  (name_a, name_b) = (plan.address_for(a)[level], plan.address_for(b)[level])
+  if name_a == name_b {
+    sorts_as_its_key(plan, a, b, level + 1)
+  } else {
+    (texts_a, texts_b) = (plan.layout.texts_for(a), plan.layout.texts_for(b))
+    (start, end) = (plan.cuts[level], plan.cuts[level + 1])
+    names_agree(plan, a, b, level)
+    keys.joins_at(texts_a, start, end)
+    keys.joins_at(texts_b, start, end)
+    keys.shares_prefix(keys.joined(texts_a[..start]), name_a, name_b)
+    keys.parts_decide(
+      texts_a[..end],
+      texts_b[..end],
+      keys.joined(texts_a[end..]),
+      keys.joined(texts_b[end..]),
+    )
+  }
+}
+
+// Matches share a branch of the selection just when they have the same values down to there.
+pub proof fn has_branches_by_value(plan: Plan, a: Title, b: Title, depth: Int) {
+  require plan.query.filter.allows(a) and plan.query.filter.allows(b)
+  require 0 <= depth <= plan.query.variety.fields.size
+  decreases depth
+  claim spread.agree(plan.address_for(a), plan.address_for(b), 0, depth)
+    == plan.query.is_same_branch(a, b, depth)
+
+  if depth > 0 {
+    has_branches_by_value(plan, a, b, depth - 1)
+    names_one_value(plan, a, b, depth - 1)
+  }
+}
+
+// Two titles have one address only if they have one id.
+pub proof fn has_own_address(plan: Plan, a: Title, b: Title) {
+  require plan.address_for(a) == plan.address_for(b)
+  claim a.id == b.id
+
+  names_agree(plan, a, b, plan.levels.size + 1)
+  prove plan.layout.texts_for(a) == plan.layout.texts_for(b)
 }

@@ -184,16 +184,23 @@ pub fn Selection.record(edit self, take answer: Address?) {
 }
 
 // Whether two addresses have the same names from level `start` up to `end`.
-spec fn agree(a: Address, b: Address, start: Int, end: Int) -> Bool {
+pub spec fn agree(a: Address, b: Address, start: Int, end: Int) -> Bool {
   0 <= start and end <= a.size and end <= b.size and every i in start..end { a[i] == b[i] }
 }
 
 // Whether `a` sorts before `b`, going by their names from this level on.
-spec fn comes_before(a: Address, b: Address, level: Int) -> Bool {
+pub spec fn comes_before(a: Address, b: Address, level: Int) -> Bool {
   decreases a.size - level
 
   if not (0 <= level < min(a.size, b.size)) { return false }
   a[level] < b[level] or (a[level] == b[level] and comes_before(a, b, level + 1))
+}
+
+// Whether every name in the probe comes from this address.
+pub spec fn Probe.goes_on_from(self, address: Address) -> Bool {
+  @within.size < address.size
+    and agree(@within, address, 0, @within.size)
+    and if @after is some(name) { name == address[@within.size] }
 }
 
 // An answer says that the probe covers no earlier match, or if it's none, no match at all.

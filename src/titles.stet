@@ -36,7 +36,7 @@ pub fn Title.value_of(self, field: Field) -> Str {
 }
 
 // A hierarchy of fields from the top down, written as in "genre,author,series".
-pub data Order { fields: List<Field> }
+pub data Order { fields: List<Field> } where fields.size <= Field.all.size
 
 pub Order is Shown, FromText {
   misfit = "must list different fields out of genre,author,series,narrator,language"

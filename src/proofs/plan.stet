@@ -140,3 +140,141 @@ proof fn judges_column(plan: Plan, key: [u8], column: Int, start: Int, end: Int)
       and key[start..end] == keys.part_for(texts[column])
   }
 }
+
+spec fn is_rising(cuts: [Size]) -> Bool {
+  every j in 0..cuts.size {
+    every i in 0..j { cuts[i] <= cuts[j] }
+  }
+}
+
+// Whether the filter allows the field just one value, whose key part is `only`.
+spec fn Filter.pins_to(self, field: Field, only: [u8]) -> Bool {
+  (any pair in @values { pair.0 == field }) and every pair in @values {
+    if pair.0 == field { keys.part_for(pair.1) == only }
+  }
+}
+
+spec fn Filter.pins(self, field: Field) -> Bool {
+  any pair in @values { @pins_to(field, keys.part_for(pair.1)) }
+}
+
+// Whether a level's name is made of the columns from `start` up to `end`, and stands for `field`.
+spec fn Level.spans(
+  self,
+  start: Int,
+  end: Int,
+  field: Field,
+  filter: Filter,
+  layout: Index,
+) -> Bool {
+  match self {
+    :pinned(value) => start == end and filter.pins_to(field, keys.part_for(value))
+    :column(column) => 0 <= start <= column < layout.columns.size
+      and end == column + 1
+      and layout.columns[column] == field
+      and every passed in start..column { filter.pins(layout.columns[passed]) }
+  }
+}
+
+spec fn Plan.texts_at(self, level: Int, title: Title) -> [Text] {
+  if not (0 <= level <= @levels.size) { return [] }
+  @layout.texts_for(title)[@cuts[level]..@cuts[level + 1]]
+}
+
+proof fn cuts_name(plan: Plan, key: [u8], level: Int, start: Int, end: Int) {
+  require 0 <= level <= plan.levels.size and 0 <= start <= end <= key.size
+  claim every title: Title {
+    if key == plan.layout.key_for(title)
+        and start == keys.joined(plan.layout.texts_for(title)[..plan.cuts[level]]).size
+        and end == keys.joined(plan.layout.texts_for(title)[..plan.cuts[level + 1]]).size {
+      key[start..end] == plan.address_for(title)[level]
+    }
+  } by {
+    keys.joins_at(plan.layout.texts_for(title), plan.cuts[level], plan.cuts[level + 1])
+  }
+}
+
+proof fn has_pinned_value(filter: Filter, field: Field, value: Str, title: Title) {
+  require filter.pins_to(field, keys.part_for(value)) and filter.allows(title)
+  claim title.value_of(field) == value
+
+  if title.value_of(field) != value { keys.part_decides(title.value_of(field), value, [], []) }
+}
+
+proof fn names_join(plan: Plan, title: Title, level: Int) {
+  require 0 <= level <= plan.levels.size + 1
+  decreases level
+  claim plan.address_for(title)[..level].flat_map(name => name)
+    == keys.joined(plan.layout.texts_for(title)[..plan.cuts[level]])
+
+  if level > 0 {
+    names_join(plan, title, level - 1)
+    keys.joins_at(plan.layout.texts_for(title), plan.cuts[level - 1], plan.cuts[level])
+  }
+}
+
+proof fn names_agree(plan: Plan, a: Title, b: Title, level: Int) {
+  require 0 <= level <= plan.levels.size + 1
+  decreases level
+  claim spread.agree(plan.address_for(a), plan.address_for(b), 0, level)
+    == (plan.layout.texts_for(a)[..plan.cuts[level]]
+      == plan.layout.texts_for(b)[..plan.cuts[level]])
+
+  if level > 0 {
+    (texts_a, texts_b) = (plan.layout.texts_for(a), plan.layout.texts_for(b))
+    (start, end) = (plan.cuts[level - 1], plan.cuts[level])
+    names_agree(plan, a, b, level - 1)
+    prove texts_a[..end] == texts_a[..start] + texts_a[start..end]
+    prove texts_b[..end] == texts_b[..start] + texts_b[start..end]
+    if plan.address_for(a)[level - 1] == plan.address_for(b)[level - 1] {
+      keys.is_read_one_way(texts_a[start..end], texts_b[start..end])
+    }
+
+    if texts_a[..end] == texts_b[..end] {
+      prove texts_a[..start] == texts_b[..start] and texts_a[start..end] == texts_b[start..end]
+    }
+  }
+}
+
+proof fn names_one_value(plan: Plan, a: Title, b: Title, level: Int) {
+  require plan.query.filter.allows(a)
+    and plan.query.filter.allows(b)
+    and 0 <= level < plan.levels.size
+
+  spec field = plan.query.variety.fields[level]
+  claim (plan.address_for(a)[level] == plan.address_for(b)[level])
+    == (a.value_of(field) == b.value_of(field))
+
+  match plan.levels[level] {
+    :pinned(value) => {
+      has_pinned_value(plan.query.filter, field, value, a)
+      has_pinned_value(plan.query.filter, field, value, b)
+    }
+    :column(column) => {
+      prove every passed in plan.cuts[level]..column {
+        plan.layout.texts_for(a)[passed] == plan.layout.texts_for(b)[passed]
+      } by {
+        share_pinned_value(plan.query.filter, plan.layout.columns[passed], a, b)
+      }
+
+      if a.value_of(field) == b.value_of(field) {
+        prove plan.texts_at(level, a) == plan.texts_at(level, b)
+      }
+
+      if plan.address_for(a)[level] == plan.address_for(b)[level] {
+        keys.is_read_one_way(plan.texts_at(level, a), plan.texts_at(level, b))
+        prove plan.texts_at(level, a)[column - plan.cuts[level]]
+          == plan.texts_at(level, b)[column - plan.cuts[level]]
+      }
+    }
+  }
+}
+
+proof fn share_pinned_value(filter: Filter, field: Field, a: Title, b: Title) {
+  require filter.pins(field) and filter.allows(a) and filter.allows(b)
+  claim a.value_of(field) == b.value_of(field)
+
+  if a.value_of(field) != b.value_of(field) {
+    keys.part_decides(a.value_of(field), b.value_of(field), [], [])
+  }
+}
