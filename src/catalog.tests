@@ -1,4 +1,5 @@
 import system { FakeDisk }
+import ./titles { Field }
 
 with Fs, Disk, FileInfo, FileControl = FakeDisk.new()
 
@@ -27,4 +28,21 @@ test "verify notices an entry that's missing, extra or out of date" {
     db.change_tree(layout.text(), [fault])
     expect verify(edit db) fails CatalogError.index_differs(_)
   })
+}
+
+test "every layout is known by its name" {
+  var fields = List<Field>()
+  for _ in Field.all {
+    fields.push(each(Field.all.filter(field => not fields.has(field))))
+  }
+
+  layout = Index.starting_with(Order { fields })
+  expect layout_named(layout.text()) == layout
+}
+
+test "a tree whose name isn't a layout's is refused" {
+  create("db")
+  var db = store.open_to_read("db")
+  db.trees[each("genre", "shelves")] = Tree {}
+  expect indexes(db) fails CatalogError.unreadable
 }

@@ -84,6 +84,24 @@ pub spec fn Index.is_entry_for(self, entry: Entry, title: Title) -> Bool {
     and entry.measure == title.minutes
 }
 
+// Whether each entry is that of one of the titles, which has to be available.
+pub spec fn Index.has_only(self, entries: [Entry], titles: [Title]) -> Bool {
+  every entry in entries {
+    any title in titles { @is_entry_for(entry, title) }
+  }
+}
+
+pub spec fn Index.lists(self, entries: [Entry], title: Title) -> Bool {
+  any entry in entries { @is_entry_for(entry, title) }
+}
+
+// Whether the entries are those of all the available titles, and of no others.
+pub spec fn Index.has_exactly(self, entries: [Entry], titles: [Title]) -> Bool {
+  @has_only(entries, titles) and every title in titles {
+    if title.status is :available { @lists(entries, title) }
+  }
+}
+
 test "an entry reads back as its title" (title: Title, fields: List<Field>) {
   index = Index.starting_with(Order { fields: Set.of(fields).keys() })
   available = Title { ..title, status: :available }

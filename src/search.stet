@@ -73,9 +73,8 @@ fn Prober.new(edit db: Store, query: Query) -> Prober {
 
   fitted = Plan.of(query, Index.starting_with(query.variety))
     else panic("an index fits the order that it starts with")
-  var entries = List<Entry>()
-  catalog.each_entry(edit db, fitted.layout, entry => {
-    if minutes.has(entry.measure) and fitted.jump_from(entry.key) is none { entries.push(entry) }
+  var entries = catalog.entries_for(edit db, fitted.layout, entry => {
+    minutes.has(entry.measure) and fitted.jump_from(entry.key) is none
   })
 
   entries.sort_by(entry => entry.key[..])

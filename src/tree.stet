@@ -68,7 +68,7 @@ fn seek_below(link: Link, edit file: NodeFile, keys: KeyRange, measures: Span) -
 
 // Does the same as `Tree.seek`, in a list that's sorted by key.
 pub fn seek_in(entries: [Entry], keys: KeyRange, measures: Span) -> Entry? {
-  claim if is_in_order(entries) { is_first(result, entries, keys, measures) }
+  claim if is_sorted(entries) { is_first(result, entries, keys, measures) }
 
   first = entries.partition_point(entry => entry.key < keys.start)
   for entry in entries[first..] {
@@ -80,6 +80,17 @@ pub fn seek_in(entries: [Entry], keys: KeyRange, measures: Span) -> Entry? {
 }
 
 pub fn Tree.get(self, edit file: NodeFile, key: [u8]) -> Entry? {
+  claim file.follows(old file)
+  claim every contents: Contents {
+    if succeeds and file.holds(contents) and @is_sound(contents) {
+      (if result is some(found) { found.key == key and @entries(contents).has(found) })
+        and every entry in @entries(contents) {
+          if entry.key == key { result == entry }
+        }
+    }
+  }
+
+  proof has_one_key(key)
   @seek(edit file, KeyRange { start: key, end: key + [0] })
 }
 
@@ -87,12 +98,33 @@ pub fn Tree.get(self, edit file: NodeFile, key: [u8]) -> Entry? {
 pub type Scan { subtrees: List<Link> = [], entries: List<Entry> = [] }
 
 pub fn Tree.scan(self) -> Scan {
+  claim every contents: Contents {
+    if @is_sound(contents) { result.has_left(@entries(contents), contents) }
+  }
+
   if @root is some(root) { Scan { subtrees: [root] } } else { Scan {} }
 }
 
 pub fn Scan.next(edit self, edit file: NodeFile) -> Entry? {
+  claim file.follows(old file)
+  claim every contents: Contents {
+    if succeeds and file.holds(contents) and (old self).is_sound(contents) {
+      left = (old self).remaining(contents)
+      result == left.first() and @has_left(left[min(1, left.size)..], contents)
+    }
+  }
+
   while @entries.is_empty() {
-    node = file.load(try @subtrees.pop())
+    invariant file.follows(old file)
+    invariant every contents: Contents {
+      if file.holds(contents) and (old self).is_sound(contents) {
+        @has_left((old self).remaining(contents), contents)
+      }
+    }
+
+    link = try @subtrees.pop()
+    node = file.load(link)
+    proof unstacks(@subtrees, link, node.value)
     match node {
       :leaf(entries) => @entries = entries.reversed()
       :inner(children) => @subtrees.append(children.reversed())
@@ -199,4 +231,22 @@ pub spec fn is_first(found: Entry?, entries: [Entry], keys: KeyRange, measures: 
     and every entry in entries {
       if is_sought(entry, keys, measures) { found is some(first) and first.key <= entry.key }
     }
+}
+
+pub spec fn is_sorted(entries: [Entry]) -> Bool {
+  every j in 0..entries.size {
+    every i in 0..j { entries[i].key <= entries[j].key }
+  }
+}
+
+pub spec fn Scan.remaining(self, contents: Contents) -> [Entry] {
+  @entries.reversed() + nodes.entries_below(@subtrees.reversed(), contents)
+}
+
+pub spec fn Scan.is_sound(self, contents: Contents) -> Bool {
+  every link in @subtrees { link.is_sound(contents) }
+}
+
+pub spec fn Scan.has_left(self, entries: [Entry], contents: Contents) -> Bool {
+  @is_sound(contents) and @remaining(contents) == entries
 }
