@@ -269,8 +269,7 @@ pub proof fn covers_its_keys(
   title: Title,
 ) {
   require has_keys_of(range, probe) and probe.goes_on_from(plan.address_for(known))
-  require plan.layout.key_for(title).size <= Size.max_items()
-  claim probe.covers(plan.address_for(title))
+  claim probe.asks_for(plan.address_for(title))
     == (range.start <= plan.layout.key_for(title) < range.end)
 
   level = probe.within.size
@@ -346,4 +345,8 @@ pub proof fn has_own_address(plan: Plan, a: Title, b: Title) {
 
   names_agree(plan, a, b, plan.levels.size + 1)
   prove plan.layout.texts_for(a) == plan.layout.texts_for(b)
+}
+
+pub spec fn Filter.matches(self, title: Title) -> Bool {
+  title.status is :available and @minutes.low <= title.minutes <= @minutes.high and @allows(title)
 }

@@ -1,10 +1,12 @@
 // The executor, which answers a Selection's probes from an index.
+part proofs/search
+
 import json { Json }
 import ./catalog
 import ./index { Index }
-import ./nodes { Entry, NodeFile, Span }
+import ./nodes { Contents, Entry, NodeFile, Span }
 import ./plan { Plan, Query, keys_covered }
-import ./spread { Branch, Probe, Selection }
+import ./spread { Address, Branch, Probe, Selection }
 import ./store { Store }
 import ./titles { Field, Title }
 import ./tree { KeyRange, Tree }
@@ -30,13 +32,58 @@ pub data Outcome {
 pub Outcome is Json { writes_null = true }
 
 pub fn run(edit db: Store, query: Query) -> Outcome {
+  claim every contents: Contents {
+    every titles: List<Title> {
+      if succeeds and db.file.holds(contents) and catalog.has_titles(db.trees, contents, titles) {
+        is_full(result.titles, query, titles) and is_even(result.titles, query, titles)
+      }
+    }
+  }
+
+  claim if succeeds {
+    result.probes <= result.titles.size * (query.variety.fields.size + 1) + 1
+  }
+
   reads_before = db.file.reads
   var prober = Prober.new(edit db, query), chosen = List<Title>()
   var selection = Selection.new(query.variety.fields.size, query.count)
   while not selection.is_finished() {
-    answer = prober.first_match(edit db.file, selection.next_probe())
+    invariant prober.plan.query == query and chosen.size == selection.chosen.size
+    invariant selection.wanted == query.count
+      and selection.root.height == query.variety.fields.size + 1
+    invariant every contents: Contents {
+      every titles: List<Title> {
+        if db.file.holds(contents) and catalog.has_titles(db.trees, contents, titles) {
+          prober.can_find(titles, contents) and is_on_course(selection, chosen, prober.plan, titles)
+        }
+      }
+    }
+
+    probe = selection.next_probe()
+    spec (before, chosen_before) = (selection, chosen)
+    covered = keys_covered(probe)
+    answer = prober.first_match(edit db.file, covered)
     selection.record(answer.map(entry => prober.plan.address_of(entry.key)))
     if answer is some(entry) { chosen.push(prober.plan.layout.title_of(entry)) }
+    prove every titles: List<Title> {
+      if is_on_course(before, chosen_before, prober.plan, titles)
+          and is_first_match(answer, prober.plan, titles, covered) {
+        is_on_course(selection, chosen, prober.plan, titles)
+      }
+    } by {
+      found = if answer is none { none } else { chosen.last() }
+      answers_probe(before, chosen_before, prober.plan, titles, probe, covered, answer, found)
+    }
+  }
+
+  proof spread.has_few_probes(selection)
+  prove every titles: List<Title> {
+    if is_on_course(selection, chosen, prober.plan, titles) {
+      is_full(chosen, query, titles) and is_even(chosen, query, titles)
+    }
+  } by {
+    ends_full(selection, chosen, prober.plan, titles)
+    stays_even(selection, chosen, prober.plan, titles)
   }
 
   Outcome {
@@ -64,8 +111,19 @@ fn allocations_below(parent: Branch, query: Query, used_plan: Plan) -> List<Allo
 type Source = stored(Tree) | temporary(List<Entry>)
 
 type Prober { plan: Plan, source: Source, minutes: Span, entries_read: Int = 0 }
+  claim @minutes == @plan.query.filter.minutes
 
 fn Prober.new(edit db: Store, query: Query) -> Prober {
+  claim db.file.follows(old db.file) and identical(db.trees, old db.trees)
+  claim if succeeds { result.plan.query == query }
+  claim every contents: Contents {
+    every titles: List<Title> {
+      if succeeds and db.file.holds(contents) and catalog.has_titles(db.trees, contents, titles) {
+        result.can_find(titles, contents)
+      }
+    }
+  }
+
   minutes = query.filter.minutes
   if Plan.best(query, catalog.indexes(db)) is some(best) {
     return Prober { plan: best, source: :stored(catalog.index_tree(db, best.layout)), minutes }
@@ -81,9 +139,34 @@ fn Prober.new(edit db: Store, query: Query) -> Prober {
   Prober { plan: fitted, source: :temporary(entries), minutes }
 }
 
-fn Prober.first_match(edit self, edit file: NodeFile, probe: Probe) -> Entry? {
-  var remaining = keys_covered(probe)
+fn Prober.first_match(edit self, edit file: NodeFile, covered: KeyRange) -> Entry? {
+  claim file.follows(old file) and identical(@plan, old @plan) and identical(@source, old @source)
+  claim every contents: Contents {
+    every titles: List<Title> {
+      if succeeds and file.holds(contents) and @can_find(titles, contents) {
+        is_first_match(result, @plan, titles, covered)
+      }
+    }
+  }
+
+  var remaining = covered
   while remaining.start < remaining.end {
+    invariant file.follows(old file)
+      and identical(@plan, old @plan)
+      and identical(@source, old @source)
+    invariant remaining.end == covered.end
+    invariant every contents: Contents {
+      every titles: List<Title> {
+        if file.holds(contents) and @can_find(titles, contents) {
+          covered.start <= remaining.start and every title in titles {
+            if @plan.query.filter.matches(title) {
+              not (covered.start <= @plan.layout.key_for(title) < remaining.start)
+            }
+          }
+        }
+      }
+    }
+
     entry = try @seek(edit file, remaining)
     @entries_read += 1
     remaining.start = @plan.jump_from(entry.key) else return entry
@@ -96,5 +179,37 @@ fn Prober.seek(self, edit file: NodeFile, keys: KeyRange) -> Entry? {
   match @source {
     :stored(index_tree) => index_tree.seek(edit file, keys, @minutes)
     :temporary(entries) => tree.seek_in(entries, keys, @minutes)
+  }
+}
+
+// It has only matches, none twice, and either as many as were asked for or else all of them.
+pub spec fn is_full(chosen: [Title], query: Query, titles: [Title]) -> Bool {
+  (every title in chosen { titles.has(title) and query.filter.matches(title) })
+    and (every j in 0..chosen.size {
+      every i in 0..j { chosen[i].id != chosen[j].id }
+    })
+    and chosen.size <= query.count
+    and (chosen.size == query.count or every title in titles {
+      if query.filter.matches(title) { chosen.has(title) }
+    })
+}
+
+// The places of the branch at this depth that `title` belongs in.
+pub spec fn places(chosen: [Title], query: Query, title: Title, depth: Int) -> Int {
+  chosen.count(other => query.is_same_branch(other, title, depth))
+}
+
+// No branch has two more places than a sibling that still has an unused match.
+pub spec fn is_even(chosen: [Title], query: Query, titles: [Title]) -> Bool {
+  every unused in titles {
+    every other in chosen {
+      every depth in 0..query.variety.fields.size {
+        if query.filter.matches(unused)
+            and not chosen.has(unused)
+            and query.is_same_branch(unused, other, depth) {
+          places(chosen, query, other, depth + 1) < places(chosen, query, unused, depth + 1) + 2
+        }
+      }
+    }
   }
 }

@@ -16,6 +16,8 @@ pub type Address = List<Name>
 pub data Probe { within: List<Name>, after: Name? }
 
 pub fn Probe.covers(self, address: Address) -> Bool {
+  claim result == @asks_for(address)
+
   level = @within.size
   level < address.size
     and (every i in 0..level { address[i] == @within[i] })
@@ -79,9 +81,20 @@ fn Branch.next_probe(self, take within: List<Name>) -> Probe {
   proved require not @is_exhausted() and within.size == @level
   claim every address: Address {
     if @fits(address) {
-      result.covers(address) == (agree(address, old within, 0, @level) and @is_asking_for(address))
+      result.asks_for(address)
+        == (agree(address, old within, 0, @level) and @is_asking_for(address))
     }
   }
+
+  claim every selection: Selection {
+    every member in selection.chosen {
+      if selection.has_branch(self, member) and agree(old within, member, 0, @level) {
+        any address in selection.chosen { result.goes_on_from(address) }
+      }
+    }
+  }
+
+  proof has_chosen_children(self)
 
   if not @has_all_children { return Probe { within, after: @children.last()?.name } }
 
@@ -152,6 +165,7 @@ pub type Selection {
 // `levels` counts the levels of variety, so each address has one more name than that.
 pub fn Selection.new(levels: Size, wanted: Size) -> Selection {
   claim result.wanted == wanted and result.root.height == levels + 1 and result.history.is_empty()
+  claim result.chosen.is_empty()
 
   Selection { wanted, root: Branch { name: [], level: 0, height: levels + 1 } }
 }
@@ -160,7 +174,10 @@ pub fn Selection.is_finished(self) -> Bool { @chosen.size == @wanted or @root.is
 
 pub fn Selection.next_probe(self) -> Probe {
   require not @is_finished()
+  claim (result.within.is_empty() and result.after is none)
+    or any address in @chosen { result.goes_on_from(address) }
 
+  proof if @chosen.size > 0 { has_root(self, @chosen[0]) }
   @root.next_probe([])
 }
 
@@ -171,6 +188,8 @@ pub fn Selection.record(edit self, take answer: Address?) {
   claim if (old self).next_probe() returns asked {
     @history == old @history + [(asked, old answer)]
   }
+
+  claim @chosen == if old answer is some(address) { old @chosen + [address] } else { old @chosen }
 
   probe = @next_probe()
   if answer is some(address) and not (address.size == @root.height and probe.covers(address)) {
@@ -196,6 +215,13 @@ pub spec fn comes_before(a: Address, b: Address, level: Int) -> Bool {
   a[level] < b[level] or (a[level] == b[level] and comes_before(a, b, level + 1))
 }
 
+// The same as `covers`, for a proof's addresses, which have no limit on their size.
+pub spec fn Probe.asks_for(self, address: Address) -> Bool {
+  @within.size < address.size
+    and agree(address, @within, 0, @within.size)
+    and if @after is some(name) { name < address[@within.size] }
+}
+
 // Whether every name in the probe comes from this address.
 pub spec fn Probe.goes_on_from(self, address: Address) -> Bool {
   @within.size < address.size
@@ -204,8 +230,8 @@ pub spec fn Probe.goes_on_from(self, address: Address) -> Bool {
 }
 
 // An answer says that the probe covers no earlier match, or if it's none, no match at all.
-spec fn rules_out(probe: Probe, answer: Address?, address: Address) -> Bool {
-  probe.covers(address)
+pub spec fn rules_out(probe: Probe, answer: Address?, address: Address) -> Bool {
+  probe.asks_for(address)
     and if answer is some(first) { comes_before(address, first, 0) } else { true }
 }
 
@@ -214,6 +240,20 @@ pub spec fn Selection.was_answered_from(self, matches: [Address]) -> Bool {
   (every address in matches { address.size == @root.height }) and every step in @history {
     (if step.1 is some(answer) { matches.has(answer) })
       and every address in matches { not rules_out(step.0, step.1, address) }
+  }
+}
+
+// Whether this is the branch of the selection's tree that's on the way to `member`.
+pub spec fn Selection.has_branch(self, branch: Branch, member: Address) -> Bool {
+  opaque
+
+  @root.fits(member) and branch.fits(member) and every address: Address {
+    if @root.fits(address) and agree(address, member, 0, branch.level) {
+      branch.has_passed(address) == @root.has_passed(address)
+        and every level in branch.level..=address.size {
+          branch.places_at(address, level) == places(@chosen, address, level)
+        }
+    }
   }
 }
 

@@ -190,3 +190,95 @@ proof fn sum_empty_probes(children: [Branch], per_place: Int) {
 
   if children.size > 0 { sum_empty_probes(children[..children.size - 1], per_place) }
 }
+
+pub proof fn has_root(selection: Selection, member: Address) {
+  require selection.chosen.has(member)
+  claim selection.has_branch(selection.root, member)
+}
+
+// A chosen match below a branch shows that the branch has a child for it.
+pub proof fn has_child_for(selection: Selection, parent: Branch, member: Address) {
+  require selection.has_branch(parent, member) and selection.chosen.has(member)
+  claim parent.level + parent.height == member.size
+  claim parent.places == places(selection.chosen, member, parent.level)
+  claim if parent.height > 0 {
+    any child in parent.children {
+      child.name == member[parent.level] and selection.has_branch(child, member)
+    }
+  }
+
+  prove parent.places_at(member, parent.level) == places(selection.chosen, member, parent.level)
+
+  if parent.height > 0 {
+    prove parent.places_at(member, parent.level + 1)
+      == places(selection.chosen, member, parent.level + 1)
+    count_range(selection.chosen, other => agree(other, member, 0, parent.level + 1))
+    if position_of(parent.children, member[parent.level]) is some(at) {
+      goes_down(selection, parent, member, at, member)
+    }
+  }
+}
+
+proof fn goes_down(selection: Selection, parent: Branch, member: Address, at: Int, below: Address) {
+  require selection.has_branch(parent, member) and 0 <= at < parent.children.size
+  require below.size == member.size and agree(below, member, 0, parent.level)
+  require parent.level < below.size and below[parent.level] == parent.children[at].name
+  claim selection.has_branch(parent.children[at], below)
+
+  child = parent.children[at]
+  prove position_of(parent.children, child.name) == at
+  prove every address: Address {
+    if selection.root.fits(address) and agree(address, below, 0, child.level) {
+      child.has_passed(address) == selection.root.has_passed(address)
+        and every level in child.level..=address.size {
+          child.places_at(address, level) == places(selection.chosen, address, level)
+        }
+    }
+  } by {
+    prove agree(address, member, 0, parent.level) and address[parent.level] == child.name
+    prove parent.has_passed(address) == child.has_passed(address)
+    prove every level in child.level..=address.size {
+      parent.places_at(address, level) == child.places_at(address, level)
+    }
+  }
+}
+
+// Each child of a branch has a chosen match below it.
+pub proof fn has_chosen_below(selection: Selection, parent: Branch, member: Address, at: Int) {
+  require selection.has_branch(parent, member) and selection.chosen.has(member)
+  require 0 <= at < parent.children.size
+  claim parent.level < member.size and any address in selection.chosen {
+    address.size == member.size
+      and agree(address, member, 0, parent.level)
+      and address[parent.level] == parent.children[at].name
+      and selection.has_branch(parent.children[at], address)
+  }
+
+  child = parent.children[at]
+  moved = member.with_item_at(parent.level, child.name)
+  goes_down(selection, parent, member, at, moved)
+  prove child.places_at(moved, child.level) == places(selection.chosen, moved, child.level)
+  count_range(selection.chosen, other => agree(other, moved, 0, child.level))
+  if selection.chosen.first_where(other => agree(other, moved, 0, child.level)) is some(address) {
+    goes_down(selection, parent, member, at, address)
+  }
+}
+
+proof fn has_chosen_children(parent: Branch) {
+  claim every selection: Selection {
+    every member in selection.chosen {
+      every at, child in parent.children {
+        if selection.has_branch(parent, member) {
+          any address in selection.chosen {
+            parent.level < address.size
+              and agree(address, member, 0, parent.level)
+              and address[parent.level] == child.name
+              and selection.has_branch(child, address)
+          }
+        }
+      }
+    }
+  } by {
+    has_chosen_below(selection, parent, member, at)
+  }
+}

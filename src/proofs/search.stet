@@ -1,0 +1,221 @@
+// The terms and lemmas that carry spread's rules over from addresses to titles.
+part of search
+
+spec fn Source.entries(self, contents: Contents) -> [Entry] {
+  match self {
+    :stored(index_tree) => index_tree.entries(contents)
+    :temporary(entries) => entries
+  }
+}
+
+spec fn Source.is_sound(self, contents: Contents) -> Bool {
+  match self {
+    :stored(index_tree) => index_tree.is_sound(contents)
+    :temporary(entries) => tree.is_sorted(entries)
+  }
+}
+
+// Whether its source has an entry for every match, and none that isn't an available title's.
+spec fn Prober.can_find(self, titles: [Title], contents: Contents) -> Bool {
+  @source.is_sound(contents)
+    and @plan.layout.has_only(@source.entries(contents), titles)
+    and every title in titles {
+      if @plan.query.filter.matches(title) { @plan.layout.lists(@source.entries(contents), title) }
+    }
+}
+
+// Whether `found` is the entry of the first match among these keys, or is none if there's no match.
+spec fn is_first_match(found: Entry?, used: Plan, titles: [Title], keys: KeyRange) -> Bool {
+  (if found is some(entry) {
+    keys.start <= entry.key < keys.end and any title in titles {
+      used.query.filter.matches(title) and used.layout.is_entry_for(entry, title)
+    }
+  })
+    and every title in titles {
+      if used.query.filter.matches(title) and keys.start <= used.layout.key_for(title) < keys.end {
+        found is some(entry) and entry.key <= used.layout.key_for(title)
+      }
+    }
+}
+
+spec fn addresses_of_matches(used: Plan, titles: [Title]) -> [Address] {
+  opaque
+
+  claim every title in titles {
+    if used.query.filter.matches(title) { result.has(used.address_for(title)) }
+  }
+
+  claim every address in result {
+    any title in titles {
+      used.query.filter.matches(title) and address == used.address_for(title)
+    }
+  }
+
+  titles.filter(title => used.query.filter.matches(title)).map(title => used.address_for(title))
+}
+
+// Whether every probe so far was answered rightly, and `chosen` has the titles of the answers.
+spec fn is_on_course(selection: Selection, chosen: [Title], used: Plan, titles: [Title]) -> Bool {
+  // The lemmas of spread are only about addresses that fit in memory.
+  (every title in titles {
+    if used.query.filter.matches(title) { used.layout.key_for(title).size <= Size.max_items() }
+  })
+    and (every a in titles {
+      every b in titles { a.id != b.id or a == b }
+    })
+    and selection.root.height == used.query.variety.fields.size + 1
+    and selection.was_answered_from(addresses_of_matches(used, titles))
+    and chosen.size == selection.chosen.size
+    and every at, title in chosen {
+      titles.has(title)
+        and used.query.filter.matches(title)
+        and selection.chosen[at] == used.address_for(title)
+    }
+}
+
+// The first match among a probe's keys is the answer that a Selection needs.
+proof fn answers_probe(
+  selection: Selection,
+  chosen: [Title],
+  used: Plan,
+  titles: [Title],
+  probe: Probe,
+  keys: KeyRange,
+  answer: Entry?,
+  found: Title?,
+) {
+  require is_on_course(selection, chosen, used, titles)
+  require (probe.within.is_empty() and probe.after is none)
+    or any address in selection.chosen { probe.goes_on_from(address) }
+  require plan.has_keys_of(keys, probe) and is_first_match(answer, used, titles, keys)
+  require if answer is some(entry) {
+    found is some(title) and entry.key == used.layout.key_for(title)
+  } else {
+    found is none
+  }
+
+  claim every address in addresses_of_matches(used, titles) {
+    if probe.asks_for(address) {
+      found is some(first) and not spread.comes_before(address, used.address_for(first), 0)
+    }
+  }
+
+  prove every title in titles {
+    if used.query.filter.matches(title) and probe.asks_for(used.address_for(title)) {
+      found is some(first)
+        and not spread.comes_before(used.address_for(title), used.address_for(first), 0)
+    }
+  } by {
+    at = selection.chosen.find_where(address => probe.goes_on_from(address))
+    known = if at is some(position) { chosen[position] } else { title }
+    plan.covers_its_keys(used, probe, keys, known, title)
+    if found is some(first)
+        and spread.comes_before(used.address_for(title), used.address_for(first), 0) {
+      plan.sorts_as_its_key(used, title, first, 0)
+    }
+  }
+}
+
+// A match has been chosen just when its address has.
+proof fn is_chosen_by_address(
+  selection: Selection,
+  chosen: [Title],
+  used: Plan,
+  titles: [Title],
+  title: Title,
+) {
+  require is_on_course(selection, chosen, used, titles) and titles.has(title)
+  claim chosen.has(title) == selection.chosen.has(used.address_for(title))
+
+  if selection.chosen.find(used.address_for(title)) is some(at) {
+    plan.has_own_address(used, chosen[at], title)
+  }
+}
+
+proof fn ends_full(selection: Selection, chosen: [Title], used: Plan, titles: [Title]) {
+  require is_on_course(selection, chosen, used, titles)
+  require selection.is_finished() and selection.wanted == used.query.count
+  claim is_full(chosen, used.query, titles)
+
+  matches = addresses_of_matches(used, titles)
+  spread.is_full(selection, matches)
+  prove every j in 0..chosen.size {
+    every i in 0..j { chosen[i].id != chosen[j].id }
+  } by {
+    spread.has_distinct_matches(selection, matches, selection.chosen[j])
+    count_join(selection.chosen[..j], selection.chosen[j..], other => other == selection.chosen[j])
+    prove selection.chosen[i] != selection.chosen[j]
+  }
+
+  prove every title in titles {
+    chosen.has(title) == selection.chosen.has(used.address_for(title))
+  } by {
+    is_chosen_by_address(selection, chosen, used, titles, title)
+  }
+}
+
+proof fn has_same_places(
+  addresses: [Address],
+  chosen: [Title],
+  used: Plan,
+  title: Title,
+  depth: Int,
+) {
+  require addresses.size == chosen.size and used.query.filter.allows(title)
+  require every at, other in chosen {
+    used.query.filter.allows(other) and addresses[at] == used.address_for(other)
+  }
+
+  require 0 <= depth <= used.query.variety.fields.size
+  claim spread.places(addresses, used.address_for(title), depth)
+    == places(chosen, used.query, title, depth)
+
+  if chosen.size > 0 {
+    last = chosen.size - 1
+    has_same_places(addresses[..last], chosen[..last], used, title, depth)
+    plan.has_branches_by_value(used, chosen[last], title, depth)
+  }
+}
+
+proof fn stays_even(selection: Selection, chosen: [Title], used: Plan, titles: [Title]) {
+  require is_on_course(selection, chosen, used, titles)
+  claim is_even(chosen, used.query, titles)
+
+  query = used.query
+  prove every unused in titles {
+    every other in chosen {
+      every depth in 0..query.variety.fields.size {
+        if query.filter.matches(unused)
+            and not chosen.has(unused)
+            and query.is_same_branch(unused, other, depth) {
+          places(chosen, query, other, depth + 1) < places(chosen, query, unused, depth + 1) + 2
+        }
+      }
+    }
+  } by {
+    pair_is_even(selection, chosen, used, titles, unused, other, depth)
+  }
+}
+
+proof fn pair_is_even(
+  selection: Selection,
+  chosen: [Title],
+  used: Plan,
+  titles: [Title],
+  unused: Title,
+  other: Title,
+  depth: Int,
+) {
+  require is_on_course(selection, chosen, used, titles) and chosen.has(other)
+  require titles.has(unused) and used.query.filter.matches(unused) and not chosen.has(unused)
+  require depth < used.query.variety.fields.size and used.query.is_same_branch(unused, other, depth)
+  claim places(chosen, used.query, other, depth + 1)
+    < places(chosen, used.query, unused, depth + 1) + 2
+
+  is_chosen_by_address(selection, chosen, used, titles, unused)
+  plan.has_branches_by_value(used, unused, other, depth)
+  matches = addresses_of_matches(used, titles)
+  spread.is_even(selection, matches, used.address_for(unused), used.address_for(other), depth)
+  has_same_places(selection.chosen, chosen, used, unused, depth + 1)
+  has_same_places(selection.chosen, chosen, used, other, depth + 1)
+}
