@@ -178,11 +178,7 @@ pub fn Plan.address_of(self, key: [u8]) -> Address {
 
 // Returns the field's value that a branch with this name stands for.
 pub fn Plan.label(self, level: Int, name: Name) -> Text {
-  claim every title: Title {
-    if @query.filter.allows(title) and name == @address_for(title)[level] {
-      result == title.value_of(@query.variety.fields[level])
-    }
-  }
+  claim @is_label(result, level, name)
 
   match @levels[level] {
     :pinned(value) => {
@@ -245,6 +241,15 @@ pub spec fn Plan.address_for(self, title: Title) -> Address {
   }
 
   range_list(0, @levels.size + 1).map(level => keys.joined(@texts_at(level, title)))
+}
+
+// Whether every match whose address has this name at this level has this value for that level.
+pub spec fn Plan.is_label(self, value: Str, level: Int, name: Name) -> Bool {
+  0 <= level < @query.variety.fields.size and every title: Title {
+    if @query.filter.allows(title) and name == @address_for(title)[level] {
+      value == title.value_of(@query.variety.fields[level])
+    }
+  }
 }
 
 pub spec fn has_keys_of(range: KeyRange, probe: Probe) -> Bool {

@@ -35,7 +35,9 @@ pub fn run(edit db: Store, query: Query) -> Outcome {
   claim every contents: Contents {
     every titles: List<Title> {
       if succeeds and db.file.holds(contents) and catalog.has_titles(db.trees, contents, titles) {
-        is_full(result.titles, query, titles) and is_even(result.titles, query, titles)
+        is_full(result.titles, query, titles)
+          and is_even(result.titles, query, titles)
+          and is_tree_of(result.allocations, result.titles, query, titles)
       }
     }
   }
@@ -86,9 +88,12 @@ pub fn run(edit db: Store, query: Query) -> Outcome {
     stays_even(selection, chosen, prober.plan, titles)
   }
 
+  allocations = allocations_below(selection.root, query, prober.plan)
+  proof root_is_described(allocations, selection, chosen, prober.plan)
+
   Outcome {
     titles: chosen,
-    allocations: allocations_below(selection.root, query, prober.plan),
+    allocations,
     probes: selection.probes,
     entries_read: prober.entries_read,
     nodes_read: db.file.reads - reads_before,
@@ -97,6 +102,9 @@ pub fn run(edit db: Store, query: Query) -> Outcome {
 }
 
 fn allocations_below(parent: Branch, query: Query, used_plan: Plan) -> List<Allocation> {
+  proved require used_plan.query == query
+  claim are_copies(result, parent, used_plan)
+
   field = query.variety.fields.get(parent.level) else return []
   parent.children.map(branch => Allocation {
     field,
@@ -210,6 +218,62 @@ pub spec fn is_even(chosen: [Title], query: Query, titles: [Title]) -> Bool {
           places(chosen, query, other, depth + 1) < places(chosen, query, unused, depth + 1) + 2
         }
       }
+    }
+  }
+}
+
+// Whether the tree of allocations has just the branches of the chosen titles, with their places.
+pub spec fn is_tree_of(
+  allocations: [Allocation],
+  chosen: [Title],
+  query: Query,
+  titles: [Title],
+) -> Bool {
+  (if chosen.is_empty() { allocations.is_empty() })
+    and every member in chosen { are_below(allocations, member, 0, chosen, query, titles) }
+}
+
+// Whether these are the allocations below the branch at this depth that `member` is in.
+spec fn are_below(
+  allocations: [Allocation],
+  member: Title,
+  depth: Int,
+  chosen: [Title],
+  query: Query,
+  titles: [Title],
+) -> Bool {
+  decreases query.variety.fields.size - depth
+
+  field = query.variety.fields.get(depth) else return allocations.is_empty()
+  (every title in chosen {
+    if query.is_same_branch(title, member, depth) {
+      any branch in allocations { branch.value == title.value_of(field) }
+    }
+  })
+    and (every j in 0..allocations.size {
+      every i in 0..j { allocations[i].value != allocations[j].value }
+    })
+    and every branch in allocations {
+      branch.field == field and any title in chosen {
+        query.is_same_branch(title, member, depth)
+          and branch.value == title.value_of(field)
+          and branch.places == places(chosen, query, title, depth + 1)
+          and (if branch.ran_out { has_whole_branch(chosen, query, titles, title, depth + 1) })
+          and are_below(branch.branches, title, depth + 1, chosen, query, titles)
+      }
+    }
+}
+
+spec fn has_whole_branch(
+  chosen: [Title],
+  query: Query,
+  titles: [Title],
+  member: Title,
+  depth: Int,
+) -> Bool {
+  every title in titles {
+    if query.filter.matches(title) and query.is_same_branch(title, member, depth) {
+      chosen.has(title)
     }
   }
 }

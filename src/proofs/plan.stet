@@ -236,7 +236,7 @@ proof fn names_agree(plan: Plan, a: Title, b: Title, level: Int) {
   }
 }
 
-proof fn names_one_value(plan: Plan, a: Title, b: Title, level: Int) {
+pub proof fn names_one_value(plan: Plan, a: Title, b: Title, level: Int) {
   require plan.query.filter.allows(a)
     and plan.query.filter.allows(b)
     and 0 <= level < plan.levels.size

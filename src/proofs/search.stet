@@ -219,3 +219,167 @@ proof fn pair_is_even(
   has_same_places(selection.chosen, chosen, used, unused, depth + 1)
   has_same_places(selection.chosen, chosen, used, other, depth + 1)
 }
+
+// Whether the allocations copy a branch's children, with each name turned into its field's value.
+spec fn are_copies(allocations: [Allocation], parent: Branch, used: Plan) -> Bool {
+  decreases parent.height
+
+  field = used.query.variety.fields.get(parent.level) else return allocations.is_empty()
+  allocations.size == parent.children.size and every at, child in parent.children {
+    allocations[at].field == field
+      and allocations[at].places == child.places
+      and allocations[at].ran_out == child.is_exhausted()
+      and used.is_label(allocations[at].value, parent.level, child.name)
+      and are_copies(allocations[at].branches, child, used)
+  }
+}
+
+// Returns a chosen title that's below one of a branch's children.
+spec fn title_below(
+  selection: Selection,
+  chosen: [Title],
+  used: Plan,
+  titles: [Title],
+  parent: Branch,
+  member: Title,
+  at: Int,
+) -> Title {
+  opaque
+
+  require is_on_course(selection, chosen, used, titles) and chosen.has(member)
+  require selection.has_branch(parent, used.address_for(member)) and 0 <= at < parent.children.size
+  require parent.level < used.query.variety.fields.size
+  claim chosen.has(result) and used.query.is_same_branch(result, member, parent.level)
+  claim used.address_for(result)[parent.level] == parent.children[at].name
+  claim selection.has_branch(parent.children[at], used.address_for(result))
+
+  proof spread.has_chosen_below(selection, parent, used.address_for(member), at)
+
+  position = selection.chosen.find_where(address => {
+    spread.agree(address, used.address_for(member), 0, parent.level)
+      and address.get(parent.level) == parent.children[at].name
+      and selection.has_branch(parent.children[at], address)
+  }) else return member
+
+  proof plan.has_branches_by_value(used, chosen[position], member, parent.level)
+  chosen[position]
+}
+
+proof fn branch_is_described(
+  branch: Branch,
+  member: Title,
+  selection: Selection,
+  chosen: [Title],
+  used: Plan,
+  titles: [Title],
+) {
+  require is_on_course(selection, chosen, used, titles) and chosen.has(member)
+  require selection.has_branch(branch, used.address_for(member))
+  require branch.level <= used.query.variety.fields.size
+  claim branch.places == places(chosen, used.query, member, branch.level)
+  claim if branch.is_exhausted() {
+    has_whole_branch(chosen, used.query, titles, member, branch.level)
+  }
+
+  spread.has_child_for(selection, branch, used.address_for(member))
+  has_same_places(selection.chosen, chosen, used, member, branch.level)
+  if branch.is_exhausted() {
+    prove every title in titles {
+      if used.query.filter.matches(title)
+          and used.query.is_same_branch(title, member, branch.level) {
+        chosen.has(title)
+      }
+    } by {
+      plan.has_branches_by_value(used, title, member, branch.level)
+      is_chosen_by_address(selection, chosen, used, titles, title)
+      matches = addresses_of_matches(used, titles)
+      spread.has_every_match_below(
+        selection,
+        matches,
+        branch,
+        used.address_for(member),
+        used.address_for(title),
+      )
+    }
+  }
+}
+
+proof fn children_are_described(
+  allocations: [Allocation],
+  parent: Branch,
+  member: Title,
+  selection: Selection,
+  chosen: [Title],
+  used: Plan,
+  titles: [Title],
+) {
+  require is_on_course(selection, chosen, used, titles) and chosen.has(member)
+  require selection.has_branch(parent, used.address_for(member))
+    and are_copies(allocations, parent, used)
+  decreases parent.height
+  claim are_below(allocations, member, parent.level, chosen, used.query, titles)
+
+  (query, depth) = (used.query, parent.level)
+  if query.variety.fields.get(depth) is some(field) {
+    prove every title in chosen {
+      if query.is_same_branch(title, member, depth) {
+        any branch in allocations { branch.value == title.value_of(field) }
+      }
+    } by {
+      plan.has_branches_by_value(used, title, member, depth)
+      spread.has_same_branch(selection, parent, used.address_for(member), used.address_for(title))
+      spread.has_child_for(selection, parent, used.address_for(title))
+    }
+
+    prove every j in 0..allocations.size {
+      every i in 0..j { allocations[i].value != allocations[j].value }
+    } by {
+      a = title_below(selection, chosen, used, titles, parent, member, i)
+      b = title_below(selection, chosen, used, titles, parent, member, j)
+      plan.names_one_value(used, a, b, depth)
+    }
+
+    prove every at, branch in allocations {
+      any title in chosen {
+        query.is_same_branch(title, member, depth)
+          and branch.value == title.value_of(field)
+          and branch.places == places(chosen, query, title, depth + 1)
+          and (if branch.ran_out { has_whole_branch(chosen, query, titles, title, depth + 1) })
+          and are_below(branch.branches, title, depth + 1, chosen, query, titles)
+      }
+    } by {
+      below = title_below(selection, chosen, used, titles, parent, member, at)
+      branch_is_described(parent.children[at], below, selection, chosen, used, titles)
+      children_are_described(
+        branch.branches,
+        parent.children[at],
+        below,
+        selection,
+        chosen,
+        used,
+        titles,
+      )
+    }
+  }
+}
+
+proof fn root_is_described(
+  allocations: [Allocation],
+  selection: Selection,
+  chosen: [Title],
+  used: Plan,
+) {
+  require are_copies(allocations, selection.root, used)
+  claim every titles: List<Title> {
+    if is_on_course(selection, chosen, used, titles) {
+      is_tree_of(allocations, chosen, used.query, titles)
+    }
+  } by {
+    prove every member in chosen {
+      are_below(allocations, member, 0, chosen, used.query, titles)
+    } by {
+      spread.has_root(selection, used.address_for(member))
+      children_are_described(allocations, selection.root, member, selection, chosen, used, titles)
+    }
+  }
+}

@@ -196,6 +196,17 @@ pub proof fn has_root(selection: Selection, member: Address) {
   claim selection.has_branch(selection.root, member)
 }
 
+pub proof fn has_same_branch(
+  selection: Selection,
+  branch: Branch,
+  member: Address,
+  other: Address,
+) {
+  require selection.has_branch(branch, member) and selection.chosen.has(other)
+  require agree(other, member, 0, branch.level)
+  claim selection.has_branch(branch, other)
+}
+
 // A chosen match below a branch shows that the branch has a child for it.
 pub proof fn has_child_for(selection: Selection, parent: Branch, member: Address) {
   require selection.has_branch(parent, member) and selection.chosen.has(member)
@@ -281,4 +292,23 @@ proof fn has_chosen_children(parent: Branch) {
   } by {
     has_chosen_below(selection, parent, member, at)
   }
+}
+
+// A branch is only taken to be exhausted once every match below it has been chosen.
+pub proof fn has_every_match_below(
+  selection: Selection,
+  matches: [Address],
+  branch: Branch,
+  member: Address,
+  address: Address,
+) {
+  require selection.was_answered_from(matches) and matches.has(address)
+  require selection.has_branch(branch, member) and branch.is_exhausted()
+  require agree(address, member, 0, branch.level)
+  claim selection.chosen.has(address)
+
+  counts_itself(selection, address)
+  prove not selection.root.has_passed(address)
+  prove branch.places_at(address, address.size) == places(selection.chosen, address, address.size)
+  exhausted_has_all(branch, address)
 }
