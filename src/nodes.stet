@@ -40,6 +40,8 @@ pub type Node = leaf(List<Entry>) | inner(List<Link>)
 Node is Bytes { is_saved = true }
 
 fn Node.summary(self) -> Summary {
+  claim result.describes(self)
+
   match self {
     :leaf(entries) => Summary {
       first_key: entries[0].key,
@@ -129,12 +131,36 @@ pub fn NodeFile.load(edit self, link: Link) -> Frozen<Node> {
 }
 
 pub fn NodeFile.add(edit self, node: Node) -> Link {
+  claim @follows(old self)
+  claim if succeeds { result.summary.describes(node) }
+  claim every contents: Contents {
+    if succeeds and @holds(contents) and node.is_sound(contents) {
+      result.is_sound(contents) and result.entries(contents) == node.entries(contents)
+    }
+  }
+
   encoded = bytes.encode(node)
   offset = @size()
+  @history = proof_only(@history + [(offset, node)])
   @buffer.extend(encoded)
   if @buffer.size >= write_buffer_bytes { @flush() }
 
-  Link { offset, size: encoded.size, checksum: crc.crc32c(0, encoded), summary: node.summary() }
+  link = Link {
+    offset,
+    size: encoded.size,
+    checksum: crc.crc32c(0, encoded),
+    summary: node.summary(),
+  }
+
+  prove every contents: Contents {
+    if contents.get(offset) == node and node.is_sound(contents) {
+      link.is_sound(contents) and link.entries(contents) == node.entries(contents)
+    }
+  } by {
+    opens_to(link, contents, node)
+  }
+
+  link
 }
 
 fn NodeFile.flush(edit self) {
@@ -209,7 +235,23 @@ pub spec fn Link.is_sound(self, contents: Contents) -> Bool {
     }
 }
 
-spec fn Summary.describes(self, node: Node) -> Bool {
+pub spec fn Node.entries(self, contents: Contents) -> [Entry] {
+  match self {
+    :leaf(entries) => entries
+    :inner(children) => entries_below(children, contents)
+  }
+}
+
+// Whether its children are sound, and all of one height.
+pub spec fn Node.is_sound(self, contents: Contents) -> Bool {
+  if self is :inner(children) {
+    every child in children {
+      child.is_sound(contents) and child.summary.height == children[0].summary.height
+    }
+  }
+}
+
+pub spec fn Summary.describes(self, node: Node) -> Bool {
   match node {
     :leaf(entries) => entries.size > 0
       and @first_key == entries[0].key
