@@ -1,5 +1,6 @@
 // The titles in a store: one tree by id, and one for each index, which is named by its columns.
 import bytes
+import ./batches
 import ./index { Index }
 import ./nodes { Contents, Entry }
 import ./store { Store }
@@ -40,11 +41,7 @@ pub fn get(edit db: Store, id: Str) -> Title {
 
 // Adds or replaces titles. If several have one id, the last wins.
 pub fn put(edit db: Store, take batch: List<Title>) {
-  // The sort is stable, and dedup keeps the first of each run.
-  batch.reverse()
-  batch.sort_by(title => title.id[..])
-  batch.dedup_by(title => title.id[..])
-
+  batches.keep_last_of_each(edit batch, title => title.id.bytes)
   before = batch.filter_map(title => find(edit db, title.id))
   replace_titles(edit db, before, batch)
 }

@@ -2,6 +2,7 @@
 // still be read.
 part proofs/tree
 
+import ./batches
 import ./nodes { Contents, Entry, Link, NodeFile, Span, is_in_order }
 import ./tree_builder { Builder, default_node_bytes }
 
@@ -150,10 +151,7 @@ pub fn Tree.changed(
   take changes: List<Change>,
   node_bytes: Size = default_node_bytes,
 ) -> Tree {
-  // The sort is stable, and dedup keeps the first of each run.
-  changes.reverse()
-  changes.sort_by(change => change.key())
-  changes.dedup_by(change => change.key())
+  batches.keep_last_of_each(edit changes, change => change.key())
 
   var builder = Builder.new(node_bytes)
   if @root is some(root) {
