@@ -3,7 +3,7 @@
 part proofs/tree
 
 import ./batches
-import ./nodes { Contents, Entry, Link, NodeFile, Span, is_in_order }
+import ./nodes { Contents, Entry, Link, NodeFile, Span, entries_below, is_in_order }
 import ./tree_builder { Builder, default_node_bytes }
 
 pub data Tree { root: Link? = none }
@@ -151,7 +151,17 @@ pub fn Tree.changed(
   take changes: List<Change>,
   node_bytes: Size = default_node_bytes,
 ) -> Tree {
+  claim file.follows(old file)
+  claim every contents: Contents {
+    if succeeds and file.holds(contents) and @is_sound(contents) {
+      result.is_sound(contents) and every entry: Entry {
+        result.entries(contents).has(entry) == is_left(entry, @entries(contents), old changes)
+      }
+    }
+  }
+
   batches.keep_last_of_each(edit changes, change => change.key())
+  proof has_same_effect(changes, old changes)
 
   var builder = Builder.new(node_bytes)
   if @root is some(root) {
@@ -164,39 +174,158 @@ pub fn Tree.changed(
 }
 
 fn merge_subtree(link: Link, changes: [Change], edit builder: Builder, edit file: NodeFile) {
-  if changes.is_empty() { return builder.add_subtree(edit file, link) }
+  claim file.follows(old file)
+  claim every contents: Contents {
+    if succeeds and file.holds(contents) and link.is_sound(contents) {
+      has_merged(builder, old builder, link.entries(contents), changes, contents)
+    }
+  }
+
+  if changes.is_empty() {
+    prove every contents: Contents {
+      takes_rest(merge_of(builder, link.entries(contents), changes, contents))
+    } by {
+      can_take_rest(merge_of(builder, link.entries(contents), changes, contents))
+    }
+
+    return builder.add_subtree(edit file, link)
+  }
 
   node = file.load(link)
+  prove every contents: Contents {
+    if link.is_sound(contents) and contents.get(link.offset) == node.value {
+      node.is_sound(contents)
+        and link.entries(contents) == node.entries(contents)
+        and if node is :inner(children) { children.size > 0 }
+    }
+  } by {
+    nodes.opens_to(link, contents, node.value)
+  }
+
   match node {
     :leaf(entries) => merge_entries(entries, changes, edit builder, edit file)
-    :inner(children) => {
-      var start = 0
-      for at, child in children {
-        end = if children.get(at + 1) is some(next) {
-          changes.partition_point(change => change.key() < next.summary.first_key)
-        } else {
-          changes.size
-        }
+    :inner(children) => merge_children(children, changes, edit builder, edit file)
+  }
+}
 
-        merge_subtree(child, changes[start..end], edit builder, edit file)
-        start = end
+fn merge_children(children: [Link], changes: [Change], edit builder: Builder, edit file: NodeFile) {
+  claim file.follows(old file)
+  claim every contents: Contents {
+    if succeeds and file.holds(contents) and are_sound(children, contents) {
+      has_merged(builder, old builder, entries_below(children, contents), changes, contents)
+    }
+  }
+
+  var start = 0
+  for at, child in children {
+    invariant file.follows(old file) and 0 <= start <= changes.size
+    invariant if 0 < at and at == children.size { start == changes.size }
+    invariant every contents: Contents {
+      if file.holds(contents)
+          and are_sound(children, contents)
+          and can_merge(old builder, entries_below(children, contents), changes, contents) {
+        builder.is_sound(contents)
+          and merge_of(builder, entries_below(children[at..], contents), changes[start..], contents)
+            .goes_on(merge_of(old builder, entries_below(children, contents), changes, contents))
       }
     }
+
+    end = if children.get(at + 1) is some(next) {
+      changes.partition_point(change => change.key() < next.summary.first_key)
+    } else {
+      changes.size
+    }
+
+    spec before = builder
+    merge_subtree(child, changes[start..end], edit builder, edit file)
+    prove every contents: Contents {
+      if are_sound(children, contents)
+          and are_rising(changes)
+          and can_merge(before, entries_below(children[at..], contents), changes[start..], contents)
+          and has_merged(builder, before, child.entries(contents), changes[start..end], contents) {
+        builder.is_sound(contents)
+          and merge_of(
+            builder,
+            entries_below(children[at + 1..], contents),
+            changes[end..],
+            contents,
+          )
+            .goes_on(
+              merge_of(before, entries_below(children[at..], contents), changes[start..], contents)
+            )
+      }
+    } by {
+      prove children[at..][1..] == children[at + 1..]
+        and changes[start..][end - start..] == changes[end..]
+      prove changes[start..][..end - start] == changes[start..end]
+      merges_first_child(builder, before, children[at..], changes[start..], end - start, contents)
+    }
+
+    start = end
   }
 }
 
 fn merge_entries(entries: [Entry], changes: [Change], edit builder: Builder, edit file: NodeFile) {
+  claim file.follows(old file)
+  claim every contents: Contents {
+    if succeeds and file.holds(contents) {
+      has_merged(builder, old builder, entries, changes, contents)
+    }
+  }
+
   var next = 0
-  for change in changes {
+  for at, change in changes {
+    invariant file.follows(old file) and 0 <= next <= entries.size
+    invariant every contents: Contents {
+      if file.holds(contents) {
+        is_merging(builder, old builder, entries, next, changes, at, contents)
+      }
+    }
+
     while entries.get(next) is some(entry) and entry.key <= change.key() {
+      invariant file.follows(old file) and 0 <= next <= entries.size
+      invariant every contents: Contents {
+        if file.holds(contents) {
+          is_merging(builder, old builder, entries, next, changes, at, contents)
+        }
+      }
+
+      prove every contents: Contents {
+        takes_entry(merge_of(builder, entries[next..], changes[at..], contents))
+      } by {
+        can_take_entry(merge_of(builder, entries[next..], changes[at..], contents))
+      }
+
+      prove entries[next..][1..] == entries[next + 1..]
       if entry.key != change.key() { builder.add_entry(edit file, entry) }
       next += 1
     }
 
+    prove every contents: Contents {
+      takes_change(merge_of(builder, entries[next..], changes[at..], contents))
+    } by {
+      can_take_change(merge_of(builder, entries[next..], changes[at..], contents))
+    }
+
+    prove changes[at..][1..] == changes[at + 1..]
     if change is :put(entry) { builder.add_entry(edit file, entry) }
   }
 
-  for entry in entries[next..] { builder.add_entry(edit file, entry) }
+  spec (merged, merged_file) = (builder, file)
+  for at, entry in entries[next..] {
+    invariant file.follows(merged_file)
+    invariant every contents: Contents {
+      if file.holds(contents) { builder.adds_to(merged, entries[next..][..at], contents) }
+    }
+
+    builder.add_entry(edit file, entry)
+  }
+
+  prove every contents: Contents {
+    takes_rest(merge_of(merged, entries[next..], [], contents))
+  } by {
+    can_take_rest(merge_of(merged, entries[next..], [], contents))
+  }
 }
 
 // Builds a tree with the same entries in another file, with none of its nodes left underfull.
@@ -247,4 +376,10 @@ pub spec fn Scan.is_sound(self, contents: Contents) -> Bool {
 
 pub spec fn Scan.has_left(self, entries: [Entry], contents: Contents) -> Bool {
   @is_sound(contents) and @remaining(contents) == entries
+}
+
+// Whether the entry is there after the changes: it's put last, or was there and isn't touched.
+pub spec fn is_left(entry: Entry, entries: [Entry], changes: [Change]) -> Bool {
+  last = changes.last_where(change => change.key() == entry.key) else return entries.has(entry)
+  last == :put(entry)
 }

@@ -80,3 +80,208 @@ proof fn unstacks(stack: [Link], top: Link, node: nodes.Node) {
     }
   }
 }
+
+spec fn are_sound(children: [Link], contents: Contents) -> Bool {
+  children.size > 0 and every child in children { child.is_sound(contents) }
+}
+
+spec fn are_rising(changes: [Change]) -> Bool {
+  every j in 0..changes.size {
+    every i in 0..j { changes[i].key() < changes[j].key() }
+  }
+}
+
+// A merge that's under way: the entries that have been written, and what's still to be merged.
+spec data Merge { done: List<Entry>, entries: List<Entry>, changes: List<Change> }
+
+spec fn merge_of(
+  builder: Builder,
+  entries: [Entry],
+  changes: [Change],
+  contents: Contents,
+) -> Merge {
+  Merge { done: builder.added(contents), entries, changes }
+}
+
+spec fn Merge.is_valid(self) -> Bool {
+  is_in_order(@done) and is_in_order(@entries) and are_rising(@changes) and every written in @done {
+    (every entry in @entries { written.key < entry.key })
+      and every change in @changes { written.key < change.key() }
+  }
+}
+
+// Whether the entry will have been written by the end.
+spec fn Merge.yields(self, entry: Entry) -> Bool {
+  @done.has(entry)
+    or @changes.has(:put(entry))
+    or (@entries.has(entry) and every change in @changes { change.key() != entry.key })
+}
+
+spec fn Merge.goes_on(self, earlier: Merge) -> Bool {
+  @is_valid() and every entry: Entry { @yields(entry) == earlier.yields(entry) }
+}
+
+spec fn can_merge(
+  builder: Builder,
+  entries: [Entry],
+  changes: [Change],
+  contents: Contents,
+) -> Bool {
+  builder.is_sound(contents) and merge_of(builder, entries, changes, contents).is_valid()
+}
+
+spec fn has_merged(
+  builder: Builder,
+  earlier: Builder,
+  entries: [Entry],
+  changes: [Change],
+  contents: Contents,
+) -> Bool {
+  if can_merge(earlier, entries, changes, contents) {
+    builder.is_sound(contents)
+      and merge_of(builder, [], [], contents).goes_on(merge_of(earlier, entries, changes, contents))
+  }
+}
+
+spec fn is_merging(
+  builder: Builder,
+  earlier: Builder,
+  entries: [Entry],
+  next: Int,
+  changes: [Change],
+  at: Int,
+  contents: Contents,
+) -> Bool {
+  0 <= next <= entries.size
+    and 0 <= at <= changes.size
+    and if can_merge(earlier, entries, changes, contents) {
+      builder.is_sound(contents)
+        and merge_of(builder, entries[next..], changes[at..], contents)
+          .goes_on(merge_of(earlier, entries, changes, contents))
+    }
+}
+
+spec fn takes_entry(merge: Merge) -> Bool {
+  if merge.is_valid()
+      and merge.entries.size > 0
+      and merge.changes.size > 0
+      and merge.entries[0].key <= merge.changes[0].key() {
+    done = if merge.entries[0].key == merge.changes[0].key() {
+      merge.done
+    } else {
+      merge.done + [merge.entries[0]]
+    }
+
+    Merge { done, entries: merge.entries[1..], changes: merge.changes }.goes_on(merge)
+  }
+}
+
+proof fn can_take_entry(merge: Merge) { claim takes_entry(merge) }
+
+spec fn takes_change(merge: Merge) -> Bool {
+  if merge.is_valid()
+      and merge.changes.size > 0
+      and (merge.entries.is_empty() or merge.changes[0].key() < merge.entries[0].key) {
+    done = if merge.changes[0] is :put(entry) { merge.done + [entry] } else { merge.done }
+    Merge { done, entries: merge.entries, changes: merge.changes[1..] }.goes_on(merge)
+  }
+}
+
+proof fn can_take_change(merge: Merge) { claim takes_change(merge) }
+
+spec fn takes_rest(merge: Merge) -> Bool {
+  if merge.is_valid() and merge.changes.is_empty() {
+    Merge { done: merge.done + merge.entries, entries: [], changes: [] }.goes_on(merge)
+  }
+}
+
+proof fn can_take_rest(merge: Merge) { claim takes_rest(merge) }
+
+// A merge can be made in two parts, if every key in the first is below `bound` and none in the
+// second.
+proof fn merges_in_two(first: Merge, second: Merge, bound: [u8]) {
+  spec whole = Merge {
+    done: first.done,
+    entries: first.entries + second.entries,
+    changes: first.changes + second.changes,
+  }
+
+  require whole.is_valid()
+  require (every entry in first.entries { entry.key < bound })
+    and every change in first.changes { change.key() < bound }
+  require (every entry in second.entries { bound <= entry.key })
+    and every change in second.changes { bound <= change.key() }
+
+  claim first.is_valid()
+  claim if Merge { done: second.done, entries: [], changes: [] }.goes_on(first) {
+    second.goes_on(whole)
+  }
+
+  nodes.halves_are_in_order(first.entries, second.entries)
+  prove every i in 0..first.changes.size { first.changes[i] == whole.changes[i] }
+  prove every i in 0..second.changes.size {
+    second.changes[i] == whole.changes[first.changes.size + i]
+  }
+
+  if Merge { done: second.done, entries: [], changes: [] }.goes_on(first) {
+    prove every written in second.done { first.yields(written) }
+    prove second.is_valid()
+    prove every entry: Entry { second.yields(entry) == whole.yields(entry) } by {
+      prove second.done.has(entry) == first.yields(entry)
+    }
+  }
+}
+
+proof fn merges_first_child(
+  builder: Builder,
+  earlier: Builder,
+  children: [Link],
+  changes: [Change],
+  end: Int,
+  contents: Contents,
+) {
+  require are_sound(children, contents) and 0 <= end <= changes.size
+  require can_merge(earlier, entries_below(children, contents), changes, contents)
+  require if children.size == 1 {
+    end == changes.size
+  } else {
+    every at, change in changes { (at < end) == (change.key() < children[1].summary.first_key) }
+  }
+
+  require has_merged(builder, earlier, children[0].entries(contents), changes[..end], contents)
+  claim builder.is_sound(contents)
+  claim merge_of(builder, entries_below(children[1..], contents), changes[end..], contents)
+    .goes_on(merge_of(earlier, entries_below(children, contents), changes, contents))
+
+  nodes.splits_at(children, contents, 0)
+  (left, right) = (children[0].entries(contents), entries_below(children[1..], contents))
+  prove entries_below(children, contents) == left + right
+    and changes == changes[..end] + changes[end..]
+  if children.size > 1 {
+    nodes.splits_at(children[1..], contents, 0)
+    nodes.summary_is_right(children[1], contents)
+    nodes.halves_are_in_order(left, right)
+    prove right.size > 0 and right[0].key == children[1].summary.first_key
+    merges_in_two(
+      merge_of(earlier, left, changes[..end], contents),
+      merge_of(builder, right, changes[end..], contents),
+      children[1].summary.first_key,
+    )
+  }
+}
+
+proof fn has_same_effect(kept: [Change], changes: [Change]) {
+  require every change in changes {
+    any other in kept { other.key() == change.key() }
+  }
+
+  require every other in kept {
+    changes.last_where(change => change.key() == other.key()) == other
+  }
+
+  claim every entry: Entry {
+    last = changes.last_where(change => change.key() == entry.key)
+    (last == Change.put(entry)) == kept.has(:put(entry))
+      and (last is none) == every other in kept { other.key() != entry.key }
+  }
+}
