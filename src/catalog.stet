@@ -1,7 +1,10 @@
 // The titles in a store: one tree by id, and one for each index, which is named by its columns.
+part proofs/catalog
+
 import bytes
 import ./batches
 import ./index { Index }
+import ./keys
 import ./nodes { Contents, Entry }
 import ./store { Store }
 import ./titles { Order, Status, Title, usual_order }
@@ -27,6 +30,10 @@ pub CatalogError is Shown {
 }
 
 pub fn create(folder: Path) {
+  claim before store.create(_, first) {
+    every contents: Contents { has_titles(first, contents, []) }
+  }
+
   var trees = Map<Text, Tree>()
   trees[titles_tree] = Tree {}
   trees[Index.starting_with(usual_order).text()] = Tree {}
@@ -41,19 +48,86 @@ pub fn get(edit db: Store, id: Str) -> Title {
 
 // Adds or replaces titles. If several have one id, the last wins.
 pub fn put(edit db: Store, take batch: List<Title>) {
+  claim every contents: Contents {
+    every titles: List<Title> {
+      if succeeds and db.file.holds(contents) and has_titles(old db.trees, contents, titles) {
+        has_titles(db.trees, contents, after_put(titles, old batch))
+      }
+    }
+  }
+
   batches.keep_last_of_each(edit batch, title => title.id.bytes)
-  before = batch.filter_map(title => find(edit db, title.id))
+  var before = List<Title>()
+  for at, title in batch {
+    invariant db.file.follows(old db.file) and identical(db.trees, old db.trees)
+    invariant every contents: Contents {
+      every titles: List<Title> {
+        if db.file.holds(contents) and has_titles(db.trees, contents, titles) {
+          are_found(before, titles, batch[..at].map(given => given.id))
+        }
+      }
+    }
+
+    if find(edit db, title.id) is some(found) { before.push(found) }
+  }
+
   replace_titles(edit db, before, batch)
+  proof puts_batch(db.trees, before, batch, old batch)
 }
 
 pub fn mark(edit db: Store, ids: [Text], status: Status) {
-  before = ids.map(id => get(edit db, id))
-  replace_titles(edit db, before, before.map(title => Title { ..title, status }))
+  claim every contents: Contents {
+    every titles: List<Title> {
+      if succeeds and db.file.holds(contents) and has_titles(old db.trees, contents, titles) {
+        has_titles(db.trees, contents, after_mark(titles, ids, status))
+      }
+    }
+  }
+
+  before = get_each(edit db, ids)
+  after = before.map(title => Title { ..title, status })
+  replace_titles(edit db, before, after)
+  proof marks_titles(db.trees, before, after, ids, status)
 }
 
 pub fn remove(edit db: Store, ids: [Text]) {
-  before = ids.map(id => get(edit db, id))
+  claim every contents: Contents {
+    every titles: List<Title> {
+      if succeeds and db.file.holds(contents) and has_titles(old db.trees, contents, titles) {
+        has_titles(db.trees, contents, titles.filter(title => not ids.has(title.id)))
+      }
+    }
+  }
+
+  before = get_each(edit db, ids)
   replace_titles(edit db, before, [])
+}
+
+fn get_each(edit db: Store, ids: [Text]) -> List<Title> {
+  claim db.file.follows(old db.file) and identical(db.trees, old db.trees)
+  claim every contents: Contents {
+    every titles: List<Title> {
+      if succeeds and db.file.holds(contents) and has_titles(old db.trees, contents, titles) {
+        are_found(result, titles, ids)
+      }
+    }
+  }
+
+  var found = List<Title>()
+  for at, id in ids {
+    invariant db.file.follows(old db.file) and identical(db.trees, old db.trees)
+    invariant every contents: Contents {
+      every titles: List<Title> {
+        if db.file.holds(contents) and has_titles(db.trees, contents, titles) {
+          are_found(found, titles, ids[..at])
+        }
+      }
+    }
+
+    found.push(get(edit db, id))
+  }
+
+  found
 }
 
 pub fn indexes(db: Store) -> List<Index> {
@@ -70,20 +144,54 @@ fn layout_named(name: Str) -> Index? {
   if layout.text() == name and name != titles_tree { layout } else { none }
 }
 
+fn name_of(layout: Index) -> Text {
+  claim layout_named(result) == layout
+
+  name = layout.text()
+  if layout_named(name) != layout { panic("a layout's name reads back as that layout") }
+  name
+}
+
 pub fn index_tree(db: Store, layout: Index) -> Tree { db.trees[layout.text()] }
 
 // Builds an index from the titles, afresh if it's already there.
 pub fn add_index(edit db: Store, layout: Index) {
-  var changes = List<Change>()
-  for entry in entries_for(edit db, layout, _ => true) { changes.push(:put(entry)) }
-  db.trees[layout.text()] = Tree {}
-  db.change_tree(layout.text(), changes)
+  claim every contents: Contents {
+    every titles: List<Title> {
+      if succeeds and db.file.holds(contents) and has_titles(old db.trees, contents, titles) {
+        has_titles(db.trees, contents, titles)
+      }
+    }
+  }
+
+  name = name_of(layout)
+  var changes = List<Change>(), entries = entries_for(edit db, layout, _ => true)
+  spec all = entries
+  for at, entry in take entries {
+    invariant changes.size == at and every i in 0..at { changes[i] == :put(all[i]) }
+
+    changes.push(:put(entry))
+  }
+
+  spec made = changes
+  db.trees[name] = Tree {}
+  db.change_tree(name, changes)
+  proof builds_index(layout, db.trees[name], made, all)
 }
 
 pub fn drop_index(edit db: Store, layout: Index) {
-  if not db.trees.has(layout.text()) { fail CatalogError.no_such_index(layout) }
+  claim every contents: Contents {
+    every titles: List<Title> {
+      if succeeds and db.file.holds(contents) and has_titles(old db.trees, contents, titles) {
+        has_titles(db.trees, contents, titles)
+      }
+    }
+  }
 
-  db.trees.retain((name, _) => name != layout.text())
+  name = name_of(layout)
+  if not db.trees.has(name) { fail CatalogError.no_such_index(layout) }
+
+  db.trees.retain((other, _) => other != name)
 }
 
 // Reads every title, and returns the wanted entries of those that an index with this layout has.
@@ -150,24 +258,116 @@ fn verify_index(edit db: Store, layout: Index) {
 
 // Every change to the titles comes through here, so that the indexes change with them.
 fn replace_titles(edit db: Store, before: [Title], after: [Title]) {
-  var changes = before.map(title => Change.remove(title.id.bytes))
-  for title in after {
-    changes.push(:put(Entry { key: title.id.bytes, value: bytes.encode(title), measure: 0 }))
+  claim db.file.follows(old db.file)
+  claim every contents: Contents {
+    every titles: List<Title> {
+      if succeeds
+          and db.file.holds(contents)
+          and has_titles(old db.trees, contents, titles)
+          and can_replace(titles, before, after) {
+        has_titles(db.trees, contents, replaced(titles, before, after))
+      }
+    }
   }
 
-  db.change_tree(titles_tree, changes)
-  for layout in indexes(db) {
-    db.change_tree(layout.text(), index_changes(layout, before, after))
+  layouts = indexes(db)
+  change_records(edit db, before, after)
+  for at, layout in layouts {
+    invariant db.file.follows(old db.file)
+    invariant every name: Text { db.trees.has(name) == (old db.trees).has(name) }
+    invariant every later in at..layouts.size {
+      db.trees.get(layouts[later].text()) == (old db.trees).get(layouts[later].text())
+    }
+
+    invariant every contents: Contents {
+      every titles: List<Title> {
+        if db.file.holds(contents)
+            and has_titles(old db.trees, contents, titles)
+            and can_replace(titles, before, after) {
+          now = replaced(titles, before, after)
+          is_table_of(db.trees[titles_tree], contents, now) and every done in 0..at {
+            is_index_of(db.trees[layouts[done].text()], layouts[done], contents, now)
+          }
+        }
+      }
+    }
+
+    change_index(edit db, layout, before, after)
   }
 }
 
+fn change_records(edit db: Store, before: [Title], after: [Title]) {
+  claim db.has_changed_only(old db, titles_tree)
+  claim every contents: Contents {
+    every titles: List<Title> {
+      if succeeds
+          and db.file.holds(contents)
+          and is_table_of(old db.trees[titles_tree], contents, titles)
+          and can_replace(titles, before, after) {
+        is_table_of(db.trees[titles_tree], contents, replaced(titles, before, after))
+      }
+    }
+  }
+
+  var changes = before.map(title => Change.remove(title.id.bytes))
+  for at, title in after {
+    invariant are_record_changes(changes, before, after[..at])
+
+    changes.push(:put(Entry { key: title.id.bytes, value: bytes.encode(title), measure: 0 }))
+  }
+
+  spec made = changes
+  db.change_tree(titles_tree, changes)
+  proof changes_records(db.trees[titles_tree], old db.trees[titles_tree], made, before, after)
+}
+
+fn change_index(edit db: Store, layout: Index, before: [Title], after: [Title]) {
+  claim db.has_changed_only(old db, layout.text())
+  claim every contents: Contents {
+    every titles: List<Title> {
+      if succeeds
+          and db.file.holds(contents)
+          and is_index_of(old db.trees[layout.text()], layout, contents, titles)
+          and can_replace(titles, before, after) {
+        is_index_of(db.trees[layout.text()], layout, contents, replaced(titles, before, after))
+      }
+    }
+  }
+
+  changes = index_changes(layout, before, after)
+  spec made = changes
+  db.change_tree(layout.text(), changes)
+  proof changes_index(
+    layout,
+    db.trees[layout.text()],
+    old db.trees[layout.text()],
+    made,
+    before,
+    after,
+  )
+}
+
 fn index_changes(layout: Index, before: [Title], after: [Title]) -> List<Change> {
+  claim are_index_changes(result, layout, before, after)
+
   var changes = before.filter_map(title => Change.remove((try layout.entry_for(title)).key))
   changes.append(after.filter_map(title => Change.put(try layout.entry_for(title))))
   changes
 }
 
 fn find(edit db: Store, id: Str) -> Title? {
+  claim db.file.follows(old db.file) and identical(db.trees, old db.trees)
+  claim every contents: Contents {
+    every titles: List<Title> {
+      if succeeds and db.file.holds(contents) and has_titles(old db.trees, contents, titles) {
+        (if result is some(found) { titles.has(found) and found.id == id })
+          and every title in titles {
+            if title.id == id { result == title }
+          }
+      }
+    }
+  }
+
   decode_title(try db.trees[titles_tree].get(edit db.file, id))
 }
 
@@ -190,9 +390,13 @@ spec fn has_records(entries: [Entry], titles: [Title]) -> Bool {
     and (every title in titles {
       any entry in entries { is_record_of(entry, title) }
     })
-    and every a in titles {
-      every b in titles { a.id != b.id or a == b }
-    }
+    and has_unique_ids(titles)
+}
+
+spec fn has_unique_ids(titles: [Title]) -> Bool {
+  every a in titles {
+    every b in titles { a.id != b.id or a == b }
+  }
 }
 
 // Whether the trees are a sound catalog of these titles, each of whose indexes has an entry for
@@ -212,7 +416,20 @@ pub spec fn are_indexes(layouts: [Index], db: Store) -> Bool {
   (every layout in layouts {
     any name, _ in db.trees { layout_named(name) == layout }
   })
+    and (every j in 0..layouts.size {
+      every i in 0..j { layouts[i].text() != layouts[j].text() }
+    })
     and every name, _ in db.trees {
       name == titles_tree or any layout in layouts { layout_named(name) == layout }
     }
+}
+
+// The titles that the batch doesn't mention, and the last version in it of each of the others.
+pub spec fn after_put(titles: [Title], batch: [Title]) -> [Title] {
+  titles.filter(title => not batch.any(given => given.id == title.id))
+    + batch.filter(title => batch.last_where(given => given.id.bytes == title.id.bytes) == title)
+}
+
+pub spec fn after_mark(titles: [Title], ids: [Text], status: Status) -> [Title] {
+  titles.map(title => if ids.has(title.id) { Title { ..title, status } } else { title })
 }

@@ -6,7 +6,7 @@
 import bytes { Bytes }
 import crc
 import io
-import ./nodes { Damaged, NodeFile }
+import ./nodes { Contents, Damaged, NodeFile }
 import ./tree { Change, Tree }
 
 const nodes_prefix = "nodes."
@@ -72,6 +72,17 @@ pub fn change<E>(folder: Path, work: fn(edit Store) fails E) {
 
 pub fn Store.change_tree(edit self, name: Str, take changes: List<Change>) {
   require @trees.has(name)
+  claim @has_changed_only(old self, name)
+  claim every contents: Contents {
+    if succeeds and @file.holds(contents) and (old @trees[name]).is_sound(contents) {
+      @trees[name].is_sound(contents)
+        and tree.is_changed(
+          @trees[name].entries(contents),
+          (old @trees[name]).entries(contents),
+          old changes,
+        )
+    }
+  }
 
   @trees[name] = @trees[name].changed(edit @file, changes)
 }
@@ -155,3 +166,10 @@ fn new_node_file(folder: Path, generation: Int) -> NodeFile {
 fn nodes_path(folder: Path, generation: Int) -> Path { "{folder}/{nodes_prefix}{generation}" }
 
 fn generation_of(file_name: Str) -> Int? { (try file_name.strip_prefix(nodes_prefix)).to_int() }
+
+pub spec fn Store.has_changed_only(self, earlier: Store, name: Str) -> Bool {
+  @file.follows(earlier.file) and every other: Text {
+    @trees.has(other) == earlier.trees.has(other)
+      and (other == name or @trees.get(other) == earlier.trees.get(other))
+  }
+}

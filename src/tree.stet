@@ -154,9 +154,8 @@ pub fn Tree.changed(
   claim file.follows(old file)
   claim every contents: Contents {
     if succeeds and file.holds(contents) and @is_sound(contents) {
-      result.is_sound(contents) and every entry: Entry {
-        result.entries(contents).has(entry) == is_left(entry, @entries(contents), old changes)
-      }
+      result.is_sound(contents)
+        and is_changed(result.entries(contents), @entries(contents), old changes)
     }
   }
 
@@ -382,4 +381,38 @@ pub spec fn Scan.has_left(self, entries: [Entry], contents: Contents) -> Bool {
 pub spec fn is_left(entry: Entry, entries: [Entry], changes: [Change]) -> Bool {
   last = changes.last_where(change => change.key() == entry.key) else return entries.has(entry)
   last == :put(entry)
+}
+
+pub spec fn is_changed(now: [Entry], earlier: [Entry], changes: [Change]) -> Bool {
+  every entry: Entry { now.has(entry) == is_left(entry, earlier, changes) }
+}
+
+pub spec fn removes_first(changes: [Change]) -> Bool {
+  every j in 0..changes.size {
+    every i in 0..j { changes[i] is :remove(_) or changes[j] is :put(_) }
+  }
+}
+
+// What a batch does if all its removals come before its puts.
+pub proof fn removes_and_puts(now: [Entry], earlier: [Entry], changes: [Change]) {
+  require is_changed(now, earlier, changes) and removes_first(changes)
+  claim every entry in now {
+    changes.has(:put(entry))
+      or (earlier.has(entry) and every change in changes { change.key() != entry.key })
+  }
+
+  claim every entry in earlier {
+    now.has(entry) or any change in changes { change.key() == entry.key }
+  }
+
+  claim every change in changes {
+    if change is :put(entry) {
+      any kept in now { kept.key == entry.key and changes.has(:put(kept)) }
+    }
+  } by {
+    if change is :put(entry)
+        and changes.last_where(other => other.key() == entry.key) is some(:put(kept)) {
+      prove is_left(kept, earlier, changes) and now.has(kept)
+    }
+  }
 }
