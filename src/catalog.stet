@@ -433,3 +433,15 @@ pub spec fn after_put(titles: [Title], batch: [Title]) -> [Title] {
 pub spec fn after_mark(titles: [Title], ids: [Text], status: Status) -> [Title] {
   titles.map(title => if ids.has(title.id) { Title { ..title, status } } else { title })
 }
+
+// Compacting the file leaves the catalog sound, with the same titles.
+pub proof fn survives_compaction(
+  copies: Map<Text, Tree>,
+  originals: Map<Text, Tree>,
+  from: Contents,
+  to: Contents,
+  titles: [Title],
+) {
+  require has_titles(originals, from, titles) and store.are_copies(copies, originals, from, to)
+  claim has_titles(copies, to, titles)
+}

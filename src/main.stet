@@ -11,6 +11,14 @@ import ./search
 import ./store { Store }
 import ./titles { Field, Minutes, Order, Status, usual_order }
 
+// A command puts and removes entries only through functions that are proved to keep indexes right.
+claim never uses Store.change_tree except [
+  catalog.put,
+  catalog.mark,
+  catalog.remove,
+  catalog.add_index,
+]
+
 // Keeps a catalog of audiobooks in FOLDER, and searches it for varied results.
 data Arguments { folder: cli.File, command: Command }
 

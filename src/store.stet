@@ -147,9 +147,30 @@ fn Store.reclaim_space(edit self, folder: Path) {
 }
 
 fn Store.compacted(edit self, folder: Path) -> Store {
+  claim every from: Contents {
+    every to: Contents {
+      if succeeds and @file.holds(from) and result.file.holds(to) {
+        are_copies(result.trees, @trees, from, to)
+      }
+    }
+  }
+
   generation = @generation + 1
   var next = Store { file: new_node_file(folder, generation), trees: Map(), generation }
   for name, original in @trees {
+    invariant identical(@trees, old @trees)
+    invariant every done: Text {
+      next.trees.has(done) == (@trees.has(done) and not _rest.has(done))
+    }
+
+    invariant every from: Contents {
+      every to: Contents {
+        if @file.holds(from) and next.file.holds(to) {
+          every done, copied in next.trees { copied.is_copy_of(@trees[done], from, to) }
+        }
+      }
+    }
+
     next.trees[name] = original.copied(edit @file, edit next.file)
   }
 
@@ -171,5 +192,16 @@ pub spec fn Store.has_changed_only(self, earlier: Store, name: Str) -> Bool {
   @file.follows(earlier.file) and every other: Text {
     @trees.has(other) == earlier.trees.has(other)
       and (other == name or @trees.get(other) == earlier.trees.get(other))
+  }
+}
+
+pub spec fn are_copies(
+  copies: Map<Text, Tree>,
+  originals: Map<Text, Tree>,
+  from: Contents,
+  to: Contents,
+) -> Bool {
+  (every name, _ in originals { copies.has(name) }) and every name, copied in copies {
+    originals.get(name) is some(original) and copied.is_copy_of(original, from, to)
   }
 }

@@ -329,8 +329,29 @@ fn merge_entries(entries: [Entry], changes: [Change], edit builder: Builder, edi
 
 // Builds a tree with the same entries in another file, with none of its nodes left underfull.
 pub fn Tree.copied(self, edit source: NodeFile, edit target: NodeFile) -> Tree {
+  claim source.follows(old source) and target.follows(old target)
+  claim every from: Contents {
+    every to: Contents {
+      if succeeds and source.holds(from) and target.holds(to) { result.is_copy_of(self, from, to) }
+    }
+  }
+
   var builder = Builder.new(default_node_bytes), scan = @scan()
-  while scan.next(edit source) is some(entry) { builder.add_entry(edit target, entry) }
+  while scan.next(edit source) is some(entry) {
+    invariant source.follows(old source) and target.follows(old target)
+    invariant every from: Contents {
+      every to: Contents {
+        if source.holds(from) and target.holds(to) and @is_sound(from) {
+          scan.is_sound(from)
+            and builder.is_sound(to)
+            and builder.added(to) + scan.remaining(from) == @entries(from)
+        }
+      }
+    }
+
+    builder.add_entry(edit target, entry)
+  }
+
   Tree { root: builder.finish(edit target) }
 }
 
@@ -341,6 +362,11 @@ pub spec fn Tree.entries(self, contents: Contents) -> [Entry] {
 // Whether its links are right, and its keys in order.
 pub spec fn Tree.is_sound(self, contents: Contents) -> Bool {
   if @root is some(root) { is_searchable(root, contents) }
+}
+
+// Whether, in the file `to`, it has the entries that a sound original has in the file `from`.
+pub spec fn Tree.is_copy_of(self, original: Tree, from: Contents, to: Contents) -> Bool {
+  if original.is_sound(from) { @is_sound(to) and @entries(to) == original.entries(from) }
 }
 
 spec fn is_searchable(link: Link, contents: Contents) -> Bool {
