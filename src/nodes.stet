@@ -63,6 +63,8 @@ fn Node.summary(self) -> Summary {
 fn enclosing(spans: [Span]) -> Span {
   require spans.size > 0
   claim every span in spans { result.low <= span.low and span.high <= result.high }
+  claim (any span in spans { span.low == result.low })
+    and any span in spans { span.high == result.high }
 
   var whole = spans[0]
   for span in spans {
@@ -111,7 +113,7 @@ pub fn NodeFile.discard_unfinished(self) { @file.resize(@written) }
 pub fn NodeFile.size(self) -> Size { @written + @buffer.size }
 
 pub fn NodeFile.load(edit self, link: Link) -> Frozen<Node> {
-  claim @follows(old self)
+  claim @follows(old self) and @reads <= old @reads + 1
   claim every contents: Contents {
     if succeeds and @holds(contents) { contents.get(link.offset) == result.value }
   }
@@ -256,10 +258,14 @@ pub spec fn Summary.describes(self, node: Node) -> Bool {
     :leaf(entries) => entries.size > 0
       and @first_key == entries[0].key
       and @height == 0
+      and (any entry in entries { entry.measure == @measures.low })
+      and (any entry in entries { entry.measure == @measures.high })
       and every entry in entries { @measures.has(entry.measure) }
     :inner(links) => links.size > 0
       and @first_key == links[0].summary.first_key
       and @height == links[0].summary.height + 1
+      and (any link in links { link.summary.measures.low == @measures.low })
+      and (any link in links { link.summary.measures.high == @measures.high })
       and every link in links {
         @measures.low <= link.summary.measures.low and link.summary.measures.high <= @measures.high
       }

@@ -46,17 +46,33 @@ pub fn run(edit db: Store, query: Query) -> Outcome {
     result.probes <= result.titles.size * (query.variety.fields.size + 1) + 1
   }
 
+  claim every contents: Contents {
+    every titles: List<Title> {
+      if succeeds and db.file.holds(contents) and catalog.has_titles(db.trees, contents, titles) {
+        reads_little(result, query, db.trees)
+      }
+    }
+  }
+
   reads_before = db.file.reads
   var prober = Prober.new(edit db, query), chosen = List<Title>()
   var selection = Selection.new(query.variety.fields.size, query.count)
+  spec started = prober
   while not selection.is_finished() {
     invariant prober.plan.query == query and chosen.size == selection.chosen.size
+    invariant identical(prober, Prober { ..started, entries_read: prober.entries_read })
     invariant selection.wanted == query.count
       and selection.root.height == query.variety.fields.size + 1
     invariant every contents: Contents {
       every titles: List<Title> {
         if db.file.holds(contents) and catalog.has_titles(db.trees, contents, titles) {
-          prober.can_find(titles, contents) and is_on_course(selection, chosen, prober.plan, titles)
+          prober.can_find(titles, contents)
+            and is_on_course(selection, chosen, prober.plan, titles)
+            and (if query.filter.values.is_empty() { prober.entries_read == chosen.size })
+            and prober.has_paid_for(
+              db.file.reads - reads_before,
+              prober.entries_read + selection.probes,
+            )
         }
       }
     }
@@ -123,7 +139,11 @@ type Prober { plan: Plan, source: Source, minutes: Span, entries_read: Int = 0 }
 
 fn Prober.new(edit db: Store, query: Query) -> Prober {
   claim db.file.follows(old db.file) and identical(db.trees, old db.trees)
-  claim if succeeds { result.plan.query == query }
+  claim if succeeds { result.plan.query == query and result.entries_read == 0 }
+  claim if succeeds and result.source is :stored(index_tree) {
+    db.file.reads == old db.file.reads and db.trees.get(result.plan.layout.text()) == index_tree
+  }
+
   claim every contents: Contents {
     every titles: List<Title> {
       if succeeds and db.file.holds(contents) and catalog.has_titles(db.trees, contents, titles) {
@@ -153,6 +173,10 @@ fn Prober.first_match(edit self, edit file: NodeFile, covered: KeyRange) -> Entr
     every titles: List<Title> {
       if succeeds and file.holds(contents) and @can_find(titles, contents) {
         is_first_match(result, @plan, titles, covered)
+          and (if @plan.query.filter.values.is_empty() {
+            @entries_read == old @entries_read + Int(result is not none)
+          })
+          and @has_paid_for(file.reads - old file.reads, @entries_read - old @entries_read + 1)
       }
     }
   }
@@ -166,11 +190,14 @@ fn Prober.first_match(edit self, edit file: NodeFile, covered: KeyRange) -> Entr
     invariant every contents: Contents {
       every titles: List<Title> {
         if file.holds(contents) and @can_find(titles, contents) {
-          covered.start <= remaining.start and every title in titles {
-            if @plan.query.filter.matches(title) {
-              not (covered.start <= @plan.layout.key_for(title) < remaining.start)
+          (if @plan.query.filter.values.is_empty() { @entries_read == old @entries_read })
+            and @has_paid_for(file.reads - old file.reads, @entries_read - old @entries_read)
+            and covered.start <= remaining.start
+            and every title in titles {
+              if @plan.query.filter.matches(title) {
+                not (covered.start <= @plan.layout.key_for(title) < remaining.start)
+              }
             }
-          }
         }
       }
     }
@@ -201,6 +228,21 @@ pub spec fn is_full(chosen: [Title], query: Query, titles: [Title]) -> Bool {
       if query.filter.matches(title) { chosen.has(title) }
     })
 }
+
+// With no filter on a field, it lands only on the titles that it returns. With one limit at most on
+// their length, each landing and each probe reads no more than two paths down its index.
+pub spec fn reads_little(outcome: Outcome, query: Query, trees: Map<Text, Tree>) -> Bool {
+  (if query.filter.values.is_empty() { outcome.entries_read == outcome.titles.size })
+    and if outcome.index is not none and is_open_ended(query.filter.minutes) {
+      any layout: Index {
+        outcome.index == layout.columns
+          and trees.get(layout.text()) is some(stored)
+          and outcome.nodes_read <= 2 * stored.levels() * (outcome.entries_read + outcome.probes)
+      }
+    }
+}
+
+spec fn is_open_ended(minutes: Span) -> Bool { minutes.low <= 0 or minutes.high == Int.max_value() }
 
 // The places of the branch at this depth that `title` belongs in.
 pub spec fn places(chosen: [Title], query: Query, title: Title, depth: Int) -> Int {

@@ -22,6 +22,9 @@ pub fn Tree.seek(self, edit file: NodeFile, keys: KeyRange, measures: Span = Spa
   claim every contents: Contents {
     if succeeds and file.holds(contents) and @is_sound(contents) {
       is_first(result, @entries(contents), keys, measures)
+        and if has_one_limit(measures, @entries(contents)) {
+          file.reads - old file.reads <= 2 * @levels()
+        }
     }
   }
 
@@ -33,6 +36,10 @@ fn seek_below(link: Link, edit file: NodeFile, keys: KeyRange, measures: Span) -
   claim every contents: Contents {
     if succeeds and file.holds(contents) and is_searchable(link, contents) {
       is_first(result, link.entries(contents), keys, measures)
+        and if has_one_limit(measures, link.entries(contents)) {
+          file.reads - old file.reads
+            <= start_path(link, keys) + end_path(link, keys, result, contents)
+        }
     }
   }
 
@@ -47,13 +54,23 @@ fn seek_below(link: Link, edit file: NodeFile, keys: KeyRange, measures: Span) -
     :inner(children) => {
       // The range may begin inside the last child that starts at or before it.
       started = children.partition_point(child => child.summary.first_key <= keys.start)
-      for at in max(started - 1, 0)..children.size {
+      first = max(started - 1, 0)
+      for at in first..children.size {
         invariant file.follows(loaded)
         invariant every contents: Contents {
           if file.holds(contents) and is_searchable(link, contents) {
-            every i in 0..at {
+            (every i in 0..at {
               is_first(none, children[i].entries(contents), keys, measures)
-            }
+            })
+              and if has_one_limit(measures, link.entries(contents)) {
+                file.reads - loaded.reads
+                  <= if at > first {
+                    start_path(children[first], keys)
+                      + end_path(children[at - 1], keys, none, contents)
+                  } else {
+                    0
+                  }
+              }
           }
         }
 
@@ -367,6 +384,18 @@ pub spec fn Tree.is_sound(self, contents: Contents) -> Bool {
 // Whether, in the file `to`, it has the entries that a sound original has in the file `from`.
 pub spec fn Tree.is_copy_of(self, original: Tree, from: Contents, to: Contents) -> Bool {
   if original.is_sound(from) { @is_sound(to) and @entries(to) == original.entries(from) }
+}
+
+// The number of nodes on a path from the root to a leaf.
+pub spec fn Tree.levels(self) -> Int {
+  if @root is some(root) { root.summary.height + 1 } else { 0 }
+}
+
+// Whether the span rules out entries on one side at most. With two limits, a subtree whose measures
+// are on both sides has to be read, even if none is between them.
+pub spec fn has_one_limit(measures: Span, entries: [Entry]) -> Bool {
+  (every entry in entries { measures.low <= entry.measure })
+    or every entry in entries { entry.measure <= measures.high }
 }
 
 spec fn is_searchable(link: Link, contents: Contents) -> Bool {

@@ -63,6 +63,29 @@ pub proof fn summary_is_right(link: Link, contents: Contents) {
   }
 }
 
+pub proof fn summary_is_tight(link: Link, contents: Contents) {
+  require link.is_sound(contents)
+  decreases link.summary.height
+  claim any entry in link.entries(contents) { entry.measure == link.summary.measures.low }
+  claim any entry in link.entries(contents) { entry.measure == link.summary.measures.high }
+
+  if contents.get(link.offset) is some(node) {
+    opens_to(link, contents, node)
+    if node is :inner(children) {
+      has_entries_of_each(children, contents)
+      if children.first_where(child => child.summary.measures.low == link.summary.measures.low)
+          is some(lowest) {
+        summary_is_tight(lowest, contents)
+      }
+
+      if children.first_where(child => child.summary.measures.high == link.summary.measures.high)
+          is some(highest) {
+        summary_is_tight(highest, contents)
+      }
+    }
+  }
+}
+
 pub proof fn halves_are_in_order(left: [Entry], right: [Entry]) {
   require is_in_order(left + right)
   claim is_in_order(left) and is_in_order(right)

@@ -24,6 +24,13 @@ spec fn Prober.can_find(self, titles: [Title], contents: Contents) -> Bool {
     }
 }
 
+// Whether this many seeks account for the nodes that were read.
+spec fn Prober.has_paid_for(self, nodes_read: Int, seeks: Int) -> Bool {
+  if @source is :stored(index_tree) and is_open_ended(@minutes) {
+    nodes_read <= 2 * index_tree.levels() * seeks
+  }
+}
+
 // Whether `found` is the entry of the first match among these keys, or is none if there's no match.
 spec fn is_first_match(found: Entry?, used: Plan, titles: [Title], keys: KeyRange) -> Bool {
   (if found is some(entry) {

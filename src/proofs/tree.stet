@@ -4,11 +4,26 @@ part of tree
 proof fn has_measures_in_summary(link: Link) {
   claim every contents: Contents {
     if link.is_sound(contents) {
-      every entry in link.entries(contents) { link.summary.measures.has(entry.measure) }
+      (any entry in link.entries(contents) { entry.measure == link.summary.measures.low })
+        and (any entry in link.entries(contents) { entry.measure == link.summary.measures.high })
+        and link.entries(contents)[0].key == link.summary.first_key
+        and every entry in link.entries(contents) { link.summary.measures.has(entry.measure) }
     }
   } by {
-    if link.is_sound(contents) { nodes.summary_is_right(link, contents) }
+    nodes.summary_is_right(link, contents)
+    nodes.summary_is_tight(link, contents)
   }
+}
+
+// A seek reads at most two paths: one to where its keys start, if that's inside the subtree;
+spec fn start_path(link: Link, keys: KeyRange) -> Int {
+  if link.summary.first_key < keys.start { link.summary.height + 1 } else { 0 }
+}
+
+// and one to where it stops, which is at the entry that it finds or at the end of its keys.
+spec fn end_path(link: Link, keys: KeyRange, found: Entry?, contents: Contents) -> Int {
+  stops = found is not none or any entry in link.entries(contents) { keys.end <= entry.key }
+  if stops { link.summary.height + 1 } else { 0 }
 }
 
 // Whether the node's items share out the link's entries, in order.
@@ -16,6 +31,9 @@ spec fn shares_out(link: Link, node: nodes.Node, contents: Contents) -> Bool {
   match node {
     :leaf(entries) => link.entries(contents) == entries
     :inner(children) => nodes.are_in_order(children, contents)
+      and children.size > 0
+      and link.summary.first_key == children[0].summary.first_key
+      and (every child in children { child.summary.height == link.summary.height - 1 })
       and (every entry in link.entries(contents) {
         any child in children { child.entries(contents).has(entry) }
       })
