@@ -32,26 +32,20 @@ pub data Outcome {
 pub Outcome is Json { writes_null = true }
 
 pub fn run(edit db: Store, query: Query) -> Outcome {
+  // The rules of SPEC.md, for a sound catalog of any titles in a file that keeps its nodes.
   claim every contents: Contents {
     every titles: List<Title> {
       if succeeds and db.file.holds(contents) and catalog.has_titles(db.trees, contents, titles) {
         is_full(result.titles, query, titles)
-          and is_even(result.titles, query, titles)
+          and is_even_throughout(result.titles, query, titles)
           and is_tree_of(result.allocations, result.titles, query, titles)
+          and reads_little(result, query, db.trees)
       }
     }
   }
 
   claim if succeeds {
     result.probes <= result.titles.size * (query.variety.fields.size + 1) + 1
-  }
-
-  claim every contents: Contents {
-    every titles: List<Title> {
-      if succeeds and db.file.holds(contents) and catalog.has_titles(db.trees, contents, titles) {
-        reads_little(result, query, db.trees)
-      }
-    }
   }
 
   reads_before = db.file.reads
@@ -68,6 +62,7 @@ pub fn run(edit db: Store, query: Query) -> Outcome {
         if db.file.holds(contents) and catalog.has_titles(db.trees, contents, titles) {
           prober.can_find(titles, contents)
             and is_on_course(selection, chosen, prober.plan, titles)
+            and is_even_throughout(chosen, query, titles)
             and (if query.filter.values.is_empty() { prober.entries_read == chosen.size })
             and prober.has_paid_for(
               db.file.reads - reads_before,
@@ -92,16 +87,15 @@ pub fn run(edit db: Store, query: Query) -> Outcome {
       found = if answer is none { none } else { chosen.last() }
       answers_probe(before, chosen_before, prober.plan, titles, probe, covered, answer, found)
     }
+
+    proof stays_even_throughout(selection, chosen, chosen_before, prober.plan)
   }
 
   proof spread.has_few_probes(selection)
   prove every titles: List<Title> {
-    if is_on_course(selection, chosen, prober.plan, titles) {
-      is_full(chosen, query, titles) and is_even(chosen, query, titles)
-    }
+    if is_on_course(selection, chosen, prober.plan, titles) { is_full(chosen, query, titles) }
   } by {
     ends_full(selection, chosen, prober.plan, titles)
-    stays_even(selection, chosen, prober.plan, titles)
   }
 
   allocations = allocations_below(selection.root, query, prober.plan)
@@ -262,6 +256,11 @@ pub spec fn is_even(chosen: [Title], query: Query, titles: [Title]) -> Bool {
       }
     }
   }
+}
+
+// The whole list is even, and so is any start of it.
+pub spec fn is_even_throughout(chosen: [Title], query: Query, titles: [Title]) -> Bool {
+  every size in 0..=chosen.size { is_even(chosen[..size], query, titles) }
 }
 
 // Whether the tree of allocations has just the branches of the chosen titles, with their places.

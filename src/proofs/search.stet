@@ -204,6 +204,24 @@ proof fn stays_even(selection: Selection, chosen: [Title], used: Plan, titles: [
   }
 }
 
+proof fn stays_even_throughout(
+  selection: Selection,
+  chosen: [Title],
+  earlier: [Title],
+  used: Plan,
+) {
+  require earlier.is_prefix_of(chosen) and chosen.size <= earlier.size + 1
+  claim every titles: List<Title> {
+    if is_on_course(selection, chosen, used, titles)
+        and is_even_throughout(earlier, used.query, titles) {
+      is_even_throughout(chosen, used.query, titles)
+    }
+  } by {
+    stays_even(selection, chosen, used, titles)
+    prove every size in 0..=earlier.size { chosen[..size] == earlier[..size] }
+  }
+}
+
 proof fn pair_is_even(
   selection: Selection,
   chosen: [Title],
