@@ -1,4 +1,6 @@
+import io
 import system { FakeDisk }
+import ./nodes { Damaged }
 import ./titles { Field }
 
 with Fs, Disk, FileInfo, FileControl = FakeDisk.new()
@@ -28,6 +30,35 @@ test "verify notices an entry that's missing, extra or out of date" {
     db.change_tree(layout.text(), [fault])
     expect verify(edit db) fails CatalogError.index_differs(_)
   })
+}
+
+test "damage anywhere in a tall tree is found, and no change covers it up" (
+  at: u32,
+  has_index: Bool,
+) {
+  batch = List.filled_by(40, n => Title {
+    ..title_by("Ann", :available),
+    id: "t{n}",
+    name: "x".repeat(999),
+  })
+
+  create("db")
+  store.change("db", (edit db) => {
+    if not has_index { drop_index(edit db, Index.starting_with(usual_order)) }
+    put(edit db, batch)
+  })
+
+  // Generated numbers lean toward small ones, so this scatters them over the file.
+  var contents = io.read("db/nodes.0")
+  position = Int(at) * 7919 % contents.size
+  contents[position] ^= 1
+  io.save("db/nodes.0", contents)
+
+  var reader = store.open_to_read("db")
+  expect verify(edit reader) fails Damaged { .. }
+  ids = batch.map(title => title.id)
+  expect store.change("db", (edit db) => mark(edit db, ids, :hidden)) fails Damaged { .. }
+  expect store.open_to_read("db").trees == reader.trees
 }
 
 test "every layout is known by its name" {

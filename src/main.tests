@@ -162,6 +162,13 @@ test "a hidden or withdrawn title's place goes to another, until it's back" with
   })
 }
 
+test "a search with no limits finds a title of any length" with scenarios {
+  with_catalog(() => {
+    expect output_of("db put", new_title.replace(":5", ":{each(0, Int.max_value())}")) == ""
+    expect ids_found("--genre poetry") == "n1"
+  })
+}
+
 test "a search says when no index fitted, in text and in JSON" with scenarios {
   with_catalog(() => {
     expect output_of("db search --vary author --genre poetry --genre drama")
@@ -264,6 +271,17 @@ test "a reader doesn't take a catalog that's being made for a damaged one" with 
     expect output_of("other create") == "" and output_of("other put new") == ""
     _ = reader.wait_for_exit(1m)
     expect not reader.stderr().contains("damaged")
+  }))
+}
+
+test "a second create doesn't undo a catalog that has just been made and filled" with scenarios {
+  with_catalog(() => simulate(only: [:slow], () => {
+    sim.set_max_delay(4s)
+    rival = scenarios.start_command("other create")
+    exit_code = run_command("other create").exit_code
+    expect output_of("other put new") == ""
+    expect rival.wait_for_exit(10m) == 1 - exit_code  // Just one of them made it.
+    expect output_of("other get n1") == "{new_title}\n"
   }))
 }
 

@@ -20,6 +20,10 @@ test "an index fits if it starts with the order of variety, pinned fields aside"
 test "the best index has the filtered fields first" {
   indexes = [index_on("genre"), index_on("narrator,genre"), index_on("narrator,author")]
   expect Plan.best(query("genre", [(:narrator, "n")]), indexes)?.layout == indexes[1]
+
+  two_languages = query("genre", [(:language, "en"), (:language, "fr")])
+  expect Plan.best(two_languages, [indexes[0], index_on("genre,language")])?.layout
+    == index_on("genre,language")
 }
 
 test "a key that doesn't match says how far to jump" {

@@ -73,6 +73,18 @@ test "old files are removed, and a reader keeps its view of one" {
   expect reader.value() == 1 and saved_value() == 9
 }
 
+test "a compaction clears away what earlier ones left unfinished" {
+  create_store()
+  for value in 1..=2 { save_value(value) }
+  expect change("db", (edit store) => {
+    for generation in [1, 7] { io.save("db/nodes.{generation}", "left over".repeat(100)) }
+    store.set_value(3)
+  }) succeeds
+
+  expect io.list_names("db") == ["manifest", "nodes.1"] and saved_value() == 3
+  expect io.read("db/nodes.1").size == open_to_read("db").file.size()
+}
+
 test "a power loss during a change that compacts leaves the old value or the new one" {
   create_store()
   for value in 1..=2 { save_value(value) }
