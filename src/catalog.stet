@@ -114,19 +114,7 @@ fn get_each(edit db: Store, ids: [Text]) -> List<Title> {
   }
 
   var found = List<Title>()
-  for at, id in ids {
-    invariant db.file.follows(old db.file) and identical(db.trees, old db.trees)
-    invariant every contents: Contents {
-      every titles: List<Title> {
-        if db.file.holds(contents) and has_titles(db.trees, contents, titles) {
-          are_found(found, titles, ids[..at])
-        }
-      }
-    }
-
-    found.push(get(edit db, id))
-  }
-
+  for id in ids { found.push(get(edit db, id)) }
   found
 }
 
@@ -213,7 +201,6 @@ pub fn entries_for(edit db: Store, layout: Index, is_wanted: fn(Entry) -> Bool) 
   var entries = List<Entry>(), scan = db.trees[titles_tree].scan()
   spec var seen: List<Entry> = []
   while scan.next(edit db.file) is some(stored) {
-    invariant db.file.follows(old db.file) and identical(db.trees, old db.trees)
     invariant every contents: Contents {
       every titles: List<Title> {
         if db.file.holds(contents) and has_titles(db.trees, contents, titles) {
@@ -310,9 +297,7 @@ fn change_records(edit db: Store, before: [Title], after: [Title]) {
   }
 
   var changes = before.map(title => Change.remove(title.id.bytes))
-  for at, title in after {
-    invariant are_record_changes(changes, before, after[..at])
-
+  for title in after {
     changes.push(:put(Entry { key: title.id.bytes, value: bytes.encode(title), measure: 0 }))
   }
 

@@ -27,11 +27,9 @@ pub fn Index.entry_for(self, title: Title) -> Entry? {
   for at, field in @columns {
     invariant key == keys.joined(@texts_for(title)[..at])
 
-    proof keys.has_part_at(@texts_for(title), at)
     key.append(keys.part(title.value_of(field)))
   }
 
-  proof keys.has_part_at(@texts_for(title), @columns.size)
   key.append(keys.part(title.id))
   Entry { key, value: title.name.bytes, measure: title.minutes }
 }

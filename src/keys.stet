@@ -31,8 +31,6 @@ pub fn texts_of(key: [u8]) -> List<Text> {
 
   var texts = List<Text>(), start = 0
   while start < key.size {
-    invariant 0 <= start <= key.size and joined(texts) == key[..start]
-
     end = part_end(key, start)
     texts.push(text_of(key[start..end]))
     start = end

@@ -52,9 +52,6 @@ pub fn Plan.of(query: Query, layout: Index) -> Plan? {
   for done, field in query.variety.fields {
     invariant levels.size == done and cuts.size == done + 1 and is_rising(cuts)
     invariant cuts[0] == 0 and cuts[done] == column and column <= layout.columns.size
-    invariant every at, level in levels {
-      level.spans(cuts[at], cuts[at + 1], query.variety.fields[at], query.filter, layout)
-    }
 
     if query.filter.choices(field) is [only] {
       levels.push(:pinned(keys.text_of(only)))
@@ -184,8 +181,6 @@ pub fn Plan.label(self, level: Int, name: Name) -> Text {
     :pinned(value) => {
       prove every title: Title {
         if @query.filter.allows(title) { title.value_of(@query.variety.fields[level]) == value }
-      } by {
-        has_pinned_value(@query.filter, @query.variety.fields[level], value, title)
       }
 
       value
@@ -286,7 +281,6 @@ pub proof fn covers_its_keys(
   keys.lies_beside(texts, known_texts[..start])
   keys.lies_beside(texts, known_texts[..end])
   keys.joins_at(known_texts, start, end)
-  keys.joins_at(texts, start, end)
   if texts[..start] == known_texts[..start] {
     keys.shares_prefix(
       keys.joined(texts[..start]),
@@ -319,7 +313,6 @@ pub proof fn sorts_as_its_key(plan: Plan, a: Title, b: Title, level: Int) {
     names_agree(plan, a, b, level)
     keys.joins_at(texts_a, start, end)
     keys.joins_at(texts_b, start, end)
-    keys.shares_prefix(keys.joined(texts_a[..start]), name_a, name_b)
     keys.parts_decide(
       texts_a[..end],
       texts_b[..end],
@@ -349,7 +342,6 @@ pub proof fn has_own_address(plan: Plan, a: Title, b: Title) {
   claim a.id == b.id
 
   names_agree(plan, a, b, plan.levels.size + 1)
-  prove plan.layout.texts_for(a) == plan.layout.texts_for(b)
 }
 
 pub spec fn Filter.matches(self, title: Title) -> Bool {

@@ -51,12 +51,8 @@ pub fn run(edit db: Store, query: Query) -> Outcome {
   reads_before = db.file.reads
   var prober = Prober.new(edit db, query), chosen = List<Title>()
   var selection = Selection.new(query.variety.fields.size, query.count)
-  spec started = prober
   while not selection.is_finished() {
     invariant prober.plan.query == query and chosen.size == selection.chosen.size
-    invariant identical(prober, Prober { ..started, entries_read: prober.entries_read })
-    invariant selection.wanted == query.count
-      and selection.root.height == query.variety.fields.size + 1
     invariant every contents: Contents {
       every titles: List<Title> {
         if db.file.holds(contents) and catalog.has_titles(db.trees, contents, titles) {

@@ -285,7 +285,6 @@ pub proof fn has_distinct_matches(selection: Selection, matches: [Address], addr
   require selection.was_answered_from(matches) and selection.chosen.has(address)
   claim matches.has(address) and selection.chosen.count(other => other == address) == 1
 
-  counts_itself(selection, address)
   has_one_place_at_most(selection.root, address)
 }
 

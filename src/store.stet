@@ -158,7 +158,6 @@ fn Store.compacted(edit self, folder: Path) -> Store {
   generation = @generation + 1
   var next = Store { file: new_node_file(folder, generation), trees: Map(), generation }
   for name, original in @trees {
-    invariant identical(@trees, old @trees)
     invariant every done: Text {
       next.trees.has(done) == (@trees.has(done) and not _rest.has(done))
     }

@@ -133,7 +133,6 @@ pub fn Scan.next(edit self, edit file: NodeFile) -> Entry? {
   }
 
   while @entries.is_empty() {
-    invariant file.follows(old file)
     invariant every contents: Contents {
       if file.holds(contents) and (old self).is_sound(contents) {
         @has_left((old self).remaining(contents), contents)
@@ -197,15 +196,7 @@ fn merge_subtree(link: Link, changes: [Change], edit builder: Builder, edit file
     }
   }
 
-  if changes.is_empty() {
-    prove every contents: Contents {
-      takes_rest(merge_of(builder, link.entries(contents), changes, contents))
-    } by {
-      can_take_rest(merge_of(builder, link.entries(contents), changes, contents))
-    }
-
-    return builder.add_subtree(edit file, link)
-  }
+  if changes.is_empty() { return builder.add_subtree(edit file, link) }
 
   node = file.load(link)
   prove every contents: Contents {
@@ -254,29 +245,7 @@ fn merge_children(children: [Link], changes: [Change], edit builder: Builder, ed
 
     spec before = builder
     merge_subtree(child, changes[start..end], edit builder, edit file)
-    prove every contents: Contents {
-      if are_sound(children, contents)
-          and are_rising(changes)
-          and can_merge(before, entries_below(children[at..], contents), changes[start..], contents)
-          and has_merged(builder, before, child.entries(contents), changes[start..end], contents) {
-        builder.is_sound(contents)
-          and merge_of(
-            builder,
-            entries_below(children[at + 1..], contents),
-            changes[end..],
-            contents,
-          )
-            .goes_on(
-              merge_of(before, entries_below(children[at..], contents), changes[start..], contents)
-            )
-      }
-    } by {
-      prove children[at..][1..] == children[at + 1..]
-        and changes[start..][end - start..] == changes[end..]
-      prove changes[start..][..end - start] == changes[start..end]
-      merges_first_child(builder, before, children[at..], changes[start..], end - start, contents)
-    }
-
+    proof merges_child(builder, before, children, at, changes, start, end)
     start = end
   }
 }
@@ -306,23 +275,13 @@ fn merge_entries(entries: [Entry], changes: [Change], edit builder: Builder, edi
         }
       }
 
-      prove every contents: Contents {
-        takes_entry(merge_of(builder, entries[next..], changes[at..], contents))
-      } by {
-        can_take_entry(merge_of(builder, entries[next..], changes[at..], contents))
-      }
-
+      proof can_take_entry(builder, entries[next..], changes[at..])
       prove entries[next..][1..] == entries[next + 1..]
       if entry.key != change.key() { builder.add_entry(edit file, entry) }
       next += 1
     }
 
-    prove every contents: Contents {
-      takes_change(merge_of(builder, entries[next..], changes[at..], contents))
-    } by {
-      can_take_change(merge_of(builder, entries[next..], changes[at..], contents))
-    }
-
+    proof can_take_change(builder, entries[next..], changes[at..])
     prove changes[at..][1..] == changes[at + 1..]
     if change is :put(entry) { builder.add_entry(edit file, entry) }
   }
@@ -337,11 +296,7 @@ fn merge_entries(entries: [Entry], changes: [Change], edit builder: Builder, edi
     builder.add_entry(edit file, entry)
   }
 
-  prove every contents: Contents {
-    takes_rest(merge_of(merged, entries[next..], [], contents))
-  } by {
-    can_take_rest(merge_of(merged, entries[next..], [], contents))
-  }
+  proof can_take_rest(merged, entries[next..], [])
 }
 
 // Builds a tree with the same entries in another file, with none of its nodes left underfull.
@@ -355,7 +310,6 @@ pub fn Tree.copied(self, edit source: NodeFile, edit target: NodeFile) -> Tree {
 
   var builder = Builder.new(default_node_bytes), scan = @scan()
   while scan.next(edit source) is some(entry) {
-    invariant source.follows(old source) and target.follows(old target)
     invariant every from: Contents {
       every to: Contents {
         if source.holds(from) and target.holds(to) and @is_sound(from) {
@@ -463,11 +417,6 @@ pub proof fn removes_and_puts(now: [Entry], earlier: [Entry], changes: [Change])
   claim every change in changes {
     if change is :put(entry) {
       any kept in now { kept.key == entry.key and changes.has(:put(kept)) }
-    }
-  } by {
-    if change is :put(entry)
-        and changes.last_where(other => other.key() == entry.key) is some(:put(kept)) {
-      prove is_left(kept, earlier, changes) and now.has(kept)
     }
   }
 }

@@ -84,7 +84,6 @@ pub fn Builder.add_subtree(edit self, edit file: NodeFile, take link: Link) {
   spec top = link.summary.height
   @close_entries(edit file)
   for height in 0..link.summary.height {
-    invariant file.follows(old file) and @is_closed_below(height)
     invariant every contents: Contents {
       if file.holds(contents) { @has_moved_up(old self, height, contents) }
     }
@@ -196,7 +195,6 @@ fn Builder.close_links(edit self, edit file: NodeFile, height: Int) {
 
   edit row = @links.get(height) else return
   links = row.take_all() else return
-  proof has_same_rows(@links, old @links, height + 1)
   parent = file.add(:inner(links))
   @add_link(edit file, parent)
 }

@@ -106,14 +106,6 @@ proof fn records_follow(
   prove every entry in now {
     any title in replaced(titles, before, after) { is_record_of(entry, title) }
   }
-
-  prove every title in after {
-    any entry in now { is_record_of(entry, title) }
-  }
-
-  prove every title in titles {
-    before.has(title) or any entry in now { is_record_of(entry, title) }
-  }
 }
 
 // A title's old entry is removed, and no other title's is, since a key ends with its title's id.
@@ -141,13 +133,6 @@ proof fn index_follows(
 
   tree.removes_and_puts(now, earlier, changes)
   prove layout.has_only(now, replaced(titles, before, after))
-  prove every title in after {
-    if title.status is :available { layout.lists(now, title) }
-  }
-
-  prove every title in titles {
-    if title.status is :available and not before.has(title) { layout.lists(now, title) }
-  }
 }
 
 proof fn changes_records(
@@ -212,7 +197,6 @@ proof fn builds_index(layout: Index, built: Tree, changes: [Change], entries: [E
       }
     }
   } by {
-    prove are_index_changes(changes, layout, [], titles)
     index_follows(layout, built.entries(contents), [], changes, [], [], titles)
   }
 }
@@ -273,12 +257,6 @@ proof fn marks_titles(
       leads_to(trees, titles, before, after, after_mark(titles, ids, status))
     }
   } by {
-    prove can_replace(titles, before, after)
-    prove every at, title in titles {
-      replaced(titles, before, after).has(after_mark(titles, ids, status)[at])
-    }
-
-    prove every title in after { after_mark(titles, ids, status).has(title) }
     depends_on_members(trees, replaced(titles, before, after), after_mark(titles, ids, status))
   }
 }

@@ -6,19 +6,13 @@ proof fn has_low_bytes(text: [u8]) {
   decreases text.size
   claim every byte in text { byte <= 0xF4 }
 
-  if text.size > 0 {
-    utf8_rest(text)
-    has_low_bytes(text[utf8_width(text[0])..])
-  }
+  if text.size > 0 { has_low_bytes(text[utf8_width(text[0])..]) }
 }
 
 pub proof fn joins_at(texts: [Text], start: Int, end: Int) {
   require 0 <= start <= end <= texts.size
   claim joined(texts[..end]) == joined(texts[..start]) + joined(texts[start..end])
   claim joined(texts) == joined(texts[..end]) + joined(texts[end..])
-
-  flat_map_join(texts[..start], texts[start..end], text => part_for(text))
-  flat_map_join(texts[..end], texts[end..], text => part_for(text))
 }
 
 pub proof fn has_part_at(texts: [Text], at: Int) {
@@ -26,14 +20,10 @@ pub proof fn has_part_at(texts: [Text], at: Int) {
   claim joined(texts[..at + 1]) == joined(texts[..at]) + part_for(texts[at])
   claim joined(texts) == joined(texts[..at]) + part_for(texts[at]) + joined(texts[at + 1..])
   claim ends_part(joined(texts), joined(texts[..at]).size, joined(texts[..at + 1]).size)
-
-  joins_at(texts, at, at + 1)
 }
 
 pub proof fn shares_prefix(prefix: [u8], a: [u8], b: [u8]) {
   claim (prefix + a < prefix + b) == (a < b)
-
-  less_past(prefix + a, prefix + b, prefix.size)
 }
 
 // No part begins with another, so what follows two different parts can't change their order.
@@ -42,15 +32,9 @@ pub proof fn part_decides(a: Str, b: Str, after_a: [u8], after_b: [u8]) {
   claim part_for(a) != part_for(b) and part_for(a) + after_a != part_for(b) + after_b
   claim (part_for(a) + after_a < part_for(b) + after_b) == (part_for(a) < part_for(b))
 
+  // They differ within the shorter one, since only its last byte is 0.
   shorter = min(a.size, b.size) + 1
-  prove part_for(a)[..shorter] != part_for(b)[..shorter] by {
-    if part_for(a)[..shorter] == part_for(b)[..shorter] {
-      prove every i in 0..shorter { part_for(a)[i] == part_for(b)[i] }
-      prove part_for(a)[shorter - 1] == part_for(b)[shorter - 1]
-      prove a.bytes == b.bytes
-    }
-  }
-
+  prove part_for(a)[..shorter] != part_for(b)[..shorter]
   less_before(part_for(a), part_for(b), shorter)
   less_before(part_for(a) + after_a, part_for(b) + after_b, shorter)
 }
@@ -63,13 +47,11 @@ pub proof fn parts_decide(a: [Text], b: [Text], after_a: [u8], after_b: [u8]) {
   claim (joined(a) + after_a < joined(b) + after_b) == (joined(a) < joined(b))
 
   has_part_at(a, 0)
-  has_part_at(b, 0)
   (rest_a, rest_b) = (joined(a[1..]), joined(b[1..]))
   prove joined(a) + after_a == part_for(a[0]) + (rest_a + after_a)
   prove joined(b) + after_b == part_for(b[0]) + (rest_b + after_b)
   if a[0] == b[0] {
     parts_decide(a[1..], b[1..], after_a, after_b)
-    shares_prefix(part_for(a[0]), rest_a, rest_b)
     shares_prefix(part_for(a[0]), rest_a + after_a, rest_b + after_b)
   } else {
     part_decides(a[0], b[0], rest_a, rest_b)
@@ -87,9 +69,6 @@ pub proof fn is_read_one_way(a: [Text], b: [Text]) {
   if a[..shorter] != b[..shorter] {
     parts_decide(a[..shorter], b[..shorter], joined(a[shorter..]), joined(b[shorter..]))
   }
-
-  if a.size > shorter { has_part_at(a, shorter) }
-  if b.size > shorter { has_part_at(b, shorter) }
 }
 
 // The keys from a prefix up to `past` it are just those that begin with it, and any other is on the
@@ -103,13 +82,7 @@ pub proof fn lies_beside(texts: [Text], prefix: [Text]) {
 
   joins_at(texts, 0, prefix.size)
   rest = texts[prefix.size..]
-  if texts[..prefix.size] == prefix {
-    if rest.size > 0 { has_part_at(rest, 0) }
-    less_past(joined(rest), [0xFF], 0)
-    less_past(joined(rest), [], 0)
-    shares_prefix(joined(prefix), joined(rest), [0xFF])
-    shares_prefix(joined(prefix), joined(rest), [])
-  } else {
+  if texts[..prefix.size] != prefix {
     parts_decide(texts[..prefix.size], prefix, joined(rest), [0xFF])
     parts_decide(texts[..prefix.size], prefix, joined(rest), [])
   }
@@ -121,7 +94,6 @@ pub proof fn lies_within_jump(from: [Text], at: Int, limit: [u8], texts: [Text])
   require joined(from) <= joined(texts) < joined(from[..at]) + limit
   claim part_for(from[at]) <= part_for(texts[at]) < limit
 
-  joins_at(from, 0, at)
   joins_at(texts, 0, at)
   if texts[..at] != from[..at] {
     parts_decide(texts[..at], from[..at], joined(texts[at..]), joined(from[at..]))
@@ -131,8 +103,6 @@ pub proof fn lies_within_jump(from: [Text], at: Int, limit: [u8], texts: [Text])
   has_part_at(from[at..], 0)
   has_part_at(texts[at..], 0)
   (from_rest, rest) = (joined(from[at..][1..]), joined(texts[at..][1..]))
-  shares_prefix(joined(from[..at]), joined(texts[at..]), joined(from[at..]))
-  shares_prefix(joined(from[..at]), joined(texts[at..]), limit)
   less_past(joined(texts[at..]), part_for(texts[at]), part_for(texts[at]).size)
   if texts[at] != from[at] { part_decides(texts[at], from[at], rest, from_rest) }
 }

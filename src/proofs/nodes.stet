@@ -53,7 +53,6 @@ pub proof fn summary_is_right(link: Link, contents: Contents) {
     if node is :inner(children) {
       summary_is_right(children[0], contents)
       splits_at(children, contents, 0)
-      has_entries_of_each(children, contents)
       prove every child in children {
         every entry in child.entries(contents) { link.summary.measures.has(entry.measure) }
       } by {
@@ -92,9 +91,6 @@ pub proof fn halves_are_in_order(left: [Entry], right: [Entry]) {
   claim every a in left {
     every b in right { a.key < b.key }
   }
-
-  prove every i in 0..left.size { left[i] == (left + right)[i] }
-  prove every i in 0..right.size { right[i] == (left + right)[left.size + i] }
 }
 
 // Each subtree's keys lie from its own first key up to those of the subtrees after it.
@@ -120,8 +116,6 @@ pub proof fn children_are_in_order(links: [Link], contents: Contents) {
 
   if links.size > 0 {
     last = links.size - 1
-    splits_at(links, contents, last)
-    halves_are_in_order(entries_below(links[..last], contents), links[last].entries(contents))
     children_are_in_order(links[..last], contents)
     summary_is_right(links[last], contents)
     has_entries_of_each(links[..last], contents)

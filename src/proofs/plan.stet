@@ -25,35 +25,6 @@ spec fn Plan.allows_at(self, column: Int, title: Title) -> Bool {
 proof fn checks_every_field(plan: Plan, title: Title) {
   claim plan.query.filter.allows(title)
     == every column in 0..plan.choices.size { plan.allows_at(column, title) }
-
-  values = plan.query.filter.values
-  if plan.query.filter.allows(title) {
-    prove every column in 0..plan.choices.size { plan.allows_at(column, title) } by {
-      if not plan.choices[column].is_empty() {
-        prove any pair in values {
-          pair.0 == plan.layout.columns[column] and plan.choices[column][0] == keys.part_for(pair.1)
-        }
-      }
-    }
-  } else if every column in 0..plan.choices.size { plan.allows_at(column, title) } {
-    prove every pair in values {
-      any given in values { given.0 == pair.0 and given.1 == title.value_of(pair.0) }
-    } by {
-      prove plan.layout.columns.has(pair.0)
-      if plan.layout.columns.find(pair.0) is some(column) {
-        prove plan.allows_at(column, title)
-        prove every given in values {
-          if keys.part_for(given.1) == keys.part_for(title.value_of(pair.0)) {
-            given.1 == title.value_of(pair.0)
-          }
-        } by {
-          if given.1 != title.value_of(pair.0) {
-            keys.part_decides(given.1, title.value_of(pair.0), [], [])
-          }
-        }
-      }
-    }
-  }
 }
 
 // Whether a key's part is below `limit`, with none of the choices from that part up to the limit.
@@ -73,7 +44,6 @@ proof fn jumps_gap(plan: Plan, title: Title, column: Int, limit: [u8]) {
   } by {
     keys.lies_within_jump(plan.layout.texts_for(title), column, limit, plan.layout.texts_for(other))
     checks_every_field(plan, other)
-    prove not plan.allows_at(column, other)
   }
 }
 
@@ -103,9 +73,7 @@ proof fn judges_title(plan: Plan, title: Title, column: Int) {
   checks_every_field(plan, title)
   keys.has_part_at(texts, column)
   if not choices.is_empty() and every choice in choices { choice < own } {
-    less_past(own, [0xFF], 0)
     jumps_gap(plan, title, column, [0xFF])
-    keys.lies_beside(texts, texts[..column])
   }
 
   prove every next in choices {
@@ -114,7 +82,6 @@ proof fn judges_title(plan: Plan, title: Title, column: Int) {
     jumps_gap(plan, title, column, next)
     rest = keys.joined(texts[column + 1..])
     keys.shares_prefix(prefix, own + rest, next)
-    prove any pair in plan.query.filter.values { next == keys.part_for(pair.1) }
     prove every pair in plan.query.filter.values {
       if next == keys.part_for(pair.1) { own + rest < next }
     } by {
@@ -132,12 +99,7 @@ proof fn judges_column(plan: Plan, key: [u8], column: Int, start: Int, end: Int)
         and plan.is_judged(title, column, key[..start], key[start..end])
     }
   } by {
-    texts = plan.layout.texts_for(title)
-    keys.has_part_at(texts, column)
     judges_title(plan, title, column)
-    prove end == keys.joined(texts[..column + 1]).size
-    prove key[..start] == keys.joined(texts[..column])
-      and key[start..end] == keys.part_for(texts[column])
   }
 }
 
@@ -197,8 +159,6 @@ proof fn cuts_name(plan: Plan, key: [u8], level: Int, start: Int, end: Int) {
 proof fn has_pinned_value(filter: Filter, field: Field, value: Str, title: Title) {
   require filter.pins_to(field, keys.part_for(value)) and filter.allows(title)
   claim title.value_of(field) == value
-
-  if title.value_of(field) != value { keys.part_decides(title.value_of(field), value, [], []) }
 }
 
 proof fn names_join(plan: Plan, title: Title, level: Int) {
@@ -207,10 +167,7 @@ proof fn names_join(plan: Plan, title: Title, level: Int) {
   claim plan.address_for(title)[..level].flat_map(name => name)
     == keys.joined(plan.layout.texts_for(title)[..plan.cuts[level]])
 
-  if level > 0 {
-    names_join(plan, title, level - 1)
-    keys.joins_at(plan.layout.texts_for(title), plan.cuts[level - 1], plan.cuts[level])
-  }
+  if level > 0 { names_join(plan, title, level - 1) }
 }
 
 proof fn names_agree(plan: Plan, a: Title, b: Title, level: Int) {
@@ -224,14 +181,8 @@ proof fn names_agree(plan: Plan, a: Title, b: Title, level: Int) {
     (texts_a, texts_b) = (plan.layout.texts_for(a), plan.layout.texts_for(b))
     (start, end) = (plan.cuts[level - 1], plan.cuts[level])
     names_agree(plan, a, b, level - 1)
-    prove texts_a[..end] == texts_a[..start] + texts_a[start..end]
-    prove texts_b[..end] == texts_b[..start] + texts_b[start..end]
     if plan.address_for(a)[level - 1] == plan.address_for(b)[level - 1] {
       keys.is_read_one_way(texts_a[start..end], texts_b[start..end])
-    }
-
-    if texts_a[..end] == texts_b[..end] {
-      prove texts_a[..start] == texts_b[..start] and texts_a[start..end] == texts_b[start..end]
     }
   }
 }
@@ -257,10 +208,6 @@ pub proof fn names_one_value(plan: Plan, a: Title, b: Title, level: Int) {
         share_pinned_value(plan.query.filter, plan.layout.columns[passed], a, b)
       }
 
-      if a.value_of(field) == b.value_of(field) {
-        prove plan.texts_at(level, a) == plan.texts_at(level, b)
-      }
-
       if plan.address_for(a)[level] == plan.address_for(b)[level] {
         keys.is_read_one_way(plan.texts_at(level, a), plan.texts_at(level, b))
         prove plan.texts_at(level, a)[column - plan.cuts[level]]
@@ -273,8 +220,4 @@ pub proof fn names_one_value(plan: Plan, a: Title, b: Title, level: Int) {
 proof fn share_pinned_value(filter: Filter, field: Field, a: Title, b: Title) {
   require filter.pins(field) and filter.allows(a) and filter.allows(b)
   claim a.value_of(field) == b.value_of(field)
-
-  if a.value_of(field) != b.value_of(field) {
-    keys.part_decides(a.value_of(field), b.value_of(field), [], [])
-  }
 }

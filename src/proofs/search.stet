@@ -150,7 +150,6 @@ proof fn ends_full(selection: Selection, chosen: [Title], used: Plan, titles: [T
     every i in 0..j { chosen[i].id != chosen[j].id }
   } by {
     spread.has_distinct_matches(selection, matches, selection.chosen[j])
-    count_join(selection.chosen[..j], selection.chosen[j..], other => other == selection.chosen[j])
     prove selection.chosen[i] != selection.chosen[j]
   }
 
@@ -218,7 +217,6 @@ proof fn stays_even_throughout(
     }
   } by {
     stays_even(selection, chosen, used, titles)
-    prove every size in 0..=earlier.size { chosen[..size] == earlier[..size] }
   }
 }
 
@@ -352,7 +350,6 @@ proof fn children_are_described(
       }
     } by {
       plan.has_branches_by_value(used, title, member, depth)
-      spread.has_same_branch(selection, parent, used.address_for(member), used.address_for(title))
       spread.has_child_for(selection, parent, used.address_for(title))
     }
 
@@ -403,7 +400,6 @@ proof fn root_is_described(
     prove every member in chosen {
       are_below(allocations, member, 0, chosen, used.query, titles)
     } by {
-      spread.has_root(selection, used.address_for(member))
       children_are_described(allocations, selection.root, member, selection, chosen, used, titles)
     }
   }

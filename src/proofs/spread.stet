@@ -218,6 +218,7 @@ pub proof fn has_child_for(selection: Selection, parent: Branch, member: Address
     }
   }
 
+  prove agree(member, member, 0, parent.level)  // So what `has_branch` says is true of it too.
   prove parent.places_at(member, parent.level) == places(selection.chosen, member, parent.level)
 
   if parent.height > 0 {
@@ -237,7 +238,6 @@ proof fn goes_down(selection: Selection, parent: Branch, member: Address, at: In
   claim selection.has_branch(parent.children[at], below)
 
   child = parent.children[at]
-  prove position_of(parent.children, child.name) == at
   prove every address: Address {
     if selection.root.fits(address) and agree(address, below, 0, child.level) {
       child.has_passed(address) == selection.root.has_passed(address)
@@ -246,8 +246,6 @@ proof fn goes_down(selection: Selection, parent: Branch, member: Address, at: In
         }
     }
   } by {
-    prove agree(address, member, 0, parent.level) and address[parent.level] == child.name
-    prove parent.has_passed(address) == child.has_passed(address)
     prove every level in child.level..=address.size {
       parent.places_at(address, level) == child.places_at(address, level)
     }
@@ -266,13 +264,11 @@ pub proof fn has_chosen_below(selection: Selection, parent: Branch, member: Addr
   }
 
   child = parent.children[at]
+
+  // The tree gives this made-up address's branch a place, so some chosen match is in that branch.
   moved = member.with_item_at(parent.level, child.name)
   goes_down(selection, parent, member, at, moved)
   prove child.places_at(moved, child.level) == places(selection.chosen, moved, child.level)
-  count_range(selection.chosen, other => agree(other, moved, 0, child.level))
-  if selection.chosen.first_where(other => agree(other, moved, 0, child.level)) is some(address) {
-    goes_down(selection, parent, member, at, address)
-  }
 }
 
 proof fn has_chosen_children(parent: Branch) {
@@ -308,7 +304,6 @@ pub proof fn has_every_match_below(
   claim selection.chosen.has(address)
 
   counts_itself(selection, address)
-  prove not selection.root.has_passed(address)
-  prove branch.places_at(address, address.size) == places(selection.chosen, address, address.size)
+  prove not selection.root.has_passed(address)  // No answer ruled it out, since it matches.
   exhausted_has_all(branch, address)
 }

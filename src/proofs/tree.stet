@@ -50,10 +50,7 @@ proof fn opens_in_order(link: Link, node: nodes.Node) {
     }
   } by {
     nodes.opens_to(link, contents, node)
-    if node is :inner(children) {
-      nodes.children_are_in_order(children, contents)
-      nodes.has_entries_of_each(children, contents)
-    }
+    if node is :inner(children) { nodes.children_are_in_order(children, contents) }
   }
 }
 
@@ -61,17 +58,9 @@ proof fn has_one_key(key: [u8]) {
   claim every entry: Entry { (key <= entry.key < key + [0]) == (entry.key == key) } by {
     if key.is_prefix_of(entry.key) {
       less_past(entry.key, key + [0], key.size)
-      less_past(
-        entry.key[key.size..],
-        [0],
-        min(1, entry.key.size - key.size) * Int(entry.key.get(key.size) == 0),
-      )
-      less_past(entry.key, key, key.size)
     } else {
       shorter = min(key.size, entry.key.size)
-      if entry.key[..shorter] == key[..shorter] {
-        less_past(entry.key, key, shorter)
-      } else {
+      if entry.key[..shorter] != key[..shorter] {
         less_before(entry.key, key, shorter)
         less_before(entry.key, key + [0], shorter)
       }
@@ -92,7 +81,6 @@ proof fn unstacks(stack: [Link], top: Link, node: nodes.Node) {
     }
   } by {
     nodes.opens_to(top, contents, node)
-    prove (stack + [top]).reversed() == [top] + stack.reversed()
     if node is :inner(children) {
       prove (stack + children.reversed()).reversed() == children + stack.reversed()
     }
@@ -179,6 +167,7 @@ spec fn is_merging(
     }
 }
 
+// A merge goes on rightly if it writes its next entry, or drops one that the next change is about.
 spec fn takes_entry(merge: Merge) -> Bool {
   if merge.is_valid()
       and merge.entries.size > 0
@@ -194,8 +183,11 @@ spec fn takes_entry(merge: Merge) -> Bool {
   }
 }
 
-proof fn can_take_entry(merge: Merge) { claim takes_entry(merge) }
+proof fn can_take_entry(builder: Builder, entries: [Entry], changes: [Change]) {
+  claim every contents: Contents { takes_entry(merge_of(builder, entries, changes, contents)) }
+}
 
+// So it does if it makes its next change, once no entry comes before that.
 spec fn takes_change(merge: Merge) -> Bool {
   if merge.is_valid()
       and merge.changes.size > 0
@@ -205,15 +197,20 @@ spec fn takes_change(merge: Merge) -> Bool {
   }
 }
 
-proof fn can_take_change(merge: Merge) { claim takes_change(merge) }
+proof fn can_take_change(builder: Builder, entries: [Entry], changes: [Change]) {
+  claim every contents: Contents { takes_change(merge_of(builder, entries, changes, contents)) }
+}
 
+// And so it does if it writes all its entries, once no change is left.
 spec fn takes_rest(merge: Merge) -> Bool {
   if merge.is_valid() and merge.changes.is_empty() {
     Merge { done: merge.done + merge.entries, entries: [], changes: [] }.goes_on(merge)
   }
 }
 
-proof fn can_take_rest(merge: Merge) { claim takes_rest(merge) }
+proof fn can_take_rest(builder: Builder, entries: [Entry], changes: [Change]) {
+  claim every contents: Contents { takes_rest(merge_of(builder, entries, changes, contents)) }
+}
 
 // A merge can be made in two parts, if every key in the first is below `bound` and none in the
 // second.
@@ -233,20 +230,6 @@ proof fn merges_in_two(first: Merge, second: Merge, bound: [u8]) {
   claim first.is_valid()
   claim if Merge { done: second.done, entries: [], changes: [] }.goes_on(first) {
     second.goes_on(whole)
-  }
-
-  nodes.halves_are_in_order(first.entries, second.entries)
-  prove every i in 0..first.changes.size { first.changes[i] == whole.changes[i] }
-  prove every i in 0..second.changes.size {
-    second.changes[i] == whole.changes[first.changes.size + i]
-  }
-
-  if Merge { done: second.done, entries: [], changes: [] }.goes_on(first) {
-    prove every written in second.done { first.yields(written) }
-    prove second.is_valid()
-    prove every entry: Entry { second.yields(entry) == whole.yields(entry) } by {
-      prove second.done.has(entry) == first.yields(entry)
-    }
   }
 }
 
@@ -278,13 +261,61 @@ proof fn merges_first_child(
   if children.size > 1 {
     nodes.splits_at(children[1..], contents, 0)
     nodes.summary_is_right(children[1], contents)
-    nodes.halves_are_in_order(left, right)
-    prove right.size > 0 and right[0].key == children[1].summary.first_key
     merges_in_two(
       merge_of(earlier, left, changes[..end], contents),
       merge_of(builder, right, changes[end..], contents),
       children[1].summary.first_key,
     )
+  }
+}
+
+proof fn merges_child(
+  builder: Builder,
+  earlier: Builder,
+  children: [Link],
+  at: Int,
+  changes: [Change],
+  start: Int,
+  end: Int,
+) {
+  require 0 <= at < children.size and 0 <= start <= end <= changes.size
+  require if children.get(at + 1) is some(next) {
+    not are_rising(changes)
+      or every i, change in changes { (i < end) == (change.key() < next.summary.first_key) }
+  } else {
+    end == changes.size
+  }
+
+  claim every contents: Contents {
+    (entries, rest) =
+      (entries_below(children[at..], contents), entries_below(children[at + 1..], contents))
+    if are_sound(children, contents)
+        and are_rising(changes)
+        and can_merge(earlier, entries, changes[start..], contents)
+        and has_merged(
+          builder,
+          earlier,
+          children[at].entries(contents),
+          changes[start..end],
+          contents,
+        ) {
+      builder.is_sound(contents)
+        and merge_of(builder, rest, changes[end..], contents)
+          .goes_on(merge_of(earlier, entries, changes[start..], contents))
+    }
+  } by {
+    if are_sound(children, contents)
+        and are_rising(changes)
+        and can_merge(earlier, entries_below(children[at..], contents), changes[start..], contents)
+        and has_merged(
+          builder,
+          earlier,
+          children[at].entries(contents),
+          changes[start..end],
+          contents,
+        ) {
+      merges_first_child(builder, earlier, children[at..], changes[start..], end - start, contents)
+    }
   }
 }
 

@@ -18,10 +18,6 @@ spec fn Builder.is_same_below(self, earlier: Builder, height: Int) -> Bool {
     and every lower in 0..height { row_at(@links, lower) == row_at(earlier.links, lower) }
 }
 
-spec fn Builder.is_closed_below(self, height: Int) -> Bool {
-  @entries.items.is_empty() and every lower in 0..height { row_at(@links, lower).is_empty() }
-}
-
 // Whether all that had been added is now below the rows at this height and above.
 spec fn Builder.has_moved_up(self, earlier: Builder, height: Int, contents: Contents) -> Bool {
   if earlier.is_sound(contents) {
