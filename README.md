@@ -72,6 +72,9 @@ pins to one value. If none fits, the search reads every title and says so. A rar
 that's late in the index can make one probe take many jumps, which shows in the entries that it
 landed on. For both, add an index: `narrator,genre,author,series` suits `--narrator NAME`.
 
+A search with both `--min-minutes` and `--max-minutes` can't skip a subtree that has titles on each
+side of those limits. If few titles are between them, it may read most of the index.
+
 Titles and indexes are copy-on-write B+ trees in one append-only file, with a checksum for each
 node. A change takes effect when a small manifest is replaced (src/store.stet).
 
@@ -80,18 +83,51 @@ index. Loading them took 4 s and 0.8 GB of memory, and asking for all of them 10
 
 ## What's proved, and what's tested
 
-Proved for any hierarchy, provided that each probe is answered with the first match that it covers:
+Call a catalog *sound* if its trees are in order and each index has an entry for every available
+title and for no other.
 
-- No branch gets two more places than a sibling that still has unused matches.
-- A finished selection has exactly the requested number of matches, or else all of them, and none
-  twice.
-- Choosing k titles over d levels takes at most k × (d + 1) + 1 probes.
+**Proved of a change** (src/catalog.stet):
 
-It's also proved that no index entry is made for a hidden or withdrawn title, and that a commit
-syncs its nodes before it saves its manifest.
+- A new catalog is sound, and stays so through `put`, `mark`, `remove`, `add-index`, `drop-index`
+  and compaction. So a title that's hidden, withdrawn, replaced or removed leaves no old entry in
+  any index.
+- `put`, `mark` and `remove` change the titles that they're given, as asked, and no others. The rest
+  change no title.
+- A commit syncs its nodes before it saves its manifest.
 
-The rest is only tested. That includes answering the probes from the index, applying the filter,
-removing a title's entry when it's hidden later, and printing the answer. Random changes and
-searches are checked against a plain list. Changes are tried with simulated kills, power losses and
-failing disks, and beside other commands. Checksums are tested at run time, whenever a node or the
-manifest is read from its file.
+**Proved of a search** of a sound catalog, with any index or with none (`run` in src/search.stet):
+
+- It returns only available titles that match the filter, and none twice. It returns as many as were
+  asked for, or else every match.
+- No branch gets two more places than a sibling that still has unused matches, in the whole list or
+  in any start of it.
+- The tree of allocations has just the branches of those titles, each with its value and its number
+  of places. A branch that's marked as having run out has no unused match.
+- By the counts that it reports, k titles over d levels take at most k × (d + 1) + 1 probes, and if
+  no field is filtered, it lands on just k entries. If an index fits and the length has one limit at
+  most, each probe and each landing reads at most two nodes for each level of that index's tree.
+
+**Where the proofs stop:**
+
+- They assume that a place in the file always gives back the node that was put there, and that a
+  command starts from the trees that the last one committed. Writing and reading nodes and the
+  manifest is only tested.
+- They're about commands that succeed. That a valid command does succeed is only tested.
+- They begin after the command line and the JSON Lines have been read, and end before the answer is
+  printed.
+
+**Only tested:**
+
+- Who gets a place in a tie, which titles are taken within a branch, and that every index gives a
+  branch the same places. Random changes and searches are compared with a plain list.
+- That a search with a filter on a field lands at most once on each run of entries that it rules
+  out, that trees stay shallow, and that the counts of entries and nodes are right. Nothing limits
+  the nodes that are read for a length with both limits.
+- That a change is saved whole and isn't lost. Changes are tried with simulated kills, power losses
+  and failing disks, and beside other commands.
+- That damage is reported, which is tried with changed bytes, short files and lost files.
+- What `get`, `info` and `verify` say, that `add-index` and `drop-index` add and drop their index,
+  and which index a search picks.
+
+**Checked at run time:** the checksum of each node and of the manifest, whenever one is read from
+its file, and that an index's name reads back as its fields.
