@@ -207,6 +207,13 @@ pub proof fn has_same_branch(
   claim selection.has_branch(branch, other)
 }
 
+proof fn counts_member(selection: Selection, branch: Branch, member: Address, level: Int) {
+  require selection.has_branch(branch, member) and branch.level <= level <= member.size
+  claim branch.places_at(member, level) == places(selection.chosen, member, level) by {
+    unfold selection.has_branch(branch, member)
+  }
+}
+
 // A chosen match below a branch shows that the branch has a child for it.
 pub proof fn has_child_for(selection: Selection, parent: Branch, member: Address) {
   require selection.has_branch(parent, member) and selection.chosen.has(member)
@@ -218,12 +225,9 @@ pub proof fn has_child_for(selection: Selection, parent: Branch, member: Address
     }
   }
 
-  prove agree(member, member, 0, parent.level)  // So what `has_branch` says is true of it too.
-  prove parent.places_at(member, parent.level) == places(selection.chosen, member, parent.level)
-
+  counts_member(selection, parent, member, parent.level)
   if parent.height > 0 {
-    prove parent.places_at(member, parent.level + 1)
-      == places(selection.chosen, member, parent.level + 1)
+    counts_member(selection, parent, member, parent.level + 1)
     count_range(selection.chosen, other => agree(other, member, 0, parent.level + 1))
     if position_of(parent.children, member[parent.level]) is some(at) {
       goes_down(selection, parent, member, at, member)
