@@ -91,8 +91,8 @@ title and for no other.
 - A new catalog is sound, and stays so through `put`, `mark`, `remove`, `add-index`, `drop-index`
   and compaction. So a title that's hidden, withdrawn, replaced or removed leaves no old entry in
   any index.
-- `put`, `mark` and `remove` change the titles that they're given, as asked, and no others. The rest
-  change no title.
+- `put`, `mark` and `remove` change the titles that they're given, as asked, and no others.
+  `add-index`, `drop-index` and compaction change no title.
 - A commit syncs its nodes before it saves its manifest.
 
 **Proved of a search** of a sound catalog, with any index or with none (`run` in src/search.stet):
