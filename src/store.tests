@@ -106,3 +106,23 @@ test "any changed or missing byte of the manifest is noticed" {
     }
   }
 }
+
+// After this, the next change that saves a large value starts a compaction.
+fn create_half_unused_store() {
+  create_store()
+  for value in 1..=2 { save_large_value(value) }
+}
+
+const large_bytes = 5000
+
+fn save_large_value(value: Int) {
+  entry = Entry { key: [1], value: List.filled(large_bytes, 7), measure: value }
+  change("db", (edit store) => store.change_tree("main", [:put(entry)]))
+}
+
+test "a compaction that fills the disk doesn't stop the next change" {
+  create_half_unused_store()
+  Fs.free_bytes = large_bytes * 3 / 2
+  save_large_value(3)
+  expect save_value(4) succeeds
+}
