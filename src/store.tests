@@ -126,3 +126,44 @@ test "a compaction that fills the disk doesn't stop the next change" {
   save_large_value(3)
   expect save_value(4) succeeds
 }
+
+fn node_files() -> List<Text> {
+  io.list_names("db").filter(name => name.starts_with("nodes."))
+}
+
+test "however little room there is, a change leaves just one file of nodes" {
+  create_half_unused_store()
+  Fs.free_bytes = 10 * each(0..large_bytes / 4)
+  var is_saved = true
+  save_large_value(3) catch io.Error { reason: :full, .. } { is_saved = false }
+  expect node_files().size == 1 and saved_value() == if is_saved { 3 } else { 2 }
+}
+
+// Returns the disk as a kill, or else a failure, leaves it at this step of a change that compacts.
+fn interrupt_compacting_change(step: Int, is_killed: Bool) -> FakeDisk {
+  create_half_unused_store()
+  if is_killed { Fs.snapshot_at = step } else { Fs.failing_changes = [step] }
+  save_large_value(3) catch _ {}
+  Fs.failing_changes = []
+  Fs.at_snapshot()
+}
+
+test "wherever a change stops, the next frees what it left before asking for any room" {
+  disk = interrupt_compacting_change(each(0..30), is_killed: each(true, false))
+  with Fs, Disk, FileInfo, FileControl = take disk {
+    change("db", (edit store) => {
+      expect node_files().map(name => io.read("db/{name}").size) == [store.file.size()]
+    })
+  }
+}
+
+test "wherever a change stops, a power loss during the next loses nothing that was saved" {
+  disk = interrupt_compacting_change(each(0..30), is_killed: each(true, false))
+  with Fs, Disk, FileInfo, FileControl = take disk {
+    Disk.power_loss_after = each(0..12)
+    var is_saved = true
+    save_value(4) catch _ { is_saved = false }
+    Disk.restart(each(0..8))
+    expect saved_value() == 4 or (saved_value() is some(2 | 3) and not is_saved)
+  }
+}
