@@ -43,3 +43,5 @@
 - A change that fails with a disk error may still have been saved, whole.
 - A change compacts the file once over half of it is unused. If that fails, the change still
   succeeds, with a warning, and the next one tries again.
+- Each change first frees the room that a failed or killed one took. That removes any other file in
+  the folder that's named `nodes.` and a number.

@@ -61,6 +61,7 @@ pub fn change<E>(folder: Path, work: fn(edit Store) fails E) {
   file = io.open_to_write(nodes_path(folder, manifest.generation), create: false)
   var store = Store.of(manifest, file)
   store.file.discard_unfinished()
+  store.discard_leftovers(folder) catch e { Log.line("unused space couldn't be reclaimed: {e}") }
   work(edit store)
   store.commit(folder)
 
@@ -137,12 +138,30 @@ fn has_used_nodes(folder: Path) -> Bool {
 // open can go on reading it after it's removed.
 fn Store.reclaim_space(edit self, folder: Path) {
   live_bytes = @trees.values().sum(each_tree => each_tree.byte_count())
-  if @file.size() > 2 * live_bytes { self = @compacted(folder) }
+  if @file.size() <= 2 * live_bytes { return }
 
-  for name in io.list_names(folder) {
-    if generation_of(name) is some(generation) and generation != @generation {
-      io.remove(nodes_path(folder, generation))
-    }
+  self = @compacted(folder) catch e {
+    // A save that failed may still have replaced the manifest, and then both files have to stay.
+    current = read_manifest(folder).generation
+    remove_node_files(folder, generation => generation > current)
+    fail e
+  }
+
+  remove_node_files(folder, generation => generation != @generation)
+}
+
+// Removes the files that an interrupted compaction left, since this change may need their room.
+fn Store.discard_leftovers(edit self, folder: Path) {
+  remove_node_files(folder, generation => generation > @generation)
+  if generations_in(folder).any(generation => generation < @generation) {
+    @commit(folder)  // Until then, a power loss could bring back the manifest of an earlier file.
+    remove_node_files(folder, generation => generation < @generation)
+  }
+}
+
+fn remove_node_files(folder: Path, is_unused: fn(Int) -> Bool) {
+  for generation in generations_in(folder) {
+    if is_unused(generation) { io.remove(nodes_path(folder, generation)) }
   }
 }
 
@@ -184,6 +203,10 @@ fn new_node_file(folder: Path, generation: Int) -> NodeFile {
 }
 
 fn nodes_path(folder: Path, generation: Int) -> Path { "{folder}/{nodes_prefix}{generation}" }
+
+fn generations_in(folder: Path) -> List<Int> {
+  io.list_names(folder).filter_map(name => generation_of(name))
+}
 
 fn generation_of(file_name: Str) -> Int? { (try file_name.strip_prefix(nodes_prefix)).to_int() }
 

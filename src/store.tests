@@ -158,12 +158,13 @@ test "wherever a change stops, the next frees what it left before asking for any
 }
 
 test "wherever a change stops, a power loss during the next loses nothing that was saved" {
+  set_time_limit(120s)
   disk = interrupt_compacting_change(each(0..30), is_killed: each(true, false))
   with Fs, Disk, FileInfo, FileControl = take disk {
     Disk.power_loss_after = each(0..12)
     var is_saved = true
     save_value(4) catch _ { is_saved = false }
-    Disk.restart(each(0..8))
+    Disk.restart(each(0..12))
     expect saved_value() == 4 or (saved_value() is some(2 | 3) and not is_saved)
   }
 }
