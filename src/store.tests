@@ -1,3 +1,4 @@
+import file_details
 import system { FakeDisk, FakeLog }
 import ./nodes { Entry }
 
@@ -167,4 +168,16 @@ test "wherever a change stops, a power loss during the next loses nothing that w
     Disk.restart(each(0..12))
     expect saved_value() == 4 or (saved_value() is some(2 | 3) and not is_saved)
   }
+}
+
+fn permissions(name: Str) -> (Int, Int, Int) {
+  details = file_details.metadata("db/{name}", follow: true) else panic("the file is there")
+  (details.mode, details.user, details.group)
+}
+
+test "a private store stays private when it's compacted" {
+  create_half_unused_store()
+  file_details.chmod("db/nodes.0", 0o600)
+  save_large_value(3)
+  expect permissions("nodes.1").0 == 0o600
 }
