@@ -181,3 +181,19 @@ test "a private store stays private when it's compacted" {
   save_large_value(3)
   expect permissions("nodes.1").0 == 0o600
 }
+
+test "no change alters who may use a store's files" (others: u8, user: u16, group: u16) {
+  mode = 0o600 + Int(others) % 0o100
+  create_store()
+  for name in io.list_names("db") {
+    file_details.chmod("db/{name}", mode)
+    file_details.chown("db/{name}", Int(user), Int(group))
+  }
+
+  for value in 1..=6 {
+    save_value(value)
+    for name in io.list_names("db") { expect permissions(name) == (mode, Int(user), Int(group)) }
+  }
+
+  expect node_files() == ["nodes.2"]
+}
