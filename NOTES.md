@@ -45,3 +45,5 @@
   succeeds, with a warning, and the next one tries again.
 - Each change first frees the room that a failed or killed one took. That removes any other file in
   the folder that's named `nodes.` and a number.
+- The catalog's files keep their mode and group through changes and compactions. They keep their
+  owner too, unless a different user, other than root, makes the change.

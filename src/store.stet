@@ -33,7 +33,8 @@ pub fn create(folder: Path, take trees: Map<Text, Tree>) {
   _lock = io.lock("{folder}/")
   if manifest_bytes(folder) is not none { fail FolderError.already_a_catalog }
 
-  var store = Store { file: new_node_file(folder, 0), trees, generation: 0 }
+  file = new_node_file(nodes_path(folder, 0), replacing: none)
+  var store = Store { file, trees, generation: 0 }
   store.commit(folder)
 }
 
@@ -175,7 +176,8 @@ fn Store.compacted(edit self, folder: Path) -> Store {
   }
 
   generation = @generation + 1
-  var next = Store { file: new_node_file(folder, generation), trees: Map(), generation }
+  file = new_node_file(nodes_path(folder, generation), replacing: nodes_path(folder, @generation))
+  var next = Store { file, trees: Map(), generation }
   for name, original in @trees {
     invariant every done: Text {
       next.trees.has(done) == (@trees.has(done) and not _rest.has(done))
@@ -196,10 +198,12 @@ fn Store.compacted(edit self, folder: Path) -> Store {
   next
 }
 
-fn new_node_file(folder: Path, generation: Int) -> NodeFile {
-  file = NodeFile.new(io.open_to_write(nodes_path(folder, generation)), 0)
-  file.discard_unfinished()
-  file
+// The file gets the owner and permissions of the one that it's `replacing`.
+fn new_node_file(path: Path, replacing: Path?) -> NodeFile {
+  io.remove(path, durable: false)
+  file = io.create_new(path, replacing)
+  io.sync_parent(path)
+  NodeFile.new(file, 0)
 }
 
 fn nodes_path(folder: Path, generation: Int) -> Path { "{folder}/{nodes_prefix}{generation}" }
