@@ -29,3 +29,10 @@ expect_text err 'no such file or folder'
 
 expect_exit 0 "$PROGRAM" --help
 expect_text out usage
+
+to_full_disk() { "$@" > /dev/full; }
+
+for command in 'get a' info verify search 'search --json'; do
+  expect_exit 1 to_full_disk "$PROGRAM" db $command
+  expect_text err 'varied: "standard output": the disk is full'
+done
