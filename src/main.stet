@@ -19,6 +19,9 @@ claim never uses Store.change_tree except [
   catalog.add_index,
 ]
 
+// Answers are printed by a call that fails if they're lost, so that the command fails too.
+claim never uses Console except [cli.read, cli.report, io.with_stdout]
+
 // Keeps a catalog of audiobooks in FOLDER, and searches it for varied results.
 data Arguments { folder: cli.File, command: Command }
 
