@@ -77,8 +77,7 @@ fn run(folder: Path, command: Command) {
     :search(options) => {
       var db = store.open_to_read(folder)
       outcome = search.run(edit db, options.query())
-      output = if options.json { json.encode_deep(outcome) + "\n" } else { report.text(outcome) }
-      io.with_stdout(add => add(output))
+      print(if options.json { json.encode_deep(outcome) + "\n" } else { report.text(outcome) })
     }
     :put(file) => {
       batch = titles.read_lines(io.reader_or_stdin(file?.path()))
@@ -86,7 +85,7 @@ fn run(folder: Path, command: Command) {
     }
     :get(id) => {
       var db = store.open_to_read(folder)
-      Console.print(json.encode(catalog.get(edit db, id)))
+      print(json.encode(catalog.get(edit db, id)) + "\n")
     }
     :mark(status, ids) => store.change(folder, (edit db) => catalog.mark(edit db, ids, status))
     :remove(ids) => store.change(folder, (edit db) => catalog.remove(edit db, ids))
@@ -100,18 +99,20 @@ fn run(folder: Path, command: Command) {
     :verify => {
       var db = store.open_to_read(folder)
       catalog.verify(edit db)
-      Console.print("the catalog is sound")
+      print("the catalog is sound\n")
     }
   }
 }
 
 fn print_info(db: Store) {
-  Console.print(catalog.title_count(db).with_noun("title", "titles"))
+  print(catalog.title_count(db).with_noun("title", "titles") + "\n")
   for layout in catalog.indexes(db) {
     available = catalog.index_tree(db, layout).entry_count()
-    Console.print("index {layout}: {available.with_commas()} available")
+    print("index {layout}: {available.with_commas()} available\n")
   }
 }
+
+fn print(text: Str) { io.with_stdout(add => add(text)) }
 
 fn main() -> u8 {
   arguments = cli.read<Arguments>("varied") catch e { return cli.report(e) }
