@@ -64,6 +64,14 @@ test "one bad line stops a whole batch" with scenarios {
   })
 }
 
+test "a misspelled field is reported at its own line" with scenarios {
+  with_catalog(() => {
+    misspelled = new_title.replace(`"name"`, `"seires":"x","name"`)
+    expect run_command("db put", input: "{new_title}\n\n{misspelled}")
+      == refusal("line 3: seires isn't allowed here. Did you mean series?")
+  })
+}
+
 test "one unknown id stops a whole change" with scenarios {
   with_catalog(() => {
     before = output_of("db get m01")
