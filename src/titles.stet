@@ -2,6 +2,7 @@
 import bytes { Bytes }
 import io
 import json { Json }
+import system
 
 pub type Id = Text where not it.is_empty(), "can't be empty"
 pub type Minutes = Int where it >= 0, "can't be negative"
@@ -60,7 +61,11 @@ pub const usual_order = Order { fields: [:genre, :author, :series] }
 pub data BadLine { number: Int, reason: json.Error }
 
 pub BadLine is Shown {
-  fn text(self) -> LogLine { "line {@number}: {@reason}" }
+  fn text(self) -> LogLine {
+    // Each line is decoded by itself, so where the reason names a line, it's always the first.
+    reason = "{@reason}"
+    "line {@number}: {system.unquoted_line(reason.trim_prefix("line 1: "))}"
+  }
 }
 
 pub fn read_lines(take input: io.Reader) -> List<Title> {
