@@ -77,3 +77,14 @@ test "a tree whose name isn't a layout's is refused" {
   db.trees[each("genre", "shelves")] = Tree {}
   expect indexes(db) fails CatalogError.unreadable
 }
+
+test "a put doesn't read one huge title again for each title beside it" {
+  huge = Title { ..title_by("Ann", :available), name: "x".repeat(9_000_000) }
+  batch = List.filled_by(10, n => Title { ..title_by("Ann", :available), id: "t{n}" })
+  create("db")
+  store.change("db", (edit db) => {
+    put(edit db, [huge])
+    put(edit db, batch)
+    expect db.file.reads == 2  // The titles have one node, and so has the index.
+  })
+}
