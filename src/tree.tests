@@ -111,3 +111,17 @@ test "a tree stays shallow when keys come one at a time, in either order" {
 
   expect tree.entry_count() == 256 and (try tree.root).summary.height <= 7
 }
+
+test "looking up keys in order reads each node just once, however large an entry is" {
+  padding = List.filled(each(1 << 10, 3 << 20, 9 << 20), u8(1))
+  var entries = List.filled_by(12, n => entry_of(n, 0))
+  edit large = entries[each(0, 5, 11)]
+  if each(true, false) { large.key.extend(padding) } else { large.value = padding }
+
+  var file = new_file()
+  tree = Tree {}.changed(edit file, entries.map(entry => Change.put(entry)), tiny_nodes)
+  for entry in entries { expect tree.get(edit file, entry.key) is not none }
+
+  var scanner = NodeFile.new(io.open("nodes"), file.size())
+  expect tree.scanned(edit scanner).size == entries.size and file.reads == scanner.reads
+}
