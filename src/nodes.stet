@@ -10,6 +10,9 @@ import lru { Lru }
 const write_buffer_bytes = 1 << 20
 const cache_bytes = 8 << 20
 
+// No node counts for more than this, so that the cache can hold a whole path of even huge ones.
+const max_node_weight = cache_bytes / 16
+
 // `measure` is a number by which a search can pass over whole subtrees, such as a title's length.
 pub data Entry { key: List<u8>, value: List<u8>, measure: Int }
 
@@ -128,7 +131,7 @@ pub fn NodeFile.load(edit self, link: Link) -> Frozen<Node> {
   node = Frozen.of(bytes.try_decode<Node>(encoded) else fail damaged)
   @reads += 1
   @history = proof_only(@history + [(link.offset, node.value)])
-  _ = @cache.put(link.offset, node, weight: link.size)
+  _ = @cache.put(link.offset, node, weight: min(link.size, max_node_weight))
   node
 }
 
