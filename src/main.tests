@@ -200,6 +200,13 @@ test "a title can't send control characters to the terminal" with scenarios {
   })
 }
 
+test "one very long name doesn't widen every line of a search" with scenarios {
+  with_catalog(() => {
+    expect output_of("db put", new_title.replace("New", "x".repeat(5000))) == ""
+    expect output_of("db search").lines().count(line => line.size > 5000) == 1
+  })
+}
+
 test "a search ends quietly if its reader goes away" with scenarios {
   with_catalog(() => {
     process = scenarios.start_command("db search")
