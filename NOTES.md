@@ -29,6 +29,8 @@
 - A field that a title leaves out is empty. It shows as "(none)", and `--series ''` matches it.
 - The tree of allocations has only the branches that got a place. One is marked as having run out
   only if the search found that out, by offering it another place.
+- In a search's text, a title whose id, name or author has over 120 characters is printed whole, but
+  isn't lined up with the others.
 - A search that matches nothing succeeds, even if its least length is above its greatest.
 - Hidden and withdrawn titles are treated alike, and either can be made available again.
 - `put` replaces a title whole, including its status. If a batch repeats an id, the last line wins.

@@ -2,18 +2,38 @@
 import printf
 import unicode
 import ./search { Allocation, Outcome }
-import ./titles { Order }
+import ./titles { Order, Title }
+
+const max_aligned_chars = 120
 
 pub fn text(outcome: Outcome) -> Text {
   if outcome.titles.is_empty() { return summary(outcome) }
 
-  rows: List<List<Text>> =
-    outcome.titles.map(title => { [title.id, title.name, title.author, "{title.minutes} min"] })
-
-  var out = unicode.format_table(rows, [:left, :left, :left, :right]) + "\n"
+  var out = title_table(outcome.titles) + "\n"
   add_tree(edit out, outcome.allocations, "")
   out + "\n" + summary(outcome)
 }
+
+// A row with a very long cell is laid out by itself, so that the others aren't padded to match.
+fn title_table(titles: [Title]) -> Text {
+  rows: List<List<Text>> =
+    titles.map(title => { [title.id, title.name, title.author, "{title.minutes} min"] })
+
+  aligned = unicode.format_table(rows.filter(row => is_narrow(row)), [:left, :left, :left, :right])
+  var aligned_lines = aligned.split('\n'), out = ""
+  for row in rows {
+    if is_narrow(row) {
+      out.add(aligned_lines.next() else panic("a table has a line for each row"))
+      out.add("\n")
+    } else {
+      out.add(unicode.format_table([row], []))
+    }
+  }
+
+  out
+}
+
+fn is_narrow(row: [Text]) -> Bool { row.all(cell => cell.char_count() <= max_aligned_chars) }
 
 fn add_tree(edit out: Text, branches: [Allocation], indent: Str) {
   for branch in branches {
