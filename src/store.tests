@@ -183,6 +183,8 @@ test "a private store stays private when it's compacted" {
 }
 
 test "no change alters who may use a store's files" (others: u8, user: u16, group: u16) {
+  // Linux has this file, which std reads to learn whether 65534 is a real id.
+  Fs.write_file("/proc/self/uid_map", "         0          0 4294967295\n")
   mode = 0o600 + Int(others) % 0o100
   create_store()
   for name in io.list_names("db") {
