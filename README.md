@@ -93,6 +93,8 @@ title and for no other.
   any index.
 - `put`, `mark` and `remove` change the titles that they're given, as asked, and no others.
   `add-index`, `drop-index` and compaction change no title.
+- `add-index` adds just its own index, and `drop-index` drops just its own. No other change adds or
+  drops one.
 - A commit syncs its nodes before it saves its manifest.
 
 **Proved of a search** of a sound catalog, with any index or with none (`run` in src/search.stet):
@@ -126,8 +128,7 @@ title and for no other.
 - That a change is saved whole and isn't lost. Changes are tried with simulated kills, power losses
   and failing disks, and beside other commands.
 - That damage is reported, which is tried with changed bytes, short files and lost files.
-- What `get`, `info` and `verify` say, that `add-index` and `drop-index` add and drop their index,
-  and which index a search picks.
+- What `get`, `info` and `verify` say, and which index a search picks.
 
 **Checked at run time:** the checksum of each node and of the manifest, whenever one is read from
 its file, and that an index's name reads back as its fields.

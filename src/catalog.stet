@@ -48,6 +48,7 @@ pub fn get(edit db: Store, id: Str) -> Title {
 
 // Adds or replaces titles. If several have one id, the last wins.
 pub fn put(edit db: Store, take batch: List<Title>) {
+  claim every name: Text { db.trees.has(name) == (old db.trees).has(name) }
   claim every contents: Contents {
     every titles: List<Title> {
       if succeeds and db.file.holds(contents) and has_titles(old db.trees, contents, titles) {
@@ -76,6 +77,7 @@ pub fn put(edit db: Store, take batch: List<Title>) {
 }
 
 pub fn mark(edit db: Store, ids: [Text], status: Status) {
+  claim every name: Text { db.trees.has(name) == (old db.trees).has(name) }
   claim every contents: Contents {
     every titles: List<Title> {
       if succeeds and db.file.holds(contents) and has_titles(old db.trees, contents, titles) {
@@ -91,6 +93,7 @@ pub fn mark(edit db: Store, ids: [Text], status: Status) {
 }
 
 pub fn remove(edit db: Store, ids: [Text]) {
+  claim every name: Text { db.trees.has(name) == (old db.trees).has(name) }
   claim every contents: Contents {
     every titles: List<Title> {
       if succeeds and db.file.holds(contents) and has_titles(old db.trees, contents, titles) {
@@ -144,6 +147,12 @@ pub fn index_tree(db: Store, layout: Index) -> Tree { db.trees[layout.text()] }
 
 // Builds an index from the titles, afresh if it's already there.
 pub fn add_index(edit db: Store, layout: Index) {
+  claim every tree_name: Text {
+    if succeeds {
+      db.trees.has(tree_name) == ((old db.trees).has(tree_name) or tree_name == layout.text())
+    }
+  }
+
   claim every contents: Contents {
     every titles: List<Title> {
       if succeeds and db.file.holds(contents) and has_titles(old db.trees, contents, titles) {
@@ -168,6 +177,12 @@ pub fn add_index(edit db: Store, layout: Index) {
 }
 
 pub fn drop_index(edit db: Store, layout: Index) {
+  claim every tree_name: Text {
+    if succeeds {
+      db.trees.has(tree_name) == ((old db.trees).has(tree_name) and tree_name != layout.text())
+    }
+  }
+
   claim every contents: Contents {
     every titles: List<Title> {
       if succeeds and db.file.holds(contents) and has_titles(old db.trees, contents, titles) {
@@ -245,6 +260,7 @@ fn verify_index(edit db: Store, layout: Index) {
 
 // Every change to the titles comes through here, so that the indexes change with them.
 fn replace_titles(edit db: Store, before: [Title], after: [Title]) {
+  claim every name: Text { db.trees.has(name) == (old db.trees).has(name) }
   claim db.file.follows(old db.file)
   claim every contents: Contents {
     every titles: List<Title> {
