@@ -17,14 +17,16 @@ test "only the last version in a batch is indexed" {
   })
 }
 
-test "verify notices an entry that's missing, extra or out of date" {
-  layout = Index.starting_with(usual_order)
+test "verify notices an entry that's missing, extra or out of date, in any index" {
+  layouts = Field.all.map(field => Index.starting_with(Order { fields: [field] }))
+  layout = each(layouts)
   entry = try layout.entry_for(title_by("Ann", :available))
   stray = try layout.entry_for(title_by("Bo", :available))
   fault =
     each(Change.remove(entry.key), Change.put(stray), Change.put(Entry { ..entry, measure: 2 }))
   create("db")
   store.change("db", (edit db) => {
+    for added in layouts { add_index(edit db, added) }
     put(edit db, [title_by("Ann", :available)])
     expect verify(edit db) succeeds
     db.change_tree(layout.text(), [fault])
