@@ -135,6 +135,21 @@ test "short mysteries come from every author, and spare places are reallocated" 
   })
 }
 
+// An earlier build made these from the sample's titles. Don't make them again to pass this test.
+const saved_manifest: [u8] = embed "../sample/catalog/manifest"
+const saved_nodes: [u8] = embed "../sample/catalog/nodes.0"
+
+test "a catalog that an earlier build saved behaves as a new one does" with scenarios {
+  with_catalog(() => {
+    write_file("old/manifest", saved_manifest)
+    write_file("old/nodes.0", saved_nodes)
+    for command in catalog_commands {
+      expect output_of("old verify") == "the catalog is sound\n"
+      expect output_of("old {command}") == output_of("db {command}")
+    }
+  })
+}
+
 fn ids_found(options: Str) -> Text {
   printed = json.parse(output_of("db search --json {options}")) catch e { panic("{e}") }
   printed.at("titles").items().map(title => title.at("id").text()).join(" ") catch e {
