@@ -7,6 +7,12 @@
   and favors the start of the alphabet.
 - **Are an author's titles that have no series one branch, or one branch each?** For now they're one
   branch, so together they get the share of one series.
+- **May a filter that few titles pass read most of the index?** SPEC.md only asks not to read every
+  match, so for now it may. With a million titles, two searches that found nothing read the whole
+  index in one probe: one with both limits on length (70 ms), and one for an unknown language
+  (330 ms). The alternative is to record each subtree's lengths and values in its link, which would
+  make the index larger and change its format.
+- **Should a search be refused if no index fits it?** For now it reads every title, and says so.
 
 ## Rules that must always hold
 
@@ -31,6 +37,7 @@
   only if the search found that out, by offering it another place.
 - In a search's text, a title whose id, name or author has over 120 characters is printed whole, but
   isn't lined up with the others.
+- A search's text replaces control characters with U+FFFD. JSON has the exact values.
 - A search that matches nothing succeeds, even if its least length is above its greatest.
 - Hidden and withdrawn titles are treated alike, and either can be made available again.
 - `put` replaces a title whole, including its status. If a batch repeats an id, the last line wins.
@@ -44,7 +51,8 @@
   even `create`. A catalog that never held a title leaves no such trace, and can be created again.
 - A change that fails with a disk error may still have been saved, whole.
 - A change compacts the file once over half of it is unused. If that fails, the change still
-  succeeds, with a warning, and the next one tries again.
+  succeeds, with a warning, and the next one tries again. A compaction needs room for a second copy
+  of what's in use.
 - Each change first frees the room that a failed or killed one took. That removes any other file in
   the folder that's named `nodes.` and a number.
 - The catalog's files keep their mode and group through changes and compactions. They keep their

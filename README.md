@@ -108,6 +108,7 @@ title and for no other.
 - By the counts that it reports, k titles over d levels take at most k × (d + 1) + 1 probes, and if
   no field is filtered, it lands on just k entries. If an index fits and the length has one limit at
   most, each probe and each landing reads at most two nodes for each level of that index's tree.
+  If none fits, the counts of probes and entries leave out its reading of every title.
 
 **Where the proofs stop:**
 
@@ -128,7 +129,11 @@ title and for no other.
 - That a change is saved whole and isn't lost. Changes are tried with simulated kills, power losses
   and failing disks, and beside other commands.
 - That damage is reported, which is tried with changed bytes, short files and lost files.
-- What `get`, `info` and `verify` say, and which index a search picks.
+- That the room which an interrupted change took is freed, that files keep their permissions, and
+  that a catalog from an earlier build can still be used.
+- That a search uses an index whenever one fits, and which one it picks.
+- What `get`, `info` and `verify` say. `verify` compares entries, and doesn't check the summaries by
+  which a search skips subtrees.
 
 **Checked at run time:** the checksum of each node and of the manifest, whenever one is read from
 its file, and that an index's name reads back as its fields.
