@@ -112,6 +112,12 @@ test "a tree stays shallow when keys come one at a time, in either order" {
   expect tree.entry_count() == 256 and (try tree.root).summary.height <= 7
 }
 
+fn node_count(link: Link, edit file: NodeFile) -> Int {
+  node = file.load(link)
+  :inner(children) = node.value else return 1
+  1 + children.sum(child => node_count(child, edit file))
+}
+
 test "looking up keys in order reads each node just once, however large an entry is" {
   padding = List.filled(each(1 << 10, 3 << 20, 9 << 20), u8(1))
   var entries = List.filled_by(12, n => entry_of(n, 0))
@@ -122,6 +128,6 @@ test "looking up keys in order reads each node just once, however large an entry
   tree = Tree {}.changed(edit file, entries.map(entry => Change.put(entry)), tiny_nodes)
   for entry in entries { expect tree.get(edit file, entry.key) is not none }
 
-  var scanner = NodeFile.new(io.open("nodes"), file.size())
-  expect tree.scanned(edit scanner).size == entries.size and file.reads == scanner.reads
+  reads = file.reads
+  expect reads == node_count(try tree.root, edit file)
 }
