@@ -2,47 +2,54 @@
 
 ## Open questions
 
-- **Who gets a place when there aren't enough to go round?** SPEC.md doesn't say, and gives titles
-  no rank. For now the branch whose name sorts first does, so a search always gives the same answer,
-  and favors the start of the alphabet.
-- **Are an author's titles that have no series one branch, or one branch each?** For now they're one
-  branch, so together they get the share of one series.
-- **May a filter that few titles pass read most of the index?** SPEC.md only asks not to read every
-  match, so for now it may. With a million titles, two searches that found nothing read the whole
-  index in one probe: one with both limits on length (70 ms), and one for an unknown language
-  (330 ms). The alternative is to record each subtree's lengths and values in its link, which would
-  make the index larger and change its format.
-- **Should a search be refused if no index fits it?** For now it reads every title, and says so.
+- **In what order does a page's tree list siblings, if the page begins in the middle of a round?**
+  The ticket says "in the order of their turns". For now that's the order that they keep in every
+  round, so it's the same on each page, and the page's first title may not be in its first branch.
 
 ## Rules that must always hold
 
-1. No branch gets two more places than a sibling that still has unused matches.
-2. I get exactly as many different titles as I asked for whenever that many match, and otherwise
-   every title that matches.
+1. No branch gets two more places than a sibling that still has unused matches. That holds for a
+   page alone, and together with the pages before it, whatever the scores.
+2. I get exactly as many different titles as I asked for whenever that many matches remain after
+   those that I skip, and otherwise all that remain.
 3. A hidden or withdrawn title never uses up a place, and nor does one that my filter rules out.
-4. A search jumps through the index: its probes grow with the titles that I ask for, and not with
-   the titles that match.
+4. A search jumps through the index: its probes grow with the titles that I skip and ask for, and
+   not with the titles that match.
 5. A change is saved whole or not at all, and once it's reported as saved, neither a crash nor
    another command running at the same time loses it.
 6. A damaged file is reported, and never gives me a wrong answer.
+7. With `--best`, no branch gets its first place before a sibling that has a higher-scoring match,
+   and no title comes before a higher-scoring match in its own lowest branch.
+8. While the catalog is unchanged, consecutive pages of any sizes give every match exactly once.
 
 ## Other rules
 
 - Titles are listed in the order that they got their places, so any start of the list is even too.
+- Siblings take turns in the order of their names. With `--best` they go in the order of their
+  highest-scoring matches, and by name in a tie. They keep that order in every round.
+- A title that's hidden, withdrawn or filtered out lifts no branch.
 - Within the lowest branch, titles are taken in the order of the index's remaining fields and then
-  their ids. So adding an index may change which are chosen, but not any branch's places.
+  their ids, after their scores with `--best`. So adding an index may change which are chosen, but
+  not any branch's places.
+- An author's titles that have no series are one branch, so together they get one series' share.
+- A filter that few titles pass may read most of the index.
+- A search that no index fits is answered. It reads every title, and says so.
+- With an index that fits, the best twenty of all titles, or of short mysteries, come without
+  reading every match or visiting every author, whatever the scores.
 - Values are compared and sorted by their exact bytes, so "Mystery" and "mystery" are two genres.
 - A field that a title leaves out is empty. It shows as "(none)", and `--series ''` matches it.
-- The tree of allocations has only the branches that got a place. One is marked as having run out
-  only if the search found that out, by offering it another place.
+- The tree of allocations has only the branches that got a place on the page. One is marked as
+  having run out only if the search found that out, by offering it another place, so it has nothing
+  for a later page.
 - In a search's text, a title whose id, name or author has over 120 characters is printed whole, but
   isn't lined up with the others.
 - A search's text replaces control characters with U+FFFD. JSON has the exact values.
 - A search that matches nothing succeeds, even if its least length is above its greatest.
 - Hidden and withdrawn titles are treated alike, and either can be made available again.
-- `put` replaces a title whole, including its status. If a batch repeats an id, the last line wins.
-- One bad line or unknown field refuses a whole `put`, and one unknown id a whole `mark` or
-  `remove`.
+- `put` replaces a title whole, including its status and its score. If a batch for `put` or `score`
+  repeats an id, the last line wins. Blank lines are skipped.
+- One bad line or unknown field refuses a whole `put` or `score`, and one unknown id a whole
+  `score`, `mark` or `remove`.
 - An index has all five fields. Those that aren't named follow in the order genre, author, series,
   narrator, language, so `genre` and `genre,author` name the same index.
 - Adding an index that's already there rebuilds it from the titles, which repairs a damaged one.
