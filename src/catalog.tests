@@ -22,8 +22,12 @@ test "verify notices an entry that's missing, extra or out of date, in any index
   layout = each(layouts)
   entry = try layout.entry_for(title_by("Ann", :available))
   stray = try layout.entry_for(title_by("Bo", :available))
-  fault =
-    each(Change.remove(entry.key), Change.put(stray), Change.put(Entry { ..entry, measure: 2 }))
+  fault = each(
+    Change.remove(entry.key),
+    Change.put(stray),
+    Change.put(Entry { ..entry, measure: 2 }),
+    Change.put(Entry { ..entry, score: 2 }),
+  )
   create("db")
   store.change("db", (edit db) => {
     for added in layouts { add_index(edit db, added) }

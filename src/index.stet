@@ -1,5 +1,5 @@
 // The layout of a compound index. A key has all of a title's fields, in the index's order, and then
-// its id. The name and the length are beside it, so a search needs nothing but the index.
+// its id. The name, length and score are beside it, so a search needs nothing but the index.
 import ./keys
 import ./nodes { Entry }
 import ./titles { Field, Order, Title }
@@ -31,7 +31,7 @@ pub fn Index.entry_for(self, title: Title) -> Entry? {
   }
 
   key.append(keys.part(title.id))
-  Entry { key, value: title.name.bytes, measure: title.minutes }
+  Entry { key, value: title.name.bytes, measure: title.minutes, score: title.score }
 }
 
 pub fn Index.title_of(self, entry: Entry) -> Title {
@@ -56,6 +56,7 @@ pub fn Index.title_of(self, entry: Entry) -> Title {
     language: texts[@position(:language)],
     minutes: entry.measure,
     status: :available,
+    score: entry.score,
   }
 }
 
@@ -80,6 +81,7 @@ pub spec fn Index.is_entry_for(self, entry: Entry, title: Title) -> Bool {
     and entry.key == @key_for(title)
     and entry.value == title.name.bytes
     and entry.measure == title.minutes
+    and entry.score == title.score
 }
 
 // Whether each entry is that of one of the titles, which has to be available.

@@ -64,6 +64,34 @@ test "one bad line stops a whole batch" with scenarios {
   })
 }
 
+fn new_title_scoring(score: Str) -> Text { new_title.replace("}", `,"score":` + score + "}") }
+
+test "a score is printed last unless it's 0, and a put that leaves it out resets it"
+    with scenarios {
+  scored = new_title_scoring(each("1", "1000000000"))
+  with_catalog(() => {
+    expect output_of("db put", scored) == ""
+    expect output_of("db get n1") == "{scored}\n"
+    expect output_of("db search --genre poetry --json").contains("[{scored}]")
+    expect output_of("db put", each(new_title, new_title_scoring("0"))) == ""
+    expect output_of("db get n1") == "{new_title}\n"
+    expect output_of("db search --genre poetry --json").contains("[{new_title}]")
+  })
+}
+
+const bad_scores: List<Text> = ["-1", "1000000001", "1.5", `"5"`, "null", "true", "9".repeat(30)]
+
+test "any other score makes a bad line" with scenarios {
+  with_catalog(() => {
+    for score in bad_scores {
+      outcome = run_command("db put", input: "{new_title}\n{new_title_scoring(score)}")
+      expect outcome.exit_code == 1 and outcome.stderr.starts_with(`varied: line 2: "score": `)
+    }
+
+    expect run_command("db get n1") == refusal("no title has the id n1")
+  })
+}
+
 test "a misspelled field is reported at its own line" with scenarios {
   with_catalog(() => {
     misspelled = new_title.replace(`"name"`, `"seires":"x","name"`)

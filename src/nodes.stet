@@ -14,7 +14,7 @@ const cache_bytes = 8 << 20
 const max_node_weight = cache_bytes / 16
 
 // `measure` is a number by which a search can pass over whole subtrees, such as a title's length.
-pub data Entry { key: List<u8>, value: List<u8>, measure: Int }
+pub data Entry { key: List<u8>, value: List<u8>, measure: Int, score: Size = 0 }
 
 // A range of measures, with both of its ends.
 pub data Span { low: Int = Int.min_value(), high: Int = Int.max_value() }

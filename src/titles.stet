@@ -6,6 +6,7 @@ import system
 
 pub type Id = Text where not it.is_empty(), "can't be empty"
 pub type Minutes = Int where it >= 0, "can't be negative"
+pub type Score = Int where 0 <= it <= 1_000_000_000
 pub type Status = available | hidden | withdrawn
 
 pub data Title {
@@ -18,6 +19,7 @@ pub data Title {
   language: Text = "",
   minutes: Minutes,
   status: Status,  // It has no default, so that leaving it out can't bring back a hidden title.
+  score: Score = 0,
 }
 
 pub Title is Json { omits_defaults = true }
