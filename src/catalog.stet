@@ -7,7 +7,7 @@ import ./index { Index }
 import ./keys
 import ./nodes { Contents, Entry }
 import ./store { Store }
-import ./titles { Order, Status, Title, usual_order }
+import ./titles { NewScore, Order, Status, Title, usual_order }
 import ./tree { Change, Tree }
 
 const titles_tree = "titles"
@@ -74,6 +74,24 @@ pub fn put(edit db: Store, take batch: List<Title>) {
 
   replace_titles(edit db, before, batch)
   proof puts_batch(db.trees, before, batch, old batch)
+}
+
+// Changes nothing but scores. If several have one id, the last wins.
+pub fn rescore(edit db: Store, take batch: List<NewScore>) {
+  claim every name: Text { db.trees.has(name) == (old db.trees).has(name) }
+  claim every contents: Contents {
+    every titles: List<Title> {
+      if succeeds and db.file.holds(contents) and has_titles(old db.trees, contents, titles) {
+        has_titles(db.trees, contents, after_rescore(titles, old batch))
+      }
+    }
+  }
+
+  batches.keep_last_of_each(edit batch, line => line.id.bytes)
+  ids: List<Text> = batch.map(line => line.id)
+  before = get_each(edit db, ids)
+  after = List.filled_by(before.size, at => Title { ..before[at], score: batch[at].score })
+  replace_titles(edit db, before, after)
 }
 
 pub fn mark(edit db: Store, ids: [Text], status: Status) {
@@ -429,6 +447,15 @@ pub spec fn are_indexes(layouts: [Index], db: Store) -> Bool {
 pub spec fn after_put(titles: [Title], batch: [Title]) -> [Title] {
   titles.filter(title => not batch.any(given => given.id == title.id))
     + batch.filter(title => batch.last_where(given => given.id.bytes == title.id.bytes) == title)
+}
+
+pub spec fn after_rescore(titles: [Title], batch: [NewScore]) -> [Title] {
+  titles.map(title => rescored(title, batch))
+}
+
+spec fn rescored(title: Title, batch: [NewScore]) -> Title {
+  last = batch.last_where(line => line.id.bytes == title.id.bytes) else return title
+  Title { ..title, score: last.score }
 }
 
 pub spec fn after_mark(titles: [Title], ids: [Text], status: Status) -> [Title] {

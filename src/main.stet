@@ -9,11 +9,12 @@ import ./plan { Filter, Query }
 import ./report
 import ./search
 import ./store { Store }
-import ./titles { Field, Minutes, Order, Status, usual_order }
+import ./titles { Field, Minutes, NewScore, Order, Status, Title, usual_order }
 
 // A command puts and removes entries only through functions that are proved to keep indexes right.
 claim never uses Store.change_tree except [
   catalog.put,
+  catalog.rescore,
   catalog.mark,
   catalog.remove,
   catalog.add_index,
@@ -29,6 +30,7 @@ type Command =
   | create                          // make an empty catalog
   | search(Search)                  // find matches that are spread evenly over an order of variety
   | put(file: cli.File?)            // add or replace titles, from JSON Lines
+  | score(file: cli.File?)          // change titles' scores, from JSON Lines
   | get(id: Text)                   // print a title as JSON, whatever its status
   | mark(status: Status, ids: Ids)  // make titles available, hidden or withdrawn
   | remove(ids: Ids)                // delete titles
@@ -80,8 +82,12 @@ fn run(folder: Path, command: Command) {
       print(if options.json { json.encode_deep(outcome) + "\n" } else { report.text(outcome) })
     }
     :put(file) => {
-      batch = titles.read_lines(io.reader_or_stdin(file?.path()))
+      batch = titles.read_lines<Title>(io.reader_or_stdin(file?.path()))
       store.change(folder, (edit db) => catalog.put(edit db, batch))
+    }
+    :score(file) => {
+      batch = titles.read_lines<NewScore>(io.reader_or_stdin(file?.path()))
+      store.change(folder, (edit db) => catalog.rescore(edit db, batch))
     }
     :get(id) => {
       var db = store.open_to_read(folder)

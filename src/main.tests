@@ -10,6 +10,10 @@ const sample: [u8] = embed "../sample/titles.jsonl"
 const new_title =
   `{"id":"n1","name":"New","genre":"poetry","author":"Gil","minutes":5,"status":"available"}`
 
+fn score_line(id: Str, score: Str) -> Text { "\{\"id\":\"{id}\",\"score\":{score}}\n" }
+
+const new_scores = score_line("m01", "870") + score_line("m11", "900")
+
 // Runs a command that has to succeed, and returns what it prints.
 fn output_of(arguments: Str, input: Str = "") -> Text {
   outcome = run_command(arguments, input: input)
@@ -23,7 +27,7 @@ fn refusal(message: Str) -> CommandResult {
 
 // Runs a scene on a machine whose folder "db" has the sample's titles.
 fn with_catalog(scene: fn()) {
-  scenarios.run(main, autostart: false, files: [("new", new_title)], () => {
+  scenarios.run(main, autostart: false, files: [("new", new_title), ("scores", new_scores)], () => {
     expect run_command("db create") == CommandResult {}
     expect run_command("db put", input: sample) == CommandResult {}
     scene()
@@ -89,6 +93,36 @@ test "any other score makes a bad line" with scenarios {
     }
 
     expect run_command("db get n1") == refusal("no title has the id n1")
+  })
+}
+
+test "score changes only scores, whatever the status, and the last line wins" with scenarios {
+  status = each(Status.all).name
+  with_catalog(() => {
+    other = output_of("db get m01")
+    expect output_of("db put", new_title_scoring("3").replace("available", status)) == ""
+    expect output_of("db score", score_line("n1", "9") + "\n" + score_line("n1", "7")) == ""
+    expect output_of("db score") == ""
+    expect output_of("db get n1") == new_title_scoring("7").replace("available", status) + "\n"
+    expect output_of("db get m01") == other
+    expect output_of("db verify") == "the catalog is sound\n"
+    expect output_of("db score scores") == ""
+    expect output_of("db get m01") == other.replace("}", `,"score":870}`)
+  })
+}
+
+test "one bad line or unknown id stops a whole batch of scores" with scenarios {
+  bad_lines: List<Text> = [`{"id":"m02"}`, `{"score":1}`, `{"id":"m02","score":1,"name":"x"}`, `{`]
+  with_catalog(() => {
+    before = output_of("db get m01")
+    for line in bad_lines + bad_scores.map(score => score_line("m02", score)) {
+      outcome = run_command("db score", input: new_scores + line)
+      expect outcome.exit_code == 1 and outcome.stderr.starts_with("varied: line 3: ")
+    }
+
+    expect run_command("db score", input: new_scores + score_line("x", "1"))
+      == refusal("no title has the id x")
+    expect output_of("db get m01") == before
   })
 }
 
@@ -291,8 +325,8 @@ test "adding a damaged index again repairs it" with scenarios {
 }
 
 const catalog_commands: List<Text> = [
-  "search", "put new", "get m01", "mark hidden m01", "remove m01", "add-index author",
-  "drop-index genre", "info", "verify",
+  "search", "put new", "score scores", "get m01", "mark hidden m01", "remove m01",
+  "add-index author", "drop-index genre", "info", "verify",
 ]
 
 test "every command reports a lost manifest as damage, and leaves the nodes alone" with scenarios {
@@ -344,13 +378,14 @@ test "a second create doesn't undo a catalog that has just been made and filled"
 }
 
 // Commands that print all that the writers below can change.
-const state_readers: List<Text> = ["db get m01", "db info", "db verify", "db search"]
+const state_readers: List<Text> = ["db get m01", "db info", "db verify", "db search --json"]
 
 // A compaction that fails is left for the next change, so the same titles may be in either file.
 const node_files: List<Text> = ["db/nodes.0", "db/nodes.1"]
 
 table Writer | arguments: Str {
   put        | "db put new"
+  score      | "db score scores"
   mark       | "db mark hidden m01 m11"
   add_index  | "db add-index author"
   remove     | "db remove m01 m02 m03 m04 m11"  // This frees enough to start a compaction.

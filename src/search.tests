@@ -1,7 +1,7 @@
 import random { Rng }
 import system { FakeDisk }
 import ./plan { Filter }
-import ./titles { Order, Status, usual_order }
+import ./titles { NewScore, Order, Score, Status, usual_order }
 
 with Fs, Disk, FileInfo, FileControl = FakeDisk.new()
 
@@ -120,6 +120,11 @@ fn random_value(edit rng: Rng) -> Text {
   ["", "a", "a\u{0}", "a\u{0}é"][rng.below(1 + rng.below(4))]
 }
 
+// Most scores are tied with many others.
+fn random_score(edit rng: Rng) -> Score {
+  rng.below(if rng.chance(0.8) { 3 } else { 1000 })
+}
+
 fn random_title(edit rng: Rng) -> Title {
   Title {
     id: "t{rng.below(120)}",
@@ -131,6 +136,7 @@ fn random_title(edit rng: Rng) -> Title {
     language: random_value(edit rng),
     minutes: rng.below(10),
     status: if rng.chance(0.7) { :available } else { Status.all[rng.below(3)] },
+    score: random_score(edit rng),
   }
 }
 
@@ -148,7 +154,7 @@ fn random_query(edit rng: Rng) -> Query {
 
 fn make_random_change(edit db: Store, edit model: Map<Text, Title>, edit rng: Rng) {
   ids = rng.sample(model.keys(), min(model.size, 5))
-  match rng.below(6) {
+  match rng.below(7) {
     0 => {
       catalog.remove(edit db, ids)
       model.retain((id, _) => not ids.has(id))
@@ -159,6 +165,11 @@ fn make_random_change(edit db: Store, edit model: Map<Text, Title>, edit rng: Rn
       for id in ids { model[id].status = status }
     }
     2 => catalog.add_index(edit db, Index.starting_with(random_order(edit rng)))
+    3 => {
+      batch = (ids + ids).map(id => NewScore { id, score: random_score(edit rng) })
+      catalog.rescore(edit db, batch)
+      for line in batch { model[line.id].score = line.score }
+    }
     else => {
       batch = List.filled_by(rng.below(60), _ => random_title(edit rng))
       catalog.put(edit db, batch)

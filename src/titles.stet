@@ -25,6 +25,11 @@ pub data Title {
 pub Title is Json { omits_defaults = true }
 pub Title is Bytes { is_saved = true }
 
+// A line of a batch of scores.
+pub data NewScore { id: Id, score: Score }
+
+pub NewScore is Json
+
 // The fields that titles can be indexed, filtered and varied by.
 pub type Field = genre | author | series | narrator | language
 
@@ -70,16 +75,16 @@ pub BadLine is Shown {
   }
 }
 
-pub fn read_lines(take input: io.Reader) -> List<Title> {
-  var titles = List<Title>(), number = 0
+pub fn read_lines<T: Json + Owned>(take input: io.Reader) -> List<T> {
+  var batch = List<T>(), number = 0
   input.each_line(line => {
     number += 1
     if line.trim().is_empty() { return }
 
-    titles.push(json.decode_strict<Title>(line) catch reason { fail BadLine { number, reason } })
+    batch.push(json.decode_strict<T>(line) catch reason { fail BadLine { number, reason } })
   })
 
-  titles
+  batch
 }
 
 test "an order lists known fields, each at most once" {

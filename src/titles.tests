@@ -9,7 +9,7 @@ test "whatever is wrong with a line, the message names that line and no other" {
   spoiled =
     concat([sound_line.bytes[..at], each("", "x", "\"", "\r", "-"), sound_line.bytes[at + 1..]])
   io.save("batch", concat([sound_line, "\n\n", spoiled, "\n", sound_line]))
-  _ = read_lines(io.reader("batch")) catch BadLine(bad_line) {
+  _ = read_lines<Title>(io.reader("batch")) catch BadLine(bad_line) {
     message = "{bad_line}"
     expect message.starts_with("line 3: ") and message.count("line ") == 1
   }
