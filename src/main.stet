@@ -54,7 +54,8 @@ data Search {
   min_minutes: Minutes = 0,   // only titles at least this long
   max_minutes: Minutes?,      // only titles at most this long
   json: Bool,                 // print JSON
-}
+  ids: Bool,                  // print only the titles' ids
+} where not (json and ids), "--ids can't be used with --json"
 
 Search is cli.Cli {
   count as "-n --count"
@@ -73,13 +74,17 @@ fn Search.query(self) -> Query {
   Query { filter: Filter { values, minutes }, count: @count, variety: @vary }
 }
 
+fn Search.format(self, outcome: search.Outcome) -> Text {
+  if @json { return json.encode_deep(outcome) + "\n" }
+  if @ids { report.ids(outcome) } else { report.text(outcome) }
+}
+
 fn run(folder: Path, command: Command) {
   match command {
     :create => catalog.create(folder)
     :search(options) => {
       var db = store.open_to_read(folder)
-      outcome = search.run(edit db, options.query())
-      print(if options.json { json.encode_deep(outcome) + "\n" } else { report.text(outcome) })
+      print(options.format(search.run(edit db, options.query())))
     }
     :put(file) => {
       batch = titles.read_lines<Title>(io.reader_or_stdin(file?.path()))

@@ -277,6 +277,24 @@ test "a title can't send control characters to the terminal" with scenarios {
   })
 }
 
+test "--ids prints only the ids, and can't be used with --json" with scenarios {
+  with_catalog(() => {
+    expect output_of("db search --ids -n 3") == "h01\nm01\ns01\n"
+    expect output_of("db search --ids -n 3 --vary narrator") == "m11\nm01\nh01\n"
+    expect output_of("db search --ids --genre poetry") == ""
+    outcome = run_command("db search --ids --json")
+    expect outcome.exit_code == 2 and outcome.stdout == ""
+  })
+}
+
+test "--ids writes an id as a search's text does" with scenarios {
+  with_catalog(() => {
+    expect output_of("db put", new_title.replace("n1", `n\n\u001b\u200eé 1`)) == ""
+    expect output_of("db search --genre poetry --ids") == "n\u{FFFD}\u{FFFD}é 1\n"
+    expect output_of("db search --genre poetry").starts_with("n\u{FFFD}\u{FFFD}é 1  New")
+  })
+}
+
 test "one very long name doesn't widen every line of a search" with scenarios {
   with_catalog(() => {
     expect output_of("db put", new_title.replace("New", "x".repeat(5000))) == ""

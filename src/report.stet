@@ -14,6 +14,11 @@ pub fn text(outcome: Outcome) -> Text {
   out + "\n" + summary(outcome)
 }
 
+// Each id is a table of one cell, so that it's written just as it is in the text.
+pub fn ids(outcome: Outcome) -> Text {
+  outcome.titles.map(title => unicode.format_table([[title.id]], [])).join("")
+}
+
 // A row with a very long cell is laid out by itself, so that the others aren't padded to match.
 fn title_table(titles: [Title]) -> Text {
   rows: List<List<Text>> =

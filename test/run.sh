@@ -32,7 +32,7 @@ expect_text out usage
 
 to_full_disk() { "$@" > /dev/full; }
 
-for command in 'get a' info verify search 'search --json'; do
+for command in 'get a' info verify search 'search --json' 'search --ids'; do
   expect_exit 1 to_full_disk "$PROGRAM" db $command
   expect_text err 'varied: "standard output": the disk is full'
 done
