@@ -45,6 +45,7 @@ Arguments is cli.Cli { folder as "FOLDER", command as "COMMAND" }
 
 data Search {
   count: Size = 20,           // how many titles to return
+  skip: Size = 0,             // how many titles to pass over first
   vary: Order = usual_order,  // the order of variety
   genre: List<Text>,          // only this genre
   author: List<Text>,         // only this author
@@ -59,6 +60,7 @@ data Search {
 
 Search is cli.Cli {
   count as "-n --count"
+  skip as "--skip COUNT"
   vary as "--vary FIELDS"
 }
 
@@ -71,7 +73,7 @@ fn Search.query(self) -> Query {
   for value in @language { values.push((:language, value)) }
 
   minutes = Span { low: @min_minutes, high: @max_minutes else Int.max_value() }
-  Query { filter: Filter { values, minutes }, count: @count, variety: @vary }
+  Query { filter: Filter { values, minutes }, skip: @skip, count: @count, variety: @vary }
 }
 
 fn Search.format(self, outcome: search.Outcome) -> Text {

@@ -197,6 +197,43 @@ test "short mysteries come from every author, and spare places are reallocated" 
   })
 }
 
+test "a page's tree and count cover only the page, and its probes the skipped titles too"
+    with scenarios {
+  with_catalog(() => {
+    expect output_of("db search --genre mystery --max-minutes 180 --skip 4 -n 3") == """
+      m08  Fog on Pier Six    Ben Okoro  170 min
+      m02  Death at Low Tide  Ada Quill  165 min
+      m07  Steeped in Lies    Ada Quill  110 min
+
+      genre mystery: 3
+        author Ada Quill: 2
+          series Inspector Moss: 1
+          series Tea Room: 1
+        author Ben Okoro: 1, ran out
+          series Harbor Nights: 1, ran out
+
+      3 titles from 15 probes
+      landed on 9 entries in 1 node of the index genre,author,series,narrator,language
+
+      """
+  })
+}
+
+test "a page past the end is short or empty, and a bad count to skip is refused" with scenarios {
+  with_catalog(() => {
+    expect output_of("db search --ids --skip 12").lines()
+      == output_of("db search --ids").lines()[12..14]
+    for options in ["--skip 14", "--skip 3 -n 0", "--skip {1 << 56} -n {1 << 56}"] {
+      expect output_of("db search {options}").starts_with("0 titles from ")
+      expect output_of("db search {options} --json").starts_with(`{"titles":[],"allocations":[],`)
+    }
+
+    for count in ["-1", "1.5", "x", "''", ""] {
+      expect run_command("db search --skip {count}").exit_code == 2
+    }
+  })
+}
+
 // An earlier build made these from the sample's titles. Don't make them again to pass this test.
 const saved_manifest: [u8] = embed "../sample/catalog/manifest"
 const saved_nodes: [u8] = embed "../sample/catalog/nodes.0"

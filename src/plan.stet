@@ -13,7 +13,8 @@ import ./tree { KeyRange }
 // one of the values given for that field.
 pub data Filter { values: List<(Field, Text)> = [], minutes: Span = Span {} }
 
-pub data Query { filter: Filter = Filter {}, count: Size, variety: Order }
+// It asks for a page: the `count` titles that get their places after the first `skip`.
+pub data Query { filter: Filter = Filter {}, skip: Size = 0, count: Size, variety: Order }
 
 // Returns the key parts that the field may have, in order. The list is empty if any will do.
 fn Filter.choices(self, field: Field) -> List<List<u8>> {

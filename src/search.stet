@@ -11,7 +11,8 @@ import ./store { Store }
 import ./titles { Field, Title }
 import ./tree { KeyRange, Tree }
 
-// A branch and its places. One that ran out had no match for a further place that it was offered.
+// A branch and its places on the page. One that ran out had no match for a further place that it
+// was offered.
 pub data Allocation {
   field: Field,
   value: Text,
@@ -21,7 +22,7 @@ pub data Allocation {
 }
 
 pub data Outcome {
-  titles: List<Title>,  // In the order that they got their places.
+  titles: List<Title>,  // The page, in the order that they got their places.
   allocations: List<Allocation>,
   probes: Int,
   entries_read: Int,  // The entries that probes landed on, including those that the filter refused.
@@ -50,7 +51,7 @@ pub fn run(edit db: Store, query: Query) -> Outcome {
 
   reads_before = db.file.reads
   var prober = Prober.new(edit db, query), chosen = List<Title>()
-  var selection = Selection.new(query.variety.fields.size, query.count)
+  var selection = Selection.new(query.variety.fields.size, query.count, query.skip)
   while not selection.is_finished() {
     invariant prober.plan.query == query and chosen.size == selection.chosen.size
     invariant every contents: Contents {
@@ -97,6 +98,7 @@ pub fn run(edit db: Store, query: Query) -> Outcome {
   allocations = allocations_below(selection.root, query, prober.plan)
   proof root_is_described(allocations, selection, chosen, prober.plan)
 
+  chosen.remove_range(0, min(query.skip, chosen.size))
   Outcome {
     titles: chosen,
     allocations,
@@ -112,13 +114,20 @@ fn allocations_below(parent: Branch, query: Query, used_plan: Plan) -> List<Allo
   claim are_copies(result, parent, used_plan)
 
   field = query.variety.fields.get(parent.level) else return []
-  parent.children.map(branch => Allocation {
-    field,
-    value: used_plan.label(parent.level, branch.name),
-    places: branch.places,
-    ran_out: branch.is_exhausted(),
-    branches: allocations_below(branch, query, used_plan),
-  })
+  var allocations = List<Allocation>()
+  for branch in parent.children {
+    if branch.shown == 0 { continue }
+
+    allocations.push(Allocation {
+      field,
+      value: used_plan.label(parent.level, branch.name),
+      places: branch.shown,
+      ran_out: branch.is_exhausted(),
+      branches: allocations_below(branch, query, used_plan),
+    })
+  }
+
+  allocations
 }
 
 // An index in the store, or one that was made in memory for this query because none there fitted.

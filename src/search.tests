@@ -27,18 +27,23 @@ fn is_match(title: Title, filter: Filter) -> Bool {
 }
 
 fn expect_rules(outcome: Outcome, query: Query, model: [Title]) {
+  fields = query.variety.fields
   matches = model.filter(title => is_match(title, query.filter))
-  expect outcome.titles.size == min(query.count, matches.size)
-  expect Set.of(outcome.titles.map(title => title.id)).size == outcome.titles.size
-  expect outcome.titles.all(title => matches.has(title))
-  expect outcome.probes <= outcome.titles.size * (query.variety.fields.size + 1) + 1
-  expect_even(outcome.allocations, query.variety.fields, outcome.titles, matches)
-  expect_every_start_even(outcome.titles, query.variety.fields, matches)
-
   columns = outcome.index else Index.starting_with(query.variety).columns
-  in_order = matches.sorted_by(title => (values_in(title, columns), title.id[..]))
-  expect outcome.titles == in_turns(in_order, query.variety.fields).first_items(query.count)
-  expect outcome.entries_read <= outcome.titles.size + refused_runs(query.filter, columns, model)
+  in_order = in_turns(matches.sorted_by(title => (values_in(title, columns), title.id[..])), fields)
+  skipped = in_order.first_items(query.skip)
+  listed = skipped + outcome.titles
+  expect listed == in_order.first_items(query.skip + query.count)
+
+  remaining = matches.filter(title => not skipped.has(title))
+  expect outcome.titles.size == min(query.count, remaining.size)
+  expect Set.of(listed.map(title => title.id)).size == listed.size
+  expect outcome.titles.all(title => remaining.has(title))
+  expect outcome.probes <= listed.size * (fields.size + 1) + 1
+  expect_even(outcome.allocations, fields, outcome.titles, remaining)
+  expect_every_start_even(outcome.titles, fields, remaining)
+  expect_every_start_even(listed, fields, matches)
+  expect outcome.entries_read <= listed.size + refused_runs(query.filter, columns, model)
 }
 
 // Counts the runs of an index that the filter refuses, each of which should take just one jump. A
@@ -149,7 +154,8 @@ fn random_query(edit rng: Rng) -> Query {
   values = List.filled_by(rng.below(4), _ => (Field.all[rng.below(5)], random_value(edit rng)))
   minutes = if rng.chance(0.5) { Span {} } else { Span { low: rng.below(5), high: rng.below(12) } }
   variety = if rng.chance(0.3) { usual_order } else { random_order(edit rng) }
-  Query { filter: Filter { values, minutes }, count: rng.below(40), variety }
+  skip = if rng.chance(0.5) { 0 } else { rng.below(20) }
+  Query { filter: Filter { values, minutes }, skip, count: rng.below(40), variety }
 }
 
 fn make_random_change(edit db: Store, edit model: Map<Text, Title>, edit rng: Rng) {
@@ -188,6 +194,24 @@ test "searches keep the rules, whatever has been done to the catalog" (seed: u16
       expect_rules(search(query), query, model.values())
     }
   }
+}
+
+test "consecutive pages of any sizes give every match exactly once" (seed: u16) {
+  var rng = random.new(seed)
+  batch = List.filled_by(60, n => Title { ..random_title(edit rng), id: "t{n}" })
+  catalog.create("db")
+  store.change("db", (edit db) => catalog.put(edit db, batch))
+
+  var query = Query { ..random_query(edit rng), skip: 0 }, ids = List<Text>()
+  while query.skip <= batch.size {
+    query.count = rng.below(15)
+    for title in search(query).titles { ids.push(title.id) }
+    query.skip += query.count
+  }
+
+  matches = batch.filter(title => is_match(title, query.filter))
+  expected: List<Text> = matches.map(title => title.id)
+  expect ids.sorted() == expected.sorted()
 }
 
 // Returns an index that fits the query, with the other fields in any order and pinned ones

@@ -30,6 +30,7 @@ pub type Branch {
   pub readonly level: Size,  // The position of its children's names in an address.
   pub readonly height: Size,
   pub readonly places: Int = 0,
+  pub readonly shown: Int = 0,  // How many of its places weren't skipped.
   pub readonly children: List<Branch> = [],
   has_all_children: Bool = false,
   waiting: Deque<Size> = Deque(),  // The children that may have more matches, in order of turn.
@@ -51,7 +52,7 @@ pub type Branch {
 pub fn Branch.is_exhausted(self) -> Bool { @has_all_children and @waiting.is_empty() }
 
 // Returns a newly discovered branch, whose one place goes to the match that revealed it.
-fn Branch.discovered(first_match: Address, level: Size) -> Branch {
+fn Branch.discovered(first_match: Address, level: Size, is_shown: Bool) -> Branch {
   require 1 <= level <= first_match.size
   claim result.name == first_match[level - 1] and result.level == level
   claim result.has_only(first_match)
@@ -59,22 +60,23 @@ fn Branch.discovered(first_match: Address, level: Size) -> Branch {
   name = first_match[level - 1]
   height = first_match.size - level
   if height == 0 {
-    return Branch { name, level, height, places: 1, has_all_children: true }
+    return Branch { name, level, height, places: 1, shown: Int(is_shown), has_all_children: true }
   }
 
   var branch = Branch { name, level, height }
-  branch.adopt(first_match)
+  branch.adopt(first_match, is_shown)
   branch
 }
 
-fn Branch.adopt(edit self, address: Address) {
+fn Branch.adopt(edit self, address: Address, is_shown: Bool) {
   proved require not @has_all_children and @is_asking_for(address)
   claim has_recorded(old self, self, address)
 
-  child = Branch.discovered(address, @level + 1)
+  child = Branch.discovered(address, @level + 1, is_shown)
   if not child.is_exhausted() { @waiting.push_back(@children.size) }
   @children.push(child)
   @places += 1
+  @shown += Int(is_shown)
 }
 
 fn Branch.next_probe(self, take within: List<Name>) -> Probe {
@@ -103,28 +105,29 @@ fn Branch.next_probe(self, take within: List<Name>) -> Probe {
   child.next_probe(within)
 }
 
-fn Branch.record(edit self, answer: Address?) {
+fn Branch.record(edit self, answer: Address?, is_shown: Bool) {
   proved require @can_record(answer)
   claim has_recorded(old self, self, answer)
 
   if @has_all_children {
-    @record_turn(answer)
+    @record_turn(answer, is_shown)
   } else if answer is some(address) {
-    @adopt(address)
+    @adopt(address, is_shown)
   } else {
     @has_all_children = true
   }
 }
 
 // A child keeps its turn until it has either taken a place or run out.
-fn Branch.record_turn(edit self, answer: Address?) {
+fn Branch.record_turn(edit self, answer: Address?, is_shown: Bool) {
   proved require @has_all_children and @can_record(answer)
   claim has_recorded(old self, self, answer)
 
   turn = @waiting[0]
-  @children[turn].record(answer)
+  @children[turn].record(answer, is_shown)
   if answer is not none {
     @places += 1
+    @shown += Int(is_shown)
     @waiting.pop_front()
     @waiting.push_back(turn)
   } else if @children[turn].is_exhausted() {
@@ -133,7 +136,8 @@ fn Branch.record_turn(edit self, answer: Address?) {
 }
 
 pub type Selection {
-  pub readonly wanted: Size,
+  pub readonly skip: Size,
+  pub readonly wanted: Int,  // This includes the places that are skipped, and so does `chosen`.
   pub readonly root: Branch,
   pub readonly chosen: List<Address> = [],  // In the order that they got their places.
   pub readonly probes: Int = 0,
@@ -163,11 +167,11 @@ pub type Selection {
   }
 
 // `levels` counts the levels of variety, so each address has one more name than that.
-pub fn Selection.new(levels: Size, wanted: Size) -> Selection {
-  claim result.wanted == wanted and result.root.height == levels + 1 and result.history.is_empty()
-  claim result.chosen.is_empty()
+pub fn Selection.new(levels: Size, count: Size, skip: Size = 0) -> Selection {
+  claim result.skip == skip and result.wanted == skip + count and result.root.height == levels + 1
+  claim result.history.is_empty() and result.chosen.is_empty()
 
-  Selection { wanted, root: Branch { name: [], level: 0, height: levels + 1 } }
+  Selection { skip, wanted: skip + count, root: Branch { name: [], level: 0, height: levels + 1 } }
 }
 
 pub fn Selection.is_finished(self) -> Bool { @chosen.size == @wanted or @root.is_exhausted() }
@@ -197,7 +201,7 @@ pub fn Selection.record(edit self, take answer: Address?) {
   }
 
   @history = proof_only(@history + [(probe, answer)])
-  @root.record(answer)
+  @root.record(answer, is_shown: @chosen.size >= @skip)
   @probes += 1
   if answer is some(address) { @chosen.push(address) }
 }
