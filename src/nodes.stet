@@ -6,6 +6,7 @@ import bytes { Bytes }
 import crc
 import io
 import lru { Lru }
+import ./peaks { Peak }
 
 const write_buffer_bytes = 1 << 20
 const cache_bytes = 8 << 20
@@ -33,6 +34,7 @@ pub data Summary {
   entries: Size,
   measures: Span,
   bytes_below: Size,
+  peaks: List<Peak> = [],  // There are none if every score is 0, as in a file from before scores.
 }
 
 pub fn Link.subtree_bytes(self) -> Int { @size + @summary.bytes_below }
@@ -52,6 +54,7 @@ fn Node.summary(self) -> Summary {
       entries: entries.size,
       measures: enclosing(entries.map(entry => Span { low: entry.measure, high: entry.measure })),
       bytes_below: 0,
+      peaks: peaks.above(entries.map(entry => Peak { measure: entry.measure, score: entry.score })),
     }
     :inner(links) => Summary {
       first_key: links[0].summary.first_key,
@@ -59,6 +62,7 @@ fn Node.summary(self) -> Summary {
       entries: links.sum(link => link.summary.entries),
       measures: enclosing(links.map(link => link.summary.measures)),
       bytes_below: links.sum(link => link.subtree_bytes()),
+      peaks: peaks.above(links.flat_map(link => link.summary.peaks)),
     }
   }
 }

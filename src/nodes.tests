@@ -38,6 +38,18 @@ test "a link sums up its subtree" {
   }
 }
 
+test "a link has the peaks of its subtree's scores" {
+  var file = NodeFile.new(io.open_to_write("nodes"), 0)
+  left = file.add(:leaf([
+    Entry { key: [1], value: [], measure: 90, score: 8 },
+    Entry { key: [2], value: [], measure: 60, score: 2 },
+  ]))
+
+  right = file.add(:leaf([Entry { key: [3], value: [], measure: 30, score: 5 }]))
+  expect file.add(:inner([left, right])).summary.peaks
+    == [Peak { measure: 30, score: 5 }, Peak { measure: 90, score: 8 }]
+}
+
 test "any changed byte is noticed" {
   link = save_leaf()
   sound = io.read("nodes")

@@ -1,0 +1,40 @@
+// A short summary of a subtree's scores, which limits the highest score up to any measure.
+//
+// The highest score alone wouldn't do. If long titles score best, nearly every subtree has one, and
+// a search for the best short titles would have to read them all.
+
+// This keeps links small. It's about as many as a leaf has entries, so most leaves' limits are
+// exact.
+const max_peaks = 64
+
+pub data Peak { measure: Int, score: Size }
+
+// Returns the points that outscore all those with smaller measures. If there are too many,
+// neighbors are merged, which raises the limit between them.
+pub fn above(points: [Peak]) -> List<Peak> {
+  var scored = points.filter(point => point.score > 0), peaks = List<Peak>()
+  scored.sort_by(point => (point.measure, -point.score))
+  for point in scored {
+    if point.score > (peaks.last()?.score else 0) { peaks.push(point) }
+  }
+
+  while peaks.size > max_peaks { peaks = merged_in_pairs(peaks) }
+  peaks
+}
+
+fn merged_in_pairs(peaks: [Peak]) -> List<Peak> {
+  List.filled_by((peaks.size + 1) / 2, pair => {
+    (a, b) = (peaks[2 * pair], peaks[min(2 * pair + 1, peaks.size - 1)])
+    Peak { measure: min(a.measure, b.measure), score: max(a.score, b.score) }
+  })
+}
+
+// No point with this measure or a smaller one has a higher score than this.
+pub fn score_limit(peaks: [Peak], measure: Int) -> Size {
+  var limit: Size = 0
+  for peak in peaks {
+    if peak.measure <= measure { limit = max(limit, peak.score) }
+  }
+
+  limit
+}
