@@ -127,6 +127,7 @@ pub fn Plan.jump_from(self, key: [u8]) -> List<u8>? {
 
 // Cuts a key into a name for each level, and the rest. A column's name takes in any pinned columns
 // just before it, and a pinned level's name is empty, so joining the names gives the key back.
+// Every rank is 0.
 pub fn Plan.address_of(self, key: [u8]) -> Address {
   claim every title: Title {
     if key == @layout.key_for(title) { result == @address_for(title) }
@@ -166,11 +167,11 @@ pub fn Plan.address_of(self, key: [u8]) -> Address {
     }
 
     proof cuts_name(self, key, at, start, end)
-    address.push(key[start..end])
+    address.push((0, key[start..end]))
   }
 
   proof cuts_name(self, key, @levels.size, end, key.size)
-  address.push(key[end..])
+  address.push((0, key[end..]))
   address
 }
 
@@ -187,9 +188,9 @@ pub fn Plan.label(self, level: Int, name: Name) -> Text {
       value
     }
     :column(_) => {
-      texts = keys.texts_of(name)
+      texts = keys.texts_of(name.1)
       prove every title: Title {
-        if name == @address_for(title)[level] { texts == @texts_at(level, title) }
+        if name.1 == @address_for(title)[level].1 { texts == @texts_at(level, title) }
       } by {
         keys.is_read_one_way(texts, @texts_at(level, title))
       }
@@ -202,8 +203,8 @@ pub fn Plan.label(self, level: Int, name: Name) -> Text {
 pub fn keys_covered(probe: Probe) -> KeyRange {
   claim has_keys_of(result, probe)
 
-  prefix = probe.within.flat_map(name => name)
-  start = if probe.after is some(name) { keys.past(prefix + name) } else { prefix }
+  prefix = probe.within.flat_map(name => name.1)
+  start = if probe.after is some(name) { keys.past(prefix + name.1) } else { prefix }
   KeyRange { start, end: keys.past(prefix) }
 }
 
@@ -227,8 +228,8 @@ pub spec fn Plan.address_for(self, title: Title) -> Address {
   opaque
 
   claim result.size == @levels.size + 1 and result.size == @query.variety.fields.size + 1
-  claim every level in 0..result.size { result[level] == keys.joined(@texts_at(level, title)) }
-  claim every name in result { name.size <= @layout.key_for(title).size }
+  claim every level in 0..result.size { result[level].1 == keys.joined(@texts_at(level, title)) }
+  claim every name in result { name.0 == 0 and name.1.size <= @layout.key_for(title).size }
 
   prove every level in 0..=@levels.size {
     keys.joined(@texts_at(level, title)).size <= @layout.key_for(title).size
@@ -236,22 +237,22 @@ pub spec fn Plan.address_for(self, title: Title) -> Address {
     keys.joins_at(@layout.texts_for(title), @cuts[level], @cuts[level + 1])
   }
 
-  range_list(0, @levels.size + 1).map(level => keys.joined(@texts_at(level, title)))
+  range_list(0, @levels.size + 1).map(level => (0, keys.joined(@texts_at(level, title))))
 }
 
 // Whether every match whose address has this name at this level has this value for that level.
 pub spec fn Plan.is_label(self, value: Str, level: Int, name: Name) -> Bool {
   0 <= level < @query.variety.fields.size and every title: Title {
-    if @query.filter.allows(title) and name == @address_for(title)[level] {
+    if @query.filter.allows(title) and name.1 == @address_for(title)[level].1 {
       value == title.value_of(@query.variety.fields[level])
     }
   }
 }
 
 pub spec fn has_keys_of(range: KeyRange, probe: Probe) -> Bool {
-  prefix = probe.within.flat_map(name => name)
+  prefix = probe.within.flat_map(name => name.1)
   range.end == prefix + [0xFF]
-    and range.start == if probe.after is some(name) { prefix + name + [0xFF] } else { prefix }
+    and range.start == if probe.after is some(name) { prefix + name.1 + [0xFF] } else { prefix }
 }
 
 // Whether two titles have the same values for the first `depth` levels of variety.
@@ -285,15 +286,15 @@ pub proof fn covers_its_keys(
   if texts[..start] == known_texts[..start] {
     keys.shares_prefix(
       keys.joined(texts[..start]),
-      plan.address_for(known)[level],
-      plan.address_for(title)[level],
+      plan.address_for(known)[level].1,
+      plan.address_for(title)[level].1,
     )
   } else {
     keys.parts_decide(
       known_texts[..start],
       texts[..start],
-      plan.address_for(known)[level],
-      plan.address_for(title)[level],
+      plan.address_for(known)[level].1,
+      plan.address_for(title)[level].1,
     )
   }
 }

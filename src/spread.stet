@@ -7,7 +7,8 @@
 // The rules that a Selection keeps are the four `pub proof fn`s at the end of this file.
 part proofs/spread
 
-pub type Name = List<u8>
+// A rank, and then a piece of a key. Siblings take their turns in the order of their names.
+pub type Name = (Int, List<u8>)
 
 // The names of the branches above a match, from the top down, and then the match's own name.
 pub type Address = List<Name>
@@ -171,7 +172,11 @@ pub fn Selection.new(levels: Size, count: Size, skip: Size = 0) -> Selection {
   claim result.skip == skip and result.wanted == skip + count and result.root.height == levels + 1
   claim result.history.is_empty() and result.chosen.is_empty()
 
-  Selection { skip, wanted: skip + count, root: Branch { name: [], level: 0, height: levels + 1 } }
+  Selection {
+    skip,
+    wanted: skip + count,
+    root: Branch { name: (0, []), level: 0, height: levels + 1 },
+  }
 }
 
 pub fn Selection.is_finished(self) -> Bool { @chosen.size == @wanted or @root.is_exhausted() }

@@ -1,8 +1,11 @@
 // In these tests each letter is a name, so "ax1" is match 1 in branch x of branch a.
-fn address_of(word: Str) -> Address { word.bytes.map(letter => List.filled(1, letter)) }
+fn address_of(word: Str) -> Address { word.bytes.map(letter => (0, [letter])) }
 
 fn select(words: [Text], levels: Size, wanted: Size) -> Selection {
-  matches = words.sorted().map(word => address_of(word))
+  select_from(words.sorted().map(word => address_of(word)), levels, wanted)
+}
+
+fn select_from(matches: [Address], levels: Size, wanted: Size) -> Selection {
   var selection = Selection.new(levels, wanted)
   while not selection.is_finished() {
     probe = selection.next_probe()
@@ -13,7 +16,7 @@ fn select(words: [Text], levels: Size, wanted: Size) -> Selection {
 }
 
 fn Selection.words(self) -> List<Text> {
-  @chosen.map(address => address.map(name => name.utf8_lossy()).join(""))
+  @chosen.map(address => address.map(name => name.1.utf8_lossy()).join(""))
 }
 
 test "every branch gets a place before any gets a second" {
@@ -29,6 +32,12 @@ test "a branch that runs out leaves its places to its siblings" {
   selection = select(["a1", "b1", "b2", "b3", "b4", "c1", "c2", "c3", "c4"], 1, 7)
   expect selection.root.children.map(child => child.places) == [1, 3, 3]
   expect selection.root.children.map(child => child.is_exhausted()) == [true, false, false]
+}
+
+test "a lower rank goes first in every round, whatever the keys" {
+  var matches = ["b1", "b2", "a1", "a2"].map(word => address_of(word))
+  for edit address in matches[..2] { address[0].0 = -1 }
+  expect select_from(matches, 1, 4).words() == ["b1", "a1", "b2", "a2"]
 }
 
 test "no places take no probes, and no matches take one" {
