@@ -46,6 +46,7 @@ Arguments is cli.Cli { folder as "FOLDER", command as "COMMAND" }
 data Search {
   count: Size = 20,           // how many titles to return
   skip: Size = 0,             // how many titles to pass over first
+  best: Bool,                 // put the highest scores first
   vary: Order = usual_order,  // the order of variety
   genre: List<Text>,          // only this genre
   author: List<Text>,         // only this author
@@ -73,7 +74,13 @@ fn Search.query(self) -> Query {
   for value in @language { values.push((:language, value)) }
 
   minutes = Span { low: @min_minutes, high: @max_minutes else Int.max_value() }
-  Query { filter: Filter { values, minutes }, skip: @skip, count: @count, variety: @vary }
+  Query {
+    filter: Filter { values, minutes },
+    skip: @skip,
+    count: @count,
+    variety: @vary,
+    is_best_first: @best,
+  }
 }
 
 fn Search.format(self, outcome: search.Outcome) -> Text {

@@ -234,6 +234,59 @@ test "a page past the end is short or empty, and a bad count to skip is refused"
   })
 }
 
+fn title_line(
+  id: Str,
+  genre: Str,
+  author: Str,
+  series: Str,
+  minutes: Minutes,
+  score: titles.Score,
+  status: Status = :available,
+) -> Text {
+  json.encode(Title { id, name: "Title {id}", genre, author, series, minutes, status, score })
+}
+
+fn scored_titles() -> List<Text> {
+  [
+    title_line("a1", "mystery", "Ada", "Moss", 100, 10),
+    title_line("a2", "mystery", "Ada", "Moss", 110, 60),
+    title_line("a3", "mystery", "Ada", "Tea", 120, 70),
+    title_line("a4", "mystery", "Ada", "Tea", 90, 65),
+    title_line("b1", "mystery", "Ben", "", 100, 70),
+    title_line("b2", "mystery", "Ben", "", 130, 0),
+    title_line("b3", "mystery", "Ben", "", 100, 1000000000, :hidden),
+    title_line("c1", "mystery", "Cy", "", 400, 95),
+    title_line("c2", "mystery", "Cy", "", 150, 5),
+    title_line("z1", "mystery", "Zoe", "Pier", 100, 1),
+    title_line("z2", "mystery", "Zoe", "Pier", 180, 90),
+    title_line("h1", "history", "Noor", "", 100, 20),
+    title_line("r1", "romance", "Lee", "", 100, 50),
+  ]
+}
+
+fn page_of_scored(options: Str) -> Text {
+  output_of("scored search --ids {options}").lines().join(" ")
+}
+
+test "the best titles come first, a page at a time, and follow a change of scores" with scenarios {
+  short = "--genre mystery --max-minutes 180"
+  with_catalog(() => {
+    expect output_of("scored create") == ""
+    expect output_of("scored put", scored_titles().join("\n")) == ""
+    if each(false, true) { expect output_of("scored drop-index genre") == "" }
+    expect page_of_scored("--best {short} -n 6") == "z2 a3 b1 c2 z1 a2"
+    expect page_of_scored("--best {short} --skip 6 -n 6") == "b2 a4 a1"
+    expect page_of_scored("{short} --skip 2 -n 4") == "c2 z1 a3 b2"
+
+    changes = [("h1", "3"), ("b3", "999"), ("a1", "96"), ("z2", "0"), ("h1", "100")]
+    expect output_of("scored score", changes.map(((id, score)) => score_line(id, score)).join(""))
+      == ""
+    expect run_command("scored score", input: score_line("r1", "500") + score_line("nosuch", "1"))
+      == refusal("no title has the id nosuch")
+    expect page_of_scored("--best") == "h1 a1 r1 c1 b1 z1 a3 c2 b2 z2 a2 a4"
+  })
+}
+
 // An earlier build made these from the sample's titles. Don't make them again to pass this test.
 const saved_manifest: [u8] = embed "../sample/catalog/manifest"
 const saved_nodes: [u8] = embed "../sample/catalog/nodes.0"
@@ -380,8 +433,18 @@ test "adding a damaged index again repairs it" with scenarios {
 }
 
 const catalog_commands: List<Text> = [
-  "search", "put new", "score scores", "get m01", "mark hidden m01", "remove m01",
-  "add-index author", "drop-index genre", "info", "verify",
+  "search",
+  "search --best",
+  "put new",
+  "score scores",
+  "search --best --skip 1",
+  "get m01",
+  "mark hidden m01",
+  "remove m01",
+  "add-index author",
+  "drop-index genre",
+  "info",
+  "verify",
 ]
 
 test "every command reports a lost manifest as damage, and leaves the nodes alone" with scenarios {

@@ -14,7 +14,13 @@ import ./tree { KeyRange }
 pub data Filter { values: List<(Field, Text)> = [], minutes: Span = Span {} }
 
 // It asks for a page: the `count` titles that get their places after the first `skip`.
-pub data Query { filter: Filter = Filter {}, skip: Size = 0, count: Size, variety: Order }
+pub data Query {
+  filter: Filter = Filter {},
+  skip: Size = 0,
+  count: Size,
+  variety: Order,
+  is_best_first: Bool = false,
+}
 
 // Returns the key parts that the field may have, in order. The list is empty if any will do.
 fn Filter.choices(self, field: Field) -> List<List<u8>> {
@@ -173,6 +179,11 @@ pub fn Plan.address_of(self, key: [u8]) -> Address {
   proof cuts_name(self, key, @levels.size, end, key.size)
   address.push((0, key[end..]))
   address
+}
+
+// Returns the start of a key that it shares with the rest of its branch at this depth.
+pub fn Plan.prefix_of(self, key: [u8], depth: Int) -> List<u8> {
+  @address_of(key)[..depth].flat_map(name => name.1)
 }
 
 // Returns the field's value that a branch with this name stands for.

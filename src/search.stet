@@ -4,8 +4,10 @@ part proofs/search
 import json { Json }
 import ./catalog
 import ./index { Index }
+import ./leads { Lead }
 import ./nodes { Contents, Entry, NodeFile, Span }
 import ./plan { Plan, Query, keys_covered }
+import ./ranking { Ranking }
 import ./spread { Address, Branch, Probe, Selection }
 import ./store { Store }
 import ./titles { Field, Title }
@@ -70,21 +72,15 @@ pub fn run(edit db: Store, query: Query) -> Outcome {
     }
 
     probe = selection.next_probe()
-    spec (before, chosen_before) = (selection, chosen)
-    covered = keys_covered(probe)
-    answer = prober.first_match(edit db.file, covered)
-    selection.record(answer.map(entry => prober.plan.address_of(entry.key)))
-    if answer is some(entry) { chosen.push(prober.plan.layout.title_of(entry)) }
-    prove every titles: List<Title> {
-      if is_on_course(before, chosen_before, prober.plan, titles)
-          and is_first_match(answer, prober.plan, titles, covered) {
-        is_on_course(selection, chosen, prober.plan, titles)
-      }
-    } by {
-      found = if answer is none { none } else { chosen.last() }
-      answers_probe(before, chosen_before, prober.plan, titles, probe, covered, answer, found)
+    spec chosen_before = chosen
+    answer = if query.is_best_first {
+      prober.answer_by_score(edit db.file, probe)
+    } else {
+      prober.answer_by_name(edit db.file, probe)
     }
 
+    if answer is some(found) { chosen.push(prober.plan.layout.title_of(found.entry)) }
+    selection.record(answer?.address)
     proof stays_even_throughout(selection, chosen, chosen_before, prober.plan)
   }
 
@@ -133,8 +129,16 @@ fn allocations_below(parent: Branch, query: Query, used_plan: Plan) -> List<Allo
 // An index in the store, or one that was made in memory for this query because none there fitted.
 type Source = stored(Tree) | temporary(List<Entry>)
 
-type Prober { plan: Plan, source: Source, minutes: Span, entries_read: Int = 0 }
+type Prober {
+  plan: Plan,
+  source: Source,
+  minutes: Span,
+  entries_read: Int = 0,
+  rankings: Map<Probe, Ranking> = Map(),  // Each is kept under the next probe of its branch.
+}
   claim @minutes == @plan.query.filter.minutes
+
+data Answer { entry: Entry, address: Address }
 
 fn Prober.new(edit db: Store, query: Query) -> Prober {
   claim db.file.follows(old db.file) and identical(db.trees, old db.trees)
@@ -164,6 +168,40 @@ fn Prober.new(edit db: Store, query: Query) -> Prober {
 
   entries.sort_by(entry => entry.key[..])
   Prober { plan: fitted, source: :temporary(entries), minutes }
+}
+
+fn Prober.answer_by_name(edit self, edit file: NodeFile, probe: Probe) -> Answer? {
+  entry = try @first_match(edit file, keys_covered(probe))
+  Answer { address: @plan.address_of(entry.key), entry }
+}
+
+// A branch's rank is minus the score of its best match, so that higher scores go first.
+fn Prober.answer_by_score(edit self, edit file: NodeFile, probe: Probe) -> Answer? {
+  level = probe.within.size
+  var children = @rankings.swap_remove(probe) else @new_ranking(probe.within)
+  loop {
+    entry = try children.next(edit file, @plan, edit @entries_read)
+    names = @plan.address_of(entry.key)[level..].map(name => (-entry.score, name.1))
+    address = probe.within + names
+
+    // A new ranking starts with the child that the branch was discovered through.
+    if probe.covers(address) {
+      @rankings[Probe { ..probe, after: address[level] }] = children
+      return Answer { entry, address }
+    }
+  }
+}
+
+fn Prober.new_ranking(self, within: Address) -> Ranking {
+  keys = keys_covered(Probe { within, after: none })
+  Ranking.new(@plan, within.size, keys.start, @minutes, @source.leads(keys, @minutes))
+}
+
+fn Source.leads(self, keys: KeyRange, minutes: Span) -> List<Lead> {
+  match self {
+    :stored(index_tree) => leads.to_subtrees([index_tree.root else return []], keys, minutes)
+    :temporary(entries) => leads.to_entries(entries, keys, minutes)
+  }
 }
 
 fn Prober.first_match(edit self, edit file: NodeFile, covered: KeyRange) -> Entry? {

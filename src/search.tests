@@ -30,7 +30,8 @@ fn expect_rules(outcome: Outcome, query: Query, model: [Title]) {
   fields = query.variety.fields
   matches = model.filter(title => is_match(title, query.filter))
   columns = outcome.index else Index.starting_with(query.variety).columns
-  in_order = in_turns(matches.sorted_by(title => (values_in(title, columns), title.id[..])), fields)
+  by_key = matches.sorted_by(title => (values_in(title, columns), title.id[..]))
+  in_order = in_turns(by_key, fields, query.is_best_first)
   skipped = in_order.first_items(query.skip)
   listed = skipped + outcome.titles
   expect listed == in_order.first_items(query.skip + query.count)
@@ -41,9 +42,14 @@ fn expect_rules(outcome: Outcome, query: Query, model: [Title]) {
   expect outcome.titles.all(title => remaining.has(title))
   expect outcome.probes <= listed.size * (fields.size + 1) + 1
   expect_even(outcome.allocations, fields, outcome.titles, remaining)
+  expect_in_turn_order(outcome.allocations, matches, query.is_best_first)
   expect_every_start_even(outcome.titles, fields, remaining)
   expect_every_start_even(listed, fields, matches)
-  expect outcome.entries_read <= listed.size + refused_runs(query.filter, columns, model)
+  if query.is_best_first {
+    expect_best_first(listed, fields, matches)
+  } else {
+    expect outcome.entries_read <= listed.size + refused_runs(query.filter, columns, model)
+  }
 }
 
 // Counts the runs of an index that the filter refuses, each of which should take just one jump. A
@@ -70,7 +76,7 @@ fn expect_even(allocations: [Allocation], fields: [Field], chosen: [Title], matc
     return
   }
 
-  expect allocations.map(branch => branch.value)
+  expect allocations.map(branch => branch.value).sorted()
     == Set.of(chosen.map(title => value_in(title, field))).keys().sorted()
   for value, matches_here in matches.group_by(title => value_in(title, field)) {
     chosen_here = chosen.filter(title => value_in(title, field) == value)
@@ -104,11 +110,51 @@ fn expect_every_start_even(chosen: [Title], fields: [Field], matches: [Title]) {
   }
 }
 
-// The order that NOTES.md promises: branches take turns by name, and the lowest keep their order.
-fn in_turns(matches: [Title], fields: [Field]) -> List<Title> {
-  field = fields.first() else return matches
+// Each title is the best that's left in its lowest branch, and in any branch above that in which it
+// opens a child, it's as good as any match in the children that have no place yet.
+fn expect_best_first(listed: [Title], fields: [Field], matches: [Title]) {
+  for depth in 0..=fields.size {
+    var waiting = matches.group_by(title => path_of(title, fields)[..=depth].join("/"))
+    for title in listed {
+      path = path_of(title, fields)
+      if waiting.swap_remove(path[..=depth].join("/")) is none { continue }
+
+      for _, sibling in waiting {
+        if path_of(sibling[0], fields)[..depth] == path[..depth] {
+          expect sibling.all(other => other.score <= title.score)
+        }
+      }
+    }
+  }
+}
+
+fn path_of(title: Title, fields: [Field]) -> List<Text> { values_in(title, fields) + [title.id] }
+
+fn expect_in_turn_order(allocations: [Allocation], matches: [Title], is_best_first: Bool) {
+  field = allocations.first()?.field else return
   branches = matches.group_by(title => value_in(title, field))
-  queues = branches.keys().sorted().map(value => in_turns(branches[value], fields[1..]))
+  values = allocations.map(branch => branch.value)
+  expect values == turn_order(branches, is_best_first).filter(value => values.has(value))
+  for branch in allocations {
+    expect_in_turn_order(branch.branches, branches[branch.value], is_best_first)
+  }
+}
+
+fn turn_order(branches: Map<Text, List<Title>>, is_best_first: Bool) -> List<Text> {
+  by_name = branches.keys().sorted()
+  if not is_best_first { return by_name }
+
+  by_name.sorted_by(value => -best_first(branches[value])[0].score)
+}
+
+fn best_first(matches: [Title]) -> List<Title> { matches.sorted_by(title => -title.score) }
+
+// The order that NOTES.md promises: branches take turns, and the lowest keep their order in a tie.
+fn in_turns(matches: [Title], fields: [Field], is_best_first: Bool) -> List<Title> {
+  field = fields.first() else return if is_best_first { best_first(matches) } else { matches }
+  branches = matches.group_by(title => value_in(title, field))
+  queues = turn_order(branches, is_best_first)
+    .map(value => in_turns(branches[value], fields[1..], is_best_first))
 
   var listed = List<Title>()
   for turn in 0..matches.size {
@@ -155,7 +201,13 @@ fn random_query(edit rng: Rng) -> Query {
   minutes = if rng.chance(0.5) { Span {} } else { Span { low: rng.below(5), high: rng.below(12) } }
   variety = if rng.chance(0.3) { usual_order } else { random_order(edit rng) }
   skip = if rng.chance(0.5) { 0 } else { rng.below(20) }
-  Query { filter: Filter { values, minutes }, skip, count: rng.below(40), variety }
+  Query {
+    filter: Filter { values, minutes },
+    skip,
+    count: rng.below(40),
+    variety,
+    is_best_first: rng.chance(0.5),
+  }
 }
 
 fn make_random_change(edit db: Store, edit model: Map<Text, Title>, edit rng: Rng) {
