@@ -3,9 +3,9 @@
 // The highest score alone wouldn't do. If long titles score best, nearly every subtree has one, and
 // a search for the best short titles would have to read them all.
 
-// This keeps links small. It's about as many as a leaf has entries, so most leaves' limits are
-// exact.
-const max_peaks = 64
+// This keeps links small. Hardly any leaf has so many entries, so a leaf's limits are exact, and a
+// loose one only costs a search some inner nodes.
+const max_peaks = 256
 
 pub data Peak { measure: Int, score: Size }
 

@@ -14,10 +14,10 @@ test "a few peaks give the highest score up to each measure" (seed: u16) {
 }
 
 test "when scores rise with measures, the peaks stay few, and their limits close but never low" {
-  points = List.filled_by(each(65, 66, 1001), n => Peak { measure: n, score: n })
+  points = List.filled_by(each(257, 258, 3001), n => Peak { measure: n, score: n })
   peaks = above(points)
-  expect peaks.size <= 64
-  for n in 0..points.size { expect n <= score_limit(peaks, n) <= n + points.size / 32 }
+  expect peaks.size <= 256
+  for n in 0..points.size { expect n <= score_limit(peaks, n) <= n + points.size / 128 }
 }
 
 test "scores of 0 need no peaks" { expect above([Peak { measure: 5, score: 0 }]).is_empty() }

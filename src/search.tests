@@ -367,3 +367,43 @@ test "a search jumps to a filtered value that's below the order of variety" {
   expect outcome.titles.map(title => title.id) == ["t0", "t3000", "t6000"]
   expect outcome.entries_read <= 7 and outcome.nodes_read <= 6
 }
+
+type Scoring = unscored | equal | scattered | one_author | long_titles | by_length | other_genre
+
+fn Scoring.score_of(self, title: Title, edit rng: Rng) -> Score {
+  match self {
+    :unscored => 0
+    :equal => 7
+    :scattered => rng.below(9999)
+    :one_author => rng.below(9999) + 9999 * Int(title.author == "M")
+    :long_titles => rng.below(9999) + 9999 * Int(title.minutes > 180)
+    :by_length => title.minutes
+    :other_genre => rng.below(9999) + 9999 * Int(title.genre != "m")
+  }
+}
+
+test "a few of the best titles take a few paths down the index, whatever the scores" {
+  scoring = each(Scoring.all)
+  var rng = random.new(1)
+  batch = List.filled_by(20_000, n => {
+    title = Title {
+      id: "{n}",
+      name: "",
+      genre: if n % 5 == 0 { "h" } else { "m" },
+      author: if n % 2 == 0 { "M" } else { "{["A", "Z"][rng.below(2)]}{rng.below(1000)}" },
+      minutes: rng.below(900),
+      status: :available,
+    }
+
+    Title { ..title, score: scoring.score_of(title, edit rng) }
+  })
+
+  catalog.create("db")
+  store.change("db", (edit db) => catalog.put(edit db, batch))
+  for filter in [Filter {}, Filter { values: [(:genre, "m")], minutes: Span { high: 180 } }] {
+    outcome = search(Query { filter, count: 4, variety: usual_order, is_best_first: true })
+
+    // The index has over 100 leaves, and author M has half of them.
+    expect outcome.titles.size == 4 and outcome.nodes_read <= 15
+  }
+}
