@@ -92,6 +92,7 @@ pub fn rescore(edit db: Store, take batch: List<NewScore>) {
   before = get_each(edit db, ids)
   after = List.filled_by(before.size, at => Title { ..before[at], score: batch[at].score })
   replace_titles(edit db, before, after)
+  proof rescores_titles(db.trees, before, after, ids, batch, old batch)
 }
 
 pub fn mark(edit db: Store, ids: [Text], status: Status) {
@@ -129,7 +130,7 @@ fn get_each(edit db: Store, ids: [Text]) -> List<Title> {
   claim every contents: Contents {
     every titles: List<Title> {
       if succeeds and db.file.holds(contents) and has_titles(old db.trees, contents, titles) {
-        are_found(result, titles, ids)
+        are_found(result, titles, ids) and has_ids(result, ids)
       }
     }
   }

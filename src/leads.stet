@@ -1,5 +1,5 @@
 // The pieces of a tree that a search for high scores has yet to look at.
-import ./nodes { Entry, Link, NodeFile, Span }
+import ./nodes { Contents, Entry, Link, NodeFile, Span }
 import ./peaks
 import ./tree { KeyRange }
 
@@ -31,9 +31,14 @@ pub fn goes_before(a: Lead, b: Lead) -> Bool {
 
 // The entries have to be sorted by key.
 pub fn to_entries(entries: [Entry], keys: KeyRange, measures: Span) -> List<Lead> {
+  claim if tree.is_sorted(entries) { are_just(result, entries, keys, measures) }
+
   var found = List<Lead>()
   first = entries.partition_point(entry => entry.key < keys.start)
-  for entry in entries[first..] {
+  for at in first..entries.size {
+    invariant if tree.is_sorted(entries) { are_just(found, entries[..at], keys, measures) }
+
+    entry = entries[at]
     if entry.key >= keys.end { break }
     if measures.has(entry.measure) { found.push(:entry(entry)) }
   }
@@ -42,8 +47,21 @@ pub fn to_entries(entries: [Entry], keys: KeyRange, measures: Span) -> List<Lead
 }
 
 pub fn to_subtrees(links: [Link], keys: KeyRange, measures: Span) -> List<Lead> {
+  claim every contents: Contents {
+    if nodes.are_in_order(links, contents) {
+      are_for_links(result, links, keys, measures, contents)
+    }
+  }
+
   var found = List<Lead>()
   for at, link in links {
+    invariant every contents: Contents {
+      if nodes.are_in_order(links, contents) {
+        are_for_links(found, links[..at], keys, measures, contents)
+      }
+    }
+
+    proof is_summed_up(link)
     end = if links.get(at + 1) is some(next) and next.summary.first_key < keys.end {
       next.summary.first_key[..]
     } else {
@@ -63,9 +81,102 @@ pub fn to_subtrees(links: [Link], keys: KeyRange, measures: Span) -> List<Lead> 
 
 // Reads one node, and returns the leads in it.
 pub fn below(link: Link, edit file: NodeFile, keys: KeyRange, measures: Span) -> List<Lead> {
+  claim file.follows(old file)
+  claim every contents: Contents {
+    if succeeds and file.holds(contents) and tree.is_searchable(link, contents) {
+      are_for(result, link.entries(contents), keys, measures, contents)
+    }
+  }
+
   node = file.load(link)
+  proof tree.opens_in_order(link, node.value)
   match node {
     :leaf(entries) => to_entries(entries, keys, measures)
     :inner(children) => to_subtrees(children, keys, measures)
+  }
+}
+
+pub spec fn Lead.entries(self, contents: Contents) -> [Entry] {
+  match self {
+    :entry(entry) => [entry]
+    :subtree(subtree) => subtree.link.entries(contents)
+  }
+}
+
+pub spec fn Lead.is_sound(self, keys: KeyRange, measures: Span, contents: Contents) -> Bool {
+  match self {
+    :entry(entry) => tree.is_sought(entry, keys, measures)
+    :subtree(subtree) => tree.is_searchable(subtree.link, contents) and subtree.end <= keys.end
+  }
+}
+
+// Whether it has the entry, within the limits that it gives for keys and scores.
+pub spec fn Lead.leads_to(self, entry: Entry, contents: Contents) -> Bool {
+  match self {
+    :entry(own) => own == entry
+    :subtree(subtree) => subtree.link.entries(contents).has(entry)
+      and subtree.link.summary.first_key <= entry.key < subtree.end
+      and entry.score <= subtree.score_limit
+  }
+}
+
+// Whether the leads have only these entries, and lead to all that are sought.
+pub spec fn are_for(
+  found: [Lead],
+  entries: [Entry],
+  keys: KeyRange,
+  measures: Span,
+  contents: Contents,
+) -> Bool {
+  (every lead in found {
+    lead.is_sound(keys, measures, contents)
+      and every entry in lead.entries(contents) { entries.has(entry) }
+  })
+    and every entry in entries {
+      if tree.is_sought(entry, keys, measures) {
+        any lead in found { lead.leads_to(entry, contents) }
+      }
+    }
+}
+
+pub spec fn are_just(found: [Lead], entries: [Entry], keys: KeyRange, measures: Span) -> Bool {
+  (every lead in found {
+    lead is :entry(entry) and entries.has(entry) and tree.is_sought(entry, keys, measures)
+  })
+    and every entry in entries {
+      if tree.is_sought(entry, keys, measures) { found.has(:entry(entry)) }
+    }
+}
+
+pub spec fn are_for_links(
+  found: [Lead],
+  links: [Link],
+  keys: KeyRange,
+  measures: Span,
+  contents: Contents,
+) -> Bool {
+  (every lead in found {
+    lead is :subtree(subtree) and links.has(subtree.link) and subtree.end <= keys.end
+  })
+    and every link in links {
+      every entry in link.entries(contents) {
+        if tree.is_sought(entry, keys, measures) {
+          any lead in found { lead.leads_to(entry, contents) }
+        }
+      }
+    }
+}
+
+proof fn is_summed_up(link: Link) {
+  claim every contents: Contents {
+    if link.is_sound(contents) {
+      every entry in link.entries(contents) {
+        link.summary.measures.has(entry.measure)
+          and peaks.covers(link.summary.peaks, entry.measure, entry.score)
+      }
+    }
+  } by {
+    nodes.summary_is_right(link, contents)
+    nodes.peaks_cover_scores(link, contents)
   }
 }

@@ -4,7 +4,7 @@
 // index. Each branch first gives one place to every child that it can discover, and then lets its
 // children take turns. A child that runs out leaves the queue, so its turns go to its siblings.
 //
-// The rules that a Selection keeps are the four `pub proof fn`s at the end of this file.
+// The rules that a Selection keeps are the five `pub proof fn`s at the end of this file.
 part proofs/spread
 
 // A rank, and then a piece of a key. Siblings take their turns in the order of their names.
@@ -48,6 +48,7 @@ pub type Branch {
   // No child gets a second place while there may be another to discover.
   claim @has_all_children or every child in @children { child.places == 1 }
   claim is_fair_queue(@waiting.items(), @children)
+  claim keeps_order(@waiting.items(), @children)
 
 // Whether the probes so far have shown that it has no unused match.
 pub fn Branch.is_exhausted(self) -> Bool { @has_all_children and @waiting.is_empty() }
@@ -56,7 +57,7 @@ pub fn Branch.is_exhausted(self) -> Bool { @has_all_children and @waiting.is_emp
 fn Branch.discovered(first_match: Address, level: Size, is_shown: Bool) -> Branch {
   require 1 <= level <= first_match.size
   claim result.name == first_match[level - 1] and result.level == level
-  claim result.has_only(first_match)
+  claim result.has_only(first_match) and result.shows_only(first_match, is_shown)
 
   name = first_match[level - 1]
   height = first_match.size - level
@@ -72,6 +73,7 @@ fn Branch.discovered(first_match: Address, level: Size, is_shown: Bool) -> Branc
 fn Branch.adopt(edit self, address: Address, is_shown: Bool) {
   proved require not @has_all_children and @is_asking_for(address)
   claim has_recorded(old self, self, address)
+  claim has_shown(old self, self, address, is_shown)
 
   child = Branch.discovered(address, @level + 1, is_shown)
   if not child.is_exhausted() { @waiting.push_back(@children.size) }
@@ -109,6 +111,7 @@ fn Branch.next_probe(self, take within: List<Name>) -> Probe {
 fn Branch.record(edit self, answer: Address?, is_shown: Bool) {
   proved require @can_record(answer)
   claim has_recorded(old self, self, answer)
+  claim has_shown(old self, self, answer, is_shown)
 
   if @has_all_children {
     @record_turn(answer, is_shown)
@@ -123,6 +126,7 @@ fn Branch.record(edit self, answer: Address?, is_shown: Bool) {
 fn Branch.record_turn(edit self, answer: Address?, is_shown: Bool) {
   proved require @has_all_children and @can_record(answer)
   claim has_recorded(old self, self, answer)
+  claim has_shown(old self, self, answer, is_shown)
 
   turn = @waiting[0]
   @children[turn].record(answer, is_shown)
@@ -160,6 +164,14 @@ pub type Selection {
     }
   }
 
+  claim every address: Address {
+    every level in 0..=address.size {
+      if @root.fits(address) {
+        @root.shown_at(address, level) == places(page_of(@chosen, @skip), address, level)
+      }
+    }
+  }
+
   // It gives up on an address only if the answer to some probe ruled that address out.
   claim every address: Address {
     if @root.has_passed(address) {
@@ -193,7 +205,8 @@ pub fn Selection.next_probe(self) -> Probe {
 // Takes the answer to `next_probe`: the first match that it covers, or none if it covers none.
 pub fn Selection.record(edit self, take answer: Address?) {
   require not @is_finished()
-  claim @wanted == old @wanted and @root.height == old @root.height and @probes == old @probes + 1
+  claim @skip == old @skip and @wanted == old @wanted
+  claim @root.height == old @root.height and @probes == old @probes + 1
   claim if (old self).next_probe() returns asked {
     @history == old @history + [(asked, old answer)]
   }
@@ -261,10 +274,13 @@ pub spec fn Selection.has_branch(self, branch: Branch, member: Address) -> Bool 
       branch.has_passed(address) == @root.has_passed(address)
         and every level in branch.level..=address.size {
           branch.places_at(address, level) == places(@chosen, address, level)
+            and branch.shown_at(address, level) == @root.shown_at(address, level)
         }
     }
   }
 }
+
+pub spec fn page_of<T: Exact>(chosen: [T], skip: Size) -> [T] { chosen[min(skip, chosen.size)..] }
 
 // The places of the branch that the first `level` names of `address` lead to.
 pub spec fn places(chosen: [Address], address: Address, level: Int) -> Int {
@@ -287,6 +303,27 @@ pub proof fn is_even(
   counts_itself(selection, unused)
   prove not selection.root.has_passed(unused)  // No answer ruled it out, since it matches.
   branch_is_even(selection.root, unused, other, level)
+}
+
+// No branch gets ahead of a sibling with an earlier name that still has an unused match.
+pub proof fn goes_in_turn(
+  selection: Selection,
+  matches: [Address],
+  unused: Address,
+  other: Address,
+  level: Int,
+) {
+  require selection.was_answered_from(matches)
+  require matches.has(unused) and not selection.chosen.has(unused)
+  require other.size == unused.size and 0 <= level < unused.size and agree(unused, other, 0, level)
+  require unused[level] < other[level]
+  claim places(selection.chosen, other, level + 1) <= places(selection.chosen, unused, level + 1)
+  claim if level + 1 == unused.size { not selection.chosen.has(other) }
+
+  counts_itself(selection, unused)
+  counts_itself(selection, other)
+  prove not selection.root.has_passed(unused)  // No answer ruled it out, since it matches.
+  branch_goes_in_turn(selection.root, unused, other, level)
 }
 
 // It chooses only matches, and none twice.

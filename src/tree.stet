@@ -352,7 +352,7 @@ pub spec fn has_one_limit(measures: Span, entries: [Entry]) -> Bool {
     or every entry in entries { entry.measure <= measures.high }
 }
 
-spec fn is_searchable(link: Link, contents: Contents) -> Bool {
+pub spec fn is_searchable(link: Link, contents: Contents) -> Bool {
   link.is_sound(contents) and is_in_order(link.entries(contents))
 }
 

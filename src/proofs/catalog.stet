@@ -260,3 +260,38 @@ proof fn marks_titles(
     depends_on_members(trees, replaced(titles, before, after), after_mark(titles, ids, status))
   }
 }
+
+spec fn has_ids(found: [Title], ids: [Text]) -> Bool {
+  found.size == ids.size and every at, title in found { title.id == ids[at] }
+}
+
+proof fn rescores_titles(
+  trees: Map<Text, Tree>,
+  before: [Title],
+  after: [Title],
+  ids: [Text],
+  kept: [NewScore],
+  batch: [NewScore],
+) {
+  require every line in batch {
+    any other in kept { other.id.bytes == line.id.bytes }
+  }
+
+  require every line in kept {
+    batch.last_where(given => given.id.bytes == line.id.bytes) == line
+  }
+
+  require ids.size == kept.size and every at, line in kept { ids[at] == line.id }
+  require after.size == before.size and before.size <= kept.size
+  require every at, title in before { after[at] == Title { ..title, score: kept[at].score } }
+  claim every titles: List<Title> {
+    if has_unique_ids(titles) and are_found(before, titles, ids) and has_ids(before, ids) {
+      leads_to(trees, titles, before, after, after_rescore(titles, batch))
+    }
+  } by {
+    prove every at, title in before { after[at] == rescored(title, batch) }
+    prove every title in titles { before.has(title) or rescored(title, batch) == title }
+    prove has_unique_ids(after)
+    depends_on_members(trees, replaced(titles, before, after), after_rescore(titles, batch))
+  }
+}

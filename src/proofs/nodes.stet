@@ -62,6 +62,28 @@ pub proof fn summary_is_right(link: Link, contents: Contents) {
   }
 }
 
+pub proof fn peaks_cover_scores(link: Link, contents: Contents) {
+  require link.is_sound(contents)
+  decreases link.summary.height
+  claim every entry in link.entries(contents) {
+    peaks.covers(link.summary.peaks, entry.measure, entry.score)
+  }
+
+  if contents.get(link.offset) is some(node) {
+    opens_to(link, contents, node)
+    if node is :inner(children) {
+      has_entries_of_each(children, contents)
+      prove every child in children {
+        every entry in child.entries(contents) {
+          peaks.covers(link.summary.peaks, entry.measure, entry.score)
+        }
+      } by {
+        peaks_cover_scores(child, contents)
+      }
+    }
+  }
+}
+
 pub proof fn summary_is_tight(link: Link, contents: Contents) {
   require link.is_sound(contents)
   decreases link.summary.height

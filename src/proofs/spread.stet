@@ -18,6 +18,19 @@ spec fn is_fair_queue(waiting: [Size], children: [Branch]) -> Bool {
     })
 }
 
+// Each round goes in the order of the children, so none is ahead of an earlier one in the queue.
+spec fn keeps_order(waiting: [Size], children: [Branch]) -> Bool {
+  (every turn in waiting {
+    turn < children.size
+      and every later in turn..children.size { children[later].places <= children[turn].places }
+  })
+    and every j in 0..waiting.size {
+      every i in 0..j {
+        waiting[i] < waiting[j] or children[waiting[i]].places < children[waiting[j]].places
+      }
+    }
+}
+
 spec fn Branch.fits(self, address: Address) -> Bool { address.size == @level + @height }
 
 spec fn position_of(children: [Branch], name: Name) -> Int? {
@@ -37,6 +50,13 @@ spec fn Branch.places_at(self, address: Address, level: Int) -> Int {
 
   at = position_of(@children, address[@level]) else return 0
   @children[at].places_at(address, level)
+}
+
+spec fn Branch.shown_at(self, address: Address, level: Int) -> Int {
+  if level <= @level or @level >= address.size { return @shown }
+
+  at = position_of(@children, address[@level]) else return 0
+  @children[at].shown_at(address, level)
 }
 
 // Whether the address wasn't chosen, and no later probe will cover it.
@@ -127,6 +147,38 @@ spec fn has_recorded(before: Branch, after: Branch, answer: Address?) -> Bool {
     and (every address: Address { passes_with_cause(before, after, answer, address) })
 }
 
+spec fn Branch.shows_only(self, first: Address, is_shown: Bool) -> Bool {
+  every address: Address {
+    every level in @level..=address.size {
+      if @fits(address) {
+        @shown_at(address, level) == Int(is_shown and agree(first, address, @level, level))
+      }
+    }
+  }
+}
+
+spec fn has_shown(before: Branch, after: Branch, answer: Address?, is_shown: Bool) -> Bool {
+  every address: Address {
+    every level in before.level..=address.size {
+      if before.fits(address) {
+        shows_answer(before, after, answer, is_shown, address, level)
+      }
+    }
+  }
+}
+
+spec fn shows_answer(
+  before: Branch,
+  after: Branch,
+  answer: Address?,
+  is_shown: Bool,
+  address: Address,
+  level: Int,
+) -> Bool {
+  gain = Int(is_shown and answer is some(found) and agree(found, address, before.level, level))
+  after.shown_at(address, level) == before.shown_at(address, level) + gain
+}
+
 proof fn has_one_place_at_most(branch: Branch, address: Address) {
   require branch.fits(address)
   claim branch.places_at(address, address.size) <= 1
@@ -155,6 +207,19 @@ proof fn branch_is_even(branch: Branch, unused: Address, other: Address, level: 
     child = branch.children[at]
     if child.is_exhausted() { exhausted_has_all(child, unused) }
     if branch.level < level { branch_is_even(child, unused, other, level) }
+  }
+}
+
+proof fn branch_goes_in_turn(branch: Branch, unused: Address, other: Address, level: Int) {
+  require branch.fits(unused) and branch.fits(other) and branch.level <= level < unused.size
+  require not branch.has_passed(unused) and branch.places_at(unused, unused.size) == 0
+  require agree(unused, other, branch.level, level) and unused[level] < other[level]
+  claim branch.places_at(other, level + 1) <= branch.places_at(unused, level + 1)
+
+  if position_of(branch.children, unused[branch.level]) is some(at) {
+    child = branch.children[at]
+    if child.is_exhausted() { exhausted_has_all(child, unused) }
+    if branch.level < level { branch_goes_in_turn(child, unused, other, level) }
   }
 }
 
@@ -214,6 +279,15 @@ proof fn counts_member(selection: Selection, branch: Branch, member: Address, le
   }
 }
 
+pub proof fn counts_shown(selection: Selection, branch: Branch, member: Address) {
+  require selection.has_branch(branch, member) and selection.chosen.has(member)
+  claim branch.shown == places(page_of(selection.chosen, selection.skip), member, branch.level)
+
+  prove branch.shown_at(member, branch.level) == selection.root.shown_at(member, branch.level) by {
+    unfold selection.has_branch(branch, member)
+  }
+}
+
 // A chosen match below a branch shows that the branch has a child for it.
 pub proof fn has_child_for(selection: Selection, parent: Branch, member: Address) {
   require selection.has_branch(parent, member) and selection.chosen.has(member)
@@ -247,11 +321,13 @@ proof fn goes_down(selection: Selection, parent: Branch, member: Address, at: In
       child.has_passed(address) == selection.root.has_passed(address)
         and every level in child.level..=address.size {
           child.places_at(address, level) == places(selection.chosen, address, level)
+            and child.shown_at(address, level) == selection.root.shown_at(address, level)
         }
     }
   } by {
     prove every level in child.level..=address.size {
       parent.places_at(address, level) == child.places_at(address, level)
+        and parent.shown_at(address, level) == child.shown_at(address, level)
     }
   }
 }

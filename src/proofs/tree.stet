@@ -27,7 +27,7 @@ spec fn end_path(link: Link, keys: KeyRange, found: Entry?, contents: Contents) 
 }
 
 // Whether the node's items share out the link's entries, in order.
-spec fn shares_out(link: Link, node: nodes.Node, contents: Contents) -> Bool {
+pub spec fn shares_out(link: Link, node: nodes.Node, contents: Contents) -> Bool {
   match node {
     :leaf(entries) => link.entries(contents) == entries
     :inner(children) => nodes.are_in_order(children, contents)
@@ -43,7 +43,7 @@ spec fn shares_out(link: Link, node: nodes.Node, contents: Contents) -> Bool {
   }
 }
 
-proof fn opens_in_order(link: Link, node: nodes.Node) {
+pub proof fn opens_in_order(link: Link, node: nodes.Node) {
   claim every contents: Contents {
     if is_searchable(link, contents) and contents.get(link.offset) == node {
       shares_out(link, node, contents)
