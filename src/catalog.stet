@@ -7,7 +7,7 @@ import ./index { Index }
 import ./keys
 import ./nodes { Contents, Entry }
 import ./store { Store }
-import ./titles { NewScore, Order, Status, Title, usual_order }
+import ./titles { NewScore, Order, Status, Title, has_unique_ids, usual_order }
 import ./tree { Change, Tree }
 
 const titles_tree = "titles"
@@ -411,12 +411,6 @@ spec fn has_records(entries: [Entry], titles: [Title]) -> Bool {
       any entry in entries { is_record_of(entry, title) }
     })
     and has_unique_ids(titles)
-}
-
-spec fn has_unique_ids(titles: [Title]) -> Bool {
-  every a in titles {
-    every b in titles { a.id != b.id or a == b }
-  }
 }
 
 // Whether the trees are a sound catalog of these titles, each of whose indexes has an entry for

@@ -183,6 +183,10 @@ pub fn Plan.address_of(self, key: [u8]) -> Address {
 
 // Returns the start of a key that it shares with the rest of its branch at this depth.
 pub fn Plan.prefix_of(self, key: [u8], depth: Int) -> List<u8> {
+  claim every title: Title {
+    if key == @layout.key_for(title) { result == @prefix_for(title, depth) }
+  }
+
   @address_of(key)[..depth].flat_map(name => name.1)
 }
 
@@ -249,6 +253,11 @@ pub spec fn Plan.address_for(self, title: Title) -> Address {
   }
 
   range_list(0, @levels.size + 1).map(level => (0, keys.joined(@texts_at(level, title))))
+}
+
+pub spec fn Plan.prefix_for(self, title: Title, depth: Int) -> [u8] {
+  if not (0 <= depth <= @levels.size + 1) { return [] }
+  @address_for(title)[..depth].flat_map(name => name.1)
 }
 
 // Whether every match whose address has this name at this level has this value for that level.
@@ -333,6 +342,34 @@ pub proof fn sorts_as_its_key(plan: Plan, a: Title, b: Title, level: Int) {
       keys.joined(texts_b[end..]),
     )
   }
+}
+
+// Among matches in one branch, an earlier name for the child means an earlier key.
+pub proof fn names_sort_as_keys(plan: Plan, a: Title, b: Title, level: Int) {
+  require plan.query.filter.allows(a) and plan.query.filter.allows(b)
+  require plan.query.is_same_branch(a, b, level)
+  claim if plan.address_for(a)[level].1 < plan.address_for(b)[level].1 {
+    plan.layout.key_for(a) < plan.layout.key_for(b)
+  } by {
+    has_branches_by_value(plan, a, b, level)
+    sorts_as_its_key(plan, a, b, level)
+  }
+}
+
+// A branch's keys are those with its prefix, which are just those from there up to `past` it.
+pub proof fn has_keys_by_prefix(plan: Plan, member: Title, title: Title, depth: Int) {
+  require 0 <= depth <= plan.query.variety.fields.size + 1
+
+  spec prefix = plan.prefix_for(member, depth)
+  spec is_inside = spread.agree(plan.address_for(title), plan.address_for(member), 0, depth)
+  claim is_inside == (plan.prefix_for(title, depth) == prefix)
+  claim is_inside == (prefix <= plan.layout.key_for(title) < prefix + [0xFF])
+
+  (texts, own) = (plan.layout.texts_for(title), plan.layout.texts_for(member)[..plan.cuts[depth]])
+  names_join(plan, member, depth)
+  names_join(plan, title, depth)
+  names_agree(plan, title, member, depth)
+  keys.lies_beside(texts, own)
 }
 
 // Matches share a branch of the selection just when they have the same values down to there.

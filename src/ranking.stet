@@ -2,61 +2,197 @@
 //
 // It always follows the lead that may have the highest score. So the first entry that it reaches in
 // a child is that child's best, and from then on it drops the leads inside that child unread.
+part proofs/ranking
+
 import ./keys
 import ./leads { Lead, goes_before }
-import ./nodes { Entry, NodeFile, Span }
+import ./nodes { Contents, Entry, NodeFile, Span }
 import ./plan { Plan }
+import ./ranks { Answer }
+import ./spread { Address, Probe }
+import ./titles { Title, has_unique_ids }
 import ./tree { KeyRange }
 
 pub type Ranking {
-  level: Size,      // The position of the children's names in an address.
-  start: List<u8>,  // Where the branch's keys start.
+  level: Size,  // The position of the children's names in an address.
+  branch: KeyRange,
   minutes: Span,
   queue: Heap<Lead> = Heap(),
   known: Set<List<u8>> = Set(),  // The prefix of each child that has been found.
 }
+  claim is_heap(@queue.items(), goes_before)
 
 // `first` has to lead to every match of the branch.
 pub fn Ranking.new(
-  plan: Plan,
+  used: Plan,
   level: Size,
-  start: [u8],
+  take branch: KeyRange,
   minutes: Span,
   take first: List<Lead>,
 ) -> Ranking {
-  var ranking = Ranking { level, start, minutes }
-  ranking.add(plan, first)
+  claim result.level == level and result.branch == old branch and result.known.is_empty()
+  claim every contents: Contents {
+    every titles: List<Title> {
+      if minutes == used.query.filter.minutes
+          and level <= used.query.variety.fields.size
+          and are_first_leads(old first, old branch, used, titles, contents) {
+        result.is_sound(used, titles, contents)
+      }
+    }
+  }
+
+  var ranking = Ranking { level, branch, minutes }
+  spec empty = ranking
+  ranking.add(used, first)
+  prove every contents: Contents {
+    every titles: List<Title> {
+      if minutes == used.query.filter.minutes
+          and level <= used.query.variety.fields.size
+          and are_first_leads(old first, old branch, used, titles, contents) {
+        ranking.is_sound(used, titles, contents)
+      }
+    }
+  } by {
+    keeps_useful_leads(empty, ranking, old first, used, titles, contents)
+  }
+
   ranking
 }
 
-// Returns the best match of the best child that it hasn't returned yet.
-pub fn Ranking.next(edit self, edit file: NodeFile, plan: Plan, edit entries_read: Int) -> Entry? {
+// Answers a probe of its branch. A name's rank is minus the score of the best match below it, so
+// that higher scores go first.
+pub fn Ranking.answer(
+  edit self,
+  edit file: NodeFile,
+  used: Plan,
+  probe: Probe,
+  edit entries_read: Int,
+) -> Answer? {
+  claim file.follows(old file)
+  claim if succeeds and result is some(found) { probe.asks_for(found.address) }
+  claim every contents: Contents {
+    every titles: List<Title> {
+      if succeeds
+          and file.holds(contents)
+          and (old self).is_ready_for(probe, used, titles, contents) {
+        ranks.is_answer(result, probe, used, titles)
+          and if result is some(found) {
+            @is_ready_for(
+              Probe { ..probe, after: found.address[probe.within.size] },
+              used,
+              titles,
+              contents,
+            )
+          }
+      }
+    }
+  }
+
   loop {
-    lead = try @queue.pop(goes_before)
+    invariant file.follows(old file)
+    invariant every contents: Contents {
+      every titles: List<Title> {
+        if file.holds(contents) and (old self).is_ready_for(probe, used, titles, contents) {
+          @is_ready_for(probe, used, titles, contents)
+        }
+      }
+    }
+
+    spec before = self
+    entry = try @next(edit file, used, edit entries_read)
+    var address = used.address_of(entry.key)
+    spec unranked = address
+    for level in 0..address.size {
+      invariant address.size == unranked.size
+      invariant every i in 0..address.size { address[i].1 == unranked[i].1 }
+      invariant every i in 0..level { address[i].0 == rank_given(probe, entry, i) }
+
+      address[level].0 = if level < probe.within.size {
+        probe.within[level].0
+      } else {
+        -entry.score
+      }
+    }
+
+    proof answers_in_order(before, self, probe, Answer { entry, address }, used)
+
+    // A new ranking starts with the child that its branch was discovered through.
+    if probe.covers(address) { return Answer { entry, address } }
+  }
+}
+
+// Returns the best match of the best child that it hasn't returned yet.
+fn Ranking.next(edit self, edit file: NodeFile, used: Plan, edit entries_read: Int) -> Entry? {
+  claim file.follows(old file) and @level == old @level and @branch == old @branch
+  claim every contents: Contents {
+    every titles: List<Title> {
+      if succeeds and file.holds(contents) and (old self).is_sound(used, titles, contents) {
+        @is_sound(used, titles, contents) and @has_found(result, old self, used, titles)
+      }
+    }
+  }
+
+  loop {
+    invariant file.follows(old file) and @has_same_aim(old self)
+    invariant every contents: Contents {
+      every titles: List<Title> {
+        if file.holds(contents) and (old self).is_sound(used, titles, contents) {
+          @is_sound(used, titles, contents)
+        }
+      }
+    }
+
+    spec before = self
+    lead = try @pop()
+    spec (popped, followed) = (self, lead)
     entries_read += Int(lead is :entry(_))
-    if @can_drop(plan, lead) { continue }
+    if @can_drop(used, lead) {
+      proof loses_nothing(self, lead, used)
+      continue
+    }
 
     match take lead {
       :entry(entry) => {
-        @known.add(plan.prefix_of(entry.key, @level + 1))
+        @known.add(used.prefix_of(entry.key, @level + 1))
+        proof finds_best(before, popped, self, entry, used)
         return entry
       }
       :subtree(subtree) => {
-        inside = KeyRange { start: copy @start, end: subtree.end }
-        @add(plan, leads.below(subtree.link, edit file, inside, @minutes))
+        inside = KeyRange { start: copy @branch.start, end: subtree.end }
+        found = leads.below(subtree.link, edit file, inside, @minutes)
+        spec below = found
+        @add(used, found)
+        proof opens_subtree(before, popped, self, followed, below, used)
       }
     }
   }
 }
 
-fn Ranking.add(edit self, plan: Plan, take found: List<Lead>) {
-  for lead in take found {
-    if not @can_drop(plan, lead) { @queue.push(lead, goes_before) }
+fn Ranking.pop(edit self) -> Lead? {
+  claim if result is some(lead) {
+    @has_popped(lead, old self)
+  } else {
+    (old @queue.items()).is_empty() and identical(self, old self)
+  }
+
+  @queue.pop(goes_before)
+}
+
+fn Ranking.add(edit self, used: Plan, take found: List<Lead>) {
+  claim @has_added(old found, old self, used)
+
+  for at, lead in take found {
+    invariant @has_added((old found)[..at], old self, used)
+
+    if not @can_drop(used, lead) { @queue.push(lead, goes_before) }
   }
 }
 
-fn Ranking.can_drop(self, plan: Plan, lead: Lead) -> Bool {
-  bound = @jump_from(plan, lead.first_key()) else return false
+fn Ranking.can_drop(self, used: Plan, lead: Lead) -> Bool {
+  claim if result { @is_useless(lead, used) }
+  claim if not result and lead is :entry(entry) { @is_new(entry, used) }
+
+  bound = @jump_from(used, lead.first_key()) else return false
   match lead {
     :entry(_) => true
     :subtree(subtree) => subtree.end <= bound
@@ -64,7 +200,17 @@ fn Ranking.can_drop(self, plan: Plan, lead: Lead) -> Bool {
 }
 
 // Like `Plan.jump_from`, but it also jumps past a child that's known.
-fn Ranking.jump_from(self, plan: Plan, key: [u8]) -> List<u8>? {
-  child = plan.prefix_of(key, @level + 1)
-  if @known.has(child) { keys.past(child) } else { plan.jump_from(key) }
+fn Ranking.jump_from(self, used: Plan, key: [u8]) -> List<u8>? {
+  claim every title: Title {
+    if key == used.layout.key_for(title) {
+      (result is none) == @allows(title, used)
+        and if result is some(bound) and @level <= used.query.variety.fields.size {
+          @can_jump(key, bound, used)
+        }
+    }
+  }
+
+  child = used.prefix_of(key, @level + 1)
+  proof jumps_past_child(used, @level + 1)
+  if @known.has(child) { keys.past(child) } else { used.jump_from(key) }
 }

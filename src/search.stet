@@ -8,9 +8,10 @@ import ./leads { Lead }
 import ./nodes { Contents, Entry, NodeFile, Span }
 import ./plan { Plan, Query, keys_covered }
 import ./ranking { Ranking }
+import ./ranks { Answer }
 import ./spread { Address, Branch, Probe, Selection }
 import ./store { Store }
-import ./titles { Field, Title }
+import ./titles { Field, Title, has_unique_ids }
 import ./tree { KeyRange, Tree }
 
 // A branch and its places on the page. One that ran out had no match for a further place that it
@@ -138,8 +139,6 @@ type Prober {
 }
   claim @minutes == @plan.query.filter.minutes
 
-data Answer { entry: Entry, address: Address }
-
 fn Prober.new(edit db: Store, query: Query) -> Prober {
   claim db.file.follows(old db.file) and identical(db.trees, old db.trees)
   claim if succeeds { result.plan.query == query and result.entries_read == 0 }
@@ -171,36 +170,89 @@ fn Prober.new(edit db: Store, query: Query) -> Prober {
 }
 
 fn Prober.answer_by_name(edit self, edit file: NodeFile, probe: Probe) -> Answer? {
-  entry = try @first_match(edit file, keys_covered(probe))
-  Answer { address: @plan.address_of(entry.key), entry }
-}
-
-// A branch's rank is minus the score of its best match, so that higher scores go first.
-fn Prober.answer_by_score(edit self, edit file: NodeFile, probe: Probe) -> Answer? {
-  level = probe.within.size
-  var children = @rankings.swap_remove(probe) else @new_ranking(probe.within)
-  loop {
-    entry = try children.next(edit file, @plan, edit @entries_read)
-    names = @plan.address_of(entry.key)[level..].map(name => (-entry.score, name.1))
-    address = probe.within + names
-
-    // A new ranking starts with the child that the branch was discovered through.
-    if probe.covers(address) {
-      @rankings[Probe { ..probe, after: address[level] }] = children
-      return Answer { entry, address }
+  claim file.follows(old file) and identical(@plan, old @plan) and identical(@source, old @source)
+  claim every contents: Contents {
+    every titles: List<Title> {
+      if succeeds
+          and file.holds(contents)
+          and @can_find(titles, contents)
+          and not @plan.query.is_best_first
+          and ranks.can_be_asked(probe, @plan, titles) {
+        ranks.is_answer(result, probe, @plan, titles)
+          and (if @plan.query.filter.values.is_empty() {
+            @entries_read == old @entries_read + Int(result is not none)
+          })
+          and @has_paid_for(file.reads - old file.reads, @entries_read - old @entries_read + 1)
+      }
     }
   }
+
+  covered = keys_covered(probe)
+  first = @first_match(edit file, covered)
+  spec found = first
+  answer: Answer? = if take first is some(entry) {
+    Answer { address: @plan.address_of(entry.key), entry }
+  } else {
+    none
+  }
+
+  proof answers_by_name(answer, found, probe, covered, @plan)
+  answer
 }
 
-fn Prober.new_ranking(self, within: Address) -> Ranking {
-  keys = keys_covered(Probe { within, after: none })
-  Ranking.new(@plan, within.size, keys.start, @minutes, @source.leads(keys, @minutes))
+fn Prober.answer_by_score(edit self, edit file: NodeFile, probe: Probe) -> Answer? {
+  claim file.follows(old file) and identical(@plan, old @plan) and identical(@source, old @source)
+  claim every contents: Contents {
+    every titles: List<Title> {
+      if succeeds
+          and file.holds(contents)
+          and @can_find(titles, contents)
+          and (old self).can_rank(titles, contents)
+          and ranks.can_be_asked(probe, @plan, titles) {
+        ranks.is_answer(result, probe, @plan, titles) and @can_rank(titles, contents)
+      }
+    }
+  }
+
+  var children = @rankings.swap_remove(probe) else @new_ranking(probe)
+  answer = try children.answer(edit file, @plan, probe, edit @entries_read)
+  @rankings[Probe { ..probe, after: answer.address[probe.within.size] }] = children
+  answer
 }
 
-fn Source.leads(self, keys: KeyRange, minutes: Span) -> List<Lead> {
-  match self {
-    :stored(index_tree) => leads.to_subtrees([index_tree.root else return []], keys, minutes)
-    :temporary(entries) => leads.to_entries(entries, keys, minutes)
+fn Prober.new_ranking(self, probe: Probe) -> Ranking {
+  claim every contents: Contents {
+    every titles: List<Title> {
+      if @can_find(titles, contents)
+          and @plan.query.is_best_first
+          and has_unique_ids(titles)
+          and ranks.can_be_asked(probe, @plan, titles) {
+        result.is_ready_for(probe, @plan, titles, contents)
+      }
+    }
+  } by {
+    ranking.starts_ready(result, probe, @plan, titles, contents)
+  }
+
+  branch = keys_covered(Probe { ..probe, after: none })
+  first = @leads_in(branch)
+  Ranking.new(@plan, probe.within.size, branch, @minutes, first)
+}
+
+fn Prober.leads_in(self, keys: KeyRange) -> List<Lead> {
+  claim every contents: Contents {
+    every titles: List<Title> {
+      if @can_find(titles, contents) {
+        ranking.are_first_leads(result, keys, @plan, titles, contents)
+      }
+    }
+  } by {
+    ranking.lead_to_titles(result, @source.entries(contents), keys, @plan, titles, contents)
+  }
+
+  match @source {
+    :stored(index_tree) => leads.to_subtrees([index_tree.root else return []], keys, @minutes)
+    :temporary(entries) => leads.to_entries(entries, keys, @minutes)
   }
 }
 

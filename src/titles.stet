@@ -87,6 +87,12 @@ pub fn read_lines<T: Json + Owned>(take input: io.Reader) -> List<T> {
   batch
 }
 
+pub spec fn has_unique_ids(titles: [Title]) -> Bool {
+  every a in titles {
+    every b in titles { a.id != b.id or a == b }
+  }
+}
+
 test "an order lists known fields, each at most once" {
   expect Order.read("series, genre") == Order { fields: [:series, :genre] }
   expect Order.read(each("", "genre,", "genre,genre", "title")) is none

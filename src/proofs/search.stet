@@ -24,6 +24,12 @@ spec fn Prober.can_find(self, titles: [Title], contents: Contents) -> Bool {
     }
 }
 
+spec fn Prober.can_rank(self, titles: [Title], contents: Contents) -> Bool {
+  @plan.query.is_best_first
+    and has_unique_ids(titles)
+    and every probe, children in @rankings { children.is_ready_for(probe, @plan, titles, contents) }
+}
+
 // Whether this many seeks account for the nodes that were read.
 spec fn Prober.has_paid_for(self, nodes_read: Int, seeks: Int) -> Bool {
   if @source is :stored(index_tree) and is_open_ended(@minutes) {
@@ -80,45 +86,47 @@ spec fn is_on_course(selection: Selection, chosen: [Title], used: Plan, titles: 
     }
 }
 
-// The first match among a probe's keys is the answer that a Selection needs.
-proof fn answers_probe(
-  selection: Selection,
-  chosen: [Title],
-  used: Plan,
-  titles: [Title],
-  probe: Probe,
-  keys: KeyRange,
-  answer: Entry?,
-  found: Title?,
-) {
-  require is_on_course(selection, chosen, used, titles)
-  require (probe.within.is_empty() and probe.after is none)
-    or any address in selection.chosen { probe.goes_on_from(address) }
-  require plan.has_keys_of(keys, probe) and is_first_match(answer, used, titles, keys)
-  require if answer is some(entry) {
-    found is some(title) and entry.key == used.layout.key_for(title)
+// With no ranks, the first match among a probe's keys is the answer that a Selection needs.
+proof fn answers_by_name(answer: Answer?, found: Entry?, probe: Probe, keys: KeyRange, used: Plan) {
+  require plan.has_keys_of(keys, probe)
+  require if answer is some(given) {
+    found == given.entry and every title: Title {
+      if given.entry.key == used.layout.key_for(title) { given.address == used.address_for(title) }
+    }
   } else {
     found is none
   }
 
-  claim every address in addresses_of_matches(used, titles) {
-    if probe.asks_for(address) {
-      found is some(first) and not spread.comes_before(address, used.address_for(first), 0)
-    }
-  }
-
-  prove every title in titles {
-    if used.query.filter.matches(title) and probe.asks_for(used.address_for(title)) {
-      found is some(first)
-        and not spread.comes_before(used.address_for(title), used.address_for(first), 0)
+  claim every titles: List<Title> {
+    if not used.query.is_best_first
+        and ranks.can_be_asked(probe, used, titles)
+        and is_first_match(found, used, titles, keys) {
+      ranks.is_answer(answer, probe, used, titles)
     }
   } by {
-    at = selection.chosen.find_where(address => probe.goes_on_from(address))
-    known = if at is some(position) { chosen[position] } else { title }
-    plan.covers_its_keys(used, probe, keys, known, title)
-    if found is some(first)
-        and spread.comes_before(used.address_for(title), used.address_for(first), 0) {
-      plan.sorts_as_its_key(used, title, first, 0)
+    prove every title in titles {
+      ranks.address_for(used, titles, title) == used.address_for(title)
+    } by {
+      ranks.has_no_ranks(used, titles, title)
+    }
+
+    prove every title in titles {
+      if probe.asks_for(used.address_for(title)) {
+        keys.start <= used.layout.key_for(title) < keys.end
+      }
+    } by {
+      known = titles.first_where(other => probe.goes_on_from(used.address_for(other))) else title
+      plan.covers_its_keys(used, probe, keys, known, title)
+    }
+
+    prove every a in titles {
+      every b in titles {
+        if spread.comes_before(used.address_for(a), used.address_for(b), 0) {
+          used.layout.key_for(a) < used.layout.key_for(b)
+        }
+      }
+    } by {
+      plan.sorts_as_its_key(used, a, b, 0)
     }
   }
 }

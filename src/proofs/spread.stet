@@ -387,3 +387,11 @@ pub proof fn has_every_match_below(
   prove not selection.root.has_passed(address)  // No answer ruled it out, since it matches.
   exhausted_has_all(branch, address)
 }
+
+pub proof fn compares_below(a: Address, b: Address, level: Int) {
+  require level >= 0 and agree(a, b, 0, level)
+  decreases level
+  claim comes_before(a, b, 0) == comes_before(a, b, level)
+
+  if level > 0 { compares_below(a, b, level - 1) }
+}

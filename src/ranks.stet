@@ -1,0 +1,201 @@
+// What the ranks in an address mean, and so what the right answer to a probe is.
+import ./nodes { Entry }
+import ./plan { Plan, Query }
+import ./spread { Address, Probe }
+import ./titles { Title, has_unique_ids }
+
+pub data Answer { entry: Entry, address: Address }
+
+// Whether it's the first match that the probe asks for, or is none if it asks for none.
+pub spec fn is_answer(answer: Answer?, probe: Probe, used: Plan, titles: [Title]) -> Bool {
+  (if answer is some(found) {
+    any title in titles {
+      used.query.filter.matches(title)
+        and used.layout.is_entry_for(found.entry, title)
+        and found.address == address_for(used, titles, title)
+    }
+  })
+    and every title in titles {
+      if used.query.filter.matches(title) and probe.asks_for(address_for(used, titles, title)) {
+        answer is some(found)
+          and not spread.comes_before(address_for(used, titles, title), found.address, 0)
+      }
+    }
+}
+
+// Whether it's a selection's first probe, or takes its names from a match.
+pub spec fn can_be_asked(probe: Probe, used: Plan, titles: [Title]) -> Bool {
+  (probe.within.is_empty() and probe.after is none) or any known in titles {
+    used.query.filter.matches(known) and probe.goes_on_from(address_for(used, titles, known))
+  }
+}
+
+// The highest score of the matches in the branch at this depth that `member` belongs in.
+pub spec fn top_score(query: Query, titles: [Title], member: Title, depth: Int) -> Int {
+  opaque
+
+  claim 0 <= result <= 1_000_000_000
+  claim every title in titles {
+    if query.filter.matches(title) and query.is_same_branch(title, member, depth) {
+      title.score <= result
+    }
+  }
+
+  claim result == 0 or any title in titles {
+    query.filter.matches(title)
+      and query.is_same_branch(title, member, depth)
+      and title.score == result
+  }
+
+  last = titles.last() else return 0
+  others = top_score(query, titles[..titles.size - 1], member, depth)
+  if query.filter.matches(last) and query.is_same_branch(last, member, depth) {
+    max(others, last.score)
+  } else {
+    others
+  }
+}
+
+// The rank in a title's name at this level. The last name is the title's own, and not a branch's.
+pub spec fn rank(query: Query, titles: [Title], title: Title, level: Int) -> Int {
+  if not query.is_best_first { return 0 }
+  if level < query.variety.fields.size {
+    -top_score(query, titles, title, level + 1)
+  } else {
+    -title.score
+  }
+}
+
+pub spec fn address_for(used: Plan, titles: [Title], title: Title) -> Address {
+  opaque
+
+  claim result.size == used.query.variety.fields.size + 1
+  claim every level in 0..result.size {
+    result[level].0 == rank(used.query, titles, title, level)
+      and result[level].1 == used.address_for(title)[level].1
+  }
+
+  range_list(0, used.query.variety.fields.size + 1).map(level => {
+    (rank(used.query, titles, title, level), used.address_for(title)[level].1)
+  })
+}
+
+pub proof fn has_one_rank(query: Query, titles: [Title], a: Title, b: Title, level: Int) {
+  require level >= 0 and query.is_same_branch(a, b, level + 1)
+  claim rank(query, titles, a, level) == rank(query, titles, b, level)
+}
+
+// Ranks don't change which matches share a branch.
+pub proof fn has_branches_by_value(used: Plan, titles: [Title], a: Title, b: Title, depth: Int) {
+  require used.query.filter.allows(a) and used.query.filter.allows(b)
+  require 0 <= depth <= used.query.variety.fields.size
+  claim spread.agree(address_for(used, titles, a), address_for(used, titles, b), 0, depth)
+    == used.query.is_same_branch(a, b, depth)
+
+  plan.has_branches_by_value(used, a, b, depth)
+  if used.query.is_same_branch(a, b, depth) {
+    prove every level in 0..depth {
+      rank(used.query, titles, a, level) == rank(used.query, titles, b, level)
+    } by {
+      has_one_rank(used.query, titles, a, b, level)
+    }
+  }
+}
+
+pub proof fn has_same_name(used: Plan, titles: [Title], a: Title, b: Title, level: Int) {
+  require has_unique_ids(titles) and titles.has(a) and titles.has(b)
+  require used.query.filter.allows(a) and used.query.filter.allows(b)
+  require level >= 0 and spread.agree(used.address_for(a), used.address_for(b), 0, level + 1)
+  claim address_for(used, titles, a)[level] == address_for(used, titles, b)[level]
+
+  if level < used.query.variety.fields.size {
+    plan.has_branches_by_value(used, a, b, level + 1)
+    has_one_rank(used.query, titles, a, b, level)
+  } else {
+    plan.has_own_address(used, a, b)
+  }
+}
+
+pub proof fn has_own_address(used: Plan, titles: [Title], a: Title, b: Title) {
+  require address_for(used, titles, a) == address_for(used, titles, b)
+  claim a.id == b.id
+
+  plan.has_own_address(used, a, b)
+}
+
+pub proof fn has_no_ranks(used: Plan, titles: [Title], title: Title) {
+  require not used.query.is_best_first
+  claim address_for(used, titles, title) == used.address_for(title)
+}
+
+pub spec fn is_as_good(used: Plan, a: Title, b: Title) -> Bool {
+  a.score > b.score or (a.score == b.score and used.layout.key_for(a) <= used.layout.key_for(b))
+}
+
+// Whether `best` is as good as every match in the branch at this depth that `member` belongs in.
+pub spec fn beats_branch(
+  used: Plan,
+  titles: [Title],
+  best: Title,
+  member: Title,
+  depth: Int,
+) -> Bool {
+  titles.has(member)
+    and used.query.filter.matches(member)
+    and is_as_good(used, best, member)
+    and every title in titles {
+      if used.query.filter.matches(title) and used.query.is_same_branch(title, member, depth) {
+        is_as_good(used, best, title)
+      }
+    }
+}
+
+// A branch's best match gives its rank to each branch on the way down to it.
+pub proof fn best_gives_rank(used: Plan, titles: [Title], best: Title, level: Int) {
+  require used.query.is_best_first
+    and level >= 0
+    and beats_branch(used, titles, best, best, level + 1)
+  claim every lower in level..=used.query.variety.fields.size {
+    rank(used.query, titles, best, lower) == -best.score
+  }
+}
+
+pub proof fn best_comes_first(used: Plan, titles: [Title], best: Title, other: Title, level: Int) {
+  require used.query.is_best_first and 0 <= level <= used.query.variety.fields.size
+  require beats_branch(used, titles, best, best, level + 1)
+  require beats_branch(used, titles, best, other, level + 1)
+  require used.query.is_same_branch(other, best, level)
+  decreases used.query.variety.fields.size - level
+  claim not spread.comes_before(
+    address_for(used, titles, other),
+    address_for(used, titles, best),
+    level,
+  )
+
+  best_has_first_name(used, titles, best, other, level)
+  if level < used.query.variety.fields.size
+      and address_for(used, titles, other)[level] == address_for(used, titles, best)[level] {
+    plan.names_one_value(used, other, best, level)
+    best_comes_first(used, titles, best, other, level + 1)
+  }
+}
+
+proof fn best_has_first_name(used: Plan, titles: [Title], best: Title, other: Title, level: Int) {
+  require used.query.is_best_first and 0 <= level <= used.query.variety.fields.size
+  require beats_branch(used, titles, best, best, level + 1)
+  require beats_branch(used, titles, best, other, level + 1)
+  require used.query.is_same_branch(other, best, level)
+  claim address_for(used, titles, best)[level] <= address_for(used, titles, other)[level]
+
+  query = used.query
+  best_gives_rank(used, titles, best, level)
+  leader = titles.first_where(title => {
+    query.filter.matches(title)
+      and query.is_same_branch(title, other, level + 1)
+      and title.score == top_score(query, titles, other, level + 1)
+  }) else other
+
+  prove rank(query, titles, other, level) == -leader.score and is_as_good(used, best, leader)
+  if level < query.variety.fields.size { plan.names_one_value(used, leader, other, level) }
+  plan.names_sort_as_keys(used, leader, best, level)
+}
