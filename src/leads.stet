@@ -1,7 +1,7 @@
 // The pieces of a tree that a search for high scores has yet to look at.
 import ./nodes { Contents, Entry, Link, NodeFile, Span }
 import ./peaks
-import ./tree { KeyRange }
+import ./tree { KeyRange, Tree }
 
 // A lead is only about the entries that are sought, which have their keys in one range and their
 // measures in one span.
@@ -46,7 +46,24 @@ pub fn to_entries(entries: [Entry], keys: KeyRange, measures: Span) -> List<Lead
   found
 }
 
-pub fn to_subtrees(links: [Link], keys: KeyRange, measures: Span) -> List<Lead> {
+pub fn to_tree(whole: Tree, keys: KeyRange, measures: Span) -> List<Lead> {
+  claim every contents: Contents {
+    if whole.is_sound(contents) {
+      are_for(result, whole.entries(contents), keys, measures, contents)
+    }
+  }
+
+  links: List<Link> = [whole.root else return []]
+  prove every contents: Contents {
+    if whole.is_sound(contents) { nodes.are_in_order(links, contents) }
+  } by {
+    nodes.summary_is_right(links[0], contents)
+  }
+
+  to_subtrees(links, keys, measures)
+}
+
+fn to_subtrees(links: [Link], keys: KeyRange, measures: Span) -> List<Lead> {
   claim every contents: Contents {
     if nodes.are_in_order(links, contents) {
       are_for_links(result, links, keys, measures, contents)
@@ -148,7 +165,7 @@ pub spec fn are_just(found: [Lead], entries: [Entry], keys: KeyRange, measures: 
     }
 }
 
-pub spec fn are_for_links(
+spec fn are_for_links(
   found: [Lead],
   links: [Link],
   keys: KeyRange,

@@ -15,7 +15,7 @@ test "following the best lead each time gives the sought entries by score, then 
   keys = KeyRange { start: [u8(rng.below(60))], end: [u8(rng.below(150))] }
   (low, high) = (rng.below(4), rng.below(12))
 
-  var queue = Heap.of(to_subtrees([try tall.root], keys, Span { low, high }), goes_before)
+  var queue = Heap.of(to_tree(tall, keys, Span { low, high }), goes_before)
   var found = List<Entry>()
   while queue.pop(goes_before) is some(lead) {
     match lead {

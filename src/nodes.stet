@@ -267,19 +267,28 @@ pub spec fn Summary.describes(self, node: Node) -> Bool {
       and @height == 0
       and (any entry in entries { entry.measure == @measures.low })
       and (any entry in entries { entry.measure == @measures.high })
-      and (every entry in entries { peaks.covers(@peaks, entry.measure, entry.score) })
+      and @covers_scores(node)
       and every entry in entries { @measures.has(entry.measure) }
     :inner(links) => links.size > 0
       and @first_key == links[0].summary.first_key
       and @height == links[0].summary.height + 1
       and (any link in links { link.summary.measures.low == @measures.low })
       and (any link in links { link.summary.measures.high == @measures.high })
-      and (every link in links {
-        every peak in link.summary.peaks { peaks.covers(@peaks, peak.measure, peak.score) }
-      })
+      and @covers_scores(node)
       and every link in links {
         @measures.low <= link.summary.measures.low and link.summary.measures.high <= @measures.high
       }
+  }
+}
+
+pub spec fn Summary.covers_scores(self, node: Node) -> Bool {
+  opaque
+
+  match node {
+    :leaf(entries) => every entry in entries { peaks.covers(@peaks, entry.measure, entry.score) }
+    :inner(links) => every link in links {
+      every peak in link.summary.peaks { peaks.covers(@peaks, peak.measure, peak.score) }
+    }
   }
 }
 

@@ -389,7 +389,7 @@ pub proof fn has_branches_by_value(plan: Plan, a: Title, b: Title, depth: Int) {
 // Two titles have one address only if they have one id.
 pub proof fn has_own_address(plan: Plan, a: Title, b: Title) {
   require plan.address_for(a) == plan.address_for(b)
-  claim a.id == b.id
+  claim a.id == b.id and plan.layout.key_for(a) == plan.layout.key_for(b)
 
   names_agree(plan, a, b, plan.levels.size + 1)
 }

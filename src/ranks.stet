@@ -1,4 +1,5 @@
 // What the ranks in an address mean, and so what the right answer to a probe is.
+import ./index { Index }
 import ./nodes { Entry }
 import ./plan { Plan, Query }
 import ./spread { Address, Probe }
@@ -73,6 +74,10 @@ pub spec fn address_for(used: Plan, titles: [Title], title: Title) -> Address {
   claim every level in 0..result.size {
     result[level].0 == rank(used.query, titles, title, level)
       and result[level].1 == used.address_for(title)[level].1
+  }
+
+  claim every name in result {
+    -1_000_000_000 <= name.0 <= 0 and name.1.size <= used.layout.key_for(title).size
   }
 
   range_list(0, used.query.variety.fields.size + 1).map(level => {
@@ -198,4 +203,34 @@ proof fn best_has_first_name(used: Plan, titles: [Title], best: Title, other: Ti
   prove rank(query, titles, other, level) == -leader.score and is_as_good(used, best, leader)
   if level < query.variety.fields.size { plan.names_one_value(used, leader, other, level) }
   plan.names_sort_as_keys(used, leader, best, level)
+}
+
+// Whether they're in different children of one branch at this depth, and `a`'s has the earlier
+// turn. The children of a lowest branch are its titles.
+pub spec fn has_earlier_turn(
+  a: Title,
+  b: Title,
+  depth: Int,
+  query: Query,
+  layout: Index,
+  titles: [Title],
+) -> Bool {
+  (rank_a, rank_b) = (rank(query, titles, a, depth), rank(query, titles, b, depth))
+  query.is_same_branch(a, b, depth)
+    and not query.is_same_branch(a, b, depth + 1)
+    and (rank_a < rank_b or (rank_a == rank_b and layout.key_for(a) < layout.key_for(b)))
+}
+
+pub proof fn has_earlier_name(used: Plan, titles: [Title], a: Title, b: Title, depth: Int) {
+  require used.query.filter.allows(a) and used.query.filter.allows(b)
+  require has_earlier_turn(a, b, depth, used.query, used.layout, titles)
+  claim address_for(used, titles, a)[depth] < address_for(used, titles, b)[depth]
+
+  plan.names_sort_as_keys(used, b, a, depth)
+  if depth < used.query.variety.fields.size {
+    plan.names_one_value(used, a, b, depth)
+  } else if used.address_for(a)[depth].1 == used.address_for(b)[depth].1 {
+    plan.has_branches_by_value(used, a, b, depth)
+    plan.has_own_address(used, a, b)
+  }
 }

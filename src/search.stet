@@ -8,8 +8,8 @@ import ./leads { Lead }
 import ./nodes { Contents, Entry, NodeFile, Span }
 import ./plan { Plan, Query, keys_covered }
 import ./ranking { Ranking }
-import ./ranks { Answer }
-import ./spread { Address, Branch, Probe, Selection }
+import ./ranks { Answer, address_for, has_earlier_turn }
+import ./spread { Address, Branch, Probe, Selection, page_of }
 import ./store { Store }
 import ./titles { Field, Title, has_unique_ids }
 import ./tree { KeyRange, Tree }
@@ -40,16 +40,15 @@ pub fn run(edit db: Store, query: Query) -> Outcome {
   claim every contents: Contents {
     every titles: List<Title> {
       if succeeds and db.file.holds(contents) and catalog.has_titles(db.trees, contents, titles) {
-        is_full(result.titles, query, titles)
-          and is_even_throughout(result.titles, query, titles)
-          and is_tree_of(result.allocations, result.titles, query, titles)
-          and reads_little(result, query, db.trees)
+        any listed: List<Title> {
+          any layout: Index { keeps_rules(result, listed, layout, query, titles, db.trees) }
+        }
       }
     }
   }
 
   claim if succeeds {
-    result.probes <= result.titles.size * (query.variety.fields.size + 1) + 1
+    result.probes <= (query.skip + result.titles.size) * (query.variety.fields.size + 1) + 1
   }
 
   reads_before = db.file.reads
@@ -57,32 +56,53 @@ pub fn run(edit db: Store, query: Query) -> Outcome {
   var selection = Selection.new(query.variety.fields.size, query.count, query.skip)
   while not selection.is_finished() {
     invariant prober.plan.query == query and chosen.size == selection.chosen.size
+    invariant selection.skip == query.skip and selection.wanted == query.skip + query.count
     invariant every contents: Contents {
       every titles: List<Title> {
         if db.file.holds(contents) and catalog.has_titles(db.trees, contents, titles) {
           prober.can_find(titles, contents)
             and is_on_course(selection, chosen, prober.plan, titles)
             and is_even_throughout(chosen, query, titles)
-            and (if query.filter.values.is_empty() { prober.entries_read == chosen.size })
-            and prober.has_paid_for(
-              db.file.reads - reads_before,
-              prober.entries_read + selection.probes,
-            )
+            and is_in_turn_throughout(chosen, query, prober.plan.layout, titles)
+            and if query.is_best_first {
+              prober.can_rank(titles, contents)
+            } else {
+              (if query.filter.values.is_empty() { prober.entries_read == chosen.size })
+                and prober.has_paid_for(
+                  db.file.reads - reads_before,
+                  prober.entries_read + selection.probes,
+                )
+            }
         }
       }
     }
 
     probe = selection.next_probe()
-    spec chosen_before = chosen
+    spec (before, chosen_before) = (selection, chosen)
+    proof asks_of_a_match(selection, chosen, prober.plan, probe)
     answer = if query.is_best_first {
       prober.answer_by_score(edit db.file, probe)
     } else {
       prober.answer_by_name(edit db.file, probe)
     }
 
-    if answer is some(found) { chosen.push(prober.plan.layout.title_of(found.entry)) }
-    selection.record(answer?.address)
+    spec given = answer
+    if take answer is some(Answer { entry, address }) {
+      chosen.push(prober.plan.layout.title_of(entry))
+      selection.record(address)
+    } else {
+      selection.record(none)
+    }
+
+    prove every titles: List<Title> {
+      if is_on_course(before, chosen_before, prober.plan, titles)
+          and ranks.is_answer(given, probe, prober.plan, titles) {
+        is_on_course(selection, chosen, prober.plan, titles)
+      }
+    }
+
     proof stays_even_throughout(selection, chosen, chosen_before, prober.plan)
+    proof stays_in_turn_throughout(selection, chosen, chosen_before, prober.plan)
   }
 
   proof spread.has_few_probes(selection)
@@ -95,8 +115,9 @@ pub fn run(edit db: Store, query: Query) -> Outcome {
   allocations = allocations_below(selection.root, query, prober.plan)
   proof root_is_described(allocations, selection, chosen, prober.plan)
 
+  spec (all_chosen, used_layout) = (chosen, prober.plan.layout)
   chosen.remove_range(0, min(query.skip, chosen.size))
-  Outcome {
+  outcome = Outcome {
     titles: chosen,
     allocations,
     probes: selection.probes,
@@ -104,6 +125,16 @@ pub fn run(edit db: Store, query: Query) -> Outcome {
     nodes_read: db.file.reads - reads_before,
     index: if prober.source is :stored(_) { prober.plan.layout.columns } else { none },
   }
+
+  prove every contents: Contents {
+    every titles: List<Title> {
+      if db.file.holds(contents) and catalog.has_titles(db.trees, contents, titles) {
+        keeps_rules(outcome, all_chosen, used_layout, query, titles, db.trees)
+      }
+    }
+  }
+
+  outcome
 }
 
 fn allocations_below(parent: Branch, query: Query, used_plan: Plan) -> List<Allocation> {
@@ -112,7 +143,13 @@ fn allocations_below(parent: Branch, query: Query, used_plan: Plan) -> List<Allo
 
   field = query.variety.fields.get(parent.level) else return []
   var allocations = List<Allocation>()
-  for branch in parent.children {
+  for done, branch in parent.children {
+    invariant allocations.size == shown_positions(parent.children[..done]).size
+    invariant every at, position in shown_positions(parent.children[..done]) {
+      is_copy(allocations[at], parent.children[position], field, used_plan)
+        and are_copies(allocations[at].branches, parent.children[position], used_plan)
+    }
+
     if branch.shown == 0 { continue }
 
     allocations.push(Allocation {
@@ -141,7 +178,14 @@ type Prober {
 
 fn Prober.new(edit db: Store, query: Query) -> Prober {
   claim db.file.follows(old db.file) and identical(db.trees, old db.trees)
-  claim if succeeds { result.plan.query == query and result.entries_read == 0 }
+  claim if succeeds {
+    result.plan.query == query and result.entries_read == 0 and result.rankings.is_empty()
+  }
+
+  claim if succeeds and result.source is :temporary(_) {
+    result.plan.layout == Index.starting_with(query.variety)
+  }
+
   claim if succeeds and result.source is :stored(index_tree) {
     db.file.reads == old db.file.reads and db.trees.get(result.plan.layout.text()) == index_tree
   }
@@ -251,7 +295,7 @@ fn Prober.leads_in(self, keys: KeyRange) -> List<Lead> {
   }
 
   match @source {
-    :stored(index_tree) => leads.to_subtrees([index_tree.root else return []], keys, @minutes)
+    :stored(index_tree) => leads.to_tree(index_tree, keys, @minutes)
     :temporary(entries) => leads.to_entries(entries, keys, @minutes)
   }
 }
@@ -306,22 +350,54 @@ fn Prober.seek(self, edit file: NodeFile, keys: KeyRange) -> Entry? {
   }
 }
 
-// It has only matches, none twice, and either as many as were asked for or else all of them.
+// `listed` has the titles that were skipped and then the page, and `layout` is the index's.
+pub spec fn keeps_rules(
+  outcome: Outcome,
+  listed: [Title],
+  layout: Index,
+  query: Query,
+  titles: [Title],
+  trees: Map<Text, Tree>,
+) -> Bool {
+  outcome.titles == page_of(listed, query.skip)
+    and (if outcome.index is some(columns) {
+      layout.columns == columns
+    } else {
+      layout == Index.starting_with(query.variety)
+    })
+    and is_listing(listed, query, layout, titles)
+    and is_tree_of(outcome.allocations, listed, query, titles)
+    and outcome.probes <= listed.size * (query.variety.fields.size + 1) + 1
+    and (query.is_best_first or reads_little(outcome, listed, query, trees))
+}
+
+pub spec fn is_listing(chosen: [Title], query: Query, layout: Index, titles: [Title]) -> Bool {
+  is_full(chosen, query, titles)
+    and is_even_throughout(chosen, query, titles)
+    and is_in_turn_throughout(chosen, query, layout, titles)
+}
+
+// It has only matches, none twice, and either enough to fill the page or else all of them.
 pub spec fn is_full(chosen: [Title], query: Query, titles: [Title]) -> Bool {
   (every title in chosen { titles.has(title) and query.filter.matches(title) })
     and (every j in 0..chosen.size {
       every i in 0..j { chosen[i].id != chosen[j].id }
     })
-    and chosen.size <= query.count
-    and (chosen.size == query.count or every title in titles {
+    and chosen.size <= query.skip + query.count
+    and (chosen.size == query.skip + query.count or every title in titles {
       if query.filter.matches(title) { chosen.has(title) }
     })
 }
 
-// With no filter on a field, it lands only on the titles that it returns. With one limit at most on
+// With no filter on a field, it lands only on the titles that it lists. With one limit at most on
 // their length, each landing and each probe reads no more than two paths down its index.
-pub spec fn reads_little(outcome: Outcome, query: Query, trees: Map<Text, Tree>) -> Bool {
-  (if query.filter.values.is_empty() { outcome.entries_read == outcome.titles.size })
+pub spec fn reads_little(
+  outcome: Outcome,
+  listed: [Title],
+  query: Query,
+  trees: Map<Text, Tree>,
+) -> Bool {
+  (if query.filter.values.is_empty() { outcome.entries_read == listed.size })
     and if outcome.index is not none and is_open_ended(query.filter.minutes) {
       any layout: Index {
         outcome.index == layout.columns
@@ -358,7 +434,44 @@ pub spec fn is_even_throughout(chosen: [Title], query: Query, titles: [Title]) -
   every size in 0..=chosen.size { is_even(chosen[..size], query, titles) }
 }
 
-// Whether the tree of allocations has just the branches of the chosen titles, with their places.
+// No branch is ahead of a sibling that has an earlier turn and an unused match, and no title is
+// chosen while one with an earlier turn in its lowest branch isn't.
+pub spec fn is_in_turn(chosen: [Title], query: Query, layout: Index, titles: [Title]) -> Bool {
+  every unused in titles {
+    every other in titles {
+      every depth in 0..=query.variety.fields.size {
+        if query.filter.matches(unused)
+            and query.filter.matches(other)
+            and not chosen.has(unused)
+            and has_earlier_turn(unused, other, depth, query, layout, titles) {
+          not is_ahead(other, unused, depth, chosen, query)
+        }
+      }
+    }
+  }
+}
+
+pub spec fn is_ahead(
+  title: Title,
+  unused: Title,
+  depth: Int,
+  chosen: [Title],
+  query: Query,
+) -> Bool {
+  if depth == query.variety.fields.size { return chosen.has(title) }
+  places(chosen, query, title, depth + 1) > places(chosen, query, unused, depth + 1)
+}
+
+pub spec fn is_in_turn_throughout(
+  chosen: [Title],
+  query: Query,
+  layout: Index,
+  titles: [Title],
+) -> Bool {
+  every size in 0..=chosen.size { is_in_turn(chosen[..size], query, layout, titles) }
+}
+
+// Whether the tree of allocations has just the branches of the page's titles, with their places.
 pub spec fn is_tree_of(
   allocations: [Allocation],
   chosen: [Title],
@@ -381,7 +494,8 @@ spec fn are_below(
   decreases query.variety.fields.size - depth
 
   field = query.variety.fields.get(depth) else return allocations.is_empty()
-  (every title in chosen {
+  page = page_of(chosen, query.skip)
+  (every title in page {
     if query.is_same_branch(title, member, depth) {
       any branch in allocations { branch.value == title.value_of(field) }
     }
@@ -390,10 +504,10 @@ spec fn are_below(
       every i in 0..j { allocations[i].value != allocations[j].value }
     })
     and every branch in allocations {
-      branch.field == field and any title in chosen {
+      branch.field == field and branch.places != 0 and any title in chosen {
         query.is_same_branch(title, member, depth)
           and branch.value == title.value_of(field)
-          and branch.places == places(chosen, query, title, depth + 1)
+          and branch.places == places(page, query, title, depth + 1)
           and (if branch.ran_out { has_whole_branch(chosen, query, titles, title, depth + 1) })
           and are_below(branch.branches, title, depth + 1, chosen, query, titles)
       }

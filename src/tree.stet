@@ -50,34 +50,51 @@ fn seek_below(link: Link, edit file: NodeFile, keys: KeyRange, measures: Span) -
   proof opens_in_order(link, node.value)
   spec loaded = file
   match node {
-    :leaf(entries) => return seek_in(entries, keys, measures)
+    :leaf(entries) => {
+      proof has_a_path(link, keys, measures)
+      return seek_in(entries, keys, measures)
+    }
     :inner(children) => {
       // The range may begin inside the last child that starts at or before it.
       started = children.partition_point(child => child.summary.first_key <= keys.start)
       first = max(started - 1, 0)
+      proof skips_earlier(link, children, first, keys, measures)
       for at in first..children.size {
         invariant file.follows(loaded)
         invariant every contents: Contents {
           if file.holds(contents) and is_searchable(link, contents) {
-            (every i in 0..at {
-              is_first(none, children[i].entries(contents), keys, measures)
-            })
-              and if has_one_limit(measures, link.entries(contents)) {
-                file.reads - loaded.reads
-                  <= if at > first {
-                    start_path(children[first], keys)
-                      + end_path(children[at - 1], keys, none, contents)
-                  } else {
-                    0
-                  }
-              }
+            has_searched(
+              children,
+              first,
+              at,
+              file.reads - loaded.reads,
+              keys,
+              measures,
+              contents,
+              has_one_limit(measures, link.entries(contents)),
+            )
           }
         }
 
         child = children[at]
-        if child.summary.first_key >= keys.end { break }
+        proof can_stop(link, children, first, at, file.reads, loaded.reads, keys, measures)
+        if child.summary.first_key >= keys.end { return none }
+
+        prove every contents: Contents {
+          if file.holds(contents)
+              and is_searchable(link, contents)
+              and has_one_limit(measures, link.entries(contents)) {
+            has_one_limit(measures, child.entries(contents))
+              and is_searchable(child, contents)
+              and child.summary.height + 1 == link.summary.height
+              and file.reads - loaded.reads + start_path(child, keys) <= start_path(link, keys)
+          }
+        }
+
         if seek_below(child, edit file, keys, measures) is some(entry) { return entry }
       }
+
+      proof can_stop(link, children, first, children.size, file.reads, loaded.reads, keys, measures)
     }
   }
 

@@ -55,16 +55,18 @@ spec fn addresses_of_matches(used: Plan, titles: [Title]) -> [Address] {
   opaque
 
   claim every title in titles {
-    if used.query.filter.matches(title) { result.has(used.address_for(title)) }
+    if used.query.filter.matches(title) { result.has(address_for(used, titles, title)) }
   }
 
   claim every address in result {
     any title in titles {
-      used.query.filter.matches(title) and address == used.address_for(title)
+      used.query.filter.matches(title) and address == address_for(used, titles, title)
     }
   }
 
-  titles.filter(title => used.query.filter.matches(title)).map(title => used.address_for(title))
+  titles
+    .filter(title => used.query.filter.matches(title))
+    .map(title => address_for(used, titles, title))
 }
 
 // Whether every probe so far was answered rightly, and `chosen` has the titles of the answers.
@@ -73,17 +75,25 @@ spec fn is_on_course(selection: Selection, chosen: [Title], used: Plan, titles: 
   (every title in titles {
     if used.query.filter.matches(title) { used.layout.key_for(title).size <= Size.max_items() }
   })
-    and (every a in titles {
-      every b in titles { a.id != b.id or a == b }
-    })
+    and has_unique_ids(titles)
+    and selection.skip == used.query.skip
     and selection.root.height == used.query.variety.fields.size + 1
     and selection.was_answered_from(addresses_of_matches(used, titles))
     and chosen.size == selection.chosen.size
     and every at, title in chosen {
       titles.has(title)
         and used.query.filter.matches(title)
-        and selection.chosen[at] == used.address_for(title)
+        and selection.chosen[at] == address_for(used, titles, title)
     }
+}
+
+proof fn addresses_fit(selection: Selection, chosen: [Title], used: Plan, titles: [Title]) {
+  require is_on_course(selection, chosen, used, titles)
+  claim every address in addresses_of_matches(used, titles) {
+    address.size == selection.root.height and every name in address {
+      -1_000_000_000 <= name.0 <= 0 and name.1.size <= Size.max_items()
+    }
+  }
 }
 
 // With no ranks, the first match among a probe's keys is the answer that a Selection needs.
@@ -104,9 +114,7 @@ proof fn answers_by_name(answer: Answer?, found: Entry?, probe: Probe, keys: Key
       ranks.is_answer(answer, probe, used, titles)
     }
   } by {
-    prove every title in titles {
-      ranks.address_for(used, titles, title) == used.address_for(title)
-    } by {
+    prove every title in titles { address_for(used, titles, title) == used.address_for(title) } by {
       ranks.has_no_ranks(used, titles, title)
     }
 
@@ -131,6 +139,14 @@ proof fn answers_by_name(answer: Answer?, found: Entry?, probe: Probe, keys: Key
   }
 }
 
+proof fn asks_of_a_match(selection: Selection, chosen: [Title], used: Plan, probe: Probe) {
+  require (probe.within.is_empty() and probe.after is none)
+    or any address in selection.chosen { probe.goes_on_from(address) }
+  claim every titles: List<Title> {
+    if is_on_course(selection, chosen, used, titles) { ranks.can_be_asked(probe, used, titles) }
+  }
+}
+
 // A match has been chosen just when its address has.
 proof fn is_chosen_by_address(
   selection: Selection,
@@ -140,19 +156,20 @@ proof fn is_chosen_by_address(
   title: Title,
 ) {
   require is_on_course(selection, chosen, used, titles) and titles.has(title)
-  claim chosen.has(title) == selection.chosen.has(used.address_for(title))
+  claim chosen.has(title) == selection.chosen.has(address_for(used, titles, title))
 
-  if selection.chosen.find(used.address_for(title)) is some(at) {
-    plan.has_own_address(used, chosen[at], title)
+  if selection.chosen.find(address_for(used, titles, title)) is some(at) {
+    ranks.has_own_address(used, titles, chosen[at], title)
   }
 }
 
 proof fn ends_full(selection: Selection, chosen: [Title], used: Plan, titles: [Title]) {
   require is_on_course(selection, chosen, used, titles)
-  require selection.is_finished() and selection.wanted == used.query.count
+  require selection.is_finished() and selection.wanted == used.query.skip + used.query.count
   claim is_full(chosen, used.query, titles)
 
   matches = addresses_of_matches(used, titles)
+  addresses_fit(selection, chosen, used, titles)
   spread.is_full(selection, matches)
   prove every j in 0..chosen.size {
     every i in 0..j { chosen[i].id != chosen[j].id }
@@ -162,7 +179,7 @@ proof fn ends_full(selection: Selection, chosen: [Title], used: Plan, titles: [T
   }
 
   prove every title in titles {
-    chosen.has(title) == selection.chosen.has(used.address_for(title))
+    chosen.has(title) == selection.chosen.has(address_for(used, titles, title))
   } by {
     is_chosen_by_address(selection, chosen, used, titles, title)
   }
@@ -172,22 +189,23 @@ proof fn has_same_places(
   addresses: [Address],
   chosen: [Title],
   used: Plan,
+  titles: [Title],
   title: Title,
   depth: Int,
 ) {
   require addresses.size == chosen.size and used.query.filter.allows(title)
   require every at, other in chosen {
-    used.query.filter.allows(other) and addresses[at] == used.address_for(other)
+    used.query.filter.allows(other) and addresses[at] == address_for(used, titles, other)
   }
 
   require 0 <= depth <= used.query.variety.fields.size
-  claim spread.places(addresses, used.address_for(title), depth)
+  claim spread.places(addresses, address_for(used, titles, title), depth)
     == places(chosen, used.query, title, depth)
 
   if chosen.size > 0 {
     last = chosen.size - 1
-    has_same_places(addresses[..last], chosen[..last], used, title, depth)
-    plan.has_branches_by_value(used, chosen[last], title, depth)
+    has_same_places(addresses[..last], chosen[..last], used, titles, title, depth)
+    ranks.has_branches_by_value(used, titles, chosen[last], title, depth)
   }
 }
 
@@ -228,6 +246,72 @@ proof fn stays_even_throughout(
   }
 }
 
+proof fn pair_is_in_turn(
+  selection: Selection,
+  chosen: [Title],
+  used: Plan,
+  titles: [Title],
+  unused: Title,
+  other: Title,
+  depth: Int,
+) {
+  require is_on_course(selection, chosen, used, titles)
+  require titles.has(other) and used.query.filter.matches(other)
+  require titles.has(unused) and used.query.filter.matches(unused) and not chosen.has(unused)
+  require has_earlier_turn(unused, other, depth, used.query, used.layout, titles)
+  claim not is_ahead(other, unused, depth, chosen, used.query)
+
+  (early, late) = (address_for(used, titles, unused), address_for(used, titles, other))
+  is_chosen_by_address(selection, chosen, used, titles, unused)
+  is_chosen_by_address(selection, chosen, used, titles, other)
+  ranks.has_branches_by_value(used, titles, unused, other, depth)
+  ranks.has_earlier_name(used, titles, unused, other, depth)
+  addresses_fit(selection, chosen, used, titles)
+  spread.goes_in_turn(selection, addresses_of_matches(used, titles), early, late, depth)
+  if depth < used.query.variety.fields.size {
+    has_same_places(selection.chosen, chosen, used, titles, unused, depth + 1)
+    has_same_places(selection.chosen, chosen, used, titles, other, depth + 1)
+  }
+}
+
+proof fn stays_in_turn(selection: Selection, chosen: [Title], used: Plan, titles: [Title]) {
+  require is_on_course(selection, chosen, used, titles)
+  claim is_in_turn(chosen, used.query, used.layout, titles)
+
+  query = used.query
+  prove every unused in titles {
+    every other in titles {
+      every depth in 0..=query.variety.fields.size {
+        if query.filter.matches(unused)
+            and query.filter.matches(other)
+            and not chosen.has(unused)
+            and has_earlier_turn(unused, other, depth, query, used.layout, titles) {
+          not is_ahead(other, unused, depth, chosen, query)
+        }
+      }
+    }
+  } by {
+    pair_is_in_turn(selection, chosen, used, titles, unused, other, depth)
+  }
+}
+
+proof fn stays_in_turn_throughout(
+  selection: Selection,
+  chosen: [Title],
+  earlier: [Title],
+  used: Plan,
+) {
+  require earlier.is_prefix_of(chosen) and chosen.size <= earlier.size + 1
+  claim every titles: List<Title> {
+    if is_on_course(selection, chosen, used, titles)
+        and is_in_turn_throughout(earlier, used.query, used.layout, titles) {
+      is_in_turn_throughout(chosen, used.query, used.layout, titles)
+    }
+  } by {
+    stays_in_turn(selection, chosen, used, titles)
+  }
+}
+
 proof fn pair_is_even(
   selection: Selection,
   chosen: [Title],
@@ -244,25 +328,50 @@ proof fn pair_is_even(
     < places(chosen, used.query, unused, depth + 1) + 2
 
   is_chosen_by_address(selection, chosen, used, titles, unused)
-  plan.has_branches_by_value(used, unused, other, depth)
+  ranks.has_branches_by_value(used, titles, unused, other, depth)
   matches = addresses_of_matches(used, titles)
-  spread.is_even(selection, matches, used.address_for(unused), used.address_for(other), depth)
-  has_same_places(selection.chosen, chosen, used, unused, depth + 1)
-  has_same_places(selection.chosen, chosen, used, other, depth + 1)
+  addresses_fit(selection, chosen, used, titles)
+  spread.is_even(
+    selection,
+    matches,
+    address_for(used, titles, unused),
+    address_for(used, titles, other),
+    depth,
+  )
+  has_same_places(selection.chosen, chosen, used, titles, unused, depth + 1)
+  has_same_places(selection.chosen, chosen, used, titles, other, depth + 1)
 }
 
-// Whether the allocations copy a branch's children, with each name turned into its field's value.
+// The positions of the children that have a place on the page.
+spec fn shown_positions(children: [Branch]) -> [Int] {
+  claim every at in result { 0 <= at < children.size and children[at].shown != 0 }
+  claim every at, child in children { child.shown == 0 or result.has(at) }
+  claim every j in 0..result.size {
+    every i in 0..j { result[i] < result[j] }
+  }
+
+  last = children.last() else return []
+  others = shown_positions(children[..children.size - 1])
+  if last.shown == 0 { others } else { others + [children.size - 1] }
+}
+
+// Whether the allocations copy those children, with each name turned into its field's value.
 spec fn are_copies(allocations: [Allocation], parent: Branch, used: Plan) -> Bool {
   decreases parent.height
 
   field = used.query.variety.fields.get(parent.level) else return allocations.is_empty()
-  allocations.size == parent.children.size and every at, child in parent.children {
-    allocations[at].field == field
-      and allocations[at].places == child.places
-      and allocations[at].ran_out == child.is_exhausted()
-      and used.is_label(allocations[at].value, parent.level, child.name)
-      and are_copies(allocations[at].branches, child, used)
+  positions = shown_positions(parent.children)
+  allocations.size == positions.size and every at, position in positions {
+    is_copy(allocations[at], parent.children[position], field, used)
+      and are_copies(allocations[at].branches, parent.children[position], used)
   }
+}
+
+spec fn is_copy(allocation: Allocation, child: Branch, field: Field, used: Plan) -> Bool {
+  allocation.field == field
+    and allocation.places == child.shown
+    and allocation.ran_out == child.is_exhausted()
+    and used.is_label(allocation.value, child.level - 1, child.name)
 }
 
 // Returns a chosen title that's below one of a branch's children.
@@ -278,21 +387,22 @@ spec fn title_below(
   opaque
 
   require is_on_course(selection, chosen, used, titles) and chosen.has(member)
-  require selection.has_branch(parent, used.address_for(member)) and 0 <= at < parent.children.size
+  require selection.has_branch(parent, address_for(used, titles, member))
+    and 0 <= at < parent.children.size
   require parent.level < used.query.variety.fields.size
   claim chosen.has(result) and used.query.is_same_branch(result, member, parent.level)
-  claim used.address_for(result)[parent.level] == parent.children[at].name
-  claim selection.has_branch(parent.children[at], used.address_for(result))
+  claim address_for(used, titles, result)[parent.level] == parent.children[at].name
+  claim selection.has_branch(parent.children[at], address_for(used, titles, result))
 
-  proof spread.has_chosen_below(selection, parent, used.address_for(member), at)
+  proof spread.has_chosen_below(selection, parent, address_for(used, titles, member), at)
 
   position = selection.chosen.find_where(address => {
-    spread.agree(address, used.address_for(member), 0, parent.level)
+    spread.agree(address, address_for(used, titles, member), 0, parent.level)
       and address.get(parent.level) == parent.children[at].name
       and selection.has_branch(parent.children[at], address)
   }) else return member
 
-  proof plan.has_branches_by_value(used, chosen[position], member, parent.level)
+  proof ranks.has_branches_by_value(used, titles, chosen[position], member, parent.level)
   chosen[position]
 }
 
@@ -305,15 +415,23 @@ proof fn branch_is_described(
   titles: [Title],
 ) {
   require is_on_course(selection, chosen, used, titles) and chosen.has(member)
-  require selection.has_branch(branch, used.address_for(member))
+  require selection.has_branch(branch, address_for(used, titles, member))
   require branch.level <= used.query.variety.fields.size
-  claim branch.places == places(chosen, used.query, member, branch.level)
+  claim branch.shown == places(page_of(chosen, used.query.skip), used.query, member, branch.level)
   claim if branch.is_exhausted() {
     has_whole_branch(chosen, used.query, titles, member, branch.level)
   }
 
-  spread.has_child_for(selection, branch, used.address_for(member))
-  has_same_places(selection.chosen, chosen, used, member, branch.level)
+  spread.has_child_for(selection, branch, address_for(used, titles, member))
+  spread.counts_shown(selection, branch, address_for(used, titles, member))
+  has_same_places(
+    page_of(selection.chosen, selection.skip),
+    page_of(chosen, selection.skip),
+    used,
+    titles,
+    member,
+    branch.level,
+  )
   if branch.is_exhausted() {
     prove every title in titles {
       if used.query.filter.matches(title)
@@ -321,17 +439,50 @@ proof fn branch_is_described(
         chosen.has(title)
       }
     } by {
-      plan.has_branches_by_value(used, title, member, branch.level)
+      ranks.has_branches_by_value(used, titles, title, member, branch.level)
       is_chosen_by_address(selection, chosen, used, titles, title)
       matches = addresses_of_matches(used, titles)
+      addresses_fit(selection, chosen, used, titles)
       spread.has_every_match_below(
         selection,
         matches,
         branch,
-        used.address_for(member),
-        used.address_for(title),
+        address_for(used, titles, member),
+        address_for(used, titles, title),
       )
     }
+  }
+}
+
+proof fn has_shown_child(
+  parent: Branch,
+  member: Title,
+  title: Title,
+  selection: Selection,
+  chosen: [Title],
+  used: Plan,
+  titles: [Title],
+) {
+  require is_on_course(selection, chosen, used, titles) and chosen.has(member)
+  require selection.has_branch(parent, address_for(used, titles, member))
+  require page_of(chosen, used.query.skip).has(title)
+    and used.query.is_same_branch(title, member, parent.level)
+  require parent.level < used.query.variety.fields.size
+  claim used.query.filter.allows(title) and any child in parent.children {
+    child.shown != 0 and child.name.1 == used.address_for(title)[parent.level].1
+  }
+
+  address = address_for(used, titles, title)
+  prove chosen.has(title) and selection.chosen.has(address)
+  ranks.has_branches_by_value(used, titles, title, member, parent.level)
+  spread.has_same_branch(selection, parent, address_for(used, titles, member), address)
+  spread.has_child_for(selection, parent, address)
+  if parent.children.first_where(
+    child => child.name == address[parent.level] and selection.has_branch(child, address)
+  ) is some(own) {
+    branch_is_described(own, title, selection, chosen, used, titles)
+    prove used.query.is_same_branch(title, title, own.level)
+    prove own.shown > 0
   }
 }
 
@@ -345,44 +496,44 @@ proof fn children_are_described(
   titles: [Title],
 ) {
   require is_on_course(selection, chosen, used, titles) and chosen.has(member)
-  require selection.has_branch(parent, used.address_for(member))
+  require selection.has_branch(parent, address_for(used, titles, member))
     and are_copies(allocations, parent, used)
   decreases parent.height
   claim are_below(allocations, member, parent.level, chosen, used.query, titles)
 
   (query, depth) = (used.query, parent.level)
   if query.variety.fields.get(depth) is some(field) {
-    prove every title in chosen {
+    (page, positions) = (page_of(chosen, query.skip), shown_positions(parent.children))
+    prove every title in page {
       if query.is_same_branch(title, member, depth) {
         any branch in allocations { branch.value == title.value_of(field) }
       }
     } by {
-      plan.has_branches_by_value(used, title, member, depth)
-      spread.has_child_for(selection, parent, used.address_for(title))
+      has_shown_child(parent, member, title, selection, chosen, used, titles)
     }
 
     prove every j in 0..allocations.size {
       every i in 0..j { allocations[i].value != allocations[j].value }
     } by {
-      a = title_below(selection, chosen, used, titles, parent, member, i)
-      b = title_below(selection, chosen, used, titles, parent, member, j)
-      plan.names_one_value(used, a, b, depth)
+      a = title_below(selection, chosen, used, titles, parent, member, positions[i])
+      b = title_below(selection, chosen, used, titles, parent, member, positions[j])
+      ranks.has_branches_by_value(used, titles, a, b, depth + 1)
     }
 
     prove every at, branch in allocations {
       any title in chosen {
         query.is_same_branch(title, member, depth)
           and branch.value == title.value_of(field)
-          and branch.places == places(chosen, query, title, depth + 1)
+          and branch.places == places(page, query, title, depth + 1)
           and (if branch.ran_out { has_whole_branch(chosen, query, titles, title, depth + 1) })
           and are_below(branch.branches, title, depth + 1, chosen, query, titles)
       }
     } by {
-      below = title_below(selection, chosen, used, titles, parent, member, at)
-      branch_is_described(parent.children[at], below, selection, chosen, used, titles)
+      below = title_below(selection, chosen, used, titles, parent, member, positions[at])
+      branch_is_described(parent.children[positions[at]], below, selection, chosen, used, titles)
       children_are_described(
         branch.branches,
-        parent.children[at],
+        parent.children[positions[at]],
         below,
         selection,
         chosen,

@@ -54,6 +54,92 @@ pub proof fn opens_in_order(link: Link, node: nodes.Node) {
   }
 }
 
+// With one limit, a subtree that's opened has an entry within it, which only its key can rule out.
+proof fn has_a_path(link: Link, keys: KeyRange, measures: Span) {
+  require link.summary.measures.overlaps(measures)
+  claim every contents: Contents {
+    entries = link.entries(contents)
+    if is_searchable(link, contents)
+        and has_one_limit(measures, entries)
+        and is_first(none, entries, keys, measures) {
+      start_path(link, keys) + end_path(link, keys, none, contents) > 0
+    }
+  }
+
+  has_measures_in_summary(link)
+}
+
+// Whether the children before `at` have nothing that's sought, and `reads` fits the paths so far.
+spec fn has_searched(
+  children: [Link],
+  first: Int,
+  at: Int,
+  reads: Int,
+  keys: KeyRange,
+  measures: Span,
+  contents: Contents,
+  is_bounded: Bool,
+) -> Bool {
+  0 <= first <= at <= children.size
+    and (every i in 0..at {
+      is_first(none, children[i].entries(contents), keys, measures)
+    })
+    and if is_bounded {
+      reads
+        <= if at > first {
+          start_path(children[first], keys) + end_path(children[at - 1], keys, none, contents)
+        } else {
+          0
+        }
+    }
+}
+
+proof fn skips_earlier(
+  link: Link,
+  children: List<Link>,
+  first: Int,
+  keys: KeyRange,
+  measures: Span,
+) {
+  claim every contents: Contents {
+    if shares_out(link, :inner(children), contents)
+        and 0 <= first < children.size
+        and (first == 0 or children[first].summary.first_key <= keys.start) {
+      every i in 0..first {
+        is_first(none, children[i].entries(contents), keys, measures)
+      }
+    }
+  }
+}
+
+proof fn can_stop(
+  link: Link,
+  children: List<Link>,
+  first: Int,
+  at: Int,
+  now: Int,
+  earlier: Int,
+  keys: KeyRange,
+  measures: Span,
+) {
+  require link.summary.measures.overlaps(measures)
+  claim every contents: Contents {
+    is_bounded = has_one_limit(measures, link.entries(contents))
+    if is_searchable(link, contents)
+        and shares_out(link, :inner(children), contents)
+        and has_searched(children, first, at, now - earlier, keys, measures, contents, is_bounded)
+        and (at == children.size or children[at].summary.first_key >= keys.end) {
+      is_first(none, link.entries(contents), keys, measures)
+        and if is_bounded {
+          now - earlier < start_path(link, keys) + end_path(link, keys, none, contents)
+        }
+    }
+  } by {
+    prove is_first(none, link.entries(contents), keys, measures)
+    has_a_path(link, keys, measures)
+  }
+}
+
 proof fn has_one_key(key: [u8]) {
   claim every entry: Entry { (key <= entry.key < key + [0]) == (entry.key == key) } by {
     if key.is_prefix_of(entry.key) {

@@ -1,0 +1,117 @@
+// What follows for best-first searches and for pages from `is_listing`, which `search.run` claims.
+part proofs/pages
+
+import ./index { Index }
+import ./keys
+import ./plan { Query }
+import ./ranks { has_earlier_turn }
+import ./search { is_even, is_in_turn, is_listing, places }
+import ./spread { page_of }
+import ./titles { Title, has_unique_ids }
+
+// No branch gets its first place before a sibling that has a higher-scoring match.
+pub proof fn better_branch_goes_first(
+  listed: [Title],
+  query: Query,
+  layout: Index,
+  titles: [Title],
+  at: Int,
+  better: Title,
+  depth: Int,
+) {
+  require is_listing(listed, query, layout, titles)
+    and query.is_best_first
+    and 0 <= at < listed.size
+  require titles.has(better) and query.filter.matches(better)
+  require depth < query.variety.fields.size and query.is_same_branch(better, listed[at], depth)
+  require every title in titles {
+    if query.filter.matches(title) and query.is_same_branch(title, listed[at], depth + 1) {
+      title.score < better.score
+    }
+  }
+
+  claim any earlier in listed[..at] { query.is_same_branch(earlier, better, depth + 1) }
+
+  prove listed[at].score < better.score
+  prove has_earlier_turn(better, listed[at], depth, query, layout, titles)
+
+  if not listed[..at].has(better) {
+    waits_its_turn(listed, query, layout, titles, at, better, depth)
+  }
+}
+
+// No title comes before a higher-scoring match in its own lowest branch.
+pub proof fn better_title_goes_first(
+  listed: [Title],
+  query: Query,
+  layout: Index,
+  titles: [Title],
+  at: Int,
+  better: Title,
+) {
+  require is_listing(listed, query, layout, titles)
+    and query.is_best_first
+    and 0 <= at < listed.size
+  require titles.has(better) and query.filter.matches(better) and better.score > listed[at].score
+  require query.is_same_branch(better, listed[at], query.variety.fields.size)
+  claim listed[..at].has(better)
+
+  if not listed[..at].has(better) {
+    waits_its_turn(listed, query, layout, titles, at, better, query.variety.fields.size)
+  }
+}
+
+// On the page alone, no branch has two more places than a sibling with a match for a later page.
+pub proof fn page_is_even(
+  listed: [Title],
+  query: Query,
+  layout: Index,
+  titles: [Title],
+  unused: Title,
+  at: Int,
+  depth: Int,
+) {
+  require is_listing(listed, query, layout, titles) and query.skip <= at < listed.size
+  require titles.has(unused) and query.filter.matches(unused) and not listed.has(unused)
+  require depth < query.variety.fields.size and query.is_same_branch(unused, listed[at], depth)
+
+  spec page = page_of(listed, query.skip)
+  claim places(page, query, listed[at], depth + 1) < places(page, query, unused, depth + 1) + 2
+
+  (other, skipped) = (listed[at], listed[..query.skip])
+  if query.is_same_branch(unused, other, depth + 1) {
+    has_same_count(page, query, query, unused, other, depth + 1)
+  } else {
+    adds_up(listed, query, other, depth + 1, query.skip)
+    adds_up(listed, query, unused, depth + 1, query.skip)
+    one_goes_first(unused, other, depth, query, layout, titles)
+    prove not skipped.has(other) and listed[..listed.size] == listed
+    is_not_far_behind(listed, query, layout, titles, query.skip, other, unused, depth)
+    is_not_far_behind(listed, query, layout, titles, listed.size, unused, other, depth)
+  }
+}
+
+// A search that skips to the end of a page lists just what that page's search did, and then its own
+// page. A listing is full and has no title twice, so consecutive pages give each match once.
+pub proof fn next_page_goes_on(
+  listed: [Title],
+  query: Query,
+  later: [Title],
+  next: Query,
+  layout: Index,
+  titles: [Title],
+) {
+  require is_listing(listed, query, layout, titles) and is_listing(later, next, layout, titles)
+  require is_same_search(query, next) and next.skip == query.skip + query.count
+  require has_unique_ids(titles)
+  claim later == listed + page_of(later, next.skip)
+
+  size = min(listed.size, later.size)
+  start_alike(listed, query, later, next, layout, titles, size)
+  if size < later.size { prove not listed.has(later[size]) }
+  if size < listed.size { prove not later.has(listed[size]) }
+}
+
+pub spec fn is_same_search(a: Query, b: Query) -> Bool {
+  a.filter == b.filter and a.variety == b.variety and a.is_best_first == b.is_best_first
+}
