@@ -265,6 +265,11 @@ pub spec fn Selection.was_answered_from(self, matches: [Address]) -> Bool {
   }
 }
 
+// Whether no answer has ruled the address out, which is so of every match.
+pub spec fn Selection.may_match(self, address: Address) -> Bool {
+  address.size == @root.height and every step in @history { not rules_out(step.0, step.1, address) }
+}
+
 // Whether this is the branch of the selection's tree that's on the way to `member`.
 pub spec fn Selection.has_branch(self, branch: Branch, member: Address) -> Bool {
   opaque
@@ -288,15 +293,8 @@ pub spec fn places(chosen: [Address], address: Address, level: Int) -> Int {
 }
 
 // No branch gets two more places than a sibling that still has an unused match.
-pub proof fn is_even(
-  selection: Selection,
-  matches: [Address],
-  unused: Address,
-  other: Address,
-  level: Int,
-) {
-  require selection.was_answered_from(matches)
-  require matches.has(unused) and not selection.chosen.has(unused)
+pub proof fn is_even(selection: Selection, unused: Address, other: Address, level: Int) {
+  require selection.may_match(unused) and not selection.chosen.has(unused)
   require other.size == unused.size and 0 <= level < unused.size and agree(unused, other, 0, level)
   claim places(selection.chosen, other, level + 1) < places(selection.chosen, unused, level + 1) + 2
 
@@ -306,15 +304,8 @@ pub proof fn is_even(
 }
 
 // No branch gets ahead of a sibling with an earlier name that still has an unused match.
-pub proof fn goes_in_turn(
-  selection: Selection,
-  matches: [Address],
-  unused: Address,
-  other: Address,
-  level: Int,
-) {
-  require selection.was_answered_from(matches)
-  require matches.has(unused) and not selection.chosen.has(unused)
+pub proof fn goes_in_turn(selection: Selection, unused: Address, other: Address, level: Int) {
+  require selection.may_match(unused) and not selection.chosen.has(unused)
   require other.size == unused.size and 0 <= level < unused.size and agree(unused, other, 0, level)
   require unused[level] < other[level]
   claim places(selection.chosen, other, level + 1) <= places(selection.chosen, unused, level + 1)

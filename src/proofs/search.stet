@@ -267,7 +267,7 @@ proof fn pair_is_in_turn(
   ranks.has_branches_by_value(used, titles, unused, other, depth)
   ranks.has_earlier_name(used, titles, unused, other, depth)
   addresses_fit(selection, chosen, used, titles)
-  spread.goes_in_turn(selection, addresses_of_matches(used, titles), early, late, depth)
+  spread.goes_in_turn(selection, early, late, depth)
   if depth < used.query.variety.fields.size {
     has_same_places(selection.chosen, chosen, used, titles, unused, depth + 1)
     has_same_places(selection.chosen, chosen, used, titles, other, depth + 1)
@@ -327,17 +327,14 @@ proof fn pair_is_even(
   claim places(chosen, used.query, other, depth + 1)
     < places(chosen, used.query, unused, depth + 1) + 2
 
-  is_chosen_by_address(selection, chosen, used, titles, unused)
-  ranks.has_branches_by_value(used, titles, unused, other, depth)
-  matches = addresses_of_matches(used, titles)
+  (behind, ahead) = (address_for(used, titles, unused), address_for(used, titles, other))
   addresses_fit(selection, chosen, used, titles)
-  spread.is_even(
-    selection,
-    matches,
-    address_for(used, titles, unused),
-    address_for(used, titles, other),
-    depth,
-  )
+  prove not selection.chosen.has(behind) and spread.agree(behind, ahead, 0, depth) by {
+    is_chosen_by_address(selection, chosen, used, titles, unused)
+    ranks.has_branches_by_value(used, titles, unused, other, depth)
+  }
+
+  spread.is_even(selection, behind, ahead, depth)
   has_same_places(selection.chosen, chosen, used, titles, unused, depth + 1)
   has_same_places(selection.chosen, chosen, used, titles, other, depth + 1)
 }
@@ -441,11 +438,9 @@ proof fn branch_is_described(
     } by {
       ranks.has_branches_by_value(used, titles, title, member, branch.level)
       is_chosen_by_address(selection, chosen, used, titles, title)
-      matches = addresses_of_matches(used, titles)
       addresses_fit(selection, chosen, used, titles)
       spread.has_every_match_below(
         selection,
-        matches,
         branch,
         address_for(used, titles, member),
         address_for(used, titles, title),

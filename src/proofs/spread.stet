@@ -373,12 +373,11 @@ proof fn has_chosen_children(parent: Branch) {
 // A branch is only taken to be exhausted once every match below it has been chosen.
 pub proof fn has_every_match_below(
   selection: Selection,
-  matches: [Address],
   branch: Branch,
   member: Address,
   address: Address,
 ) {
-  require selection.was_answered_from(matches) and matches.has(address)
+  require selection.may_match(address)
   require selection.has_branch(branch, member) and branch.is_exhausted()
   require agree(address, member, 0, branch.level)
   claim selection.chosen.has(address)
