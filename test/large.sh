@@ -28,6 +28,29 @@ expect_line '  author Ada: 90000, ran out'
 test "$(grep -o '^t[0-9]*[1-9] ' out | sort -u | wc -l)" -eq 270000
 expect_line '270,000 titles from .* probes'
 
+rescore() {
+  awk 'BEGIN { for (n = 0; n < 300000; n++) printf "{\"id\":\"t%d\",\"score\":%d}\n", n, '"$1"' }' |
+    "$PROGRAM" db score
+}
+
+# The scores are equal, then rise with length, and then one author has all the highest.
+for scores in 7 '30 + n % 599' '300000 - n'; do
+  rescore "$scores"
+  for filter in '' '--genre mystery --max-minutes 180'; do
+    "$PROGRAM" db search --best $filter > out
+    expect_line '20 titles from 2[01] probes'
+    expect_line 'landed on [0-9]* entries in [0-9]\{1,2\} nodes of the index genre,.*'
+  done
+done
+
+"$PROGRAM" db search --best --ids -n 200000 > pages
+"$PROGRAM" db search --best --ids --skip 200000 -n 200000 >> pages
+test "$(head -n 2 pages | tr '\n' ' ')" = 't1 t100001 '
+test "$(wc -l < pages)" -eq 270000
+test "$(sort -u pages | wc -l)" -eq 270000
+
+"$PROGRAM" db search --best --vary narrator --ids -n 1 > out
+expect_line t1
 "$PROGRAM" db search --vary narrator > out
 expect_line 'read every title, .*'
 "$PROGRAM" db add-index narrator
