@@ -36,8 +36,6 @@ pub fn to_entries(entries: [Entry], keys: KeyRange, measures: Span) -> List<Lead
   var found = List<Lead>()
   first = entries.partition_point(entry => entry.key < keys.start)
   for at in first..entries.size {
-    invariant if tree.is_sorted(entries) { are_just(found, entries[..at], keys, measures) }
-
     entry = entries[at]
     if entry.key >= keys.end { break }
     if measures.has(entry.measure) { found.push(:entry(entry)) }

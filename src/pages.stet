@@ -33,7 +33,6 @@ pub proof fn better_branch_goes_first(
   claim any earlier in listed[..at] { query.is_same_branch(earlier, better, depth + 1) }
 
   prove listed[at].score < better.score
-  prove has_earlier_turn(better, listed[at], depth, query, layout, titles)
 
   if not listed[..at].has(better) {
     waits_its_turn(listed, query, layout, titles, at, better, depth)
@@ -55,10 +54,6 @@ pub proof fn better_title_goes_first(
   require titles.has(better) and query.filter.matches(better) and better.score > listed[at].score
   require query.is_same_branch(better, listed[at], query.variety.fields.size)
   claim listed[..at].has(better)
-
-  if not listed[..at].has(better) {
-    waits_its_turn(listed, query, layout, titles, at, better, query.variety.fields.size)
-  }
 }
 
 // On the page alone, no branch has two more places than a sibling with a match for a later page.
@@ -79,13 +74,12 @@ pub proof fn page_is_even(
   claim places(page, query, listed[at], depth + 1) < places(page, query, unused, depth + 1) + 2
 
   (other, skipped) = (listed[at], listed[..query.skip])
-  if query.is_same_branch(unused, other, depth + 1) {
-    has_same_count(page, query, query, unused, other, depth + 1)
-  } else {
+  if not query.is_same_branch(unused, other, depth + 1) {
     adds_up(listed, query, other, depth + 1, query.skip)
     adds_up(listed, query, unused, depth + 1, query.skip)
+
+    // The one with the earlier turn leads by 0 or 1, both where the page starts and where it ends.
     one_goes_first(unused, other, depth, query, layout, titles)
-    prove not skipped.has(other) and listed[..listed.size] == listed
     is_not_far_behind(listed, query, layout, titles, query.skip, other, unused, depth)
     is_not_far_behind(listed, query, layout, titles, listed.size, unused, other, depth)
   }
@@ -108,8 +102,9 @@ pub proof fn next_page_goes_on(
 
   size = min(listed.size, later.size)
   start_alike(listed, query, later, next, layout, titles, size)
+
+  // A listing that stops short has every match, so the other has none to go on with.
   if size < later.size { prove not listed.has(later[size]) }
-  if size < listed.size { prove not later.has(listed[size]) }
 }
 
 pub spec fn is_same_search(a: Query, b: Query) -> Bool {

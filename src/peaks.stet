@@ -25,11 +25,7 @@ pub fn above(points: [Peak]) -> List<Peak> {
     if point.score > (peaks.last()?.score else 0) { peaks.push(point) }
   }
 
-  while peaks.size > max_peaks {
-    invariant every point in points { covers(peaks, point.measure, point.score) }
-
-    peaks = merged_in_pairs(peaks)
-  }
+  while peaks.size > max_peaks { peaks = merged_in_pairs(peaks) }
 
   peaks
 }

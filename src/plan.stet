@@ -172,7 +172,6 @@ pub fn Plan.address_of(self, key: [u8]) -> Address {
       columns_passed += 1
     }
 
-    proof cuts_name(self, key, at, start, end)
     address.push((0, key[start..end]))
   }
 
@@ -303,20 +302,6 @@ pub proof fn covers_its_keys(
   keys.lies_beside(texts, known_texts[..start])
   keys.lies_beside(texts, known_texts[..end])
   keys.joins_at(known_texts, start, end)
-  if texts[..start] == known_texts[..start] {
-    keys.shares_prefix(
-      keys.joined(texts[..start]),
-      plan.address_for(known)[level].1,
-      plan.address_for(title)[level].1,
-    )
-  } else {
-    keys.parts_decide(
-      known_texts[..start],
-      texts[..start],
-      plan.address_for(known)[level].1,
-      plan.address_for(title)[level].1,
-    )
-  }
 }
 
 // Addresses are in the same order as their keys.
@@ -367,7 +352,6 @@ pub proof fn has_keys_by_prefix(plan: Plan, member: Title, title: Title, depth: 
 
   (texts, own) = (plan.layout.texts_for(title), plan.layout.texts_for(member)[..plan.cuts[depth]])
   names_join(plan, member, depth)
-  names_join(plan, title, depth)
   names_agree(plan, title, member, depth)
   keys.lies_beside(texts, own)
 }

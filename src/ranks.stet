@@ -128,11 +128,6 @@ pub proof fn has_own_address(used: Plan, titles: [Title], a: Title, b: Title) {
   plan.has_own_address(used, a, b)
 }
 
-pub proof fn has_no_ranks(used: Plan, titles: [Title], title: Title) {
-  require not used.query.is_best_first
-  claim address_for(used, titles, title) == used.address_for(title)
-}
-
 pub spec fn is_as_good(used: Plan, a: Title, b: Title) -> Bool {
   a.score > b.score or (a.score == b.score and used.layout.key_for(a) <= used.layout.key_for(b))
 }
@@ -200,7 +195,6 @@ proof fn best_has_first_name(used: Plan, titles: [Title], best: Title, other: Ti
       and title.score == top_score(query, titles, other, level + 1)
   }) else other
 
-  prove rank(query, titles, other, level) == -leader.score and is_as_good(used, best, leader)
   if level < query.variety.fields.size { plan.names_one_value(used, leader, other, level) }
   plan.names_sort_as_keys(used, leader, best, level)
 }

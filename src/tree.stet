@@ -50,10 +50,7 @@ fn seek_below(link: Link, edit file: NodeFile, keys: KeyRange, measures: Span) -
   proof opens_in_order(link, node.value)
   spec loaded = file
   match node {
-    :leaf(entries) => {
-      proof has_a_path(link, keys, measures)
-      return seek_in(entries, keys, measures)
-    }
+    :leaf(entries) => return seek_in(entries, keys, measures)
     :inner(children) => {
       // The range may begin inside the last child that starts at or before it.
       started = children.partition_point(child => child.summary.first_key <= keys.start)
@@ -93,8 +90,6 @@ fn seek_below(link: Link, edit file: NodeFile, keys: KeyRange, measures: Span) -
 
         if seek_below(child, edit file, keys, measures) is some(entry) { return entry }
       }
-
-      proof can_stop(link, children, first, children.size, file.reads, loaded.reads, keys, measures)
     }
   }
 
@@ -242,7 +237,6 @@ fn merge_children(children: [Link], changes: [Change], edit builder: Builder, ed
 
   var start = 0
   for at, child in children {
-    invariant file.follows(old file) and 0 <= start <= changes.size
     invariant if 0 < at and at == children.size { start == changes.size }
     invariant every contents: Contents {
       if file.holds(contents)

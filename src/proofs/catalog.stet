@@ -289,9 +289,6 @@ proof fn rescores_titles(
       leads_to(trees, titles, before, after, after_rescore(titles, batch))
     }
   } by {
-    prove every at, title in before { after[at] == rescored(title, batch) }
-    prove every title in titles { before.has(title) or rescored(title, batch) == title }
-    prove has_unique_ids(after)
     depends_on_members(trees, replaced(titles, before, after), after_rescore(titles, batch))
   }
 }

@@ -70,9 +70,7 @@ pub proof fn peaks_cover_scores(link: Link, contents: Contents) {
   }
 
   if contents.get(link.offset) is some(node) {
-    opens_to(link, contents, node)
     if node is :inner(children) {
-      has_entries_of_each(children, contents)
       prove every child in children {
         every entry in child.entries(contents) {
           peaks.covers(link.summary.peaks, entry.measure, entry.score)
@@ -140,7 +138,6 @@ pub proof fn children_are_in_order(links: [Link], contents: Contents) {
     last = links.size - 1
     children_are_in_order(links[..last], contents)
     summary_is_right(links[last], contents)
-    has_entries_of_each(links[..last], contents)
     prove every i in 0..last {
       links[i].summary.first_key < links[last].summary.first_key
         and every entry in links[i].entries(contents) { entry.key < links[last].summary.first_key }

@@ -7,20 +7,13 @@ proof fn adds_up(listed: [Title], query: Query, member: Title, depth: Int, at: I
     == places(listed[..at], query, member, depth) + places(listed[at..], query, member, depth)
 }
 
-proof fn has_same_count(
-  listed: [Title],
-  query: Query,
-  next: Query,
-  a: Title,
-  b: Title,
-  depth: Int,
-) {
-  require is_same_search(query, next) and query.is_same_branch(a, b, depth)
+proof fn has_same_count(listed: [Title], query: Query, a: Title, b: Title, depth: Int) {
+  require query.is_same_branch(a, b, depth)
   decreases listed.size
-  claim places(listed, query, a, depth) == places(listed, next, b, depth)
+  claim places(listed, query, a, depth) == places(listed, query, b, depth)
 
   if listed.size > 0 {
-    has_same_count(listed[..listed.size - 1], query, next, a, b, depth)
+    has_same_count(listed[..listed.size - 1], query, a, b, depth)
   }
 }
 
@@ -67,7 +60,6 @@ proof fn waits_its_turn(
   }
 
   start = listed[..at + 1]
-  prove is_even(start, query, titles) and is_in_turn(start, query, layout, titles)
   prove start.has(listed[at]) and not start.has(unused)
   counts_next(listed, query, unused, depth + 1, at)
   counts_next(listed, query, listed[at], depth + 1, at)
@@ -88,11 +80,6 @@ spec fn fork_depth(a: Title, b: Title, query: Query, depth: Int) -> Int {
   claim query.is_same_branch(a, b, result) and not query.is_same_branch(a, b, result + 1)
 
   if query.is_same_branch(a, b, depth + 1) { fork_depth(a, b, query, depth + 1) } else { depth }
-}
-
-proof fn has_same_rank(query: Query, next: Query, titles: [Title], title: Title, depth: Int) {
-  require is_same_search(query, next)
-  claim ranks.rank(query, titles, title, depth) == ranks.rank(next, titles, title, depth)
 }
 
 // The rules leave no choice of the next title, since one of any two would be out of turn.
@@ -118,18 +105,9 @@ proof fn start_alike(
     (a, b) = (listed[at], later[at])
     if a != b {
       depth = fork_depth(a, b, query, 0)
-      prove not listed[..at].has(a) and not later[..at].has(b)
       one_goes_first(a, b, depth, query, layout, titles)
       waits_its_turn(listed, query, layout, titles, at, b, depth)
       waits_its_turn(later, next, layout, titles, at, a, depth)
-      has_same_rank(query, next, titles, a, depth)
-      has_same_rank(query, next, titles, b, depth)
-      if depth < query.variety.fields.size {
-        has_same_count(listed[..at], query, next, a, a, depth + 1)
-        has_same_count(listed[..at], query, next, b, b, depth + 1)
-      }
-
-      prove false
     }
   }
 }
@@ -158,7 +136,7 @@ proof fn is_not_far_behind(
   start = listed[..size]
   prove is_even(start, query, titles) and is_in_turn(start, query, layout, titles)
   if start.first_where(title => query.is_same_branch(title, other, depth + 1)) is some(chosen) {
-    has_same_count(start, query, query, chosen, other, depth + 1)
+    has_same_count(start, query, chosen, other, depth + 1)
     prove query.is_same_branch(unused, chosen, depth)
   }
 }

@@ -182,7 +182,6 @@ proof fn loses_nothing(ranking: Ranking, lead: Lead, used: Plan) {
     }
   } by {
     if lead is :subtree(subtree) { nodes.summary_is_right(subtree.link, contents) }
-    prove any first in titles { used.layout.is_entry_for(lead.entries(contents)[0], first) }
   }
 }
 
@@ -242,8 +241,6 @@ proof fn opens_subtree(
       }
     }
   } by {
-    prove is_sound_lead(lead, before.branch, used, titles, contents)
-    prove every new in found { is_sound_lead(new, before.branch, used, titles, contents) }
     prove every title in titles {
       if before.wants(title, used) and leads_to(lead, title, used, contents) {
         any new in found { leads_to(new, title, used, contents) }
@@ -346,8 +343,6 @@ pub proof fn starts_ready(
     plan.has_branches_by_value(used, title, known, level)
     ranks.has_branches_by_value(used, titles, title, known, level)
   }
-
-  prove ranking.is_aimed_at(probe, used, titles)
 }
 
 proof fn joins_same_keys(a: Address, b: Address) {
@@ -483,7 +478,6 @@ proof fn answers_with_best(
 
   beats_wanted_child(before, after, best, best, probe, used, titles)
   ranks.best_gives_rank(used, titles, best, before.level)
-  prove spread.agree(ranks.address_for(used, titles, best), probe.within, 0, before.level)
   prove answer.address == ranks.address_for(used, titles, best)
   prove every title in titles {
     if before.wants(title, used) {

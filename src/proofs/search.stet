@@ -114,9 +114,7 @@ proof fn answers_by_name(answer: Answer?, found: Entry?, probe: Probe, keys: Key
       ranks.is_answer(answer, probe, used, titles)
     }
   } by {
-    prove every title in titles { address_for(used, titles, title) == used.address_for(title) } by {
-      ranks.has_no_ranks(used, titles, title)
-    }
+    prove every title in titles { address_for(used, titles, title) == used.address_for(title) }
 
     prove every title in titles {
       if probe.asks_for(used.address_for(title)) {
@@ -263,7 +261,6 @@ proof fn pair_is_in_turn(
 
   (early, late) = (address_for(used, titles, unused), address_for(used, titles, other))
   is_chosen_by_address(selection, chosen, used, titles, unused)
-  is_chosen_by_address(selection, chosen, used, titles, other)
   ranks.has_branches_by_value(used, titles, unused, other, depth)
   ranks.has_earlier_name(used, titles, unused, other, depth)
   addresses_fit(selection, chosen, used, titles)
@@ -438,7 +435,6 @@ proof fn branch_is_described(
     } by {
       ranks.has_branches_by_value(used, titles, title, member, branch.level)
       is_chosen_by_address(selection, chosen, used, titles, title)
-      addresses_fit(selection, chosen, used, titles)
       spread.has_every_match_below(
         selection,
         branch,

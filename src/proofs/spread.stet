@@ -274,9 +274,7 @@ pub proof fn has_same_branch(
 
 proof fn counts_member(selection: Selection, branch: Branch, member: Address, level: Int) {
   require selection.has_branch(branch, member) and branch.level <= level <= member.size
-  claim branch.places_at(member, level) == places(selection.chosen, member, level) by {
-    unfold selection.has_branch(branch, member)
-  }
+  claim branch.places_at(member, level) == places(selection.chosen, member, level)
 }
 
 pub proof fn counts_shown(selection: Selection, branch: Branch, member: Address) {
@@ -302,7 +300,6 @@ pub proof fn has_child_for(selection: Selection, parent: Branch, member: Address
   counts_member(selection, parent, member, parent.level)
   if parent.height > 0 {
     counts_member(selection, parent, member, parent.level + 1)
-    count_range(selection.chosen, other => agree(other, member, 0, parent.level + 1))
     if position_of(parent.children, member[parent.level]) is some(at) {
       goes_down(selection, parent, member, at, member)
     }

@@ -135,7 +135,6 @@ proof fn can_stop(
         }
     }
   } by {
-    prove is_first(none, link.entries(contents), keys, measures)
     has_a_path(link, keys, measures)
   }
 }
