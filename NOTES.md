@@ -5,6 +5,10 @@
 - **In what order does a page's tree list siblings, if the page begins in the middle of a round?**
   The ticket says "in the order of their turns". For now that's the order that they keep in every
   round, so it's the same on each page, and the page's first title may not be in its first branch.
+- **May `--best` read most of the index if its filter rules out the titles that score highest?** For
+  now it may, if that filter is `--min-minutes`, or is on a field that's late in the index that the
+  search uses. The genre is first in the usual index, so this only touches short mysteries if that
+  one isn't used. An index that starts with the filtered field mends it.
 
 ## Rules that must always hold
 
@@ -35,7 +39,7 @@
 - A filter that few titles pass may read most of the index.
 - A search that no index fits is answered. It reads every title, and says so.
 - With an index that fits, the best twenty of all titles, or of short mysteries, come without
-  reading every match or visiting every author, whatever the scores.
+  reading every match or visiting every author, but for the case in the second question above.
 - Values are compared and sorted by their exact bytes, so "Mystery" and "mystery" are two genres.
 - A field that a title leaves out is empty. It shows as "(none)", and `--series ''` matches it.
 - The tree of allocations has only the branches that got a place on the page. One is marked as

@@ -43,6 +43,7 @@ Each is run as `varied FOLDER COMMAND`. It exits with 1 if it fails, and 2 for a
 | `create` | Makes an empty catalog, with an index on genre, author and series |
 | `search [OPTIONS]` | Prints a selection, its tree of allocations and the number of probes |
 | `put [FILE]` | Adds or replaces titles, from JSON Lines in a file or on standard input |
+| `score [FILE]` | Changes only scores, from JSON Lines such as `{"id":"m01","score":870}` |
 | `get ID` | Prints a title, whatever its status |
 | `mark STATUS ID...` | Makes titles `available`, `hidden` or `withdrawn` |
 | `remove ID...` | Deletes titles |
@@ -51,14 +52,19 @@ Each is run as `varied FOLDER COMMAND`. It exits with 1 if it fails, and 2 for a
 | `verify` | Reads the whole catalog, and checks each index against the titles |
 
 A title needs an `id`, `name`, `genre`, `author`, `minutes` and `status`, and may have a `series`,
-`narrator` and `language`. A search takes these options:
+`narrator`, `language` and `score`. A score is a whole number from 0, its default, to 1,000,000,000,
+and higher is better. A search takes these options:
 
 - `-n COUNT`, which is 20 by default.
+- `--skip COUNT`, for a later page. `--skip 20 -n 20` gives titles 21 to 40 of `-n 40`. The tree and
+  the count of titles cover only the page, and the probes include those for skipped titles.
+- `--best`, for the highest scores first, just as varied. Siblings take their turns in the order of
+  their highest-scoring matches, and by name in a tie. Without it, scores play no part.
 - `--vary FIELDS`, the order of variety, which is `genre,author,series` by default.
 - `--genre`, `--author`, `--series`, `--narrator` and `--language`. Repeat one to allow any of
   several values.
 - `--min-minutes` and `--max-minutes`, which include their limits.
-- `--json`, for the same answer as one line of JSON.
+- `--json`, for the same answer as one line of JSON, or `--ids`, for only the ids, one to a line.
 
 ## How it works
 
@@ -75,11 +81,22 @@ landed on. For both, add an index: `narrator,genre,author,series` suits `--narra
 A search with both `--min-minutes` and `--max-minutes` can't skip a subtree that has titles on each
 side of those limits. If few titles are between them, it may read most of the index.
 
+With `--best`, a probe asks for the best match outside the known children. Each link in an index
+limits its subtree's scores up to any length (src/peaks.stet), and the search opens the subtree that
+may score highest (src/ranking.stet). Those limits allow for `--max-minutes`. They don't allow for
+`--min-minutes` or a field that's late in the index, so if such a filter rules out the titles that
+score highest, the search may read most of the index.
+
 Titles and indexes are copy-on-write B+ trees in one append-only file, with a checksum for each
 node. A change takes effect when a small manifest is replaced (src/store.stet).
 
 With a million titles on one test machine, a search for 20 took 2 ms, or 1.2 s with no fitting
-index. Loading them took 4 s and 0.8 GB of memory, and asking for all of them 10 s and 1 GB.
+index. Loading them took 4 s and 0.8 GB of memory, and asking for all of them 10 s and 1 GB. On
+another, the best 20 took 2 to 15 ms, or 3 s with no fitting index, and rescoring every title 4 s and
+1.1 GB. A page costs as much as all the pages up to it, so the last took 20 to 30 s with `--best`.
+
+A catalog from before scores works as it is. Once this build has changed it, an earlier build takes
+it for a damaged one.
 
 ## What's proved, and what's tested
 
@@ -88,27 +105,36 @@ title and for no other.
 
 **Proved of a change** (src/catalog.stet):
 
-- A new catalog is sound, and stays so through `put`, `mark`, `remove`, `add-index`, `drop-index`
-  and compaction. So a title that's hidden, withdrawn, replaced or removed leaves no old entry in
-  any index.
-- `put`, `mark` and `remove` change the titles that they're given, as asked, and no others.
+- A new catalog is sound, and stays so through `put`, `score`, `mark`, `remove`, `add-index`,
+  `drop-index` and compaction. So a title that's hidden, withdrawn, replaced or removed leaves no old
+  entry in any index.
+- `put`, `score`, `mark` and `remove` change the titles that they're given, as asked, and no others.
   `add-index`, `drop-index` and compaction change no title.
 - `add-index` adds just its own index, and `drop-index` drops just its own. No other change adds or
   drops one.
 - A commit syncs its nodes before it saves its manifest.
 
-**Proved of a search** of a sound catalog, with any index or with none (`run` in src/search.stet):
+**Proved of a search** of a sound catalog, with any index or with none (`run` in src/search.stet, and
+src/pages.stet). Its *list* is the titles that it skips, and then its page.
 
-- It returns only available titles that match the filter, and none twice. It returns as many as were
-  asked for, or else every match.
-- No branch gets two more places than a sibling that still has unused matches, in the whole list or
-  in any start of it.
-- The tree of allocations has just the branches of those titles, each with its value and its number
-  of places. A branch that's marked as having run out has no unused match.
-- By the counts that it reports, k titles over d levels take at most k × (d + 1) + 1 probes, and if
-  no field is filtered, it lands on just k entries. If an index fits and the length has one limit at
-  most, each probe and each landing reads at most two nodes for each level of that index's tree.
-  If none fits, the counts of probes and entries leave out its reading of every title.
+- The list has only available titles that match the filter, and none twice. It has as many as were
+  to be skipped and shown, or else every match.
+- No branch gets two more places than a sibling that still has unused matches, in the whole list, in
+  any start of it, or on the page alone.
+- Siblings keep one order in every round. That's the order of the index's keys, after their
+  highest-scoring matches with `--best`.
+- With `--best`, no branch gets its first place before a sibling that has a higher-scoring match,
+  and no title comes before a higher-scoring match in its own lowest branch.
+- If a search skips to the end of a page, with the same titles and index, its list is that page's
+  list and then its own page. So consecutive pages of any sizes give every match exactly once.
+- The tree of allocations has just the branches of the page's titles, each with its value and its
+  places on the page. A branch that's marked as having run out has no match for a later page.
+- By the counts that it reports, a list of k titles over d levels takes at most k × (d + 1) + 1
+  probes.
+- Without `--best`, if no field is filtered, it lands on just k entries. Without `--best`, if an
+  index fits and the length has one limit at most, each probe and each landing reads at most two
+  nodes for each level of that index's tree. If none fits, the counts of probes and entries leave
+  out its reading of every title.
 
 **Where the proofs stop:**
 
@@ -121,17 +147,21 @@ title and for no other.
 
 **Only tested:**
 
-- Who gets a place in a tie, which titles are taken within a branch, and that every index gives a
-  branch the same places. Random changes and searches are compared with a plain list.
-- That a search with a filter on a field lands at most once on each run of entries that it rules
-  out, that trees stay shallow, and that the counts of entries and nodes are right. Nothing limits
-  the nodes that are read for a length with both limits.
+- That keys sort as names do, that the tree lists siblings in the order of their turns, and that
+  every index gives a branch the same places. Random changes and searches are compared with a plain
+  list.
+- That `--best` reads little of the index, with no filter or for one genre's short titles. That's
+  tried with scores that are equal, that favor one author and that rise with length.
+- That without `--best`, a search with a filter on a field lands at most once on each run of entries
+  that it rules out, that trees stay shallow, and that the counts of entries and nodes are right.
+  Nothing limits the nodes that are read for a length with both limits.
 - That a change is saved whole and isn't lost. Changes are tried with simulated kills, power losses
   and failing disks, and beside other commands.
 - That damage is reported, which is tried with changed bytes, short files and lost files.
 - That the room which an interrupted change took is freed, that files keep their permissions, and
   that a catalog from an earlier build can still be used.
-- That a search uses an index whenever one fits, and which one it picks.
+- That a search uses an index whenever one fits, which one it picks, and that each page picks the
+  same one.
 - What `get`, `info` and `verify` say. `verify` compares entries, and doesn't check the summaries by
   which a search skips subtrees.
 
