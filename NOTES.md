@@ -2,36 +2,43 @@
 
 ## Open questions
 
-- **In what order does a page's tree list siblings, if the page begins in the middle of a round?**
-  The ticket says "in the order of their turns". For now that's the order that they keep in every
-  round, so it's the same on each page, and the page's first title may not be in its first branch.
-- **May `--best` read most of the index if its filter rules out the titles that score highest?** For
-  now it may, if that filter is `--min-minutes`, or is on a field that's late in the index that the
-  search uses. The genre is first in the usual index, so this only touches short mysteries if that
-  one isn't used. An index that starts with the filtered field mends it.
+- **May a featured title's branches go first in every round, and not just in the first?** The ticket
+  has the other titles "taking their turns as usual". But if Zoe's title led and she then went back
+  to her usual turn, a page could have two of Ada's titles and none of Zoe's, against rule 1. So for
+  now the featured title's genre, author and series keep the first turn, also with `--best`.
 
 ## Rules that must always hold
 
 1. No branch gets two more places than a sibling that still has unused matches. That holds for a
-   page alone, and together with the pages before it, whatever the scores.
+   page alone, and together with the pages before it, whatever the scores or the featured title.
 2. I get exactly as many different titles as I asked for whenever that many matches remain after
    those that I skip, and otherwise all that remain.
-3. A hidden or withdrawn title never uses up a place, and nor does one that my filter rules out.
+3. A hidden or withdrawn title never uses up a place, and nor does one that my filter rules out,
+   even if it's the featured one.
 4. A search jumps through the index: its probes grow with the titles that I skip and ask for, and
    not with the titles that match.
 5. A change is saved whole or not at all, and once it's reported as saved, neither a crash nor
    another command running at the same time loses it.
 6. A damaged file is reported, and never gives me a wrong answer.
 7. With `--best`, no branch gets its first place before a sibling that has a higher-scoring match,
-   and no title comes before a higher-scoring match in its own lowest branch.
-8. While the catalog is unchanged, consecutive pages of any sizes give every match exactly once.
+   and no title comes before a higher-scoring match in its own lowest branch. The featured title's
+   place is the one exception.
+8. While the catalog is unchanged, consecutive pages of any sizes give every match exactly once, so
+   long as they feature the same id, or none.
+9. A featured title that's shown has the first place of the first page, and appears nowhere else.
+10. Without `--feature`, featuring plays no part in a search's answer or its speed.
 
 ## Other rules
 
 - Titles are listed in the order that they got their places, so any start of the list is even too.
 - Siblings take turns in the order of their names. With `--best` they go in the order of their
   highest-scoring matches, and by name in a tie. They keep that order in every round.
-- A title that's hidden, withdrawn or filtered out lifts no branch.
+- A featured title uses its branch's first turn, at every level. That branch goes ahead of its
+  siblings, which keep their order.
+- A title that's hidden, withdrawn or filtered out lifts no branch. Featuring it, or an id that no
+  title has, such as `--feature ''`, gives the titles of a search without the option.
+- A featured title costs one probe. It's found by its id, so it adds nothing to the counts of the
+  index's entries and nodes.
 - Within the lowest branch, titles are taken in the order of the index's remaining fields and then
   their ids, after their scores with `--best`. So adding an index may change which are chosen, but
   not any branch's places.
@@ -39,12 +46,17 @@
 - A filter that few titles pass may read most of the index.
 - A search that no index fits is answered. It reads every title, and says so.
 - With an index that fits, the best twenty of all titles, or of short mysteries, come without
-  reading every match or visiting every author, but for the case in the second question above.
+  reading every match or visiting every author. But `--best` may read most of the index if
+  `--min-minutes`, or a field that's late in the index, rules out the highest scores.
+- With a million titles and an index that fits, twenty short mysteries take milliseconds, however
+  far down the featured title stood.
 - Values are compared and sorted by their exact bytes, so "Mystery" and "mystery" are two genres.
 - A field that a title leaves out is empty. It shows as "(none)", and `--series ''` matches it.
 - The tree of allocations has only the branches that got a place on the page. One is marked as
   having run out only if the search found that out, by offering it another place, so it has nothing
   for a later page.
+- A page's tree lists siblings in the order that they keep in every round. So if a page begins in the
+  middle of a round, its first title may not be in its first branch.
 - In a search's text, a title whose id, name or author has over 120 characters is printed whole, but
   isn't lined up with the others.
 - A search's text replaces control characters with U+FFFD. JSON has the exact values.
