@@ -375,7 +375,7 @@ fn index_changes(layout: Index, before: [Title], after: [Title]) -> List<Change>
   changes
 }
 
-fn find(edit db: Store, id: Str) -> Title? {
+pub fn find(edit db: Store, id: Str) -> Title? {
   claim db.file.follows(old db.file) and identical(db.trees, old db.trees)
   claim every contents: Contents {
     every titles: List<Title> {

@@ -20,7 +20,11 @@ pub data Query {
   count: Size,
   variety: Order,
   is_best_first: Bool = false,
+  featured_id: Text? = none,
 }
+
+// The rank of the featured title and its branches, which is below that of any score.
+pub const featured_rank = -1_000_000_001
 
 // Returns the key parts that the field may have, in order. The list is empty if any will do.
 fn Filter.choices(self, field: Field) -> List<List<u8>> {
@@ -214,11 +218,17 @@ pub fn Plan.label(self, level: Int, name: Name) -> Text {
   }
 }
 
+// The featured child goes first wherever its keys are, so any key may be in a later child.
 pub fn keys_covered(probe: Probe) -> KeyRange {
   claim has_keys_of(result, probe)
 
   prefix = probe.within.flat_map(name => name.1)
-  start = if probe.after is some(name) { keys.past(prefix + name.1) } else { prefix }
+  start = if probe.after is some(name) and name.0 != featured_rank {
+    keys.past(prefix + name.1)
+  } else {
+    prefix
+  }
+
   KeyRange { start, end: keys.past(prefix) }
 }
 
@@ -271,7 +281,12 @@ pub spec fn Plan.is_label(self, value: Str, level: Int, name: Name) -> Bool {
 pub spec fn has_keys_of(range: KeyRange, probe: Probe) -> Bool {
   prefix = probe.within.flat_map(name => name.1)
   range.end == prefix + [0xFF]
-    and range.start == if probe.after is some(name) { prefix + name.1 + [0xFF] } else { prefix }
+    and range.start
+      == if probe.after is some(name) and name.0 != featured_rank {
+        prefix + name.1 + [0xFF]
+      } else {
+        prefix
+      }
 }
 
 // Whether two titles have the same values for the first `depth` levels of variety.

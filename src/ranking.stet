@@ -22,13 +22,15 @@ pub type Ranking {
 }
   claim is_heap(@queue.items(), goes_before)
 
-// `first` has to lead to every match of the branch.
+// `first` has to lead to every match of the branch. It leaves out the child with the prefix
+// `passed`.
 pub fn Ranking.new(
   used: Plan,
   level: Size,
   take branch: KeyRange,
   minutes: Span,
   take first: List<Lead>,
+  passed: List<u8>?,
 ) -> Ranking {
   claim result.level == level and result.branch == old branch and result.known.is_empty()
   claim every contents: Contents {
@@ -42,6 +44,7 @@ pub fn Ranking.new(
   }
 
   var ranking = Ranking { level, branch, minutes }
+  if passed is some(child) { ranking.known.add(child) }
   spec empty = ranking
   ranking.add(used, first)
   prove every contents: Contents {

@@ -3,7 +3,9 @@ part proofs/search
 
 import json { Json }
 import ./catalog
+import ./feature
 import ./index { Index }
+import ./keys { past }
 import ./leads { Lead }
 import ./nodes { Contents, Entry, NodeFile, Span }
 import ./plan { Plan, Query, keys_covered }
@@ -51,8 +53,11 @@ pub fn run(edit db: Store, query: Query) -> Outcome {
     result.probes <= (query.skip + result.titles.size) * (query.variety.fields.size + 1) + 1
   }
 
-  reads_before = db.file.reads
+  reads_at_start = db.file.reads
   var prober = Prober.new(edit db, query), chosen = List<Title>()
+  nodes_scanned = db.file.reads - reads_at_start
+  featured = feature.find(edit db, query, prober.plan)  // Its nodes aren't the index's.
+  reads_before = db.file.reads
   var selection = Selection.new(query.variety.fields.size, query.count, query.skip)
   while not selection.is_finished() {
     invariant prober.plan.query == query and chosen.size == selection.chosen.size
@@ -80,10 +85,13 @@ pub fn run(edit db: Store, query: Query) -> Outcome {
     probe = selection.next_probe()
     spec (before, chosen_before) = (selection, chosen)
     proof asks_of_a_match(selection, chosen, prober.plan, probe)
-    answer = if query.is_best_first {
-      prober.answer_by_score(edit db.file, probe)
+    passed = feature.child_to_pass(featured, probe, prober.plan)
+    answer = if featured is some(first) and probe.covers(first.address) {
+      featured
+    } else if query.is_best_first {
+      prober.answer_by_score(edit db.file, probe, passed)
     } else {
-      prober.answer_by_name(edit db.file, probe)
+      prober.answer_by_name(edit db.file, probe, passed)
     }
 
     spec given = answer
@@ -122,7 +130,7 @@ pub fn run(edit db: Store, query: Query) -> Outcome {
     allocations,
     probes: selection.probes,
     entries_read: prober.entries_read,
-    nodes_read: db.file.reads - reads_before,
+    nodes_read: nodes_scanned + db.file.reads - reads_before,
     index: if prober.source is :stored(_) { prober.plan.layout.columns } else { none },
   }
 
@@ -213,7 +221,12 @@ fn Prober.new(edit db: Store, query: Query) -> Prober {
   Prober { plan: fitted, source: :temporary(entries), minutes }
 }
 
-fn Prober.answer_by_name(edit self, edit file: NodeFile, probe: Probe) -> Answer? {
+fn Prober.answer_by_name(
+  edit self,
+  edit file: NodeFile,
+  probe: Probe,
+  passed: List<u8>?,
+) -> Answer? {
   claim file.follows(old file) and identical(@plan, old @plan) and identical(@source, old @source)
   claim every contents: Contents {
     every titles: List<Title> {
@@ -232,10 +245,12 @@ fn Prober.answer_by_name(edit self, edit file: NodeFile, probe: Probe) -> Answer
   }
 
   covered = keys_covered(probe)
-  first = @first_match(edit file, covered)
+  first = @first_match_outside(edit file, covered, passed)
   spec found = first
   answer: Answer? = if take first is some(entry) {
-    Answer { address: @plan.address_of(entry.key), entry }
+    var address = @plan.address_of(entry.key)
+    for level, name in probe.within { address[level].0 = name.0 }
+    Answer { address, entry }
   } else {
     none
   }
@@ -244,7 +259,12 @@ fn Prober.answer_by_name(edit self, edit file: NodeFile, probe: Probe) -> Answer
   answer
 }
 
-fn Prober.answer_by_score(edit self, edit file: NodeFile, probe: Probe) -> Answer? {
+fn Prober.answer_by_score(
+  edit self,
+  edit file: NodeFile,
+  probe: Probe,
+  passed: List<u8>?,
+) -> Answer? {
   claim file.follows(old file) and identical(@plan, old @plan) and identical(@source, old @source)
   claim every contents: Contents {
     every titles: List<Title> {
@@ -258,13 +278,13 @@ fn Prober.answer_by_score(edit self, edit file: NodeFile, probe: Probe) -> Answe
     }
   }
 
-  var children = @rankings.swap_remove(probe) else @new_ranking(probe)
+  var children = @rankings.swap_remove(probe) else @new_ranking(probe, passed)
   answer = try children.answer(edit file, @plan, probe, edit @entries_read)
   @rankings[Probe { ..probe, after: answer.address[probe.within.size] }] = children
   answer
 }
 
-fn Prober.new_ranking(self, probe: Probe) -> Ranking {
+fn Prober.new_ranking(self, probe: Probe, passed: List<u8>?) -> Ranking {
   claim every contents: Contents {
     every titles: List<Title> {
       if @can_find(titles, contents)
@@ -280,7 +300,7 @@ fn Prober.new_ranking(self, probe: Probe) -> Ranking {
 
   branch = keys_covered(Probe { ..probe, after: none })
   first = @leads_in(branch)
-  Ranking.new(@plan, probe.within.size, branch, @minutes, first)
+  Ranking.new(@plan, probe.within.size, branch, @minutes, first, passed)
 }
 
 fn Prober.leads_in(self, keys: KeyRange) -> List<Lead> {
@@ -298,6 +318,19 @@ fn Prober.leads_in(self, keys: KeyRange) -> List<Lead> {
     :stored(index_tree) => leads.to_tree(index_tree, keys, @minutes)
     :temporary(entries) => leads.to_entries(entries, keys, @minutes)
   }
+}
+
+// Looks on each side of the child with the prefix `passed`.
+fn Prober.first_match_outside(
+  edit self,
+  edit file: NodeFile,
+  covered: KeyRange,
+  passed: List<u8>?,
+) -> Entry? {
+  child = passed else return @first_match(edit file, covered)
+  before = KeyRange { ..covered, end: min(covered.end, child) }
+  after = KeyRange { ..covered, start: max(covered.start, past(child)) }
+  @first_match(edit file, before) else @first_match(edit file, after)
 }
 
 fn Prober.first_match(edit self, edit file: NodeFile, covered: KeyRange) -> Entry? {

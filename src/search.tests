@@ -31,7 +31,7 @@ fn expect_rules(outcome: Outcome, query: Query, model: [Title]) {
   matches = model.filter(title => is_match(title, query.filter))
   columns = outcome.index else Index.starting_with(query.variety).columns
   by_key = matches.sorted_by(title => (values_in(title, columns), title.id[..]))
-  in_order = in_turns(by_key, fields, query.is_best_first)
+  in_order = in_turns(by_key, fields, query)
   skipped = in_order.first_items(query.skip)
   listed = skipped + outcome.titles
   expect listed == in_order.first_items(query.skip + query.count)
@@ -42,11 +42,15 @@ fn expect_rules(outcome: Outcome, query: Query, model: [Title]) {
   expect outcome.titles.all(title => remaining.has(title))
   expect outcome.probes <= listed.size * (fields.size + 1) + 1
   expect_even(outcome.allocations, fields, outcome.titles, remaining)
-  expect_in_turn_order(outcome.allocations, matches, query.is_best_first)
+  expect_in_turn_order(outcome.allocations, matches, query)
   expect_every_start_even(outcome.titles, fields, remaining)
   expect_every_start_even(listed, fields, matches)
+  if has_featured(matches, query) and listed.first() is some(first) {
+    expect query.featured_id == first.id
+  }
+
   if query.is_best_first {
-    expect_best_first(listed, fields, matches)
+    expect_best_first(listed, query, matches)
   } else {
     expect outcome.entries_read <= listed.size + refused_runs(query.filter, columns, model)
   }
@@ -111,13 +115,16 @@ fn expect_every_start_even(chosen: [Title], fields: [Field], matches: [Title]) {
 }
 
 // Each title is the best that's left in its lowest branch, and in any branch above that in which it
-// opens a child, it's as good as any match in the children that have no place yet.
-fn expect_best_first(listed: [Title], fields: [Field], matches: [Title]) {
+// opens a child, it's as good as any match in the children that have no place yet. The featured
+// title is the one exception.
+fn expect_best_first(listed: [Title], query: Query, matches: [Title]) {
+  fields = query.variety.fields
   for depth in 0..=fields.size {
     var waiting = matches.group_by(title => path_of(title, fields)[..=depth].join("/"))
     for title in listed {
       path = path_of(title, fields)
       if waiting.swap_remove(path[..=depth].join("/")) is none { continue }
+      if query.featured_id == title.id { continue }
 
       for _, sibling in waiting {
         if path_of(sibling[0], fields)[..depth] == path[..depth] {
@@ -130,31 +137,40 @@ fn expect_best_first(listed: [Title], fields: [Field], matches: [Title]) {
 
 fn path_of(title: Title, fields: [Field]) -> List<Text> { values_in(title, fields) + [title.id] }
 
-fn expect_in_turn_order(allocations: [Allocation], matches: [Title], is_best_first: Bool) {
+fn expect_in_turn_order(allocations: [Allocation], matches: [Title], query: Query) {
   field = allocations.first()?.field else return
   branches = matches.group_by(title => value_in(title, field))
   values = allocations.map(branch => branch.value)
-  expect values == turn_order(branches, is_best_first).filter(value => values.has(value))
+  expect values == turn_order(branches, query).filter(value => values.has(value))
   for branch in allocations {
-    expect_in_turn_order(branch.branches, branches[branch.value], is_best_first)
+    expect_in_turn_order(branch.branches, branches[branch.value], query)
   }
 }
 
-fn turn_order(branches: Map<Text, List<Title>>, is_best_first: Bool) -> List<Text> {
-  by_name = branches.keys().sorted()
-  if not is_best_first { return by_name }
+fn turn_order(branches: Map<Text, List<Title>>, query: Query) -> List<Text> {
+  var values = branches.keys().sorted()
+  if query.is_best_first {
+    values.sort_by(value => -best_first(branches[value])[0].score)
+  }
 
-  by_name.sorted_by(value => -best_first(branches[value])[0].score)
+  values.sorted_by(value => not has_featured(branches[value], query))
+}
+
+fn has_featured(matches: [Title], query: Query) -> Bool {
+  matches.any(title => query.featured_id == title.id)
 }
 
 fn best_first(matches: [Title]) -> List<Title> { matches.sorted_by(title => -title.score) }
 
 // The order that NOTES.md promises: branches take turns, and the lowest keep their order in a tie.
-fn in_turns(matches: [Title], fields: [Field], is_best_first: Bool) -> List<Title> {
-  field = fields.first() else return if is_best_first { best_first(matches) } else { matches }
+fn in_turns(matches: [Title], fields: [Field], query: Query) -> List<Title> {
+  field = fields.first() else {
+    usual: List<Title> = if query.is_best_first { best_first(matches) } else { matches }
+    return usual.sorted_by(title => query.featured_id != title.id)
+  }
+
   branches = matches.group_by(title => value_in(title, field))
-  queues = turn_order(branches, is_best_first)
-    .map(value => in_turns(branches[value], fields[1..], is_best_first))
+  queues = turn_order(branches, query).map(value => in_turns(branches[value], fields[1..], query))
 
   var listed = List<Title>()
   for turn in 0..matches.size {
@@ -210,6 +226,14 @@ fn random_query(edit rng: Rng) -> Query {
   }
 }
 
+// The featured id is often a match's. Otherwise its title may be missing, hidden or filtered out.
+fn with_and_without_feature(query: Query, model: [Title], edit rng: Rng) -> List<Query> {
+  matches = model.filter(title => is_match(title, query.filter))
+  var id = "t{rng.below(120)}"
+  if rng.chance(0.7) and rng.choice(matches) is some(title) { id = title.id }
+  [query, Query { ..query, featured_id: id }]
+}
+
 fn make_random_change(edit db: Store, edit model: Map<Text, Title>, edit rng: Rng) {
   ids = rng.sample(model.keys(), min(model.size, 5))
   match rng.below(7) {
@@ -242,8 +266,9 @@ test "searches keep the rules, whatever has been done to the catalog" (seed: u16
   for _ in 0..6 {
     store.change("db", (edit db) => make_random_change(edit db, edit model, edit rng))
     for _ in 0..4 {
-      query = random_query(edit rng)
-      expect_rules(search(query), query, model.values())
+      for query in with_and_without_feature(random_query(edit rng), model.values(), edit rng) {
+        expect_rules(search(query), query, model.values())
+      }
     }
   }
 }
@@ -254,16 +279,18 @@ test "consecutive pages of any sizes give every match exactly once" (seed: u16) 
   catalog.create("db")
   store.change("db", (edit db) => catalog.put(edit db, batch))
 
-  var query = Query { ..random_query(edit rng), skip: 0 }, ids = List<Text>()
-  while query.skip <= batch.size {
-    query.count = rng.below(15)
-    for title in search(query).titles { ids.push(title.id) }
-    query.skip += query.count
-  }
+  for drawn in with_and_without_feature(random_query(edit rng), batch, edit rng) {
+    var query = Query { ..drawn, skip: 0 }, ids = List<Text>()
+    while query.skip <= batch.size {
+      query.count = rng.below(15)
+      for title in search(query).titles { ids.push(title.id) }
+      query.skip += query.count
+    }
 
-  matches = batch.filter(title => is_match(title, query.filter))
-  expected: List<Text> = matches.map(title => title.id)
-  expect ids.sorted() == expected.sorted()
+    matches = batch.filter(title => is_match(title, query.filter))
+    expected: List<Text> = matches.map(title => title.id)
+    expect ids.sorted() == expected.sorted()
+  }
 }
 
 // Returns an index that fits the query, with the other fields in any order and pinned ones
@@ -290,16 +317,17 @@ test "each branch gets the same places from any index, or from none" (seed: u16)
     catalog.drop_index(edit db, Index.starting_with(usual_order))
     catalog.put(edit db, batch)
     for _ in 0..4 {
-      query = random_query(edit rng)
-      unindexed = run(edit db, query)
-      layout = random_fitting_index(query, edit rng)
-      catalog.add_index(edit db, layout)
-      indexed = run(edit db, query)
-      catalog.drop_index(edit db, layout)
+      for query in with_and_without_feature(random_query(edit rng), batch, edit rng) {
+        unindexed = run(edit db, query)
+        layout = random_fitting_index(query, edit rng)
+        catalog.add_index(edit db, layout)
+        indexed = run(edit db, query)
+        catalog.drop_index(edit db, layout)
 
-      expect unindexed.index is none and indexed.index == layout.columns
-      expect indexed.allocations == unindexed.allocations and indexed.probes == unindexed.probes
-      expect_rules(indexed, query, batch)
+        expect unindexed.index is none and indexed.index == layout.columns
+        expect indexed.allocations == unindexed.allocations and indexed.probes == unindexed.probes
+        expect_rules(indexed, query, batch)
+      }
     }
   })
 }
@@ -366,6 +394,23 @@ test "a search jumps to a filtered value that's below the order of variety" {
   outcome = search(Query { filter: rare, count: 6, variety: usual_order })
   expect outcome.titles.map(title => title.id) == ["t0", "t3000", "t6000"]
   expect outcome.entries_read <= 7 and outcome.nodes_read <= 6
+}
+
+test "a featured title is cheap, however far down it stood" {
+  create_lopsided_catalog()
+  short = Filter { minutes: Span { high: 180 } }
+  for is_best_first in [false, true] {
+    outcome = search(Query {
+      filter: short,
+      count: 6,
+      variety: usual_order,
+      is_best_first,
+      featured_id: "t999",
+    })
+
+    expect outcome.titles.map(title => title.id) == ["t999", "t6000", "t6001", "t6002", "t1", "t10"]
+    expect outcome.nodes_read <= 6 and (is_best_first or outcome.entries_read == 5)
+  }
 }
 
 type Scoring = unscored | equal | scattered | one_author | long_titles | by_length | other_genre
