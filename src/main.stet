@@ -47,6 +47,7 @@ data Search {
   count: Size = 20,           // how many titles to return
   skip: Size = 0,             // how many titles to pass over first
   best: Bool,                 // put the highest scores first
+  feature: Text?,             // put this title first, if it matches
   vary: Order = usual_order,  // the order of variety
   genre: List<Text>,          // only this genre
   author: List<Text>,         // only this author
@@ -62,6 +63,7 @@ data Search {
 Search is cli.Cli {
   count as "-n --count"
   skip as "--skip COUNT"
+  feature as "--feature ID"
   vary as "--vary FIELDS"
 }
 
@@ -80,6 +82,7 @@ fn Search.query(self) -> Query {
     count: @count,
     variety: @vary,
     is_best_first: @best,
+    featured_id: @feature,
   }
 }
 

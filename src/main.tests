@@ -287,6 +287,105 @@ test "the best titles come first, a page at a time, and follow a change of score
   })
 }
 
+// Runs a scene with these titles in the folder "scored", once with an index and once with none.
+fn with_titles_to_feature(scene: fn()) {
+  lines = [
+    title_line("a1", "mystery", "Ada", "Moss", 100, 10),
+    title_line("a2", "mystery", "Ada", "Moss", 110, 60),
+    title_line("a3", "mystery", "Ada", "Tea", 120, 70),
+    title_line("b1", "mystery", "Ben", "", 100, 80),
+    title_line("b2", "mystery", "Ben", "", 130, 0),
+    title_line("c1", "mystery", "Cy", "", 400, 5),
+    title_line("z1", "mystery", "Zoe", "Pier", 100, 90),
+    title_line("z2", "mystery", "Zoe", "Pier", 180, 1),
+    title_line("h1", "history", "Noor", "", 100, 1000000000),
+    title_line("r1", "romance", "Lee", "", 100, 0),
+  ]
+
+  with_catalog(() => {
+    expect output_of("scored create") == ""
+    expect output_of("scored put", lines.join("\n")) == ""
+    if each(false, true) { expect output_of("scored drop-index genre") == "" }
+    scene()
+  })
+}
+
+test "a featured title has the first place of the first page, whatever its score" with scenarios {
+  with_titles_to_feature(() => {
+    expect page_of_scored("--genre mystery --feature c1 -n 2") == "c1 a1"
+    expect page_of_scored("--genre mystery --feature c1 --skip 2") == "b1 z1 a3 b2 z2 a2"
+    expect page_of_scored("--genre mystery --feature z2 -n 4") == "z2 a1 b1 c1"
+    expect page_of_scored("--best --feature r1 -n 5") == "r1 h1 z1 b1 a3"
+    expect page_of_scored("--vary series --feature a3 -n 4") == "a3 h1 a1 z1"
+    expect page_of_scored("--feature c1 -n 0") == ""
+  })
+}
+
+test "a featured title uses its branches' turns, and they go first in every round" with scenarios {
+  with_titles_to_feature(() => {
+    expect page_of_scored("--genre mystery --feature z2") == "z2 a1 b1 c1 z1 a3 b2 a2"
+    expect page_of_scored("--genre mystery --feature a2") == "a2 b1 c1 z1 a3 b2 z2 a1"
+    expect page_of_scored("--genre mystery --feature a1 --best") == "a1 z1 b1 c1 a3 z2 b2 a2"
+  })
+}
+
+test "featuring a title that's missing or isn't a match changes nothing" with scenarios {
+  filters = [
+    "--genre history", "--author Ada", "--series Pier", "--narrator x", "--language x",
+    "--max-minutes 399", "--min-minutes 401",
+  ]
+  with_titles_to_feature(() => {
+    expect page_of_scored("--genre mystery --max-minutes 180 --feature c1 -n 4") == "a1 b1 z1 a3"
+    expect page_of_scored("--feature nosuch -n 3") == "h1 a1 r1"
+    expect output_of("scored search --feature ''") == output_of("scored search")
+    for filter in filters {
+      expect output_of("scored search {filter} --feature c1") == output_of("scored search {filter}")
+    }
+
+    for status in ["hidden", "withdrawn"] {
+      expect output_of("scored mark {status} z2") == ""
+      expect output_of("scored search --feature z2") == output_of("scored search")
+      expect output_of("scored search --best --feature z2") == output_of("scored search --best")
+    }
+  })
+}
+
+test "the last --feature counts, and it needs a value" with scenarios {
+  with_catalog(() => {
+    expect ids_found("--feature m11 --feature s02 -n 3") == "s02 h01 m01"
+    expect ids_found("--feature m11 --feature nosuch -n 3") == "h01 m01 s01"
+    for options in ["--feature", "--feature --ids"] {
+      expect run_command("db search {options}").exit_code == 2
+    }
+  })
+}
+
+test "a featured title is printed and counted like any other, and changes no file" with scenarios {
+  with_catalog(() => {
+    files_before = (read_file_bytes("db/manifest"), read_file_bytes("db/nodes.0"))
+    expect output_of("db search --genre mystery --feature m09 -n 4") == """
+      m09  The Long Stakeout    Ben Okoro   610 min
+      m01  The Locked Orangery  Ada Quill   150 min
+      m11  La clé du phare      Célia Roux  130 min
+      m10  Last Ferry Out       Ben Okoro   120 min
+
+      genre mystery: 4
+        author Ben Okoro: 2
+          series Harbor Nights: 1
+          series (none): 1
+        author Ada Quill: 1
+          series Inspector Moss: 1
+        author Célia Roux: 1
+          series (none): 1
+
+      4 titles from 6 probes
+      landed on 5 entries in 1 node of the index genre,author,series,narrator,language
+
+      """
+    expect (read_file_bytes("db/manifest"), read_file_bytes("db/nodes.0")) == files_before
+  })
+}
+
 // An earlier build made these from the sample's titles. Don't make them again to pass this test.
 const saved_manifest: [u8] = embed "../sample/catalog/manifest"
 const saved_nodes: [u8] = embed "../sample/catalog/nodes.0"
@@ -408,7 +507,7 @@ fn flip_bit_of_nodes(at: Int) {
 }
 
 test "damage is reported, and never changes an answer" (at: u16) with scenarios {
-  readers = ["db search", "db search --vary narrator", "db get m01"]
+  readers = ["db search", "db search --vary narrator", "db search --feature m09", "db get m01"]
   with_catalog(() => {
     answers = readers.map(reader => output_of(reader))
     flip_bit_of_nodes(at)
@@ -438,6 +537,7 @@ const catalog_commands: List<Text> = [
   "put new",
   "score scores",
   "search --best --skip 1",
+  "search --feature m09",
   "get m01",
   "mark hidden m01",
   "remove m01",
