@@ -1,15 +1,62 @@
-// What follows for best-first searches and for pages from `is_listing`, which `search.run` claims.
+// What follows for featured titles, best-first searches and pages from `is_listing`, which
+// `search.run` claims.
 part proofs/pages
 
 import ./index { Index }
 import ./keys
 import ./plan { Query }
-import ./ranks { has_earlier_turn }
+import ./ranks { featured_of, has_earlier_turn }
 import ./search { is_even, is_in_turn, is_listing, places }
 import ./spread { page_of }
 import ./titles { Title, has_unique_ids }
 
-// No branch gets its first place before a sibling that has a higher-scoring match.
+// A featured match has the first place of the first page, and appears nowhere else.
+pub proof fn featured_goes_first(
+  listed: [Title],
+  query: Query,
+  layout: Index,
+  titles: [Title],
+  featured: Title,
+) {
+  require is_listing(listed, query, layout, titles) and has_unique_ids(titles)
+  require titles.has(featured)
+    and query.featured_id == featured.id
+    and query.filter.matches(featured)
+
+  spec page = page_of(listed, query.skip)
+  claim if query.skip == 0 and query.count > 0 { page.first() == featured }
+  claim every at, title in page {
+    if title.id == featured.id { query.skip == 0 and at == 0 }
+  }
+
+  if not listed.is_empty() { starts_with_featured(listed, query, layout, titles) }
+}
+
+// Featuring an id that no match has gives the titles of a search that features nothing.
+pub proof fn only_a_match_is_featured(
+  listed: [Title],
+  query: Query,
+  usual: [Title],
+  layout: Index,
+  titles: [Title],
+) {
+  spec plain = Query { ..query, featured_id: none }
+
+  require is_listing(listed, query, layout, titles) and is_listing(usual, plain, layout, titles)
+  require has_unique_ids(titles) and every title in titles {
+    if query.featured_id == title.id { not query.filter.matches(title) }
+  }
+
+  claim listed == usual
+
+  size = min(listed.size, usual.size)
+  start_alike(listed, query, usual, plain, layout, titles, size)
+  if size < usual.size { prove not listed.has(usual[size]) }
+  if size < listed.size { prove not usual.has(listed[size]) }
+}
+
+// No branch gets its first place before a sibling that has a higher-scoring match, unless that
+// place is the featured title's.
 pub proof fn better_branch_goes_first(
   listed: [Title],
   query: Query,
@@ -22,6 +69,7 @@ pub proof fn better_branch_goes_first(
   require is_listing(listed, query, layout, titles)
     and query.is_best_first
     and 0 <= at < listed.size
+    and query.featured_id != listed[at].id
   require titles.has(better) and query.filter.matches(better)
   require depth < query.variety.fields.size and query.is_same_branch(better, listed[at], depth)
   require every title in titles {
@@ -34,12 +82,14 @@ pub proof fn better_branch_goes_first(
 
   prove listed[at].score < better.score
 
+  starts_with_featured(listed, query, layout, titles)
+
   if not listed[..at].has(better) {
     waits_its_turn(listed, query, layout, titles, at, better, depth)
   }
 }
 
-// No title comes before a higher-scoring match in its own lowest branch.
+// No title but the featured one comes before a higher-scoring match in its own lowest branch.
 pub proof fn better_title_goes_first(
   listed: [Title],
   query: Query,
@@ -51,6 +101,7 @@ pub proof fn better_title_goes_first(
   require is_listing(listed, query, layout, titles)
     and query.is_best_first
     and 0 <= at < listed.size
+    and query.featured_id != listed[at].id
   require titles.has(better) and query.filter.matches(better) and better.score > listed[at].score
   require query.is_same_branch(better, listed[at], query.variety.fields.size)
   claim listed[..at].has(better)
@@ -96,7 +147,7 @@ pub proof fn next_page_goes_on(
   titles: [Title],
 ) {
   require is_listing(listed, query, layout, titles) and is_listing(later, next, layout, titles)
-  require is_same_search(query, next) and next.skip == query.skip + query.count
+  require is_same_search(query, next, titles) and next.skip == query.skip + query.count
   require has_unique_ids(titles)
   claim later == listed + page_of(later, next.skip)
 
@@ -107,6 +158,9 @@ pub proof fn next_page_goes_on(
   if size < later.size { prove not listed.has(later[size]) }
 }
 
-pub spec fn is_same_search(a: Query, b: Query) -> Bool {
-  a.filter == b.filter and a.variety == b.variety and a.is_best_first == b.is_best_first
+pub spec fn is_same_search(a: Query, b: Query, titles: [Title]) -> Bool {
+  a.filter == b.filter
+    and a.variety == b.variety
+    and a.is_best_first == b.is_best_first
+    and featured_of(a, titles) == featured_of(b, titles)
 }

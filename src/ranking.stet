@@ -32,7 +32,8 @@ pub fn Ranking.new(
   take first: List<Lead>,
   passed: List<u8>?,
 ) -> Ranking {
-  claim result.level == level and result.branch == old branch and result.known.is_empty()
+  claim result.level == level and result.branch == old branch
+  claim every child: List<u8> { result.known.has(child) == (passed == child) }
   claim every contents: Contents {
     every titles: List<Title> {
       if minutes == used.query.filter.minutes

@@ -1,7 +1,7 @@
 // What the ranks in an address mean, and so what the right answer to a probe is.
 import ./index { Index }
 import ./nodes { Entry }
-import ./plan { Plan, Query }
+import ./plan { Plan, Query, featured_rank }
 import ./spread { Address, Probe }
 import ./titles { Title, has_unique_ids }
 
@@ -57,8 +57,34 @@ pub spec fn top_score(query: Query, titles: [Title], member: Title, depth: Int) 
   }
 }
 
+// The match that has the query's featured id.
+pub spec fn featured_of(query: Query, titles: [Title]) -> Title? {
+  opaque
+
+  claim if result is some(title) {
+    titles.has(title) and query.featured_id == title.id and query.filter.matches(title)
+  } else {
+    every title in titles {
+      not (query.featured_id == title.id and query.filter.matches(title))
+    }
+  }
+
+  titles.first_where(title => query.featured_id == title.id and query.filter.matches(title))
+}
+
+// Whether a title's name at this level stands for the featured title, or for one of its branches.
+pub spec fn is_featured_at(query: Query, titles: [Title], title: Title, level: Int) -> Bool {
+  featured = featured_of(query, titles) else return false
+  if level < query.variety.fields.size {
+    query.is_same_branch(title, featured, level + 1)
+  } else {
+    title == featured
+  }
+}
+
 // The rank in a title's name at this level. The last name is the title's own, and not a branch's.
 pub spec fn rank(query: Query, titles: [Title], title: Title, level: Int) -> Int {
+  if is_featured_at(query, titles, title, level) { return featured_rank }
   if not query.is_best_first { return 0 }
   if level < query.variety.fields.size {
     -top_score(query, titles, title, level + 1)
@@ -77,7 +103,7 @@ pub spec fn address_for(used: Plan, titles: [Title], title: Title) -> Address {
   }
 
   claim every name in result {
-    -1_000_000_000 <= name.0 <= 0 and name.1.size <= used.layout.key_for(title).size
+    featured_rank <= name.0 <= 0 and name.1.size <= used.layout.key_for(title).size
   }
 
   range_list(0, used.query.variety.fields.size + 1).map(level => {
@@ -128,6 +154,49 @@ pub proof fn has_own_address(used: Plan, titles: [Title], a: Title, b: Title) {
   plan.has_own_address(used, a, b)
 }
 
+// Whether the probe doesn't ask for the featured title, and `passed` is the prefix of that title's
+// branch at the level of the probe's children.
+pub spec fn can_pass(passed: List<u8>?, probe: Probe, used: Plan, titles: [Title]) -> Bool {
+  has_unique_ids(titles)
+    and if featured_of(used.query, titles) is some(featured) {
+      not probe.asks_for(address_for(used, titles, featured))
+        and passed is some(prefix)
+        and prefix == used.prefix_for(featured, probe.within.size + 1)
+    } else {
+      passed is none
+    }
+}
+
+// The keys that are passed over are just those of the featured child, which the probe doesn't want.
+pub proof fn passes_featured(
+  passed: List<u8>?,
+  probe: Probe,
+  used: Plan,
+  titles: [Title],
+  title: Title,
+) {
+  require can_pass(passed, probe, used, titles)
+    and probe.within.size <= used.query.variety.fields.size
+  require titles.has(title) and used.query.filter.matches(title)
+
+  spec level = probe.within.size
+  spec is_passed = is_featured_at(used.query, titles, title, level)
+  claim is_passed == (passed is some(prefix) and prefix == used.prefix_for(title, level + 1))
+  claim is_passed
+    == (passed is some(prefix) and prefix <= used.layout.key_for(title) < prefix + [0xFF])
+  claim if is_passed { not probe.asks_for(address_for(used, titles, title)) }
+
+  if featured_of(used.query, titles) is some(featured) {
+    plan.has_keys_by_prefix(used, featured, title, level + 1)
+    if level < used.query.variety.fields.size {
+      plan.has_branches_by_value(used, title, featured, level + 1)
+      has_branches_by_value(used, titles, title, featured, level + 1)
+    } else if spread.agree(used.address_for(title), used.address_for(featured), 0, level + 1) {
+      plan.has_own_address(used, title, featured)
+    }
+  }
+}
+
 pub spec fn is_as_good(used: Plan, a: Title, b: Title) -> Bool {
   a.score > b.score or (a.score == b.score and used.layout.key_for(a) <= used.layout.key_for(b))
 }
@@ -155,6 +224,7 @@ pub proof fn best_gives_rank(used: Plan, titles: [Title], best: Title, level: In
   require used.query.is_best_first
     and level >= 0
     and beats_branch(used, titles, best, best, level + 1)
+  require not is_featured_at(used.query, titles, best, level)
   claim every lower in level..=used.query.variety.fields.size {
     rank(used.query, titles, best, lower) == -best.score
   }
@@ -165,6 +235,8 @@ pub proof fn best_comes_first(used: Plan, titles: [Title], best: Title, other: T
   require beats_branch(used, titles, best, best, level + 1)
   require beats_branch(used, titles, best, other, level + 1)
   require used.query.is_same_branch(other, best, level)
+  require not is_featured_at(used.query, titles, best, level)
+  require not is_featured_at(used.query, titles, other, level)
   decreases used.query.variety.fields.size - level
   claim not spread.comes_before(
     address_for(used, titles, other),
@@ -185,6 +257,8 @@ proof fn best_has_first_name(used: Plan, titles: [Title], best: Title, other: Ti
   require beats_branch(used, titles, best, best, level + 1)
   require beats_branch(used, titles, best, other, level + 1)
   require used.query.is_same_branch(other, best, level)
+  require not is_featured_at(used.query, titles, best, level)
+  require not is_featured_at(used.query, titles, other, level)
   claim address_for(used, titles, best)[level] <= address_for(used, titles, other)[level]
 
   query = used.query

@@ -8,7 +8,7 @@ import ./index { Index }
 import ./keys { past }
 import ./leads { Lead }
 import ./nodes { Contents, Entry, NodeFile, Span }
-import ./plan { Plan, Query, keys_covered }
+import ./plan { Plan, Query, featured_rank, keys_covered }
 import ./ranking { Ranking }
 import ./ranks { Answer, address_for, has_earlier_turn }
 import ./spread { Address, Branch, Probe, Selection, page_of }
@@ -66,16 +66,17 @@ pub fn run(edit db: Store, query: Query) -> Outcome {
       every titles: List<Title> {
         if db.file.holds(contents) and catalog.has_titles(db.trees, contents, titles) {
           prober.can_find(titles, contents)
+            and feature.is_found(featured, prober.plan, titles)
             and is_on_course(selection, chosen, prober.plan, titles)
             and is_even_throughout(chosen, query, titles)
             and is_in_turn_throughout(chosen, query, prober.plan.layout, titles)
             and if query.is_best_first {
               prober.can_rank(titles, contents)
             } else {
-              (if query.filter.values.is_empty() { prober.entries_read == chosen.size })
+              lands_only_on(chosen.size, prober.entries_read, query)
                 and prober.has_paid_for(
                   db.file.reads - reads_before,
-                  prober.entries_read + selection.probes,
+                  most_seeks(prober.entries_read, selection.probes, query),
                 )
             }
         }
@@ -87,6 +88,7 @@ pub fn run(edit db: Store, query: Query) -> Outcome {
     proof asks_of_a_match(selection, chosen, prober.plan, probe)
     passed = feature.child_to_pass(featured, probe, prober.plan)
     answer = if featured is some(first) and probe.covers(first.address) {
+      proof feature.is_first_answer(first, probe, prober.plan)
       featured
     } else if query.is_best_first {
       prober.answer_by_score(edit db.file, probe, passed)
@@ -234,12 +236,16 @@ fn Prober.answer_by_name(
           and file.holds(contents)
           and @can_find(titles, contents)
           and not @plan.query.is_best_first
-          and ranks.can_be_asked(probe, @plan, titles) {
+          and ranks.can_be_asked(probe, @plan, titles)
+          and ranks.can_pass(passed, probe, @plan, titles) {
         ranks.is_answer(result, probe, @plan, titles)
           and (if @plan.query.filter.values.is_empty() {
             @entries_read == old @entries_read + Int(result is not none)
           })
-          and @has_paid_for(file.reads - old file.reads, @entries_read - old @entries_read + 1)
+          and @has_paid_for(
+            file.reads - old file.reads,
+            @entries_read - old @entries_read + 1 + Int(passed is not none),
+          )
       }
     }
   }
@@ -249,13 +255,19 @@ fn Prober.answer_by_name(
   spec found = first
   answer: Answer? = if take first is some(entry) {
     var address = @plan.address_of(entry.key)
-    for level, name in probe.within { address[level].0 = name.0 }
+    spec unranked = address
+    for level, name in probe.within {
+      invariant has_ranks_of(address, probe.within[..level], unranked)
+
+      address[level].0 = name.0
+    }
+
     Answer { address, entry }
   } else {
     none
   }
 
-  proof answers_by_name(answer, found, probe, covered, @plan)
+  proof answers_by_name(answer, found, probe, covered, passed, @plan)
   answer
 }
 
@@ -272,7 +284,8 @@ fn Prober.answer_by_score(
           and file.holds(contents)
           and @can_find(titles, contents)
           and (old self).can_rank(titles, contents)
-          and ranks.can_be_asked(probe, @plan, titles) {
+          and ranks.can_be_asked(probe, @plan, titles)
+          and ranks.can_pass(passed, probe, @plan, titles) {
         ranks.is_answer(result, probe, @plan, titles) and @can_rank(titles, contents)
       }
     }
@@ -290,12 +303,13 @@ fn Prober.new_ranking(self, probe: Probe, passed: List<u8>?) -> Ranking {
       if @can_find(titles, contents)
           and @plan.query.is_best_first
           and has_unique_ids(titles)
-          and ranks.can_be_asked(probe, @plan, titles) {
+          and ranks.can_be_asked(probe, @plan, titles)
+          and ranks.can_pass(passed, probe, @plan, titles) {
         result.is_ready_for(probe, @plan, titles, contents)
       }
     }
   } by {
-    ranking.starts_ready(result, probe, @plan, titles, contents)
+    ranking.starts_ready(result, probe, passed, @plan, titles, contents)
   }
 
   branch = keys_covered(Probe { ..probe, after: none })
@@ -327,6 +341,22 @@ fn Prober.first_match_outside(
   covered: KeyRange,
   passed: List<u8>?,
 ) -> Entry? {
+  claim file.follows(old file) and identical(@plan, old @plan) and identical(@source, old @source)
+  claim every contents: Contents {
+    every titles: List<Title> {
+      if succeeds and file.holds(contents) and @can_find(titles, contents) {
+        is_first_match(result, @plan, titles, covered, passed)
+          and (if @plan.query.filter.values.is_empty() {
+            @entries_read == old @entries_read + Int(result is not none)
+          })
+          and @has_paid_for(
+            file.reads - old file.reads,
+            @entries_read - old @entries_read + 1 + Int(passed is not none),
+          )
+      }
+    }
+  }
+
   child = passed else return @first_match(edit file, covered)
   before = KeyRange { ..covered, end: min(covered.end, child) }
   after = KeyRange { ..covered, start: max(covered.start, past(child)) }
@@ -338,7 +368,7 @@ fn Prober.first_match(edit self, edit file: NodeFile, covered: KeyRange) -> Entr
   claim every contents: Contents {
     every titles: List<Title> {
       if succeeds and file.holds(contents) and @can_find(titles, contents) {
-        is_first_match(result, @plan, titles, covered)
+        is_first_match(result, @plan, titles, covered, none)
           and (if @plan.query.filter.values.is_empty() {
             @entries_read == old @entries_read + Int(result is not none)
           })
@@ -423,21 +453,34 @@ pub spec fn is_full(chosen: [Title], query: Query, titles: [Title]) -> Bool {
 }
 
 // With no filter on a field, it lands only on the titles that it lists. With one limit at most on
-// their length, each landing and each probe reads no more than two paths down its index.
+// their length, each seek reads no more than two paths down its index.
 pub spec fn reads_little(
   outcome: Outcome,
   listed: [Title],
   query: Query,
   trees: Map<Text, Tree>,
 ) -> Bool {
-  (if query.filter.values.is_empty() { outcome.entries_read == listed.size })
+  lands_only_on(listed.size, outcome.entries_read, query)
     and if outcome.index is not none and is_open_ended(query.filter.minutes) {
       any layout: Index {
         outcome.index == layout.columns
           and trees.get(layout.text()) is some(stored)
-          and outcome.nodes_read <= 2 * stored.levels() * (outcome.entries_read + outcome.probes)
+          and outcome.nodes_read
+            <= 2 * stored.levels() * most_seeks(outcome.entries_read, outcome.probes, query)
       }
     }
+}
+
+// A featured title is listed without landing on it.
+spec fn lands_only_on(listed: Int, landings: Int, query: Query) -> Bool {
+  if query.filter.values.is_empty() {
+    if query.featured_id is none { landings == listed } else { landings <= listed }
+  }
+}
+
+// A probe may look on each side of the featured title's branch.
+spec fn most_seeks(landings: Int, probes: Int, query: Query) -> Int {
+  if query.featured_id is none { landings + probes } else { landings + 2 * probes }
 }
 
 spec fn is_open_ended(minutes: Span) -> Bool { minutes.low <= 0 or minutes.high == Int.max_value() }

@@ -82,6 +82,18 @@ spec fn fork_depth(a: Title, b: Title, query: Query, depth: Int) -> Int {
   if query.is_same_branch(a, b, depth + 1) { fork_depth(a, b, query, depth + 1) } else { depth }
 }
 
+// Where its branch forks from any other title's, the featured one has the earlier turn.
+proof fn starts_with_featured(listed: [Title], query: Query, layout: Index, titles: [Title]) {
+  require is_listing(listed, query, layout, titles) and not listed.is_empty()
+  claim if featured_of(query, titles) is some(featured) { listed[0] == featured }
+
+  if featured_of(query, titles) is some(featured) and listed[0] != featured {
+    depth = fork_depth(featured, listed[0], query, 0)
+    prove has_earlier_turn(featured, listed[0], depth, query, layout, titles)
+    waits_its_turn(listed, query, layout, titles, 0, featured, depth)
+  }
+}
+
 // The rules leave no choice of the next title, since one of any two would be out of turn.
 proof fn start_alike(
   listed: [Title],
@@ -93,7 +105,7 @@ proof fn start_alike(
   size: Int,
 ) {
   require is_listing(listed, query, layout, titles) and is_listing(later, next, layout, titles)
-  require is_same_search(query, next)
+  require is_same_search(query, next, titles)
     and has_unique_ids(titles)
     and 0 <= size <= min(listed.size, later.size)
   decreases size

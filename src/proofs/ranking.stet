@@ -273,6 +273,7 @@ proof fn keeps_useful_leads(
 }
 
 // Whether its keys are those of the probe's branch, and it has found no child that the probe wants.
+// It takes the featured child as found.
 pub spec fn Ranking.is_ready_for(
   self,
   probe: Probe,
@@ -294,7 +295,8 @@ spec fn Ranking.is_aimed_at(self, probe: Probe, used: Plan, titles: [Title]) -> 
       if used.query.filter.matches(title) {
         address = ranks.address_for(used, titles, title)
         is_match_in(@branch, title, used) == spread.agree(address, probe.within, 0, @level)
-          and if probe.asks_for(address) { @wants(title, used) }
+          and (if probe.asks_for(address) { @wants(title, used) })
+          and if ranks.is_featured_at(used.query, titles, title, @level) { not @wants(title, used) }
       }
     }
 }
@@ -313,11 +315,13 @@ spec fn is_made_from(answer: Answer, probe: Probe, unranked: Address) -> Bool {
 pub proof fn starts_ready(
   ranking: Ranking,
   probe: Probe,
+  passed: List<u8>?,
   used: Plan,
   titles: [Title],
   contents: Contents,
 ) {
-  require ranking.is_sound(used, titles, contents) and ranking.known.is_empty()
+  require ranking.is_sound(used, titles, contents) and ranks.can_pass(passed, probe, used, titles)
+  require every child: List<u8> { ranking.known.has(child) == (passed == child) }
   require used.query.is_best_first
     and has_unique_ids(titles)
     and ranks.can_be_asked(probe, used, titles)
@@ -343,9 +347,19 @@ pub proof fn starts_ready(
     plan.has_branches_by_value(used, title, known, level)
     ranks.has_branches_by_value(used, titles, title, known, level)
   }
+
+  prove every title in titles {
+    if used.query.filter.matches(title) {
+      is_passed = ranks.is_featured_at(used.query, titles, title, level)
+      ranking.allows(title, used) != is_passed
+        and if is_passed { not probe.asks_for(ranks.address_for(used, titles, title)) }
+    }
+  } by {
+    ranks.passes_featured(passed, probe, used, titles, title)
+  }
 }
 
-proof fn joins_same_keys(a: Address, b: Address) {
+pub proof fn joins_same_keys(a: Address, b: Address) {
   require a.size == b.size and every i in 0..a.size { a[i].1 == b[i].1 }
   decreases a.size
   claim a.flat_map(name => name.1) == b.flat_map(name => name.1)

@@ -37,15 +37,25 @@ spec fn Prober.has_paid_for(self, nodes_read: Int, seeks: Int) -> Bool {
   }
 }
 
+spec fn is_among(key: [u8], keys: KeyRange, passed: List<u8>?) -> Bool {
+  keys.start <= key < keys.end and not (passed is some(prefix) and prefix <= key < prefix + [0xFF])
+}
+
 // Whether `found` is the entry of the first match among these keys, or is none if there's no match.
-spec fn is_first_match(found: Entry?, used: Plan, titles: [Title], keys: KeyRange) -> Bool {
+spec fn is_first_match(
+  found: Entry?,
+  used: Plan,
+  titles: [Title],
+  keys: KeyRange,
+  passed: List<u8>?,
+) -> Bool {
   (if found is some(entry) {
-    keys.start <= entry.key < keys.end and any title in titles {
+    is_among(entry.key, keys, passed) and any title in titles {
       used.query.filter.matches(title) and used.layout.is_entry_for(entry, title)
     }
   })
     and every title in titles {
-      if used.query.filter.matches(title) and keys.start <= used.layout.key_for(title) < keys.end {
+      if used.query.filter.matches(title) and is_among(used.layout.key_for(title), keys, passed) {
         found is some(entry) and entry.key <= used.layout.key_for(title)
       }
     }
@@ -91,17 +101,34 @@ proof fn addresses_fit(selection: Selection, chosen: [Title], used: Plan, titles
   require is_on_course(selection, chosen, used, titles)
   claim every address in addresses_of_matches(used, titles) {
     address.size == selection.root.height and every name in address {
-      -1_000_000_000 <= name.0 <= 0 and name.1.size <= Size.max_items()
+      featured_rank <= name.0 <= 0 and name.1.size <= Size.max_items()
     }
   }
 }
 
-// With no ranks, the first match among a probe's keys is the answer that a Selection needs.
-proof fn answers_by_name(answer: Answer?, found: Entry?, probe: Probe, keys: KeyRange, used: Plan) {
+// Whether the address is `unranked`, but for the ranks that it takes from `above`.
+spec fn has_ranks_of(address: Address, above: [spread.Name], unranked: Address) -> Bool {
+  address.size == unranked.size and every level, name in address {
+    name.1 == unranked[level].1
+      and name.0 == if level < above.size { above[level].0 } else { unranked[level].0 }
+  }
+}
+
+// Without scores, the first match among a probe's keys is the answer that a Selection needs.
+proof fn answers_by_name(
+  answer: Answer?,
+  found: Entry?,
+  probe: Probe,
+  keys: KeyRange,
+  passed: List<u8>?,
+  used: Plan,
+) {
   require plan.has_keys_of(keys, probe)
   require if answer is some(given) {
     found == given.entry and every title: Title {
-      if given.entry.key == used.layout.key_for(title) { given.address == used.address_for(title) }
+      if given.entry.key == used.layout.key_for(title) {
+        has_ranks_of(given.address, probe.within, used.address_for(title))
+      }
     }
   } else {
     found is none
@@ -110,31 +137,89 @@ proof fn answers_by_name(answer: Answer?, found: Entry?, probe: Probe, keys: Key
   claim every titles: List<Title> {
     if not used.query.is_best_first
         and ranks.can_be_asked(probe, used, titles)
-        and is_first_match(found, used, titles, keys) {
+        and ranks.can_pass(passed, probe, used, titles)
+        and is_first_match(found, used, titles, keys, passed) {
       ranks.is_answer(answer, probe, used, titles)
     }
   } by {
-    prove every title in titles { address_for(used, titles, title) == used.address_for(title) }
-
     prove every title in titles {
-      if probe.asks_for(used.address_for(title)) {
-        keys.start <= used.layout.key_for(title) < keys.end
+      if used.query.filter.matches(title) {
+        address = address_for(used, titles, title)
+        probe.asks_for(address) == is_among(used.layout.key_for(title), keys, passed)
+          and if probe.asks_for(address) {
+            has_ranks_of(address, probe.within, used.address_for(title))
+          }
       }
     } by {
-      known = titles.first_where(other => probe.goes_on_from(used.address_for(other))) else title
-      plan.covers_its_keys(used, probe, keys, known, title)
+      asks_for_its_keys(probe, keys, passed, used, titles, title)
     }
 
     prove every a in titles {
       every b in titles {
-        if spread.comes_before(used.address_for(a), used.address_for(b), 0) {
+        if used.query.filter.matches(a)
+            and used.query.filter.matches(b)
+            and probe.asks_for(address_for(used, titles, a))
+            and probe.asks_for(address_for(used, titles, b))
+            and spread.comes_before(address_for(used, titles, a), address_for(used, titles, b), 0) {
           used.layout.key_for(a) < used.layout.key_for(b)
         }
       }
     } by {
-      plan.sorts_as_its_key(used, a, b, 0)
+      sorts_as_its_key(probe, used, titles, a, b)
     }
   }
+}
+
+proof fn asks_for_its_keys(
+  probe: Probe,
+  keys: KeyRange,
+  passed: List<u8>?,
+  used: Plan,
+  titles: [Title],
+  title: Title,
+) {
+  require not used.query.is_best_first and plan.has_keys_of(keys, probe)
+  require ranks.can_be_asked(probe, used, titles) and ranks.can_pass(passed, probe, used, titles)
+  require titles.has(title) and used.query.filter.matches(title)
+
+  spec address = address_for(used, titles, title)
+  claim probe.asks_for(address) == is_among(used.layout.key_for(title), keys, passed)
+  claim if probe.asks_for(address) { has_ranks_of(address, probe.within, used.address_for(title)) }
+
+  known = titles.first_where(other => {
+    used.query.filter.matches(other) and probe.goes_on_from(address_for(used, titles, other))
+  }) else title
+
+  prove probe.goes_on_from(address_for(used, titles, known))
+  unranked = without_ranks(probe)
+  ranking.joins_same_keys(unranked.within, probe.within)
+  plan.covers_its_keys(used, unranked, keys, known, title)
+  plan.has_branches_by_value(used, title, known, probe.within.size)
+  ranks.has_branches_by_value(used, titles, title, known, probe.within.size)
+  ranks.passes_featured(passed, probe, used, titles, title)
+}
+
+// The probe that has the same keys where no title is featured.
+spec fn without_ranks(probe: Probe) -> Probe {
+  Probe {
+    within: probe.within.map(name => (0, name.1)),
+    after: if probe.after is some(name) and name.0 != featured_rank { (0, name.1) } else { none },
+  }
+}
+
+proof fn sorts_as_its_key(probe: Probe, used: Plan, titles: [Title], a: Title, b: Title) {
+  spec (first, second) = (address_for(used, titles, a), address_for(used, titles, b))
+
+  require probe.asks_for(first) and has_ranks_of(first, probe.within, used.address_for(a))
+  require probe.asks_for(second) and has_ranks_of(second, probe.within, used.address_for(b))
+  require spread.comes_before(first, second, 0)
+
+  claim used.layout.key_for(a) < used.layout.key_for(b)
+
+  level = probe.within.size
+  spread.compares_below(first, second, level)
+  spread.compares_alike(first, second, used.address_for(a), used.address_for(b), level)
+  plan.sorts_as_its_key(used, a, b, level)
 }
 
 proof fn asks_of_a_match(selection: Selection, chosen: [Title], used: Plan, probe: Probe) {
