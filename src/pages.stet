@@ -51,8 +51,6 @@ pub proof fn only_a_match_is_featured(
 
   size = min(listed.size, usual.size)
   start_alike(listed, query, usual, plain, layout, titles, size)
-  if size < usual.size { prove not listed.has(usual[size]) }
-  if size < listed.size { prove not usual.has(listed[size]) }
 }
 
 // No branch gets its first place before a sibling that has a higher-scoring match, unless that

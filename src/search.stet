@@ -61,7 +61,6 @@ pub fn run(edit db: Store, query: Query) -> Outcome {
   var selection = Selection.new(query.variety.fields.size, query.count, query.skip)
   while not selection.is_finished() {
     invariant prober.plan.query == query and chosen.size == selection.chosen.size
-    invariant selection.skip == query.skip and selection.wanted == query.skip + query.count
     invariant every contents: Contents {
       every titles: List<Title> {
         if db.file.holds(contents) and catalog.has_titles(db.trees, contents, titles) {
@@ -255,12 +254,7 @@ fn Prober.answer_by_name(
   spec found = first
   answer: Answer? = if take first is some(entry) {
     var address = @plan.address_of(entry.key)
-    spec unranked = address
-    for level, name in probe.within {
-      invariant has_ranks_of(address, probe.within[..level], unranked)
-
-      address[level].0 = name.0
-    }
+    for level, name in probe.within { address[level].0 = name.0 }
 
     Answer { address, entry }
   } else {

@@ -90,7 +90,6 @@ proof fn starts_with_featured(listed: [Title], query: Query, layout: Index, titl
   if featured_of(query, titles) is some(featured) and listed[0] != featured {
     depth = fork_depth(featured, listed[0], query, 0)
     prove has_earlier_turn(featured, listed[0], depth, query, layout, titles)
-    waits_its_turn(listed, query, layout, titles, 0, featured, depth)
   }
 }
 

@@ -218,7 +218,6 @@ proof fn sorts_as_its_key(probe: Probe, used: Plan, titles: [Title], a: Title, b
 
   level = probe.within.size
   spread.compares_below(first, second, level)
-  spread.compares_alike(first, second, used.address_for(a), used.address_for(b), level)
   plan.sorts_as_its_key(used, a, b, level)
 }
 

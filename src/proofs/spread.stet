@@ -391,12 +391,3 @@ pub proof fn compares_below(a: Address, b: Address, level: Int) {
 
   if level > 0 { compares_below(a, b, level - 1) }
 }
-
-pub proof fn compares_alike(a: Address, b: Address, like_a: Address, like_b: Address, level: Int) {
-  require a.size == like_a.size and agree(a, like_a, level, a.size)
-  require b.size == like_b.size and agree(b, like_b, level, b.size)
-  decreases a.size - level
-  claim comes_before(a, b, level) == comes_before(like_a, like_b, level)
-
-  if level < min(a.size, b.size) { compares_alike(a, b, like_a, like_b, level + 1) }
-}
