@@ -49,6 +49,20 @@ test "$(head -n 2 pages | tr '\n' ' ')" = 't1 t100001 '
 test "$(wc -l < pages)" -eq 270000
 test "$(sort -u pages | wc -l)" -eq 270000
 
+# This short title is among the last by name and by score.
+for order in '' --best; do
+  "$PROGRAM" db search $order --genre mystery --max-minutes 180 --feature t299649 > out
+  test "$(head -c 8 out)" = 't299649 '
+  expect_line '20 titles from 21 probes'
+  expect_line 'landed on [0-9]* entries in [0-9]\{1,2\} nodes of the index genre,.*'
+done
+
+"$PROGRAM" db search --feature t99999 --ids > pages
+"$PROGRAM" db search --feature t99999 --ids --skip 20 -n 300000 >> pages
+test "$(head -n 2 pages | tr '\n' ' ')" = 't99999 t100001 '
+test "$(wc -l < pages)" -eq 270000
+test "$(sort -u pages | wc -l)" -eq 270000
+
 "$PROGRAM" db search --best --vary narrator --ids -n 1 > out
 expect_line t1
 "$PROGRAM" db search --vary narrator > out
