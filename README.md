@@ -60,6 +60,10 @@ and higher is better. A search takes these options:
   the count of titles cover only the page, and the probes include those for skipped titles.
 - `--best`, for the highest scores first, just as varied. Siblings take their turns in the order of
   their highest-scoring matches, and by name in a tie. Without it, scores play no part.
+- `--feature ID`, to give that title the first place, whatever its score. It counts toward `-n` and
+  `--skip`, so give the same id with each page. Its branches then have the first turn in every round,
+  which keeps each page even. If the title is missing, hidden, withdrawn or filtered out, the option
+  changes nothing. If the option is repeated, the last counts.
 - `--vary FIELDS`, the order of variety, which is `genre,author,series` by default.
 - `--genre`, `--author`, `--series`, `--narrator` and `--language`. Repeat one to allow any of
   several values.
@@ -87,6 +91,9 @@ may score highest (src/ranking.stet). Those limits allow for `--max-minutes`. Th
 `--min-minutes` or a field that's late in the index, so if such a filter rules out the titles that
 score highest, the search may read most of the index.
 
+A featured title is looked up by its id, which answers the first probe (src/feature.stet). Later
+probes find its branches' siblings on each side of them, so it doesn't matter how far down it stood.
+
 Titles and indexes are copy-on-write B+ trees in one append-only file, with a checksum for each
 node. A change takes effect when a small manifest is replaced (src/store.stet).
 
@@ -94,6 +101,7 @@ With a million titles on one test machine, a search for 20 took 2 ms, or 1.2 s w
 index. Loading them took 4 s and 0.8 GB of memory, and asking for all of them 10 s and 1 GB. On
 another, the best 20 took 2 to 15 ms, or 3 s with no fitting index, and rescoring every title 4 s and
 1.1 GB. A page costs as much as all the pages up to it, so the last took 20 to 30 s with `--best`.
+With a featured title, twenty short mysteries took 1 ms, or 2 ms with `--best`.
 
 A catalog from before scores works as it is. Once this build has changed it, an earlier build takes
 it for a damaged one.
@@ -121,12 +129,17 @@ src/pages.stet). Its *list* is the titles that it skips, and then its page.
   to be skipped and shown, or else every match.
 - No branch gets two more places than a sibling that still has unused matches, in the whole list, in
   any start of it, or on the page alone.
-- Siblings keep one order in every round. That's the order of the index's keys, after their
-  highest-scoring matches with `--best`.
+- A featured title that's available and matches the filter has the first place of the first page, and
+  appears nowhere else. Featuring any other id gives the titles of a search that features none, with
+  the same index.
+- Siblings keep one order in every round. The featured title's branch is first, and the rest are in
+  the order of the index's keys, after their highest-scoring matches with `--best`.
 - With `--best`, no branch gets its first place before a sibling that has a higher-scoring match,
-  and no title comes before a higher-scoring match in its own lowest branch.
-- If a search skips to the end of a page, with the same titles and index, its list is that page's
-  list and then its own page. So consecutive pages of any sizes give every match exactly once.
+  and no title comes before a higher-scoring match in its own lowest branch. The featured title's
+  place is the one exception.
+- If a search skips to the end of a page, with the same titles, index and featured id, its list is
+  that page's list and then its own page. So consecutive pages of any sizes give every match exactly
+  once.
 - The tree of allocations has just the branches of the page's titles, each with its value and its
   places on the page. A branch that's marked as having run out has no match for a later page.
 - By the counts that it reports, a list of k titles over d levels takes at most k × (d + 1) + 1
@@ -134,7 +147,8 @@ src/pages.stet). Its *list* is the titles that it skips, and then its page.
 - Without `--best`, if no field is filtered, it lands on just k entries. Without `--best`, if an
   index fits and the length has one limit at most, each probe and each landing reads at most two
   nodes for each level of that index's tree. If none fits, the counts of probes and entries leave
-  out its reading of every title.
+  out its reading of every title. With `--feature`, it lands on at most k entries, a probe may read
+  twice as many nodes, and the counts of entries and nodes leave out looking up the id.
 
 **Where the proofs stop:**
 
@@ -152,6 +166,7 @@ src/pages.stet). Its *list* is the titles that it skips, and then its page.
   list.
 - That `--best` reads little of the index, with no filter or for one genre's short titles. That's
   tried with scores that are equal, that favor one author and that rise with length.
+- That a search without `--feature` answers as it did before that option came.
 - That without `--best`, a search with a filter on a field lands at most once on each run of entries
   that it rules out, that trees stay shallow, and that the counts of entries and nodes are right.
   Nothing limits the nodes that are read for a length with both limits.

@@ -22,8 +22,8 @@ pub type Ranking {
 }
   claim is_heap(@queue.items(), goes_before)
 
-// `first` has to lead to every match of the branch. It leaves out the child with the prefix
-// `passed`.
+// `first` has to lead to every match of the branch. The ranking leaves out the child with the
+// prefix `passed`.
 pub fn Ranking.new(
   used: Plan,
   level: Size,
