@@ -108,8 +108,8 @@ it for a damaged one.
 
 ## What's proved, and what's tested
 
-Call a catalog *sound* if its trees are in order and each index has an entry for every available
-title and for no other.
+Call a catalog *sound* if its trees are in order, their summaries of lengths and scores are right,
+and each index has an entry for every available title and for no other.
 
 **Proved of a change** (src/catalog.stet):
 
@@ -130,25 +130,31 @@ src/pages.stet). Its *list* is the titles that it skips, and then its page.
 - No branch gets two more places than a sibling that still has unused matches, in the whole list, in
   any start of it, or on the page alone.
 - A featured title that's available and matches the filter has the first place of the first page, and
-  appears nowhere else. Featuring any other id gives the titles of a search that features none, with
-  the same index.
-- Siblings keep one order in every round. The featured title's branch is first, and the rest are in
-  the order of the index's keys, after their highest-scoring matches with `--best`.
+  appears nowhere else. Featuring a title that's missing, hidden, withdrawn or filtered out gives the
+  titles that the same index gives without `--feature`.
+- Siblings keep one order in every round. The featured title's branch is first, and the rest follow
+  in the index's order. With `--best`, the rest go by their highest-scoring matches, and the index's
+  order settles ties.
 - With `--best`, no branch gets its first place before a sibling that has a higher-scoring match,
   and no title comes before a higher-scoring match in its own lowest branch. The featured title's
   place is the one exception.
-- If a search skips to the end of a page, with the same titles, index and featured id, its list is
-  that page's list and then its own page. So consecutive pages of any sizes give every match exactly
-  once.
+- Consecutive pages of any sizes give every match exactly once, so long as the catalog, the index
+  that's used and every option but `--skip` and `-n` stay the same.
 - The tree of allocations has just the branches of the page's titles, each with its value and its
   places on the page. A branch that's marked as having run out has no match for a later page.
-- By the counts that it reports, a list of k titles over d levels takes at most k × (d + 1) + 1
-  probes.
-- Without `--best`, if no field is filtered, it lands on just k entries. Without `--best`, if an
-  index fits and the length has one limit at most, each probe and each landing reads at most two
-  nodes for each level of that index's tree. If none fits, the counts of probes and entries leave
-  out its reading of every title. With `--feature`, it lands on at most k entries, a probe may read
-  twice as many nodes, and the counts of entries and nodes leave out looking up the id.
+
+**Proved of the counts that a search reports,** for a list of k titles over d levels of variety:
+
+- It takes at most k × (d + 1) + 1 probes.
+- Without `--best`, if it filters by nothing but length, it lands on just k entries, or at most k
+  with `--feature`.
+- Without `--best`, if an index fits and the length has one limit at most, it reads at most
+  2 × (probes + entries) nodes in all for each level of that index's tree. With `--feature`, each
+  probe counts twice.
+
+These aren't limits on time. The counts of probes and entries leave out reading every title when no
+index fits, and those of entries and nodes leave out looking up the featured id. A long list may
+read the same nodes many times, and so read far more than the whole index.
 
 **Where the proofs stop:**
 
@@ -157,7 +163,7 @@ src/pages.stet). Its *list* is the titles that it skips, and then its page.
   manifest is only tested.
 - They're about commands that succeed. That a valid command does succeed is only tested.
 - They begin after the command line and the JSON Lines have been read, and end before the answer is
-  printed.
+  printed. The text and `--ids` can print two different ids alike. `--json` has the exact ones.
 
 **Only tested:**
 
@@ -180,5 +186,9 @@ src/pages.stet). Its *list* is the titles that it skips, and then its page.
 - What `get`, `info` and `verify` say. `verify` compares entries, and doesn't check the summaries by
   which a search skips subtrees.
 
-**Checked at run time:** the checksum of each node and of the manifest, whenever one is read from
-its file, and that an index's name reads back as its fields.
+**Checked at run time,** so that the command stops if one is wrong:
+
+- The checksum of each node and of the manifest, whenever one is read from its file.
+- That each probe's answer is in the branch that was asked for, and past the children that are
+  already known. The proof that no title is listed twice relies on this check.
+- That an index's name reads back as its fields.
