@@ -81,3 +81,76 @@ Each of these was tried. They follow from the rules as written, or from gaps tha
   that's a symbolic link out of the folder is refused.
 
 Power losses and failing disks weren't tried.
+
+## 2027-01-08, second review, at 324eaad
+
+This looked where the review above didn't, and found one more bug. The code hasn't changed since that
+review, so its three bugs still stand.
+
+### Bug
+
+**4. If a new catalog takes the folder's name during a change, the change destroys the new catalog,
+sometimes without a word.** That happens if a rebuilt catalog goes live during a long `put` or the
+nightly `score`. The `until` line waits for the `put` to start writing.
+
+    seq -f '{"id":"t%.0f","name":"T","genre":"g","author":"a","minutes":1,"status":"available"}' 1000000 > big
+    varied live create
+    varied live put big; varied live put big
+    varied next create
+    varied next put sample/titles.jsonl
+    touch mark; varied live put big &
+    until [ live/nodes.0 -nt mark ]; do sleep 0.01; done
+    mv live old; mv next live
+    wait
+    varied live get m01
+
+The `put` should be saved whole in one of the two catalogs, or fail. Either way the last command
+should print m01, which was reported as saved and which no command removed (rule 5 in NOTES.md).
+Instead the `put` exits with 0 and prints nothing, and `get` says "no title has the id m01". All 16
+titles of the new catalog are gone, along with their file. `live` has the old catalog's titles, and
+`verify` calls it sound.
+
+Without the third line, the `put` also exits with 0, but neither catalog has its titles. `old` has 0
+titles, and `get`, `info` and `verify` say that `"live/nodes.0" is damaged`. A `score` of a million
+titles left the same damage.
+
+Both outcomes came on every try, and also where `live` is a symbolic link that's switched by
+`ln -sfn next live`. The documents don't warn against either way of switching. Switching under
+`flock live` was safe.
+
+### For the owner to decide
+
+- **One damaged byte among the titles can't be mended, and keeps a title on show.** In a new catalog
+  of the sample, write X over byte 100 of nodes.0. `mark withdrawn m01`, `remove m01` and putting the
+  whole sample again all report damage, while searches go on listing m01. In a larger catalog other
+  titles can still be changed, but every compaction fails, with a warning, so the file keeps growing.
+- **The index that README.md advises for `--narrator` can lose to an older one.** With a million
+  titles, all in English, add the index `language` and then `narrator`. A narrator with one title
+  takes 7 nodes and 1 ms. With `--language en` too, the search uses `language`, and takes 8,524 nodes
+  and 68 ms, or 150 ms with `--best`. If `narrator` was added first, it's the one that's used.
+- **A backup folder named `nodes.20270108` inside the catalog keeps old files from being removed.**
+  After 20 compactions, seven old copies of the nodes were left. There is a warning.
+
+### What held
+
+- **Failing disks:** about 2,100 runs of `create`, `put`, `score`, `remove`, `add-index`, `drop-index`,
+  `search` and `verify`, in which strace made a system call fail once, fail from then on, or kill the
+  program. Each left the catalog as it was before or after, none falsely reported success, and the
+  next change left no stray file. The only panics came from failing `fcntl` on the standard streams,
+  which no disk does.
+- **Text:** every Unicode character went through `put` and came back exactly in `--json`. None broke
+  the text. Bug 2 is about just three of them: U+061C, U+200E and U+200F. Authors' names of 5 MB worked.
+- **Input:** null, repeated and misspelled fields, Latin-1, UTF-16, half a surrogate pair and deep
+  nesting were refused at the right line. Byte-order marks, CR LF, commas in names, ids that look like
+  options, closed standard streams and odd folder names behaved, except that `varied new/. create`
+  fails if `new` isn't there yet.
+- **`--best` in eight catalogs of a million titles,** with one author, 500,000 authors, one author
+  with the highest scores, star ratings, few scores, and random or rising ones. The best twenty took
+  under 10 ms, and `--skip 900000` at most 22 s and 1.6 GB, with an index or without.
+- **Wear:** 20,000 single puts and then 19,990 single removals left a sound catalog of under 2 KB. A
+  catalog of 200,000 titles from the build before scores answered just as a new one did, through
+  2,000 changes and three compactions.
+- **Readers and copies:** 3,000 searches ran without error while a link was switched between two
+  catalogs. Of 50 copies by `cp -a` beside a writer, three failed in `cp`, and the rest were sound.
+
+Real power losses, and commands run by other users, weren't tried.
