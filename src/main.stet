@@ -20,6 +20,22 @@ claim never uses Store.change_tree except [
   catalog.add_index,
 ]
 
+// Files are changed only through an open folder, since a path may come to name another catalog.
+claim never uses files except [
+  files.read,
+  io.make_folders,
+  io.Folder.open_to_edit,
+  io.Folder.lock,
+  io.Folder.open_to_write,
+  io.Folder.create_new,
+  io.Folder.save,
+  io.Folder.remove,
+  io.Folder.sync,
+  io.File.write_at,
+  io.File.resize,
+  io.File.sync,
+]
+
 // Answers are printed by a call that fails if they're lost, so that the command fails too.
 claim never uses Console except [cli.read, cli.report, io.with_stdout]
 

@@ -1,4 +1,6 @@
 // These tests run the real main on a simulated machine.
+import file_details
+import io
 import json
 import sim
 import server/scenarios {
@@ -633,4 +635,120 @@ test "two writers at once act as if one ran after the other" (first: Writer, sec
 test "a reader sees the catalog from before a change or after it" (writer: Writer) with scenarios {
   reader = each("db get m01", "db search")
   with_catalog(() => check_concurrent(reader, writer.arguments, reads: state_readers))
+}
+
+// All that a user can see of the catalog in a folder.
+fn state_of(folder: Str) -> List<CommandResult> {
+  ["verify", "info", "get m01", "search --ids --best"].map(
+    reader => run_command("{folder} {reader}")
+  )
+}
+
+// Runs a command, and calls `interfere` just before one of its file operations, each in turn.
+fn run_with_interference(
+  arguments: Str,
+  operations: Int,
+  interfere: concurrent fn(),
+) -> CommandResult {
+  operation = each(1..=operations)
+  (outcome, pause) =
+    sim.pause_at_file_operation(operation, 1m, () => run_command(arguments), _ => interfere())
+  if operation == operations { expect pause is none }  // So no operation was left out.
+  if pause is none { interfere() }
+  outcome
+}
+
+// Two ways to give the name "live" to the catalog in "next". The one that had it is then in "db".
+type Switch = move_folder | move_link
+
+fn Switch.prepare(self) {
+  expect output_of("next create") == ""
+  expect output_of("next put", sample.utf8_lossy().replace("Ada Quill", "Zoe Inkwell")) == ""
+  match self {
+    :move_folder => io.rename("db", "live")
+    :move_link => file_details.make_symlink("db", "live")
+  }
+}
+
+fn Switch.make(self) {
+  match self {
+    :move_folder => {
+      io.rename("live", "db")
+      io.rename("next", "live")
+    }
+    :move_link => {
+      io.remove("live")
+      file_details.make_symlink("next", "live")
+    }
+  }
+}
+
+fn copy_catalog(from: Str, to: Str) {
+  for name in io.list_names("./{from}") { write_file("{to}/{name}", io.read("./{from}/{name}")) }
+}
+
+// What a writer would make of the catalog in a folder, if nothing else happened.
+fn state_after(writer: Writer, folder: Str) -> List<CommandResult> {
+  copy_catalog(folder, "model")
+  expect output_of(writer.on("model")) == ""
+  state = state_of("model")
+  io.remove_tree("model")
+  state
+}
+
+fn Writer.on(self, folder: Str) -> Text { @arguments.replace("db ", "{folder} ") }
+
+test "whenever a catalog is switched in, a change is saved whole in just one of the two"
+    with scenarios {
+  (writer, switch) = (each(Writer.all), each(Switch.all))
+  with_catalog(() => {
+    (old_before, old_after) = (state_of("db"), state_after(writer, "db"))
+    switch.prepare()
+    (new_before, new_after) = (state_of("next"), state_after(writer, "next"))
+
+    outcome = run_with_interference(writer.on("live"), 100, () => switch.make())
+    expect outcome == CommandResult {}
+    states = (state_of("db"), state_of("live"))
+    expect states == (old_after, new_before) or states == (old_before, new_after)
+  })
+}
+
+test "whenever a catalog is switched in, a reader sees one of the two" with scenarios {
+  switch = each(Switch.all)
+  with_catalog(() => {
+    switch.prepare()
+    answers = [run_command("live search"), run_command("next search")]
+    expect answers.has(run_with_interference("live search", 20, () => switch.make()))
+  })
+}
+
+test "whenever a catalog is switched in, create leaves it alone" with scenarios {
+  switch = each(Switch.all)
+  with_catalog(() => {
+    for name in io.list_names("db") { io.remove("db/{name}") }
+    switch.prepare()
+    before = state_of("next")
+    outcome = run_with_interference("live create", 60, () => switch.make())
+    expect state_of("live") == before
+    expect outcome.exit_code == run_command("db verify").exit_code
+  })
+}
+
+test "a change that's waiting its turn goes to the catalog that then has the name" with scenarios {
+  switch = each(Switch.all)
+  with_catalog(() => {
+    switch.prepare()
+    (old_before, new_after) = (state_of("live"), state_after(:mark, "next"))
+    old_lock = io.lock("live/")
+    new_lock = io.lock("next/")
+    writer = scenarios.start_command(Writer.mark.on("live"))
+    scenarios.wait(1s)
+    switch.make()
+    _ = take old_lock
+    scenarios.wait(1s)
+    expect state_of("live") != new_after  // It's not yet its turn in that one.
+    _ = take new_lock
+    expect writer.wait_for_exit(1m) == 0
+    expect state_of("db") == old_before and state_of("live") == new_after
+  })
 }
