@@ -27,6 +27,7 @@
    long as they feature the same id, or none.
 9. A featured title that's shown has the first place of the first page, and appears nowhere else.
 10. Without `--feature`, featuring plays no part in a search's answer or its speed.
+11. A change never harms another catalog, however folders are switched or copied.
 
 ## Other rules
 
@@ -70,6 +71,8 @@
   narrator, language, so `genre` and `genre,author` name the same index.
 - Adding an index that's already there rebuilds it from the titles, which repairs a damaged one.
 - Writers wait for each other. A reader never waits, and sees the catalog as it was at one moment.
+- A change goes to the catalog that has the folder's name when its turn comes. If another catalog
+  takes that name later, the change is still saved in the first one.
 - If the manifest is lost and the nodes remain, every command reports damage and changes nothing,
   even `create`. A catalog that never held a title leaves no such trace, and can be created again.
 - A change that fails with a disk error may still have been saved, whole.

@@ -6,9 +6,11 @@
 import bytes { Bytes }
 import crc
 import io
+import ./home { Home }
 import ./nodes { Contents, Damaged, NodeFile }
 import ./tree { Change, Tree }
 
+const manifest_name = "manifest"
 const nodes_prefix = "nodes."
 
 data Manifest { generation: Size, node_bytes: Size, trees: Map<Text, Tree> }
@@ -30,20 +32,36 @@ pub type Store { pub file: NodeFile, pub trees: Map<Text, Tree>, generation: Siz
 
 pub fn create(folder: Path, take trees: Map<Text, Tree>) {
   io.make_folders(folder)
-  _lock = io.lock("{folder}/")
-  if manifest_bytes(folder) is not none { fail FolderError.already_a_catalog }
+  home = Home.to_change(folder)
+  if manifest_bytes(home) is not none { fail FolderError.already_a_catalog }
 
-  file = new_node_file(nodes_path(folder, 0), replacing: none)
-  var store = Store { file, trees, generation: 0 }
-  store.commit(folder)
+  var store = Store { file: new_node_file(home, 0, replacing: none), trees, generation: 0 }
+  store.commit(home)
 }
 
 pub fn open_to_read(folder: Path) -> Store {
+  home = Home.to_read(folder) catch e {
+    if e.reason is :missing { fail FolderError.no_catalog }
+    if e.reason is not :denied { fail e }
+
+    // A user who may not list a folder can't hold it open, but may still read its files by name.
+    return open_latest(
+      () => decode_manifest(io.read("{folder}/manifest"), "{folder}/manifest"),
+      name => io.open("{folder}/{name}"),
+    )
+  }
+
+  open_latest(() => read_manifest(home), name => home.folder.open(home.resolve(name)))
+}
+
+fn open_latest<E>(
+  latest: fn() -> Manifest fails E,
+  open: fn(Str) -> io.File fails io.Error,
+) -> Store {
   loop {
-    manifest = read_manifest(folder)
-    file = io.open(nodes_path(folder, manifest.generation)) catch e {
-      was_compacted =
-        e.reason is :missing and read_manifest(folder).generation != manifest.generation
+    manifest = latest()
+    file = open(nodes_name(manifest.generation)) catch e {
+      was_compacted = e.reason is :missing and latest().generation != manifest.generation
       if was_compacted { continue }
       fail e
     }
@@ -54,20 +72,20 @@ pub fn open_to_read(folder: Path) -> Store {
 
 // Waits for any other writer, and saves what `work` does to the trees unless it fails.
 pub fn change<E>(folder: Path, work: fn(edit Store) fails E) {
-  _lock = io.lock("{folder}/") catch io.Error { reason: :missing, .. } {
+  home = Home.to_change(folder) catch io.Error { reason: :missing, .. } {
     fail FolderError.no_catalog
   }
 
-  manifest = read_manifest(folder)
-  file = io.open_to_write(nodes_path(folder, manifest.generation), create: false)
+  manifest = read_manifest(home)
+  file = home.folder.open_to_write(home.resolve(nodes_name(manifest.generation)), create: false)
   var store = Store.of(manifest, file)
   store.file.discard_unfinished()
-  store.discard_leftovers(folder) catch e { Log.line("unused space couldn't be reclaimed: {e}") }
+  store.discard_leftovers(home) catch e { Log.line("unused space couldn't be reclaimed: {e}") }
   work(edit store)
-  store.commit(folder)
+  store.commit(home)
 
   // The change is saved, so a failure from here on mustn't be reported as the change's.
-  store.reclaim_space(folder) catch e {
+  store.reclaim_space(home) catch e {
     Log.line("the change is saved, but unused space couldn't be reclaimed: {e}")
   }
 }
@@ -97,19 +115,24 @@ fn Store.of(manifest: Manifest, take file: io.File) -> Store {
   }
 }
 
-fn Store.commit(edit self, folder: Path) {
-  claim before io.save(_, _) { NodeFile.sync returned _ }
-  claim if succeeds { io.save returned _ }
+fn Store.commit(edit self, home: Home) {
+  claim before io.Folder.save(_, _, _) { NodeFile.sync returned _ }
+  claim if succeeds { io.Folder.save returned _ }
 
   @file.sync()
   manifest = Manifest { generation: @generation, node_bytes: @file.size(), trees: @trees }
   encoded = bytes.encode(manifest)
-  io.save("{folder}/manifest", concat([crc.crc32c(0, encoded).be_bytes(), encoded]))
+  contents = concat([crc.crc32c(0, encoded).be_bytes(), encoded])
+  home.folder.save(home.resolve(manifest_name), contents)
 }
 
-fn read_manifest(folder: Path) -> Manifest {
-  contents = manifest_bytes(folder) else fail FolderError.no_catalog
-  damaged = Damaged { file: "{folder}/manifest", offset: 0 }
+fn read_manifest(home: Home) -> Manifest {
+  contents = manifest_bytes(home) else fail FolderError.no_catalog
+  decode_manifest(contents, home.folder.name_of(manifest_name))
+}
+
+fn decode_manifest(contents: [u8], file: Str) -> Manifest {
+  damaged = Damaged { file, offset: 0 }
   checksum = contents.be32(0) else fail damaged
   if crc.crc32c(0, contents[4..]) != checksum { fail damaged }
 
@@ -117,19 +140,20 @@ fn read_manifest(folder: Path) -> Manifest {
 }
 
 // Returns none if the folder has no store, and fails if it has one that has lost its manifest.
-fn manifest_bytes(folder: Path) -> List<u8>? {
-  path: Path = "{folder}/manifest"
-  io.read(path) catch io.Error { reason: :missing, .. } {
-    if not has_used_nodes(folder) { return none }
+fn manifest_bytes(home: Home) -> List<u8>? {
+  home.folder.read(home.resolve(manifest_name)) catch io.Error { reason: :missing, .. } {
+    if not has_used_nodes(home) { return none }
 
     // A reader has no lock, so the store may have been made and filled since it first looked.
-    io.read(path) catch io.Error { reason: :missing, .. } { fail FolderError.lost_manifest }
+    home.folder.read(home.resolve(manifest_name)) catch io.Error { reason: :missing, .. } {
+      fail FolderError.lost_manifest
+    }
   }
 }
 
 // An interrupted `create` leaves only an empty first file, so any other shows there was a manifest.
-fn has_used_nodes(folder: Path) -> Bool {
-  entries = io.list(folder) catch io.Error { reason: :missing, .. } { return false }
+fn has_used_nodes(home: Home) -> Bool {
+  entries = home.folder.list() catch io.Error { reason: :missing, .. } { return false }
   entries.any(entry => {
     generation_of(entry.name) is some(generation) and (generation > 0 or entry.stat.size > 0)
   })
@@ -137,36 +161,36 @@ fn has_used_nodes(folder: Path) -> Bool {
 
 // Moves to a new file once over half of this one is replaced nodes. A reader that has the old file
 // open can go on reading it after it's removed.
-fn Store.reclaim_space(edit self, folder: Path) {
+fn Store.reclaim_space(edit self, home: Home) {
   live_bytes = @trees.values().sum(each_tree => each_tree.byte_count())
   if @file.size() <= 2 * live_bytes { return }
 
-  self = @compacted(folder) catch e {
+  self = @compacted(home) catch e {
     // A save that failed may still have replaced the manifest, and then both files have to stay.
-    current = read_manifest(folder).generation
-    remove_node_files(folder, generation => generation > current)
+    current = read_manifest(home).generation
+    remove_node_files(home, generation => generation > current)
     fail e
   }
 
-  remove_node_files(folder, generation => generation != @generation)
+  remove_node_files(home, generation => generation != @generation)
 }
 
 // Removes the files that an interrupted compaction left, since this change may need their room.
-fn Store.discard_leftovers(edit self, folder: Path) {
-  remove_node_files(folder, generation => generation > @generation)
-  if generations_in(folder).any(generation => generation < @generation) {
-    @commit(folder)  // Until then, a power loss could bring back the manifest of an earlier file.
-    remove_node_files(folder, generation => generation < @generation)
+fn Store.discard_leftovers(edit self, home: Home) {
+  remove_node_files(home, generation => generation > @generation)
+  if generations_in(home).any(generation => generation < @generation) {
+    @commit(home)  // Until then, a power loss could bring back the manifest of an earlier file.
+    remove_node_files(home, generation => generation < @generation)
   }
 }
 
-fn remove_node_files(folder: Path, is_unused: fn(Int) -> Bool) {
-  for generation in generations_in(folder) {
-    if is_unused(generation) { io.remove(nodes_path(folder, generation)) }
+fn remove_node_files(home: Home, is_unused: fn(Int) -> Bool) {
+  for generation in generations_in(home) {
+    if is_unused(generation) { home.folder.remove(nodes_name(generation)) }
   }
 }
 
-fn Store.compacted(edit self, folder: Path) -> Store {
+fn Store.compacted(edit self, home: Home) -> Store {
   claim every from: Contents {
     every to: Contents {
       if succeeds and @file.holds(from) and result.file.holds(to) {
@@ -176,7 +200,7 @@ fn Store.compacted(edit self, folder: Path) -> Store {
   }
 
   generation = @generation + 1
-  file = new_node_file(nodes_path(folder, generation), replacing: nodes_path(folder, @generation))
+  file = new_node_file(home, generation, replacing: home.resolve(nodes_name(@generation)))
   var next = Store { file, trees: Map(), generation }
   for name, original in @trees {
     invariant every done: Text {
@@ -194,22 +218,23 @@ fn Store.compacted(edit self, folder: Path) -> Store {
     next.trees[name] = original.copied(edit @file, edit next.file)
   }
 
-  next.commit(folder)
+  next.commit(home)
   next
 }
 
 // The file gets the owner and permissions of the one that it's `replacing`.
-fn new_node_file(path: Path, replacing: Path?) -> NodeFile {
-  io.remove(path, durable: false)
-  file = io.create_new(path, replacing)
-  io.sync_parent(path)
+fn new_node_file(home: Home, generation: Int, replacing: Str?) -> NodeFile {
+  name = nodes_name(generation)
+  home.folder.remove(name, durable: false)
+  file = home.folder.create_new(name, replacing)
+  home.folder.sync()
   NodeFile.new(file, 0)
 }
 
-fn nodes_path(folder: Path, generation: Int) -> Path { "{folder}/{nodes_prefix}{generation}" }
+fn nodes_name(generation: Int) -> Text { "{nodes_prefix}{generation}" }
 
-fn generations_in(folder: Path) -> List<Int> {
-  io.list_names(folder).filter_map(name => generation_of(name))
+fn generations_in(home: Home) -> List<Int> {
+  home.folder.list_names().filter_map(name => generation_of(name))
 }
 
 fn generation_of(file_name: Str) -> Int? { (try file_name.strip_prefix(nodes_prefix)).to_int() }

@@ -199,3 +199,29 @@ test "no change alters who may use a store's files" (others: u8, user: u16, grou
 
   expect node_files() == ["nodes.2"]
 }
+
+test "a store can be read in a folder that can't be listed" {
+  create_store()
+  save_value(1)
+  file_details.chmod("db", 0o100)
+  expect io.list_names("db") fails io.Error { reason: :denied, .. }
+  expect saved_value() == 1
+}
+
+test "a store's files may be links to others in its folder" {
+  create_store()
+  save_value(1)
+  io.make_folders("db/kept")
+  for name in ["manifest", "nodes.0"] {
+    io.rename("db/{name}", "db/kept/{name}")
+    file_details.make_symlink_below(io.Folder.open_to_edit("db"), name, to: "kept/{name}")
+  }
+
+  for value in 2..=4 {
+    expect saved_value() == value - 1
+    save_value(value)
+  }
+
+  expect saved_value() == 4 and node_files() == ["nodes.1"]
+  expect file_details.link_target("db/manifest") == "kept/manifest".bytes
+}

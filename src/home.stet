@@ -1,0 +1,32 @@
+// A store's folder, held open. A command that works through it stays in that one folder, even if
+// another takes its name meanwhile.
+import file_details
+import io
+
+pub type Home { path: Path, pub readonly folder: io.Folder, lock: io.Lock? = none }
+
+pub fn Home.to_read(path: Path) -> Home { Home { path, folder: io.Folder.open_to_read(path) } }
+
+// Waits for any other writer, and returns the folder that has the name by then.
+pub fn Home.to_change(path: Path) -> Home {
+  loop {
+    folder = io.Folder.open_to_edit(path)
+    lock = folder.lock()
+    home = Home { path, folder, lock }
+    if home.has_its_name() { return home }
+  }
+}
+
+fn Home.has_its_name(self) -> Bool {
+  io.stat(@path) is some(named) and @folder.stat() is some(held) and named.is_same_file(held)
+}
+
+// An open folder follows no link. So if `name` is a link to another of its files, this returns that
+// file's name.
+pub fn Home.resolve(self, name: Str) -> Text {
+  if @folder.stat(name)?.kind != :link { return name }
+
+  target = file_details.resolve_inside_text(@path, name, :follow)
+  if not @has_its_name() { fail io.error(@path, :changed) }
+  target
+}
