@@ -752,3 +752,24 @@ test "a change that's waiting its turn goes to the catalog that then has the nam
     expect state_of("db") == old_before and state_of("live") == new_after
   })
 }
+
+// Does what `cp -al` does.
+fn link_catalog(from: Str, to: Str) {
+  io.make_folders("./{to}")
+  for name in io.list_names("./{from}") {
+    file_details.make_hard_link("./{from}/{name}", "./{to}/{name}")
+  }
+}
+
+test "a change to a hard-linked copy, even a refused one, leaves its original alone"
+    with scenarios {
+  with_catalog(() => {
+    scored = output_of("db get m01").replace("}", `,"score":5}`)
+    link_catalog("db", "snap")
+    expect output_of("db score", score_line("m01", "5")) == ""
+    expect run_command("snap remove nosuch") == refusal("no title has the id nosuch")
+    expect output_of("db get m01") == scored
+    expect output_of("snap remove m01") == ""
+    expect output_of("db get m01") == scored
+  })
+}
