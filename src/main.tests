@@ -773,3 +773,64 @@ test "a change to a hard-linked copy, even a refused one, leaves its original al
     expect output_of("db get m01") == scored
   })
 }
+
+// The twin shares no file, so it shows what "snap" should hold.
+fn score_snap_and_its_twin() {
+  copy_catalog("snap", "twin")
+  for folder in ["snap", "twin"] { expect output_of(Writer.score.on(folder)) == "" }
+}
+
+test "whenever a hard-linked copy is made, a change to it and one to its original stay apart"
+    with scenarios {
+  writer = each(Writer.put, Writer.remove)
+  is_linked_already = each(false, true)
+  with_catalog(() => {
+    (before, after) = (state_of("db"), state_after(writer, "db"))
+    if is_linked_already { link_catalog("db", "earlier") }
+
+    outcome = run_with_interference(writer.arguments, 160, () => {
+      link_catalog("db", "snap")
+      score_snap_and_its_twin()
+    })
+
+    expect outcome == CommandResult {}
+    expect state_of("db") == after and state_of("snap") == state_of("twin")
+    if is_linked_already { expect state_of("earlier") == before }
+  })
+}
+
+test "a change can't harm a hard-linked copy, even if its own folder is deleted meanwhile"
+    with scenarios {
+  is_linked_already = each(false, true)
+  with_catalog(() => {
+    if is_linked_already { link_catalog("db", "earlier") }
+
+    _ = run_with_interference("db put new", 160, () => {
+      link_catalog("db", "snap")
+      io.remove_tree("db")
+      score_snap_and_its_twin()
+    })
+
+    expect state_of("snap") == state_of("twin")
+  })
+}
+
+test "whatever fails, a change to a hard-linked copy is saved whole or not at all" with scenarios {
+  with_catalog(() => {
+    link_catalog("db", "snap")
+    reads = state_readers + ["snap verify", "snap search"]
+    check_all_or_nothing("db put new", reads: reads, ignored_files: node_files)
+  })
+}
+
+test "a damaged index can be repaired in each of two hard-linked copies" with scenarios {
+  with_catalog(() => {
+    sound = state_of("db")
+    flip_bit_of_nodes(-1)
+    link_catalog("db", "snap")
+    expect output_of("db add-index genre") == ""
+    expect state_of("db") == sound and run_command("snap search").exit_code == 1
+    expect output_of("snap add-index genre") == ""
+    expect state_of("db") == sound and state_of("snap") == sound
+  })
+}

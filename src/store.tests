@@ -1,4 +1,5 @@
 import file_details
+import random
 import system { FakeDisk, FakeLog }
 import ./nodes { Entry }
 
@@ -224,4 +225,72 @@ test "a store's files may be links to others in its folder" {
 
   expect saved_value() == 4 and node_files() == ["nodes.1"]
   expect file_details.link_target("db/manifest") == "kept/manifest".bytes
+}
+
+// Does what `cp -al` does.
+fn link_store(from: Path, to: Path) {
+  io.make_folders(to)
+  for name in io.list_names(from) { file_details.make_hard_link("{from}/{name}", "{to}/{name}") }
+}
+
+type Step = save | refuse | link | delete
+
+test "hard-linked copies act as separate stores, whatever is done to them" (seed: u16) {
+  var rng = random.new(seed), values = Map<Text, Int>()
+  create_store()
+  save_value(0)
+  values["db"] = 0
+  for number in 1..=12 {
+    name = try rng.choice(values.keys())
+    match Step.all[rng.below(4)] {
+      :save => {
+        change("./{name}", (edit store) => store.set_value(number))
+        values[name] = number
+      }
+      :refuse => expect change("./{name}", (edit store) => {
+        store.set_value(number)
+        _ = store.value()  // This writes the new node to the file.
+        fail Refused {}
+      }) fails Refused {}
+      :link => {
+        link_store("./{name}", "./copy{number}")
+        values["copy{number}"] = values[name]
+      }
+      :delete => if values.size > 1 {
+        io.remove_tree("./{name}")
+        _ = values.swap_remove(name)
+      }
+    }
+
+    for folder, value in values {
+      var store = open_to_read("./{folder}")
+      expect store.value() == value
+    }
+  }
+}
+
+test "a hard-linked copy costs one change the room of a compaction, and keeps its permissions" {
+  create_half_unused_store()
+  file_details.chmod("db/nodes.0", 0o600)
+  link_store("db", "snap")
+  Fs.free_bytes = large_bytes * 3 / 2
+  change("db", (edit store) => store.change_tree("main", [
+    :put(Entry { key: [2], value: [], measure: 0 }),
+  ]))
+  expect node_files() == ["nodes.1"] and permissions("nodes.1").0 == 0o600
+
+  // Each has a file to itself now, so neither needs another.
+  for folder in ["db", "snap"] {
+    change("./{folder}", (edit _) => {})
+  }
+
+  expect node_files() == ["nodes.1"] and io.list_names("snap") == ["manifest", "nodes.0"]
+}
+
+test "a hard-linked store with no room for its own file refuses a change, and leaves nothing" {
+  create_half_unused_store()
+  link_store("db", "snap")
+  Fs.free_bytes = large_bytes / 2
+  expect save_value(3) fails io.Error { reason: :full, .. }
+  expect node_files() == ["nodes.0"] and saved_value() == 2
 }
