@@ -73,6 +73,9 @@
 - Writers wait for each other. A reader never waits, and sees the catalog as it was at one moment.
 - A change goes to the catalog that has the folder's name when its turn comes. If another catalog
   takes that name later, the change is still saved in the first one.
+- A copy by hard links is a separate catalog. While its file of nodes has another name, a change
+  starts with a compaction, even if it's then refused, and fails if there's no room for one. If the
+  file is damaged, it's copied whole instead, so that an index can still be repaired.
 - If the manifest is lost and the nodes remain, every command reports damage and changes nothing,
   even `create`. A catalog that never held a title leaves no such trace, and can be created again.
 - A change that fails with a disk error may still have been saved, whole.

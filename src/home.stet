@@ -30,3 +30,11 @@ pub fn Home.resolve(self, name: Str) -> Text {
   if not @has_its_name() { fail io.error(@path, :changed) }
   target
 }
+
+// Returns whether the file, which is open under this name, is this folder's alone to write to.
+// Counting its names isn't enough, since a writer may outlast the folder that it started in. So a
+// writer also locks the file, until it closes it.
+pub fn Home.reserve(self, file: io.File, name: Str) -> Bool {
+  file.lock(wait: 0s) catch io.Error { reason: :busy, .. } { return false }
+  file_details.metadata_in(@folder, name)?.links == 1
+}

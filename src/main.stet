@@ -31,6 +31,7 @@ claim never uses files except [
   io.Folder.save,
   io.Folder.remove,
   io.Folder.sync,
+  io.File.lock,
   io.File.write_at,
   io.File.resize,
   io.File.sync,

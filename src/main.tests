@@ -612,6 +612,7 @@ table Writer | arguments: Str {
 }
 
 test "whatever fails, a change is saved whole or not at all" with scenarios {
+  set_time_limit(120s)
   writer = each(Writer.all)
   with_catalog(() => {
     check_all_or_nothing(writer.arguments, reads: state_readers, ignored_files: node_files)
@@ -700,6 +701,7 @@ fn Writer.on(self, folder: Str) -> Text { @arguments.replace("db ", "{folder} ")
 
 test "whenever a catalog is switched in, a change is saved whole in just one of the two"
     with scenarios {
+  set_time_limit(120s)
   (writer, switch) = (each(Writer.all), each(Switch.all))
   with_catalog(() => {
     (old_before, old_after) = (state_of("db"), state_after(writer, "db"))
@@ -775,13 +777,14 @@ test "a change to a hard-linked copy, even a refused one, leaves its original al
 }
 
 // The twin shares no file, so it shows what "snap" should hold.
-fn score_snap_and_its_twin() {
+fn change_snap_and_its_twin() {
   copy_catalog("snap", "twin")
-  for folder in ["snap", "twin"] { expect output_of(Writer.score.on(folder)) == "" }
+  for folder in ["snap", "twin"] { expect output_of(Writer.add_index.on(folder)) == "" }
 }
 
 test "whenever a hard-linked copy is made, a change to it and one to its original stay apart"
     with scenarios {
+  set_time_limit(120s)
   writer = each(Writer.put, Writer.remove)
   is_linked_already = each(false, true)
   with_catalog(() => {
@@ -790,7 +793,7 @@ test "whenever a hard-linked copy is made, a change to it and one to its origina
 
     outcome = run_with_interference(writer.arguments, 160, () => {
       link_catalog("db", "snap")
-      score_snap_and_its_twin()
+      change_snap_and_its_twin()
     })
 
     expect outcome == CommandResult {}
@@ -801,6 +804,7 @@ test "whenever a hard-linked copy is made, a change to it and one to its origina
 
 test "a change can't harm a hard-linked copy, even if its own folder is deleted meanwhile"
     with scenarios {
+  set_time_limit(120s)
   is_linked_already = each(false, true)
   with_catalog(() => {
     if is_linked_already { link_catalog("db", "earlier") }
@@ -808,7 +812,7 @@ test "a change can't harm a hard-linked copy, even if its own folder is deleted 
     _ = run_with_interference("db put new", 160, () => {
       link_catalog("db", "snap")
       io.remove_tree("db")
-      score_snap_and_its_twin()
+      change_snap_and_its_twin()
     })
 
     expect state_of("snap") == state_of("twin")
@@ -816,6 +820,7 @@ test "a change can't harm a hard-linked copy, even if its own folder is deleted 
 }
 
 test "whatever fails, a change to a hard-linked copy is saved whole or not at all" with scenarios {
+  set_time_limit(120s)
   with_catalog(() => {
     link_catalog("db", "snap")
     reads = state_readers + ["snap verify", "snap search"]

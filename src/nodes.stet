@@ -172,6 +172,16 @@ pub fn NodeFile.add(edit self, node: Node) -> Link {
   link
 }
 
+// Makes an empty file a copy of another, so that the same links lead to the same nodes.
+pub fn NodeFile.copy_bytes_of(edit self, source: NodeFile) {
+  require @size() == 0 and source.buffer.is_empty()
+
+  source.file.read_with(max_bytes: source.written, chunk => {
+    @buffer.extend(chunk)
+    @flush()
+  })
+}
+
 fn NodeFile.flush(edit self) {
   @file.write_at(@written, @buffer)
   @written = @size()

@@ -3,6 +3,8 @@
 // `nodes.N` holds the trees' nodes, and `manifest` says which N is current and where each root is.
 // A change adds nodes, syncs them and then replaces the manifest, which is the moment that it takes
 // effect. So there's nothing to recover after a crash, and readers need no lock.
+//
+// A copy by hard links shares the file of nodes, so a change first moves to a file of its own.
 import bytes { Bytes }
 import crc
 import io
@@ -77,10 +79,14 @@ pub fn change<E>(folder: Path, work: fn(edit Store) fails E) {
   }
 
   manifest = read_manifest(home)
-  file = home.folder.open_to_write(home.resolve(nodes_name(manifest.generation)), create: false)
+  name = home.resolve(nodes_name(manifest.generation))
+  file = home.folder.open_to_write(name, create: false)
+  is_shared = not home.reserve(file, name)
   var store = Store.of(manifest, file)
-  store.file.discard_unfinished()
+  if not is_shared { store.file.discard_unfinished() }
   store.discard_leftovers(home) catch e { Log.line("unused space couldn't be reclaimed: {e}") }
+  if is_shared { store.unshare(home) }
+
   work(edit store)
   store.commit(home)
 
@@ -166,13 +172,30 @@ fn Store.reclaim_space(edit self, home: Home) {
   if @file.size() <= 2 * live_bytes { return }
 
   self = @compacted(home) catch e {
-    // A save that failed may still have replaced the manifest, and then both files have to stay.
-    current = read_manifest(home).generation
-    remove_node_files(home, generation => generation > current)
+    discard_failed_move(home)
     fail e
   }
 
   remove_node_files(home, generation => generation != @generation)
+}
+
+// Moves to a file of its own, and leaves this one as it is for the stores that share it.
+fn Store.unshare(edit self, home: Home) {
+  // Damage stops a compaction, but it mustn't stop the change that repairs it.
+  self = (@compacted(home) catch Damaged(_) { @duplicated(home) }) catch e {
+    discard_failed_move(home)
+    fail e
+  }
+
+  remove_node_files(home, generation => generation != @generation) catch e {
+    Log.line("unused space couldn't be reclaimed: {e}")
+  }
+}
+
+// A save that failed may still have replaced the manifest, and then both files have to stay.
+fn discard_failed_move(home: Home) {
+  current = read_manifest(home).generation
+  remove_node_files(home, generation => generation > current)
 }
 
 // Removes the files that an interrupted compaction left, since this change may need their room.
@@ -199,9 +222,7 @@ fn Store.compacted(edit self, home: Home) -> Store {
     }
   }
 
-  generation = @generation + 1
-  file = new_node_file(home, generation, replacing: home.resolve(nodes_name(@generation)))
-  var next = Store { file, trees: Map(), generation }
+  var next = Store { file: @next_file(home), trees: Map(), generation: @generation + 1 }
   for name, original in @trees {
     invariant every done: Text {
       next.trees.has(done) == (@trees.has(done) and not _rest.has(done))
@@ -222,11 +243,23 @@ fn Store.compacted(edit self, home: Home) -> Store {
   next
 }
 
+fn Store.duplicated(self, home: Home) -> Store {
+  var next = Store { file: @next_file(home), trees: @trees, generation: @generation + 1 }
+  next.file.copy_bytes_of(@file)
+  next.commit(home)
+  next
+}
+
+fn Store.next_file(self, home: Home) -> NodeFile {
+  new_node_file(home, @generation + 1, replacing: home.resolve(nodes_name(@generation)))
+}
+
 // The file gets the owner and permissions of the one that it's `replacing`.
 fn new_node_file(home: Home, generation: Int, replacing: Str?) -> NodeFile {
   name = nodes_name(generation)
   home.folder.remove(name, durable: false)
   file = home.folder.create_new(name, replacing)
+  file.lock()  // Other writers then leave it alone. See `Home.reserve`.
   home.folder.sync()
   NodeFile.new(file, 0)
 }

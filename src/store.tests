@@ -273,7 +273,7 @@ test "a hard-linked copy costs one change the room of a compaction, and keeps it
   create_half_unused_store()
   file_details.chmod("db/nodes.0", 0o600)
   link_store("db", "snap")
-  Fs.free_bytes = large_bytes * 3 / 2
+  Fs.free_bytes = large_bytes * 5 / 2  // That's for what's in use, and for the change itself.
   change("db", (edit store) => store.change_tree("main", [
     :put(Entry { key: [2], value: [], measure: 0 }),
   ]))
