@@ -839,3 +839,21 @@ test "a damaged index can be repaired in each of two hard-linked copies" with sc
     expect state_of("db") == sound and state_of("snap") == sound
   })
 }
+
+test "--ids tells an id with a direction mark from the one without it" with scenarios {
+  lines = [
+    title_line("m01", "g", "Ada", "", 1, 0, :withdrawn),
+    title_line("m01\u{200E}", "g", "Ada", "", 1, 0),
+    title_line("\u{200F}", "g", "Cy", "", 2, 0),
+    title_line("d\u{61C}1", "g", "Dov", "", 3, 0),
+  ]
+
+  with_catalog(() => {
+    expect output_of("data create") == ""
+    expect output_of("data put", lines.join("\n")) == ""
+    expect output_of("data search --ids") == "m01\u{200E}\n\u{200F}\nd\u{61C}1\n"
+    expect output_of("data search").starts_with("m01\u{FFFD}  Title m01  Ada  1 min\n")
+    expect output_of("data remove m01\u{200E}") == ""
+    expect output_of("data get m01") == "{lines[0]}\n"
+  })
+}
