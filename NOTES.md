@@ -60,7 +60,9 @@
   middle of a round, its first title may not be in its first branch.
 - In a search's text, a title whose id, name or author has over 120 characters is printed whole, but
   isn't lined up with the others.
-- A search's text replaces control characters with U+FFFD. JSON has the exact values.
+- A search's text and `--ids` replace control characters with U+FFFD. JSON has the exact values.
+- `--ids` prints the direction marks U+200E, U+200F and U+061C exactly. The text shows each as U+FFFD
+  in an id and in the tree, and leaves it out of a listed title's name and author.
 - A search that matches nothing succeeds, even if its least length is above its greatest.
 - Hidden and withdrawn titles are treated alike, and either can be made available again.
 - `put` replaces a title whole, including its status and its score. If a batch for `put` or `score`

@@ -478,11 +478,12 @@ test "--ids prints only the ids, and can't be used with --json" with scenarios {
   })
 }
 
-test "--ids writes an id as a search's text does" with scenarios {
+test "--ids replaces an id's control characters as the text does, but keeps its marks"
+    with scenarios {
   with_catalog(() => {
     expect output_of("db put", new_title.replace("n1", `n\n\u001b\u200eé 1`)) == ""
-    expect output_of("db search --genre poetry --ids") == "n\u{FFFD}\u{FFFD}é 1\n"
-    expect output_of("db search --genre poetry").starts_with("n\u{FFFD}\u{FFFD}é 1  New")
+    expect output_of("db search --genre poetry --ids") == "n\u{FFFD}\u{FFFD}\u{200E}é 1\n"
+    expect output_of("db search --genre poetry").starts_with("n\u{FFFD}\u{FFFD}\u{FFFD}é 1  New")
   })
 }
 

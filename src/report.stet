@@ -14,15 +14,27 @@ pub fn text(outcome: Outcome) -> Text {
   out + "\n" + summary(outcome)
 }
 
-// Each id is a table of one cell, so that it's written just as it is in the text.
+// Scripts pass these ids back to other commands, so direction marks are kept.
 pub fn ids(outcome: Outcome) -> Text {
-  outcome.titles.map(title => unicode.format_table([[title.id]], [])).join("")
+  var out = ""
+  for title in outcome.titles {
+    for char in title.id.chars {
+      is_kept = char is '\u{200E}' | '\u{200F}' | '\u{61C}' or not char.is_unsafe_to_print()
+      out.push_char(if is_kept { char } else { '\u{FFFD}' })
+    }
+
+    out.add("\n")
+  }
+
+  out
 }
 
 // A row with a very long cell is laid out by itself, so that the others aren't padded to match.
 fn title_table(titles: [Title]) -> Text {
-  rows: List<List<Text>> =
-    titles.map(title => { [title.id, title.name, title.author, "{title.minutes} min"] })
+  // A table leaves out direction marks, which would make an id look like another.
+  rows: List<List<Text>> = titles.map(title => {
+    [printf.replace_control_chars(title.id), title.name, title.author, "{title.minutes} min"]
+  })
 
   aligned = unicode.format_table(rows.filter(row => is_narrow(row)), [:left, :left, :left, :right])
   var aligned_lines = aligned.split('\n'), out = ""
