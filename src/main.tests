@@ -858,3 +858,13 @@ test "--ids tells an id with a direction mark from the one without it" with scen
     expect output_of("data get m01") == "{lines[0]}\n"
   })
 }
+
+test "a dated backup of the nodes outlasts changes, and can be read afterward" with scenarios {
+  with_catalog(() => {
+    write_file("db/nodes.20270108", new_title)
+    expect run_command("db remove nosuch") == refusal("no title has the id nosuch")
+    expect output_of(Writer.remove.arguments) == ""
+    expect output_of("db put db/nodes.20270108") == ""
+    expect output_of("db get n1") == "{new_title}\n"
+  })
+}
