@@ -294,3 +294,41 @@ test "a hard-linked store with no room for its own file refuses a change, and le
   expect save_value(3) fails io.Error { reason: :full, .. }
   expect node_files() == ["nodes.0"] and saved_value() == 2
 }
+
+type Backup = file | empty_folder | full_folder
+
+// Returns the path that has to remain.
+fn Backup.make(self, number: Int) -> Path {
+  path: Path = "db/nodes.{number}"
+  if self is not :file { io.make_folders(path) }
+  kept: Path = if self is :full_folder { "{path}/nodes.0" } else { path }
+  if self is not :empty_folder { io.save(kept, "backup") }
+  kept
+}
+
+test "a number over one above that in use is left alone, and doesn't stop room being freed" {
+  number = each(2, 3, 10, 20270108)
+  create_half_unused_store()
+  kept = each(Backup.all).make(number)
+  expect change("db", (edit _) => { fail Refused {} }) fails Refused {}
+  save_large_value(3)
+  expect io.exists(kept) and Log.lines.is_empty()
+  expect node_files().sorted() == ["nodes.1", "nodes.{number}"]
+}
+
+test "wherever a change fails, it leaves alone a number over one above that in use" {
+  create_half_unused_store()
+  if each(false, true) { link_store("db", "snap") }
+  kept = each(Backup.all).make(each(2, 20270108))
+  Fs.failing_changes = [each(0..30)]
+  save_large_value(3) catch _ {}
+  expect io.exists(kept)
+}
+
+test "an earlier number that can't be removed doesn't stop room being freed" {
+  create_store()
+  for value in 1..=3 { save_value(value) }
+  kept = Backup.full_folder.make(0)
+  for value in 4..=9 { save_value(value) }
+  expect io.exists(kept) and node_files() == ["nodes.0", "nodes.4"]
+}
