@@ -84,7 +84,6 @@
 - A change compacts the file once over half of it is unused. If that fails, the change still
   succeeds, with a warning, and the next one tries again. A compaction needs room for a second copy
   of what's in use.
-- Each change first frees the room that a failed or killed one took. That removes any other file in
-  the folder that's named `nodes.` and a number.
+- Each change first frees the room that a failed or killed one took.
 - The catalog's files keep their mode and group through changes and compactions. They keep their
   owner too, unless a different user, other than root, makes the change.

@@ -70,6 +70,10 @@ and higher is better. A search takes these options:
 - `--min-minutes` and `--max-minutes`, which include their limits.
 - `--json`, for the same answer as one line of JSON, or `--ids`, for only the ids, one to a line.
 
+A change may remove a file in the folder that's named `nodes.` and a number, but only if that number
+is at most one above the number in use. That starts at 0, and rises by one with each compaction. A
+file or folder with a higher number, such as a backup named `nodes.20270108`, is left alone.
+
 ## How it works
 
 A *probe* asks the index for a branch's first match past the children that are already known. Each

@@ -172,44 +172,48 @@ fn Store.reclaim_space(edit self, home: Home) {
   if @file.size() <= 2 * live_bytes { return }
 
   self = @compacted(home) catch e {
-    discard_failed_move(home)
+    @discard_failed_move(home)
     fail e
   }
 
-  remove_node_files(home, generation => generation != @generation)
+  @remove_earlier_files(home)
 }
 
 // Moves to a file of its own, and leaves this one as it is for the stores that share it.
 fn Store.unshare(edit self, home: Home) {
   // Damage stops a compaction, but it mustn't stop the change that repairs it.
   self = (@compacted(home) catch Damaged(_) { @duplicated(home) }) catch e {
-    discard_failed_move(home)
+    @discard_failed_move(home)
     fail e
   }
 
-  remove_node_files(home, generation => generation != @generation) catch e {
-    Log.line("unused space couldn't be reclaimed: {e}")
-  }
+  @remove_earlier_files(home) catch e { Log.line("unused space couldn't be reclaimed: {e}") }
 }
 
 // A save that failed may still have replaced the manifest, and then both files have to stay.
-fn discard_failed_move(home: Home) {
-  current = read_manifest(home).generation
-  remove_node_files(home, generation => generation > current)
+fn Store.discard_failed_move(self, home: Home) {
+  if read_manifest(home).generation == @generation { @remove_next_file(home) }
 }
 
 // Removes the files that an interrupted compaction left, since this change may need their room.
 fn Store.discard_leftovers(edit self, home: Home) {
-  remove_node_files(home, generation => generation > @generation)
+  @remove_next_file(home)
   if generations_in(home).any(generation => generation < @generation) {
     @commit(home)  // Until then, a power loss could bring back the manifest of an earlier file.
-    remove_node_files(home, generation => generation < @generation)
+    @remove_earlier_files(home)
   }
 }
 
-fn remove_node_files(home: Home, is_unused: fn(Int) -> Bool) {
-  for generation in generations_in(home) {
-    if is_unused(generation) { home.folder.remove(nodes_name(generation)) }
+// No compaction gets further than the next number, so any higher one is the user's.
+fn Store.remove_next_file(self, home: Home) {
+  name = nodes_name(@generation + 1)
+  if home.folder.exists(name) { home.folder.remove(name) }
+}
+
+// The latest goes first, so that they don't pile up behind one that can't be removed.
+fn Store.remove_earlier_files(self, home: Home) {
+  for generation in reverse generations_in(home).sorted() {
+    if generation < @generation { home.folder.remove(nodes_name(generation)) }
   }
 }
 

@@ -75,11 +75,11 @@ test "old files are removed, and a reader keeps its view of one" {
   expect reader.value() == 1 and saved_value() == 9
 }
 
-test "a compaction clears away what earlier ones left unfinished" {
+test "a compaction clears away what an earlier one left unfinished" {
   create_store()
   for value in 1..=2 { save_value(value) }
   expect change("db", (edit store) => {
-    for generation in [1, 7] { io.save("db/nodes.{generation}", "left over".repeat(100)) }
+    io.save("db/nodes.1", "left over".repeat(100))
     store.set_value(3)
   }) succeeds
 
