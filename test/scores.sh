@@ -1,0 +1,23 @@
+#!/bin/sh
+# Checks that scores which rise with length cost the built program, $PROGRAM, no more reads in a
+# search without --best. It takes a million titles, in 1,010 branches, to fill the cache of nodes.
+set -eu
+
+for factor in 0 1; do
+  "$PROGRAM" db$factor create
+  awk -v factor=$factor 'BEGIN {
+    for (n = 0; n < 1000000; n++) {
+      m = 1 + n * 7919 % 4999
+      printf "{\"id\":\"t%d\",\"name\":\"T\",\"genre\":\"G%d\",\"author\":\"A%d\",", n, n % 10, n % 101
+      printf "\"minutes\":%d,\"status\":\"available\",\"score\":%d}\n", m, m * factor
+    }
+  }' | "$PROGRAM" db$factor put
+done
+
+# The text has the titles and the count of nodes, and no scores.
+for skip in 20000 900000; do
+  for factor in 0 1; do "$PROGRAM" db$factor search --skip $skip > out$factor; done
+  diff out0 out1
+done
+
+grep -q ' in 6,552 nodes ' out1
