@@ -9,10 +9,7 @@ import lru { Lru }
 import ./peaks { Peak }
 
 const write_buffer_bytes = 1 << 20
-const cache_bytes = 8 << 20
-
-// No node counts for more than this, so that the cache can hold a whole path of even huge ones.
-const max_node_weight = cache_bytes / 16
+const default_cache_bytes = 8 << 20
 
 // `measure` is a number by which a search can pass over whole subtrees, such as a title's length.
 pub data Entry { key: List<u8>, value: List<u8>, measure: Int, score: Size = 0 }
@@ -93,7 +90,7 @@ pub type NodeFile {
   file: io.File,
   written: Size,
   buffer: List<u8> = [],  // What follows the first `written` bytes.
-  cache: Lru<Int, Frozen<Node>> = Lru.new(max_entries: cache_bytes, max_weight: cache_bytes),
+  cache: Lru<Int, Frozen<Node>>,
   pub readonly reads: Int = 0,  // How many nodes have come from the file, and not from the cache.
   history: ProofOnly<List<(Size, Node)>> = proof_only([]),  // Each node that was read or added.
 }
@@ -106,11 +103,11 @@ pub type NodeFile {
   }
 
 // Only the file's first `size` bytes hold nodes. Any more were left by an unfinished change.
-pub fn NodeFile.new(take file: io.File, size: Size) -> NodeFile {
+pub fn NodeFile.new(take file: io.File, size: Size, cache_bytes: Size = default_cache_bytes) -> NodeFile {
   actual_size = file.size()
   if actual_size < size { fail Damaged { file: file.name, offset: actual_size } }
 
-  NodeFile { file, written: size }
+  NodeFile { file, written: size, cache: Lru.new(max_entries: cache_bytes, max_weight: cache_bytes) }
 }
 
 // Call this before adding nodes. Writing over an unfinished change isn't enough: if its sync
@@ -135,7 +132,9 @@ pub fn NodeFile.load(edit self, link: Link) -> Frozen<Node> {
   node = Frozen.of(bytes.try_decode<Node>(encoded) else fail damaged)
   @reads += 1
   @history = proof_only(@history + [(link.offset, node.value)])
-  _ = @cache.put(link.offset, node, weight: min(link.size, max_node_weight))
+
+  // No node counts for more than a sixteenth, so the cache can hold a whole path of even huge ones.
+  _ = @cache.put(link.offset, node, weight: min(link.size, @cache.max_weight / 16))
   node
 }
 

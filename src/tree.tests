@@ -131,3 +131,21 @@ test "looking up keys in order reads each node just once, however large an entry
   reads = file.reads
   expect reads == node_count(try tree.root, edit file)
 }
+
+test "scores make no difference to how many nodes seeks read, however small the cache" (seed: u16) {
+  var rng = random.new(seed)
+  unscored = List.filled_by(1000, n => entry_of(n, rng.below(5000)))
+  (slope, noise) = (rng.below(3) * rng.below(1000), 1 + rng.below(1 << rng.below(29)))
+  scored = unscored.map(entry => Entry { ..entry, score: slope * entry.measure + rng.below(noise) })
+  keys = List.filled_by(300, _ => key_of(rng.below(1000)))
+  cache_bytes = 1000 + rng.below(30_000)
+
+  reads = [unscored, scored].map(entries => {
+    var file = NodeFile.new(io.open_to_write("nodes"), 0, cache_bytes)
+    tree = Tree {}.changed(edit file, entries.map(entry => Change.put(entry)), 256)
+    for key in keys { expect tree.get(edit file, key) is not none }
+    file.reads
+  })
+
+  expect reads[0] == reads[1]
+}
