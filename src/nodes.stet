@@ -11,6 +11,9 @@ import ./peaks { Peak }
 const write_buffer_bytes = 1 << 20
 const default_cache_bytes = 8 << 20
 
+// The least that an item takes in a file, apart from its key and value.
+const min_item_overhead = 3
+
 // `measure` is a number by which a search can pass over whole subtrees, such as a title's length.
 pub data Entry { key: List<u8>, value: List<u8>, measure: Int, score: Size = 0 }
 
@@ -40,6 +43,15 @@ pub fn Link.subtree_bytes(self) -> Int { @size + @summary.bytes_below }
 pub type Node = leaf(List<Entry>) | inner(List<Link>)
 
 Node is Bytes { is_saved = true }
+
+// What a node counts for in the cache. Scores and peaks are left out, or they'd crowd out the nodes
+// of a search that has no use for them. No link has more peaks than it has entries below it.
+fn Node.weight(self) -> Int {
+  match self {
+    :leaf(entries) => entries.sum(entry => entry.key.size + entry.value.size + min_item_overhead)
+    :inner(links) => links.sum(link => link.summary.first_key.size + min_item_overhead)
+  }
+}
 
 fn Node.summary(self) -> Summary {
   claim result.describes(self)
@@ -103,11 +115,19 @@ pub type NodeFile {
   }
 
 // Only the file's first `size` bytes hold nodes. Any more were left by an unfinished change.
-pub fn NodeFile.new(take file: io.File, size: Size, cache_bytes: Size = default_cache_bytes) -> NodeFile {
+pub fn NodeFile.new(
+  take file: io.File,
+  size: Size,
+  cache_bytes: Size = default_cache_bytes,
+) -> NodeFile {
   actual_size = file.size()
   if actual_size < size { fail Damaged { file: file.name, offset: actual_size } }
 
-  NodeFile { file, written: size, cache: Lru.new(max_entries: cache_bytes, max_weight: cache_bytes) }
+  NodeFile {
+    file,
+    written: size,
+    cache: Lru.new(max_entries: cache_bytes, max_weight: cache_bytes),
+  }
 }
 
 // Call this before adding nodes. Writing over an unfinished change isn't enough: if its sync
@@ -134,7 +154,7 @@ pub fn NodeFile.load(edit self, link: Link) -> Frozen<Node> {
   @history = proof_only(@history + [(link.offset, node.value)])
 
   // No node counts for more than a sixteenth, so the cache can hold a whole path of even huge ones.
-  _ = @cache.put(link.offset, node, weight: min(link.size, @cache.max_weight / 16))
+  _ = @cache.put(link.offset, node, weight: min(node.weight(), @cache.max_weight / 16))
   node
 }
 
