@@ -2,10 +2,7 @@
 
 ## Open questions
 
-- **May a featured title's branches go first in every round, and not just in the first?** The ticket
-  has the other titles "taking their turns as usual". But if Zoe's title led and she then went back
-  to her usual turn, a page could have two of Ada's titles and none of Zoe's, against rule 1. So for
-  now the featured title's genre, author and series keep the first turn, also with `--best`.
+None.
 
 ## Rules that must always hold
 
@@ -34,8 +31,8 @@
 - Titles are listed in the order that they got their places, so any start of the list is even too.
 - Siblings take turns in the order of their names. With `--best` they go in the order of their
   highest-scoring matches, and by name in a tie. They keep that order in every round.
-- A featured title uses its branch's first turn, at every level. That branch goes ahead of its
-  siblings, which keep their order.
+- A featured title uses its branch's first turn, at every level. Its branches go first in every
+  round, also with `--best`, and their siblings keep their order.
 - A title that's hidden, withdrawn or filtered out lifts no branch. Featuring it, or an id that no
   title has, such as `--feature ''`, gives the titles of a search without the option.
 - A featured title costs one probe. It's found by its id, so it adds nothing to the counts of the
