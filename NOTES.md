@@ -70,6 +70,8 @@ None.
   narrator, language, so `genre` and `genre,author` name the same index.
 - Adding an index that's already there rebuilds it from the titles, which repairs a damaged one.
 - Writers wait for each other. A reader never waits, and sees the catalog as it was at one moment.
+  But one that's slow may report damage if its catalog was copied by hard links during a change, and
+  both are then changed before it ends. Neither is damaged, and running it again works.
 - A change goes to the catalog that has the folder's name when its turn comes. If another catalog
   takes that name later, the change is still saved in the first one.
 - A copy by hard links is a separate catalog. While its file of nodes has another name, a change

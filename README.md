@@ -70,6 +70,10 @@ and higher is better. A search takes these options:
 - `--min-minutes` and `--max-minutes`, which include their limits.
 - `--json`, for the same answer as one line of JSON, or `--ids`, for only the ids, one to a line.
 
+A rebuilt catalog can be switched in at any time, by `mv` or by a symbolic link. A change that's
+under way is saved in the catalog that it started in. A copy made by `cp -al` is a separate catalog,
+and the first change to either may take the time and room of a compaction.
+
 A change may remove a file in the folder that's named `nodes.` and a number, but only if that number
 is at most one above the number in use. That starts at 0, and rises by one with each compaction. A
 file or folder with a higher number, such as a backup named `nodes.20270108`, is left alone.
@@ -99,7 +103,8 @@ A featured title is looked up by its id, which answers the first probe (src/feat
 probes find its branches' siblings on each side of them, so it doesn't matter how far down it stood.
 
 Titles and indexes are copy-on-write B+ trees in one append-only file, with a checksum for each
-node. A change takes effect when a small manifest is replaced (src/store.stet).
+node. A change takes effect when a small manifest is replaced (src/store.stet). A command holds its
+folder open, and writes only to a file that no other catalog shares (src/home.stet).
 
 With a million titles on one test machine, a search for 20 took 2 ms, or 1.2 s with no fitting
 index. Loading them took 4 s and 0.8 GB of memory, and asking for all of them 10 s and 1 GB. On
@@ -125,6 +130,8 @@ and each index has an entry for every available title and for no other.
 - `add-index` adds just its own index, and `drop-index` drops just its own. No other change adds or
   drops one.
 - A commit syncs its nodes before it saves its manifest.
+- Files are written and removed only through an open folder or file, and never by a path
+  (src/main.stet).
 
 **Proved of a search** of a sound catalog, with any index or with none (`run` in src/search.stet, and
 src/pages.stet). Its *list* is the titles that it skips, and then its page.
@@ -164,7 +171,7 @@ read the same nodes many times, and so read far more than the whole index.
 
 - They assume that a place in the file always gives back the node that was put there, and that a
   command starts from the trees that the last one committed. Writing and reading nodes and the
-  manifest is only tested.
+  manifest is only tested, and so is copying a damaged file that another catalog shares.
 - They're about commands that succeed. That a valid command does succeed is only tested.
 - They begin after the command line and the JSON Lines have been read, and end before the answer is
   printed. The text and `--ids` can print two different ids alike. `--json` has the exact ones.
@@ -176,15 +183,20 @@ read the same nodes many times, and so read far more than the whole index.
   list.
 - That `--best` reads little of the index, with no filter or for one genre's short titles. That's
   tried with scores that are equal, that favor one author and that rise with length.
+- That without `--best`, scores don't change how many nodes a search reads from an index.
 - That a search without `--feature` answers as it did before that option came.
 - That without `--best`, a search with a filter on a field lands at most once on each run of entries
   that it rules out, that trees stay shallow, and that the counts of entries and nodes are right.
   Nothing limits the nodes that are read for a length with both limits.
 - That a change is saved whole and isn't lost. Changes are tried with simulated kills, power losses
   and failing disks, and beside other commands.
+- That a change harms no other catalog. Folders are switched, and copied by hard links, before each
+  of a change's file operations.
 - That damage is reported, which is tried with changed bytes, short files and lost files.
-- That the room which an interrupted change took is freed, that files keep their permissions, and
-  that a catalog from an earlier build can still be used.
+- That the room which an interrupted change took is freed, that backups with higher numbers are left
+  alone, that files keep their permissions, and that a catalog from an earlier build can still be
+  used.
+- How each character of an id is printed.
 - That a search uses an index whenever one fits, which one it picks, and that each page picks the
   same one.
 - What `get`, `info` and `verify` say. `verify` compares entries, and doesn't check the summaries by
