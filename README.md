@@ -71,8 +71,9 @@ and higher is better. A search takes these options:
 - `--json`, for the same answer as one line of JSON, or `--ids`, for only the ids, one to a line.
 
 A rebuilt catalog can be switched in at any time, by `mv` or by a symbolic link. A change that's
-under way is saved in the catalog that it started in. A copy made by `cp -al` is a separate catalog,
-and the first change to either may take the time and room of a compaction.
+already writing stays in the old catalog, and one that's waiting its turn goes to the new one. A copy
+made by `cp -al` is a separate catalog, and the first change to either may take the time and room of
+a compaction.
 
 A change may remove a file in the folder that's named `nodes.` and a number, but only if that number
 is at most one above the number in use. That starts at 0, and rises by one with each compaction. A
