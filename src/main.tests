@@ -27,17 +27,28 @@ fn refusal(message: Str) -> CommandResult {
   CommandResult { exit_code: 1, stderr: "varied: {message}\n" }
 }
 
-// Runs a scene on a machine whose folder "db" has the sample's titles.
-fn with_catalog(scene: fn()) {
-  scenarios.run(main, autostart: false, files: [("new", new_title), ("scores", new_scores)], () => {
-    expect run_command("db create") == CommandResult {}
-    expect run_command("db put", input: sample) == CommandResult {}
+// Runs a scene on a machine that has the batches "new" and "scores", and no catalog.
+fn with_machine(scene: fn()) {
+  scenarios.run(main, autostart: false, files: [("new", new_title), ("scores", new_scores)], scene)
+}
+
+// Runs a scene on a machine whose folder "db" has the titles in these JSON Lines.
+fn with_catalog(lines: [u8], scene: fn()) {
+  with_machine(() => {
+    create_catalog("db", lines)
     scene()
   })
 }
 
+fn with_sample(scene: fn()) { with_catalog(sample, scene) }
+
+fn create_catalog(folder: Str, lines: [u8]) {
+  expect run_command("{folder} create") == CommandResult {}
+  expect run_command("{folder} put", input: lines) == CommandResult {}
+}
+
 test "a title can be put, marked and removed" with scenarios {
-  with_catalog(() => {
+  with_sample(() => {
     expect output_of("db put new") == ""
     expect output_of("db get n1") == "{new_title}\n"
     expect output_of("db mark hidden n1") == ""
@@ -48,7 +59,7 @@ test "a title can be put, marked and removed" with scenarios {
 }
 
 test "the last line with an id wins, and blank lines are skipped" with scenarios {
-  with_catalog(() => {
+  with_sample(() => {
     renamed = new_title.replace("New", "Newer")
     expect output_of("db put", "{new_title}\n\n{renamed}\n") == ""
     expect output_of("db get n1") == "{renamed}\n"
@@ -63,7 +74,7 @@ test "one bad line stops a whole batch" with scenarios {
     (`"name"`, `"seires":"x","name"`),
     ("}", ""),
   )
-  with_catalog(() => {
+  with_sample(() => {
     outcome = run_command("db put", input: "{new_title}\n{new_title.replace(sound, broken)}")
     expect outcome.exit_code == 1 and outcome.stderr.starts_with("varied: line 2: ")
     expect run_command("db get n1") == refusal("no title has the id n1")
@@ -75,7 +86,7 @@ fn new_title_scoring(score: Str) -> Text { new_title.replace("}", `,"score":` + 
 test "a score is printed last unless it's 0, and a put that leaves it out resets it"
     with scenarios {
   scored = new_title_scoring(each("1", "1000000000"))
-  with_catalog(() => {
+  with_sample(() => {
     expect output_of("db put", scored) == ""
     expect output_of("db get n1") == "{scored}\n"
     expect output_of("db search --genre poetry --json").contains("[{scored}]")
@@ -88,7 +99,7 @@ test "a score is printed last unless it's 0, and a put that leaves it out resets
 const bad_scores: List<Text> = ["-1", "1000000001", "1.5", `"5"`, "null", "true", "9".repeat(30)]
 
 test "any other score makes a bad line" with scenarios {
-  with_catalog(() => {
+  with_sample(() => {
     for score in bad_scores {
       outcome = run_command("db put", input: "{new_title}\n{new_title_scoring(score)}")
       expect outcome.exit_code == 1 and outcome.stderr.starts_with(`varied: line 2: "score": `)
@@ -100,7 +111,7 @@ test "any other score makes a bad line" with scenarios {
 
 test "score changes only scores, whatever the status, and the last line wins" with scenarios {
   status = each(Status.all).name
-  with_catalog(() => {
+  with_sample(() => {
     other = output_of("db get m01")
     expect output_of("db put", new_title_scoring("3").replace("available", status)) == ""
     expect output_of("db score", score_line("n1", "9") + "\n" + score_line("n1", "7")) == ""
@@ -115,7 +126,7 @@ test "score changes only scores, whatever the status, and the last line wins" wi
 
 test "one bad line or unknown id stops a whole batch of scores" with scenarios {
   bad_lines: List<Text> = [`{"id":"m02"}`, `{"score":1}`, `{"id":"m02","score":1,"name":"x"}`, `{`]
-  with_catalog(() => {
+  with_sample(() => {
     before = output_of("db get m01")
     for line in bad_lines + bad_scores.map(score => score_line("m02", score)) {
       outcome = run_command("db score", input: new_scores + line)
@@ -129,7 +140,7 @@ test "one bad line or unknown id stops a whole batch of scores" with scenarios {
 }
 
 test "a misspelled field is reported at its own line" with scenarios {
-  with_catalog(() => {
+  with_sample(() => {
     misspelled = new_title.replace(`"name"`, `"seires":"x","name"`)
     expect run_command("db put", input: "{new_title}\n\n{misspelled}")
       == refusal("line 3: seires isn't allowed here. Did you mean series?")
@@ -137,7 +148,7 @@ test "a misspelled field is reported at its own line" with scenarios {
 }
 
 test "one unknown id stops a whole change" with scenarios {
-  with_catalog(() => {
+  with_sample(() => {
     before = output_of("db get m01")
     expect run_command("db mark hidden m01 x") == refusal("no title has the id x")
     expect run_command("db remove m01 x") == refusal("no title has the id x")
@@ -146,7 +157,7 @@ test "one unknown id stops a whole change" with scenarios {
 }
 
 test "a wrong folder or command line is refused" with scenarios {
-  with_catalog(() => {
+  with_sample(() => {
     expect run_command("db create") == refusal("there's already a catalog in that folder")
     expect run_command("other put new")
       == refusal("there's no catalog in that folder; make one with `create`")
@@ -155,7 +166,7 @@ test "a wrong folder or command line is refused" with scenarios {
 }
 
 test "indexes come and go, and hold just the available titles" with scenarios {
-  with_catalog(() => {
+  with_sample(() => {
     expect output_of("db add-index narrator,author") == ""
     expect output_of("db mark withdrawn m01 m01") == ""
     expect output_of("db info") == """
@@ -172,7 +183,7 @@ test "indexes come and go, and hold just the available titles" with scenarios {
 }
 
 test "short mysteries come from every author, and spare places are reallocated" with scenarios {
-  with_catalog(() => {
+  with_sample(() => {
     expect output_of("db search --genre mystery --max-minutes 180 -n 7") == """
       m01  The Locked Orangery  Ada Quill   150 min
       m10  Last Ferry Out       Ben Okoro   120 min
@@ -201,7 +212,7 @@ test "short mysteries come from every author, and spare places are reallocated" 
 
 test "a page's tree and count cover only the page, and its probes the skipped titles too"
     with scenarios {
-  with_catalog(() => {
+  with_sample(() => {
     expect output_of("db search --genre mystery --max-minutes 180 --skip 4 -n 3") == """
       m08  Fog on Pier Six    Ben Okoro  170 min
       m02  Death at Low Tide  Ada Quill  165 min
@@ -222,7 +233,7 @@ test "a page's tree and count cover only the page, and its probes the skipped ti
 }
 
 test "a page past the end is short or empty, and a bad count to skip is refused" with scenarios {
-  with_catalog(() => {
+  with_sample(() => {
     expect output_of("db search --ids --skip 12").lines()
       == output_of("db search --ids").lines()[12..14]
     for options in ["--skip 14", "--skip 3 -n 0", "--skip {1 << 56} -n {1 << 56}"] {
@@ -236,98 +247,94 @@ test "a page past the end is short or empty, and a bad count to skip is refused"
   })
 }
 
-fn title_line(
-  id: Str,
-  genre: Str,
-  author: Str,
-  series: Str,
+// A title with defaults for the fields that a test seldom cares about.
+data TestTitle {
+  id: titles.Id,
+  genre: Text = "mystery",
+  author: Text,
+  series: Text = "",
   minutes: Minutes,
-  score: titles.Score,
+  score: titles.Score = 0,
   status: Status = :available,
-) -> Text {
-  json.encode(Title { id, name: "Title {id}", genre, author, series, minutes, status, score })
 }
 
-fn scored_titles() -> List<Text> {
-  [
-    title_line("a1", "mystery", "Ada", "Moss", 100, 10),
-    title_line("a2", "mystery", "Ada", "Moss", 110, 60),
-    title_line("a3", "mystery", "Ada", "Tea", 120, 70),
-    title_line("a4", "mystery", "Ada", "Tea", 90, 65),
-    title_line("b1", "mystery", "Ben", "", 100, 70),
-    title_line("b2", "mystery", "Ben", "", 130, 0),
-    title_line("b3", "mystery", "Ben", "", 100, 1000000000, :hidden),
-    title_line("c1", "mystery", "Cy", "", 400, 95),
-    title_line("c2", "mystery", "Cy", "", 150, 5),
-    title_line("z1", "mystery", "Zoe", "Pier", 100, 1),
-    title_line("z2", "mystery", "Zoe", "Pier", 180, 90),
-    title_line("h1", "history", "Noor", "", 100, 20),
-    title_line("r1", "romance", "Lee", "", 100, 50),
-  ]
-}
-
-fn page_of_scored(options: Str) -> Text {
-  output_of("scored search --ids {options}").lines().join(" ")
-}
-
-test "the best titles come first, a page at a time, and follow a change of scores" with scenarios {
-  short = "--genre mystery --max-minutes 180"
-  with_catalog(() => {
-    expect output_of("scored create") == ""
-    expect output_of("scored put", scored_titles().join("\n")) == ""
-    if each(false, true) { expect output_of("scored drop-index genre") == "" }
-    expect page_of_scored("--best {short} -n 6") == "z2 a3 b1 c2 z1 a2"
-    expect page_of_scored("--best {short} --skip 6 -n 6") == "b2 a4 a1"
-    expect page_of_scored("{short} --skip 2 -n 4") == "c2 z1 a3 b2"
-
-    changes = [("h1", "3"), ("b3", "999"), ("a1", "96"), ("z2", "0"), ("h1", "100")]
-    expect output_of("scored score", changes.map(((id, score)) => score_line(id, score)).join(""))
-      == ""
-    expect run_command("scored score", input: score_line("r1", "500") + score_line("nosuch", "1"))
-      == refusal("no title has the id nosuch")
-    expect page_of_scored("--best") == "h1 a1 r1 c1 b1 z1 a3 c2 b2 z2 a2 a4"
+fn lines_of(batch: [TestTitle]) -> Text {
+  lines = batch.map(title => {
+    TestTitle { id, genre, author, series, minutes, score, status } = title
+    json.encode(Title { id, name: "Title {id}", genre, author, series, minutes, status, score })
   })
+
+  lines.join("\n") + "\n"
 }
 
-// Runs a scene with these titles in the folder "scored", once with an index and once with none.
-fn with_titles_to_feature(scene: fn()) {
-  lines = [
-    title_line("a1", "mystery", "Ada", "Moss", 100, 10),
-    title_line("a2", "mystery", "Ada", "Moss", 110, 60),
-    title_line("a3", "mystery", "Ada", "Tea", 120, 70),
-    title_line("b1", "mystery", "Ben", "", 100, 80),
-    title_line("b2", "mystery", "Ben", "", 130, 0),
-    title_line("c1", "mystery", "Cy", "", 400, 5),
-    title_line("z1", "mystery", "Zoe", "Pier", 100, 90),
-    title_line("z2", "mystery", "Zoe", "Pier", 180, 1),
-    title_line("h1", "history", "Noor", "", 100, 1000000000),
-    title_line("r1", "romance", "Lee", "", 100, 0),
-  ]
+const scored_titles: List<TestTitle> = [
+  TestTitle { id: "a1", author: "Ada", series: "Moss", minutes: 100, score: 10 },
+  TestTitle { id: "a2", author: "Ada", series: "Moss", minutes: 110, score: 60 },
+  TestTitle { id: "a3", author: "Ada", series: "Tea", minutes: 120, score: 70 },
+  TestTitle { id: "a4", author: "Ada", series: "Tea", minutes: 90, score: 65 },
+  TestTitle { id: "b1", author: "Ben", minutes: 100, score: 70 },
+  TestTitle { id: "b2", author: "Ben", minutes: 130 },
+  TestTitle { id: "b3", author: "Ben", minutes: 100, score: 1_000_000_000, status: :hidden },
+  TestTitle { id: "c1", author: "Cy", minutes: 400, score: 95 },
+  TestTitle { id: "c2", author: "Cy", minutes: 150, score: 5 },
+  TestTitle { id: "z1", author: "Zoe", series: "Pier", minutes: 100, score: 1 },
+  TestTitle { id: "z2", author: "Zoe", series: "Pier", minutes: 180, score: 90 },
+  TestTitle { id: "h1", genre: "history", author: "Noor", minutes: 100, score: 20 },
+  TestTitle { id: "r1", genre: "romance", author: "Lee", minutes: 100, score: 50 },
+]
 
-  with_catalog(() => {
-    expect output_of("scored create") == ""
-    expect output_of("scored put", lines.join("\n")) == ""
-    if each(false, true) { expect output_of("scored drop-index genre") == "" }
+// Runs a scene with these titles in the folder "db", once with an index and once with none.
+fn with_and_without_index(batch: [TestTitle], scene: fn()) {
+  with_catalog(lines_of(batch), () => {
+    if each(false, true) { expect output_of("db drop-index genre") == "" }
     scene()
   })
 }
 
+test "the best titles come first, a page at a time, and follow a change of scores" with scenarios {
+  short = "--genre mystery --max-minutes 180"
+  with_and_without_index(scored_titles, () => {
+    expect ids_found("--best {short} -n 6") == "z2 a3 b1 c2 z1 a2"
+    expect ids_found("--best {short} --skip 6 -n 6") == "b2 a4 a1"
+    expect ids_found("{short} --skip 2 -n 4") == "c2 z1 a3 b2"
+
+    changes = [("h1", "3"), ("b3", "999"), ("a1", "96"), ("z2", "0"), ("h1", "100")]
+    expect output_of("db score", changes.map(((id, score)) => score_line(id, score)).join("")) == ""
+    expect run_command("db score", input: score_line("r1", "500") + score_line("nosuch", "1"))
+      == refusal("no title has the id nosuch")
+    expect ids_found("--best") == "h1 a1 r1 c1 b1 z1 a3 c2 b2 z2 a2 a4"
+  })
+}
+
+const titles_to_feature: List<TestTitle> = [
+  TestTitle { id: "a1", author: "Ada", series: "Moss", minutes: 100, score: 10 },
+  TestTitle { id: "a2", author: "Ada", series: "Moss", minutes: 110, score: 60 },
+  TestTitle { id: "a3", author: "Ada", series: "Tea", minutes: 120, score: 70 },
+  TestTitle { id: "b1", author: "Ben", minutes: 100, score: 80 },
+  TestTitle { id: "b2", author: "Ben", minutes: 130 },
+  TestTitle { id: "c1", author: "Cy", minutes: 400, score: 5 },
+  TestTitle { id: "z1", author: "Zoe", series: "Pier", minutes: 100, score: 90 },
+  TestTitle { id: "z2", author: "Zoe", series: "Pier", minutes: 180, score: 1 },
+  TestTitle { id: "h1", genre: "history", author: "Noor", minutes: 100, score: 1_000_000_000 },
+  TestTitle { id: "r1", genre: "romance", author: "Lee", minutes: 100 },
+]
+
 test "a featured title has the first place of the first page, whatever its score" with scenarios {
-  with_titles_to_feature(() => {
-    expect page_of_scored("--genre mystery --feature c1 -n 2") == "c1 a1"
-    expect page_of_scored("--genre mystery --feature c1 --skip 2") == "b1 z1 a3 b2 z2 a2"
-    expect page_of_scored("--genre mystery --feature z2 -n 4") == "z2 a1 b1 c1"
-    expect page_of_scored("--best --feature r1 -n 5") == "r1 h1 z1 b1 a3"
-    expect page_of_scored("--vary series --feature a3 -n 4") == "a3 h1 a1 z1"
-    expect page_of_scored("--feature c1 -n 0") == ""
+  with_and_without_index(titles_to_feature, () => {
+    expect ids_found("--genre mystery --feature c1 -n 2") == "c1 a1"
+    expect ids_found("--genre mystery --feature c1 --skip 2") == "b1 z1 a3 b2 z2 a2"
+    expect ids_found("--genre mystery --feature z2 -n 4") == "z2 a1 b1 c1"
+    expect ids_found("--best --feature r1 -n 5") == "r1 h1 z1 b1 a3"
+    expect ids_found("--vary series --feature a3 -n 4") == "a3 h1 a1 z1"
+    expect ids_found("--feature c1 -n 0") == ""
   })
 }
 
 test "a featured title uses its branches' turns, and they go first in every round" with scenarios {
-  with_titles_to_feature(() => {
-    expect page_of_scored("--genre mystery --feature z2") == "z2 a1 b1 c1 z1 a3 b2 a2"
-    expect page_of_scored("--genre mystery --feature a2") == "a2 b1 c1 z1 a3 b2 z2 a1"
-    expect page_of_scored("--genre mystery --feature a1 --best") == "a1 z1 b1 c1 a3 z2 b2 a2"
+  with_and_without_index(titles_to_feature, () => {
+    expect ids_found("--genre mystery --feature z2") == "z2 a1 b1 c1 z1 a3 b2 a2"
+    expect ids_found("--genre mystery --feature a2") == "a2 b1 c1 z1 a3 b2 z2 a1"
+    expect ids_found("--genre mystery --feature a1 --best") == "a1 z1 b1 c1 a3 z2 b2 a2"
   })
 }
 
@@ -336,24 +343,24 @@ test "featuring a title that's missing or isn't a match changes nothing" with sc
     "--genre history", "--author Ada", "--series Pier", "--narrator x", "--language x",
     "--max-minutes 399", "--min-minutes 401",
   ]
-  with_titles_to_feature(() => {
-    expect page_of_scored("--genre mystery --max-minutes 180 --feature c1 -n 4") == "a1 b1 z1 a3"
-    expect page_of_scored("--feature nosuch -n 3") == "h1 a1 r1"
-    expect output_of("scored search --feature ''") == output_of("scored search")
+  with_and_without_index(titles_to_feature, () => {
+    expect ids_found("--genre mystery --max-minutes 180 --feature c1 -n 4") == "a1 b1 z1 a3"
+    expect ids_found("--feature nosuch -n 3") == "h1 a1 r1"
+    expect output_of("db search --feature ''") == output_of("db search")
     for filter in filters {
-      expect output_of("scored search {filter} --feature c1") == output_of("scored search {filter}")
+      expect output_of("db search {filter} --feature c1") == output_of("db search {filter}")
     }
 
     for status in ["hidden", "withdrawn"] {
-      expect output_of("scored mark {status} z2") == ""
-      expect output_of("scored search --feature z2") == output_of("scored search")
-      expect output_of("scored search --best --feature z2") == output_of("scored search --best")
+      expect output_of("db mark {status} z2") == ""
+      expect output_of("db search --feature z2") == output_of("db search")
+      expect output_of("db search --best --feature z2") == output_of("db search --best")
     }
   })
 }
 
 test "the last --feature counts, and it needs a value" with scenarios {
-  with_catalog(() => {
+  with_sample(() => {
     expect ids_found("--feature m11 --feature s02 -n 3") == "s02 h01 m01"
     expect ids_found("--feature m11 --feature nosuch -n 3") == "h01 m01 s01"
     for options in ["--feature", "--feature --ids"] {
@@ -363,7 +370,7 @@ test "the last --feature counts, and it needs a value" with scenarios {
 }
 
 test "a featured title is printed and counted like any other, and changes no file" with scenarios {
-  with_catalog(() => {
+  with_sample(() => {
     files_before = (read_file_bytes("db/manifest"), read_file_bytes("db/nodes.0"))
     expect output_of("db search --genre mystery --feature m09 -n 4") == """
       m09  The Long Stakeout    Ben Okoro   610 min
@@ -393,7 +400,7 @@ const saved_manifest: [u8] = embed "../sample/catalog/manifest"
 const saved_nodes: [u8] = embed "../sample/catalog/nodes.0"
 
 test "a catalog that an earlier build saved behaves as a new one does" with scenarios {
-  with_catalog(() => {
+  with_sample(() => {
     write_file("old/manifest", saved_manifest)
     write_file("old/nodes.0", saved_nodes)
     for command in catalog_commands {
@@ -403,15 +410,22 @@ test "a catalog that an earlier build saved behaves as a new one does" with scen
   })
 }
 
+// Returns the ids that a search of "db" finds, which --ids and --json have to agree on.
 fn ids_found(options: Str) -> Text {
-  printed = json.parse(output_of("db search --json {options}")) catch e { panic("{e}") }
-  printed.at("titles").items().map(title => title.at("id").text()).join(" ") catch e {
+  ids = output_of("db search --ids {options}").lines().join(" ")
+  expect ids_in_json(output_of("db search --json {options}")) == ids
+  ids
+}
+
+fn ids_in_json(printed: Str) -> Text {
+  outcome = json.parse(printed) catch e { panic("{e}") }
+  outcome.at("titles").items().map(title => title.at("id").text()).join(" ") catch e {
     panic("{e}")
   }
 }
 
 test "each option of a search has its effect" with scenarios {
-  with_catalog(() => {
+  with_sample(() => {
     expect ids_found("-n 3") == "h01 m01 s01"
     expect ids_found("-n 0") == ""
     expect ids_found("-n 3 --vary narrator") == "m11 m01 h01"
@@ -429,7 +443,7 @@ test "each option of a search has its effect" with scenarios {
 }
 
 test "a hidden or withdrawn title's place goes to another, until it's back" with scenarios {
-  with_catalog(() => {
+  with_sample(() => {
     expect ids_found("--genre mystery -n 3") == "m01 m10 m11"
     expect output_of("db mark {each("hidden", "withdrawn")} m11") == ""
     expect ids_found("--genre mystery -n 3") == "m01 m10 m06"
@@ -439,14 +453,14 @@ test "a hidden or withdrawn title's place goes to another, until it's back" with
 }
 
 test "a search with no limits finds a title of any length" with scenarios {
-  with_catalog(() => {
+  with_sample(() => {
     expect output_of("db put", new_title.replace(":5", ":{each(0, Int.max_value())}")) == ""
     expect ids_found("--genre poetry") == "n1"
   })
 }
 
 test "a search says when no index fitted, in text and in JSON" with scenarios {
-  with_catalog(() => {
+  with_sample(() => {
     expect output_of("db search --vary author --genre poetry --genre drama")
       == "0 titles from 1 probe\nread every title, as no index fits this order; see add-index\n"
     expect output_of("db put new") == ""
@@ -461,7 +475,7 @@ test "a search says when no index fitted, in text and in JSON" with scenarios {
 }
 
 test "a title can't send control characters to the terminal" with scenarios {
-  with_catalog(() => {
+  with_sample(() => {
     expect output_of("db put", new_title.replace("Gil", `G\u001bl`)) == ""
     printed = output_of("db search --genre poetry")
     expect printed.count("G\u{FFFD}l") == 2 and not printed.contains("\u{1B}")
@@ -469,7 +483,7 @@ test "a title can't send control characters to the terminal" with scenarios {
 }
 
 test "--ids prints only the ids, and can't be used with --json" with scenarios {
-  with_catalog(() => {
+  with_sample(() => {
     expect output_of("db search --ids -n 3") == "h01\nm01\ns01\n"
     expect output_of("db search --ids -n 3 --vary narrator") == "m11\nm01\nh01\n"
     expect output_of("db search --ids --genre poetry") == ""
@@ -480,7 +494,7 @@ test "--ids prints only the ids, and can't be used with --json" with scenarios {
 
 test "--ids replaces an id's control characters as the text does, but keeps its marks"
     with scenarios {
-  with_catalog(() => {
+  with_sample(() => {
     expect output_of("db put", new_title.replace("n1", `n\n\u001b\u200eé 1`)) == ""
     expect output_of("db search --genre poetry --ids") == "n\u{FFFD}\u{FFFD}\u{200E}é 1\n"
     expect output_of("db search --genre poetry").starts_with("n\u{FFFD}\u{FFFD}\u{FFFD}é 1  New")
@@ -488,14 +502,14 @@ test "--ids replaces an id's control characters as the text does, but keeps its 
 }
 
 test "one very long name doesn't widen every line of a search" with scenarios {
-  with_catalog(() => {
+  with_sample(() => {
     expect output_of("db put", new_title.replace("New", "x".repeat(5000))) == ""
     expect output_of("db search").lines().count(line => line.size > 5000) == 1
   })
 }
 
 test "a search ends quietly if its reader goes away" with scenarios {
-  with_catalog(() => {
+  with_sample(() => {
     process = scenarios.start_command("db search")
     process.close_output()
     expect process.wait_for_exit(1m) == 141
@@ -511,7 +525,7 @@ fn flip_bit_of_nodes(at: Int) {
 
 test "damage is reported, and never changes an answer" (at: u16) with scenarios {
   readers = ["db search", "db search --vary narrator", "db search --feature m09", "db get m01"]
-  with_catalog(() => {
+  with_sample(() => {
     answers = readers.map(reader => output_of(reader))
     flip_bit_of_nodes(at)
     complaint = run_command("db verify")
@@ -524,7 +538,7 @@ test "damage is reported, and never changes an answer" (at: u16) with scenarios 
 }
 
 test "adding a damaged index again repairs it" with scenarios {
-  with_catalog(() => {
+  with_sample(() => {
     answer = output_of("db search")
     flip_bit_of_nodes(-1)  // The index is written last.
     expect run_command("db search").exit_code == 1
@@ -551,7 +565,7 @@ const catalog_commands: List<Text> = [
 ]
 
 test "every command reports a lost manifest as damage, and leaves the nodes alone" with scenarios {
-  with_catalog(() => {
+  with_sample(() => {
     answer = output_of("db search")
     manifest = read_file_bytes("db/manifest") else panic("the catalog has a manifest")
     scenarios.remove_file("db/manifest")
@@ -567,7 +581,7 @@ test "every command reports a lost manifest as damage, and leaves the nodes alon
 }
 
 test "every command reports a lost file of nodes" with scenarios {
-  with_catalog(() => {
+  with_sample(() => {
     scenarios.remove_file("db/nodes.0")
     for command in catalog_commands {
       expect run_command("db {command}") == refusal(`"db/nodes.0": no such file or folder`)
@@ -578,23 +592,23 @@ test "every command reports a lost file of nodes" with scenarios {
 }
 
 test "a reader doesn't take a catalog that's being made for a damaged one" with scenarios {
-  with_catalog(() => simulate(only: [:slow], () => {
+  with_machine(() => simulate(only: [:slow], () => {
     sim.set_max_delay(4s)
-    reader = scenarios.start_command("other get n1")
-    expect output_of("other create") == "" and output_of("other put new") == ""
+    reader = scenarios.start_command("db get n1")
+    expect output_of("db create") == "" and output_of("db put new") == ""
     _ = reader.wait_for_exit(1m)
     expect not reader.stderr().contains("damaged")
   }))
 }
 
 test "a second create doesn't undo a catalog that has just been made and filled" with scenarios {
-  with_catalog(() => simulate(only: [:slow], () => {
+  with_machine(() => simulate(only: [:slow], () => {
     sim.set_max_delay(4s)
-    rival = scenarios.start_command("other create")
-    exit_code = run_command("other create").exit_code
-    expect output_of("other put new") == ""
+    rival = scenarios.start_command("db create")
+    exit_code = run_command("db create").exit_code
+    expect output_of("db put new") == ""
     expect rival.wait_for_exit(10m) == 1 - exit_code  // Just one of them made it.
-    expect output_of("other get n1") == "{new_title}\n"
+    expect output_of("db get n1") == "{new_title}\n"
   }))
 }
 
@@ -615,28 +629,28 @@ table Writer | arguments: Str {
 test "whatever fails, a change is saved whole or not at all" with scenarios {
   set_time_limit(120s)
   writer = each(Writer.all)
-  with_catalog(() => {
+  with_sample(() => {
     check_all_or_nothing(writer.arguments, reads: state_readers, ignored_files: node_files)
   })
 }
 
 test "a change that follows a failed sync survives a power loss" with scenarios {
   faults = "error(Disk.sync_yielding, 1, failed(other)), late_power_loss(after_failed_sync, 1)"
-  with_catalog(() => check_all_or_nothing("db put new", reads: state_readers, replay: faults))
+  with_sample(() => check_all_or_nothing("db put new", reads: state_readers, replay: faults))
 }
 
 test "whatever fails, a catalog is created whole or not at all" with scenarios {
-  with_catalog(() => check_all_or_nothing("other create", reads: ["other get m01"]))
+  with_machine(() => check_all_or_nothing("db create", reads: ["db get m01"]))
 }
 
 test "two writers at once act as if one ran after the other" (first: Writer, second: Writer)
     with scenarios {
-  with_catalog(() => check_concurrent(first.arguments, second.arguments, reads: state_readers))
+  with_sample(() => check_concurrent(first.arguments, second.arguments, reads: state_readers))
 }
 
 test "a reader sees the catalog from before a change or after it" (writer: Writer) with scenarios {
   reader = each("db get m01", "db search")
-  with_catalog(() => check_concurrent(reader, writer.arguments, reads: state_readers))
+  with_sample(() => check_concurrent(reader, writer.arguments, reads: state_readers))
 }
 
 // All that a user can see of the catalog in a folder.
@@ -664,8 +678,7 @@ fn run_with_interference(
 type Switch = move_folder | move_link
 
 fn Switch.prepare(self) {
-  expect output_of("next create") == ""
-  expect output_of("next put", sample.utf8_lossy().replace("Ada Quill", "Zoe Inkwell")) == ""
+  create_catalog("next", sample.replace("Ada Quill", "Zoe Inkwell"))
   match self {
     :move_folder => io.rename("db", "live")
     :move_link => file_details.make_symlink("db", "live")
@@ -704,7 +717,7 @@ test "whenever a catalog is switched in, a change is saved whole in just one of 
     with scenarios {
   set_time_limit(120s)
   (writer, switch) = (each(Writer.all), each(Switch.all))
-  with_catalog(() => {
+  with_sample(() => {
     (old_before, old_after) = (state_of("db"), state_after(writer, "db"))
     switch.prepare()
     (new_before, new_after) = (state_of("next"), state_after(writer, "next"))
@@ -718,7 +731,7 @@ test "whenever a catalog is switched in, a change is saved whole in just one of 
 
 test "whenever a catalog is switched in, a reader sees one of the two" with scenarios {
   switch = each(Switch.all)
-  with_catalog(() => {
+  with_sample(() => {
     switch.prepare()
     answers = [run_command("live search"), run_command("next search")]
     expect answers.has(run_with_interference("live search", 20, () => switch.make()))
@@ -727,7 +740,7 @@ test "whenever a catalog is switched in, a reader sees one of the two" with scen
 
 test "whenever a catalog is switched in, create leaves it alone" with scenarios {
   switch = each(Switch.all)
-  with_catalog(() => {
+  with_sample(() => {
     for name in io.list_names("db") { io.remove("db/{name}") }
     switch.prepare()
     before = state_of("next")
@@ -739,7 +752,7 @@ test "whenever a catalog is switched in, create leaves it alone" with scenarios 
 
 test "a change that's waiting its turn goes to the catalog that then has the name" with scenarios {
   switch = each(Switch.all)
-  with_catalog(() => {
+  with_sample(() => {
     switch.prepare()
     (old_before, new_after) = (state_of("live"), state_after(:mark, "next"))
     old_lock = io.lock("live/")
@@ -766,7 +779,7 @@ fn link_catalog(from: Str, to: Str) {
 
 test "a change to a hard-linked copy, even a refused one, leaves its original alone"
     with scenarios {
-  with_catalog(() => {
+  with_sample(() => {
     scored = output_of("db get m01").replace("}", `,"score":5}`)
     link_catalog("db", "snap")
     expect output_of("db score", score_line("m01", "5")) == ""
@@ -788,7 +801,7 @@ test "whenever a hard-linked copy is made, a change to it and one to its origina
   set_time_limit(120s)
   writer = each(Writer.put, Writer.remove)
   is_linked_already = each(false, true)
-  with_catalog(() => {
+  with_sample(() => {
     (before, after) = (state_of("db"), state_after(writer, "db"))
     if is_linked_already { link_catalog("db", "earlier") }
 
@@ -807,7 +820,7 @@ test "a change can't harm a hard-linked copy, even if its own folder is deleted 
     with scenarios {
   set_time_limit(120s)
   is_linked_already = each(false, true)
-  with_catalog(() => {
+  with_sample(() => {
     if is_linked_already { link_catalog("db", "earlier") }
 
     _ = run_with_interference("db put new", 160, () => {
@@ -822,7 +835,7 @@ test "a change can't harm a hard-linked copy, even if its own folder is deleted 
 
 test "whatever fails, a change to a hard-linked copy is saved whole or not at all" with scenarios {
   set_time_limit(120s)
-  with_catalog(() => {
+  with_sample(() => {
     link_catalog("db", "snap")
     reads = state_readers + ["snap verify", "snap search"]
     check_all_or_nothing("db put new", reads: reads, ignored_files: node_files)
@@ -830,7 +843,7 @@ test "whatever fails, a change to a hard-linked copy is saved whole or not at al
 }
 
 test "a damaged index can be repaired in each of two hard-linked copies" with scenarios {
-  with_catalog(() => {
+  with_sample(() => {
     sound = state_of("db")
     flip_bit_of_nodes(-1)
     link_catalog("db", "snap")
@@ -842,25 +855,23 @@ test "a damaged index can be repaired in each of two hard-linked copies" with sc
 }
 
 test "--ids tells an id with a direction mark from the one without it" with scenarios {
-  lines = [
-    title_line("m01", "g", "Ada", "", 1, 0, :withdrawn),
-    title_line("m01\u{200E}", "g", "Ada", "", 1, 0),
-    title_line("\u{200F}", "g", "Cy", "", 2, 0),
-    title_line("d\u{61C}1", "g", "Dov", "", 3, 0),
+  batch = [
+    TestTitle { id: "m01", author: "Ada", minutes: 1, status: :withdrawn },
+    TestTitle { id: "m01\u{200E}", author: "Ada", minutes: 1 },
+    TestTitle { id: "\u{200F}", author: "Cy", minutes: 2 },
+    TestTitle { id: "d\u{61C}1", author: "Dov", minutes: 3 },
   ]
 
-  with_catalog(() => {
-    expect output_of("data create") == ""
-    expect output_of("data put", lines.join("\n")) == ""
-    expect output_of("data search --ids") == "m01\u{200E}\n\u{200F}\nd\u{61C}1\n"
-    expect output_of("data search").starts_with("m01\u{FFFD}  Title m01  Ada  1 min\n")
-    expect output_of("data remove m01\u{200E}") == ""
-    expect output_of("data get m01") == "{lines[0]}\n"
+  with_catalog(lines_of(batch), () => {
+    expect output_of("db search --ids") == "m01\u{200E}\n\u{200F}\nd\u{61C}1\n"
+    expect output_of("db search").starts_with("m01\u{FFFD}  Title m01  Ada  1 min\n")
+    expect output_of("db remove m01\u{200E}") == ""
+    expect output_of("db get m01") == lines_of(batch[..1])
   })
 }
 
 test "a dated backup of the nodes outlasts changes, and can be read afterward" with scenarios {
-  with_catalog(() => {
+  with_sample(() => {
     write_file("db/nodes.20270108", new_title)
     expect run_command("db remove nosuch") == refusal("no title has the id nosuch")
     expect output_of(Writer.remove.arguments) == ""
