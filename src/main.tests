@@ -6,6 +6,7 @@ import sim
 import server/scenarios {
   CommandResult, check_all_or_nothing, check_concurrent, read_file_bytes, run_command, write_file,
 }
+import ./test_folders { copy_folder, link_folder }
 
 const sample: [u8] = embed "../sample/titles.jsonl"
 
@@ -612,31 +613,40 @@ test "a second create doesn't undo a catalog that has just been made and filled"
   }))
 }
 
-// Commands that print all that the writers below can change.
-const state_readers: List<Text> = ["db get m01", "db info", "db verify", "db search --json"]
+// The commands by which a user sees all that a Writer can change.
+fn readers_of(folder: Str) -> List<Text> {
+  readers = ["verify", "info", "get m01", "search --json", "search --ids --best"]
+  readers.map(reader => "{folder} {reader}")
+}
+
+fn state_of(folder: Str) -> List<CommandResult> {
+  readers_of(folder).map(reader => run_command(reader))
+}
 
 // A compaction that fails is left for the next change, so the same titles may be in either file.
 const node_files: List<Text> = ["db/nodes.0", "db/nodes.1"]
 
-table Writer | arguments: Str {
-  put        | "db put new"
-  score      | "db score scores"
-  mark       | "db mark hidden m01 m11"
-  add_index  | "db add-index author"
-  remove     | "db remove m01 m02 m03 m04 m11"  // This frees enough to start a compaction.
+table Writer | command: Str {
+  put        | "put new"
+  score      | "score scores"
+  mark       | "mark hidden m01 m11"
+  add_index  | "add-index author"
+  remove     | "remove m01 m02 m03 m04 m11"  // This frees enough to start a compaction.
 }
+
+fn Writer.on(self, folder: Str) -> Text { "{folder} {@command}" }
 
 test "whatever fails, a change is saved whole or not at all" with scenarios {
   set_time_limit(120s)
   writer = each(Writer.all)
   with_sample(() => {
-    check_all_or_nothing(writer.arguments, reads: state_readers, ignored_files: node_files)
+    check_all_or_nothing(writer.on("db"), reads: readers_of("db"), ignored_files: node_files)
   })
 }
 
 test "a change that follows a failed sync survives a power loss" with scenarios {
   faults = "error(Disk.sync_yielding, 1, failed(other)), late_power_loss(after_failed_sync, 1)"
-  with_sample(() => check_all_or_nothing("db put new", reads: state_readers, replay: faults))
+  with_sample(() => check_all_or_nothing("db put new", reads: readers_of("db"), replay: faults))
 }
 
 test "whatever fails, a catalog is created whole or not at all" with scenarios {
@@ -645,19 +655,12 @@ test "whatever fails, a catalog is created whole or not at all" with scenarios {
 
 test "two writers at once act as if one ran after the other" (first: Writer, second: Writer)
     with scenarios {
-  with_sample(() => check_concurrent(first.arguments, second.arguments, reads: state_readers))
+  with_sample(() => check_concurrent(first.on("db"), second.on("db"), reads: readers_of("db")))
 }
 
 test "a reader sees the catalog from before a change or after it" (writer: Writer) with scenarios {
   reader = each("db get m01", "db search")
-  with_sample(() => check_concurrent(reader, writer.arguments, reads: state_readers))
-}
-
-// All that a user can see of the catalog in a folder.
-fn state_of(folder: Str) -> List<CommandResult> {
-  ["verify", "info", "get m01", "search --ids --best"].map(
-    reader => run_command("{folder} {reader}")
-  )
+  with_sample(() => check_concurrent(reader, writer.on("db"), reads: readers_of("db")))
 }
 
 // Runs a command, and calls `interfere` just before one of its file operations, each in turn.
@@ -698,20 +701,14 @@ fn Switch.make(self) {
   }
 }
 
-fn copy_catalog(from: Str, to: Str) {
-  for name in io.list_names("./{from}") { write_file("{to}/{name}", io.read("./{from}/{name}")) }
-}
-
 // What a writer would make of the catalog in a folder, if nothing else happened.
 fn state_after(writer: Writer, folder: Str) -> List<CommandResult> {
-  copy_catalog(folder, "model")
+  copy_folder("./{folder}", "model")
   expect output_of(writer.on("model")) == ""
   state = state_of("model")
   io.remove_tree("model")
   state
 }
-
-fn Writer.on(self, folder: Str) -> Text { @arguments.replace("db ", "{folder} ") }
 
 test "whenever a catalog is switched in, a change is saved whole in just one of the two"
     with scenarios {
@@ -769,19 +766,11 @@ test "a change that's waiting its turn goes to the catalog that then has the nam
   })
 }
 
-// Does what `cp -al` does.
-fn link_catalog(from: Str, to: Str) {
-  io.make_folders("./{to}")
-  for name in io.list_names("./{from}") {
-    file_details.make_hard_link("./{from}/{name}", "./{to}/{name}")
-  }
-}
-
 test "a change to a hard-linked copy, even a refused one, leaves its original alone"
     with scenarios {
   with_sample(() => {
     scored = output_of("db get m01").replace("}", `,"score":5}`)
-    link_catalog("db", "snap")
+    link_folder("db", "snap")
     expect output_of("db score", score_line("m01", "5")) == ""
     expect run_command("snap remove nosuch") == refusal("no title has the id nosuch")
     expect output_of("db get m01") == scored
@@ -792,7 +781,7 @@ test "a change to a hard-linked copy, even a refused one, leaves its original al
 
 // The twin shares no file, so it shows what "snap" should hold.
 fn change_snap_and_its_twin() {
-  copy_catalog("snap", "twin")
+  copy_folder("snap", "twin")
   for folder in ["snap", "twin"] { expect output_of(Writer.add_index.on(folder)) == "" }
 }
 
@@ -803,10 +792,10 @@ test "whenever a hard-linked copy is made, a change to it and one to its origina
   is_linked_already = each(false, true)
   with_sample(() => {
     (before, after) = (state_of("db"), state_after(writer, "db"))
-    if is_linked_already { link_catalog("db", "earlier") }
+    if is_linked_already { link_folder("db", "earlier") }
 
-    outcome = run_with_interference(writer.arguments, 160, () => {
-      link_catalog("db", "snap")
+    outcome = run_with_interference(writer.on("db"), 160, () => {
+      link_folder("db", "snap")
       change_snap_and_its_twin()
     })
 
@@ -821,10 +810,10 @@ test "a change can't harm a hard-linked copy, even if its own folder is deleted 
   set_time_limit(120s)
   is_linked_already = each(false, true)
   with_sample(() => {
-    if is_linked_already { link_catalog("db", "earlier") }
+    if is_linked_already { link_folder("db", "earlier") }
 
     _ = run_with_interference("db put new", 160, () => {
-      link_catalog("db", "snap")
+      link_folder("db", "snap")
       io.remove_tree("db")
       change_snap_and_its_twin()
     })
@@ -836,8 +825,8 @@ test "a change can't harm a hard-linked copy, even if its own folder is deleted 
 test "whatever fails, a change to a hard-linked copy is saved whole or not at all" with scenarios {
   set_time_limit(120s)
   with_sample(() => {
-    link_catalog("db", "snap")
-    reads = state_readers + ["snap verify", "snap search"]
+    link_folder("db", "snap")
+    reads = readers_of("db") + readers_of("snap")
     check_all_or_nothing("db put new", reads: reads, ignored_files: node_files)
   })
 }
@@ -846,7 +835,7 @@ test "a damaged index can be repaired in each of two hard-linked copies" with sc
   with_sample(() => {
     sound = state_of("db")
     flip_bit_of_nodes(-1)
-    link_catalog("db", "snap")
+    link_folder("db", "snap")
     expect output_of("db add-index genre") == ""
     expect state_of("db") == sound and run_command("snap search").exit_code == 1
     expect output_of("snap add-index genre") == ""
@@ -874,7 +863,7 @@ test "a dated backup of the nodes outlasts changes, and can be read afterward" w
   with_sample(() => {
     write_file("db/nodes.20270108", new_title)
     expect run_command("db remove nosuch") == refusal("no title has the id nosuch")
-    expect output_of(Writer.remove.arguments) == ""
+    expect output_of(Writer.remove.on("db")) == ""
     expect output_of("db put db/nodes.20270108") == ""
     expect output_of("db get n1") == "{new_title}\n"
   })

@@ -2,6 +2,7 @@ import file_details
 import random
 import system { FakeDisk, FakeLog }
 import ./nodes { Entry }
+import ./test_folders { link_folder }
 
 with Fs, Disk, FileInfo, FileControl = FakeDisk.new(), Log = FakeLog.new()
 
@@ -227,12 +228,6 @@ test "a store's files may be links to others in its folder" {
   expect file_details.link_target("db/manifest") == "kept/manifest".bytes
 }
 
-// Does what `cp -al` does.
-fn link_store(from: Path, to: Path) {
-  io.make_folders(to)
-  for name in io.list_names(from) { file_details.make_hard_link("{from}/{name}", "{to}/{name}") }
-}
-
 type Step = save | refuse | link | delete
 
 test "hard-linked copies act as separate stores, whatever is done to them" (seed: u16) {
@@ -253,7 +248,7 @@ test "hard-linked copies act as separate stores, whatever is done to them" (seed
         fail Refused {}
       }) fails Refused {}
       :link => {
-        link_store("./{name}", "./copy{number}")
+        link_folder("./{name}", "./copy{number}")
         values["copy{number}"] = values[name]
       }
       :delete => if values.size > 1 {
@@ -272,7 +267,7 @@ test "hard-linked copies act as separate stores, whatever is done to them" (seed
 test "a hard-linked copy costs one change the room of a compaction, and keeps its permissions" {
   create_half_unused_store()
   file_details.chmod("db/nodes.0", 0o600)
-  link_store("db", "snap")
+  link_folder("db", "snap")
   Fs.free_bytes = large_bytes * 5 / 2  // That's for what's in use, and for the change itself.
   change("db", (edit store) => store.change_tree("main", [
     :put(Entry { key: [2], value: [], measure: 0 }),
@@ -289,7 +284,7 @@ test "a hard-linked copy costs one change the room of a compaction, and keeps it
 
 test "a hard-linked store with no room for its own file refuses a change, and leaves nothing" {
   create_half_unused_store()
-  link_store("db", "snap")
+  link_folder("db", "snap")
   Fs.free_bytes = large_bytes / 2
   expect save_value(3) fails io.Error { reason: :full, .. }
   expect node_files() == ["nodes.0"] and saved_value() == 2
@@ -318,7 +313,7 @@ test "a number over one above that in use is left alone, and doesn't stop room b
 
 test "wherever a change fails, it leaves alone a number over one above that in use" {
   create_half_unused_store()
-  if each(false, true) { link_store("db", "snap") }
+  if each(false, true) { link_folder("db", "snap") }
   kept = each(Backup.all).make(each(2, 20270108))
   Fs.failing_changes = [each(0..30)]
   save_large_value(3) catch _ {}
