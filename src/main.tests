@@ -1,51 +1,20 @@
 // These tests run the real main on a simulated machine.
 import file_details
 import io
-import json
 import sim
 import server/scenarios {
   CommandResult, check_all_or_nothing, check_concurrent, read_file_bytes, run_command, write_file,
 }
 import ./test_folders { copy_folder, link_folder }
-
-const sample: [u8] = embed "../sample/titles.jsonl"
-
-const new_title =
-  `{"id":"n1","name":"New","genre":"poetry","author":"Gil","minutes":5,"status":"available"}`
-
-fn score_line(id: Str, score: Str) -> Text { "\{\"id\":\"{id}\",\"score\":{score}}\n" }
-
-const new_scores = score_line("m01", "870") + score_line("m11", "900")
-
-// Runs a command that has to succeed, and returns what it prints.
-fn output_of(arguments: Str, input: Str = "") -> Text {
-  outcome = run_command(arguments, input: input)
-  expect outcome.exit_code == 0 and outcome.stderr == ""
-  outcome.stdout
-}
-
-fn refusal(message: Str) -> CommandResult {
-  CommandResult { exit_code: 1, stderr: "varied: {message}\n" }
+import ./commands/helpers {
+  TestTitle, catalog_commands, create_catalog, flip_bit_of_nodes, ids_found, lines_of, new_scores,
+  new_title, output_of, refusal, sample, score_line, with_and_without_index, with_catalog,
+  with_sample,
 }
 
 // Runs a scene on a machine that has the batches "new" and "scores", and no catalog.
-fn with_machine(scene: fn()) {
+pub fn with_machine(scene: fn()) {
   scenarios.run(main, autostart: false, files: [("new", new_title), ("scores", new_scores)], scene)
-}
-
-// Runs a scene on a machine whose folder "db" has the titles in these JSON Lines.
-fn with_catalog(lines: [u8], scene: fn()) {
-  with_machine(() => {
-    create_catalog("db", lines)
-    scene()
-  })
-}
-
-fn with_sample(scene: fn()) { with_catalog(sample, scene) }
-
-fn create_catalog(folder: Str, lines: [u8]) {
-  expect run_command("{folder} create") == CommandResult {}
-  expect run_command("{folder} put", input: lines) == CommandResult {}
 }
 
 test "a title can be put, marked and removed" with scenarios {
@@ -56,95 +25,6 @@ test "a title can be put, marked and removed" with scenarios {
     expect output_of("db get n1") == "{new_title.replace("available", "hidden")}\n"
     expect output_of("db remove n1") == ""
     expect run_command("db get n1") == refusal("no title has the id n1")
-  })
-}
-
-test "the last line with an id wins, and blank lines are skipped" with scenarios {
-  with_sample(() => {
-    renamed = new_title.replace("New", "Newer")
-    expect output_of("db put", "{new_title}\n\n{renamed}\n") == ""
-    expect output_of("db get n1") == "{renamed}\n"
-  })
-}
-
-test "one bad line stops a whole batch" with scenarios {
-  (sound, broken) = each(
-    (`"n1"`, `""`),
-    (":5", ":-5"),
-    (`,"status":"available"`, ""),
-    (`"name"`, `"seires":"x","name"`),
-    ("}", ""),
-  )
-  with_sample(() => {
-    outcome = run_command("db put", input: "{new_title}\n{new_title.replace(sound, broken)}")
-    expect outcome.exit_code == 1 and outcome.stderr.starts_with("varied: line 2: ")
-    expect run_command("db get n1") == refusal("no title has the id n1")
-  })
-}
-
-fn new_title_scoring(score: Str) -> Text { new_title.replace("}", `,"score":` + score + "}") }
-
-test "a score is printed last unless it's 0, and a put that leaves it out resets it"
-    with scenarios {
-  scored = new_title_scoring(each("1", "1000000000"))
-  with_sample(() => {
-    expect output_of("db put", scored) == ""
-    expect output_of("db get n1") == "{scored}\n"
-    expect output_of("db search --genre poetry --json").contains("[{scored}]")
-    expect output_of("db put", each(new_title, new_title_scoring("0"))) == ""
-    expect output_of("db get n1") == "{new_title}\n"
-    expect output_of("db search --genre poetry --json").contains("[{new_title}]")
-  })
-}
-
-const bad_scores: List<Text> = ["-1", "1000000001", "1.5", `"5"`, "null", "true", "9".repeat(30)]
-
-test "any other score makes a bad line" with scenarios {
-  with_sample(() => {
-    for score in bad_scores {
-      outcome = run_command("db put", input: "{new_title}\n{new_title_scoring(score)}")
-      expect outcome.exit_code == 1 and outcome.stderr.starts_with(`varied: line 2: "score": `)
-    }
-
-    expect run_command("db get n1") == refusal("no title has the id n1")
-  })
-}
-
-test "score changes only scores, whatever the status, and the last line wins" with scenarios {
-  status = each(Status.all).name
-  with_sample(() => {
-    other = output_of("db get m01")
-    expect output_of("db put", new_title_scoring("3").replace("available", status)) == ""
-    expect output_of("db score", score_line("n1", "9") + "\n" + score_line("n1", "7")) == ""
-    expect output_of("db score") == ""
-    expect output_of("db get n1") == new_title_scoring("7").replace("available", status) + "\n"
-    expect output_of("db get m01") == other
-    expect output_of("db verify") == "the catalog is sound\n"
-    expect output_of("db score scores") == ""
-    expect output_of("db get m01") == other.replace("}", `,"score":870}`)
-  })
-}
-
-test "one bad line or unknown id stops a whole batch of scores" with scenarios {
-  bad_lines: List<Text> = [`{"id":"m02"}`, `{"score":1}`, `{"id":"m02","score":1,"name":"x"}`, `{`]
-  with_sample(() => {
-    before = output_of("db get m01")
-    for line in bad_lines + bad_scores.map(score => score_line("m02", score)) {
-      outcome = run_command("db score", input: new_scores + line)
-      expect outcome.exit_code == 1 and outcome.stderr.starts_with("varied: line 3: ")
-    }
-
-    expect run_command("db score", input: new_scores + score_line("x", "1"))
-      == refusal("no title has the id x")
-    expect output_of("db get m01") == before
-  })
-}
-
-test "a misspelled field is reported at its own line" with scenarios {
-  with_sample(() => {
-    misspelled = new_title.replace(`"name"`, `"seires":"x","name"`)
-    expect run_command("db put", input: "{new_title}\n\n{misspelled}")
-      == refusal("line 3: seires isn't allowed here. Did you mean series?")
   })
 }
 
@@ -248,26 +128,6 @@ test "a page past the end is short or empty, and a bad count to skip is refused"
   })
 }
 
-// A title with defaults for the fields that a test seldom cares about.
-data TestTitle {
-  id: titles.Id,
-  genre: Text = "mystery",
-  author: Text,
-  series: Text = "",
-  minutes: Minutes,
-  score: titles.Score = 0,
-  status: Status = :available,
-}
-
-fn lines_of(batch: [TestTitle]) -> Text {
-  lines = batch.map(title => {
-    TestTitle { id, genre, author, series, minutes, score, status } = title
-    json.encode(Title { id, name: "Title {id}", genre, author, series, minutes, status, score })
-  })
-
-  lines.join("\n") + "\n"
-}
-
 const scored_titles: List<TestTitle> = [
   TestTitle { id: "a1", author: "Ada", series: "Moss", minutes: 100, score: 10 },
   TestTitle { id: "a2", author: "Ada", series: "Moss", minutes: 110, score: 60 },
@@ -283,14 +143,6 @@ const scored_titles: List<TestTitle> = [
   TestTitle { id: "h1", genre: "history", author: "Noor", minutes: 100, score: 20 },
   TestTitle { id: "r1", genre: "romance", author: "Lee", minutes: 100, score: 50 },
 ]
-
-// Runs a scene with these titles in the folder "db", once with an index and once with none.
-fn with_and_without_index(batch: [TestTitle], scene: fn()) {
-  with_catalog(lines_of(batch), () => {
-    if each(false, true) { expect output_of("db drop-index genre") == "" }
-    scene()
-  })
-}
 
 test "the best titles come first, a page at a time, and follow a change of scores" with scenarios {
   short = "--genre mystery --max-minutes 180"
@@ -411,20 +263,6 @@ test "a catalog that an earlier build saved behaves as a new one does" with scen
   })
 }
 
-// Returns the ids that a search of "db" finds, which --ids and --json have to agree on.
-fn ids_found(options: Str) -> Text {
-  ids = output_of("db search --ids {options}").lines().join(" ")
-  expect ids_in_json(output_of("db search --json {options}")) == ids
-  ids
-}
-
-fn ids_in_json(printed: Str) -> Text {
-  outcome = json.parse(printed) catch e { panic("{e}") }
-  outcome.at("titles").items().map(title => title.at("id").text()).join(" ") catch e {
-    panic("{e}")
-  }
-}
-
 test "each option of a search has its effect" with scenarios {
   with_sample(() => {
     expect ids_found("-n 3") == "h01 m01 s01"
@@ -517,13 +355,6 @@ test "a search ends quietly if its reader goes away" with scenarios {
   })
 }
 
-fn flip_bit_of_nodes(at: Int) {
-  var contents = read_file_bytes("db/nodes.0") else panic("the catalog has its first file")
-  position = at.floor_mod(contents.size)
-  contents[position] ^= 1
-  write_file("db/nodes.0", contents)
-}
-
 test "damage is reported, and never changes an answer" (at: u16) with scenarios {
   readers = ["db search", "db search --vary narrator", "db search --feature m09", "db get m01"]
   with_sample(() => {
@@ -548,22 +379,6 @@ test "adding a damaged index again repairs it" with scenarios {
     expect output_of("db verify") == "the catalog is sound\n"
   })
 }
-
-const catalog_commands: List<Text> = [
-  "search",
-  "search --best",
-  "put new",
-  "score scores",
-  "search --best --skip 1",
-  "search --feature m09",
-  "get m01",
-  "mark hidden m01",
-  "remove m01",
-  "add-index author",
-  "drop-index genre",
-  "info",
-  "verify",
-]
 
 test "every command reports a lost manifest as damage, and leaves the nodes alone" with scenarios {
   with_sample(() => {
