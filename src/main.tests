@@ -1,7 +1,8 @@
-// These tests run the real main on a simulated machine.
+// These tests run the real main on a simulated machine. So do those in commands/, which has a file
+// for each subject.
 import server/scenarios { run_command, write_file }
 import ./commands/helpers {
-  catalog_commands, new_scores, new_title, output_of, refusal, with_sample,
+  catalog_commands, new_scores, new_title, output_of, refusal, with_catalog, with_sample,
 }
 import ./commands/writers { Writer }
 
@@ -53,6 +54,57 @@ test "indexes come and go, and hold just the available titles" with scenarios {
     expect output_of("db drop-index narrator,author") == ""
     expect run_command("db drop-index narrator,author")
       == refusal(`there's no index on "narrator,author,genre,series,language"`)
+  })
+}
+
+const narrated: [u8] = embed "../sample/narrated.jsonl"
+
+test "a search can use a new index, a filter, scores and a featured title at once" with scenarios {
+  with_catalog(narrated, () => {
+    expect output_of("db mark hidden b2") == ""
+    expect output_of("db search --genre mystery -n 5") == """
+      a1  Moss One  Ada  100 min
+      b1  Ferry     Ben  130 min
+      c1  Phare     Cy   110 min
+      a3  Tea One   Ada   90 min
+      a2  Moss Two  Ada  120 min
+
+      genre mystery: 5
+        author Ada: 3
+          series Moss: 2
+          series Tea: 1
+        author Ben: 1, ran out
+          series (none): 1, ran out
+        author Cy: 1, ran out
+          series (none): 1, ran out
+
+      5 titles from 12 probes
+      landed on 6 entries in 1 node of the index genre,author,series,narrator,language
+
+      """
+
+    expect output_of("db add-index narrator") == ""
+    filter = "--language en --language fr --min-minutes 100"
+    page = ["c1", "b1", "a2", "a1"].map(id => output_of("db get {id}").replace("\n", ""))
+    expect output_of("db search --json --best --feature c1 --vary narrator {filter} -n 4")
+      == `{"titles":[`
+        + page.join(",")
+        + `],"allocations":[`
+        + `{"field":"narrator","value":"Ines","places":1,"ran_out":true,"branches":[]},`
+        + `{"field":"narrator","value":"Ruth","places":2,"ran_out":false,"branches":[]},`
+        + `{"field":"narrator","value":"Tom","places":1,"ran_out":false,"branches":[]}],`
+        + `"probes":6,"entries_read":5,"nodes_read":1,`
+        + `"index":["narrator","genre","author","series","language"]}`
+        + "\n"
+
+    expect run_command("db drop-index author")
+      == refusal(`there's no index on "author,genre,series,narrator,language"`)
+    expect output_of("db info") == """
+      7 titles
+      index genre,author,series,narrator,language: 6 available
+      index narrator,genre,author,series,language: 6 available
+
+      """
   })
 }
 

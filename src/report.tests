@@ -29,23 +29,32 @@ test "each title has its own line, whole and in order, with little padding" (see
   expect lines[titles.size].is_empty()
 }
 
-test "every character of an id is printed, as itself or else as U+FFFD" {
-  // Ids of the first size are lined up in the text, and those of the second are too long for that.
-  id_chars = each(100, 1000)
-  for start in 0..=0x10FFFF by id_chars {
-    var id = "", in_ids = "", in_text = ""
-    for code in start..start + id_chars {
+test "every character is printed as itself or as U+FFFD, but for a name's direction marks" {
+  // Texts of the first size are lined up in the table, and those of the second are too long.
+  size = each(100, 1000)
+  for start in 0..=0x10FFFF by size {
+    var given = "", in_ids = "", in_text = "", in_name = ""
+    for code in start..start + size {
       char = Char.of(u32(code)) else continue
+      is_mark = code is 0x200E | 0x200F | 0x61C
       shown = if char.is_unsafe_to_print() { '\u{FFFD}' } else { char }
-      id.push_char(char)
+      given.push_char(char)
       in_text.push_char(shown)
-      in_ids.push_char(if code is 0x200E | 0x200F | 0x61C { char } else { shown })
+      in_ids.push_char(if is_mark { char } else { shown })
+      if not is_mark { in_name.push_char(shown) }
     }
 
-    if id.is_empty() { continue }
+    if given.is_empty() { continue }
 
-    title = Title { id, name: "N", genre: "g", author: "A", minutes: 1, status: :available }
-    expect ids(outcome_of([title])) == "{in_ids}\n"
-    expect text(outcome_of([title])).starts_with("{in_text}  N  A  1 min\n")
+    var outcome = outcome_of([
+      Title { id: given, name: given, genre: given, author: given, minutes: 1, status: :available },
+    ])
+    outcome.allocations = [
+      Allocation { field: :genre, value: given, places: 1, ran_out: false, branches: [] },
+    ]
+
+    expect ids(outcome) == "{in_ids}\n"
+    expect text(outcome)
+      .starts_with("{in_text}  {in_name}  {in_name}  1 min\n\ngenre {in_text}: 1\n")
   }
 }

@@ -210,6 +210,18 @@ test "a store can be read in a folder that can't be listed" {
   expect saved_value() == 1
 }
 
+test "a folder that can't be listed has its manifest's damage or loss reported by name" {
+  create_store()
+  is_lost = each(false, true)
+  if is_lost { io.remove("db/manifest") } else { io.save("db/manifest", "damaged") }
+  file_details.chmod("db", 0o100)
+  if is_lost {
+    expect saved_value() fails io.Error { path: "db/manifest", reason: :missing, .. }
+  } else {
+    expect saved_value() fails Damaged { file: "db/manifest", offset: 0 }
+  }
+}
+
 test "a store's files may be links to others in its folder" {
   create_store()
   save_value(1)
