@@ -31,7 +31,7 @@ pub fn goes_before(a: Lead, b: Lead) -> Bool {
 
 // The entries have to be sorted by key.
 pub fn to_entries(entries: [Entry], keys: KeyRange, measures: Span) -> List<Lead> {
-  claim if tree.is_sorted(entries) { are_just(result, entries, keys, measures) }
+  claim if nodes.keys_never_fall(entries) { are_just(result, entries, keys, measures) }
 
   var found = List<Lead>()
   first = entries.partition_point(entry => entry.key < keys.start)
@@ -53,7 +53,7 @@ pub fn to_tree(whole: Tree, keys: KeyRange, measures: Span) -> List<Lead> {
 
   links: List<Link> = [whole.root else return []]
   prove every contents: Contents {
-    if whole.is_sound(contents) { nodes.are_in_order(links, contents) }
+    if whole.is_sound(contents) { nodes.subtrees_rise(links, contents) }
   } by {
     nodes.summary_is_right(links[0], contents)
   }
@@ -63,7 +63,7 @@ pub fn to_tree(whole: Tree, keys: KeyRange, measures: Span) -> List<Lead> {
 
 fn to_subtrees(links: [Link], keys: KeyRange, measures: Span) -> List<Lead> {
   claim every contents: Contents {
-    if nodes.are_in_order(links, contents) {
+    if nodes.subtrees_rise(links, contents) {
       are_for_links(result, links, keys, measures, contents)
     }
   }
@@ -71,7 +71,7 @@ fn to_subtrees(links: [Link], keys: KeyRange, measures: Span) -> List<Lead> {
   var found = List<Lead>()
   for at, link in links {
     invariant every contents: Contents {
-      if nodes.are_in_order(links, contents) {
+      if nodes.subtrees_rise(links, contents) {
         are_for_links(found, links[..at], keys, measures, contents)
       }
     }

@@ -322,8 +322,15 @@ pub spec fn Summary.covers_scores(self, node: Node) -> Bool {
 }
 
 // Whether the keys rise, with none repeated.
-pub spec fn is_in_order(entries: [Entry]) -> Bool {
+pub spec fn keys_rise(entries: [Entry]) -> Bool {
   every j in 0..entries.size {
     every i in 0..j { entries[i].key < entries[j].key }
+  }
+}
+
+// Like `keys_rise`, but a key may be repeated. It's all that a sort promises, or a seek needs.
+pub spec fn keys_never_fall(entries: [Entry]) -> Bool {
+  every j in 0..entries.size {
+    every i in 0..j { entries[i].key <= entries[j].key }
   }
 }

@@ -3,7 +3,7 @@
 part proofs/tree
 
 import ./batches
-import ./nodes { Contents, Entry, Link, NodeFile, Span, entries_below, is_in_order }
+import ./nodes { Contents, Entry, Link, NodeFile, Span, entries_below, keys_never_fall, keys_rise }
 import ./tree_builder { Builder, default_node_bytes }
 
 pub data Tree { root: Link? = none }
@@ -98,7 +98,7 @@ fn seek_below(link: Link, edit file: NodeFile, keys: KeyRange, measures: Span) -
 
 // Does the same as `Tree.seek`, in a list that's sorted by key.
 pub fn seek_in(entries: [Entry], keys: KeyRange, measures: Span) -> Entry? {
-  claim if is_sorted(entries) { is_first(result, entries, keys, measures) }
+  claim if keys_never_fall(entries) { is_first(result, entries, keys, measures) }
 
   first = entries.partition_point(entry => entry.key < keys.start)
   for entry in entries[first..] {
@@ -364,7 +364,7 @@ pub spec fn has_one_limit(measures: Span, entries: [Entry]) -> Bool {
 }
 
 pub spec fn is_searchable(link: Link, contents: Contents) -> Bool {
-  link.is_sound(contents) and is_in_order(link.entries(contents))
+  link.is_sound(contents) and keys_rise(link.entries(contents))
 }
 
 pub spec fn is_sought(entry: Entry, keys: KeyRange, measures: Span) -> Bool {
@@ -377,12 +377,6 @@ pub spec fn is_first(found: Entry?, entries: [Entry], keys: KeyRange, measures: 
     and every entry in entries {
       if is_sought(entry, keys, measures) { found is some(first) and first.key <= entry.key }
     }
-}
-
-pub spec fn is_sorted(entries: [Entry]) -> Bool {
-  every j in 0..entries.size {
-    every i in 0..j { entries[i].key <= entries[j].key }
-  }
 }
 
 pub spec fn Scan.remaining(self, contents: Contents) -> [Entry] {

@@ -105,18 +105,11 @@ pub proof fn summary_is_tight(link: Link, contents: Contents) {
   }
 }
 
-pub proof fn halves_are_in_order(left: [Entry], right: [Entry]) {
-  require is_in_order(left + right)
-  claim is_in_order(left) and is_in_order(right)
-  claim every a in left {
-    every b in right { a.key < b.key }
-  }
-}
-
-// Each subtree's keys lie from its own first key up to those of the subtrees after it.
-pub spec fn are_in_order(links: [Link], contents: Contents) -> Bool {
+// Like `keys_rise`, but for a row of sound subtrees. Each one's keys rise from its own first key,
+// and stay below those of the subtrees after it.
+pub spec fn subtrees_rise(links: [Link], contents: Contents) -> Bool {
   (every link in links {
-    link.is_sound(contents) and is_in_order(link.entries(contents))
+    link.is_sound(contents) and keys_rise(link.entries(contents))
   })
     and (every link in links {
       every entry in link.entries(contents) { link.summary.first_key <= entry.key }
@@ -129,14 +122,14 @@ pub spec fn are_in_order(links: [Link], contents: Contents) -> Bool {
     }
 }
 
-pub proof fn children_are_in_order(links: [Link], contents: Contents) {
-  require is_in_order(entries_below(links, contents))
+pub proof fn children_rise(links: [Link], contents: Contents) {
+  require keys_rise(entries_below(links, contents))
   require every link in links { link.is_sound(contents) }
-  claim are_in_order(links, contents)
+  claim subtrees_rise(links, contents)
 
   if links.size > 0 {
     last = links.size - 1
-    children_are_in_order(links[..last], contents)
+    children_rise(links[..last], contents)
     summary_is_right(links[last], contents)
     prove every i in 0..last {
       links[i].summary.first_key < links[last].summary.first_key

@@ -11,7 +11,7 @@ spec fn Source.entries(self, contents: Contents) -> [Entry] {
 spec fn Source.is_sound(self, contents: Contents) -> Bool {
   match self {
     :stored(index_tree) => index_tree.is_sound(contents)
-    :temporary(entries) => tree.is_sorted(entries)
+    :temporary(entries) => nodes.keys_never_fall(entries)
   }
 }
 

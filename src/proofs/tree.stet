@@ -30,7 +30,7 @@ spec fn end_path(link: Link, keys: KeyRange, found: Entry?, contents: Contents) 
 pub spec fn shares_out(link: Link, node: nodes.Node, contents: Contents) -> Bool {
   match node {
     :leaf(entries) => link.entries(contents) == entries
-    :inner(children) => nodes.are_in_order(children, contents)
+    :inner(children) => nodes.subtrees_rise(children, contents)
       and children.size > 0
       and link.summary.first_key == children[0].summary.first_key
       and (every child in children { child.summary.height == link.summary.height - 1 })
@@ -50,7 +50,7 @@ pub proof fn opens_in_order(link: Link, node: nodes.Node) {
     }
   } by {
     nodes.opens_to(link, contents, node)
-    if node is :inner(children) { nodes.children_are_in_order(children, contents) }
+    if node is :inner(children) { nodes.children_rise(children, contents) }
   }
 }
 
@@ -195,7 +195,7 @@ spec fn merge_of(
 }
 
 spec fn Merge.is_valid(self) -> Bool {
-  is_in_order(@done) and is_in_order(@entries) and are_rising(@changes) and every written in @done {
+  keys_rise(@done) and keys_rise(@entries) and are_rising(@changes) and every written in @done {
     (every entry in @entries { written.key < entry.key })
       and every change in @changes { written.key < change.key() }
   }

@@ -1,6 +1,7 @@
 #!/bin/sh
-# Checks that scores which rise with length cost the built program, $PROGRAM, no more reads in a
-# search without --best. It takes a million titles, in 1,010 branches, to fill the cache of nodes.
+# Checks that the built program, $PROGRAM, keeps a long search's nodes in its cache, even if scores
+# rise with length, which gives each link many peaks. It takes a million titles, in 1,010 branches,
+# to fill the cache.
 set -eu
 
 for factor in 0 1; do
@@ -20,4 +21,7 @@ for skip in 20000 900000; do
   diff out0 out1
 done
 
+# The long search needs all 6,140 nodes of the index, and 412 more reads are of nodes that the cache
+# had dropped. A cache that couldn't hold a leaf for each branch would take about 990,000 reads. The
+# exact count was measured, and will change if the size of the cache or of a node does.
 grep -q ' in 6,552 nodes ' out1
