@@ -1,6 +1,6 @@
 // A search's outcome as text for a person.
-import printf
 import unicode
+import ./printable { printable }
 import ./search { Allocation, Outcome }
 import ./titles { Order, Title }
 
@@ -14,15 +14,10 @@ pub fn text(outcome: Outcome) -> Text {
   out + "\n" + summary(outcome)
 }
 
-// Scripts pass these ids back to other commands, so direction marks are kept.
 pub fn ids(outcome: Outcome) -> Text {
   var out = ""
   for title in outcome.titles {
-    for char in title.id.chars {
-      is_kept = char is '\u{200E}' | '\u{200F}' | '\u{61C}' or not char.is_unsafe_to_print()
-      out.push_char(if is_kept { char } else { '\u{FFFD}' })
-    }
-
+    out.add(printable(title.id, marks: :kept))
     out.add("\n")
   }
 
@@ -31,31 +26,39 @@ pub fn ids(outcome: Outcome) -> Text {
 
 // A row with a very long cell is laid out by itself, so that the others aren't padded to match.
 fn title_table(titles: [Title]) -> Text {
-  // A table leaves out direction marks, which would make an id look like another.
-  rows: List<List<Text>> = titles.map(title => {
-    [printf.replace_control_chars(title.id), title.name, title.author, "{title.minutes} min"]
-  })
-
-  aligned = unicode.format_table(rows.filter(row => is_narrow(row)), [:left, :left, :left, :right])
+  narrow_rows = titles.filter_map(title => if is_narrow(title) { row_of(title) } else { none })
+  aligned = unicode.format_table(narrow_rows, [:left, :left, :left, :right])
   var aligned_lines = aligned.split('\n'), out = ""
-  for row in rows {
-    if is_narrow(row) {
+  for title in titles {
+    if is_narrow(title) {
       out.add(aligned_lines.next() else panic("a table has a line for each row"))
       out.add("\n")
     } else {
-      out.add(unicode.format_table([row], []))
+      out.add(unicode.format_table([row_of(title)], []))
     }
   }
 
   out
 }
 
-fn is_narrow(row: [Text]) -> Bool { row.all(cell => cell.char_count() <= max_aligned_chars) }
+fn row_of(title: Title) -> List<Text> {
+  [
+    printable(title.id, marks: :replaced),
+    printable(title.name, marks: :left_out),
+    printable(title.author, marks: :left_out),
+    "{title.minutes} min",
+  ]
+}
+
+fn is_narrow(title: Title) -> Bool {
+  cells = [title.id[..], title.name[..], title.author[..]]
+  cells.all(cell => cell.char_count() <= max_aligned_chars)
+}
 
 fn add_tree(edit out: Text, branches: [Allocation], indent: Str) {
   for branch in branches {
     value = if branch.value.is_empty() { "(none)" } else { branch.value[..] }
-    out.add("{indent}{branch.field.name} {printf.replace_control_chars(value)}: {branch.places}")
+    out.add("{indent}{branch.field.name} {printable(value, marks: :replaced)}: {branch.places}")
     out.add(if branch.ran_out { ", ran out\n" } else { "\n" })
     add_tree(edit out, branch.branches, indent + "  ")
   }
