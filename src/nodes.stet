@@ -11,11 +11,24 @@ import ./peaks { Peak }
 const write_buffer_bytes = 1 << 20
 const default_cache_bytes = 8 << 20
 
-// The least that an item takes in a file, apart from its key and value.
-const min_item_overhead = 3
+// Two estimates of what an item takes in a file, apart from its key and value. They leave out
+// scores and peaks, so that those never change which nodes a search without `--best` reads.
+//
+// A node is split by its items' typical sizes, so that it comes out near the size that's wanted. A
+// link's is larger, since it has a place, a checksum and a summary.
+const typical_entry_overhead = 6
+const typical_link_overhead = 48
+
+// The cache goes by the least that any item takes, so that a node never counts for more than its
+// size in the file.
+const least_item_overhead = 3
 
 // `measure` is a number by which a search can pass over whole subtrees, such as a title's length.
 pub data Entry { key: List<u8>, value: List<u8>, measure: Int, score: Size = 0 }
+
+fn Entry.payload_bytes(self) -> Int { @key.size + @value.size }
+
+pub fn Entry.typical_bytes(self) -> Int { @payload_bytes() + typical_entry_overhead }
 
 // A range of measures, with both of its ends.
 pub data Span { low: Int = Int.min_value(), high: Int = Int.max_value() }
@@ -37,6 +50,10 @@ pub data Summary {
   peaks: List<Peak> = [],  // There are none if every score is 0, as in a file from before scores.
 }
 
+fn Link.payload_bytes(self) -> Int { @summary.first_key.size }
+
+pub fn Link.typical_bytes(self) -> Int { @payload_bytes() + typical_link_overhead }
+
 pub fn Link.subtree_bytes(self) -> Int { @size + @summary.bytes_below }
 
 // A node is never empty, and its items are in the order of their keys.
@@ -48,8 +65,8 @@ Node is Bytes { is_saved = true }
 // of a search that has no use for them. No link has more peaks than it has entries below it.
 fn Node.weight(self) -> Int {
   match self {
-    :leaf(entries) => entries.sum(entry => entry.key.size + entry.value.size + min_item_overhead)
-    :inner(links) => links.sum(link => link.summary.first_key.size + min_item_overhead)
+    :leaf(entries) => entries.sum(entry => entry.payload_bytes() + least_item_overhead)
+    :inner(links) => links.sum(link => link.payload_bytes() + least_item_overhead)
   }
 }
 

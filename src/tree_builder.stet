@@ -5,10 +5,6 @@ import ./nodes { Contents, Entry, Link, NodeFile }
 
 pub const default_node_bytes = 4096
 
-// Roughly what an item takes in a node, apart from its key and value.
-const entry_overhead = 6
-const link_overhead = 48
-
 // The items at one height that aren't in a node yet, and their sizes.
 type Row<T> { items: List<T> = [], sizes: List<Int> = [], total_size: Int = 0 }
 
@@ -65,7 +61,7 @@ pub fn Builder.add_entry(edit self, edit file: NodeFile, take entry: Entry) {
     if succeeds and file.holds(contents) { @adds_to(old self, [old entry], contents) }
   }
 
-  size = entry.key.size + entry.value.size + entry_overhead
+  size = entry.typical_bytes()
   if take @entries.push(entry, size, @node_bytes) is some(entries) {
     leaf = file.add(:leaf(entries))
     @add_link(edit file, leaf)
@@ -141,7 +137,7 @@ fn Builder.add_link(edit self, edit file: NodeFile, take link: Link) {
   }
 
   height = link.summary.height
-  size = link.summary.first_key.size + link_overhead
+  size = link.typical_bytes()
   @links.grow_to(height + 1, Row {})
   full = @links[height].push(link, size, @node_bytes)
   proof has_same_rows(@links, old @links, height + 1)
