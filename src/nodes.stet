@@ -149,7 +149,7 @@ pub fn NodeFile.new(
 
 // Call this before adding nodes. Writing over an unfinished change isn't enough: if its sync
 // failed, that part of the file may never reach the disk, even when a later sync succeeds.
-pub fn NodeFile.discard_unfinished(self) { @file.resize(@written) }
+pub fn NodeFile.cut_unsaved_tail(self) { @file.resize(@written) }
 
 pub fn NodeFile.size(self) -> Size { @written + @buffer.size }
 

@@ -73,22 +73,33 @@ pub fn change<E>(folder: Path, work: fn(edit Store) fails E) {
     fail FolderError.no_catalog
   }
 
+  var store = open_to_change(home)
+  work(edit store)
+  store.commit(home)
+
+  // The change is saved, so a failure from here on mustn't be reported as the change's.
+  if store.is_mostly_unused() {
+    store.move_to_next_file(home, :reclaim_space) catch e {
+      warn_of_unused_space("{e}", is_change_saved: true)
+    }
+  }
+}
+
+// Returns a store that has a file to itself, with nothing left of any interrupted change.
+fn open_to_change(home: Home) -> Store {
   manifest = read_manifest(home)
   name = home.resolve(nodes_name(manifest.generation))
   file = home.folder.open_to_write(name, create: false)
   is_shared = not home.reserve(file, name)
   var store = Store.of(manifest, file)
-  if not is_shared { store.file.discard_unfinished() }
-  store.discard_leftovers(home) catch e { Log.line("unused space couldn't be reclaimed: {e}") }
-  if is_shared { store.unshare(home) }
 
-  work(edit store)
-  store.commit(home)
-
-  // The change is saved, so a failure from here on mustn't be reported as the change's.
-  store.reclaim_space(home) catch e {
-    Log.line("the change is saved, but unused space couldn't be reclaimed: {e}")
-  }
+  // On a full disk, each of these steps may need the room that those before it free. Removing stray
+  // files may save a manifest, and unsharing copies the nodes. But a shared file keeps its tail,
+  // which may be nodes that another store has saved.
+  if not is_shared { store.file.cut_unsaved_tail() }
+  store.remove_stray_files(home) catch e { warn_of_unused_space("{e}", is_change_saved: false) }
+  if is_shared { store.move_to_next_file(home, :unshare) }
+  store
 }
 
 pub fn Store.change_tree(edit self, name: Str, take changes: List<Change>) {

@@ -1,42 +1,46 @@
 // Moving a store to its next file of nodes, to free unused space or to stop sharing a file.
 part of store
 
-// Moves to a new file once over half of this one is replaced nodes. A reader that has the old file
-// open can go on reading it after it's removed.
-fn Store.reclaim_space(edit self, home: Home) {
-  live_bytes = @trees.values().sum(each_tree => each_tree.byte_count())
-  if @file.size() <= 2 * live_bytes { return }
+// Why a store moves. It unshares before a change, and reclaims space once the change is saved.
+type Move = unshare | reclaim_space
 
-  self = @compacted(home) catch e {
-    @discard_failed_move(home)
+fn Store.is_mostly_unused(self) -> Bool {
+  @file.size() > 2 * @trees.values().sum(each_tree => each_tree.byte_count())
+}
+
+// The old file is never written to. So it's still good for any stores that share it, and a reader
+// that has it open can go on reading it after it's removed.
+fn Store.move_to_next_file(edit self, home: Home, move: Move) {
+  self = @copied_to_next_file(home, move) catch e {
+    // A save that failed may still have replaced the manifest, and then both files have to stay.
+    if read_manifest(home).generation == @generation { @remove_next_file(home) }
     fail e
   }
 
-  @remove_earlier_files(home)
-}
-
-// Moves to a file of its own, and leaves this one as it is for the stores that share it.
-fn Store.unshare(edit self, home: Home) {
-  // Damage stops a compaction, but it mustn't stop the change that repairs it.
-  self = (@compacted(home) catch Damaged(_) { @duplicated(home) }) catch e {
-    @discard_failed_move(home)
-    fail e
+  @remove_earlier_files(home) catch e {
+    warn_of_unused_space("{e}", is_change_saved: move is :reclaim_space)
   }
-
-  @remove_earlier_files(home) catch e { Log.line("unused space couldn't be reclaimed: {e}") }
 }
 
-// A save that failed may still have replaced the manifest, and then both files have to stay.
-fn Store.discard_failed_move(self, home: Home) {
-  if read_manifest(home).generation == @generation { @remove_next_file(home) }
-}
-
-// Removes the files that an interrupted compaction left, since this change may need their room.
-fn Store.discard_leftovers(edit self, home: Home) {
+// Removes the files on each side of the current one, which an interrupted move may have left.
+fn Store.remove_stray_files(edit self, home: Home) {
   @remove_next_file(home)
   if generations_in(home).any(generation => generation < @generation) {
     @commit(home)  // Until then, a power loss could bring back the manifest of an earlier file.
     @remove_earlier_files(home)
+  }
+}
+
+fn warn_of_unused_space(cause: LogLine, is_change_saved: Bool) {
+  warning: LogLine = "unused space couldn't be reclaimed: {cause}"
+  Log.line(if is_change_saved { "the change is saved, but {warning}" } else { warning })
+}
+
+fn Store.copied_to_next_file(edit self, home: Home, move: Move) -> Store {
+  match move {
+    :reclaim_space => @compacted(home)
+    // Damage stops a compaction, but it mustn't stop the change that repairs it.
+    :unshare => @compacted(home) catch Damaged(_) { @duplicated(home) }
   }
 }
 
