@@ -3,28 +3,56 @@
 import file_details
 import io
 
-pub type Home { path: Path, pub readonly folder: io.Folder, lock: io.Lock? = none }
+pub type Home {
+  path: Path,
+  held: io.Folder?,  // It's none only for a reader who may not list the folder.
+  lock: io.Lock? = none,
+}
 
-pub fn Home.to_read(path: Path) -> Home { Home { path, folder: io.Folder.open_to_read(path) } }
+// A user who may not list a folder can't hold it open, but may still read its files by their paths.
+pub fn Home.to_read(path: Path) -> Home {
+  held = io.Folder.open_to_read(path) catch io.Error { reason: :denied, .. } {
+    return Home { path, held: none }
+  }
+
+  Home { path, held }
+}
 
 // Waits for any other writer, and returns the folder that has the name by then.
 pub fn Home.to_change(path: Path) -> Home {
   loop {
     folder = io.Folder.open_to_edit(path)
     lock = folder.lock()
-    home = Home { path, folder, lock }
+    home = Home { path, held: folder, lock }
     if home.has_its_name() { return home }
   }
 }
 
+pub fn Home.can_be_listed(self) -> Bool { @held is not none }
+
+pub fn Home.folder(self) -> read io.Folder { @held else fail io.error(@path, :denied) }
+
+pub fn Home.read(self, name: Str) -> List<u8> {
+  if @held is some(folder) { folder.read(@resolve(name)) } else { io.read("{@path}/{name}") }
+}
+
+pub fn Home.open(self, name: Str) -> io.File {
+  if @held is some(folder) { folder.open(@resolve(name)) } else { io.open("{@path}/{name}") }
+}
+
+// What a message calls one of its files.
+pub fn Home.name_of(self, name: Str) -> Text {
+  if @held is some(folder) { folder.name_of(name) } else { "{@path}/{name}" }
+}
+
 fn Home.has_its_name(self) -> Bool {
-  io.stat(@path) is some(named) and @folder.stat() is some(held) and named.is_same_file(held)
+  io.stat(@path) is some(named) and @folder().stat() is some(held) and named.is_same_file(held)
 }
 
 // An open folder follows no link. So if `name` is a link to another of its files, this returns that
 // file's name.
 pub fn Home.resolve(self, name: Str) -> Text {
-  if @folder.stat(name)?.kind != :link { return name }
+  if @folder().stat(name)?.kind != :link { return name }
 
   target = file_details.resolve_inside_text(@path, name, :follow)
   if not @has_its_name() { fail io.error(@path, :changed) }
@@ -36,5 +64,5 @@ pub fn Home.resolve(self, name: Str) -> Text {
 // writer also locks the file, until it closes it.
 pub fn Home.reserve(self, file: io.File, name: Str) -> Bool {
   file.lock(wait: 0s) catch io.Error { reason: :busy, .. } { return false }
-  file_details.metadata_in(@folder, name)?.links == 1
+  file_details.metadata_in(@folder(), name)?.links == 1
 }

@@ -37,28 +37,14 @@ pub fn create(folder: Path, take trees: Map<Text, Tree>) {
 }
 
 pub fn open_to_read(folder: Path) -> Store {
-  home = Home.to_read(folder) catch e {
-    if e.reason is :missing { fail FolderError.no_catalog }
-    if e.reason is not :denied { fail e }
-
-    // A user who may not list a folder can't hold it open, but may still read its files by name.
-    return open_latest(
-      () => decode_manifest(io.read("{folder}/manifest"), "{folder}/manifest"),
-      name => io.open("{folder}/{name}"),
-    )
+  home = Home.to_read(folder) catch io.Error { reason: :missing, .. } {
+    fail FolderError.no_catalog
   }
 
-  open_latest(() => read_manifest(home), name => home.folder.open(home.resolve(name)))
-}
-
-fn open_latest<E>(
-  latest: fn() -> Manifest fails E,
-  open: fn(Str) -> io.File fails io.Error,
-) -> Store {
   loop {
-    manifest = latest()
-    file = open(nodes_name(manifest.generation)) catch e {
-      was_compacted = e.reason is :missing and latest().generation != manifest.generation
+    manifest = read_manifest(home)
+    file = home.open(nodes_name(manifest.generation)) catch e {
+      was_compacted = e.reason is :missing and read_manifest(home).generation != manifest.generation
       if was_compacted { continue }
       fail e
     }
@@ -89,7 +75,7 @@ pub fn change<E>(folder: Path, work: fn(edit Store) fails E) {
 fn open_to_change(home: Home) -> Store {
   manifest = read_manifest(home)
   name = home.resolve(nodes_name(manifest.generation))
-  file = home.folder.open_to_write(name, create: false)
+  file = home.folder().open_to_write(name, create: false)
   is_shared = not home.reserve(file, name)
   var store = Store.of(manifest, file)
 

@@ -15,16 +15,12 @@ fn Store.commit(edit self, home: Home) {
   manifest = Manifest { generation: @generation, node_bytes: @file.size(), trees: @trees }
   encoded = bytes.encode(manifest)
   contents = concat([crc.crc32c(0, encoded).be_bytes(), encoded])
-  home.folder.save(home.resolve(manifest_name), contents)
+  home.folder().save(home.resolve(manifest_name), contents)
 }
 
 fn read_manifest(home: Home) -> Manifest {
   contents = manifest_bytes(home) else fail FolderError.no_catalog
-  decode_manifest(contents, home.folder.name_of(manifest_name))
-}
-
-fn decode_manifest(contents: [u8], file: Str) -> Manifest {
-  damaged = Damaged { file, offset: 0 }
+  damaged = Damaged { file: home.name_of(manifest_name), offset: 0 }
   checksum = contents.be32(0) else fail damaged
   if crc.crc32c(0, contents[4..]) != checksum { fail damaged }
 
@@ -33,11 +29,13 @@ fn decode_manifest(contents: [u8], file: Str) -> Manifest {
 
 // Returns none if the folder has no store, and fails if it has one that has lost its manifest.
 fn manifest_bytes(home: Home) -> List<u8>? {
-  home.folder.read(home.resolve(manifest_name)) catch io.Error { reason: :missing, .. } {
+  home.read(manifest_name) catch e {
+    // It takes a listing to tell those two apart.
+    if e.reason is not :missing or not home.can_be_listed() { fail e }
     if not has_used_nodes(home) { return none }
 
     // A reader has no lock, so the store may have been made and filled since it first looked.
-    home.folder.read(home.resolve(manifest_name)) catch io.Error { reason: :missing, .. } {
+    home.read(manifest_name) catch io.Error { reason: :missing, .. } {
       fail FolderError.lost_manifest
     }
   }
