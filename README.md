@@ -84,7 +84,7 @@ file or folder with a higher number, such as a backup named `nodes.20270108`, is
 A *probe* asks the index for a branch's first match past the children that are already known. Each
 branch gives a place to every child that it can discover, and then its children take turns until
 they run out (src/spread.stet). Within a probe, the search jumps past values that the filter rules
-out (src/plan.stet) and subtrees whose titles are all too long or too short (src/tree.stet).
+out (src/plans.stet) and subtrees whose titles are all too long or too short (src/tree.stet).
 
 An index fits a search if it starts with the order of variety, leaving aside fields that the filter
 pins to one value. If none fits, the search reads every title and says so. A rare value in a field

@@ -5,7 +5,7 @@ import json
 import ./catalog
 import ./index { Index }
 import ./nodes { Span }
-import ./plan { Filter, Query }
+import ./plans { Filter, Query }
 import ./report
 import ./search
 import ./store { Store }

@@ -4,7 +4,7 @@ part proofs/pages
 
 import ./index { Index }
 import ./keys
-import ./plan { Query }
+import ./plans { Query }
 import ./ranks { featured_of, has_earlier_turn }
 import ./search { is_even, is_in_turn, is_listing, places }
 import ./spread { page_of }

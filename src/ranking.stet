@@ -7,7 +7,7 @@ part proofs/ranking
 import ./keys
 import ./leads { Lead, goes_before }
 import ./nodes { Contents, Entry, NodeFile, Span }
-import ./plan { Plan }
+import ./plans { Plan }
 import ./ranks { Answer }
 import ./spread { Address, Probe }
 import ./titles { Title, has_unique_ids }
@@ -25,7 +25,7 @@ pub type Ranking {
 // `first` has to lead to every match of the branch. The ranking leaves out the child with the
 // prefix `passed`.
 pub fn Ranking.new(
-  used: Plan,
+  plan: Plan,
   level: Size,
   take branch: KeyRange,
   minutes: Span,
@@ -36,10 +36,10 @@ pub fn Ranking.new(
   claim every child: List<u8> { result.known.has(child) == (passed == child) }
   claim every contents: Contents {
     every titles: List<Title> {
-      if minutes == used.query.filter.minutes
-          and level <= used.query.variety.fields.size
-          and are_first_leads(old first, old branch, used, titles, contents) {
-        result.is_sound(used, titles, contents)
+      if minutes == plan.query.filter.minutes
+          and level <= plan.query.variety.fields.size
+          and are_first_leads(old first, old branch, plan, titles, contents) {
+        result.is_sound(plan, titles, contents)
       }
     }
   }
@@ -47,17 +47,17 @@ pub fn Ranking.new(
   var ranking = Ranking { level, branch, minutes }
   if passed is some(child) { ranking.known.add(child) }
   spec empty = ranking
-  ranking.add(used, first)
+  ranking.add(plan, first)
   prove every contents: Contents {
     every titles: List<Title> {
-      if minutes == used.query.filter.minutes
-          and level <= used.query.variety.fields.size
-          and are_first_leads(old first, old branch, used, titles, contents) {
-        ranking.is_sound(used, titles, contents)
+      if minutes == plan.query.filter.minutes
+          and level <= plan.query.variety.fields.size
+          and are_first_leads(old first, old branch, plan, titles, contents) {
+        ranking.is_sound(plan, titles, contents)
       }
     }
   } by {
-    keeps_useful_leads(empty, ranking, old first, used, titles, contents)
+    keeps_useful_leads(empty, ranking, old first, plan, titles, contents)
   }
 
   ranking
@@ -68,7 +68,7 @@ pub fn Ranking.new(
 pub fn Ranking.answer(
   edit self,
   edit file: NodeFile,
-  used: Plan,
+  plan: Plan,
   probe: Probe,
   edit entries_read: Int,
 ) -> Answer? {
@@ -78,12 +78,12 @@ pub fn Ranking.answer(
     every titles: List<Title> {
       if succeeds
           and file.holds(contents)
-          and (old self).is_ready_for(probe, used, titles, contents) {
-        ranks.is_answer(result, probe, used, titles)
+          and (old self).is_ready_for(probe, plan, titles, contents) {
+        ranks.is_answer(result, probe, plan, titles)
           and if result is some(found) {
             @is_ready_for(
               Probe { ..probe, after: found.address[probe.within.size] },
-              used,
+              plan,
               titles,
               contents,
             )
@@ -96,15 +96,15 @@ pub fn Ranking.answer(
     invariant file.follows(old file)
     invariant every contents: Contents {
       every titles: List<Title> {
-        if file.holds(contents) and (old self).is_ready_for(probe, used, titles, contents) {
-          @is_ready_for(probe, used, titles, contents)
+        if file.holds(contents) and (old self).is_ready_for(probe, plan, titles, contents) {
+          @is_ready_for(probe, plan, titles, contents)
         }
       }
     }
 
     spec before = self
-    entry = try @next(edit file, used, edit entries_read)
-    var address = used.address_of(entry.key)
+    entry = try @next(edit file, plan, edit entries_read)
+    var address = plan.address_of(entry.key)
     spec unranked = address
     for level in 0..address.size {
       invariant address.size == unranked.size
@@ -118,7 +118,7 @@ pub fn Ranking.answer(
       }
     }
 
-    proof answers_in_order(before, self, probe, Answer { entry, address }, used)
+    proof answers_in_order(before, self, probe, Answer { entry, address }, plan)
 
     // A new ranking starts with the child that its branch was discovered through.
     if probe.covers(address) { return Answer { entry, address } }
@@ -126,12 +126,12 @@ pub fn Ranking.answer(
 }
 
 // Returns the best match of the best child that it hasn't returned yet.
-fn Ranking.next(edit self, edit file: NodeFile, used: Plan, edit entries_read: Int) -> Entry? {
+fn Ranking.next(edit self, edit file: NodeFile, plan: Plan, edit entries_read: Int) -> Entry? {
   claim file.follows(old file) and @level == old @level and @branch == old @branch
   claim every contents: Contents {
     every titles: List<Title> {
-      if succeeds and file.holds(contents) and (old self).is_sound(used, titles, contents) {
-        @is_sound(used, titles, contents) and @has_found(result, old self, used, titles)
+      if succeeds and file.holds(contents) and (old self).is_sound(plan, titles, contents) {
+        @is_sound(plan, titles, contents) and @has_found(result, old self, plan, titles)
       }
     }
   }
@@ -140,8 +140,8 @@ fn Ranking.next(edit self, edit file: NodeFile, used: Plan, edit entries_read: I
     invariant file.follows(old file) and @has_same_aim(old self)
     invariant every contents: Contents {
       every titles: List<Title> {
-        if file.holds(contents) and (old self).is_sound(used, titles, contents) {
-          @is_sound(used, titles, contents)
+        if file.holds(contents) and (old self).is_sound(plan, titles, contents) {
+          @is_sound(plan, titles, contents)
         }
       }
     }
@@ -150,23 +150,23 @@ fn Ranking.next(edit self, edit file: NodeFile, used: Plan, edit entries_read: I
     lead = try @pop()
     spec (popped, followed) = (self, lead)
     entries_read += Int(lead is :entry(_))
-    if @can_drop(used, lead) {
-      proof loses_nothing(self, lead, used)
+    if @can_drop(plan, lead) {
+      proof loses_nothing(self, lead, plan)
       continue
     }
 
     match take lead {
       :entry(entry) => {
-        @known.add(used.prefix_of(entry.key, @level + 1))
-        proof finds_best(before, popped, self, entry, used)
+        @known.add(plan.prefix_of(entry.key, @level + 1))
+        proof finds_best(before, popped, self, entry, plan)
         return entry
       }
       :subtree(subtree) => {
         inside = KeyRange { start: copy @branch.start, end: subtree.end }
         found = leads.below(subtree.link, edit file, inside, @minutes)
         spec below = found
-        @add(used, found)
-        proof opens_subtree(before, popped, self, followed, below, used)
+        @add(plan, found)
+        proof opens_subtree(before, popped, self, followed, below, plan)
       }
     }
   }
@@ -182,21 +182,21 @@ fn Ranking.pop(edit self) -> Lead? {
   @queue.pop(goes_before)
 }
 
-fn Ranking.add(edit self, used: Plan, take found: List<Lead>) {
-  claim @has_added(old found, old self, used)
+fn Ranking.add(edit self, plan: Plan, take found: List<Lead>) {
+  claim @has_added(old found, old self, plan)
 
   for at, lead in take found {
-    invariant @has_added((old found)[..at], old self, used)
+    invariant @has_added((old found)[..at], old self, plan)
 
-    if not @can_drop(used, lead) { @queue.push(lead, goes_before) }
+    if not @can_drop(plan, lead) { @queue.push(lead, goes_before) }
   }
 }
 
-fn Ranking.can_drop(self, used: Plan, lead: Lead) -> Bool {
-  claim if result { @is_useless(lead, used) }
-  claim if not result and lead is :entry(entry) { @is_new(entry, used) }
+fn Ranking.can_drop(self, plan: Plan, lead: Lead) -> Bool {
+  claim if result { @is_useless(lead, plan) }
+  claim if not result and lead is :entry(entry) { @is_new(entry, plan) }
 
-  bound = @jump_from(used, lead.first_key()) else return false
+  bound = @jump_from(plan, lead.first_key()) else return false
   match lead {
     :entry(_) => true
     :subtree(subtree) => subtree.end <= bound
@@ -204,17 +204,17 @@ fn Ranking.can_drop(self, used: Plan, lead: Lead) -> Bool {
 }
 
 // Like `Plan.jump_from`, but it also jumps past a child that's known.
-fn Ranking.jump_from(self, used: Plan, key: [u8]) -> List<u8>? {
+fn Ranking.jump_from(self, plan: Plan, key: [u8]) -> List<u8>? {
   claim every title: Title {
-    if key == used.layout.key_for(title) {
-      (result is none) == @allows(title, used)
-        and if result is some(bound) and @level <= used.query.variety.fields.size {
-          @can_jump(key, bound, used)
+    if key == plan.layout.key_for(title) {
+      (result is none) == @allows(title, plan)
+        and if result is some(bound) and @level <= plan.query.variety.fields.size {
+          @can_jump(key, bound, plan)
         }
     }
   }
 
-  child = used.prefix_of(key, @level + 1)
-  proof jumps_past_child(used, @level + 1)
-  if @known.has(child) { keys.past(child) } else { used.jump_from(key) }
+  child = plan.prefix_of(key, @level + 1)
+  proof jumps_past_child(plan, @level + 1)
+  if @known.has(child) { keys.past(child) } else { plan.jump_from(key) }
 }

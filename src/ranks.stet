@@ -1,33 +1,33 @@
 // What the ranks in an address mean, and so what the right answer to a probe is.
 import ./index { Index }
 import ./nodes { Entry }
-import ./plan { Plan, Query, featured_rank }
+import ./plans { Plan, Query, featured_rank }
 import ./spread { Address, Probe }
 import ./titles { Title, has_unique_ids }
 
 pub data Answer { entry: Entry, address: Address }
 
 // Whether it's the first match that the probe asks for, or is none if it asks for none.
-pub spec fn is_answer(answer: Answer?, probe: Probe, used: Plan, titles: [Title]) -> Bool {
+pub spec fn is_answer(answer: Answer?, probe: Probe, plan: Plan, titles: [Title]) -> Bool {
   (if answer is some(found) {
     any title in titles {
-      used.query.filter.matches(title)
-        and used.layout.is_entry_for(found.entry, title)
-        and found.address == address_for(used, titles, title)
+      plan.query.filter.matches(title)
+        and plan.layout.is_entry_for(found.entry, title)
+        and found.address == address_for(plan, titles, title)
     }
   })
     and every title in titles {
-      if used.query.filter.matches(title) and probe.asks_for(address_for(used, titles, title)) {
+      if plan.query.filter.matches(title) and probe.asks_for(address_for(plan, titles, title)) {
         answer is some(found)
-          and not spread.comes_before(address_for(used, titles, title), found.address, 0)
+          and not spread.comes_before(address_for(plan, titles, title), found.address, 0)
       }
     }
 }
 
 // Whether it's a selection's first probe, or takes its names from a match.
-pub spec fn can_be_asked(probe: Probe, used: Plan, titles: [Title]) -> Bool {
+pub spec fn can_be_asked(probe: Probe, plan: Plan, titles: [Title]) -> Bool {
   (probe.within.is_empty() and probe.after is none) or any known in titles {
-    used.query.filter.matches(known) and probe.goes_on_from(address_for(used, titles, known))
+    plan.query.filter.matches(known) and probe.goes_on_from(address_for(plan, titles, known))
   }
 }
 
@@ -93,21 +93,21 @@ pub spec fn rank(query: Query, titles: [Title], title: Title, level: Int) -> Int
   }
 }
 
-pub spec fn address_for(used: Plan, titles: [Title], title: Title) -> Address {
+pub spec fn address_for(plan: Plan, titles: [Title], title: Title) -> Address {
   opaque
 
-  claim result.size == used.query.variety.fields.size + 1
+  claim result.size == plan.query.variety.fields.size + 1
   claim every level in 0..result.size {
-    result[level].0 == rank(used.query, titles, title, level)
-      and result[level].1 == used.address_for(title)[level].1
+    result[level].0 == rank(plan.query, titles, title, level)
+      and result[level].1 == plan.address_for(title)[level].1
   }
 
   claim every name in result {
-    featured_rank <= name.0 <= 0 and name.1.size <= used.layout.key_for(title).size
+    featured_rank <= name.0 <= 0 and name.1.size <= plan.layout.key_for(title).size
   }
 
-  range_list(0, used.query.variety.fields.size + 1).map(level => {
-    (rank(used.query, titles, title, level), used.address_for(title)[level].1)
+  range_list(0, plan.query.variety.fields.size + 1).map(level => {
+    (rank(plan.query, titles, title, level), plan.address_for(title)[level].1)
   })
 }
 
@@ -117,51 +117,51 @@ pub proof fn has_one_rank(query: Query, titles: [Title], a: Title, b: Title, lev
 }
 
 // Ranks don't change which matches share a branch.
-pub proof fn has_branches_by_value(used: Plan, titles: [Title], a: Title, b: Title, depth: Int) {
-  require used.query.filter.allows(a) and used.query.filter.allows(b)
-  require 0 <= depth <= used.query.variety.fields.size
-  claim spread.agree(address_for(used, titles, a), address_for(used, titles, b), 0, depth)
-    == used.query.is_same_branch(a, b, depth)
+pub proof fn has_branches_by_value(plan: Plan, titles: [Title], a: Title, b: Title, depth: Int) {
+  require plan.query.filter.allows(a) and plan.query.filter.allows(b)
+  require 0 <= depth <= plan.query.variety.fields.size
+  claim spread.agree(address_for(plan, titles, a), address_for(plan, titles, b), 0, depth)
+    == plan.query.is_same_branch(a, b, depth)
 
-  plan.has_branches_by_value(used, a, b, depth)
-  if used.query.is_same_branch(a, b, depth) {
+  plans.has_branches_by_value(plan, a, b, depth)
+  if plan.query.is_same_branch(a, b, depth) {
     prove every level in 0..depth {
-      rank(used.query, titles, a, level) == rank(used.query, titles, b, level)
+      rank(plan.query, titles, a, level) == rank(plan.query, titles, b, level)
     } by {
-      has_one_rank(used.query, titles, a, b, level)
+      has_one_rank(plan.query, titles, a, b, level)
     }
   }
 }
 
-pub proof fn has_same_name(used: Plan, titles: [Title], a: Title, b: Title, level: Int) {
+pub proof fn has_same_name(plan: Plan, titles: [Title], a: Title, b: Title, level: Int) {
   require has_unique_ids(titles) and titles.has(a) and titles.has(b)
-  require used.query.filter.allows(a) and used.query.filter.allows(b)
-  require level >= 0 and spread.agree(used.address_for(a), used.address_for(b), 0, level + 1)
-  claim address_for(used, titles, a)[level] == address_for(used, titles, b)[level]
+  require plan.query.filter.allows(a) and plan.query.filter.allows(b)
+  require level >= 0 and spread.agree(plan.address_for(a), plan.address_for(b), 0, level + 1)
+  claim address_for(plan, titles, a)[level] == address_for(plan, titles, b)[level]
 
-  if level < used.query.variety.fields.size {
-    plan.has_branches_by_value(used, a, b, level + 1)
-    has_one_rank(used.query, titles, a, b, level)
+  if level < plan.query.variety.fields.size {
+    plans.has_branches_by_value(plan, a, b, level + 1)
+    has_one_rank(plan.query, titles, a, b, level)
   } else {
-    plan.has_own_address(used, a, b)
+    plans.has_own_address(plan, a, b)
   }
 }
 
-pub proof fn has_own_address(used: Plan, titles: [Title], a: Title, b: Title) {
-  require address_for(used, titles, a) == address_for(used, titles, b)
+pub proof fn has_own_address(plan: Plan, titles: [Title], a: Title, b: Title) {
+  require address_for(plan, titles, a) == address_for(plan, titles, b)
   claim a.id == b.id
 
-  plan.has_own_address(used, a, b)
+  plans.has_own_address(plan, a, b)
 }
 
 // Whether the probe doesn't ask for the featured title, and `passed` is the prefix of that title's
 // branch at the level of the probe's children.
-pub spec fn can_pass(passed: List<u8>?, probe: Probe, used: Plan, titles: [Title]) -> Bool {
+pub spec fn can_pass(passed: List<u8>?, probe: Probe, plan: Plan, titles: [Title]) -> Bool {
   has_unique_ids(titles)
-    and if featured_of(used.query, titles) is some(featured) {
-      not probe.asks_for(address_for(used, titles, featured))
+    and if featured_of(plan.query, titles) is some(featured) {
+      not probe.asks_for(address_for(plan, titles, featured))
         and passed is some(prefix)
-        and prefix == used.prefix_for(featured, probe.within.size + 1)
+        and prefix == plan.prefix_for(featured, probe.within.size + 1)
     } else {
       passed is none
     }
@@ -171,106 +171,106 @@ pub spec fn can_pass(passed: List<u8>?, probe: Probe, used: Plan, titles: [Title
 pub proof fn passes_featured(
   passed: List<u8>?,
   probe: Probe,
-  used: Plan,
+  plan: Plan,
   titles: [Title],
   title: Title,
 ) {
-  require can_pass(passed, probe, used, titles)
-    and probe.within.size <= used.query.variety.fields.size
-  require titles.has(title) and used.query.filter.matches(title)
+  require can_pass(passed, probe, plan, titles)
+    and probe.within.size <= plan.query.variety.fields.size
+  require titles.has(title) and plan.query.filter.matches(title)
 
   spec level = probe.within.size
-  spec is_passed = is_featured_at(used.query, titles, title, level)
-  claim is_passed == (passed is some(prefix) and prefix == used.prefix_for(title, level + 1))
+  spec is_passed = is_featured_at(plan.query, titles, title, level)
+  claim is_passed == (passed is some(prefix) and prefix == plan.prefix_for(title, level + 1))
   claim is_passed
-    == (passed is some(prefix) and prefix <= used.layout.key_for(title) < prefix + [0xFF])
-  claim if is_passed { not probe.asks_for(address_for(used, titles, title)) }
+    == (passed is some(prefix) and prefix <= plan.layout.key_for(title) < prefix + [0xFF])
+  claim if is_passed { not probe.asks_for(address_for(plan, titles, title)) }
 
-  if featured_of(used.query, titles) is some(featured) {
-    plan.has_keys_by_prefix(used, featured, title, level + 1)
-    if level < used.query.variety.fields.size {
-      plan.has_branches_by_value(used, title, featured, level + 1)
-      has_branches_by_value(used, titles, title, featured, level + 1)
-    } else if spread.agree(used.address_for(title), used.address_for(featured), 0, level + 1) {
-      plan.has_own_address(used, title, featured)
+  if featured_of(plan.query, titles) is some(featured) {
+    plans.has_keys_by_prefix(plan, featured, title, level + 1)
+    if level < plan.query.variety.fields.size {
+      plans.has_branches_by_value(plan, title, featured, level + 1)
+      has_branches_by_value(plan, titles, title, featured, level + 1)
+    } else if spread.agree(plan.address_for(title), plan.address_for(featured), 0, level + 1) {
+      plans.has_own_address(plan, title, featured)
     }
   }
 }
 
-pub spec fn is_as_good(used: Plan, a: Title, b: Title) -> Bool {
-  a.score > b.score or (a.score == b.score and used.layout.key_for(a) <= used.layout.key_for(b))
+pub spec fn is_as_good(plan: Plan, a: Title, b: Title) -> Bool {
+  a.score > b.score or (a.score == b.score and plan.layout.key_for(a) <= plan.layout.key_for(b))
 }
 
 // Whether `best` is as good as every match in the branch at this depth that `member` belongs in.
 pub spec fn beats_branch(
-  used: Plan,
+  plan: Plan,
   titles: [Title],
   best: Title,
   member: Title,
   depth: Int,
 ) -> Bool {
   titles.has(member)
-    and used.query.filter.matches(member)
-    and is_as_good(used, best, member)
+    and plan.query.filter.matches(member)
+    and is_as_good(plan, best, member)
     and every title in titles {
-      if used.query.filter.matches(title) and used.query.is_same_branch(title, member, depth) {
-        is_as_good(used, best, title)
+      if plan.query.filter.matches(title) and plan.query.is_same_branch(title, member, depth) {
+        is_as_good(plan, best, title)
       }
     }
 }
 
 // A branch's best match gives its rank to each branch on the way down to it.
-pub proof fn best_gives_rank(used: Plan, titles: [Title], best: Title, level: Int) {
-  require used.query.is_best_first
+pub proof fn best_gives_rank(plan: Plan, titles: [Title], best: Title, level: Int) {
+  require plan.query.is_best_first
     and level >= 0
-    and beats_branch(used, titles, best, best, level + 1)
-  require not is_featured_at(used.query, titles, best, level)
-  claim every lower in level..=used.query.variety.fields.size {
-    rank(used.query, titles, best, lower) == -best.score
+    and beats_branch(plan, titles, best, best, level + 1)
+  require not is_featured_at(plan.query, titles, best, level)
+  claim every lower in level..=plan.query.variety.fields.size {
+    rank(plan.query, titles, best, lower) == -best.score
   }
 }
 
-pub proof fn best_comes_first(used: Plan, titles: [Title], best: Title, other: Title, level: Int) {
-  require used.query.is_best_first and 0 <= level <= used.query.variety.fields.size
-  require beats_branch(used, titles, best, best, level + 1)
-  require beats_branch(used, titles, best, other, level + 1)
-  require used.query.is_same_branch(other, best, level)
-  require not is_featured_at(used.query, titles, best, level)
-  require not is_featured_at(used.query, titles, other, level)
-  decreases used.query.variety.fields.size - level
+pub proof fn best_comes_first(plan: Plan, titles: [Title], best: Title, other: Title, level: Int) {
+  require plan.query.is_best_first and 0 <= level <= plan.query.variety.fields.size
+  require beats_branch(plan, titles, best, best, level + 1)
+  require beats_branch(plan, titles, best, other, level + 1)
+  require plan.query.is_same_branch(other, best, level)
+  require not is_featured_at(plan.query, titles, best, level)
+  require not is_featured_at(plan.query, titles, other, level)
+  decreases plan.query.variety.fields.size - level
   claim not spread.comes_before(
-    address_for(used, titles, other),
-    address_for(used, titles, best),
+    address_for(plan, titles, other),
+    address_for(plan, titles, best),
     level,
   )
 
-  best_has_first_name(used, titles, best, other, level)
-  if level < used.query.variety.fields.size
-      and address_for(used, titles, other)[level] == address_for(used, titles, best)[level] {
-    plan.names_one_value(used, other, best, level)
-    best_comes_first(used, titles, best, other, level + 1)
+  best_has_first_name(plan, titles, best, other, level)
+  if level < plan.query.variety.fields.size
+      and address_for(plan, titles, other)[level] == address_for(plan, titles, best)[level] {
+    plans.names_one_value(plan, other, best, level)
+    best_comes_first(plan, titles, best, other, level + 1)
   }
 }
 
-proof fn best_has_first_name(used: Plan, titles: [Title], best: Title, other: Title, level: Int) {
-  require used.query.is_best_first and 0 <= level <= used.query.variety.fields.size
-  require beats_branch(used, titles, best, best, level + 1)
-  require beats_branch(used, titles, best, other, level + 1)
-  require used.query.is_same_branch(other, best, level)
-  require not is_featured_at(used.query, titles, best, level)
-  require not is_featured_at(used.query, titles, other, level)
-  claim address_for(used, titles, best)[level] <= address_for(used, titles, other)[level]
+proof fn best_has_first_name(plan: Plan, titles: [Title], best: Title, other: Title, level: Int) {
+  require plan.query.is_best_first and 0 <= level <= plan.query.variety.fields.size
+  require beats_branch(plan, titles, best, best, level + 1)
+  require beats_branch(plan, titles, best, other, level + 1)
+  require plan.query.is_same_branch(other, best, level)
+  require not is_featured_at(plan.query, titles, best, level)
+  require not is_featured_at(plan.query, titles, other, level)
+  claim address_for(plan, titles, best)[level] <= address_for(plan, titles, other)[level]
 
-  query = used.query
-  best_gives_rank(used, titles, best, level)
+  query = plan.query
+  best_gives_rank(plan, titles, best, level)
   leader = titles.first_where(title => {
     query.filter.matches(title)
       and query.is_same_branch(title, other, level + 1)
       and title.score == top_score(query, titles, other, level + 1)
   }) else other
 
-  if level < query.variety.fields.size { plan.names_one_value(used, leader, other, level) }
-  plan.names_sort_as_keys(used, leader, best, level)
+  if level < query.variety.fields.size { plans.names_one_value(plan, leader, other, level) }
+  plans.names_sort_as_keys(plan, leader, best, level)
 }
 
 // Whether they're in different children of one branch at this depth, and `a`'s has the earlier
@@ -289,16 +289,16 @@ pub spec fn has_earlier_turn(
     and (rank_a < rank_b or (rank_a == rank_b and layout.key_for(a) < layout.key_for(b)))
 }
 
-pub proof fn has_earlier_name(used: Plan, titles: [Title], a: Title, b: Title, depth: Int) {
-  require used.query.filter.allows(a) and used.query.filter.allows(b)
-  require has_earlier_turn(a, b, depth, used.query, used.layout, titles)
-  claim address_for(used, titles, a)[depth] < address_for(used, titles, b)[depth]
+pub proof fn has_earlier_name(plan: Plan, titles: [Title], a: Title, b: Title, depth: Int) {
+  require plan.query.filter.allows(a) and plan.query.filter.allows(b)
+  require has_earlier_turn(a, b, depth, plan.query, plan.layout, titles)
+  claim address_for(plan, titles, a)[depth] < address_for(plan, titles, b)[depth]
 
-  plan.names_sort_as_keys(used, b, a, depth)
-  if depth < used.query.variety.fields.size {
-    plan.names_one_value(used, a, b, depth)
-  } else if used.address_for(a)[depth].1 == used.address_for(b)[depth].1 {
-    plan.has_branches_by_value(used, a, b, depth)
-    plan.has_own_address(used, a, b)
+  plans.names_sort_as_keys(plan, b, a, depth)
+  if depth < plan.query.variety.fields.size {
+    plans.names_one_value(plan, a, b, depth)
+  } else if plan.address_for(a)[depth].1 == plan.address_for(b)[depth].1 {
+    plans.has_branches_by_value(plan, a, b, depth)
+    plans.has_own_address(plan, a, b)
   }
 }

@@ -8,7 +8,7 @@ import ./index { Index }
 import ./keys { past }
 import ./leads { Lead }
 import ./nodes { Contents, Entry, NodeFile, Span }
-import ./plan { Plan, Query, featured_rank, keys_covered }
+import ./plans { Plan, Query, featured_rank, keys_covered }
 import ./ranking { Ranking }
 import ./ranks { Answer, address_for, has_earlier_turn }
 import ./spread { Address, Branch, Probe, Selection, page_of }
@@ -146,27 +146,27 @@ pub fn run(edit db: Store, query: Query) -> Outcome {
   outcome
 }
 
-fn allocations_below(parent: Branch, query: Query, used_plan: Plan) -> List<Allocation> {
-  proved require used_plan.query == query
-  claim are_copies(result, parent, used_plan)
+fn allocations_below(parent: Branch, query: Query, plan: Plan) -> List<Allocation> {
+  proved require plan.query == query
+  claim are_copies(result, parent, plan)
 
   field = query.variety.fields.get(parent.level) else return []
   var allocations = List<Allocation>()
   for done, branch in parent.children {
     invariant allocations.size == shown_positions(parent.children[..done]).size
     invariant every at, position in shown_positions(parent.children[..done]) {
-      is_copy(allocations[at], parent.children[position], field, used_plan)
-        and are_copies(allocations[at].branches, parent.children[position], used_plan)
+      is_copy(allocations[at], parent.children[position], field, plan)
+        and are_copies(allocations[at].branches, parent.children[position], plan)
     }
 
     if branch.shown == 0 { continue }
 
     allocations.push(Allocation {
       field,
-      value: used_plan.label(parent.level, branch.name),
+      value: plan.label(parent.level, branch.name),
       places: branch.shown,
       ran_out: branch.is_exhausted(),
-      branches: allocations_below(branch, query, used_plan),
+      branches: allocations_below(branch, query, plan),
     })
   }
 
@@ -208,18 +208,18 @@ fn Prober.new(edit db: Store, query: Query) -> Prober {
   }
 
   minutes = query.filter.minutes
-  if Plan.best(query, catalog.indexes(db)) is some(best) {
-    return Prober { plan: best, source: :stored(catalog.index_tree(db, best.layout)), minutes }
+  if Plan.best(query, catalog.indexes(db)) is some(plan) {
+    return Prober { plan, source: :stored(catalog.index_tree(db, plan.layout)), minutes }
   }
 
-  fitted = Plan.of(query, Index.starting_with(query.variety))
+  plan = Plan.of(query, Index.starting_with(query.variety))
     else panic("an index fits the order that it starts with")
-  var entries = catalog.entries_for(edit db, fitted.layout, entry => {
-    minutes.has(entry.measure) and fitted.jump_from(entry.key) is none
+  var entries = catalog.entries_for(edit db, plan.layout, entry => {
+    minutes.has(entry.measure) and plan.jump_from(entry.key) is none
   })
 
   entries.sort_by(entry => entry.key[..])
-  Prober { plan: fitted, source: :temporary(entries), minutes }
+  Prober { plan, source: :temporary(entries), minutes }
 }
 
 fn Prober.answer_by_name(

@@ -1,6 +1,6 @@
 import random { Rng }
 import system { FakeDisk }
-import ./plan { Filter }
+import ./plans { Filter }
 import ./titles { NewScore, Order, Score, Status, usual_order }
 
 with Fs, Disk, FileInfo, FileControl = FakeDisk.new()

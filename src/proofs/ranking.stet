@@ -1,47 +1,47 @@
 // The terms and lemmas behind ranking's claims.
 part of ranking
 
-spec fn Ranking.allows(self, title: Title, used: Plan) -> Bool {
-  used.query.filter.allows(title) and not @known.has(used.prefix_for(title, @level + 1))
+spec fn Ranking.allows(self, title: Title, plan: Plan) -> Bool {
+  plan.query.filter.allows(title) and not @known.has(plan.prefix_for(title, @level + 1))
 }
 
 // Whether it's a match in a child that hasn't been found yet.
-spec fn Ranking.wants(self, title: Title, used: Plan) -> Bool {
-  is_match_in(@branch, title, used) and @allows(title, used)
+spec fn Ranking.wants(self, title: Title, plan: Plan) -> Bool {
+  is_match_in(@branch, title, plan) and @allows(title, plan)
 }
 
-spec fn is_match_in(branch: KeyRange, title: Title, used: Plan) -> Bool {
-  used.query.filter.matches(title) and branch.start <= used.layout.key_for(title) < branch.end
+spec fn is_match_in(branch: KeyRange, title: Title, plan: Plan) -> Bool {
+  plan.query.filter.matches(title) and branch.start <= plan.layout.key_for(title) < branch.end
 }
 
-spec fn leads_to(lead: Lead, title: Title, used: Plan, contents: Contents) -> Bool {
+spec fn leads_to(lead: Lead, title: Title, plan: Plan, contents: Contents) -> Bool {
   any entry in lead.entries(contents) {
-    used.layout.is_entry_for(entry, title) and lead.leads_to(entry, contents)
+    plan.layout.is_entry_for(entry, title) and lead.leads_to(entry, contents)
   }
 }
 
 spec fn is_sound_lead(
   lead: Lead,
   branch: KeyRange,
-  used: Plan,
+  plan: Plan,
   titles: [Title],
   contents: Contents,
 ) -> Bool {
-  lead.is_sound(branch, used.query.filter.minutes, contents)
-    and used.layout.has_only(lead.entries(contents), titles)
+  lead.is_sound(branch, plan.query.filter.minutes, contents)
+    and plan.layout.has_only(lead.entries(contents), titles)
 }
 
 pub spec fn are_first_leads(
   first: [Lead],
   branch: KeyRange,
-  used: Plan,
+  plan: Plan,
   titles: [Title],
   contents: Contents,
 ) -> Bool {
-  (every lead in first { is_sound_lead(lead, branch, used, titles, contents) })
+  (every lead in first { is_sound_lead(lead, branch, plan, titles, contents) })
     and every title in titles {
-      if is_match_in(branch, title, used) {
-        any lead in first { leads_to(lead, title, used, contents) }
+      if is_match_in(branch, title, plan) {
+        any lead in first { leads_to(lead, title, plan, contents) }
       }
     }
 }
@@ -50,26 +50,26 @@ pub proof fn lead_to_titles(
   first: [Lead],
   entries: [Entry],
   branch: KeyRange,
-  used: Plan,
+  plan: Plan,
   titles: [Title],
   contents: Contents,
 ) {
-  require leads.are_for(first, entries, branch, used.query.filter.minutes, contents)
-  require used.layout.has_only(entries, titles) and every title in titles {
-    if used.query.filter.matches(title) { used.layout.lists(entries, title) }
+  require leads.are_for(first, entries, branch, plan.query.filter.minutes, contents)
+  require plan.layout.has_only(entries, titles) and every title in titles {
+    if plan.query.filter.matches(title) { plan.layout.lists(entries, title) }
   }
 
-  claim are_first_leads(first, branch, used, titles, contents)
+  claim are_first_leads(first, branch, plan, titles, contents)
 }
 
 // Whether its queue leads only to titles, and to all that it wants.
-pub spec fn Ranking.is_sound(self, used: Plan, titles: [Title], contents: Contents) -> Bool {
-  @minutes == used.query.filter.minutes
-    and @level <= used.query.variety.fields.size
-    and (every lead in @queue.items() { is_sound_lead(lead, @branch, used, titles, contents) })
+pub spec fn Ranking.is_sound(self, plan: Plan, titles: [Title], contents: Contents) -> Bool {
+  @minutes == plan.query.filter.minutes
+    and @level <= plan.query.variety.fields.size
+    and (every lead in @queue.items() { is_sound_lead(lead, @branch, plan, titles, contents) })
     and every title in titles {
-      if @wants(title, used) {
-        any lead in @queue.items() { leads_to(lead, title, used, contents) }
+      if @wants(title, plan) {
+        any lead in @queue.items() { leads_to(lead, title, plan, contents) }
       }
     }
 }
@@ -90,33 +90,33 @@ spec fn Ranking.has_popped(self, lead: Lead, earlier: Ranking) -> Bool {
     }
 }
 
-spec fn Ranking.has_added(self, found: [Lead], earlier: Ranking, used: Plan) -> Bool {
+spec fn Ranking.has_added(self, found: [Lead], earlier: Ranking, plan: Plan) -> Bool {
   @has_same_aim(earlier)
     and (every lead in @queue.items() { earlier.queue.items().has(lead) or found.has(lead) })
     and (every lead in earlier.queue.items() { @queue.items().has(lead) })
-    and every lead in found { @queue.items().has(lead) or earlier.is_useless(lead, used) }
+    and every lead in found { @queue.items().has(lead) or earlier.is_useless(lead, plan) }
 }
 
-spec fn Ranking.can_jump(self, key: [u8], bound: [u8], used: Plan) -> Bool {
+spec fn Ranking.can_jump(self, key: [u8], bound: [u8], plan: Plan) -> Bool {
   every title: Title {
-    if key <= used.layout.key_for(title) < bound { not @allows(title, used) }
+    if key <= plan.layout.key_for(title) < bound { not @allows(title, plan) }
   }
 }
 
-spec fn Ranking.is_useless(self, lead: Lead, used: Plan) -> Bool {
+spec fn Ranking.is_useless(self, lead: Lead, plan: Plan) -> Bool {
   every first: Title {
-    if lead.first_key() == used.layout.key_for(first) and @level <= used.query.variety.fields.size {
+    if lead.first_key() == plan.layout.key_for(first) and @level <= plan.query.variety.fields.size {
       match lead {
-        :entry(_) => not @allows(first, used)
-        :subtree(subtree) => @can_jump(lead.first_key(), subtree.end, used)
+        :entry(_) => not @allows(first, plan)
+        :subtree(subtree) => @can_jump(lead.first_key(), subtree.end, plan)
       }
     }
   }
 }
 
-spec fn Ranking.is_new(self, entry: Entry, used: Plan) -> Bool {
+spec fn Ranking.is_new(self, entry: Entry, plan: Plan) -> Bool {
   every title: Title {
-    if entry.key == used.layout.key_for(title) { @allows(title, used) }
+    if entry.key == plan.layout.key_for(title) { @allows(title, plan) }
   }
 }
 
@@ -125,14 +125,14 @@ spec fn Ranking.has_taken(
   self,
   best: Title,
   earlier: Ranking,
-  used: Plan,
+  plan: Plan,
   titles: [Title],
 ) -> Bool {
-  earlier.wants(best, used) and every title in titles {
-    (if earlier.wants(title, used) { ranks.is_as_good(used, best, title) })
-      and @wants(title, used)
-        == (earlier.wants(title, used)
-          and used.prefix_for(title, @level + 1) != used.prefix_for(best, @level + 1))
+  earlier.wants(best, plan) and every title in titles {
+    (if earlier.wants(title, plan) { ranks.is_as_good(plan, best, title) })
+      and @wants(title, plan)
+        == (earlier.wants(title, plan)
+          and plan.prefix_for(title, @level + 1) != plan.prefix_for(best, @level + 1))
   }
 }
 
@@ -140,43 +140,43 @@ spec fn Ranking.has_found(
   self,
   found: Entry?,
   earlier: Ranking,
-  used: Plan,
+  plan: Plan,
   titles: [Title],
 ) -> Bool {
   if found is some(entry) {
     any best in titles {
-      used.layout.is_entry_for(entry, best) and @has_taken(best, earlier, used, titles)
+      plan.layout.is_entry_for(entry, best) and @has_taken(best, earlier, plan, titles)
     }
   } else {
-    every title in titles { not earlier.wants(title, used) }
+    every title in titles { not earlier.wants(title, plan) }
   }
 }
 
-proof fn jumps_past_child(used: Plan, depth: Int) {
+proof fn jumps_past_child(plan: Plan, depth: Int) {
   claim every member: Title {
     every title: Title {
-      if 0 <= depth <= used.query.variety.fields.size + 1
-          and used.layout.key_for(member)
-            <= used.layout.key_for(title)
-            < used.prefix_for(member, depth) + [0xFF] {
-        used.prefix_for(title, depth) == used.prefix_for(member, depth)
+      if 0 <= depth <= plan.query.variety.fields.size + 1
+          and plan.layout.key_for(member)
+            <= plan.layout.key_for(title)
+            < plan.prefix_for(member, depth) + [0xFF] {
+        plan.prefix_for(title, depth) == plan.prefix_for(member, depth)
       }
     }
   } by {
-    plan.has_keys_by_prefix(used, member, member, depth)
-    plan.has_keys_by_prefix(used, member, title, depth)
+    plans.has_keys_by_prefix(plan, member, member, depth)
+    plans.has_keys_by_prefix(plan, member, title, depth)
   }
 }
 
-proof fn loses_nothing(ranking: Ranking, lead: Lead, used: Plan) {
-  require ranking.is_useless(lead, used)
+proof fn loses_nothing(ranking: Ranking, lead: Lead, plan: Plan) {
+  require ranking.is_useless(lead, plan)
   claim every contents: Contents {
     every titles: List<Title> {
       every title in titles {
-        if ranking.level <= used.query.variety.fields.size
-            and is_sound_lead(lead, ranking.branch, used, titles, contents)
-            and leads_to(lead, title, used, contents) {
-          not ranking.allows(title, used)
+        if ranking.level <= plan.query.variety.fields.size
+            and is_sound_lead(lead, ranking.branch, plan, titles, contents)
+            and leads_to(lead, title, plan, contents) {
+          not ranking.allows(title, plan)
         }
       }
     }
@@ -185,34 +185,34 @@ proof fn loses_nothing(ranking: Ranking, lead: Lead, used: Plan) {
   }
 }
 
-proof fn finds_best(before: Ranking, popped: Ranking, after: Ranking, entry: Entry, used: Plan) {
-  require popped.has_popped(:entry(entry), before) and popped.is_new(entry, used)
+proof fn finds_best(before: Ranking, popped: Ranking, after: Ranking, entry: Entry, plan: Plan) {
+  require popped.has_popped(:entry(entry), before) and popped.is_new(entry, plan)
   require identical(after, Ranking { ..popped, known: after.known })
   require every best: Title {
     every title: Title {
-      if entry.key == used.layout.key_for(best) {
-        after.allows(title, used)
-          == (before.allows(title, used)
-            and used.prefix_for(title, after.level + 1) != used.prefix_for(best, after.level + 1))
+      if entry.key == plan.layout.key_for(best) {
+        after.allows(title, plan)
+          == (before.allows(title, plan)
+            and plan.prefix_for(title, after.level + 1) != plan.prefix_for(best, after.level + 1))
       }
     }
   }
 
   claim every contents: Contents {
     every titles: List<Title> {
-      if before.is_sound(used, titles, contents) {
-        after.is_sound(used, titles, contents) and after.has_found(entry, before, used, titles)
+      if before.is_sound(plan, titles, contents) {
+        after.is_sound(plan, titles, contents) and after.has_found(entry, before, plan, titles)
       }
     }
   } by {
-    prove is_sound_lead(:entry(entry), before.branch, used, titles, contents)
-    if titles.first_where(title => used.layout.is_entry_for(entry, title)) is some(best) {
+    prove is_sound_lead(:entry(entry), before.branch, plan, titles, contents)
+    if titles.first_where(title => plan.layout.is_entry_for(entry, title)) is some(best) {
       prove every title in titles {
-        if before.wants(title, used) { ranks.is_as_good(used, best, title) }
+        if before.wants(title, plan) { ranks.is_as_good(plan, best, title) }
       }
 
-      prove after.has_taken(best, before, used, titles)
-      prove after.is_sound(used, titles, contents)
+      prove after.has_taken(best, before, plan, titles)
+      prove after.is_sound(plan, titles, contents)
     }
   }
 }
@@ -223,12 +223,12 @@ proof fn opens_subtree(
   after: Ranking,
   lead: Lead,
   found: [Lead],
-  used: Plan,
+  plan: Plan,
 ) {
-  require popped.has_popped(lead, before) and after.has_added(found, popped, used)
+  require popped.has_popped(lead, before) and after.has_added(found, popped, plan)
   claim every contents: Contents {
     every titles: List<Title> {
-      if before.is_sound(used, titles, contents)
+      if before.is_sound(plan, titles, contents)
           and lead is :subtree(subtree)
           and leads.are_for(
             found,
@@ -237,17 +237,17 @@ proof fn opens_subtree(
             before.minutes,
             contents,
           ) {
-        after.is_sound(used, titles, contents)
+        after.is_sound(plan, titles, contents)
       }
     }
   } by {
     prove every title in titles {
-      if before.wants(title, used) and leads_to(lead, title, used, contents) {
-        any new in found { leads_to(new, title, used, contents) }
+      if before.wants(title, plan) and leads_to(lead, title, plan, contents) {
+        any new in found { leads_to(new, title, plan, contents) }
       }
     }
 
-    keeps_useful_leads(popped, after, found, used, titles, contents)
+    keeps_useful_leads(popped, after, found, plan, titles, contents)
   }
 }
 
@@ -255,20 +255,20 @@ proof fn keeps_useful_leads(
   before: Ranking,
   after: Ranking,
   found: [Lead],
-  used: Plan,
+  plan: Plan,
   titles: [Title],
   contents: Contents,
 ) {
-  require after.has_added(found, before, used) and before.level <= used.query.variety.fields.size
-  require every lead in found { is_sound_lead(lead, before.branch, used, titles, contents) }
+  require after.has_added(found, before, plan) and before.level <= plan.query.variety.fields.size
+  require every lead in found { is_sound_lead(lead, before.branch, plan, titles, contents) }
   claim every lead in found {
     every title in titles {
-      if after.wants(title, used) and leads_to(lead, title, used, contents) {
+      if after.wants(title, plan) and leads_to(lead, title, plan, contents) {
         after.queue.items().has(lead)
       }
     }
   } by {
-    if not after.queue.items().has(lead) { loses_nothing(before, lead, used) }
+    if not after.queue.items().has(lead) { loses_nothing(before, lead, plan) }
   }
 }
 
@@ -277,26 +277,26 @@ proof fn keeps_useful_leads(
 pub spec fn Ranking.is_ready_for(
   self,
   probe: Probe,
-  used: Plan,
+  plan: Plan,
   titles: [Title],
   contents: Contents,
 ) -> Bool {
   opaque
 
-  @is_sound(used, titles, contents) and @is_aimed_at(probe, used, titles)
+  @is_sound(plan, titles, contents) and @is_aimed_at(probe, plan, titles)
 }
 
-spec fn Ranking.is_aimed_at(self, probe: Probe, used: Plan, titles: [Title]) -> Bool {
-  used.query.is_best_first
+spec fn Ranking.is_aimed_at(self, probe: Probe, plan: Plan, titles: [Title]) -> Bool {
+  plan.query.is_best_first
     and has_unique_ids(titles)
     and @level == probe.within.size
-    and @level <= used.query.variety.fields.size
+    and @level <= plan.query.variety.fields.size
     and every title in titles {
-      if used.query.filter.matches(title) {
-        address = ranks.address_for(used, titles, title)
-        is_match_in(@branch, title, used) == spread.agree(address, probe.within, 0, @level)
-          and (if probe.asks_for(address) { @wants(title, used) })
-          and if ranks.is_featured_at(used.query, titles, title, @level) { not @wants(title, used) }
+      if plan.query.filter.matches(title) {
+        address = ranks.address_for(plan, titles, title)
+        is_match_in(@branch, title, plan) == spread.agree(address, probe.within, 0, @level)
+          and (if probe.asks_for(address) { @wants(title, plan) })
+          and if ranks.is_featured_at(plan.query, titles, title, @level) { not @wants(title, plan) }
       }
     }
 }
@@ -316,46 +316,46 @@ pub proof fn starts_ready(
   ranking: Ranking,
   probe: Probe,
   passed: List<u8>?,
-  used: Plan,
+  plan: Plan,
   titles: [Title],
   contents: Contents,
 ) {
-  require ranking.is_sound(used, titles, contents) and ranks.can_pass(passed, probe, used, titles)
+  require ranking.is_sound(plan, titles, contents) and ranks.can_pass(passed, probe, plan, titles)
   require every child: List<u8> { ranking.known.has(child) == (passed == child) }
-  require used.query.is_best_first
+  require plan.query.is_best_first
     and has_unique_ids(titles)
-    and ranks.can_be_asked(probe, used, titles)
+    and ranks.can_be_asked(probe, plan, titles)
   require ranking.level == probe.within.size
-  require plan.has_keys_of(ranking.branch, Probe { ..probe, after: none })
-  claim ranking.is_ready_for(probe, used, titles, contents)
+  require plans.has_keys_of(ranking.branch, Probe { ..probe, after: none })
+  claim ranking.is_ready_for(probe, plan, titles, contents)
 
   level = ranking.level
   prove every title in titles {
-    if used.query.filter.matches(title) {
-      is_match_in(ranking.branch, title, used)
-        == spread.agree(ranks.address_for(used, titles, title), probe.within, 0, level)
+    if plan.query.filter.matches(title) {
+      is_match_in(ranking.branch, title, plan)
+        == spread.agree(ranks.address_for(plan, titles, title), probe.within, 0, level)
     }
   } by {
     known = titles.first_where(other => {
-      used.query.filter.matches(other)
-        and probe.goes_on_from(ranks.address_for(used, titles, other))
+      plan.query.filter.matches(other)
+        and probe.goes_on_from(ranks.address_for(plan, titles, other))
     }) else title
 
-    prove spread.agree(ranks.address_for(used, titles, known), probe.within, 0, level)
-    joins_same_keys(probe.within, used.address_for(known)[..level])
-    plan.has_keys_by_prefix(used, known, title, level)
-    plan.has_branches_by_value(used, title, known, level)
-    ranks.has_branches_by_value(used, titles, title, known, level)
+    prove spread.agree(ranks.address_for(plan, titles, known), probe.within, 0, level)
+    joins_same_keys(probe.within, plan.address_for(known)[..level])
+    plans.has_keys_by_prefix(plan, known, title, level)
+    plans.has_branches_by_value(plan, title, known, level)
+    ranks.has_branches_by_value(plan, titles, title, known, level)
   }
 
   prove every title in titles {
-    if used.query.filter.matches(title) {
-      is_passed = ranks.is_featured_at(used.query, titles, title, level)
-      ranking.allows(title, used) != is_passed
-        and if is_passed { not probe.asks_for(ranks.address_for(used, titles, title)) }
+    if plan.query.filter.matches(title) {
+      is_passed = ranks.is_featured_at(plan.query, titles, title, level)
+      ranking.allows(title, plan) != is_passed
+        and if is_passed { not probe.asks_for(ranks.address_for(plan, titles, title)) }
     }
   } by {
-    ranks.passes_featured(passed, probe, used, titles, title)
+    ranks.passes_featured(passed, probe, plan, titles, title)
   }
 }
 
@@ -374,22 +374,22 @@ proof fn beats_wanted_child(
   best: Title,
   member: Title,
   probe: Probe,
-  used: Plan,
+  plan: Plan,
   titles: [Title],
 ) {
-  require before.is_aimed_at(probe, used, titles) and after.has_taken(best, before, used, titles)
-  require titles.has(member) and before.wants(member, used)
-  claim ranks.beats_branch(used, titles, best, member, before.level + 1)
+  require before.is_aimed_at(probe, plan, titles) and after.has_taken(best, before, plan, titles)
+  require titles.has(member) and before.wants(member, plan)
+  claim ranks.beats_branch(plan, titles, best, member, before.level + 1)
 
   prove every title in titles {
-    if used.query.filter.matches(title)
-        and used.query.is_same_branch(title, member, before.level + 1) {
-      before.wants(title, used)
+    if plan.query.filter.matches(title)
+        and plan.query.is_same_branch(title, member, before.level + 1) {
+      before.wants(title, plan)
     }
   } by {
-    ranks.has_branches_by_value(used, titles, title, member, before.level)
-    plan.has_branches_by_value(used, title, member, before.level + 1)
-    plan.has_keys_by_prefix(used, member, title, before.level + 1)
+    ranks.has_branches_by_value(plan, titles, title, member, before.level)
+    plans.has_branches_by_value(plan, title, member, before.level + 1)
+    plans.has_keys_by_prefix(plan, member, title, before.level + 1)
   }
 }
 
@@ -399,29 +399,29 @@ proof fn takes_first(
   best: Title,
   title: Title,
   probe: Probe,
-  used: Plan,
+  plan: Plan,
   titles: [Title],
 ) {
-  require before.is_aimed_at(probe, used, titles) and after.has_taken(best, before, used, titles)
+  require before.is_aimed_at(probe, plan, titles) and after.has_taken(best, before, plan, titles)
   require after.level == before.level
     and titles.has(best)
     and titles.has(title)
-    and before.wants(title, used)
+    and before.wants(title, plan)
 
   spec (address, first) =
-    (ranks.address_for(used, titles, title), ranks.address_for(used, titles, best))
+    (ranks.address_for(plan, titles, title), ranks.address_for(plan, titles, best))
   claim not spread.comes_before(address, first, 0)
-  claim after.wants(title, used) or address[before.level] == first[before.level]
+  claim after.wants(title, plan) or address[before.level] == first[before.level]
 
   level = before.level
-  beats_wanted_child(before, after, best, best, probe, used, titles)
-  beats_wanted_child(before, after, best, title, probe, used, titles)
-  ranks.has_branches_by_value(used, titles, title, best, level)
-  ranks.best_comes_first(used, titles, best, title, level)
+  beats_wanted_child(before, after, best, best, probe, plan, titles)
+  beats_wanted_child(before, after, best, title, probe, plan, titles)
+  ranks.has_branches_by_value(plan, titles, title, best, level)
+  ranks.best_comes_first(plan, titles, best, title, level)
   spread.compares_below(address, first, level)
-  if not after.wants(title, used) {
-    plan.has_keys_by_prefix(used, best, title, level + 1)
-    ranks.has_same_name(used, titles, title, best, level)
+  if not after.wants(title, plan) {
+    plans.has_keys_by_prefix(plan, best, title, level + 1)
+    ranks.has_same_name(plan, titles, title, best, level)
   }
 }
 
@@ -430,38 +430,38 @@ proof fn answers_in_order(
   after: Ranking,
   probe: Probe,
   answer: Answer,
-  used: Plan,
+  plan: Plan,
 ) {
   require after.level == before.level and after.branch == before.branch
   require every title: Title {
-    if answer.entry.key == used.layout.key_for(title) {
-      is_made_from(answer, probe, used.address_for(title))
+    if answer.entry.key == plan.layout.key_for(title) {
+      is_made_from(answer, probe, plan.address_for(title))
     }
   }
 
   claim every contents: Contents {
     every titles: List<Title> {
-      if before.is_ready_for(probe, used, titles, contents)
-          and after.is_sound(used, titles, contents)
-          and after.has_found(answer.entry, before, used, titles) {
+      if before.is_ready_for(probe, plan, titles, contents)
+          and after.is_sound(plan, titles, contents)
+          and after.has_found(answer.entry, before, plan, titles) {
         if probe.asks_for(answer.address) {
-          ranks.is_answer(answer, probe, used, titles)
+          ranks.is_answer(answer, probe, plan, titles)
             and after.is_ready_for(
               Probe { ..probe, after: answer.address[probe.within.size] },
-              used,
+              plan,
               titles,
               contents,
             )
         } else {
-          after.is_ready_for(probe, used, titles, contents)
+          after.is_ready_for(probe, plan, titles, contents)
         }
       }
     }
   } by {
     if titles.first_where(title => {
-      used.layout.is_entry_for(answer.entry, title) and after.has_taken(title, before, used, titles)
+      plan.layout.is_entry_for(answer.entry, title) and after.has_taken(title, before, plan, titles)
     }) is some(best) {
-      answers_with_best(before, after, probe, answer, best, used, titles)
+      answers_with_best(before, after, probe, answer, best, plan, titles)
     }
   }
 }
@@ -472,34 +472,34 @@ proof fn answers_with_best(
   probe: Probe,
   answer: Answer,
   best: Title,
-  used: Plan,
+  plan: Plan,
   titles: [Title],
 ) {
   require after.level == before.level and after.branch == before.branch
-  require before.is_aimed_at(probe, used, titles) and after.has_taken(best, before, used, titles)
-  require titles.has(best) and used.layout.is_entry_for(answer.entry, best)
-  require is_made_from(answer, probe, used.address_for(best))
+  require before.is_aimed_at(probe, plan, titles) and after.has_taken(best, before, plan, titles)
+  require titles.has(best) and plan.layout.is_entry_for(answer.entry, best)
+  require is_made_from(answer, probe, plan.address_for(best))
   claim if probe.asks_for(answer.address) {
-    ranks.is_answer(answer, probe, used, titles)
+    ranks.is_answer(answer, probe, plan, titles)
       and after.is_aimed_at(
         Probe { ..probe, after: answer.address[probe.within.size] },
-        used,
+        plan,
         titles,
       )
   } else {
-    after.is_aimed_at(probe, used, titles)
+    after.is_aimed_at(probe, plan, titles)
   }
 
-  beats_wanted_child(before, after, best, best, probe, used, titles)
-  ranks.best_gives_rank(used, titles, best, before.level)
-  prove answer.address == ranks.address_for(used, titles, best)
+  beats_wanted_child(before, after, best, best, probe, plan, titles)
+  ranks.best_gives_rank(plan, titles, best, before.level)
+  prove answer.address == ranks.address_for(plan, titles, best)
   prove every title in titles {
-    if before.wants(title, used) {
-      address = ranks.address_for(used, titles, title)
+    if before.wants(title, plan) {
+      address = ranks.address_for(plan, titles, title)
       not spread.comes_before(address, answer.address, 0)
-        and (after.wants(title, used) or address[before.level] == answer.address[before.level])
+        and (after.wants(title, plan) or address[before.level] == answer.address[before.level])
     }
   } by {
-    takes_first(before, after, best, title, probe, used, titles)
+    takes_first(before, after, best, title, probe, plan, titles)
   }
 }

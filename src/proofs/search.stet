@@ -44,62 +44,62 @@ spec fn is_among(key: [u8], keys: KeyRange, passed: List<u8>?) -> Bool {
 // Whether `found` is the entry of the first match among these keys, or is none if there's no match.
 spec fn is_first_match(
   found: Entry?,
-  used: Plan,
+  plan: Plan,
   titles: [Title],
   keys: KeyRange,
   passed: List<u8>?,
 ) -> Bool {
   (if found is some(entry) {
     is_among(entry.key, keys, passed) and any title in titles {
-      used.query.filter.matches(title) and used.layout.is_entry_for(entry, title)
+      plan.query.filter.matches(title) and plan.layout.is_entry_for(entry, title)
     }
   })
     and every title in titles {
-      if used.query.filter.matches(title) and is_among(used.layout.key_for(title), keys, passed) {
-        found is some(entry) and entry.key <= used.layout.key_for(title)
+      if plan.query.filter.matches(title) and is_among(plan.layout.key_for(title), keys, passed) {
+        found is some(entry) and entry.key <= plan.layout.key_for(title)
       }
     }
 }
 
-spec fn addresses_of_matches(used: Plan, titles: [Title]) -> [Address] {
+spec fn addresses_of_matches(plan: Plan, titles: [Title]) -> [Address] {
   opaque
 
   claim every title in titles {
-    if used.query.filter.matches(title) { result.has(address_for(used, titles, title)) }
+    if plan.query.filter.matches(title) { result.has(address_for(plan, titles, title)) }
   }
 
   claim every address in result {
     any title in titles {
-      used.query.filter.matches(title) and address == address_for(used, titles, title)
+      plan.query.filter.matches(title) and address == address_for(plan, titles, title)
     }
   }
 
   titles
-    .filter(title => used.query.filter.matches(title))
-    .map(title => address_for(used, titles, title))
+    .filter(title => plan.query.filter.matches(title))
+    .map(title => address_for(plan, titles, title))
 }
 
 // Whether every probe so far was answered rightly, and `chosen` has the titles of the answers.
-spec fn is_on_course(selection: Selection, chosen: [Title], used: Plan, titles: [Title]) -> Bool {
+spec fn is_on_course(selection: Selection, chosen: [Title], plan: Plan, titles: [Title]) -> Bool {
   // The lemmas of spread are only about addresses that fit in memory.
   (every title in titles {
-    if used.query.filter.matches(title) { used.layout.key_for(title).size <= Size.max_items() }
+    if plan.query.filter.matches(title) { plan.layout.key_for(title).size <= Size.max_items() }
   })
     and has_unique_ids(titles)
-    and selection.skip == used.query.skip
-    and selection.root.height == used.query.variety.fields.size + 1
-    and selection.was_answered_from(addresses_of_matches(used, titles))
+    and selection.skip == plan.query.skip
+    and selection.root.height == plan.query.variety.fields.size + 1
+    and selection.was_answered_from(addresses_of_matches(plan, titles))
     and chosen.size == selection.chosen.size
     and every at, title in chosen {
       titles.has(title)
-        and used.query.filter.matches(title)
-        and selection.chosen[at] == address_for(used, titles, title)
+        and plan.query.filter.matches(title)
+        and selection.chosen[at] == address_for(plan, titles, title)
     }
 }
 
-proof fn addresses_fit(selection: Selection, chosen: [Title], used: Plan, titles: [Title]) {
-  require is_on_course(selection, chosen, used, titles)
-  claim every address in addresses_of_matches(used, titles) {
+proof fn addresses_fit(selection: Selection, chosen: [Title], plan: Plan, titles: [Title]) {
+  require is_on_course(selection, chosen, plan, titles)
+  claim every address in addresses_of_matches(plan, titles) {
     address.size == selection.root.height and every name in address {
       featured_rank <= name.0 <= 0 and name.1.size <= Size.max_items()
     }
@@ -121,13 +121,13 @@ proof fn answers_by_name(
   probe: Probe,
   keys: KeyRange,
   passed: List<u8>?,
-  used: Plan,
+  plan: Plan,
 ) {
-  require plan.has_keys_of(keys, probe)
+  require plans.has_keys_of(keys, probe)
   require if answer is some(given) {
     found == given.entry and every title: Title {
-      if given.entry.key == used.layout.key_for(title) {
-        has_ranks_of(given.address, probe.within, used.address_for(title))
+      if given.entry.key == plan.layout.key_for(title) {
+        has_ranks_of(given.address, probe.within, plan.address_for(title))
       }
     }
   } else {
@@ -135,37 +135,37 @@ proof fn answers_by_name(
   }
 
   claim every titles: List<Title> {
-    if not used.query.is_best_first
-        and ranks.can_be_asked(probe, used, titles)
-        and ranks.can_pass(passed, probe, used, titles)
-        and is_first_match(found, used, titles, keys, passed) {
-      ranks.is_answer(answer, probe, used, titles)
+    if not plan.query.is_best_first
+        and ranks.can_be_asked(probe, plan, titles)
+        and ranks.can_pass(passed, probe, plan, titles)
+        and is_first_match(found, plan, titles, keys, passed) {
+      ranks.is_answer(answer, probe, plan, titles)
     }
   } by {
     prove every title in titles {
-      if used.query.filter.matches(title) {
-        address = address_for(used, titles, title)
-        probe.asks_for(address) == is_among(used.layout.key_for(title), keys, passed)
+      if plan.query.filter.matches(title) {
+        address = address_for(plan, titles, title)
+        probe.asks_for(address) == is_among(plan.layout.key_for(title), keys, passed)
           and if probe.asks_for(address) {
-            has_ranks_of(address, probe.within, used.address_for(title))
+            has_ranks_of(address, probe.within, plan.address_for(title))
           }
       }
     } by {
-      asks_for_its_keys(probe, keys, passed, used, titles, title)
+      asks_for_its_keys(probe, keys, passed, plan, titles, title)
     }
 
     prove every a in titles {
       every b in titles {
-        if used.query.filter.matches(a)
-            and used.query.filter.matches(b)
-            and probe.asks_for(address_for(used, titles, a))
-            and probe.asks_for(address_for(used, titles, b))
-            and spread.comes_before(address_for(used, titles, a), address_for(used, titles, b), 0) {
-          used.layout.key_for(a) < used.layout.key_for(b)
+        if plan.query.filter.matches(a)
+            and plan.query.filter.matches(b)
+            and probe.asks_for(address_for(plan, titles, a))
+            and probe.asks_for(address_for(plan, titles, b))
+            and spread.comes_before(address_for(plan, titles, a), address_for(plan, titles, b), 0) {
+          plan.layout.key_for(a) < plan.layout.key_for(b)
         }
       }
     } by {
-      sorts_as_its_key(probe, used, titles, a, b)
+      sorts_as_its_key(probe, plan, titles, a, b)
     }
   }
 }
@@ -174,29 +174,29 @@ proof fn asks_for_its_keys(
   probe: Probe,
   keys: KeyRange,
   passed: List<u8>?,
-  used: Plan,
+  plan: Plan,
   titles: [Title],
   title: Title,
 ) {
-  require not used.query.is_best_first and plan.has_keys_of(keys, probe)
-  require ranks.can_be_asked(probe, used, titles) and ranks.can_pass(passed, probe, used, titles)
-  require titles.has(title) and used.query.filter.matches(title)
+  require not plan.query.is_best_first and plans.has_keys_of(keys, probe)
+  require ranks.can_be_asked(probe, plan, titles) and ranks.can_pass(passed, probe, plan, titles)
+  require titles.has(title) and plan.query.filter.matches(title)
 
-  spec address = address_for(used, titles, title)
-  claim probe.asks_for(address) == is_among(used.layout.key_for(title), keys, passed)
-  claim if probe.asks_for(address) { has_ranks_of(address, probe.within, used.address_for(title)) }
+  spec address = address_for(plan, titles, title)
+  claim probe.asks_for(address) == is_among(plan.layout.key_for(title), keys, passed)
+  claim if probe.asks_for(address) { has_ranks_of(address, probe.within, plan.address_for(title)) }
 
   known = titles.first_where(other => {
-    used.query.filter.matches(other) and probe.goes_on_from(address_for(used, titles, other))
+    plan.query.filter.matches(other) and probe.goes_on_from(address_for(plan, titles, other))
   }) else title
 
-  prove probe.goes_on_from(address_for(used, titles, known))
+  prove probe.goes_on_from(address_for(plan, titles, known))
   unranked = without_ranks(probe)
   ranking.joins_same_keys(unranked.within, probe.within)
-  plan.covers_its_keys(used, unranked, keys, known, title)
-  plan.has_branches_by_value(used, title, known, probe.within.size)
-  ranks.has_branches_by_value(used, titles, title, known, probe.within.size)
-  ranks.passes_featured(passed, probe, used, titles, title)
+  plans.covers_its_keys(plan, unranked, keys, known, title)
+  plans.has_branches_by_value(plan, title, known, probe.within.size)
+  ranks.has_branches_by_value(plan, titles, title, known, probe.within.size)
+  ranks.passes_featured(passed, probe, plan, titles, title)
 }
 
 // The probe that has the same keys where no title is featured.
@@ -207,25 +207,25 @@ spec fn without_ranks(probe: Probe) -> Probe {
   }
 }
 
-proof fn sorts_as_its_key(probe: Probe, used: Plan, titles: [Title], a: Title, b: Title) {
-  spec (first, second) = (address_for(used, titles, a), address_for(used, titles, b))
+proof fn sorts_as_its_key(probe: Probe, plan: Plan, titles: [Title], a: Title, b: Title) {
+  spec (first, second) = (address_for(plan, titles, a), address_for(plan, titles, b))
 
-  require probe.asks_for(first) and has_ranks_of(first, probe.within, used.address_for(a))
-  require probe.asks_for(second) and has_ranks_of(second, probe.within, used.address_for(b))
+  require probe.asks_for(first) and has_ranks_of(first, probe.within, plan.address_for(a))
+  require probe.asks_for(second) and has_ranks_of(second, probe.within, plan.address_for(b))
   require spread.comes_before(first, second, 0)
 
-  claim used.layout.key_for(a) < used.layout.key_for(b)
+  claim plan.layout.key_for(a) < plan.layout.key_for(b)
 
   level = probe.within.size
   spread.compares_below(first, second, level)
-  plan.sorts_as_its_key(used, a, b, level)
+  plans.sorts_as_its_key(plan, a, b, level)
 }
 
-proof fn asks_of_a_match(selection: Selection, chosen: [Title], used: Plan, probe: Probe) {
+proof fn asks_of_a_match(selection: Selection, chosen: [Title], plan: Plan, probe: Probe) {
   require (probe.within.is_empty() and probe.after is none)
     or any address in selection.chosen { probe.goes_on_from(address) }
   claim every titles: List<Title> {
-    if is_on_course(selection, chosen, used, titles) { ranks.can_be_asked(probe, used, titles) }
+    if is_on_course(selection, chosen, plan, titles) { ranks.can_be_asked(probe, plan, titles) }
   }
 }
 
@@ -233,25 +233,25 @@ proof fn asks_of_a_match(selection: Selection, chosen: [Title], used: Plan, prob
 proof fn is_chosen_by_address(
   selection: Selection,
   chosen: [Title],
-  used: Plan,
+  plan: Plan,
   titles: [Title],
   title: Title,
 ) {
-  require is_on_course(selection, chosen, used, titles) and titles.has(title)
-  claim chosen.has(title) == selection.chosen.has(address_for(used, titles, title))
+  require is_on_course(selection, chosen, plan, titles) and titles.has(title)
+  claim chosen.has(title) == selection.chosen.has(address_for(plan, titles, title))
 
-  if selection.chosen.find(address_for(used, titles, title)) is some(at) {
-    ranks.has_own_address(used, titles, chosen[at], title)
+  if selection.chosen.find(address_for(plan, titles, title)) is some(at) {
+    ranks.has_own_address(plan, titles, chosen[at], title)
   }
 }
 
-proof fn ends_full(selection: Selection, chosen: [Title], used: Plan, titles: [Title]) {
-  require is_on_course(selection, chosen, used, titles)
-  require selection.is_finished() and selection.wanted == used.query.skip + used.query.count
-  claim is_full(chosen, used.query, titles)
+proof fn ends_full(selection: Selection, chosen: [Title], plan: Plan, titles: [Title]) {
+  require is_on_course(selection, chosen, plan, titles)
+  require selection.is_finished() and selection.wanted == plan.query.skip + plan.query.count
+  claim is_full(chosen, plan.query, titles)
 
-  matches = addresses_of_matches(used, titles)
-  addresses_fit(selection, chosen, used, titles)
+  matches = addresses_of_matches(plan, titles)
+  addresses_fit(selection, chosen, plan, titles)
   spread.is_full(selection, matches)
   prove every j in 0..chosen.size {
     every i in 0..j { chosen[i].id != chosen[j].id }
@@ -261,41 +261,41 @@ proof fn ends_full(selection: Selection, chosen: [Title], used: Plan, titles: [T
   }
 
   prove every title in titles {
-    chosen.has(title) == selection.chosen.has(address_for(used, titles, title))
+    chosen.has(title) == selection.chosen.has(address_for(plan, titles, title))
   } by {
-    is_chosen_by_address(selection, chosen, used, titles, title)
+    is_chosen_by_address(selection, chosen, plan, titles, title)
   }
 }
 
 proof fn has_same_places(
   addresses: [Address],
   chosen: [Title],
-  used: Plan,
+  plan: Plan,
   titles: [Title],
   title: Title,
   depth: Int,
 ) {
-  require addresses.size == chosen.size and used.query.filter.allows(title)
+  require addresses.size == chosen.size and plan.query.filter.allows(title)
   require every at, other in chosen {
-    used.query.filter.allows(other) and addresses[at] == address_for(used, titles, other)
+    plan.query.filter.allows(other) and addresses[at] == address_for(plan, titles, other)
   }
 
-  require 0 <= depth <= used.query.variety.fields.size
-  claim spread.places(addresses, address_for(used, titles, title), depth)
-    == places(chosen, used.query, title, depth)
+  require 0 <= depth <= plan.query.variety.fields.size
+  claim spread.places(addresses, address_for(plan, titles, title), depth)
+    == places(chosen, plan.query, title, depth)
 
   if chosen.size > 0 {
     last = chosen.size - 1
-    has_same_places(addresses[..last], chosen[..last], used, titles, title, depth)
-    ranks.has_branches_by_value(used, titles, chosen[last], title, depth)
+    has_same_places(addresses[..last], chosen[..last], plan, titles, title, depth)
+    ranks.has_branches_by_value(plan, titles, chosen[last], title, depth)
   }
 }
 
-proof fn stays_even(selection: Selection, chosen: [Title], used: Plan, titles: [Title]) {
-  require is_on_course(selection, chosen, used, titles)
-  claim is_even(chosen, used.query, titles)
+proof fn stays_even(selection: Selection, chosen: [Title], plan: Plan, titles: [Title]) {
+  require is_on_course(selection, chosen, plan, titles)
+  claim is_even(chosen, plan.query, titles)
 
-  query = used.query
+  query = plan.query
   prove every unused in titles {
     every other in chosen {
       every depth in 0..query.variety.fields.size {
@@ -307,7 +307,7 @@ proof fn stays_even(selection: Selection, chosen: [Title], used: Plan, titles: [
       }
     }
   } by {
-    pair_is_even(selection, chosen, used, titles, unused, other, depth)
+    pair_is_even(selection, chosen, plan, titles, unused, other, depth)
   }
 }
 
@@ -315,64 +315,64 @@ proof fn stays_even_throughout(
   selection: Selection,
   chosen: [Title],
   earlier: [Title],
-  used: Plan,
+  plan: Plan,
 ) {
   require earlier.is_prefix_of(chosen) and chosen.size <= earlier.size + 1
   claim every titles: List<Title> {
-    if is_on_course(selection, chosen, used, titles)
-        and is_even_throughout(earlier, used.query, titles) {
-      is_even_throughout(chosen, used.query, titles)
+    if is_on_course(selection, chosen, plan, titles)
+        and is_even_throughout(earlier, plan.query, titles) {
+      is_even_throughout(chosen, plan.query, titles)
     }
   } by {
-    stays_even(selection, chosen, used, titles)
+    stays_even(selection, chosen, plan, titles)
   }
 }
 
 proof fn pair_is_in_turn(
   selection: Selection,
   chosen: [Title],
-  used: Plan,
+  plan: Plan,
   titles: [Title],
   unused: Title,
   other: Title,
   depth: Int,
 ) {
-  require is_on_course(selection, chosen, used, titles)
-  require titles.has(other) and used.query.filter.matches(other)
-  require titles.has(unused) and used.query.filter.matches(unused) and not chosen.has(unused)
-  require has_earlier_turn(unused, other, depth, used.query, used.layout, titles)
-  claim not is_ahead(other, unused, depth, chosen, used.query)
+  require is_on_course(selection, chosen, plan, titles)
+  require titles.has(other) and plan.query.filter.matches(other)
+  require titles.has(unused) and plan.query.filter.matches(unused) and not chosen.has(unused)
+  require has_earlier_turn(unused, other, depth, plan.query, plan.layout, titles)
+  claim not is_ahead(other, unused, depth, chosen, plan.query)
 
-  (early, late) = (address_for(used, titles, unused), address_for(used, titles, other))
-  is_chosen_by_address(selection, chosen, used, titles, unused)
-  ranks.has_branches_by_value(used, titles, unused, other, depth)
-  ranks.has_earlier_name(used, titles, unused, other, depth)
-  addresses_fit(selection, chosen, used, titles)
+  (early, late) = (address_for(plan, titles, unused), address_for(plan, titles, other))
+  is_chosen_by_address(selection, chosen, plan, titles, unused)
+  ranks.has_branches_by_value(plan, titles, unused, other, depth)
+  ranks.has_earlier_name(plan, titles, unused, other, depth)
+  addresses_fit(selection, chosen, plan, titles)
   spread.goes_in_turn(selection, early, late, depth)
-  if depth < used.query.variety.fields.size {
-    has_same_places(selection.chosen, chosen, used, titles, unused, depth + 1)
-    has_same_places(selection.chosen, chosen, used, titles, other, depth + 1)
+  if depth < plan.query.variety.fields.size {
+    has_same_places(selection.chosen, chosen, plan, titles, unused, depth + 1)
+    has_same_places(selection.chosen, chosen, plan, titles, other, depth + 1)
   }
 }
 
-proof fn stays_in_turn(selection: Selection, chosen: [Title], used: Plan, titles: [Title]) {
-  require is_on_course(selection, chosen, used, titles)
-  claim is_in_turn(chosen, used.query, used.layout, titles)
+proof fn stays_in_turn(selection: Selection, chosen: [Title], plan: Plan, titles: [Title]) {
+  require is_on_course(selection, chosen, plan, titles)
+  claim is_in_turn(chosen, plan.query, plan.layout, titles)
 
-  query = used.query
+  query = plan.query
   prove every unused in titles {
     every other in titles {
       every depth in 0..=query.variety.fields.size {
         if query.filter.matches(unused)
             and query.filter.matches(other)
             and not chosen.has(unused)
-            and has_earlier_turn(unused, other, depth, query, used.layout, titles) {
+            and has_earlier_turn(unused, other, depth, query, plan.layout, titles) {
           not is_ahead(other, unused, depth, chosen, query)
         }
       }
     }
   } by {
-    pair_is_in_turn(selection, chosen, used, titles, unused, other, depth)
+    pair_is_in_turn(selection, chosen, plan, titles, unused, other, depth)
   }
 }
 
@@ -380,44 +380,44 @@ proof fn stays_in_turn_throughout(
   selection: Selection,
   chosen: [Title],
   earlier: [Title],
-  used: Plan,
+  plan: Plan,
 ) {
   require earlier.is_prefix_of(chosen) and chosen.size <= earlier.size + 1
   claim every titles: List<Title> {
-    if is_on_course(selection, chosen, used, titles)
-        and is_in_turn_throughout(earlier, used.query, used.layout, titles) {
-      is_in_turn_throughout(chosen, used.query, used.layout, titles)
+    if is_on_course(selection, chosen, plan, titles)
+        and is_in_turn_throughout(earlier, plan.query, plan.layout, titles) {
+      is_in_turn_throughout(chosen, plan.query, plan.layout, titles)
     }
   } by {
-    stays_in_turn(selection, chosen, used, titles)
+    stays_in_turn(selection, chosen, plan, titles)
   }
 }
 
 proof fn pair_is_even(
   selection: Selection,
   chosen: [Title],
-  used: Plan,
+  plan: Plan,
   titles: [Title],
   unused: Title,
   other: Title,
   depth: Int,
 ) {
-  require is_on_course(selection, chosen, used, titles) and chosen.has(other)
-  require titles.has(unused) and used.query.filter.matches(unused) and not chosen.has(unused)
-  require depth < used.query.variety.fields.size and used.query.is_same_branch(unused, other, depth)
-  claim places(chosen, used.query, other, depth + 1)
-    < places(chosen, used.query, unused, depth + 1) + 2
+  require is_on_course(selection, chosen, plan, titles) and chosen.has(other)
+  require titles.has(unused) and plan.query.filter.matches(unused) and not chosen.has(unused)
+  require depth < plan.query.variety.fields.size and plan.query.is_same_branch(unused, other, depth)
+  claim places(chosen, plan.query, other, depth + 1)
+    < places(chosen, plan.query, unused, depth + 1) + 2
 
-  (behind, ahead) = (address_for(used, titles, unused), address_for(used, titles, other))
-  addresses_fit(selection, chosen, used, titles)
+  (behind, ahead) = (address_for(plan, titles, unused), address_for(plan, titles, other))
+  addresses_fit(selection, chosen, plan, titles)
   prove not selection.chosen.has(behind) and spread.agree(behind, ahead, 0, depth) by {
-    is_chosen_by_address(selection, chosen, used, titles, unused)
-    ranks.has_branches_by_value(used, titles, unused, other, depth)
+    is_chosen_by_address(selection, chosen, plan, titles, unused)
+    ranks.has_branches_by_value(plan, titles, unused, other, depth)
   }
 
   spread.is_even(selection, behind, ahead, depth)
-  has_same_places(selection.chosen, chosen, used, titles, unused, depth + 1)
-  has_same_places(selection.chosen, chosen, used, titles, other, depth + 1)
+  has_same_places(selection.chosen, chosen, plan, titles, unused, depth + 1)
+  has_same_places(selection.chosen, chosen, plan, titles, other, depth + 1)
 }
 
 // The positions of the children that have a place on the page.
@@ -434,29 +434,29 @@ spec fn shown_positions(children: [Branch]) -> [Int] {
 }
 
 // Whether the allocations copy those children, with each name turned into its field's value.
-spec fn are_copies(allocations: [Allocation], parent: Branch, used: Plan) -> Bool {
+spec fn are_copies(allocations: [Allocation], parent: Branch, plan: Plan) -> Bool {
   decreases parent.height
 
-  field = used.query.variety.fields.get(parent.level) else return allocations.is_empty()
+  field = plan.query.variety.fields.get(parent.level) else return allocations.is_empty()
   positions = shown_positions(parent.children)
   allocations.size == positions.size and every at, position in positions {
-    is_copy(allocations[at], parent.children[position], field, used)
-      and are_copies(allocations[at].branches, parent.children[position], used)
+    is_copy(allocations[at], parent.children[position], field, plan)
+      and are_copies(allocations[at].branches, parent.children[position], plan)
   }
 }
 
-spec fn is_copy(allocation: Allocation, child: Branch, field: Field, used: Plan) -> Bool {
+spec fn is_copy(allocation: Allocation, child: Branch, field: Field, plan: Plan) -> Bool {
   allocation.field == field
     and allocation.places == child.shown
     and allocation.ran_out == child.is_exhausted()
-    and used.is_label(allocation.value, child.level - 1, child.name)
+    and plan.is_label(allocation.value, child.level - 1, child.name)
 }
 
 // Returns a chosen title that's below one of a branch's children.
 spec fn title_below(
   selection: Selection,
   chosen: [Title],
-  used: Plan,
+  plan: Plan,
   titles: [Title],
   parent: Branch,
   member: Title,
@@ -464,23 +464,23 @@ spec fn title_below(
 ) -> Title {
   opaque
 
-  require is_on_course(selection, chosen, used, titles) and chosen.has(member)
-  require selection.has_branch(parent, address_for(used, titles, member))
+  require is_on_course(selection, chosen, plan, titles) and chosen.has(member)
+  require selection.has_branch(parent, address_for(plan, titles, member))
     and 0 <= at < parent.children.size
-  require parent.level < used.query.variety.fields.size
-  claim chosen.has(result) and used.query.is_same_branch(result, member, parent.level)
-  claim address_for(used, titles, result)[parent.level] == parent.children[at].name
-  claim selection.has_branch(parent.children[at], address_for(used, titles, result))
+  require parent.level < plan.query.variety.fields.size
+  claim chosen.has(result) and plan.query.is_same_branch(result, member, parent.level)
+  claim address_for(plan, titles, result)[parent.level] == parent.children[at].name
+  claim selection.has_branch(parent.children[at], address_for(plan, titles, result))
 
-  proof spread.has_chosen_below(selection, parent, address_for(used, titles, member), at)
+  proof spread.has_chosen_below(selection, parent, address_for(plan, titles, member), at)
 
   position = selection.chosen.find_where(address => {
-    spread.agree(address, address_for(used, titles, member), 0, parent.level)
+    spread.agree(address, address_for(plan, titles, member), 0, parent.level)
       and address.get(parent.level) == parent.children[at].name
       and selection.has_branch(parent.children[at], address)
   }) else return member
 
-  proof ranks.has_branches_by_value(used, titles, chosen[position], member, parent.level)
+  proof ranks.has_branches_by_value(plan, titles, chosen[position], member, parent.level)
   chosen[position]
 }
 
@@ -489,41 +489,41 @@ proof fn branch_is_described(
   member: Title,
   selection: Selection,
   chosen: [Title],
-  used: Plan,
+  plan: Plan,
   titles: [Title],
 ) {
-  require is_on_course(selection, chosen, used, titles) and chosen.has(member)
-  require selection.has_branch(branch, address_for(used, titles, member))
-  require branch.level <= used.query.variety.fields.size
-  claim branch.shown == places(page_of(chosen, used.query.skip), used.query, member, branch.level)
+  require is_on_course(selection, chosen, plan, titles) and chosen.has(member)
+  require selection.has_branch(branch, address_for(plan, titles, member))
+  require branch.level <= plan.query.variety.fields.size
+  claim branch.shown == places(page_of(chosen, plan.query.skip), plan.query, member, branch.level)
   claim if branch.is_exhausted() {
-    has_whole_branch(chosen, used.query, titles, member, branch.level)
+    has_whole_branch(chosen, plan.query, titles, member, branch.level)
   }
 
-  spread.has_child_for(selection, branch, address_for(used, titles, member))
-  spread.counts_shown(selection, branch, address_for(used, titles, member))
+  spread.has_child_for(selection, branch, address_for(plan, titles, member))
+  spread.counts_shown(selection, branch, address_for(plan, titles, member))
   has_same_places(
     page_of(selection.chosen, selection.skip),
     page_of(chosen, selection.skip),
-    used,
+    plan,
     titles,
     member,
     branch.level,
   )
   if branch.is_exhausted() {
     prove every title in titles {
-      if used.query.filter.matches(title)
-          and used.query.is_same_branch(title, member, branch.level) {
+      if plan.query.filter.matches(title)
+          and plan.query.is_same_branch(title, member, branch.level) {
         chosen.has(title)
       }
     } by {
-      ranks.has_branches_by_value(used, titles, title, member, branch.level)
-      is_chosen_by_address(selection, chosen, used, titles, title)
+      ranks.has_branches_by_value(plan, titles, title, member, branch.level)
+      is_chosen_by_address(selection, chosen, plan, titles, title)
       spread.has_every_match_below(
         selection,
         branch,
-        address_for(used, titles, member),
-        address_for(used, titles, title),
+        address_for(plan, titles, member),
+        address_for(plan, titles, title),
       )
     }
   }
@@ -535,28 +535,28 @@ proof fn has_shown_child(
   title: Title,
   selection: Selection,
   chosen: [Title],
-  used: Plan,
+  plan: Plan,
   titles: [Title],
 ) {
-  require is_on_course(selection, chosen, used, titles) and chosen.has(member)
-  require selection.has_branch(parent, address_for(used, titles, member))
-  require page_of(chosen, used.query.skip).has(title)
-    and used.query.is_same_branch(title, member, parent.level)
-  require parent.level < used.query.variety.fields.size
-  claim used.query.filter.allows(title) and any child in parent.children {
-    child.shown != 0 and child.name.1 == used.address_for(title)[parent.level].1
+  require is_on_course(selection, chosen, plan, titles) and chosen.has(member)
+  require selection.has_branch(parent, address_for(plan, titles, member))
+  require page_of(chosen, plan.query.skip).has(title)
+    and plan.query.is_same_branch(title, member, parent.level)
+  require parent.level < plan.query.variety.fields.size
+  claim plan.query.filter.allows(title) and any child in parent.children {
+    child.shown != 0 and child.name.1 == plan.address_for(title)[parent.level].1
   }
 
-  address = address_for(used, titles, title)
+  address = address_for(plan, titles, title)
   prove chosen.has(title) and selection.chosen.has(address)
-  ranks.has_branches_by_value(used, titles, title, member, parent.level)
-  spread.has_same_branch(selection, parent, address_for(used, titles, member), address)
+  ranks.has_branches_by_value(plan, titles, title, member, parent.level)
+  spread.has_same_branch(selection, parent, address_for(plan, titles, member), address)
   spread.has_child_for(selection, parent, address)
   if parent.children.first_where(
     child => child.name == address[parent.level] and selection.has_branch(child, address)
   ) is some(own) {
-    branch_is_described(own, title, selection, chosen, used, titles)
-    prove used.query.is_same_branch(title, title, own.level)
+    branch_is_described(own, title, selection, chosen, plan, titles)
+    prove plan.query.is_same_branch(title, title, own.level)
     prove own.shown > 0
   }
 }
@@ -567,16 +567,16 @@ proof fn children_are_described(
   member: Title,
   selection: Selection,
   chosen: [Title],
-  used: Plan,
+  plan: Plan,
   titles: [Title],
 ) {
-  require is_on_course(selection, chosen, used, titles) and chosen.has(member)
-  require selection.has_branch(parent, address_for(used, titles, member))
-    and are_copies(allocations, parent, used)
+  require is_on_course(selection, chosen, plan, titles) and chosen.has(member)
+  require selection.has_branch(parent, address_for(plan, titles, member))
+    and are_copies(allocations, parent, plan)
   decreases parent.height
-  claim are_below(allocations, member, parent.level, chosen, used.query, titles)
+  claim are_below(allocations, member, parent.level, chosen, plan.query, titles)
 
-  (query, depth) = (used.query, parent.level)
+  (query, depth) = (plan.query, parent.level)
   if query.variety.fields.get(depth) is some(field) {
     (page, positions) = (page_of(chosen, query.skip), shown_positions(parent.children))
     prove every title in page {
@@ -584,15 +584,15 @@ proof fn children_are_described(
         any branch in allocations { branch.value == title.value_of(field) }
       }
     } by {
-      has_shown_child(parent, member, title, selection, chosen, used, titles)
+      has_shown_child(parent, member, title, selection, chosen, plan, titles)
     }
 
     prove every j in 0..allocations.size {
       every i in 0..j { allocations[i].value != allocations[j].value }
     } by {
-      a = title_below(selection, chosen, used, titles, parent, member, positions[i])
-      b = title_below(selection, chosen, used, titles, parent, member, positions[j])
-      ranks.has_branches_by_value(used, titles, a, b, depth + 1)
+      a = title_below(selection, chosen, plan, titles, parent, member, positions[i])
+      b = title_below(selection, chosen, plan, titles, parent, member, positions[j])
+      ranks.has_branches_by_value(plan, titles, a, b, depth + 1)
     }
 
     prove every at, branch in allocations {
@@ -604,15 +604,15 @@ proof fn children_are_described(
           and are_below(branch.branches, title, depth + 1, chosen, query, titles)
       }
     } by {
-      below = title_below(selection, chosen, used, titles, parent, member, positions[at])
-      branch_is_described(parent.children[positions[at]], below, selection, chosen, used, titles)
+      below = title_below(selection, chosen, plan, titles, parent, member, positions[at])
+      branch_is_described(parent.children[positions[at]], below, selection, chosen, plan, titles)
       children_are_described(
         branch.branches,
         parent.children[positions[at]],
         below,
         selection,
         chosen,
-        used,
+        plan,
         titles,
       )
     }
@@ -623,18 +623,18 @@ proof fn root_is_described(
   allocations: [Allocation],
   selection: Selection,
   chosen: [Title],
-  used: Plan,
+  plan: Plan,
 ) {
-  require are_copies(allocations, selection.root, used)
+  require are_copies(allocations, selection.root, plan)
   claim every titles: List<Title> {
-    if is_on_course(selection, chosen, used, titles) {
-      is_tree_of(allocations, chosen, used.query, titles)
+    if is_on_course(selection, chosen, plan, titles) {
+      is_tree_of(allocations, chosen, plan.query, titles)
     }
   } by {
     prove every member in chosen {
-      are_below(allocations, member, 0, chosen, used.query, titles)
+      are_below(allocations, member, 0, chosen, plan.query, titles)
     } by {
-      children_are_described(allocations, selection.root, member, selection, chosen, used, titles)
+      children_are_described(allocations, selection.root, member, selection, chosen, plan, titles)
     }
   }
 }

@@ -1,6 +1,6 @@
 // How a query maps onto one index: which keys it can jump over, and where its hierarchy's levels
 // lie in a key.
-part proofs/plan
+part proofs/plans
 
 import ./index { Index }
 import ./keys

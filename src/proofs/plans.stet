@@ -1,5 +1,5 @@
 // The terms and lemmas behind plan's claims.
-part of plan
+part of plans
 
 spec fn Filter.has_choices(self, field: Field, choices: [List<u8>]) -> Bool {
   (every pair in @values {
