@@ -96,7 +96,7 @@ side of those limits. If few titles are between them, it may read most of the in
 
 With `--best`, a probe asks for the best match outside the known children. Each link in an index
 limits its subtree's scores up to any length (src/peaks.stet), and the search opens the subtree that
-may score highest (src/ranking.stet). Those limits allow for `--max-minutes`. They don't allow for
+may score highest (src/best_first.stet). Those limits allow for `--max-minutes`. They don't allow for
 `--min-minutes` or a field that's late in the index, so if such a filter rules out the titles that
 score highest, the search may read most of the index.
 

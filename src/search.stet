@@ -9,7 +9,7 @@ import ./keys { past }
 import ./leads { Lead }
 import ./nodes { Contents, Entry, NodeFile, Span }
 import ./plans { Plan, Query, featured_rank, keys_covered }
-import ./ranking { Ranking }
+import ./best_first as frontier { Frontier }
 import ./ranks { Answer, address_for, has_earlier_turn }
 import ./spread { Address, Branch, Probe, Selection, page_of }
 import ./store { Store }
@@ -70,7 +70,7 @@ pub fn run(edit db: Store, query: Query) -> Outcome {
             and is_even_throughout(chosen, query, titles)
             and is_in_turn_throughout(chosen, query, prober.plan.layout, titles)
             and if query.is_best_first {
-              prober.can_rank(titles, contents)
+              prober.has_ready_frontiers(titles, contents)
             } else {
               lands_only_on(chosen.size, prober.entries_read, query)
                 and prober.has_paid_for(
@@ -181,14 +181,14 @@ type Prober {
   source: Source,
   minutes: Span,
   entries_read: Int = 0,
-  rankings: Map<Probe, Ranking> = Map(),  // Each is kept under the next probe of its branch.
+  frontiers: Map<Probe, Frontier> = Map(),  // Each is kept under the next probe of its branch.
 }
   claim @minutes == @plan.query.filter.minutes
 
 fn Prober.new(edit db: Store, query: Query) -> Prober {
   claim db.file.follows(old db.file) and identical(db.trees, old db.trees)
   claim if succeeds {
-    result.plan.query == query and result.entries_read == 0 and result.rankings.is_empty()
+    result.plan.query == query and result.entries_read == 0 and result.frontiers.is_empty()
   }
 
   claim if succeeds and result.source is :temporary(_) {
@@ -277,21 +277,21 @@ fn Prober.answer_by_score(
       if succeeds
           and file.holds(contents)
           and @can_find(titles, contents)
-          and (old self).can_rank(titles, contents)
+          and (old self).has_ready_frontiers(titles, contents)
           and ranks.can_be_asked(probe, @plan, titles)
           and ranks.can_pass(passed, probe, @plan, titles) {
-        ranks.is_answer(result, probe, @plan, titles) and @can_rank(titles, contents)
+        ranks.is_answer(result, probe, @plan, titles) and @has_ready_frontiers(titles, contents)
       }
     }
   }
 
-  var children = @rankings.swap_remove(probe) else @new_ranking(probe, passed)
-  answer = try children.answer(edit file, @plan, probe, edit @entries_read)
-  @rankings[Probe { ..probe, after: answer.address[probe.within.size] }] = children
+  var frontier = @frontiers.swap_remove(probe) else @new_frontier(probe, passed)
+  answer = try frontier.answer(edit file, @plan, probe, edit @entries_read)
+  @frontiers[Probe { ..probe, after: answer.address[probe.within.size] }] = frontier
   answer
 }
 
-fn Prober.new_ranking(self, probe: Probe, passed: List<u8>?) -> Ranking {
+fn Prober.new_frontier(self, probe: Probe, passed: List<u8>?) -> Frontier {
   claim every contents: Contents {
     every titles: List<Title> {
       if @can_find(titles, contents)
@@ -303,23 +303,23 @@ fn Prober.new_ranking(self, probe: Probe, passed: List<u8>?) -> Ranking {
       }
     }
   } by {
-    ranking.starts_ready(result, probe, passed, @plan, titles, contents)
+    frontier.starts_ready(result, probe, passed, @plan, titles, contents)
   }
 
   branch = keys_covered(Probe { ..probe, after: none })
   first = @leads_in(branch)
-  Ranking.new(@plan, probe.within.size, branch, @minutes, first, passed)
+  Frontier.new(@plan, probe.within.size, branch, @minutes, first, passed)
 }
 
 fn Prober.leads_in(self, keys: KeyRange) -> List<Lead> {
   claim every contents: Contents {
     every titles: List<Title> {
       if @can_find(titles, contents) {
-        ranking.are_first_leads(result, keys, @plan, titles, contents)
+        frontier.are_first_leads(result, keys, @plan, titles, contents)
       }
     }
   } by {
-    ranking.lead_to_titles(result, @source.entries(contents), keys, @plan, titles, contents)
+    frontier.lead_to_titles(result, @source.entries(contents), keys, @plan, titles, contents)
   }
 
   match @source {

@@ -24,10 +24,10 @@ spec fn Prober.can_find(self, titles: [Title], contents: Contents) -> Bool {
     }
 }
 
-spec fn Prober.can_rank(self, titles: [Title], contents: Contents) -> Bool {
-  @plan.query.is_best_first
-    and has_unique_ids(titles)
-    and every probe, children in @rankings { children.is_ready_for(probe, @plan, titles, contents) }
+spec fn Prober.has_ready_frontiers(self, titles: [Title], contents: Contents) -> Bool {
+  @plan.query.is_best_first and has_unique_ids(titles) and every probe, frontier in @frontiers {
+    frontier.is_ready_for(probe, @plan, titles, contents)
+  }
 }
 
 // Whether this many seeks account for the nodes that were read.
@@ -192,7 +192,7 @@ proof fn asks_for_its_keys(
 
   prove probe.goes_on_from(address_for(plan, titles, known))
   unranked = without_ranks(probe)
-  ranking.joins_same_keys(unranked.within, probe.within)
+  frontier.joins_same_keys(unranked.within, probe.within)
   plans.covers_its_keys(plan, unranked, keys, known, title)
   plans.has_branches_by_value(plan, title, known, probe.within.size)
   ranks.has_branches_by_value(plan, titles, title, known, probe.within.size)

@@ -1,12 +1,12 @@
-// The terms and lemmas behind ranking's claims.
-part of ranking
+// The terms and lemmas behind best_first's claims.
+part of best_first
 
-spec fn Ranking.allows(self, title: Title, plan: Plan) -> Bool {
+spec fn Frontier.allows(self, title: Title, plan: Plan) -> Bool {
   plan.query.filter.allows(title) and not @known.has(plan.prefix_for(title, @level + 1))
 }
 
 // Whether it's a match in a child that hasn't been found yet.
-spec fn Ranking.wants(self, title: Title, plan: Plan) -> Bool {
+spec fn Frontier.wants(self, title: Title, plan: Plan) -> Bool {
   is_match_in(@branch, title, plan) and @allows(title, plan)
 }
 
@@ -63,7 +63,7 @@ pub proof fn lead_to_titles(
 }
 
 // Whether its queue leads only to titles, and to all that it wants.
-pub spec fn Ranking.is_sound(self, plan: Plan, titles: [Title], contents: Contents) -> Bool {
+pub spec fn Frontier.is_sound(self, plan: Plan, titles: [Title], contents: Contents) -> Bool {
   @minutes == plan.query.filter.minutes
     and @level <= plan.query.variety.fields.size
     and (every lead in @queue.items() { is_sound_lead(lead, @branch, plan, titles, contents) })
@@ -74,14 +74,14 @@ pub spec fn Ranking.is_sound(self, plan: Plan, titles: [Title], contents: Conten
     }
 }
 
-spec fn Ranking.has_same_aim(self, earlier: Ranking) -> Bool {
+spec fn Frontier.has_same_aim(self, earlier: Frontier) -> Bool {
   @level == earlier.level
     and @branch == earlier.branch
     and @minutes == earlier.minutes
     and identical(@known, earlier.known)
 }
 
-spec fn Ranking.has_popped(self, lead: Lead, earlier: Ranking) -> Bool {
+spec fn Frontier.has_popped(self, lead: Lead, earlier: Frontier) -> Bool {
   @has_same_aim(earlier)
     and earlier.queue.items().has(lead)
     and (every other in @queue.items() { earlier.queue.items().has(other) })
@@ -90,20 +90,20 @@ spec fn Ranking.has_popped(self, lead: Lead, earlier: Ranking) -> Bool {
     }
 }
 
-spec fn Ranking.has_added(self, found: [Lead], earlier: Ranking, plan: Plan) -> Bool {
+spec fn Frontier.has_added(self, found: [Lead], earlier: Frontier, plan: Plan) -> Bool {
   @has_same_aim(earlier)
     and (every lead in @queue.items() { earlier.queue.items().has(lead) or found.has(lead) })
     and (every lead in earlier.queue.items() { @queue.items().has(lead) })
     and every lead in found { @queue.items().has(lead) or earlier.is_useless(lead, plan) }
 }
 
-spec fn Ranking.can_jump(self, key: [u8], bound: [u8], plan: Plan) -> Bool {
+spec fn Frontier.can_jump(self, key: [u8], bound: [u8], plan: Plan) -> Bool {
   every title: Title {
     if key <= plan.layout.key_for(title) < bound { not @allows(title, plan) }
   }
 }
 
-spec fn Ranking.is_useless(self, lead: Lead, plan: Plan) -> Bool {
+spec fn Frontier.is_useless(self, lead: Lead, plan: Plan) -> Bool {
   every first: Title {
     if lead.first_key() == plan.layout.key_for(first) and @level <= plan.query.variety.fields.size {
       match lead {
@@ -114,17 +114,17 @@ spec fn Ranking.is_useless(self, lead: Lead, plan: Plan) -> Bool {
   }
 }
 
-spec fn Ranking.is_new(self, entry: Entry, plan: Plan) -> Bool {
+spec fn Frontier.is_new(self, entry: Entry, plan: Plan) -> Bool {
   every title: Title {
     if entry.key == plan.layout.key_for(title) { @allows(title, plan) }
   }
 }
 
 // Whether `best` is the best title that `earlier` wanted, and its child is now known too.
-spec fn Ranking.has_taken(
+spec fn Frontier.has_taken(
   self,
   best: Title,
-  earlier: Ranking,
+  earlier: Frontier,
   plan: Plan,
   titles: [Title],
 ) -> Bool {
@@ -136,10 +136,10 @@ spec fn Ranking.has_taken(
   }
 }
 
-spec fn Ranking.has_found(
+spec fn Frontier.has_found(
   self,
   found: Entry?,
-  earlier: Ranking,
+  earlier: Frontier,
   plan: Plan,
   titles: [Title],
 ) -> Bool {
@@ -168,15 +168,15 @@ proof fn jumps_past_child(plan: Plan, depth: Int) {
   }
 }
 
-proof fn loses_nothing(ranking: Ranking, lead: Lead, plan: Plan) {
-  require ranking.is_useless(lead, plan)
+proof fn loses_nothing(frontier: Frontier, lead: Lead, plan: Plan) {
+  require frontier.is_useless(lead, plan)
   claim every contents: Contents {
     every titles: List<Title> {
       every title in titles {
-        if ranking.level <= plan.query.variety.fields.size
-            and is_sound_lead(lead, ranking.branch, plan, titles, contents)
+        if frontier.level <= plan.query.variety.fields.size
+            and is_sound_lead(lead, frontier.branch, plan, titles, contents)
             and leads_to(lead, title, plan, contents) {
-          not ranking.allows(title, plan)
+          not frontier.allows(title, plan)
         }
       }
     }
@@ -185,9 +185,9 @@ proof fn loses_nothing(ranking: Ranking, lead: Lead, plan: Plan) {
   }
 }
 
-proof fn finds_best(before: Ranking, popped: Ranking, after: Ranking, entry: Entry, plan: Plan) {
+proof fn finds_best(before: Frontier, popped: Frontier, after: Frontier, entry: Entry, plan: Plan) {
   require popped.has_popped(:entry(entry), before) and popped.is_new(entry, plan)
-  require identical(after, Ranking { ..popped, known: after.known })
+  require identical(after, Frontier { ..popped, known: after.known })
   require every best: Title {
     every title: Title {
       if entry.key == plan.layout.key_for(best) {
@@ -218,9 +218,9 @@ proof fn finds_best(before: Ranking, popped: Ranking, after: Ranking, entry: Ent
 }
 
 proof fn opens_subtree(
-  before: Ranking,
-  popped: Ranking,
-  after: Ranking,
+  before: Frontier,
+  popped: Frontier,
+  after: Frontier,
   lead: Lead,
   found: [Lead],
   plan: Plan,
@@ -252,8 +252,8 @@ proof fn opens_subtree(
 }
 
 proof fn keeps_useful_leads(
-  before: Ranking,
-  after: Ranking,
+  before: Frontier,
+  after: Frontier,
   found: [Lead],
   plan: Plan,
   titles: [Title],
@@ -274,7 +274,7 @@ proof fn keeps_useful_leads(
 
 // Whether its keys are those of the probe's branch, and it has found no child that the probe wants.
 // It takes the featured child as found.
-pub spec fn Ranking.is_ready_for(
+pub spec fn Frontier.is_ready_for(
   self,
   probe: Probe,
   plan: Plan,
@@ -286,7 +286,7 @@ pub spec fn Ranking.is_ready_for(
   @is_sound(plan, titles, contents) and @is_aimed_at(probe, plan, titles)
 }
 
-spec fn Ranking.is_aimed_at(self, probe: Probe, plan: Plan, titles: [Title]) -> Bool {
+spec fn Frontier.is_aimed_at(self, probe: Probe, plan: Plan, titles: [Title]) -> Bool {
   plan.query.is_best_first
     and has_unique_ids(titles)
     and @level == probe.within.size
@@ -313,26 +313,26 @@ spec fn is_made_from(answer: Answer, probe: Probe, unranked: Address) -> Bool {
 }
 
 pub proof fn starts_ready(
-  ranking: Ranking,
+  frontier: Frontier,
   probe: Probe,
   passed: List<u8>?,
   plan: Plan,
   titles: [Title],
   contents: Contents,
 ) {
-  require ranking.is_sound(plan, titles, contents) and ranks.can_pass(passed, probe, plan, titles)
-  require every child: List<u8> { ranking.known.has(child) == (passed == child) }
+  require frontier.is_sound(plan, titles, contents) and ranks.can_pass(passed, probe, plan, titles)
+  require every child: List<u8> { frontier.known.has(child) == (passed == child) }
   require plan.query.is_best_first
     and has_unique_ids(titles)
     and ranks.can_be_asked(probe, plan, titles)
-  require ranking.level == probe.within.size
-  require plans.has_keys_of(ranking.branch, Probe { ..probe, after: none })
-  claim ranking.is_ready_for(probe, plan, titles, contents)
+  require frontier.level == probe.within.size
+  require plans.has_keys_of(frontier.branch, Probe { ..probe, after: none })
+  claim frontier.is_ready_for(probe, plan, titles, contents)
 
-  level = ranking.level
+  level = frontier.level
   prove every title in titles {
     if plan.query.filter.matches(title) {
-      is_match_in(ranking.branch, title, plan)
+      is_match_in(frontier.branch, title, plan)
         == spread.agree(ranks.address_for(plan, titles, title), probe.within, 0, level)
     }
   } by {
@@ -351,7 +351,7 @@ pub proof fn starts_ready(
   prove every title in titles {
     if plan.query.filter.matches(title) {
       is_passed = ranks.is_featured_at(plan.query, titles, title, level)
-      ranking.allows(title, plan) != is_passed
+      frontier.allows(title, plan) != is_passed
         and if is_passed { not probe.asks_for(ranks.address_for(plan, titles, title)) }
     }
   } by {
@@ -369,8 +369,8 @@ pub proof fn joins_same_keys(a: Address, b: Address) {
 
 // A child is wanted whole or not at all, so the best of what's wanted beats all of such a child.
 proof fn beats_wanted_child(
-  before: Ranking,
-  after: Ranking,
+  before: Frontier,
+  after: Frontier,
   best: Title,
   member: Title,
   probe: Probe,
@@ -394,8 +394,8 @@ proof fn beats_wanted_child(
 }
 
 proof fn takes_first(
-  before: Ranking,
-  after: Ranking,
+  before: Frontier,
+  after: Frontier,
   best: Title,
   title: Title,
   probe: Probe,
@@ -426,8 +426,8 @@ proof fn takes_first(
 }
 
 proof fn answers_in_order(
-  before: Ranking,
-  after: Ranking,
+  before: Frontier,
+  after: Frontier,
   probe: Probe,
   answer: Answer,
   plan: Plan,
@@ -467,8 +467,8 @@ proof fn answers_in_order(
 }
 
 proof fn answers_with_best(
-  before: Ranking,
-  after: Ranking,
+  before: Frontier,
+  after: Frontier,
   probe: Probe,
   answer: Answer,
   best: Title,

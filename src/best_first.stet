@@ -2,7 +2,7 @@
 //
 // It always follows the lead that may have the highest score. So the first entry that it reaches in
 // a child is that child's best, and from then on it drops the leads inside that child unread.
-part proofs/ranking
+part proofs/best_first
 
 import ./keys
 import ./leads { Lead, goes_before }
@@ -13,7 +13,8 @@ import ./spread { Address, Probe }
 import ./titles { Title, has_unique_ids }
 import ./tree { KeyRange }
 
-pub type Ranking {
+// How far the search of one branch has got.
+pub type Frontier {
   level: Size,  // The position of the children's names in an address.
   branch: KeyRange,
   minutes: Span,
@@ -22,16 +23,16 @@ pub type Ranking {
 }
   claim is_heap(@queue.items(), goes_before)
 
-// `first` has to lead to every match of the branch. The ranking leaves out the child with the
+// `first` has to lead to every match of the branch. The frontier leaves out the child with the
 // prefix `passed`.
-pub fn Ranking.new(
+pub fn Frontier.new(
   plan: Plan,
   level: Size,
   take branch: KeyRange,
   minutes: Span,
   take first: List<Lead>,
   passed: List<u8>?,
-) -> Ranking {
+) -> Frontier {
   claim result.level == level and result.branch == old branch
   claim every child: List<u8> { result.known.has(child) == (passed == child) }
   claim every contents: Contents {
@@ -44,28 +45,28 @@ pub fn Ranking.new(
     }
   }
 
-  var ranking = Ranking { level, branch, minutes }
-  if passed is some(child) { ranking.known.add(child) }
-  spec empty = ranking
-  ranking.add(plan, first)
+  var frontier = Frontier { level, branch, minutes }
+  if passed is some(child) { frontier.known.add(child) }
+  spec empty = frontier
+  frontier.add(plan, first)
   prove every contents: Contents {
     every titles: List<Title> {
       if minutes == plan.query.filter.minutes
           and level <= plan.query.variety.fields.size
           and are_first_leads(old first, old branch, plan, titles, contents) {
-        ranking.is_sound(plan, titles, contents)
+        frontier.is_sound(plan, titles, contents)
       }
     }
   } by {
-    keeps_useful_leads(empty, ranking, old first, plan, titles, contents)
+    keeps_useful_leads(empty, frontier, old first, plan, titles, contents)
   }
 
-  ranking
+  frontier
 }
 
 // Answers a probe of its branch. A name's rank is minus the score of the best match below it, so
 // that higher scores go first.
-pub fn Ranking.answer(
+pub fn Frontier.answer(
   edit self,
   edit file: NodeFile,
   plan: Plan,
@@ -120,13 +121,13 @@ pub fn Ranking.answer(
 
     proof answers_in_order(before, self, probe, Answer { entry, address }, plan)
 
-    // A new ranking starts with the child that its branch was discovered through.
+    // A new frontier starts with the child that its branch was discovered through.
     if probe.covers(address) { return Answer { entry, address } }
   }
 }
 
 // Returns the best match of the best child that it hasn't returned yet.
-fn Ranking.next(edit self, edit file: NodeFile, plan: Plan, edit entries_read: Int) -> Entry? {
+fn Frontier.next(edit self, edit file: NodeFile, plan: Plan, edit entries_read: Int) -> Entry? {
   claim file.follows(old file) and @level == old @level and @branch == old @branch
   claim every contents: Contents {
     every titles: List<Title> {
@@ -172,7 +173,7 @@ fn Ranking.next(edit self, edit file: NodeFile, plan: Plan, edit entries_read: I
   }
 }
 
-fn Ranking.pop(edit self) -> Lead? {
+fn Frontier.pop(edit self) -> Lead? {
   claim if result is some(lead) {
     @has_popped(lead, old self)
   } else {
@@ -182,7 +183,7 @@ fn Ranking.pop(edit self) -> Lead? {
   @queue.pop(goes_before)
 }
 
-fn Ranking.add(edit self, plan: Plan, take found: List<Lead>) {
+fn Frontier.add(edit self, plan: Plan, take found: List<Lead>) {
   claim @has_added(old found, old self, plan)
 
   for at, lead in take found {
@@ -192,7 +193,7 @@ fn Ranking.add(edit self, plan: Plan, take found: List<Lead>) {
   }
 }
 
-fn Ranking.can_drop(self, plan: Plan, lead: Lead) -> Bool {
+fn Frontier.can_drop(self, plan: Plan, lead: Lead) -> Bool {
   claim if result { @is_useless(lead, plan) }
   claim if not result and lead is :entry(entry) { @is_new(entry, plan) }
 
@@ -204,7 +205,7 @@ fn Ranking.can_drop(self, plan: Plan, lead: Lead) -> Bool {
 }
 
 // Like `Plan.jump_from`, but it also jumps past a child that's known.
-fn Ranking.jump_from(self, plan: Plan, key: [u8]) -> List<u8>? {
+fn Frontier.jump_from(self, plan: Plan, key: [u8]) -> List<u8>? {
   claim every title: Title {
     if key == plan.layout.key_for(title) {
       (result is none) == @allows(title, plan)
