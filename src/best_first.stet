@@ -6,7 +6,7 @@ part proofs/best_first
 
 import ./keys
 import ./leads { Lead, goes_before }
-import ./nodes { Contents, Entry, NodeFile, Span }
+import ./nodes { Contents, Entry, NodeFile }
 import ./plans { Plan }
 import ./ranks { Answer }
 import ./spread { Address, Probe }
@@ -17,7 +17,6 @@ import ./tree { KeyRange }
 pub type Frontier {
   level: Size,  // The position of the children's names in an address.
   branch: KeyRange,
-  minutes: Span,
   queue: Heap<Lead> = Heap(),
   known: Set<List<u8>> = Set(),  // The prefix of each child that has been found.
 }
@@ -29,7 +28,6 @@ pub fn Frontier.new(
   plan: Plan,
   level: Size,
   take branch: KeyRange,
-  minutes: Span,
   take first: List<Lead>,
   passed: List<u8>?,
 ) -> Frontier {
@@ -37,22 +35,20 @@ pub fn Frontier.new(
   claim every child: List<u8> { result.known.has(child) == (passed == child) }
   claim every contents: Contents {
     every titles: List<Title> {
-      if minutes == plan.query.filter.minutes
-          and level <= plan.query.variety.fields.size
+      if level <= plan.query.variety.fields.size
           and are_first_leads(old first, old branch, plan, titles, contents) {
         result.is_sound(plan, titles, contents)
       }
     }
   }
 
-  var frontier = Frontier { level, branch, minutes }
+  var frontier = Frontier { level, branch }
   if passed is some(child) { frontier.known.add(child) }
   spec empty = frontier
   frontier.add(plan, first)
   prove every contents: Contents {
     every titles: List<Title> {
-      if minutes == plan.query.filter.minutes
-          and level <= plan.query.variety.fields.size
+      if level <= plan.query.variety.fields.size
           and are_first_leads(old first, old branch, plan, titles, contents) {
         frontier.is_sound(plan, titles, contents)
       }
@@ -164,7 +160,7 @@ fn Frontier.next(edit self, edit file: NodeFile, plan: Plan, edit entries_read: 
       }
       :subtree(subtree) => {
         inside = KeyRange { start: copy @branch.start, end: subtree.end }
-        found = leads.below(subtree.link, edit file, inside, @minutes)
+        found = leads.below(subtree.link, edit file, inside, plan.minutes)
         spec below = found
         @add(plan, found)
         proof opens_subtree(before, popped, self, followed, below, plan)

@@ -25,9 +25,7 @@ pub fn find(edit db: Store, query: Query, plan: Plan) -> Answer? {
 
   title = try catalog.find(edit db, try query.featured_id)
   entry = try plan.layout.entry_for(title)
-  if not (query.filter.minutes.has(entry.measure) and plan.jump_from(entry.key) is none) {
-    return none
-  }
+  if not plan.matches(entry) { return none }
 
   Answer { address: plan.address_of(entry.key).map(name => (featured_rank, name.1)), entry }
 }

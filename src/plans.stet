@@ -4,7 +4,7 @@ part proofs/plans
 
 import ./index { Index }
 import ./keys
-import ./nodes { Span }
+import ./nodes { Entry, Span }
 import ./spread { Address, Name, Probe }
 import ./titles { Field, Order, Title }
 import ./tree { KeyRange }
@@ -38,13 +38,16 @@ fn Filter.choices(self, field: Field) -> List<List<u8>> {
 // index has it. Any other level is a column.
 type Level = pinned(Text) | column(Size)
 
+// Only proofs can see its query, so it keeps the filter as `minutes` and `choices`.
 pub type Plan {
   pub readonly layout: Index,
-  choices: List<List<List<u8>>>,  // The filter's, for each column.
+  pub readonly minutes: Span,
+  choices: List<List<List<u8>>>,  // For each column.
   levels: List<Level>,
   pub readonly query: ProofOnly<Query>,
   cuts: ProofOnly<List<Size>>,  // How many of a key's parts come before each name, and then all.
 }
+  claim @minutes == @query.filter.minutes
   claim @choices.size == @layout.columns.size
   claim every at, field in @layout.columns { @query.filter.has_choices(field, @choices[at]) }
   claim @levels.size == @query.variety.fields.size and @cuts.size == @levels.size + 2
@@ -85,7 +88,8 @@ pub fn Plan.of(query: Query, layout: Index) -> Plan? {
   }
 
   spec cuts = cuts + [layout.columns.size + 1]
-  Plan { layout, choices, levels, query: proof_only(query), cuts: proof_only(cuts) }
+  minutes = query.filter.minutes
+  Plan { layout, minutes, choices, levels, query: proof_only(query), cuts: proof_only(cuts) }
 }
 
 // Prefers the index that has the filtered fields earliest, since its jumps are the longest.
@@ -94,6 +98,10 @@ pub fn Plan.best(query: Query, indexes: [Index]) -> Plan? {
 
   plans = indexes.filter_map(layout => Plan.of(query, layout))
   plans.min_by(plan => plan.choices.map(parts => parts.is_empty()))
+}
+
+pub fn Plan.matches(self, entry: Entry) -> Bool {
+  @minutes.has(entry.measure) and @jump_from(entry.key) is none
 }
 
 // Returns none if the key's fields match. Otherwise it returns a later bound, and no key between

@@ -179,11 +179,9 @@ type Source = stored(Tree) | temporary(List<Entry>)
 type Prober {
   plan: Plan,
   source: Source,
-  minutes: Span,
   entries_read: Int = 0,
   frontiers: Map<Probe, Frontier> = Map(),  // Each is kept under the next probe of its branch.
 }
-  claim @minutes == @plan.query.filter.minutes
 
 fn Prober.new(edit db: Store, query: Query) -> Prober {
   claim db.file.follows(old db.file) and identical(db.trees, old db.trees)
@@ -207,19 +205,15 @@ fn Prober.new(edit db: Store, query: Query) -> Prober {
     }
   }
 
-  minutes = query.filter.minutes
   if Plan.best(query, catalog.indexes(db)) is some(plan) {
-    return Prober { plan, source: :stored(catalog.index_tree(db, plan.layout)), minutes }
+    return Prober { plan, source: :stored(catalog.index_tree(db, plan.layout)) }
   }
 
   plan = Plan.of(query, Index.starting_with(query.variety))
     else panic("an index fits the order that it starts with")
-  var entries = catalog.entries_for(edit db, plan.layout, entry => {
-    minutes.has(entry.measure) and plan.jump_from(entry.key) is none
-  })
-
+  var entries = catalog.entries_for(edit db, plan.layout, entry => plan.matches(entry))
   entries.sort_by(entry => entry.key[..])
-  Prober { plan, source: :temporary(entries), minutes }
+  Prober { plan, source: :temporary(entries) }
 }
 
 fn Prober.answer_by_name(
@@ -308,7 +302,7 @@ fn Prober.new_frontier(self, probe: Probe, passed: List<u8>?) -> Frontier {
 
   branch = keys_covered(Probe { ..probe, after: none })
   first = @leads_in(branch)
-  Frontier.new(@plan, probe.within.size, branch, @minutes, first, passed)
+  Frontier.new(@plan, probe.within.size, branch, first, passed)
 }
 
 fn Prober.leads_in(self, keys: KeyRange) -> List<Lead> {
@@ -323,8 +317,8 @@ fn Prober.leads_in(self, keys: KeyRange) -> List<Lead> {
   }
 
   match @source {
-    :stored(index_tree) => leads.to_tree(index_tree, keys, @minutes)
-    :temporary(entries) => leads.to_entries(entries, keys, @minutes)
+    :stored(index_tree) => leads.to_tree(index_tree, keys, @plan.minutes)
+    :temporary(entries) => leads.to_entries(entries, keys, @plan.minutes)
   }
 }
 
@@ -402,8 +396,8 @@ fn Prober.first_match(edit self, edit file: NodeFile, covered: KeyRange) -> Entr
 
 fn Prober.seek(self, edit file: NodeFile, keys: KeyRange) -> Entry? {
   match @source {
-    :stored(index_tree) => index_tree.seek(edit file, keys, @minutes)
-    :temporary(entries) => tree.seek_in(entries, keys, @minutes)
+    :stored(index_tree) => index_tree.seek(edit file, keys, @plan.minutes)
+    :temporary(entries) => tree.seek_in(entries, keys, @plan.minutes)
   }
 }
 

@@ -64,8 +64,7 @@ pub proof fn lead_to_titles(
 
 // Whether its queue leads only to titles, and to all that it wants.
 pub spec fn Frontier.is_sound(self, plan: Plan, titles: [Title], contents: Contents) -> Bool {
-  @minutes == plan.query.filter.minutes
-    and @level <= plan.query.variety.fields.size
+  @level <= plan.query.variety.fields.size
     and (every lead in @queue.items() { is_sound_lead(lead, @branch, plan, titles, contents) })
     and every title in titles {
       if @wants(title, plan) {
@@ -75,10 +74,7 @@ pub spec fn Frontier.is_sound(self, plan: Plan, titles: [Title], contents: Conte
 }
 
 spec fn Frontier.has_same_aim(self, earlier: Frontier) -> Bool {
-  @level == earlier.level
-    and @branch == earlier.branch
-    and @minutes == earlier.minutes
-    and identical(@known, earlier.known)
+  @level == earlier.level and @branch == earlier.branch and identical(@known, earlier.known)
 }
 
 spec fn Frontier.has_popped(self, lead: Lead, earlier: Frontier) -> Bool {
@@ -234,7 +230,7 @@ proof fn opens_subtree(
             found,
             lead.entries(contents),
             KeyRange { ..before.branch, end: subtree.end },
-            before.minutes,
+            plan.minutes,
             contents,
           ) {
         after.is_sound(plan, titles, contents)

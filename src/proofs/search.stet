@@ -32,7 +32,7 @@ spec fn Prober.has_ready_frontiers(self, titles: [Title], contents: Contents) ->
 
 // Whether this many seeks account for the nodes that were read.
 spec fn Prober.has_paid_for(self, nodes_read: Int, seeks: Int) -> Bool {
-  if @source is :stored(index_tree) and is_open_ended(@minutes) {
+  if @source is :stored(index_tree) and is_open_ended(@plan.minutes) {
     nodes_read <= 2 * index_tree.levels() * seeks
   }
 }
