@@ -105,11 +105,11 @@ pub fn Frontier.answer(
     spec unranked = address
     for level in 0..address.size {
       invariant address.size == unranked.size
-      invariant every i in 0..address.size { address[i].1 == unranked[i].1 }
-      invariant every i in 0..level { address[i].0 == rank_given(probe, entry, i) }
+      invariant every i in 0..address.size { address[i].piece == unranked[i].piece }
+      invariant every i in 0..level { address[i].rank == rank_given(probe, entry, i) }
 
-      address[level].0 = if level < probe.within.size {
-        probe.within[level].0
+      address[level].rank = if level < probe.within.size {
+        probe.within[level].rank
       } else {
         -entry.score
       }

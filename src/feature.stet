@@ -27,7 +27,10 @@ pub fn find(edit db: Store, query: Query, plan: Plan) -> Answer? {
   entry = try plan.layout.entry_for(title)
   if not plan.matches(entry) { return none }
 
-  Answer { address: plan.address_of(entry.key).map(name => (featured_rank, name.1)), entry }
+  Answer {
+    address: plan.address_of(entry.key).map(name => spread.Name { ..name, rank: featured_rank }),
+    entry,
+  }
 }
 
 // Returns the prefix of the featured title's branch, at the level of the probe's children.

@@ -184,11 +184,11 @@ pub fn Plan.address_of(self, key: [u8]) -> Address {
       columns_passed += 1
     }
 
-    address.push((0, key[start..end]))
+    address.push(Name { rank: 0, piece: key[start..end] })
   }
 
   proof cuts_name(self, key, @levels.size, end, key.size)
-  address.push((0, key[end..]))
+  address.push(Name { rank: 0, piece: key[end..] })
   address
 }
 
@@ -198,7 +198,7 @@ pub fn Plan.prefix_of(self, key: [u8], depth: Int) -> List<u8> {
     if key == @layout.key_for(title) { result == @prefix_for(title, depth) }
   }
 
-  @address_of(key)[..depth].flat_map(name => name.1)
+  @address_of(key)[..depth].flat_map(name => name.piece)
 }
 
 // Returns the field's value that a branch with this name stands for.
@@ -214,9 +214,9 @@ pub fn Plan.label(self, level: Int, name: Name) -> Text {
       value
     }
     :column(_) => {
-      texts = keys.texts_of(name.1)
+      texts = keys.texts_of(name.piece)
       prove every title: Title {
-        if name.1 == @address_for(title)[level].1 { texts == @texts_at(level, title) }
+        if name.piece == @address_for(title)[level].piece { texts == @texts_at(level, title) }
       } by {
         keys.is_read_one_way(texts, @texts_at(level, title))
       }
@@ -230,9 +230,9 @@ pub fn Plan.label(self, level: Int, name: Name) -> Text {
 pub fn keys_covered(probe: Probe) -> KeyRange {
   claim has_keys_of(result, probe)
 
-  prefix = probe.within.flat_map(name => name.1)
-  start = if probe.after is some(name) and name.0 != featured_rank {
-    keys.past(prefix + name.1)
+  prefix = probe.within.flat_map(name => name.piece)
+  start = if probe.after is some(name) and name.rank != featured_rank {
+    keys.past(prefix + name.piece)
   } else {
     prefix
   }
@@ -260,8 +260,13 @@ pub spec fn Plan.address_for(self, title: Title) -> Address {
   opaque
 
   claim result.size == @levels.size + 1 and result.size == @query.variety.fields.size + 1
-  claim every level in 0..result.size { result[level].1 == keys.joined(@texts_at(level, title)) }
-  claim every name in result { name.0 == 0 and name.1.size <= @layout.key_for(title).size }
+  claim every level in 0..result.size {
+    result[level].piece == keys.joined(@texts_at(level, title))
+  }
+
+  claim every name in result {
+    name.rank == 0 and name.piece.size <= @layout.key_for(title).size
+  }
 
   prove every level in 0..=@levels.size {
     keys.joined(@texts_at(level, title)).size <= @layout.key_for(title).size
@@ -269,29 +274,30 @@ pub spec fn Plan.address_for(self, title: Title) -> Address {
     keys.joins_at(@layout.texts_for(title), @cuts[level], @cuts[level + 1])
   }
 
-  range_list(0, @levels.size + 1).map(level => (0, keys.joined(@texts_at(level, title))))
+  range_list(0, @levels.size + 1)
+    .map(level => Name { rank: 0, piece: keys.joined(@texts_at(level, title)) })
 }
 
 pub spec fn Plan.prefix_for(self, title: Title, depth: Int) -> [u8] {
   if not (0 <= depth <= @levels.size + 1) { return [] }
-  @address_for(title)[..depth].flat_map(name => name.1)
+  @address_for(title)[..depth].flat_map(name => name.piece)
 }
 
 // Whether every match whose address has this name at this level has this value for that level.
 pub spec fn Plan.is_label(self, value: Str, level: Int, name: Name) -> Bool {
   0 <= level < @query.variety.fields.size and every title: Title {
-    if @query.filter.allows(title) and name.1 == @address_for(title)[level].1 {
+    if @query.filter.allows(title) and name.piece == @address_for(title)[level].piece {
       value == title.value_of(@query.variety.fields[level])
     }
   }
 }
 
 pub spec fn has_keys_of(range: KeyRange, probe: Probe) -> Bool {
-  prefix = probe.within.flat_map(name => name.1)
+  prefix = probe.within.flat_map(name => name.piece)
   range.end == prefix + [0xFF]
     and range.start
-      == if probe.after is some(name) and name.0 != featured_rank {
-        prefix + name.1 + [0xFF]
+      == if probe.after is some(name) and name.rank != featured_rank {
+        prefix + name.piece + [0xFF]
       } else {
         prefix
       }
@@ -356,7 +362,7 @@ pub proof fn sorts_as_its_key(plan: Plan, a: Title, b: Title, level: Int) {
 pub proof fn names_sort_as_keys(plan: Plan, a: Title, b: Title, level: Int) {
   require plan.query.filter.allows(a) and plan.query.filter.allows(b)
   require plan.query.is_same_branch(a, b, level)
-  claim if plan.address_for(a)[level].1 < plan.address_for(b)[level].1 {
+  claim if plan.address_for(a)[level].piece < plan.address_for(b)[level].piece {
     plan.layout.key_for(a) < plan.layout.key_for(b)
   } by {
     has_branches_by_value(plan, a, b, level)

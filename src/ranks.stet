@@ -2,7 +2,7 @@
 import ./index { Index }
 import ./nodes { Entry }
 import ./plans { Plan, Query, featured_rank }
-import ./spread { Address, Probe }
+import ./spread { Address, Name, Probe }
 import ./titles { Title, has_unique_ids }
 
 pub data Answer { entry: Entry, address: Address }
@@ -98,16 +98,19 @@ pub spec fn address_for(plan: Plan, titles: [Title], title: Title) -> Address {
 
   claim result.size == plan.query.variety.fields.size + 1
   claim every level in 0..result.size {
-    result[level].0 == rank(plan.query, titles, title, level)
-      and result[level].1 == plan.address_for(title)[level].1
+    result[level].rank == rank(plan.query, titles, title, level)
+      and result[level].piece == plan.address_for(title)[level].piece
   }
 
   claim every name in result {
-    featured_rank <= name.0 <= 0 and name.1.size <= plan.layout.key_for(title).size
+    featured_rank <= name.rank <= 0 and name.piece.size <= plan.layout.key_for(title).size
   }
 
   range_list(0, plan.query.variety.fields.size + 1).map(level => {
-    (rank(plan.query, titles, title, level), plan.address_for(title)[level].1)
+    Name {
+      rank: rank(plan.query, titles, title, level),
+      piece: plan.address_for(title)[level].piece,
+    }
   })
 }
 
@@ -297,7 +300,7 @@ pub proof fn has_earlier_name(plan: Plan, titles: [Title], a: Title, b: Title, d
   plans.names_sort_as_keys(plan, b, a, depth)
   if depth < plan.query.variety.fields.size {
     plans.names_one_value(plan, a, b, depth)
-  } else if plan.address_for(a)[depth].1 == plan.address_for(b)[depth].1 {
+  } else if plan.address_for(a)[depth].piece == plan.address_for(b)[depth].piece {
     plans.has_branches_by_value(plan, a, b, depth)
     plans.has_own_address(plan, a, b)
   }

@@ -248,7 +248,7 @@ fn Prober.answer_by_name(
   spec found = first
   answer: Answer? = if take first is some(entry) {
     var address = @plan.address_of(entry.key)
-    for level, name in probe.within { address[level].0 = name.0 }
+    for level, name in probe.within { address[level].rank = name.rank }
 
     Answer { address, entry }
   } else {

@@ -7,8 +7,10 @@
 // The rules that a Selection keeps are the five `pub proof fn`s at the end of this file.
 part proofs/spread
 
-// A rank, and then a piece of a key. Siblings take their turns in the order of their names.
-pub type Name = (Int, List<u8>)
+// Siblings take their turns in the order of their names: by rank, and then by their piece of a key.
+pub data Name { rank: Int, piece: List<u8> }
+
+Name is Ordered
 
 // The names of the branches above a match, from the top down, and then the match's own name.
 pub type Address = List<Name>
@@ -187,7 +189,7 @@ pub fn Selection.new(levels: Size, count: Size, skip: Size = 0) -> Selection {
   Selection {
     skip,
     wanted: skip + count,
-    root: Branch { name: (0, []), level: 0, height: levels + 1 },
+    root: Branch { name: Name { rank: 0, piece: [] }, level: 0, height: levels + 1 },
   }
 }
 

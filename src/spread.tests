@@ -1,5 +1,5 @@
 // In these tests each letter is a name, so "ax1" is match 1 in branch x of branch a.
-fn address_of(word: Str) -> Address { word.bytes.map(letter => (0, [letter])) }
+fn address_of(word: Str) -> Address { word.bytes.map(letter => Name { rank: 0, piece: [letter] }) }
 
 fn select(words: [Text], levels: Size, wanted: Size) -> Selection {
   select_from(words.sorted().map(word => address_of(word)), levels, wanted)
@@ -16,7 +16,7 @@ fn select_from(matches: [Address], levels: Size, wanted: Size) -> Selection {
 }
 
 fn Selection.words(self) -> List<Text> {
-  @chosen.map(address => address.map(name => name.1.utf8_lossy()).join(""))
+  @chosen.map(address => address.map(name => name.piece.utf8_lossy()).join(""))
 }
 
 test "every branch gets a place before any gets a second" {
@@ -36,7 +36,7 @@ test "a branch that runs out leaves its places to its siblings" {
 
 test "a lower rank goes first in every round, whatever the keys" {
   var matches = ["b1", "b2", "a1", "a2"].map(word => address_of(word))
-  for edit address in matches[..2] { address[0].0 = -1 }
+  for edit address in matches[..2] { address[0].rank = -1 }
   expect select_from(matches, 1, 4).words() == ["b1", "a1", "b2", "a2"]
 }
 

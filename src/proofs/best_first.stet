@@ -298,13 +298,13 @@ spec fn Frontier.is_aimed_at(self, probe: Probe, plan: Plan, titles: [Title]) ->
 }
 
 spec fn rank_given(probe: Probe, entry: Entry, level: Int) -> Int {
-  if 0 <= level < probe.within.size { probe.within[level].0 } else { -entry.score }
+  if 0 <= level < probe.within.size { probe.within[level].rank } else { -entry.score }
 }
 
 spec fn is_made_from(answer: Answer, probe: Probe, unranked: Address) -> Bool {
   answer.address.size == unranked.size and every level in 0..unranked.size {
-    answer.address[level].0 == rank_given(probe, answer.entry, level)
-      and answer.address[level].1 == unranked[level].1
+    answer.address[level].rank == rank_given(probe, answer.entry, level)
+      and answer.address[level].piece == unranked[level].piece
   }
 }
 
@@ -356,9 +356,9 @@ pub proof fn starts_ready(
 }
 
 pub proof fn joins_same_keys(a: Address, b: Address) {
-  require a.size == b.size and every i in 0..a.size { a[i].1 == b[i].1 }
+  require a.size == b.size and every i in 0..a.size { a[i].piece == b[i].piece }
   decreases a.size
-  claim a.flat_map(name => name.1) == b.flat_map(name => name.1)
+  claim a.flat_map(name => name.piece) == b.flat_map(name => name.piece)
 
   if a.size > 0 { joins_same_keys(a[..a.size - 1], b[..a.size - 1]) }
 }

@@ -149,7 +149,7 @@ proof fn cuts_name(plan: Plan, key: [u8], level: Int, start: Int, end: Int) {
     if key == plan.layout.key_for(title)
         and start == keys.joined(plan.layout.texts_for(title)[..plan.cuts[level]]).size
         and end == keys.joined(plan.layout.texts_for(title)[..plan.cuts[level + 1]]).size {
-      key[start..end] == plan.address_for(title)[level].1
+      key[start..end] == plan.address_for(title)[level].piece
     }
   } by {
     keys.joins_at(plan.layout.texts_for(title), plan.cuts[level], plan.cuts[level + 1])
@@ -164,7 +164,7 @@ proof fn has_pinned_value(filter: Filter, field: Field, value: Str, title: Title
 proof fn names_join(plan: Plan, title: Title, level: Int) {
   require 0 <= level <= plan.levels.size + 1
   decreases level
-  claim plan.address_for(title)[..level].flat_map(name => name.1)
+  claim plan.address_for(title)[..level].flat_map(name => name.piece)
     == keys.joined(plan.layout.texts_for(title)[..plan.cuts[level]])
 
   if level > 0 { names_join(plan, title, level - 1) }

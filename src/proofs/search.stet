@@ -101,7 +101,7 @@ proof fn addresses_fit(selection: Selection, chosen: [Title], plan: Plan, titles
   require is_on_course(selection, chosen, plan, titles)
   claim every address in addresses_of_matches(plan, titles) {
     address.size == selection.root.height and every name in address {
-      featured_rank <= name.0 <= 0 and name.1.size <= Size.max_items()
+      featured_rank <= name.rank <= 0 and name.piece.size <= Size.max_items()
     }
   }
 }
@@ -109,8 +109,8 @@ proof fn addresses_fit(selection: Selection, chosen: [Title], plan: Plan, titles
 // Whether the address is `unranked`, but for the ranks that it takes from `above`.
 spec fn has_ranks_of(address: Address, above: [spread.Name], unranked: Address) -> Bool {
   address.size == unranked.size and every level, name in address {
-    name.1 == unranked[level].1
-      and name.0 == if level < above.size { above[level].0 } else { unranked[level].0 }
+    name.piece == unranked[level].piece
+      and name.rank == if level < above.size { above[level].rank } else { unranked[level].rank }
   }
 }
 
@@ -202,8 +202,12 @@ proof fn asks_for_its_keys(
 // The probe that has the same keys where no title is featured.
 spec fn without_ranks(probe: Probe) -> Probe {
   Probe {
-    within: probe.within.map(name => (0, name.1)),
-    after: if probe.after is some(name) and name.0 != featured_rank { (0, name.1) } else { none },
+    within: probe.within.map(name => spread.Name { ..name, rank: 0 }),
+    after: if probe.after is some(name) and name.rank != featured_rank {
+      spread.Name { ..name, rank: 0 }
+    } else {
+      none
+    },
   }
 }
 
@@ -544,7 +548,7 @@ proof fn has_shown_child(
     and plan.query.is_same_branch(title, member, parent.level)
   require parent.level < plan.query.variety.fields.size
   claim plan.query.filter.allows(title) and any child in parent.children {
-    child.shown != 0 and child.name.1 == plan.address_for(title)[parent.level].1
+    child.shown != 0 and child.name.piece == plan.address_for(title)[parent.level].piece
   }
 
   address = address_for(plan, titles, title)
