@@ -5,6 +5,7 @@ import json
 import ./catalog
 import ./index { Index }
 import ./nodes { Span }
+import ./outcomes { Outcome }
 import ./plans { Filter, Query }
 import ./report
 import ./search
@@ -103,7 +104,7 @@ fn Search.query(self) -> Query {
   }
 }
 
-fn Search.format(self, outcome: search.Outcome) -> Text {
+fn Search.format(self, outcome: Outcome) -> Text {
   if @json { return json.encode_deep(outcome) + "\n" }
   if @ids { report.ids(outcome) } else { report.text(outcome) }
 }

@@ -6,7 +6,7 @@ import ./index { Index }
 import ./keys
 import ./plans { Query }
 import ./ranks { featured_of, has_earlier_turn }
-import ./search { is_even, is_in_turn, is_listing, places }
+import ./rules { is_even, is_in_turn, is_listing, places }
 import ./spread { page_of }
 import ./titles { Title, has_unique_ids }
 

@@ -1,7 +1,7 @@
 // A search's outcome as text for a person.
 import unicode
+import ./outcomes { Allocation, Outcome }
 import ./printable { printable }
-import ./search { Allocation, Outcome }
 import ./titles { Order, Title }
 
 const max_aligned_chars = 120

@@ -1,7 +1,7 @@
 import random { Rng }
 import system { FakeDisk }
 import ./plans { Filter }
-import ./titles { NewScore, Order, Score, Status, usual_order }
+import ./titles { Field, NewScore, Order, Score, Status, usual_order }
 
 with Fs, Disk, FileInfo, FileControl = FakeDisk.new()
 

@@ -424,38 +424,6 @@ proof fn pair_is_even(
   has_same_places(selection.chosen, chosen, plan, titles, other, depth + 1)
 }
 
-// The positions of the children that have a place on the page.
-spec fn shown_positions(children: [Branch]) -> [Int] {
-  claim every at in result { 0 <= at < children.size and children[at].shown != 0 }
-  claim every at, child in children { child.shown == 0 or result.has(at) }
-  claim every j in 0..result.size {
-    every i in 0..j { result[i] < result[j] }
-  }
-
-  last = children.last() else return []
-  others = shown_positions(children[..children.size - 1])
-  if last.shown == 0 { others } else { others + [children.size - 1] }
-}
-
-// Whether the allocations copy those children, with each name turned into its field's value.
-spec fn are_copies(allocations: [Allocation], parent: Branch, plan: Plan) -> Bool {
-  decreases parent.height
-
-  field = plan.query.variety.fields.get(parent.level) else return allocations.is_empty()
-  positions = shown_positions(parent.children)
-  allocations.size == positions.size and every at, position in positions {
-    is_copy(allocations[at], parent.children[position], field, plan)
-      and are_copies(allocations[at].branches, parent.children[position], plan)
-  }
-}
-
-spec fn is_copy(allocation: Allocation, child: Branch, field: Field, plan: Plan) -> Bool {
-  allocation.field == field
-    and allocation.places == child.shown
-    and allocation.ran_out == child.is_exhausted()
-    and plan.is_label(allocation.value, child.level - 1, child.name)
-}
-
 // Returns a chosen title that's below one of a branch's children.
 spec fn title_below(
   selection: Selection,
