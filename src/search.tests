@@ -1,5 +1,6 @@
 import random { Rng }
 import system { FakeDisk }
+import ./nodes { Span }
 import ./plans { Filter }
 import ./titles { Field, NewScore, Order, Score, Status, usual_order }
 
