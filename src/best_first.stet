@@ -23,16 +23,16 @@ pub type Frontier {
   claim is_heap(@queue.items(), goes_before)
 
 // `first` has to lead to every match of the branch. The frontier leaves out the child with the
-// prefix `passed`.
+// prefix `left_out`.
 pub fn Frontier.new(
   plan: Plan,
   level: Size,
   take branch: KeyRange,
   take first: List<Lead>,
-  passed: List<u8>?,
+  left_out: List<u8>?,
 ) -> Frontier {
   claim result.level == level and result.branch == old branch
-  claim every child: List<u8> { result.known.has(child) == (passed == child) }
+  claim every child: List<u8> { result.known.has(child) == (left_out == child) }
   claim every contents: Contents {
     every titles: List<Title> {
       if level <= plan.query.variety.fields.size
@@ -43,7 +43,7 @@ pub fn Frontier.new(
   }
 
   var frontier = Frontier { level, branch }
-  if passed is some(child) { frontier.known.add(child) }
+  if left_out is some(child) { frontier.known.add(child) }
   spec empty = frontier
   frontier.add(plan, first)
   prove every contents: Contents {

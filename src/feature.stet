@@ -2,14 +2,16 @@
 //
 // Every name in its address has the lowest rank. So it answers the first probe, and its branches
 // have the first turn in every round. The index still has it in its usual place, so a later probe
-// has to pass over the child that it's in.
+// has to leave out the child that it's in.
 import ./catalog
+import ./keys
 import ./nodes { Contents }
-import ./plans { Plan, Query, featured_rank }
+import ./plans { Plan, Query, featured_rank, keys_covered, keys_within }
 import ./ranks { Answer, address_for, featured_of }
 import ./spread { Probe }
 import ./store { Store }
 import ./titles { Title, has_unique_ids }
+import ./tree { KeyRange }
 
 // Returns none unless the query names a title, and that title is a match.
 pub fn find(edit db: Store, query: Query, plan: Plan) -> Answer? {
@@ -34,16 +36,44 @@ pub fn find(edit db: Store, query: Query, plan: Plan) -> Answer? {
 }
 
 // Returns the prefix of the featured title's branch, at the level of the probe's children.
-pub fn child_to_pass(featured: Answer?, probe: Probe, plan: Plan) -> List<u8>? {
-  claim (result is none) == (featured is none)
+pub fn child_prefix(featured: Answer, probe: Probe, plan: Plan) -> List<u8> {
   claim every titles: List<Title> {
-    if is_found(featured, plan, titles)
-        and not (featured is some(first) and probe.asks_for(first.address)) {
-      ranks.can_pass(result, probe, plan, titles)
+    if is_found(featured, plan, titles) { ranks.is_featured_child(result, probe, plan, titles) }
+  }
+
+  plan.prefix_of(featured.entry.key, probe.within.size + 1)
+}
+
+pub data Sides { before: KeyRange, after: KeyRange }
+
+// Returns the keys that a probe asks for on each side of the featured child, without `--best`.
+pub fn keys_beside(featured: Answer, probe: Probe, plan: Plan) -> Sides {
+  proved require not plan.query.is_best_first and not probe.asks_for(featured.address)
+  claim result.before.end <= result.after.start
+  claim every titles: List<Title> {
+    if is_found(featured, plan, titles) and ranks.can_be_asked(probe, plan, titles) {
+      every title in titles {
+        key = plan.layout.key_for(title)
+        if plan.query.filter.matches(title) {
+          probe.asks_for(address_for(plan, titles, title))
+            == (result.before.has(key) or result.after.has(key))
+        }
+      }
     }
   }
 
-  plan.prefix_of((try featured).entry.key, probe.within.size + 1)
+  // The featured child goes first wherever its keys are, so all its siblings come after it.
+  is_after_featured = probe.after == featured.address[probe.within.size]
+  covered = if is_after_featured { keys_within(probe.within) } else { keys_covered(probe) }
+  child = child_prefix(featured, probe, plan)
+  proof ranks.asks_by_key(probe, covered, child, plan)
+  before = KeyRange { ..covered, end: min(covered.end, child) }
+  after = KeyRange { ..covered, start: max(covered.start, keys.past(child)) }
+  Sides { before, after }
+}
+
+pub spec fn is_asked_for(featured: Answer?, probe: Probe) -> Bool {
+  featured is some(found) and probe.asks_for(found.address)
 }
 
 // Whether it's the featured title's entry and address, or is none if no match is featured.

@@ -75,7 +75,7 @@ pub fn Plan.of(query: Query, layout: Index) -> Plan? {
 
     while (try choices.get(column)).size == 1 {
       invariant cuts[done] <= column <= layout.columns.size
-      invariant every passed in cuts[done]..column { query.filter.pins(layout.columns[passed]) }
+      invariant every pinned in cuts[done]..column { query.filter.pins(layout.columns[pinned]) }
 
       column += 1
     }
@@ -151,37 +151,37 @@ pub fn Plan.address_of(self, key: [u8]) -> Address {
     if key == @layout.key_for(title) { result == @address_for(title) }
   }
 
-  var address = List<Name>(), end = 0, columns_passed = 0
+  var address = List<Name>(), end = 0, columns_cut = 0
   for at, level in @levels {
-    invariant columns_passed == @cuts[at] and address.size == at
+    invariant columns_cut == @cuts[at] and address.size == at
     invariant every title: Title {
       if key == @layout.key_for(title) {
-        end == keys.joined(@layout.texts_for(title)[..columns_passed]).size
+        end == keys.joined(@layout.texts_for(title)[..columns_cut]).size
           and address == @address_for(title)[..at]
       }
     }
 
     start = end
-    while level is :column(column) and columns_passed <= column {
-      invariant @cuts[at] <= columns_passed <= @cuts[at + 1]
+    while level is :column(column) and columns_cut <= column {
+      invariant @cuts[at] <= columns_cut <= @cuts[at + 1]
       invariant every title: Title {
         if key == @layout.key_for(title) {
-          end == keys.joined(@layout.texts_for(title)[..columns_passed]).size
+          end == keys.joined(@layout.texts_for(title)[..columns_cut]).size
         }
       }
 
       prove every title: Title {
         keys.ends_part(
           @layout.key_for(title),
-          keys.joined(@layout.texts_for(title)[..columns_passed]).size,
-          keys.joined(@layout.texts_for(title)[..columns_passed + 1]).size,
+          keys.joined(@layout.texts_for(title)[..columns_cut]).size,
+          keys.joined(@layout.texts_for(title)[..columns_cut + 1]).size,
         )
       } by {
-        keys.has_part_at(@layout.texts_for(title), columns_passed)
+        keys.has_part_at(@layout.texts_for(title), columns_cut)
       }
 
       end = keys.part_end(key, end)
-      columns_passed += 1
+      columns_cut += 1
     }
 
     address.push(Name { rank: 0, piece: key[start..end] })
@@ -226,18 +226,21 @@ pub fn Plan.label(self, level: Int, name: Name) -> Text {
   }
 }
 
-// The featured child goes first wherever its keys are, so any key may be in a later child.
+// Returns the keys of the branch that these names lead to.
+pub fn keys_within(names: [Name]) -> KeyRange {
+  claim result.start == joined_pieces(names) and result.end == result.start + [0xFF]
+
+  start = names.flat_map(name => name.piece)
+  KeyRange { end: keys.past(start), start }
+}
+
+// Returns the keys that a probe covers, if its branch's children go in the order of their keys.
 pub fn keys_covered(probe: Probe) -> KeyRange {
   claim has_keys_of(result, probe)
 
-  prefix = probe.within.flat_map(name => name.piece)
-  start = if probe.after is some(name) and name.rank != featured_rank {
-    keys.past(prefix + name.piece)
-  } else {
-    prefix
-  }
-
-  KeyRange { start, end: keys.past(prefix) }
+  var covered = keys_within(probe.within)
+  if probe.after is some(name) { covered.start = keys.past(covered.start + name.piece) }
+  covered
 }
 
 // Whether the title has one of the given values, for each field that the filter mentions.
@@ -292,15 +295,12 @@ pub spec fn Plan.is_label(self, value: Str, level: Int, name: Name) -> Bool {
   }
 }
 
+pub spec fn joined_pieces(names: [Name]) -> [u8] { names.flat_map(name => name.piece) }
+
 pub spec fn has_keys_of(range: KeyRange, probe: Probe) -> Bool {
-  prefix = probe.within.flat_map(name => name.piece)
+  prefix = joined_pieces(probe.within)
   range.end == prefix + [0xFF]
-    and range.start
-      == if probe.after is some(name) and name.rank != featured_rank {
-        prefix + name.piece + [0xFF]
-      } else {
-        prefix
-      }
+    and range.start == if probe.after is some(name) { prefix + name.piece + [0xFF] } else { prefix }
 }
 
 // Whether two titles have the same values for the first `depth` levels of variety.

@@ -4,6 +4,7 @@ import ./nodes { Entry }
 import ./plans { Plan, Query, featured_rank }
 import ./spread { Address, Name, Probe }
 import ./titles { Title, has_unique_ids }
+import ./tree { KeyRange }
 
 pub data Answer { entry: Entry, address: Address }
 
@@ -157,46 +158,97 @@ pub proof fn has_own_address(plan: Plan, titles: [Title], a: Title, b: Title) {
   plans.has_own_address(plan, a, b)
 }
 
-// Whether the probe doesn't ask for the featured title, and `passed` is the prefix of that title's
-// branch at the level of the probe's children.
-pub spec fn can_pass(passed: List<u8>?, probe: Probe, plan: Plan, titles: [Title]) -> Bool {
+// Whether the probe doesn't ask for the featured title.
+pub spec fn avoids_featured(probe: Probe, plan: Plan, titles: [Title]) -> Bool {
   has_unique_ids(titles)
     and if featured_of(plan.query, titles) is some(featured) {
       not probe.asks_for(address_for(plan, titles, featured))
-        and passed is some(prefix)
-        and prefix == plan.prefix_for(featured, probe.within.size + 1)
-    } else {
-      passed is none
     }
 }
 
-// The keys that are passed over are just those of the featured child, which the probe doesn't want.
-pub proof fn passes_featured(
-  passed: List<u8>?,
+// Such a probe asks for nothing else in the featured title's child either.
+pub proof fn avoids_featured_child(probe: Probe, plan: Plan, titles: [Title], title: Title) {
+  require avoids_featured(probe, plan, titles)
+  require titles.has(title) and plan.query.filter.matches(title)
+  claim if is_featured_at(plan.query, titles, title, probe.within.size) {
+    not probe.asks_for(address_for(plan, titles, title))
+  }
+
+  level = probe.within.size
+  if featured_of(plan.query, titles) is some(featured) and level < plan.query.variety.fields.size {
+    has_branches_by_value(plan, titles, title, featured, level + 1)
+  }
+}
+
+// Whether it's the prefix of the featured title's branch at the level of the probe's children, or
+// is none if no match is featured.
+pub spec fn is_featured_child(child: List<u8>?, probe: Probe, plan: Plan, titles: [Title]) -> Bool {
+  featured = featured_of(plan.query, titles) else return child is none
+  child is some(prefix) and prefix == plan.prefix_for(featured, probe.within.size + 1)
+}
+
+// The featured child has just the keys with its prefix.
+pub proof fn featured_child_has_its_keys(
+  child: List<u8>?,
   probe: Probe,
   plan: Plan,
   titles: [Title],
   title: Title,
 ) {
-  require can_pass(passed, probe, plan, titles)
-    and probe.within.size <= plan.query.variety.fields.size
+  require is_featured_child(child, probe, plan, titles) and has_unique_ids(titles)
+  require probe.within.size <= plan.query.variety.fields.size
   require titles.has(title) and plan.query.filter.matches(title)
 
   spec level = probe.within.size
-  spec is_passed = is_featured_at(plan.query, titles, title, level)
-  claim is_passed == (passed is some(prefix) and prefix == plan.prefix_for(title, level + 1))
-  claim is_passed
-    == (passed is some(prefix) and prefix <= plan.layout.key_for(title) < prefix + [0xFF])
-  claim if is_passed { not probe.asks_for(address_for(plan, titles, title)) }
+  spec is_inside = is_featured_at(plan.query, titles, title, level)
+  claim is_inside == (child is some(prefix) and prefix == plan.prefix_for(title, level + 1))
+  claim is_inside == is_under(plan.layout.key_for(title), child)
 
   if featured_of(plan.query, titles) is some(featured) {
     plans.has_keys_by_prefix(plan, featured, title, level + 1)
     if level < plan.query.variety.fields.size {
       plans.has_branches_by_value(plan, title, featured, level + 1)
-      has_branches_by_value(plan, titles, title, featured, level + 1)
     } else if spread.agree(plan.address_for(title), plan.address_for(featured), 0, level + 1) {
       plans.has_own_address(plan, title, featured)
     }
+  }
+}
+
+spec fn is_under(key: [u8], child: List<u8>?) -> Bool {
+  child is some(prefix) and prefix <= key < prefix + [0xFF]
+}
+
+// The probe that covers the same keys if every child goes in the order of its keys.
+spec fn in_key_order(probe: Probe) -> Probe {
+  if probe.after?.rank == featured_rank { Probe { ..probe, after: none } } else { probe }
+}
+
+// Without scores, a probe asks for a range of keys, less those of the featured child.
+pub proof fn asks_by_key(probe: Probe, keys: KeyRange, child: List<u8>?, plan: Plan) {
+  require not plan.query.is_best_first
+  claim every titles: List<Title> {
+    every title in titles {
+      if plans.has_keys_of(keys, in_key_order(probe))
+          and can_be_asked(probe, plan, titles)
+          and avoids_featured(probe, plan, titles)
+          and is_featured_child(child, probe, plan, titles)
+          and plan.query.filter.matches(title) {
+        key = plan.layout.key_for(title)
+        probe.asks_for(address_for(plan, titles, title))
+          == (keys.has(key) and not is_under(key, child))
+      }
+    }
+  } by {
+    known = titles.first_where(other => {
+      plan.query.filter.matches(other) and probe.goes_on_from(address_for(plan, titles, other))
+    }) else title
+
+    prove probe.goes_on_from(address_for(plan, titles, known))
+    plans.covers_its_keys(plan, in_key_order(probe), keys, known, title)
+    plans.has_branches_by_value(plan, title, known, probe.within.size)
+    has_branches_by_value(plan, titles, title, known, probe.within.size)
+    avoids_featured_child(probe, plan, titles, title)
+    featured_child_has_its_keys(child, probe, plan, titles, title)
   }
 }
 

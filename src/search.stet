@@ -1,8 +1,8 @@
-// The executor, which answers a Selection's probes from an index.
+// The search loop: a Selection asks for probes, and a Prober answers them from an index. The rules
+// that it keeps are in rules.stet.
 part proofs/search
 
 import ./catalog
-import ./feature
 import ./index { Index }
 import ./nodes { Contents }
 import ./outcomes { Allocation, Outcome, allocations_below, are_copies, shown_positions }
@@ -11,7 +11,7 @@ import ./probers { Prober }
 import ./ranks { Answer, address_for, has_earlier_turn }
 import ./rules {
   are_below, has_whole_branch, is_ahead, is_even, is_even_throughout, is_full, is_in_turn,
-  is_in_turn_throughout, is_tree_of, keeps_rules, lands_only_on, most_seeks, places,
+  is_in_turn_throughout, is_tree_of, keeps_rules, places,
 }
 import ./spread { Address, Branch, Probe, Selection, page_of }
 import ./store { Store }
@@ -33,31 +33,18 @@ pub fn run(edit db: Store, query: Query) -> Outcome {
     result.probes <= (query.skip + result.titles.size) * (query.variety.fields.size + 1) + 1
   }
 
-  reads_at_start = db.file.reads
   var prober = Prober.new(edit db, query), chosen = List<Title>()
-  nodes_scanned = db.file.reads - reads_at_start
-  featured = feature.find(edit db, query, prober.plan)  // Its nodes aren't the index's.
-  reads_before = db.file.reads
   var selection = Selection.new(query.variety.fields.size, query.count, query.skip)
   while not selection.is_finished() {
     invariant prober.plan.query == query and chosen.size == selection.chosen.size
     invariant every contents: Contents {
       every titles: List<Title> {
         if db.file.holds(contents) and catalog.has_titles(db.trees, contents, titles) {
-          prober.can_find(titles, contents)
-            and feature.is_found(featured, prober.plan, titles)
+          prober.is_ready(titles, contents)
+            and prober.has_read_little(db.file, chosen.size, selection.probes)
             and is_on_course(selection, chosen, prober.plan, titles)
             and is_even_throughout(chosen, query, titles)
             and is_in_turn_throughout(chosen, query, prober.plan.layout, titles)
-            and if query.is_best_first {
-              prober.has_ready_frontiers(titles, contents)
-            } else {
-              lands_only_on(chosen.size, prober.entries_read, query)
-                and prober.has_paid_for(
-                  db.file.reads - reads_before,
-                  most_seeks(prober.entries_read, selection.probes, query),
-                )
-            }
         }
       }
     }
@@ -65,16 +52,7 @@ pub fn run(edit db: Store, query: Query) -> Outcome {
     probe = selection.next_probe()
     spec (before, chosen_before) = (selection, chosen)
     proof asks_of_a_match(selection, chosen, prober.plan, probe)
-    passed = feature.child_to_pass(featured, probe, prober.plan)
-    answer = if featured is some(first) and probe.covers(first.address) {
-      proof feature.is_first_answer(first, probe, prober.plan)
-      featured
-    } else if query.is_best_first {
-      prober.answer_by_score(edit db.file, probe, passed)
-    } else {
-      prober.answer_by_name(edit db.file, probe, passed)
-    }
-
+    answer = prober.answer(edit db.file, probe)
     spec given = answer
     if take answer is some(Answer { entry, address }) {
       chosen.push(prober.plan.layout.title_of(entry))
@@ -111,7 +89,7 @@ pub fn run(edit db: Store, query: Query) -> Outcome {
     allocations,
     probes: selection.probes,
     entries_read: prober.entries_read,
-    nodes_read: nodes_scanned + db.file.reads - reads_before,
+    nodes_read: prober.nodes_read(db.file),
     index: if prober.source is :stored(_) { prober.plan.layout.columns } else { none },
   }
 

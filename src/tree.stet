@@ -367,6 +367,8 @@ pub spec fn is_searchable(link: Link, contents: Contents) -> Bool {
   link.is_sound(contents) and keys_rise(link.entries(contents))
 }
 
+pub spec fn KeyRange.has(self, key: [u8]) -> Bool { @start <= key < @end }
+
 pub spec fn is_sought(entry: Entry, keys: KeyRange, measures: Span) -> Bool {
   keys.start <= entry.key < keys.end and measures.low <= entry.measure <= measures.high
 }

@@ -311,13 +311,14 @@ spec fn is_made_from(answer: Answer, probe: Probe, unranked: Address) -> Bool {
 pub proof fn starts_ready(
   frontier: Frontier,
   probe: Probe,
-  passed: List<u8>?,
+  left_out: List<u8>?,
   plan: Plan,
   titles: [Title],
   contents: Contents,
 ) {
-  require frontier.is_sound(plan, titles, contents) and ranks.can_pass(passed, probe, plan, titles)
-  require every child: List<u8> { frontier.known.has(child) == (passed == child) }
+  require frontier.is_sound(plan, titles, contents) and ranks.avoids_featured(probe, plan, titles)
+  require ranks.is_featured_child(left_out, probe, plan, titles)
+  require every child: List<u8> { frontier.known.has(child) == (left_out == child) }
   require plan.query.is_best_first
     and has_unique_ids(titles)
     and ranks.can_be_asked(probe, plan, titles)
@@ -346,12 +347,13 @@ pub proof fn starts_ready(
 
   prove every title in titles {
     if plan.query.filter.matches(title) {
-      is_passed = ranks.is_featured_at(plan.query, titles, title, level)
-      frontier.allows(title, plan) != is_passed
-        and if is_passed { not probe.asks_for(ranks.address_for(plan, titles, title)) }
+      is_featured = ranks.is_featured_at(plan.query, titles, title, level)
+      frontier.allows(title, plan) != is_featured
+        and if is_featured { not probe.asks_for(ranks.address_for(plan, titles, title)) }
     }
   } by {
-    ranks.passes_featured(passed, probe, plan, titles, title)
+    ranks.avoids_featured_child(probe, plan, titles, title)
+    ranks.featured_child_has_its_keys(left_out, probe, plan, titles, title)
   }
 }
 

@@ -134,7 +134,7 @@ spec fn Level.spans(
     :column(column) => 0 <= start <= column < layout.columns.size
       and end == column + 1
       and layout.columns[column] == field
-      and every passed in start..column { filter.pins(layout.columns[passed]) }
+      and every pinned in start..column { filter.pins(layout.columns[pinned]) }
   }
 }
 
@@ -202,10 +202,10 @@ pub proof fn names_one_value(plan: Plan, a: Title, b: Title, level: Int) {
       has_pinned_value(plan.query.filter, field, value, b)
     }
     :column(column) => {
-      prove every passed in plan.cuts[level]..column {
-        plan.layout.texts_for(a)[passed] == plan.layout.texts_for(b)[passed]
+      prove every pinned in plan.cuts[level]..column {
+        plan.layout.texts_for(a)[pinned] == plan.layout.texts_for(b)[pinned]
       } by {
-        share_pinned_value(plan.query.filter, plan.layout.columns[passed], a, b)
+        share_pinned_value(plan.query.filter, plan.layout.columns[pinned], a, b)
       }
 
       if plan.address_for(a)[level] == plan.address_for(b)[level] {

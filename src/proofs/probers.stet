@@ -16,7 +16,7 @@ spec fn Source.is_sound(self, contents: Contents) -> Bool {
 }
 
 // Whether its source has an entry for every match, and none that isn't an available title's.
-pub spec fn Prober.can_find(self, titles: [Title], contents: Contents) -> Bool {
+spec fn Prober.can_find(self, titles: [Title], contents: Contents) -> Bool {
   @source.is_sound(contents)
     and @plan.layout.has_only(@source.entries(contents), titles)
     and every title in titles {
@@ -24,38 +24,76 @@ pub spec fn Prober.can_find(self, titles: [Title], contents: Contents) -> Bool {
     }
 }
 
-pub spec fn Prober.has_ready_frontiers(self, titles: [Title], contents: Contents) -> Bool {
-  @plan.query.is_best_first and has_unique_ids(titles) and every probe, frontier in @frontiers {
-    frontier.is_ready_for(probe, @plan, titles, contents)
-  }
+spec fn Prober.has_ready_frontiers(self, titles: [Title], contents: Contents) -> Bool {
+  every probe, frontier in @frontiers { frontier.is_ready_for(probe, @plan, titles, contents) }
+}
+
+pub spec fn Prober.is_ready(self, titles: [Title], contents: Contents) -> Bool {
+  @can_find(titles, contents)
+    and feature.is_found(@featured, @plan, titles)
+    and if @is_best_first { @has_ready_frontiers(titles, contents) }
+}
+
+spec fn Prober.can_answer(self, probe: Probe, titles: [Title], contents: Contents) -> Bool {
+  @is_ready(titles, contents) and ranks.can_be_asked(probe, @plan, titles)
+}
+
+spec fn Prober.has_same_search(self, earlier: Prober) -> Bool {
+  identical(@plan, earlier.plan)
+    and identical(@source, earlier.source)
+    and identical(@featured, earlier.featured)
+    and @uncounted_reads == earlier.uncounted_reads
 }
 
 // Whether this many seeks account for the nodes that were read.
-pub spec fn Prober.has_paid_for(self, nodes_read: Int, seeks: Int) -> Bool {
+spec fn Prober.has_paid_for(self, nodes_read: Int, seeks: Int) -> Bool {
   if @source is :stored(index_tree) and is_open_ended(@plan.minutes) {
     nodes_read <= 2 * index_tree.levels() * seeks
   }
 }
 
-spec fn is_among(key: [u8], keys: KeyRange, passed: List<u8>?) -> Bool {
-  keys.start <= key < keys.end and not (passed is some(prefix) and prefix <= key < prefix + [0xFF])
+// Whether this much reading is allowed for this many probes, of which `answers` found a title.
+spec fn Prober.may_read(self, landings: Int, nodes_read: Int, answers: Int, probes: Int) -> Bool {
+  @is_best_first
+    or (lands_only_on(answers, landings, @plan.query)
+      and @has_paid_for(nodes_read, most_seeks(landings, probes, @plan.query)))
+}
+
+// The same of the one probe since `earlier`.
+spec fn Prober.was_cheap(self, is_answered: Bool, earlier: Prober, nodes_read: Int) -> Bool {
+  @may_read(@entries_read - earlier.entries_read, nodes_read, Int(is_answered), 1)
+}
+
+// The same of all its probes so far.
+pub spec fn Prober.has_read_little(self, file: NodeFile, answers: Int, probes: Int) -> Bool {
+  @may_read(@entries_read, file.reads - @uncounted_reads, answers, probes)
 }
 
 // Whether `found` is the entry of the first match among these keys, or is none if there's no match.
-spec fn is_first_match(
-  found: Entry?,
-  plan: Plan,
-  titles: [Title],
-  keys: KeyRange,
-  passed: List<u8>?,
-) -> Bool {
+spec fn is_first_match(found: Entry?, plan: Plan, titles: [Title], keys: KeyRange) -> Bool {
   (if found is some(entry) {
-    is_among(entry.key, keys, passed) and any title in titles {
+    keys.has(entry.key) and any title in titles {
       plan.query.filter.matches(title) and plan.layout.is_entry_for(entry, title)
     }
   })
     and every title in titles {
-      if plan.query.filter.matches(title) and is_among(plan.layout.key_for(title), keys, passed) {
+      if plan.query.filter.matches(title) and keys.has(plan.layout.key_for(title)) {
+        found is some(entry) and entry.key <= plan.layout.key_for(title)
+      }
+    }
+}
+
+// The same, among the matches that a probe asks for.
+spec fn is_first_asked_for(found: Entry?, probe: Probe, plan: Plan, titles: [Title]) -> Bool {
+  (if found is some(entry) {
+    any title in titles {
+      plan.query.filter.matches(title)
+        and plan.layout.is_entry_for(entry, title)
+        and probe.asks_for(address_for(plan, titles, title))
+    }
+  })
+    and every title in titles {
+      if plan.query.filter.matches(title) and probe.asks_for(address_for(plan, titles, title)) {
         found is some(entry) and entry.key <= plan.layout.key_for(title)
       }
     }
@@ -70,43 +108,27 @@ spec fn has_ranks_of(address: Address, above: [spread.Name], unranked: Address) 
 }
 
 // Without scores, the first match among a probe's keys is the answer that a Selection needs.
-proof fn answers_by_name(
-  answer: Answer?,
-  found: Entry?,
-  probe: Probe,
-  keys: KeyRange,
-  passed: List<u8>?,
-  plan: Plan,
-) {
-  require plans.has_keys_of(keys, probe)
-  require if answer is some(given) {
-    found == given.entry and every title: Title {
-      if given.entry.key == plan.layout.key_for(title) {
-        has_ranks_of(given.address, probe.within, plan.address_for(title))
-      }
+proof fn answers_by_name(answer: Answer, probe: Probe, plan: Plan) {
+  require not plan.query.is_best_first
+  require every title: Title {
+    if answer.entry.key == plan.layout.key_for(title) {
+      has_ranks_of(answer.address, probe.within, plan.address_for(title))
     }
-  } else {
-    found is none
   }
 
   claim every titles: List<Title> {
-    if not plan.query.is_best_first
-        and ranks.can_be_asked(probe, plan, titles)
-        and ranks.can_pass(passed, probe, plan, titles)
-        and is_first_match(found, plan, titles, keys, passed) {
+    if ranks.avoids_featured(probe, plan, titles)
+        and is_first_asked_for(answer.entry, probe, plan, titles) {
       ranks.is_answer(answer, probe, plan, titles)
     }
   } by {
     prove every title in titles {
-      if plan.query.filter.matches(title) {
-        address = address_for(plan, titles, title)
-        probe.asks_for(address) == is_among(plan.layout.key_for(title), keys, passed)
-          and if probe.asks_for(address) {
-            has_ranks_of(address, probe.within, plan.address_for(title))
-          }
+      address = address_for(plan, titles, title)
+      if plan.query.filter.matches(title) and probe.asks_for(address) {
+        has_ranks_of(address, probe.within, plan.address_for(title))
       }
     } by {
-      asks_for_its_keys(probe, keys, passed, plan, titles, title)
+      ranks.avoids_featured_child(probe, plan, titles, title)
     }
 
     prove every a in titles {
@@ -122,47 +144,6 @@ proof fn answers_by_name(
     } by {
       sorts_as_its_key(probe, plan, titles, a, b)
     }
-  }
-}
-
-proof fn asks_for_its_keys(
-  probe: Probe,
-  keys: KeyRange,
-  passed: List<u8>?,
-  plan: Plan,
-  titles: [Title],
-  title: Title,
-) {
-  require not plan.query.is_best_first and plans.has_keys_of(keys, probe)
-  require ranks.can_be_asked(probe, plan, titles) and ranks.can_pass(passed, probe, plan, titles)
-  require titles.has(title) and plan.query.filter.matches(title)
-
-  spec address = address_for(plan, titles, title)
-  claim probe.asks_for(address) == is_among(plan.layout.key_for(title), keys, passed)
-  claim if probe.asks_for(address) { has_ranks_of(address, probe.within, plan.address_for(title)) }
-
-  known = titles.first_where(other => {
-    plan.query.filter.matches(other) and probe.goes_on_from(address_for(plan, titles, other))
-  }) else title
-
-  prove probe.goes_on_from(address_for(plan, titles, known))
-  unranked = without_ranks(probe)
-  best_first.joins_same_keys(unranked.within, probe.within)
-  plans.covers_its_keys(plan, unranked, keys, known, title)
-  plans.has_branches_by_value(plan, title, known, probe.within.size)
-  ranks.has_branches_by_value(plan, titles, title, known, probe.within.size)
-  ranks.passes_featured(passed, probe, plan, titles, title)
-}
-
-// The probe that has the same keys where no title is featured.
-spec fn without_ranks(probe: Probe) -> Probe {
-  Probe {
-    within: probe.within.map(name => spread.Name { ..name, rank: 0 }),
-    after: if probe.after is some(name) and name.rank != featured_rank {
-      spread.Name { ..name, rank: 0 }
-    } else {
-      none
-    },
   }
 }
 
