@@ -8,9 +8,9 @@ import ./keys
 import ./leads { Lead, goes_before }
 import ./nodes { Contents, Entry, NodeFile }
 import ./plans { Plan }
-import ./ranks { Answer }
-import ./spread { Address, Probe }
-import ./titles { Title, has_unique_ids }
+import ./ranks { Answer, have_addresses, score_rank }
+import ./spread { Probe }
+import ./titles { Title }
 import ./tree { KeyRange }
 
 // How far the search of one branch has got.
@@ -60,8 +60,7 @@ pub fn Frontier.new(
   frontier
 }
 
-// Answers a probe of its branch. A name's rank is minus the score of the best match below it, so
-// that higher scores go first.
+// Answers a probe of its branch.
 pub fn Frontier.answer(
   edit self,
   edit file: NodeFile,
@@ -101,24 +100,12 @@ pub fn Frontier.answer(
 
     spec before = self
     entry = try @next(edit file, plan, edit entries_read)
-    var address = plan.address_of(entry.key)
-    spec unranked = address
-    for level in 0..address.size {
-      invariant address.size == unranked.size
-      invariant every i in 0..address.size { address[i].piece == unranked[i].piece }
-      invariant every i in 0..level { address[i].rank == rank_given(probe, entry, i) }
-
-      address[level].rank = if level < probe.within.size {
-        probe.within[level].rank
-      } else {
-        -entry.score
-      }
-    }
-
-    proof answers_in_order(before, self, probe, Answer { entry, address }, plan)
+    new_rank = score_rank(entry.score)
+    answer = Answer.new(entry, plan, probe.within, new_rank)
+    proof answers_in_order(before, self, probe, answer, plan)
 
     // A new frontier starts with the child that its branch was discovered through.
-    if probe.covers(address) { return Answer { entry, address } }
+    if probe.covers(answer.address) { return answer }
   }
 }
 

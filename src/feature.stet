@@ -6,11 +6,11 @@
 import ./catalog
 import ./keys
 import ./nodes { Contents }
-import ./plans { Plan, Query, featured_rank, keys_covered, keys_within }
-import ./ranks { Answer, address_for, featured_of }
+import ./plans { Plan, Query, keys_covered, keys_within }
+import ./ranks { Answer, address_for, featured_of, featured_rank, have_addresses }
 import ./spread { Probe }
 import ./store { Store }
-import ./titles { Title, has_unique_ids }
+import ./titles { Title }
 import ./tree { KeyRange }
 
 // Returns none unless the query names a title, and that title is a match.
@@ -20,19 +20,16 @@ pub fn find(edit db: Store, query: Query, plan: Plan) -> Answer? {
   claim every contents: Contents {
     every titles: List<Title> {
       if succeeds and db.file.holds(contents) and catalog.has_titles(db.trees, contents, titles) {
-        is_found(result, plan, titles)
+        if have_addresses(plan, titles) { is_found(result, plan, titles) }
       }
     }
   }
 
   title = try catalog.find(edit db, try query.featured_id)
   entry = try plan.layout.entry_for(title)
-  if not plan.matches(entry) { return none }
+  if not (plan.minutes.has(entry.measure) and plan.jump_from(entry.key) is none) { return none }
 
-  Answer {
-    address: plan.address_of(entry.key).map(name => spread.Name { ..name, rank: featured_rank }),
-    entry,
-  }
+  Answer.new(entry, plan, within: [], new_rank: featured_rank)
 }
 
 // Returns the prefix of the featured title's branch, at the level of the probe's children.
@@ -78,7 +75,7 @@ pub spec fn is_asked_for(featured: Answer?, probe: Probe) -> Bool {
 
 // Whether it's the featured title's entry and address, or is none if no match is featured.
 pub spec fn is_found(featured: Answer?, plan: Plan, titles: [Title]) -> Bool {
-  has_unique_ids(titles)
+  have_addresses(plan, titles)
     and if featured_of(plan.query, titles) is some(title) {
       featured is some(found)
         and plan.layout.is_entry_for(found.entry, title)
@@ -107,6 +104,7 @@ pub proof fn is_first_answer(featured: Answer, probe: Probe, plan: Plan) {
 
 proof fn comes_first(plan: Plan, titles: [Title], featured: Title, other: Title, level: Int) {
   require featured_of(plan.query, titles) == featured and plan.query.filter.matches(other)
+  require have_addresses(plan, titles) and titles.has(other)
   require 0 <= level <= plan.query.variety.fields.size
   decreases plan.query.variety.fields.size - level
   claim not spread.comes_before(
@@ -116,7 +114,7 @@ proof fn comes_first(plan: Plan, titles: [Title], featured: Title, other: Title,
   )
 
   if level < plan.query.variety.fields.size {
-    ranks.has_branches_by_value(plan, titles, other, featured, level + 1)
+    ranks.addresses_agree_by_value(plan, titles, other, featured, level + 1)
     comes_first(plan, titles, featured, other, level + 1)
   }
 }

@@ -42,7 +42,7 @@ pub fn allocations_below(parent: Branch, query: Query, plan: Plan) -> List<Alloc
 
     allocations.push(Allocation {
       field,
-      value: plan.label(parent.level, branch.name),
+      value: plan.label(parent.level, branch.name.piece),
       places: branch.shown,
       ran_out: branch.is_exhausted(),
       branches: allocations_below(branch, query, plan),
@@ -81,5 +81,5 @@ spec fn is_copy(allocation: Allocation, child: Branch, field: Field, plan: Plan)
   allocation.field == field
     and allocation.places == child.shown
     and allocation.ran_out == child.is_exhausted()
-    and plan.is_label(allocation.value, child.level - 1, child.name)
+    and plan.is_label(allocation.value, child.level - 1, child.name.piece)
 }

@@ -5,7 +5,7 @@ part proofs/plans
 import ./index { Index }
 import ./keys
 import ./nodes { Entry, Span }
-import ./spread { Address, Name, Probe }
+import ./spread { Name, Probe }
 import ./titles { Field, Order, Title }
 import ./tree { KeyRange }
 
@@ -22,9 +22,6 @@ pub data Query {
   is_best_first: Bool = false,
   featured_id: Text? = none,
 }
-
-// The rank of the featured title and its branches, which is below that of any score.
-pub const featured_rank = -1_000_000_001
 
 // Returns the key parts that the field may have, in order. The list is empty if any will do.
 fn Filter.choices(self, field: Field) -> List<List<u8>> {
@@ -45,7 +42,7 @@ pub type Plan {
   choices: List<List<List<u8>>>,  // For each column.
   levels: List<Level>,
   pub readonly query: ProofOnly<Query>,
-  cuts: ProofOnly<List<Size>>,  // How many of a key's parts come before each name, and then all.
+  cuts: ProofOnly<List<Size>>,  // How many of a key's parts come before each piece, and then all.
 }
   claim @minutes == @query.filter.minutes
   claim @choices.size == @layout.columns.size
@@ -100,10 +97,6 @@ pub fn Plan.best(query: Query, indexes: [Index]) -> Plan? {
   plans.min_by(plan => plan.choices.map(parts => parts.is_empty()))
 }
 
-pub fn Plan.matches(self, entry: Entry) -> Bool {
-  @minutes.has(entry.measure) and @jump_from(entry.key) is none
-}
-
 // Returns none if the key's fields match. Otherwise it returns a later bound, and no key between
 // the two matches.
 pub fn Plan.jump_from(self, key: [u8]) -> List<u8>? {
@@ -143,21 +136,21 @@ pub fn Plan.jump_from(self, key: [u8]) -> List<u8>? {
   none
 }
 
-// Cuts a key into a name for each level, and the rest. A column's name takes in any pinned columns
-// just before it, and a pinned level's name is empty, so joining the names gives the key back.
-// Every rank is 0.
-pub fn Plan.address_of(self, key: [u8]) -> Address {
+// Cuts a key into a piece for each level, and the rest. A column's piece takes in any pinned
+// columns just before it, and a pinned level's piece is empty, so joining the pieces gives the key
+// back.
+pub fn Plan.pieces_of(self, key: [u8]) -> List<List<u8>> {
   claim every title: Title {
-    if key == @layout.key_for(title) { result == @address_for(title) }
+    if key == @layout.key_for(title) { result == @pieces_for(title) }
   }
 
-  var address = List<Name>(), end = 0, columns_cut = 0
+  var pieces = List<List<u8>>(), end = 0, columns_cut = 0
   for at, level in @levels {
-    invariant columns_cut == @cuts[at] and address.size == at
+    invariant columns_cut == @cuts[at] and pieces.size == at
     invariant every title: Title {
       if key == @layout.key_for(title) {
         end == keys.joined(@layout.texts_for(title)[..columns_cut]).size
-          and address == @address_for(title)[..at]
+          and pieces == @pieces_for(title)[..at]
       }
     }
 
@@ -184,12 +177,12 @@ pub fn Plan.address_of(self, key: [u8]) -> Address {
       columns_cut += 1
     }
 
-    address.push(Name { rank: 0, piece: key[start..end] })
+    pieces.push(key[start..end])
   }
 
-  proof cuts_name(self, key, @levels.size, end, key.size)
-  address.push(Name { rank: 0, piece: key[end..] })
-  address
+  proof cuts_piece(self, key, @levels.size, end, key.size)
+  pieces.push(key[end..])
+  pieces
 }
 
 // Returns the start of a key that it shares with the rest of its branch at this depth.
@@ -198,12 +191,12 @@ pub fn Plan.prefix_of(self, key: [u8], depth: Int) -> List<u8> {
     if key == @layout.key_for(title) { result == @prefix_for(title, depth) }
   }
 
-  @address_of(key)[..depth].flat_map(name => name.piece)
+  @pieces_of(key)[..depth].flat_map(piece => piece)
 }
 
-// Returns the field's value that a branch with this name stands for.
-pub fn Plan.label(self, level: Int, name: Name) -> Text {
-  claim @is_label(result, level, name)
+// Returns the field's value that a branch with this piece stands for.
+pub fn Plan.label(self, level: Int, piece: [u8]) -> Text {
+  claim @is_label(result, level, piece)
 
   match @levels[level] {
     :pinned(value) => {
@@ -214,9 +207,9 @@ pub fn Plan.label(self, level: Int, name: Name) -> Text {
       value
     }
     :column(_) => {
-      texts = keys.texts_of(name.piece)
+      texts = keys.texts_of(piece)
       prove every title: Title {
-        if name.piece == @address_for(title)[level].piece { texts == @texts_at(level, title) }
+        if piece == @pieces_for(title)[level] { texts == @texts_at(level, title) }
       } by {
         keys.is_read_one_way(texts, @texts_at(level, title))
       }
@@ -259,17 +252,12 @@ pub spec fn Plan.can_jump(self, key: [u8], bound: [u8]) -> Bool {
   }
 }
 
-pub spec fn Plan.address_for(self, title: Title) -> Address {
+pub spec fn Plan.pieces_for(self, title: Title) -> List<List<u8>> {
   opaque
 
   claim result.size == @levels.size + 1 and result.size == @query.variety.fields.size + 1
-  claim every level in 0..result.size {
-    result[level].piece == keys.joined(@texts_at(level, title))
-  }
-
-  claim every name in result {
-    name.rank == 0 and name.piece.size <= @layout.key_for(title).size
-  }
+  claim every level in 0..result.size { result[level] == keys.joined(@texts_at(level, title)) }
+  claim every piece in result { piece.size <= @layout.key_for(title).size }
 
   prove every level in 0..=@levels.size {
     keys.joined(@texts_at(level, title)).size <= @layout.key_for(title).size
@@ -277,19 +265,23 @@ pub spec fn Plan.address_for(self, title: Title) -> Address {
     keys.joins_at(@layout.texts_for(title), @cuts[level], @cuts[level + 1])
   }
 
-  range_list(0, @levels.size + 1)
-    .map(level => Name { rank: 0, piece: keys.joined(@texts_at(level, title)) })
+  range_list(0, @levels.size + 1).map(level => keys.joined(@texts_at(level, title)))
+}
+
+pub spec fn Plan.pieces_agree(self, a: Title, b: Title, depth: Int) -> Bool {
+  depth <= @query.variety.fields.size + 1
+    and every level in 0..depth { @pieces_for(a)[level] == @pieces_for(b)[level] }
 }
 
 pub spec fn Plan.prefix_for(self, title: Title, depth: Int) -> [u8] {
   if not (0 <= depth <= @levels.size + 1) { return [] }
-  @address_for(title)[..depth].flat_map(name => name.piece)
+  @pieces_for(title)[..depth].flat_map(piece => piece)
 }
 
-// Whether every match whose address has this name at this level has this value for that level.
-pub spec fn Plan.is_label(self, value: Str, level: Int, name: Name) -> Bool {
+// Whether every match whose key has this piece at this level has this value for that level.
+pub spec fn Plan.is_label(self, value: Str, level: Int, piece: [u8]) -> Bool {
   0 <= level < @query.variety.fields.size and every title: Title {
-    if @query.filter.allows(title) and name.piece == @address_for(title)[level].piece {
+    if @query.filter.allows(title) and piece == @pieces_for(title)[level] {
       value == title.value_of(@query.variety.fields[level])
     }
   }
@@ -310,43 +302,48 @@ pub spec fn Query.is_same_branch(self, a: Title, b: Title, depth: Int) -> Bool {
   }
 }
 
-// The keys that a probe is turned into are those of just the addresses that it covers.
-pub proof fn covers_its_keys(
-  plan: Plan,
-  probe: Probe,
-  range: KeyRange,
-  known: Title,
-  title: Title,
-) {
-  require has_keys_of(range, probe) and probe.goes_on_from(plan.address_for(known))
-  claim probe.asks_for(plan.address_for(title))
-    == (range.start <= plan.layout.key_for(title) < range.end)
+// A child's later siblings have just the keys from past its own to the end of their parent's.
+pub proof fn has_later_siblings_by_key(plan: Plan, child: Title, title: Title, level: Int) {
+  require 0 <= level <= plan.query.variety.fields.size
 
-  level = probe.within.size
-  (texts, known_texts) = (plan.layout.texts_for(title), plan.layout.texts_for(known))
+  spec is_later = plan.pieces_agree(title, child, level)
+    and plan.pieces_for(child)[level] < plan.pieces_for(title)[level]
+  spec prefix = plan.prefix_for(child, level)
+  claim is_later
+    == (prefix + plan.pieces_for(child)[level] + [0xFF]
+      <= plan.layout.key_for(title)
+      < prefix + [0xFF])
+
+  (texts, child_texts) = (plan.layout.texts_for(title), plan.layout.texts_for(child))
   (start, end) = (plan.cuts[level], plan.cuts[level + 1])
-  prove probe.within == plan.address_for(known)[..level]
-  names_join(plan, known, level)
-  names_agree(plan, title, known, level)
-  keys.lies_beside(texts, known_texts[..start])
-  keys.lies_beside(texts, known_texts[..end])
-  keys.joins_at(known_texts, start, end)
+  pieces_join(plan, child, level)
+  pieces_agree_by_text(plan, title, child, level)
+  keys.lies_beside(texts, child_texts[..start])
+  keys.lies_beside(texts, child_texts[..end])
+  keys.joins_at(child_texts, start, end)
 }
 
-// Addresses are in the same order as their keys.
-pub proof fn sorts_as_its_key(plan: Plan, a: Title, b: Title, level: Int) {
-  require spread.agree(plan.address_for(a), plan.address_for(b), 0, level) and level >= 0
-  require spread.comes_before(plan.address_for(a), plan.address_for(b), level)
-  decreases plan.levels.size + 1 - level
-  claim plan.layout.key_for(a) < plan.layout.key_for(b)
+// Names that have a title's pieces join into its prefix, whatever their ranks.
+pub proof fn join_into_prefix(plan: Plan, names: [Name], title: Title) {
+  require names.size <= plan.query.variety.fields.size
+  require every level, name in names { name.piece == plan.pieces_for(title)[level] }
+  decreases names.size
+  claim joined_pieces(names) == plan.prefix_for(title, names.size)
 
-  (name_a, name_b) = (plan.address_for(a)[level], plan.address_for(b)[level])
-  if name_a == name_b {
-    sorts_as_its_key(plan, a, b, level + 1)
-  } else {
+  if names.size > 0 { join_into_prefix(plan, names[..names.size - 1], title) }
+}
+
+// Among matches in one branch, an earlier piece for the child means an earlier key.
+pub proof fn pieces_sort_as_keys(plan: Plan, a: Title, b: Title, level: Int) {
+  require plan.query.filter.allows(a) and plan.query.filter.allows(b)
+  require plan.query.is_same_branch(a, b, level)
+  claim if plan.pieces_for(a)[level] < plan.pieces_for(b)[level] {
+    plan.layout.key_for(a) < plan.layout.key_for(b)
+  } by {
     (texts_a, texts_b) = (plan.layout.texts_for(a), plan.layout.texts_for(b))
     (start, end) = (plan.cuts[level], plan.cuts[level + 1])
-    names_agree(plan, a, b, level)
+    pieces_agree_by_value(plan, a, b, level)
+    pieces_agree_by_text(plan, a, b, level)
     keys.joins_at(texts_a, start, end)
     keys.joins_at(texts_b, start, end)
     keys.parts_decide(
@@ -358,53 +355,40 @@ pub proof fn sorts_as_its_key(plan: Plan, a: Title, b: Title, level: Int) {
   }
 }
 
-// Among matches in one branch, an earlier name for the child means an earlier key.
-pub proof fn names_sort_as_keys(plan: Plan, a: Title, b: Title, level: Int) {
-  require plan.query.filter.allows(a) and plan.query.filter.allows(b)
-  require plan.query.is_same_branch(a, b, level)
-  claim if plan.address_for(a)[level].piece < plan.address_for(b)[level].piece {
-    plan.layout.key_for(a) < plan.layout.key_for(b)
-  } by {
-    has_branches_by_value(plan, a, b, level)
-    sorts_as_its_key(plan, a, b, level)
-  }
-}
-
 // A branch's keys are those with its prefix, which are just those from there up to `past` it.
 pub proof fn has_keys_by_prefix(plan: Plan, member: Title, title: Title, depth: Int) {
   require 0 <= depth <= plan.query.variety.fields.size + 1
 
   spec prefix = plan.prefix_for(member, depth)
-  spec is_inside = spread.agree(plan.address_for(title), plan.address_for(member), 0, depth)
+  spec is_inside = plan.pieces_agree(title, member, depth)
   claim is_inside == (plan.prefix_for(title, depth) == prefix)
   claim is_inside == (prefix <= plan.layout.key_for(title) < prefix + [0xFF])
 
   (texts, own) = (plan.layout.texts_for(title), plan.layout.texts_for(member)[..plan.cuts[depth]])
-  names_join(plan, member, depth)
-  names_agree(plan, title, member, depth)
+  pieces_join(plan, member, depth)
+  pieces_agree_by_text(plan, title, member, depth)
   keys.lies_beside(texts, own)
 }
 
-// Matches share a branch of the selection just when they have the same values down to there.
-pub proof fn has_branches_by_value(plan: Plan, a: Title, b: Title, depth: Int) {
+// Matches have the same pieces down to a depth just when they have the same values down to there.
+pub proof fn pieces_agree_by_value(plan: Plan, a: Title, b: Title, depth: Int) {
   require plan.query.filter.allows(a) and plan.query.filter.allows(b)
   require 0 <= depth <= plan.query.variety.fields.size
   decreases depth
-  claim spread.agree(plan.address_for(a), plan.address_for(b), 0, depth)
-    == plan.query.is_same_branch(a, b, depth)
+  claim plan.pieces_agree(a, b, depth) == plan.query.is_same_branch(a, b, depth)
 
   if depth > 0 {
-    has_branches_by_value(plan, a, b, depth - 1)
-    names_one_value(plan, a, b, depth - 1)
+    pieces_agree_by_value(plan, a, b, depth - 1)
+    piece_stands_for_value(plan, a, b, depth - 1)
   }
 }
 
-// Two titles have one address only if they have one id.
-pub proof fn has_own_address(plan: Plan, a: Title, b: Title) {
-  require plan.address_for(a) == plan.address_for(b)
+// Two titles have all the same pieces only if they have one id.
+pub proof fn has_own_pieces(plan: Plan, a: Title, b: Title) {
+  require plan.pieces_for(a) == plan.pieces_for(b)
   claim a.id == b.id and plan.layout.key_for(a) == plan.layout.key_for(b)
 
-  names_agree(plan, a, b, plan.levels.size + 1)
+  pieces_agree_by_text(plan, a, b, plan.levels.size + 1)
 }
 
 pub spec fn Filter.matches(self, title: Title) -> Bool {

@@ -36,8 +36,7 @@ test "a key that doesn't match says how far to jump" {
 
 test "a key is cut at each level's column" {
   plan = try Plan.of(query("author,genre,series", [(:genre, "g")]), index_on("genre,author"))
-  address = plan.address_of(key_of("g a s n l id"))
-  expect address.map(name => name.piece)
-    == [key_of("g a"), key_of(""), key_of("s"), key_of("n l id")]
-  expect [0, 1, 2].map(level => plan.label(level, address[level])) == ["a", "g", "s"]
+  pieces = plan.pieces_of(key_of("g a s n l id"))
+  expect pieces == [key_of("g a"), key_of(""), key_of("s"), key_of("n l id")]
+  expect [0, 1, 2].map(level => plan.label(level, pieces[level])) == ["a", "g", "s"]
 }

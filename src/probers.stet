@@ -7,12 +7,12 @@ import ./feature { Sides }
 import ./index { Index }
 import ./leads { Lead }
 import ./nodes { Contents, Entry, NodeFile }
-import ./plans { Plan, Query, featured_rank, keys_covered, keys_within }
-import ./ranks { Answer, address_for }
+import ./plans { Plan, Query, keys_covered, keys_within }
+import ./ranks { Answer, address_for, has_names, tied_rank }
 import ./rules { is_open_ended, lands_only_on, most_seeks }
-import ./spread { Address, Probe }
+import ./spread { Probe }
 import ./store { Store }
-import ./titles { Title, has_unique_ids }
+import ./titles { Title }
 import ./tree { KeyRange, Tree }
 
 // An index in the store, or one that was made in memory for this query because none there fitted.
@@ -32,14 +32,8 @@ pub type Prober {
 pub fn Prober.new(edit db: Store, query: Query) -> Prober {
   claim db.file.follows(old db.file) and identical(db.trees, old db.trees)
   claim if succeeds { result.plan.query == query and result.entries_read == 0 }
-
-  claim if succeeds and result.source is :temporary(_) {
-    result.plan.layout == Index.starting_with(query.variety)
-  }
-
-  claim if succeeds and result.source is :stored(index_tree) {
-    db.file.reads == result.uncounted_reads
-      and db.trees.get(result.plan.layout.text()) == index_tree
+  claim if succeeds {
+    result.has_source_in(db.trees) and result.has_read_little(db.file, 0, 0)
   }
 
   claim every contents: Contents {
@@ -71,7 +65,10 @@ fn choose_source(edit db: Store, query: Query) -> (Plan, Source) {
 
   plan = Plan.of(query, Index.starting_with(query.variety))
     else panic("an index fits the order that it starts with")
-  var entries = catalog.entries_for(edit db, plan.layout, entry => plan.matches(entry))
+  var entries = catalog.entries_for(edit db, plan.layout, entry => {
+    plan.minutes.has(entry.measure) and plan.jump_from(entry.key) is none
+  })
+
   entries.sort_by(entry => entry.key[..])
   (plan, :temporary(entries))
 }
@@ -115,10 +112,7 @@ fn Prober.answer_by_name(edit self, edit file: NodeFile, probe: Probe) -> Answer
   }
 
   entry = try @first_asked_for(edit file, probe)
-  var address = @plan.address_of(entry.key)
-  for level, name in probe.within { address[level].rank = name.rank }
-
-  answer = Answer { address, entry }
+  answer = Answer.new(entry, @plan, probe.within, tied_rank)
   proof answers_by_name(answer, probe, @plan)
   answer
 }

@@ -1,12 +1,54 @@
-// What the ranks in an address mean, and so what the right answer to a probe is.
+// The ranks in an address, and so the right answer to a probe.
+//
+// A plan only cuts a key into pieces. An address gives each piece a rank, and among siblings the
+// lower rank has the earlier turn.
 import ./index { Index }
 import ./nodes { Entry }
-import ./plans { Plan, Query, featured_rank }
+import ./plans { Plan, Query }
 import ./spread { Address, Name, Probe }
-import ./titles { Title, has_unique_ids }
+import ./titles { Title, has_unique_ids, max_score }
 import ./tree { KeyRange }
 
+// Without `--best` siblings tie, so their pieces decide.
+pub const tied_rank = 0
+
+// With it, a branch has the rank of its best match's score.
+pub fn score_rank(score: Size) -> Int { -score }
+
+// The featured title and its branches go before any score.
+pub const featured_rank = score_rank(max_score) - 1
+
 pub data Answer { entry: Entry, address: Address }
+
+// The branches that the entry was found `within` keep their ranks, and those below get `new_rank`.
+pub fn Answer.new(take entry: Entry, plan: Plan, within: [Name], new_rank: Int) -> Answer {
+  claim result.entry == old entry and result.is_made_from(plan, within, new_rank)
+
+  var pieces = plan.pieces_of(entry.key), address = List<Name>()
+  spec all_pieces = pieces
+  for level, piece in take pieces {
+    invariant has_names(address, all_pieces[..level], within, new_rank)
+
+    address.push(Name { rank: within.get(level)?.rank else new_rank, piece })
+  }
+
+  Answer { entry, address }
+}
+
+pub spec fn Answer.is_made_from(self, plan: Plan, within: [Name], new_rank: Int) -> Bool {
+  every title: Title {
+    if @entry.key == plan.layout.key_for(title) {
+      has_names(@address, plan.pieces_for(title), within, new_rank)
+    }
+  }
+}
+
+pub spec fn has_names(address: Address, pieces: [List<u8>], within: [Name], new_rank: Int) -> Bool {
+  address.size == pieces.size and every level, name in address {
+    name.piece == pieces[level]
+      and name.rank == if level < within.size { within[level].rank } else { new_rank }
+  }
+}
 
 // Whether it's the first match that the probe asks for, or is none if it asks for none.
 pub spec fn is_answer(answer: Answer?, probe: Probe, plan: Plan, titles: [Title]) -> Bool {
@@ -36,7 +78,7 @@ pub spec fn can_be_asked(probe: Probe, plan: Plan, titles: [Title]) -> Bool {
 pub spec fn top_score(query: Query, titles: [Title], member: Title, depth: Int) -> Int {
   opaque
 
-  claim 0 <= result <= 1_000_000_000
+  claim 0 <= result <= max_score
   claim every title in titles {
     if query.filter.matches(title) and query.is_same_branch(title, member, depth) {
       title.score <= result
@@ -86,11 +128,24 @@ pub spec fn is_featured_at(query: Query, titles: [Title], title: Title, level: I
 // The rank in a title's name at this level. The last name is the title's own, and not a branch's.
 pub spec fn rank(query: Query, titles: [Title], title: Title, level: Int) -> Int {
   if is_featured_at(query, titles, title, level) { return featured_rank }
-  if not query.is_best_first { return 0 }
+  if not query.is_best_first { return tied_rank }
   if level < query.variety.fields.size {
     -top_score(query, titles, title, level + 1)
   } else {
     -title.score
+  }
+}
+
+// A proof's lists have no limit on their size, but a Name's piece does. Every match has an entry,
+// which shows that its key is small enough.
+pub spec fn has_address(plan: Plan, title: Title) -> Bool {
+  plan.query.filter.allows(title) and plan.layout.key_for(title).size <= Size.max_items()
+}
+
+// Whether each match has an address, and an id that makes it its own.
+pub spec fn have_addresses(plan: Plan, titles: [Title]) -> Bool {
+  has_unique_ids(titles) and every title in titles {
+    if plan.query.filter.matches(title) { has_address(plan, title) }
   }
 }
 
@@ -100,18 +155,12 @@ pub spec fn address_for(plan: Plan, titles: [Title], title: Title) -> Address {
   claim result.size == plan.query.variety.fields.size + 1
   claim every level in 0..result.size {
     result[level].rank == rank(plan.query, titles, title, level)
-      and result[level].piece == plan.address_for(title)[level].piece
+      and if has_address(plan, title) { result[level].piece == plan.pieces_for(title)[level] }
   }
 
-  claim every name in result {
-    featured_rank <= name.rank <= 0 and name.piece.size <= plan.layout.key_for(title).size
-  }
-
-  range_list(0, plan.query.variety.fields.size + 1).map(level => {
-    Name {
-      rank: rank(plan.query, titles, title, level),
-      piece: plan.address_for(title)[level].piece,
-    }
+  range_list(0, plan.query.variety.fields.size + 1).map(level => Name {
+    rank: rank(plan.query, titles, title, level),
+    piece: if has_address(plan, title) { plan.pieces_for(title)[level] } else { [] },
   })
 }
 
@@ -121,13 +170,13 @@ pub proof fn has_one_rank(query: Query, titles: [Title], a: Title, b: Title, lev
 }
 
 // Ranks don't change which matches share a branch.
-pub proof fn has_branches_by_value(plan: Plan, titles: [Title], a: Title, b: Title, depth: Int) {
-  require plan.query.filter.allows(a) and plan.query.filter.allows(b)
+pub proof fn addresses_agree_by_value(plan: Plan, titles: [Title], a: Title, b: Title, depth: Int) {
+  require has_address(plan, a) and has_address(plan, b)
   require 0 <= depth <= plan.query.variety.fields.size
   claim spread.agree(address_for(plan, titles, a), address_for(plan, titles, b), 0, depth)
     == plan.query.is_same_branch(a, b, depth)
 
-  plans.has_branches_by_value(plan, a, b, depth)
+  plans.pieces_agree_by_value(plan, a, b, depth)
   if plan.query.is_same_branch(a, b, depth) {
     prove every level in 0..depth {
       rank(plan.query, titles, a, level) == rank(plan.query, titles, b, level)
@@ -139,28 +188,29 @@ pub proof fn has_branches_by_value(plan: Plan, titles: [Title], a: Title, b: Tit
 
 pub proof fn has_same_name(plan: Plan, titles: [Title], a: Title, b: Title, level: Int) {
   require has_unique_ids(titles) and titles.has(a) and titles.has(b)
-  require plan.query.filter.allows(a) and plan.query.filter.allows(b)
-  require level >= 0 and spread.agree(plan.address_for(a), plan.address_for(b), 0, level + 1)
+  require has_address(plan, a) and has_address(plan, b)
+  require level >= 0 and plan.pieces_agree(a, b, level + 1)
   claim address_for(plan, titles, a)[level] == address_for(plan, titles, b)[level]
 
   if level < plan.query.variety.fields.size {
-    plans.has_branches_by_value(plan, a, b, level + 1)
+    plans.pieces_agree_by_value(plan, a, b, level + 1)
     has_one_rank(plan.query, titles, a, b, level)
   } else {
-    plans.has_own_address(plan, a, b)
+    plans.has_own_pieces(plan, a, b)
   }
 }
 
 pub proof fn has_own_address(plan: Plan, titles: [Title], a: Title, b: Title) {
+  require has_address(plan, a) and has_address(plan, b)
   require address_for(plan, titles, a) == address_for(plan, titles, b)
   claim a.id == b.id
 
-  plans.has_own_address(plan, a, b)
+  plans.has_own_pieces(plan, a, b)
 }
 
 // Whether the probe doesn't ask for the featured title.
 pub spec fn avoids_featured(probe: Probe, plan: Plan, titles: [Title]) -> Bool {
-  has_unique_ids(titles)
+  have_addresses(plan, titles)
     and if featured_of(plan.query, titles) is some(featured) {
       not probe.asks_for(address_for(plan, titles, featured))
     }
@@ -176,7 +226,7 @@ pub proof fn avoids_featured_child(probe: Probe, plan: Plan, titles: [Title], ti
 
   level = probe.within.size
   if featured_of(plan.query, titles) is some(featured) and level < plan.query.variety.fields.size {
-    has_branches_by_value(plan, titles, title, featured, level + 1)
+    addresses_agree_by_value(plan, titles, title, featured, level + 1)
   }
 }
 
@@ -207,9 +257,9 @@ pub proof fn featured_child_has_its_keys(
   if featured_of(plan.query, titles) is some(featured) {
     plans.has_keys_by_prefix(plan, featured, title, level + 1)
     if level < plan.query.variety.fields.size {
-      plans.has_branches_by_value(plan, title, featured, level + 1)
-    } else if spread.agree(plan.address_for(title), plan.address_for(featured), 0, level + 1) {
-      plans.has_own_address(plan, title, featured)
+      plans.pieces_agree_by_value(plan, title, featured, level + 1)
+    } else if plan.pieces_agree(title, featured, level + 1) {
+      plans.has_own_pieces(plan, title, featured)
     }
   }
 }
@@ -244,9 +294,11 @@ pub proof fn asks_by_key(probe: Probe, keys: KeyRange, child: List<u8>?, plan: P
     }) else title
 
     prove probe.goes_on_from(address_for(plan, titles, known))
-    plans.covers_its_keys(plan, in_key_order(probe), keys, known, title)
-    plans.has_branches_by_value(plan, title, known, probe.within.size)
-    has_branches_by_value(plan, titles, title, known, probe.within.size)
+    plans.join_into_prefix(plan, probe.within, known)
+    plans.has_keys_by_prefix(plan, known, title, probe.within.size)
+    plans.has_later_siblings_by_key(plan, known, title, probe.within.size)
+    plans.pieces_agree_by_value(plan, title, known, probe.within.size)
+    addresses_agree_by_value(plan, titles, title, known, probe.within.size)
     avoids_featured_child(probe, plan, titles, title)
     featured_child_has_its_keys(child, probe, plan, titles, title)
   }
@@ -289,7 +341,7 @@ pub proof fn best_comes_first(plan: Plan, titles: [Title], best: Title, other: T
   require plan.query.is_best_first and 0 <= level <= plan.query.variety.fields.size
   require beats_branch(plan, titles, best, best, level + 1)
   require beats_branch(plan, titles, best, other, level + 1)
-  require plan.query.is_same_branch(other, best, level)
+  require have_addresses(plan, titles) and plan.query.is_same_branch(other, best, level)
   require not is_featured_at(plan.query, titles, best, level)
   require not is_featured_at(plan.query, titles, other, level)
   decreases plan.query.variety.fields.size - level
@@ -302,7 +354,7 @@ pub proof fn best_comes_first(plan: Plan, titles: [Title], best: Title, other: T
   best_has_first_name(plan, titles, best, other, level)
   if level < plan.query.variety.fields.size
       and address_for(plan, titles, other)[level] == address_for(plan, titles, best)[level] {
-    plans.names_one_value(plan, other, best, level)
+    plans.piece_stands_for_value(plan, other, best, level)
     best_comes_first(plan, titles, best, other, level + 1)
   }
 }
@@ -311,7 +363,7 @@ proof fn best_has_first_name(plan: Plan, titles: [Title], best: Title, other: Ti
   require plan.query.is_best_first and 0 <= level <= plan.query.variety.fields.size
   require beats_branch(plan, titles, best, best, level + 1)
   require beats_branch(plan, titles, best, other, level + 1)
-  require plan.query.is_same_branch(other, best, level)
+  require have_addresses(plan, titles) and plan.query.is_same_branch(other, best, level)
   require not is_featured_at(plan.query, titles, best, level)
   require not is_featured_at(plan.query, titles, other, level)
   claim address_for(plan, titles, best)[level] <= address_for(plan, titles, other)[level]
@@ -324,8 +376,8 @@ proof fn best_has_first_name(plan: Plan, titles: [Title], best: Title, other: Ti
       and title.score == top_score(query, titles, other, level + 1)
   }) else other
 
-  if level < query.variety.fields.size { plans.names_one_value(plan, leader, other, level) }
-  plans.names_sort_as_keys(plan, leader, best, level)
+  if level < query.variety.fields.size { plans.piece_stands_for_value(plan, leader, other, level) }
+  plans.pieces_sort_as_keys(plan, leader, best, level)
 }
 
 // Whether they're in different children of one branch at this depth, and `a`'s has the earlier
@@ -345,15 +397,15 @@ pub spec fn has_earlier_turn(
 }
 
 pub proof fn has_earlier_name(plan: Plan, titles: [Title], a: Title, b: Title, depth: Int) {
-  require plan.query.filter.allows(a) and plan.query.filter.allows(b)
+  require has_address(plan, a) and has_address(plan, b)
   require has_earlier_turn(a, b, depth, plan.query, plan.layout, titles)
   claim address_for(plan, titles, a)[depth] < address_for(plan, titles, b)[depth]
 
-  plans.names_sort_as_keys(plan, b, a, depth)
+  plans.pieces_sort_as_keys(plan, b, a, depth)
   if depth < plan.query.variety.fields.size {
-    plans.names_one_value(plan, a, b, depth)
-  } else if plan.address_for(a)[depth].piece == plan.address_for(b)[depth].piece {
-    plans.has_branches_by_value(plan, a, b, depth)
-    plans.has_own_address(plan, a, b)
+    plans.piece_stands_for_value(plan, a, b, depth)
+  } else if plan.pieces_for(a)[depth] == plan.pieces_for(b)[depth] {
+    plans.pieces_agree_by_value(plan, a, b, depth)
+    plans.has_own_pieces(plan, a, b)
   }
 }

@@ -6,7 +6,7 @@ import ./catalog
 import ./index { Index }
 import ./nodes { Contents }
 import ./outcomes { Allocation, Outcome, allocations_below, are_copies, shown_positions }
-import ./plans { Plan, Query, featured_rank }
+import ./plans { Plan, Query }
 import ./probers { Prober }
 import ./ranks { Answer, address_for, has_earlier_turn }
 import ./rules {
@@ -15,7 +15,7 @@ import ./rules {
 }
 import ./spread { Address, Branch, Probe, Selection, page_of }
 import ./store { Store }
-import ./titles { Title, has_unique_ids }
+import ./titles { Title }
 
 pub fn run(edit db: Store, query: Query) -> Outcome {
   // The rules of SPEC.md, for a sound catalog of any titles in a file that keeps its nodes.

@@ -4,9 +4,11 @@ import io
 import json { Json }
 import system
 
+pub const max_score = 1_000_000_000
+
 pub type Id = Text where not it.is_empty(), "can't be empty"
 pub type Minutes = Int where it >= 0, "can't be negative"
-pub type Score = Int where 0 <= it <= 1_000_000_000
+pub type Score = Int where 0 <= it <= max_score
 pub type Status = available | hidden | withdrawn
 
 pub data Title {

@@ -284,7 +284,7 @@ pub spec fn Frontier.is_ready_for(
 
 spec fn Frontier.is_aimed_at(self, probe: Probe, plan: Plan, titles: [Title]) -> Bool {
   plan.query.is_best_first
-    and has_unique_ids(titles)
+    and have_addresses(plan, titles)
     and @level == probe.within.size
     and @level <= plan.query.variety.fields.size
     and every title in titles {
@@ -295,17 +295,6 @@ spec fn Frontier.is_aimed_at(self, probe: Probe, plan: Plan, titles: [Title]) ->
           and if ranks.is_featured_at(plan.query, titles, title, @level) { not @wants(title, plan) }
       }
     }
-}
-
-spec fn rank_given(probe: Probe, entry: Entry, level: Int) -> Int {
-  if 0 <= level < probe.within.size { probe.within[level].rank } else { -entry.score }
-}
-
-spec fn is_made_from(answer: Answer, probe: Probe, unranked: Address) -> Bool {
-  answer.address.size == unranked.size and every level in 0..unranked.size {
-    answer.address[level].rank == rank_given(probe, answer.entry, level)
-      and answer.address[level].piece == unranked[level].piece
-  }
 }
 
 pub proof fn starts_ready(
@@ -319,9 +308,7 @@ pub proof fn starts_ready(
   require frontier.is_sound(plan, titles, contents) and ranks.avoids_featured(probe, plan, titles)
   require ranks.is_featured_child(left_out, probe, plan, titles)
   require every child: List<u8> { frontier.known.has(child) == (left_out == child) }
-  require plan.query.is_best_first
-    and has_unique_ids(titles)
-    and ranks.can_be_asked(probe, plan, titles)
+  require plan.query.is_best_first and ranks.can_be_asked(probe, plan, titles)
   require frontier.level == probe.within.size
   require plans.has_keys_of(frontier.branch, Probe { ..probe, after: none })
   claim frontier.is_ready_for(probe, plan, titles, contents)
@@ -339,10 +326,10 @@ pub proof fn starts_ready(
     }) else title
 
     prove spread.agree(ranks.address_for(plan, titles, known), probe.within, 0, level)
-    joins_same_keys(probe.within, plan.address_for(known)[..level])
+    plans.join_into_prefix(plan, probe.within, known)
     plans.has_keys_by_prefix(plan, known, title, level)
-    plans.has_branches_by_value(plan, title, known, level)
-    ranks.has_branches_by_value(plan, titles, title, known, level)
+    plans.pieces_agree_by_value(plan, title, known, level)
+    ranks.addresses_agree_by_value(plan, titles, title, known, level)
   }
 
   prove every title in titles {
@@ -355,14 +342,6 @@ pub proof fn starts_ready(
     ranks.avoids_featured_child(probe, plan, titles, title)
     ranks.featured_child_has_its_keys(left_out, probe, plan, titles, title)
   }
-}
-
-pub proof fn joins_same_keys(a: Address, b: Address) {
-  require a.size == b.size and every i in 0..a.size { a[i].piece == b[i].piece }
-  decreases a.size
-  claim a.flat_map(name => name.piece) == b.flat_map(name => name.piece)
-
-  if a.size > 0 { joins_same_keys(a[..a.size - 1], b[..a.size - 1]) }
 }
 
 // A child is wanted whole or not at all, so the best of what's wanted beats all of such a child.
@@ -385,8 +364,8 @@ proof fn beats_wanted_child(
       before.wants(title, plan)
     }
   } by {
-    ranks.has_branches_by_value(plan, titles, title, member, before.level)
-    plans.has_branches_by_value(plan, title, member, before.level + 1)
+    ranks.addresses_agree_by_value(plan, titles, title, member, before.level)
+    plans.pieces_agree_by_value(plan, title, member, before.level + 1)
     plans.has_keys_by_prefix(plan, member, title, before.level + 1)
   }
 }
@@ -414,7 +393,7 @@ proof fn takes_first(
   level = before.level
   beats_wanted_child(before, after, best, best, probe, plan, titles)
   beats_wanted_child(before, after, best, title, probe, plan, titles)
-  ranks.has_branches_by_value(plan, titles, title, best, level)
+  ranks.addresses_agree_by_value(plan, titles, title, best, level)
   ranks.best_comes_first(plan, titles, best, title, level)
   spread.compares_below(address, first, level)
   if not after.wants(title, plan) {
@@ -431,12 +410,7 @@ proof fn answers_in_order(
   plan: Plan,
 ) {
   require after.level == before.level and after.branch == before.branch
-  require every title: Title {
-    if answer.entry.key == plan.layout.key_for(title) {
-      is_made_from(answer, probe, plan.address_for(title))
-    }
-  }
-
+  require answer.is_made_from(plan, probe.within, -answer.entry.score)
   claim every contents: Contents {
     every titles: List<Title> {
       if before.is_ready_for(probe, plan, titles, contents)
@@ -476,7 +450,7 @@ proof fn answers_with_best(
   require after.level == before.level and after.branch == before.branch
   require before.is_aimed_at(probe, plan, titles) and after.has_taken(best, before, plan, titles)
   require titles.has(best) and plan.layout.is_entry_for(answer.entry, best)
-  require is_made_from(answer, probe, plan.address_for(best))
+  require answer.is_made_from(plan, probe.within, -answer.entry.score)
   claim if probe.asks_for(answer.address) {
     ranks.is_answer(answer, probe, plan, titles)
       and after.is_aimed_at(

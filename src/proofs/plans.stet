@@ -120,7 +120,7 @@ spec fn Filter.pins(self, field: Field) -> Bool {
   any pair in @values { @pins_to(field, keys.part_for(pair.1)) }
 }
 
-// Whether a level's name is made of the columns from `start` up to `end`, and stands for `field`.
+// Whether a level's piece is made of the columns from `start` up to `end`, and stands for `field`.
 spec fn Level.spans(
   self,
   start: Int,
@@ -143,13 +143,13 @@ spec fn Plan.texts_at(self, level: Int, title: Title) -> [Text] {
   @layout.texts_for(title)[@cuts[level]..@cuts[level + 1]]
 }
 
-proof fn cuts_name(plan: Plan, key: [u8], level: Int, start: Int, end: Int) {
+proof fn cuts_piece(plan: Plan, key: [u8], level: Int, start: Int, end: Int) {
   require 0 <= level <= plan.levels.size and 0 <= start <= end <= key.size
   claim every title: Title {
     if key == plan.layout.key_for(title)
         and start == keys.joined(plan.layout.texts_for(title)[..plan.cuts[level]]).size
         and end == keys.joined(plan.layout.texts_for(title)[..plan.cuts[level + 1]]).size {
-      key[start..end] == plan.address_for(title)[level].piece
+      key[start..end] == plan.pieces_for(title)[level]
     }
   } by {
     keys.joins_at(plan.layout.texts_for(title), plan.cuts[level], plan.cuts[level + 1])
@@ -161,39 +161,39 @@ proof fn has_pinned_value(filter: Filter, field: Field, value: Str, title: Title
   claim title.value_of(field) == value
 }
 
-proof fn names_join(plan: Plan, title: Title, level: Int) {
+proof fn pieces_join(plan: Plan, title: Title, level: Int) {
   require 0 <= level <= plan.levels.size + 1
   decreases level
-  claim plan.address_for(title)[..level].flat_map(name => name.piece)
+  claim plan.pieces_for(title)[..level].flat_map(piece => piece)
     == keys.joined(plan.layout.texts_for(title)[..plan.cuts[level]])
 
-  if level > 0 { names_join(plan, title, level - 1) }
+  if level > 0 { pieces_join(plan, title, level - 1) }
 }
 
-proof fn names_agree(plan: Plan, a: Title, b: Title, level: Int) {
+proof fn pieces_agree_by_text(plan: Plan, a: Title, b: Title, level: Int) {
   require 0 <= level <= plan.levels.size + 1
   decreases level
-  claim spread.agree(plan.address_for(a), plan.address_for(b), 0, level)
+  claim plan.pieces_agree(a, b, level)
     == (plan.layout.texts_for(a)[..plan.cuts[level]]
       == plan.layout.texts_for(b)[..plan.cuts[level]])
 
   if level > 0 {
     (texts_a, texts_b) = (plan.layout.texts_for(a), plan.layout.texts_for(b))
     (start, end) = (plan.cuts[level - 1], plan.cuts[level])
-    names_agree(plan, a, b, level - 1)
-    if plan.address_for(a)[level - 1] == plan.address_for(b)[level - 1] {
+    pieces_agree_by_text(plan, a, b, level - 1)
+    if plan.pieces_for(a)[level - 1] == plan.pieces_for(b)[level - 1] {
       keys.is_read_one_way(texts_a[start..end], texts_b[start..end])
     }
   }
 }
 
-pub proof fn names_one_value(plan: Plan, a: Title, b: Title, level: Int) {
+pub proof fn piece_stands_for_value(plan: Plan, a: Title, b: Title, level: Int) {
   require plan.query.filter.allows(a)
     and plan.query.filter.allows(b)
     and 0 <= level < plan.levels.size
 
   spec field = plan.query.variety.fields[level]
-  claim (plan.address_for(a)[level] == plan.address_for(b)[level])
+  claim (plan.pieces_for(a)[level] == plan.pieces_for(b)[level])
     == (a.value_of(field) == b.value_of(field))
 
   match plan.levels[level] {
@@ -208,7 +208,7 @@ pub proof fn names_one_value(plan: Plan, a: Title, b: Title, level: Int) {
         share_pinned_value(plan.query.filter, plan.layout.columns[pinned], a, b)
       }
 
-      if plan.address_for(a)[level] == plan.address_for(b)[level] {
+      if plan.pieces_for(a)[level] == plan.pieces_for(b)[level] {
         keys.is_read_one_way(plan.texts_at(level, a), plan.texts_at(level, b))
         prove plan.texts_at(level, a)[column - plan.cuts[level]]
           == plan.texts_at(level, b)[column - plan.cuts[level]]

@@ -15,6 +15,14 @@ spec fn Source.is_sound(self, contents: Contents) -> Bool {
   }
 }
 
+pub spec fn Prober.has_source_in(self, trees: Map<Text, Tree>) -> Bool {
+  match @source {
+    :stored(index_tree) =>
+      @plan.layout.text() returns _ and trees.get(@plan.layout.text()) == index_tree
+    :temporary(_) => @plan.layout == Index.starting_with(@plan.query.variety)
+  }
+}
+
 // Whether its source has an entry for every match, and none that isn't an available title's.
 spec fn Prober.can_find(self, titles: [Title], contents: Contents) -> Bool {
   @source.is_sound(contents)
@@ -99,23 +107,10 @@ spec fn is_first_asked_for(found: Entry?, probe: Probe, plan: Plan, titles: [Tit
     }
 }
 
-// Whether the address is `unranked`, but for the ranks that it takes from `above`.
-spec fn has_ranks_of(address: Address, above: [spread.Name], unranked: Address) -> Bool {
-  address.size == unranked.size and every level, name in address {
-    name.piece == unranked[level].piece
-      and name.rank == if level < above.size { above[level].rank } else { unranked[level].rank }
-  }
-}
-
 // Without scores, the first match among a probe's keys is the answer that a Selection needs.
 proof fn answers_by_name(answer: Answer, probe: Probe, plan: Plan) {
   require not plan.query.is_best_first
-  require every title: Title {
-    if answer.entry.key == plan.layout.key_for(title) {
-      has_ranks_of(answer.address, probe.within, plan.address_for(title))
-    }
-  }
-
+  require answer.is_made_from(plan, probe.within, tied_rank)
   claim every titles: List<Title> {
     if ranks.avoids_featured(probe, plan, titles)
         and is_first_asked_for(answer.entry, probe, plan, titles) {
@@ -125,7 +120,7 @@ proof fn answers_by_name(answer: Answer, probe: Probe, plan: Plan) {
     prove every title in titles {
       address = address_for(plan, titles, title)
       if plan.query.filter.matches(title) and probe.asks_for(address) {
-        has_ranks_of(address, probe.within, plan.address_for(title))
+        has_names(address, plan.pieces_for(title), probe.within, tied_rank)
       }
     } by {
       ranks.avoids_featured_child(probe, plan, titles, title)
@@ -142,21 +137,28 @@ proof fn answers_by_name(answer: Answer, probe: Probe, plan: Plan) {
         }
       }
     } by {
-      sorts_as_its_key(probe, plan, titles, a, b)
+      level = probe.within.size
+      spread.compares_below(address_for(plan, titles, a), address_for(plan, titles, b), level)
+      ties_sort_as_keys(plan, titles, a, b, level)
     }
   }
 }
 
-proof fn sorts_as_its_key(probe: Probe, plan: Plan, titles: [Title], a: Title, b: Title) {
+// Within a branch, addresses whose ranks tie are in the same order as their keys.
+proof fn ties_sort_as_keys(plan: Plan, titles: [Title], a: Title, b: Title, level: Int) {
   spec (first, second) = (address_for(plan, titles, a), address_for(plan, titles, b))
 
-  require probe.asks_for(first) and has_ranks_of(first, probe.within, plan.address_for(a))
-  require probe.asks_for(second) and has_ranks_of(second, probe.within, plan.address_for(b))
-  require spread.comes_before(first, second, 0)
+  require ranks.has_address(plan, a) and ranks.has_address(plan, b)
+  require spread.agree(first, second, 0, level) and spread.comes_before(first, second, level)
+  require every lower in level..first.size { first[lower].rank == second[lower].rank }
+  decreases first.size - level
 
   claim plan.layout.key_for(a) < plan.layout.key_for(b)
 
-  level = probe.within.size
-  spread.compares_below(first, second, level)
-  plans.sorts_as_its_key(plan, a, b, level)
+  if first[level] == second[level] {
+    ties_sort_as_keys(plan, titles, a, b, level + 1)
+  } else {
+    ranks.addresses_agree_by_value(plan, titles, a, b, level)
+    plans.pieces_sort_as_keys(plan, a, b, level)
+  }
 }

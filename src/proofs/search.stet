@@ -21,11 +21,7 @@ spec fn addresses_of_matches(plan: Plan, titles: [Title]) -> [Address] {
 
 // Whether every probe so far was answered rightly, and `chosen` has the titles of the answers.
 spec fn is_on_course(selection: Selection, chosen: [Title], plan: Plan, titles: [Title]) -> Bool {
-  // The lemmas of spread are only about addresses that fit in memory.
-  (every title in titles {
-    if plan.query.filter.matches(title) { plan.layout.key_for(title).size <= Size.max_items() }
-  })
-    and has_unique_ids(titles)
+  ranks.have_addresses(plan, titles)
     and selection.skip == plan.query.skip
     and selection.root.height == plan.query.variety.fields.size + 1
     and selection.was_answered_from(addresses_of_matches(plan, titles))
@@ -35,15 +31,6 @@ spec fn is_on_course(selection: Selection, chosen: [Title], plan: Plan, titles: 
         and plan.query.filter.matches(title)
         and selection.chosen[at] == address_for(plan, titles, title)
     }
-}
-
-proof fn addresses_fit(selection: Selection, chosen: [Title], plan: Plan, titles: [Title]) {
-  require is_on_course(selection, chosen, plan, titles)
-  claim every address in addresses_of_matches(plan, titles) {
-    address.size == selection.root.height and every name in address {
-      featured_rank <= name.rank <= 0 and name.piece.size <= Size.max_items()
-    }
-  }
 }
 
 proof fn asks_of_a_match(selection: Selection, chosen: [Title], plan: Plan, probe: Probe) {
@@ -62,7 +49,8 @@ proof fn is_chosen_by_address(
   titles: [Title],
   title: Title,
 ) {
-  require is_on_course(selection, chosen, plan, titles) and titles.has(title)
+  require is_on_course(selection, chosen, plan, titles)
+  require titles.has(title) and plan.query.filter.matches(title)
   claim chosen.has(title) == selection.chosen.has(address_for(plan, titles, title))
 
   if selection.chosen.find(address_for(plan, titles, title)) is some(at) {
@@ -76,7 +64,6 @@ proof fn ends_full(selection: Selection, chosen: [Title], plan: Plan, titles: [T
   claim is_full(chosen, plan.query, titles)
 
   matches = addresses_of_matches(plan, titles)
-  addresses_fit(selection, chosen, plan, titles)
   spread.is_full(selection, matches)
   prove every j in 0..chosen.size {
     every i in 0..j { chosen[i].id != chosen[j].id }
@@ -86,7 +73,9 @@ proof fn ends_full(selection: Selection, chosen: [Title], plan: Plan, titles: [T
   }
 
   prove every title in titles {
-    chosen.has(title) == selection.chosen.has(address_for(plan, titles, title))
+    if plan.query.filter.matches(title) {
+      chosen.has(title) == selection.chosen.has(address_for(plan, titles, title))
+    }
   } by {
     is_chosen_by_address(selection, chosen, plan, titles, title)
   }
@@ -100,9 +89,9 @@ proof fn has_same_places(
   title: Title,
   depth: Int,
 ) {
-  require addresses.size == chosen.size and plan.query.filter.allows(title)
+  require addresses.size == chosen.size and ranks.has_address(plan, title)
   require every at, other in chosen {
-    plan.query.filter.allows(other) and addresses[at] == address_for(plan, titles, other)
+    ranks.has_address(plan, other) and addresses[at] == address_for(plan, titles, other)
   }
 
   require 0 <= depth <= plan.query.variety.fields.size
@@ -112,7 +101,7 @@ proof fn has_same_places(
   if chosen.size > 0 {
     last = chosen.size - 1
     has_same_places(addresses[..last], chosen[..last], plan, titles, title, depth)
-    ranks.has_branches_by_value(plan, titles, chosen[last], title, depth)
+    ranks.addresses_agree_by_value(plan, titles, chosen[last], title, depth)
   }
 }
 
@@ -170,9 +159,8 @@ proof fn pair_is_in_turn(
 
   (early, late) = (address_for(plan, titles, unused), address_for(plan, titles, other))
   is_chosen_by_address(selection, chosen, plan, titles, unused)
-  ranks.has_branches_by_value(plan, titles, unused, other, depth)
+  ranks.addresses_agree_by_value(plan, titles, unused, other, depth)
   ranks.has_earlier_name(plan, titles, unused, other, depth)
-  addresses_fit(selection, chosen, plan, titles)
   spread.goes_in_turn(selection, early, late, depth)
   if depth < plan.query.variety.fields.size {
     has_same_places(selection.chosen, chosen, plan, titles, unused, depth + 1)
@@ -234,10 +222,9 @@ proof fn pair_is_even(
     < places(chosen, plan.query, unused, depth + 1) + 2
 
   (behind, ahead) = (address_for(plan, titles, unused), address_for(plan, titles, other))
-  addresses_fit(selection, chosen, plan, titles)
   prove not selection.chosen.has(behind) and spread.agree(behind, ahead, 0, depth) by {
     is_chosen_by_address(selection, chosen, plan, titles, unused)
-    ranks.has_branches_by_value(plan, titles, unused, other, depth)
+    ranks.addresses_agree_by_value(plan, titles, unused, other, depth)
   }
 
   spread.is_even(selection, behind, ahead, depth)
@@ -273,7 +260,7 @@ spec fn title_below(
       and selection.has_branch(parent.children[at], address)
   }) else return member
 
-  proof ranks.has_branches_by_value(plan, titles, chosen[position], member, parent.level)
+  proof ranks.addresses_agree_by_value(plan, titles, chosen[position], member, parent.level)
   chosen[position]
 }
 
@@ -310,7 +297,7 @@ proof fn branch_is_described(
         chosen.has(title)
       }
     } by {
-      ranks.has_branches_by_value(plan, titles, title, member, branch.level)
+      ranks.addresses_agree_by_value(plan, titles, title, member, branch.level)
       is_chosen_by_address(selection, chosen, plan, titles, title)
       spread.has_every_match_below(
         selection,
@@ -337,12 +324,12 @@ proof fn has_shown_child(
     and plan.query.is_same_branch(title, member, parent.level)
   require parent.level < plan.query.variety.fields.size
   claim plan.query.filter.allows(title) and any child in parent.children {
-    child.shown != 0 and child.name.piece == plan.address_for(title)[parent.level].piece
+    child.shown != 0 and child.name.piece == plan.pieces_for(title)[parent.level]
   }
 
   address = address_for(plan, titles, title)
   prove chosen.has(title) and selection.chosen.has(address)
-  ranks.has_branches_by_value(plan, titles, title, member, parent.level)
+  ranks.addresses_agree_by_value(plan, titles, title, member, parent.level)
   spread.has_same_branch(selection, parent, address_for(plan, titles, member), address)
   spread.has_child_for(selection, parent, address)
   if parent.children.first_where(
@@ -385,7 +372,7 @@ proof fn children_are_described(
     } by {
       a = title_below(selection, chosen, plan, titles, parent, member, positions[i])
       b = title_below(selection, chosen, plan, titles, parent, member, positions[j])
-      ranks.has_branches_by_value(plan, titles, a, b, depth + 1)
+      ranks.addresses_agree_by_value(plan, titles, a, b, depth + 1)
     }
 
     prove every at, branch in allocations {
