@@ -145,6 +145,7 @@ pub fn Plan.pieces_of(self, key: [u8]) -> List<List<u8>> {
   }
 
   var pieces = List<List<u8>>(), end = 0, columns_cut = 0
+  pieces.reserve(@levels.size + 1)
   for at, level in @levels {
     invariant columns_cut == @cuts[at] and pieces.size == at
     invariant every title: Title {

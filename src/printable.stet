@@ -16,6 +16,8 @@ pub type Marks =
 
 // Every other character that's unsafe to print is replaced.
 pub fn printable(text: Str, marks: Marks) -> Text {
+  if text.bytes.all(byte => byte is ' '..='~') { return text }  // Most text needs no decoding.
+
   var out = ""
   for char in text.chars {
     if not char.is_unsafe_to_print() {

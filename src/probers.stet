@@ -139,12 +139,12 @@ fn Prober.first_asked_for(edit self, edit file: NodeFile, probe: Probe) -> Entry
   @first_match(edit file, covered)
 }
 
-fn Prober.first_match(edit self, edit file: NodeFile, covered: KeyRange) -> Entry? {
+fn Prober.first_match(edit self, edit file: NodeFile, take covered: KeyRange) -> Entry? {
   claim file.follows(old file) and @has_same_search(old self)
   claim every contents: Contents {
     every titles: List<Title> {
       if succeeds and file.holds(contents) and @can_find(titles, contents) {
-        is_first_match(result, @plan, titles, covered)
+        is_first_match(result, @plan, titles, old covered)
           and (if @plan.query.filter.values.is_empty() {
             @entries_read == old @entries_read + Int(result is not none)
           })
@@ -156,16 +156,16 @@ fn Prober.first_match(edit self, edit file: NodeFile, covered: KeyRange) -> Entr
   var remaining = covered
   while remaining.start < remaining.end {
     invariant file.follows(old file) and @has_same_search(old self)
-    invariant remaining.end == covered.end
+    invariant remaining.end == old covered.end
     invariant every contents: Contents {
       every titles: List<Title> {
         if file.holds(contents) and @can_find(titles, contents) {
           (if @plan.query.filter.values.is_empty() { @entries_read == old @entries_read })
             and @has_paid_for(file.reads - old file.reads, @entries_read - old @entries_read)
-            and covered.start <= remaining.start
+            and old covered.start <= remaining.start
             and every title in titles {
               if @plan.query.filter.matches(title) {
-                not (covered.start <= @plan.layout.key_for(title) < remaining.start)
+                not (old covered.start <= @plan.layout.key_for(title) < remaining.start)
               }
             }
         }

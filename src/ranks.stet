@@ -25,6 +25,7 @@ pub fn Answer.new(take entry: Entry, plan: Plan, within: [Name], new_rank: Int) 
   claim result.entry == old entry and result.is_made_from(plan, within, new_rank)
 
   var pieces = plan.pieces_of(entry.key), address = List<Name>()
+  address.reserve(pieces.size)
   spec all_pieces = pieces
   for level, piece in take pieces {
     invariant has_names(address, all_pieces[..level], within, new_rank)
