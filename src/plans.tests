@@ -26,6 +26,13 @@ test "the best index has the filtered fields first" {
     == index_on("genre,language")
 }
 
+test "of two indexes that are equally good, the earlier is used" {
+  both = query("genre", [(:narrator, "n"), (:language, "en")])
+  indexes = [index_on("language"), index_on("narrator"), index_on("narrator,language")]
+  expect Plan.best(both, indexes[..2])?.layout == indexes[0]
+  expect Plan.best(both, indexes)?.layout == indexes[2]
+}
+
 test "a key that doesn't match says how far to jump" {
   plan = try Plan.of(query("genre", [(:author, "d"), (:author, "b")]), index_on("genre,author"))
   expect plan.jump_from(key_of("g a s n l id")) == key_of("g b")

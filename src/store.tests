@@ -339,3 +339,16 @@ test "an earlier number that can't be removed doesn't stop room being freed" {
   for value in 4..=9 { save_value(value) }
   expect io.exists(kept) and node_files() == ["nodes.0", "nodes.4"]
 }
+
+test "a full folder with the next number blocks compaction, and any change to a shared file" {
+  create_half_unused_store()
+  kept = Backup.full_folder.make(1)
+  save_large_value(3)
+  warning = `unused space couldn't be reclaimed: "db/nodes.1": the folder isn't empty`
+  expect Log.lines.map(line => "{line}") == [warning, "the change is saved, but {warning}"]
+
+  io.make_folders("snap")
+  file_details.make_hard_link("db/nodes.0", "snap/nodes.0")
+  expect save_value(4) fails io.Error { reason: :not_empty, .. }
+  expect io.exists(kept) and saved_value() == 3
+}
