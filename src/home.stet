@@ -32,7 +32,8 @@ pub fn Home.can_be_listed(self) -> Bool { @held is not none }
 
 pub fn Home.folder(self) -> read io.Folder { @held else fail io.error(@path, :denied) }
 
-pub fn Home.read(self, name: Str) -> List<u8> {
+// The name is a Literal, since a path that has data in it follows fewer links.
+pub fn Home.read(self, name: Literal) -> List<u8> {
   if @held is some(folder) { folder.read(@resolve(name)) } else { io.read("{@path}/{name}") }
 }
 

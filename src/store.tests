@@ -210,6 +210,15 @@ test "a store can be read in a folder that can't be listed" {
   expect saved_value() == 1
 }
 
+test "in a folder that can't be listed, the manifest may be a link that goes by way of its parent" {
+  create_store()
+  save_value(1)
+  io.rename("db/manifest", "db/kept")
+  file_details.make_symlink("../db/kept", "db/manifest")
+  file_details.chmod("db", 0o100)
+  expect saved_value() == 1
+}
+
 test "a folder that can't be listed has its manifest's damage or loss reported by name" {
   create_store()
   is_lost = each(false, true)

@@ -1,7 +1,7 @@
 // The manifest, which says which nodes are current. Saving it is what makes a change take effect.
 part of store
 
-const manifest_name = "manifest"
+const manifest_name: Literal = "manifest"
 
 data Manifest { generation: Size, node_bytes: Size, trees: Map<Text, Tree> }
 
