@@ -26,10 +26,7 @@ pub fn Answer.new(take entry: Entry, plan: Plan, within: [Name], new_rank: Int) 
 
   var pieces = plan.pieces_of(entry.key), address = List<Name>()
   address.reserve(pieces.size)
-  spec all_pieces = pieces
   for level, piece in take pieces {
-    invariant has_names(address, all_pieces[..level], within, new_rank)
-
     address.push(Name { rank: within.get(level)?.rank else new_rank, piece })
   }
 
@@ -177,6 +174,7 @@ pub proof fn addresses_agree_by_value(plan: Plan, titles: [Title], a: Title, b: 
   claim spread.agree(address_for(plan, titles, a), address_for(plan, titles, b), 0, depth)
     == plan.query.is_same_branch(a, b, depth)
 
+  // Their pieces agree just when their values do, and then their ranks agree too.
   plans.pieces_agree_by_value(plan, a, b, depth)
   if plan.query.is_same_branch(a, b, depth) {
     prove every level in 0..depth {
@@ -260,7 +258,7 @@ pub proof fn featured_child_has_its_keys(
     if level < plan.query.variety.fields.size {
       plans.pieces_agree_by_value(plan, title, featured, level + 1)
     } else if plan.pieces_agree(title, featured, level + 1) {
-      plans.has_own_pieces(plan, title, featured)
+      plans.has_own_pieces(plan, title, featured)  // The lowest child is the title itself.
     }
   }
 }
@@ -407,6 +405,8 @@ pub proof fn has_earlier_name(plan: Plan, titles: [Title], a: Title, b: Title, d
     plans.piece_stands_for_value(plan, a, b, depth)
   } else if plan.pieces_for(a)[depth] == plan.pieces_for(b)[depth] {
     plans.pieces_agree_by_value(plan, a, b, depth)
+
+    // They'd have one key, so neither would have the earlier turn.
     plans.has_own_pieces(plan, a, b)
   }
 }

@@ -396,6 +396,8 @@ proof fn takes_first(
   ranks.addresses_agree_by_value(plan, titles, title, best, level)
   ranks.best_comes_first(plan, titles, best, title, level)
   spread.compares_below(address, first, level)
+
+  // A title that's no longer wanted is in the child that was just taken.
   if not after.wants(title, plan) {
     plans.has_keys_by_prefix(plan, best, title, level + 1)
     ranks.has_same_name(plan, titles, title, best, level)
