@@ -3,6 +3,8 @@
 import file_details
 import io
 
+pub const manifest_name = "manifest"
+
 pub type Home {
   path: Path,
   held: io.Folder?,  // It's none only for a reader who may not list the folder.
@@ -32,9 +34,10 @@ pub fn Home.can_be_listed(self) -> Bool { @held is not none }
 
 pub fn Home.folder(self) -> read io.Folder { @held else fail io.error(@path, :denied) }
 
-// The name is a Literal, since a path that has data in it follows fewer links.
-pub fn Home.read(self, name: Literal) -> List<u8> {
-  if @held is some(folder) { folder.read(@resolve(name)) } else { io.read("{@path}/{name}") }
+pub fn Home.manifest_contents(self) -> List<u8> {
+  if @held is some(folder) { return folder.read(@resolve(manifest_name)) }
+
+  io.read("{@path}/manifest")  // It's spelled out, since a name that's data follows fewer links.
 }
 
 pub fn Home.open(self, name: Str) -> io.File {

@@ -10,7 +10,7 @@ part store/compaction, store/generations, store/manifest
 import bytes { Bytes }
 import crc
 import io
-import ./home { Home }
+import ./home { Home, manifest_name }
 import ./nodes { Contents, Damaged, NodeFile }
 import ./tree { Change, Tree }
 

@@ -1,8 +1,6 @@
 // The manifest, which says which nodes are current. Saving it is what makes a change take effect.
 part of store
 
-const manifest_name: Literal = "manifest"
-
 data Manifest { generation: Size, node_bytes: Size, trees: Map<Text, Tree> }
 
 Manifest is Bytes { is_saved = true }
@@ -29,13 +27,13 @@ fn read_manifest(home: Home) -> Manifest {
 
 // Returns none if the folder has no store, and fails if it has one that has lost its manifest.
 fn manifest_bytes(home: Home) -> List<u8>? {
-  home.read(manifest_name) catch e {
+  home.manifest_contents() catch e {
     // It takes a listing to tell those two apart.
     if e.reason is not :missing or not home.can_be_listed() { fail e }
     if not has_used_nodes(home) { return none }
 
     // A reader has no lock, so the store may have been made and filled since it first looked.
-    home.read(manifest_name) catch io.Error { reason: :missing, .. } {
+    home.manifest_contents() catch io.Error { reason: :missing, .. } {
       fail FolderError.lost_manifest
     }
   }
