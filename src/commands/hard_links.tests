@@ -65,7 +65,7 @@ test "whatever fails, a change to a hard-linked copy is saved whole or not at al
   set_time_limit(120s)
   with_sample(() => {
     link_folder("db", "snap")
-    reads = readers_of("db") + readers_of("snap")
+    reads = readers_of("db") + ["snap verify", "snap search"]
     check_all_or_nothing("db put new", reads: reads, ignored_files: node_files)
   })
 }

@@ -15,14 +15,16 @@ pub table Writer | command: Str {
 
 pub fn Writer.on(self, folder: Str) -> Text { "{folder} {@command}" }
 
-// The commands by which a user sees all that a Writer can change.
+// The commands by which a user sees all that a Writer can change. Keep them few, since a simulation
+// tries fewer faults if each run takes more work.
 pub fn readers_of(folder: Str) -> List<Text> {
-  readers = ["verify", "info", "get m01", "search --json", "search --ids --best"]
-  readers.map(reader => "{folder} {reader}")
+  ["get m01", "info", "verify", "search --json"].map(reader => "{folder} {reader}")
 }
 
+// What those readers print, and a search that relies on the summaries of scores.
 pub fn state_of(folder: Str) -> List<CommandResult> {
-  readers_of(folder).map(reader => run_command(reader))
+  readers = readers_of(folder) + ["{folder} search --ids --best"]
+  readers.map(reader => run_command(reader))
 }
 
 // What a writer would make of the catalog in a folder, if nothing else happened.
